@@ -1,0 +1,24 @@
+// The sessions that the hall is booked for. A time of day is in minutes since midnight.
+
+pub table Day | title: Str | short: Str {
+  monday      | "Monday"   | "Mon"
+  tuesday     | "Tuesday"  | "Tue"
+  thursday    | "Thursday" | "Thu"
+  friday      | "Friday"   | "Fri"
+}
+
+pub table Session    | day: Day  | period: Str | start: Int | end: Int   | has_soloist: Bool {
+  monday_evening     | :monday   | "Evening"   | at(19, 0)  | at(21, 30) | false
+  tuesday_afternoon  | :tuesday  | "Afternoon" | at(14, 0)  | at(16, 30) | false
+  tuesday_evening    | :tuesday  | "Evening"   | at(19, 0)  | at(21, 30) | true
+  thursday_afternoon | :thursday | "Afternoon" | at(14, 0)  | at(16, 30) | true
+  thursday_evening   | :thursday | "Evening"   | at(19, 0)  | at(21, 30) | false
+  friday_morning     | :friday   | "Morning"   | at(10, 0)  | at(13, 0)  | true
+}
+
+pub fn at(hour: u8, minute: u8) -> Int { Int(hour) * 60 + minute }
+
+// Such as "Monday evening".
+pub fn Session.title(self) -> Text { "{@day.title} {@period.lower_ascii()}" }
+
+expect Session.tuesday_afternoon.title() == "Tuesday afternoon"

@@ -1,0 +1,30 @@
+import ./roster { soloist }
+
+test "the serenade for thirteen winds needs thirteen people" {
+  expect Movement.strauss.players().size == 13
+}
+
+test "someone who doubles flute and piccolo is one person" {
+  // Tom Thumb has twelve wind parts for ten wind players, and twenty strings.
+  expect scoring(:ravel_2).has(:flute_2) and scoring(:ravel_2).has(:piccolo)
+  expect Movement.ravel_2.players().size == 30
+}
+
+test "someone is needed for their second instrument alone" {
+  expect not scoring(:ravel_1).has(:oboe_2)
+  expect Movement.ravel_1.needs(:tomas)
+}
+
+test "the trombones play in only the last movement" {
+  expect Movement.all.filter(movement => movement.needs(:ingrid)) == [Movement.brahms_4]
+}
+
+test "the soloist plays in all of the concerto, and in nothing else" {
+  for movement in Movement.all { expect movement.needs(soloist) == movement.work.is_concerto }
+}
+
+test "every part has a player" {
+  for part in Part.all {
+    expect Player.all.any(player => player.part == part or player.doubles == part)
+  }
+}
