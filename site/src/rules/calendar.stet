@@ -1,4 +1,5 @@
 // The sessions that the hall is booked for. A time of day is in minutes since midnight.
+import json { Json }
 
 pub table Day | title: Str | short: Str {
   monday      | "Monday"   | "Mon"
@@ -15,6 +16,8 @@ pub table Session    | day: Day  | period: Str | start: Int | end: Int   | has_s
   thursday_evening   | :thursday | "Evening"   | at(19, 0)  | at(21, 30) | false
   friday_morning     | :friday   | "Morning"   | at(10, 0)  | at(13, 0)  | true
 }
+
+pub Session is Json
 
 pub fn at(hour: u8, minute: u8) -> Int { Int(hour) * 60 + minute }
 

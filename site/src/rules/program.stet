@@ -1,4 +1,5 @@
 // The concert's program: each movement, its rehearsal minutes for the week, and who it needs.
+import json { Json }
 import ./roster { Part, Player }
 
 pub table Work | composer: Str | title: Str              | is_concerto: Bool {
@@ -23,6 +24,8 @@ pub table Movement | work: Work    | title: Str                 | minutes: Int {
   brahms_3         | :symphony     | "III. Un poco allegretto"  | 25
   brahms_4         | :symphony     | "IV. Finale"               | 80
 }
+
+pub Movement is Json
 
 const strings: List<Part> = [:violin_1, :violin_2, :viola, :cello, :bass]
 const flutes: List<Part> = [:flute_1, :flute_2]

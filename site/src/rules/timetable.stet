@@ -1,0 +1,74 @@
+// Turns a session's running order into start times, with breaks where the break rule puts them.
+import json { Json }
+import ./calendar { Session }
+import ./program { Movement }
+
+// The orchestra plays for at most this many minutes on end, and then has a break.
+pub const longest_stretch = 90
+pub const break_minutes = 15
+
+// A break never interrupts a slot, so no slot can be longer than a stretch.
+pub type Minutes = Int where 1 <= it <= longest_stretch
+
+// Some or all of a movement's rehearsal time, in one session.
+pub data Slot { key id: Int, movement: Movement, minutes: Minutes, session: Session }
+pub Slot is Json
+
+// `playing_since` is when the session began, or when its latest break ended.
+pub data Timed { slot: Slot, start: Int, end: Int, playing_since: Int, follows_break: Bool }
+
+pub fn timetable(opening: Int, slots: [Slot]) -> List<Timed> {
+  // Each slot gets all of its minutes, in the order given.
+  claim result.size == slots.size
+  claim every i, it in result {
+    it.slot == slots[i] and it.end == it.start + slots[i].minutes
+  }
+
+  // Each starts when the one before it ends, or a break later.
+  claim every i, it in result {
+    if i == 0 {
+      it.start == opening and not it.follows_break
+    } else {
+      it.start == result[i - 1].end + if it.follows_break { break_minutes } else { 0 }
+    }
+  }
+
+  // No stretch is too long, and a break only comes where the stretch would otherwise be.
+  claim every i, it in result {
+    it.playing_since
+      == if i == 0 or it.follows_break { it.start } else { result[i - 1].playing_since }
+  }
+
+  claim every it in result { it.end - it.playing_since <= longest_stretch }
+  claim every i in 1..result.size {
+    played = result[i - 1].end - result[i - 1].playing_since
+    result[i].follows_break == (played + slots[i].minutes > longest_stretch)
+  }
+
+  var times = List<Timed>(), now = opening, playing_since = opening
+  for slot in slots {
+    invariant now == (times.last()?.end else opening)
+    invariant playing_since == (times.last()?.playing_since else opening)
+
+    follows_break = now - playing_since + slot.minutes > longest_stretch
+    if follows_break {
+      now += break_minutes
+      playing_since = now
+    }
+
+    times.push(Timed { slot, start: now, end: now + slot.minutes, playing_since, follows_break })
+    now += slot.minutes
+  }
+
+  times
+}
+
+// The timetable of one session, out of a whole week's slots.
+pub fn times_in(session: Session, slots: [Slot]) -> List<Timed> {
+  timetable(session.start, slots.filter(slot => slot.session == session))
+}
+
+// When the last note of a session is played.
+pub fn finish(session: Session, slots: [Slot]) -> Int {
+  times_in(session, slots).last()?.end else session.start
+}

@@ -1,0 +1,23 @@
+fn starts(lengths: [Minutes]) -> List<Int> {
+  slots =
+    lengths.map(minutes => Slot { id: 0, movement: :strauss, minutes, session: :monday_evening })
+  timetable(0, slots).map(timed => timed.start)
+}
+
+test "ninety minutes need no break, and ninety-one do" {
+  expect starts([40, 50]) == [0, 40]
+  expect starts([40, 51]) == [0, 55]
+}
+
+test "the count starts again after a break" { expect starts([60, 40, 50, 5]) == [0, 75, 115, 180] }
+
+test "the order decides how many breaks there are" {
+  expect starts([20, 25, 80]) == [0, 20, 60]
+  expect starts([20, 80, 25]) == [0, 35, 130]
+}
+
+test "a session is timed from its own slots" {
+  slots = [Slot { id: 1, movement: :strauss, minutes: 45, session: :monday_evening }]
+  expect finish(:monday_evening, slots) == calendar.at(19, 45)
+  expect finish(:friday_morning, slots) == calendar.at(10, 0)
+}
