@@ -33,6 +33,11 @@ pub fn timetable(opening: Int, slots: [Slot]) -> List<Timed> {
     }
   }
 
+  // No two overlap.
+  claim every i, later in result {
+    every j in 0..i { result[j].end <= later.start }
+  }
+
   // No stretch is too long, and a break only comes where the stretch would otherwise be.
   claim every i, it in result {
     it.playing_since
@@ -47,6 +52,7 @@ pub fn timetable(opening: Int, slots: [Slot]) -> List<Timed> {
 
   var times = List<Timed>(), now = opening, playing_since = opening
   for slot in slots {
+    invariant every it in times { it.end <= now }
     invariant now == (times.last()?.end else opening)
     invariant playing_since == (times.last()?.playing_since else opening)
 

@@ -1,0 +1,96 @@
+// When each player has to be at a session, and what they're doing while they're there.
+import ./calendar { Session }
+import ./roster { Player }
+import ./timetable { Slot, Timed, times_in }
+
+// A player is called for `from`, and released at `until`.
+pub data Call { from: Int, until: Int }
+
+pub type Activity = playing | waiting | absent
+
+// Minutes spent playing and waiting. A break is everyone's, so it counts as neither.
+pub data Tally { playing: Int, waiting: Int }
+
+fn Call.covers(self, timed: Timed) -> Bool { @from <= timed.start and timed.end <= @until }
+
+pub fn call_for(player: Player, times: [Timed]) -> Call? {
+  // A player is called if they play anything, and only then.
+  claim (result is none) == every it in times { not it.slot.movement.needs(player) }
+
+  // The call covers everything that they play.
+  claim if result is some(call) {
+    every it in times {
+      if it.slot.movement.needs(player) { call.from <= it.start and it.end <= call.until }
+    }
+  }
+
+  // It begins with something that they play, and ends with something that they play.
+  claim if result is some(call) {
+    (any it in times { it.slot.movement.needs(player) and it.start == call.from })
+      and (any it in times { it.slot.movement.needs(player) and it.end == call.until })
+  }
+
+  var call: Call? = none
+  for timed in times {
+    if not timed.slot.movement.needs(player) { continue }
+    so_far = call else Call { from: timed.start, until: timed.end }
+    call = Call { from: min(so_far.from, timed.start), until: max(so_far.until, timed.end) }
+  }
+
+  call
+}
+
+// One player's part in one session.
+pub type Attendance { pub readonly player: Player, pub readonly call: Call? }
+
+pub fn Attendance.new(player: Player, times: [Timed]) -> Attendance {
+  Attendance { player, call: call_for(player, times) }
+}
+
+pub fn Attendance.during(self, timed: Timed) -> Activity {
+  if timed.slot.movement.needs(@player) { return :playing }
+  if @call is some(call) and call.covers(timed) { :waiting } else { :absent }
+}
+
+// `rows` is some or all of the session's timetable.
+pub fn Attendance.tally(self, rows: [Timed]) -> Tally {
+  claim result.playing == rows.sum(it => if @during(it) == :playing { it.slot.minutes } else { 0 })
+  claim result.waiting == rows.sum(it => if @during(it) == :waiting { it.slot.minutes } else { 0 })
+
+  var playing = 0, waiting = 0
+  for timed in rows {
+    match @during(timed) {
+      :playing => playing += timed.slot.minutes
+      :waiting => waiting += timed.slot.minutes
+      :absent => {}
+    }
+  }
+
+  Tally { playing, waiting }
+}
+
+// Someone waits just when they sit a row out between two that they play in. So nobody is kept
+// before their first entry or after their last.
+pub proof fn waits_only_between_entries(
+  player: Player,
+  session: Session,
+  slots: [Slot],
+  row: Size,
+) {
+  require row < slots.size
+
+  spec times = timetable.timetable(session.start, slots)
+  spec has_played = any i in 0..row { slots[i].movement.needs(player) }
+  spec will_play = any i in row + 1..slots.size { slots[i].movement.needs(player) }
+  claim (Attendance(player, times).during(times[row]) == :waiting)
+    == (has_played and will_play and not slots[row].movement.needs(player))
+}
+
+// The minutes that people wait in one session, added up over everyone.
+pub fn waiting_in(times: [Timed]) -> Int {
+  Player.all.sum(player => Attendance(player, times).tally(times).waiting)
+}
+
+pub fn total_waiting(slots: [Slot]) -> Int {
+  Session.all.sum(session => waiting_in(times_in(session, slots)))
+}
