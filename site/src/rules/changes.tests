@@ -1,0 +1,38 @@
+const slots: List<Slot> = [
+  Slot { id: 1, movement: :brahms_4, minutes: 30, session: :monday_evening },
+  Slot { id: 2, movement: :brahms_2, minutes: 30, session: :monday_evening },
+  Slot { id: 3, movement: :strauss, minutes: 45, session: :friday_morning },
+  Slot { id: 4, movement: :brahms_4, minutes: 50, session: :friday_morning },
+]
+
+fn on_friday(before: Int?) -> Place { Place { session: :friday_morning, before } }
+
+// The ids and minutes that a session has after a change.
+fn after(change: Change, session: Session) -> List<(Int, Int)> {
+  changed = change.applied_to(slots) else panic("the change should make sense")
+  changed.filter(slot => slot.session == session).map(slot => (slot.id, Int(slot.minutes)))
+}
+
+test "slots move together, and keep their order" {
+  expect after(:move([1, 2], on_friday(4)), :friday_morning) == [(3, 45), (1, 30), (2, 30), (4, 50)]
+  expect after(:move([1, 2], on_friday(4)), :monday_evening).is_empty()
+  expect after(:move([3], on_friday(none)), :friday_morning) == [(4, 50), (3, 45)]
+}
+
+test "a split sends some minutes on, and leaves the rest" {
+  expect after(:split(2, 10, on_friday(3)), :monday_evening) == [(1, 30), (2, 20)]
+  expect after(:split(2, 10, on_friday(3)), :friday_morning) == [(5, 10), (3, 45), (4, 50)]
+}
+
+test "a split has to leave time on both sides" {
+  expect Change.split(2, each(-5, 0, 30, 31, 900), on_friday(none)).applied_to(slots) is none
+}
+
+test "a join gives one part's minutes to another" {
+  expect after(:join(1, 4), :monday_evening) == [(2, 30)]
+  expect after(:join(1, 4), :friday_morning) == [(3, 45), (4, 80)]
+}
+
+test "only two parts of the same movement can be joined" {
+  expect Change.join(1, each(1, 2, 99)).applied_to(slots) is none
+}
