@@ -15,12 +15,22 @@ pub fn minutes_of(movement: Movement, slots: [Slot]) -> Int {
   slots.sum(slot => if slot.movement == movement { slot.minutes } else { 0 })
 }
 
+fn count_of(id: Int, slots: [Slot]) -> Int { slots.count(slot => slot.id == id) }
+
+pub fn has_distinct_ids(slots: [Slot]) -> Bool {
+  claim result == every id: Int { count_of(id, slots) <= 1 }
+
+  slots.all(slot => count_of(slot.id, slots) <= 1)
+}
+
 // Returns none for a change that makes no sense, such as a split that leaves nothing behind.
 pub fn Change.applied_to(self, slots: [Slot]) -> List<Slot>? {
   // No movement loses or gains a minute.
   claim if result is some(changed) {
     every movement: Movement { minutes_of(movement, changed) == minutes_of(movement, slots) }
   }
+
+  claim if result is some(changed) and has_distinct_ids(slots) { has_distinct_ids(changed) }
 
   match self {
     :move(ids, to) => moved(slots, ids, to)
@@ -40,9 +50,14 @@ pub fn next_id(slots: [Slot]) -> Int {
 
 fn moved(slots: [Slot], ids: [Int], to: Place) -> List<Slot> {
   claim every movement: Movement { minutes_of(movement, result) == minutes_of(movement, slots) }
+  claim every id: Int { count_of(id, result) == count_of(id, slots) }
 
   var going = List<Slot>(), staying = List<Slot>()
   for at, slot in slots {
+    invariant every id: Int {
+      count_of(id, going) + count_of(id, staying) == count_of(id, slots[..at])
+    }
+
     invariant every movement: Movement {
       minutes_of(movement, going) + minutes_of(movement, staying)
         == minutes_of(movement, slots[..at])
@@ -61,6 +76,10 @@ fn moved(slots: [Slot], ids: [Int], to: Place) -> List<Slot> {
 fn inserted(slots: [Slot], added: [Slot], before: Int?) -> List<Slot> {
   claim every movement: Movement {
     minutes_of(movement, result) == minutes_of(movement, slots) + minutes_of(movement, added)
+  }
+
+  claim every id: Int {
+    count_of(id, result) == count_of(id, slots) + count_of(id, added)
   }
 
   at = position(slots, before) else slots.size

@@ -1,0 +1,25 @@
+// The week as the conductor sent it, which keeps the rules but leaves a lot of people waiting.
+import ./calendar { Session }
+import ./program { Movement }
+import ./timetable { Minutes, Slot }
+import ./week { Week }
+
+table running_order(session: Session) -> List<(Movement, Minutes)> {
+  :monday_evening     => [(:brahms_4, 30), (:brahms_2, 30), (:brahms_3, 25), (:brahms_4, 25)]
+  :tuesday_afternoon  => [(:ravel_1, 15), (:ravel_2, 25), (:ravel_3, 45), (:strauss, 25)]
+  :tuesday_evening    => [(:beethoven_1, 40), (:beethoven_2, 30), (:brahms_1, 30)]
+  :thursday_afternoon => [(:ravel_4, 30), (:beethoven_3, 45), (:ravel_5, 15)]
+  :thursday_evening   => [(:brahms_1, 40)]
+  :friday_morning     => [(:ravel_5, 20), (:strauss, 20), (:beethoven_1, 30), (:brahms_4, 25)]
+}
+
+pub fn first_draft() -> Week {
+  var slots = List<Slot>()
+  for session in Session.all {
+    for (movement, minutes) in running_order(session) {
+      slots.push(Slot { id: slots.size + 1, movement, minutes, session })
+    }
+  }
+
+  Week.from_slots(slots) else panic("the first draft breaks a rule")
+}
