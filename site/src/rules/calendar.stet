@@ -21,6 +21,8 @@ pub Session is Json
 
 pub fn at(hour: u8, minute: u8) -> Int { Int(hour) * 60 + minute }
 
+pub fn Day.sessions(self) -> List<Session> { Session.all.filter(session => session.day == self) }
+
 // Such as "Monday evening".
 pub fn Session.title(self) -> Text { "{@day.title} {@period.lower_ascii()}" }
 

@@ -6,7 +6,7 @@ import ./week { Week }
 
 table running_order(session: Session) -> List<(Movement, Minutes)> {
   :monday_evening     => [(:brahms_4, 30), (:brahms_2, 30), (:brahms_3, 25), (:brahms_4, 25)]
-  :tuesday_afternoon  => [(:ravel_1, 15), (:ravel_2, 25), (:ravel_3, 45), (:strauss, 25)]
+  :tuesday_afternoon  => [(:ravel_1, 15), (:strauss, 25), (:ravel_3, 45), (:ravel_2, 25)]
   :tuesday_evening    => [(:beethoven_1, 40), (:beethoven_2, 30), (:brahms_1, 30)]
   :thursday_afternoon => [(:ravel_4, 30), (:beethoven_3, 45), (:ravel_5, 15)]
   :thursday_evening   => [(:brahms_1, 40)]

@@ -1,0 +1,103 @@
+// The week as the rows of an outline: days, sessions, works and movements, each with its lamps.
+import ./calendar { Day, Session }
+import ./calls { Attendance }
+import ./roster { Player }
+import ./timetable { Slot, Timed, times_in }
+
+pub type Level = day | session | work | movement
+
+// A row that holds several movements may have a player in some of them and waiting in others.
+pub type Glow = playing | waiting | both | unlit
+
+// The minutes that one player spends playing and waiting during one row.
+pub data Lamp { key player: Player, playing: Int, waiting: Int }
+
+pub fn Lamp.glow(self) -> Glow { glow_for(@playing > 0, @waiting > 0) }
+
+table glow_for(plays: Bool, waits: Bool) -> Glow {
+  true  | false => :playing
+  false | true  => :waiting
+  true  | true  => :both
+  false | false => :unlit
+}
+
+// `times` has all that's rehearsed under the row. A day's `session` is its first.
+pub data Row {
+  key id: Text,
+  parent: Text?,
+  level: Level,
+  title: Text,
+  session: Session,
+  times: List<Timed>,
+  lamps: List<Lamp>,
+}
+
+pub fn Row.minutes(self) -> Int { @times.sum(timed => Int(timed.slot.minutes)) }
+pub fn Row.waiting(self) -> Int { @lamps.sum(lamp => lamp.waiting) }
+pub fn Row.playing_count(self) -> Int { @lamps.count(lamp => lamp.playing > 0) }
+pub fn Row.waiting_count(self) -> Int { @lamps.count(lamp => lamp.waiting > 0) }
+
+// The rows from top to bottom.
+pub fn rows_of(slots: [Slot]) -> List<Row> { Day.all.flat_map(day => day_rows(day, slots)) }
+
+fn day_rows(day: Day, slots: [Slot]) -> List<Row> {
+  below = day.sessions().flat_map(session => session_rows(session, slots))
+  sessions = below.filter(row => row.level == :session)
+
+  // Everyone is released between a day's sessions, so its lamps only add theirs up.
+  lamps = Player.all.map(player => Lamp {
+    player,
+    playing: sessions.sum(row => row.lamps[Int(player)].playing),
+    waiting: sessions.sum(row => row.lamps[Int(player)].waiting),
+  })
+
+  times = sessions.flat_map(row => row.times)
+  session = sessions[0].session
+  [Row { id: day.name, parent: none, level: :day, title: day.title, session, times, lamps }] + below
+}
+
+// A session with everyone's calls, which all of its rows share.
+type Sitting { session: Session, attendances: List<Attendance> }
+
+fn Sitting.row(self, level: Level, id: Str, parent: Str, title: Str, times: [Timed]) -> Row {
+  lamps = @attendances.map(attendance => {
+    tally = attendance.tally(times)
+    Lamp { player: attendance.player, playing: tally.playing, waiting: tally.waiting }
+  })
+
+  Row { id, parent: Text(parent), level, title, session: @session, times, lamps }
+}
+
+fn session_rows(session: Session, slots: [Slot]) -> List<Row> {
+  times = times_in(session, slots)
+  sitting = Sitting { session, attendances: Player.all.map(player => Attendance(player, times)) }
+
+  var rows: List<Row> = [
+    sitting.row(:session, session.name, session.day.name, session.period, times),
+  ]
+  for run in runs_of_one_work(times) {
+    work_id = "work-{run[0].slot.id}"
+    rows.push(
+      sitting.row(:work, work_id, session.name, run[0].slot.movement.work.full_title(), run)
+    )
+    for timed in run {
+      rows.push(sitting.row(:movement, "slot-{timed.slot.id}", work_id, timed.slot.movement.title, [
+        timed,
+      ]))
+    }
+  }
+
+  rows
+}
+
+// A work's row isn't stored. It stands over each run of that work's movements, so it appears,
+// divides and goes as they move.
+fn runs_of_one_work(times: [Timed]) -> List<List<Timed>> {
+  var runs = List<List<Timed>>()
+  for i, timed in times {
+    if i == 0 or times[i - 1].slot.movement.work != timed.slot.movement.work { runs.push([]) }
+    runs[runs.size - 1].push(timed)
+  }
+
+  runs
+}
