@@ -37,6 +37,20 @@ pub fn Row.waiting(self) -> Int { @lamps.sum(lamp => lamp.waiting) }
 pub fn Row.playing_count(self) -> Int { @lamps.count(lamp => lamp.playing > 0) }
 pub fn Row.waiting_count(self) -> Int { @lamps.count(lamp => lamp.waiting > 0) }
 
+// Days and sessions are fixed by the hall's bookings.
+pub fn Row.is_movable(self) -> Bool { @level is :work | :movement }
+
+// If a break comes just above this row, the time that it ends. A break before a work's first
+// movement goes above the work's own row.
+pub fn Row.break_before(self) -> Int? {
+  first = try @times.first()
+  is_topmost = @is_movable() and @parent != row_id(:work, first.slot.id)
+  if is_topmost and first.follows_break { first.start } else { none }
+}
+
+// The id of a work's or a movement's row, which is named for the first slot under it.
+pub fn row_id(level: Level, slot_id: Int) -> Text { "{level.name}-{slot_id}" }
+
 // The rows from top to bottom.
 pub fn rows_of(slots: [Slot]) -> List<Row> { Day.all.flat_map(day => day_rows(day, slots)) }
 
@@ -76,14 +90,20 @@ fn session_rows(session: Session, slots: [Slot]) -> List<Row> {
     sitting.row(:session, session.name, session.day.name, session.period, times),
   ]
   for run in runs_of_one_work(times) {
-    work_id = "work-{run[0].slot.id}"
+    work_id = row_id(:work, run[0].slot.id)
     rows.push(
       sitting.row(:work, work_id, session.name, run[0].slot.movement.work.full_title(), run)
     )
     for timed in run {
-      rows.push(sitting.row(:movement, "slot-{timed.slot.id}", work_id, timed.slot.movement.title, [
-        timed,
-      ]))
+      rows.push(
+        sitting.row(
+          :movement,
+          row_id(:movement, timed.slot.id),
+          work_id,
+          timed.slot.movement.title,
+          [timed],
+        )
+      )
     }
   }
 

@@ -7,12 +7,12 @@ fn lamp(id: Str, player: Player) -> Lamp {
 }
 
 test "a lamp is green while playing, amber while waiting, and otherwise unlit" {
-  expect lamp("slot-1", :ingrid).glow() == :playing
-  expect lamp("slot-2", :ingrid).glow() == :waiting
+  expect lamp("movement-1", :ingrid).glow() == :playing
+  expect lamp("movement-2", :ingrid).glow() == :waiting
   expect lamp("work-1", :ingrid).glow() == :both
 
   // The celesta isn't called until Laideronnette, and is released after it.
-  expect [6, 7, 8].map(id => lamp("slot-{id}", :wen).glow()) == [:unlit, :playing, :unlit]
+  expect [6, 7, 8].map(id => lamp("movement-{id}", :wen).glow()) == [:unlit, :playing, :unlit]
 }
 
 test "a day adds up its sessions, and not the time between them" {

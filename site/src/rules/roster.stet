@@ -104,3 +104,9 @@ pub const soloist = Player.mira
 pub fn Player.chair(self) -> Text {
   if @doubles is some(second) { "{@part.title} / {second.title}" } else { @part.title }
 }
+
+pub fn Section.players(self) -> List<Player> {
+  Player.all.filter(player => player.part.section == self)
+}
+
+expect Section.all.flat_map(section => section.players()) == Player.all

@@ -1,0 +1,44 @@
+// Ways for the page tests to read the page.
+import test_tabs { BrowserTab, css, open_blank_tab }
+import ./rules/roster { Section }
+
+// The window is tall enough for every row to be drawn.
+pub fn open_planner() -> BrowserTab {
+  tab = open_blank_tab()
+  tab.resize(1440, 2000)
+  tab.visit("/")
+  tab
+}
+
+pub fn row(id: Str, part: Str = "") -> Text { css("[data-row={id}] {part}") }
+
+pub fn total(tab: BrowserTab) -> Text { tab.texts(css(".total strong"))[0] }
+
+// The first few movements of the week, each as "19:00 IV. Finale".
+pub fn order(tab: BrowserTab, count: Size) -> List<Text> {
+  starts = tab.texts(css("[data-level=movement] .start"))
+  titles = tab.texts(css("[data-level=movement] .title"))
+  List.filled_by(count, i => "{starts[i]} {titles[i]}")
+}
+
+// A row's lamps by section, with G for green, A for amber, ~ for both and . for unlit.
+pub fn lamps(tab: BrowserTab, id: Str) -> Text {
+  banks = Section.all.map(section => {
+    List
+      .filled_by(section.players().size, i => {
+        lamp = row(id, ".bank:nth-child({Int(section) + 1}) .lamp:nth-child({i + 1})")
+        Text(letter(tab.attribute(lamp, "data-glow") else ""))
+      })
+      .join("")
+  })
+
+  banks.join(" ")
+}
+
+table letter(glow: Str) -> Str {
+  "playing" => "G"
+  "waiting" => "A"
+  "both"    => "~"
+  "unlit"   => "."
+  else      => "?"
+}

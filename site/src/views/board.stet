@@ -1,0 +1,40 @@
+// The outline, with a strip of lamps beside every row.
+import extra/tree_view
+import extra/viewers/trees
+import ../plan
+import ../rules/outline { Row }
+import ./lamps { SectionNames }
+import ./row_cells { BreakLine, RowCells }
+
+pub view Board() {
+  live outline = trees.from_records(plan.rows, item_for, row => row.parent)
+  live tree = tree_view.tree(
+    @outline,
+    selected: plan.selected.id,
+    selects_branches: true,
+    on.select: plan.select(value),
+  )
+
+  <div class="board">
+    <div class="cells headings">
+      <span class="what">"Running order"</span>
+      <span class="start">"Start"</span>
+      <SectionNames/>
+      <span class="wait">"Waiting"</span>
+    </div>
+    <tree_view.Rows tree={@tree} label="Rehearsal week">
+      view row(it) {
+        if plan.row(it.id) is some(row) {
+          if row.break_before() is some(end) { <BreakLine end={end}/> }
+          <tree_view.TreeRow tree={@tree} row={it} data-row={row.id} data-level={row.level.name}>
+            <RowCells row={row}/>
+          </tree_view.TreeRow>
+        }
+      }
+    </tree_view.Rows>
+  </div>
+}
+
+fn item_for(row: Row) -> trees.Item {
+  trees.Item { id: row.id, label: row.title, starts_open: true }
+}

@@ -1,0 +1,46 @@
+import test_tabs { css, role, wait }
+import ../helpers { open_planner, order, total }
+
+with test_tabs
+
+test "the outline shows start times, breaks and the time that's left" {
+  tab = open_planner()
+  expect order(tab, 4) == [
+    "19:00 IV. Finale",
+    "19:30 II. Andante sostenuto",
+    "20:00 III. Un poco allegretto",
+    "20:40 IV. Finale",
+  ]
+  expect tab.texts(css(".break .start")) == ["20:25", "15:25", "20:10", "11:10"]
+  expect tab.texts(css("[data-level=movement] .minutes"))[..2] == ["30 of 80 min", "30 min"]
+  expect tab.texts(css("[data-level=session] .minutes"))
+    == [25, 25, 35, 60, 110, 70].map(free => "{free} min free")
+  expect tab.is_visible(helpers.row("monday_evening", ".away"))
+  expect not tab.is_visible(helpers.row("friday_morning", ".away"))
+}
+
+test "the lamps show who plays, who waits and who isn't there, in score order" {
+  tab = open_planner()
+  expect helpers.lamps(tab, "movement-2")
+    == "GG GG GG GGG GGAA GG AAA G. .. . GGGGGG GGGGG GGGG GGG GG"
+  expect helpers.lamps(tab, "movement-6")
+    == "GG GG GG GGG GGGG .. ... .. A. . AAAAAA AAAAA AAAA AAA AA"
+  expect helpers.lamps(tab, "monday") == "GG GG GG GG~ GG~~ GG ~~~ ~. .. . GGGGGG GGGGG GGGG GGG GG"
+}
+
+test "waiting is added up over everyone, for each day and for the week" {
+  tab = open_planner()
+
+  // On Monday five people wait for 30 minutes, and five for 25.
+  expect tab.texts(css("[data-level=day] .wait"))
+    == ["4 h 35 min", "11 h 45 min", "2 h 15 min", "9 h"]
+  expect total(tab) == "27 h 35 min"
+}
+
+test "a lamp says whose it is" {
+  tab = open_planner()
+  tab.hover(helpers.row("tuesday_evening", "[data-player=tomas]"))
+  wait(1s)
+  expect tab.texts(role(:tooltip))
+    == ["Tomás Herrera, Oboe 2 / English horn: plays 1 h 10 min, waits 30 min"]
+}

@@ -1,0 +1,13 @@
+/* The masthead, and the frame that fills the window. */
+.app { display: flex; flex-direction: column; height: 100dvh; background: var(--hall); }
+
+.masthead { display: flex; align-items: center; gap: 0.5rem 2rem; padding: 0.9rem 1.25rem 0.4rem; }
+.masthead hgroup { margin-right: auto; }
+.masthead h1 { margin: 0; color: var(--brass); font-size: 1.6rem; font-weight: 500; }
+.masthead p { margin: 0; }
+
+.total { display: grid; justify-items: end; color: var(--muted-foreground); font-size: 0.8rem; }
+.total strong { color: var(--waiting); font-size: 2rem; font-weight: 600; font-variant-numeric: tabular-nums; line-height: 1.1; text-shadow: 0 0 18px #ffa51f55; white-space: nowrap; }
+
+.bar { display: flex; flex-wrap: wrap; align-items: center; gap: 0.4rem 1.5rem; padding: 0.25rem 1.25rem 0.5rem; border-bottom: 1px solid var(--rule); }
+.desk { display: flex; flex: 1; min-height: 0; }
