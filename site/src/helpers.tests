@@ -42,3 +42,7 @@ table letter(glow: Str) -> Str {
   "unlit"   => "."
   else      => "?"
 }
+
+pub fn select(tab: BrowserTab, id: Str) { tab.click(row(id, ".title")) }
+
+pub fn news(tab: BrowserTab) -> Text { tab.texts(css(".news")).join("") }

@@ -1,15 +1,85 @@
 // The week that's being planned, and the row that's selected in it.
+import extra/undo
+import widgets/toasts
 import ./rules/calls { total_waiting }
+import ./rules/changes { Change, Place }
+import ./rules/moves { Direction }
+import ./rules/week { Week }
+import ./rules/words { clock, effect, reason }
 import ./rules/first_draft { first_draft }
-import ./rules/outline { Row, rows_of }
+import ./rules/outline { Level, Row, rows_of }
+
+// Undo brings back the selection too, so that it's plain what was undone.
+data Snapshot { week: Week, selected_id: Text }
 
 pub var week = first_draft()
-var selected_id = "movement-2"
+var selected_id = "movement-4"
+var history = undo.History<Snapshot>.new()
+
+// A sentence about the latest change.
+pub var news = ""
 
 pub live rows = rows_of(@week.slots)
 pub live waiting = total_waiting(@week.slots)
 pub live selected = row(@selected_id) else @rows[0]
+pub live can_undo = @history.can_undo()
+pub live can_redo = @history.can_redo()
 
 pub fn row(id: Str) -> Row? { @rows.first_where(it => it.id == id) }
 
 pub fn select(id: Str) { @selected_id = id }
+
+pub fn step(direction: Direction) {
+  if not @selected.is_movable() { return refuse("Days and sessions stay as they're booked.") }
+  place = moves.step(@selected, direction, @rows)
+    else return refuse("The week has no {direction.name} place.")
+  move(copy @selected, place)
+}
+
+pub fn move(moved: Row, place: Place) {
+  change = moves.move_to(moved, place, @week.slots) else return
+  make(change, "Moved {moved.full_title()} to", moved.level, moved.times[0].slot.id)
+}
+
+// Makes a change, or says why not. It then selects the row at `level` that has the slot `slot_id`,
+// and ends the sentence `deed` with where that is.
+fn make(change: Change, deed: Str, level: Level, slot_id: Int) {
+  var next = copy @week
+  next.apply(change) catch refusal { return refuse(reason(refusal)) }
+
+  added = total_waiting(next.slots) - @waiting
+  @history.record(snapshot())
+  @week = next
+
+  landed = @rows.first_where(it => it.level == level and it.slot_ids().has(slot_id))
+    else panic("every slot has its rows")
+  @selected_id = landed.id
+  @news = "{deed} {landed.session.title()} at {clock(landed.times[0].start)}: {effect(added)}."
+}
+
+// A key that's held down would otherwise pile up the same toast.
+action refuse(why: Text) {
+  skip if running for why
+
+  @news = ""
+  toasts.show("{why} Nothing was moved.", kind: :warning, duration: 6s)
+  await sleep(3s)
+}
+
+pub fn take_back() {
+  var state = snapshot()
+  if @history.undo(edit state) { restore(state, "Undone") }
+}
+
+pub fn redo() {
+  var state = snapshot()
+  if @history.redo(edit state) { restore(state, "Redone") }
+}
+
+fn snapshot() -> Snapshot { Snapshot { week: @week, selected_id: @selected_id } }
+
+fn restore(state: Snapshot, deed: Str) {
+  @news = "{deed}: {effect(total_waiting(state.week.slots) - @waiting)}."
+  @week = state.week
+  @selected_id = state.selected_id
+}

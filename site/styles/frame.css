@@ -11,3 +11,6 @@
 
 .bar { display: flex; flex-wrap: wrap; align-items: center; gap: 0.4rem 1.5rem; padding: 0.25rem 1.25rem 0.5rem; border-bottom: 1px solid var(--rule); }
 .desk { display: flex; flex: 1; min-height: 0; }
+.tools { --gap: 0.25rem; }
+
+.news { min-height: 2rem; margin: 0; padding: 0.35rem 1.25rem; border-top: 1px solid var(--rule); color: var(--brass); font-size: 0.85rem; }

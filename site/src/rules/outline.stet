@@ -32,10 +32,20 @@ pub data Row {
   lamps: List<Lamp>,
 }
 
+pub fn Row.slot_ids(self) -> List<Int> { @times.map(timed => timed.slot.id) }
 pub fn Row.minutes(self) -> Int { @times.sum(timed => Int(timed.slot.minutes)) }
 pub fn Row.waiting(self) -> Int { @lamps.sum(lamp => lamp.waiting) }
 pub fn Row.playing_count(self) -> Int { @lamps.count(lamp => lamp.playing > 0) }
 pub fn Row.waiting_count(self) -> Int { @lamps.count(lamp => lamp.waiting > 0) }
+
+// A name that makes sense away from the outline.
+pub fn Row.full_title(self) -> Text {
+  match @level {
+    :session => @session.title()
+    :movement => @times[0].slot.movement.full_title()
+    :day | :work => @title
+  }
+}
 
 // Days and sessions are fixed by the hall's bookings.
 pub fn Row.is_movable(self) -> Bool { @level is :work | :movement }

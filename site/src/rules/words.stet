@@ -1,4 +1,6 @@
-// How the page writes times.
+// How the page writes times, and explains what a change did or why it was refused.
+import ./roster { soloist }
+import ./week { Refusal }
 
 // Such as "19:05".
 pub fn clock(time: Int) -> Text { "{(time / 60).zero_pad(2)}:{(time % 60).zero_pad(2)}" }
@@ -9,6 +11,24 @@ pub fn duration(minutes: Int) -> Text {
   if minutes < 60 { return "{minutes} min" }
   if minutes % 60 == 0 { return "{minutes / 60} h" }
   "{minutes / 60} h {minutes % 60} min"
+}
+
+// What a change does to the total waiting, given how many minutes it adds.
+pub fn effect(added: Int) -> Text {
+  if added == 0 { return "no change in waiting" }
+  "{duration(added.abs())} {if added < 0 { "less" } else { "more" }} waiting"
+}
+
+pub fn reason(refusal: Refusal) -> Text {
+  match refusal {
+    :soloist_away(session) =>
+      "The concerto needs {soloist.full_name}, who is away on {session.title()}."
+    :overrun(session, finish, breaks) => {
+      counting = if breaks == 0 { "" } else { ", counting {breaks.with_noun("break", "breaks")}" }
+      "{session.title()} would run {duration(finish - session.end)} past {clock(session.end)}{counting}."
+    }
+    :senseless => "That doesn't fit the week as it is now."
+  }
 }
 
 expect span(545, 1290) == "09:05–21:30"

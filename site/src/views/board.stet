@@ -15,6 +15,15 @@ pub view Board() {
     on.select: plan.select(value),
   )
 
+  live current_id = @tree.row(@tree.shown.current).id
+
+  // The selection follows the arrow keys, so that the row they're on is the one that gets moved.
+  task follow_keys {
+    restart on @current_id
+
+    plan.select(@current_id)
+  }
+
   <div class="board">
     <div class="cells headings">
       <span class="what">"Running order"</span>

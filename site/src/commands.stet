@@ -1,0 +1,21 @@
+// The keyboard's shortcuts, and what they do.
+import widgets/shortcuts
+import ./plan
+
+pub type Command = earlier | later | undo | redo
+
+pub const all: List<shortcuts.Command<Command>> = [
+  shortcuts.Command { id: :earlier, label: "Move the row earlier", keys: "alt+up" },
+  shortcuts.Command { id: :later, label: "Move the row later", keys: "alt+down" },
+  shortcuts.Command { id: :undo, label: "Undo", keys: "mod+z" },
+  shortcuts.Command { id: :redo, label: "Redo", keys: "mod+shift+z" },
+]
+
+pub fn run(command: Command) {
+  match command {
+    :earlier => plan.step(:earlier)
+    :later => plan.step(:later)
+    :undo => plan.take_back()
+    :redo => plan.redo()
+  }
+}

@@ -1,0 +1,73 @@
+import test_tabs { css }
+import ./helpers { news, open_planner, order, select, total }
+
+with test_tabs
+
+test "the keys take a movement up the evening, and the trombones stop waiting" {
+  tab = open_planner()
+  select(tab, "movement-3")
+  tab.press("down")
+  tab.press("alt+up")
+  expect news(tab) == "Moved Brahms IV. Finale to Monday evening at 20:00: 2 h 5 min less waiting."
+  tab.press("alt+up")
+  expect order(tab, 4) == [
+    "19:00 IV. Finale",
+    "19:30 IV. Finale",
+    "19:55 II. Andante sostenuto",
+    "20:40 III. Un poco allegretto",
+  ]
+
+  // Only two horns still wait on Monday, for 30 minutes each.
+  expect total(tab) == "24 h"
+}
+
+test "a work steps past a whole work, and joins up with the rest of itself" {
+  tab = open_planner()
+  select(tab, "work-7")
+  tab.press("alt+up")
+  expect order(tab, 8)[4..]
+    == ["14:00 I. Pavane", "14:15 III. Laideronnette", "15:00 II. Tom Thumb", "15:40 Andante"]
+  expect tab.texts(css("[aria-selected=true] .minutes")) == ["85 min"]
+}
+
+test "a step crosses into the next session, and back" {
+  tab = open_planner()
+  before = order(tab, 19)
+  select(tab, "movement-5")
+  tab.press("alt+up")
+  expect order(tab, 6)[4..] == ["21:05 I. Pavane", "14:00 Andante"]
+  tab.press("alt+down")
+  expect order(tab, 19) == before
+}
+
+test "a step that's refused gives the reason once, and nothing shifts" {
+  tab = open_planner()
+  before = order(tab, 19)
+  (id, key, why) = each(
+    (
+      "movement-9",
+      "alt+up",
+      "The concerto needs Mira Castellan, who is away on Tuesday afternoon.",
+    ),
+    ("work-1", "alt+down", "Tuesday afternoon would run 1 h 40 min past 16:30, counting 2 breaks."),
+    ("movement-1", "alt+up", "The week has no earlier place."),
+    ("movement-19", "alt+down", "The week has no later place."),
+    ("monday", "alt+down", "Days and sessions stay as they're booked."),
+  )
+  select(tab, id)
+  tab.press(key)
+  tab.press(key)
+  expect tab.count(css(".toast")) == 1
+  expect tab.has_text(css(".toast"), "{why} Nothing was moved.")
+  expect order(tab, 19) == before and tab.is_disabled("Undo")
+}
+
+test "a move can be undone and redone" {
+  tab = open_planner()
+  tab.press("alt+up")
+  tab.press("ctrl+z")
+  expect total(tab) == "27 h 35 min" and tab.is_disabled("Undo")
+  expect news(tab) == "Undone: 2 h 5 min more waiting."
+  tab.click("Redo")
+  expect total(tab) == "25 h 30 min" and tab.is_disabled("Redo")
+}
