@@ -5,6 +5,7 @@ import ./commands
 import ./plan
 import ./rules/words { duration }
 import ./views/board { Board }
+import ./views/inspector { Inspector }
 import ./views/lamps { Legend }
 import ./views/toolbar { Toolbar }
 
@@ -23,7 +24,7 @@ view Page() {
       <p class="total">"Total waiting" <strong>{duration(plan.waiting)}</strong></p>
     </header>
     <div class="bar"><Legend/><Toolbar/></div>
-    <main class="desk"><Board/></main>
+    <main class="desk"><Board/><Inspector/></main>
     <p class="news" role="status">{plan.news}</p>
     <toasts.ToastList/>
     <tooltips.Tooltips/>

@@ -14,3 +14,9 @@
 .tools { --gap: 0.25rem; }
 
 .news { min-height: 2rem; margin: 0; padding: 0.35rem 1.25rem; border-top: 1px solid var(--rule); color: var(--brass); font-size: 0.85rem; }
+
+.inspector { flex: none; width: 20rem; overflow-y: auto; border-left: 1px solid var(--rule); background: var(--raised); }
+.inspector section { padding: 0.9rem 1.1rem; }
+.inspector h2 { margin: 0; color: var(--brass); font-size: 1.15rem; font-weight: 500; }
+.selection { display: grid; gap: 0.4rem; border-bottom: 1px solid var(--rule); }
+.selection p { margin: 0; }

@@ -105,6 +105,8 @@ pub fn Player.chair(self) -> Text {
   if @doubles is some(second) { "{@part.title} / {second.title}" } else { @part.title }
 }
 
+pub fn Section.is_strings(self) -> Bool { Int(self) >= Int(Section.first_violins) }
+
 pub fn Section.players(self) -> List<Player> {
   Player.all.filter(player => player.part.section == self)
 }

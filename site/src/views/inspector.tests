@@ -1,0 +1,44 @@
+import test_tabs { css }
+import ../helpers { open_planner, select }
+
+with test_tabs
+
+test "the calls say when each player comes and goes" {
+  tab = open_planner()
+  select(tab, "movement-10")
+  expect tab.texts(css(".calls h2")) == ["Calls for Tuesday evening"]
+  expect tab.texts(css(".calls strong"))
+    == ["19:00–20:10", "19:00–20:55", "19:00–20:55", "20:25–20:55", "Not called"]
+  expect tab.texts(css(".calls li p")) == [
+    "Solo violin (1)",
+    "Flute 1, Oboes, Trumpets, Timpani (6)",
+    "Clarinets, Bassoon 1, Bassoon 2, Horn 1, Horn 2, Strings (26)",
+    "Flute 2 / Piccolo, Contrabassoon, Horn 3, Horn 4 (4)",
+    "Trombones, Percussion, Harp and celesta (6)",
+  ]
+  expect tab.texts(css(".calls em")) == ["30 min waiting"]
+
+  // The amber bar is the Larghetto, at 19:40, on a scale from 19:00 to 21:30.
+  amber = css(".calls li:nth-child(2) [data-activity=waiting]")
+  expect tab.attribute(amber, "x") == "1180" and tab.attribute(amber, "width") == "30"
+  expect tab.attribute(css(".calls li:nth-child(2) svg"), "viewBox") == "1140 0 150 1"
+}
+
+test "a move lets the trombones go home sooner" {
+  tab = open_planner()
+  trombones = css(".calls li", showing: "Trombones")
+  expect tab.has_text(trombones, "19:00–21:05")
+  tab.press("alt+up")
+  tab.press("alt+up")
+  expect tab.has_text(trombones, "19:00–19:55")
+}
+
+test "a row counts people and not parts, and a day shows each of its sessions" {
+  tab = open_planner()
+  select(tab, "movement-8")
+  expect tab.is_visible("25 min · 30 playing · 0 waiting")
+  select(tab, "thursday")
+  expect tab.is_visible("2 h 10 min · 40 playing · 3 waiting")
+  expect tab.texts(css(".calls h2"))
+    == ["Calls for Thursday afternoon", "Calls for Thursday evening"]
+}
