@@ -15,3 +15,9 @@
   --waiting: #ffb02e;
   --refused: #ff8f7d;
 }
+
+/* What a change would do to the waiting, wherever that's forecast. */
+[data-verdict="better"] { color: var(--playing); }
+[data-verdict="same"] { color: var(--muted-foreground); }
+[data-verdict="worse"] { color: var(--waiting); }
+[data-verdict="refused"] { color: var(--refused); }

@@ -2,9 +2,12 @@ import widgets/shortcuts
 import widgets/toasts
 import widgets/tooltips
 import ./commands
+import ./drag
 import ./plan
+import ./rules/calls { total_waiting }
 import ./rules/words { duration }
 import ./views/board { Board }
+import ./views/drag_card { DragCard }
 import ./views/inspector { Inspector }
 import ./views/lamps { Legend }
 import ./views/toolbar { Toolbar }
@@ -21,12 +24,28 @@ view Page() {
         <h1>"Rehearsal Order Planner"</h1>
         <p>"Drag a movement or a whole work, and put out the amber lamps."</p>
       </hgroup>
-      <p class="total">"Total waiting" <strong>{duration(plan.waiting)}</strong></p>
+      <Total/>
     </header>
     <div class="bar"><Legend/><Toolbar/></div>
     <main class="desk"><Board/><Inspector/></main>
     <p class="news" role="status">{plan.news}</p>
+    <DragCard/>
     <toasts.ToastList/>
     <tooltips.Tooltips/>
   </div>
+}
+
+view Total() {
+  live waiting = total_waiting(drag.preview.slots)
+
+  <p class="total" class.nobody={@waiting == 0}>
+    if drag.outcome is some(:allowed(_, _)) {
+      "If you drop it here"
+    } else {
+      "Total waiting, all players"
+    }
+    <strong>
+      if @waiting == 0 { "Nobody waits" } else { {duration(@waiting)} }
+    </strong>
+  </p>
 }

@@ -1,5 +1,6 @@
 // The keyboard's shortcuts, and what they do.
 import widgets/shortcuts
+import ./drag
 import ./plan
 
 pub type Command = earlier | later | undo | redo
@@ -12,6 +13,9 @@ pub const all: List<shortcuts.Command<Command>> = [
 ]
 
 pub fn run(command: Command) {
+  // The rows hold still while one of them is in the hand.
+  if drag.gesture.is_lifted { return }
+
   match command {
     :earlier => plan.step(:earlier)
     :later => plan.step(:later)

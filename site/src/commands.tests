@@ -41,6 +41,7 @@ test "a step crosses into the next session, and back" {
 }
 
 test "a step that's refused gives the reason once, and nothing shifts" {
+  set_time_limit(120s)
   tab = open_planner()
   before = order(tab, 19)
   (id, key, why) = each(

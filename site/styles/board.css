@@ -27,12 +27,12 @@
 
 .board .tree { overflow: visible; outline: none; }
 .board .tree-row { position: relative; gap: 0; height: auto; padding: 0; border-radius: 0; }
-.board .tree-arrow { position: absolute; top: 0; left: var(--indent); height: 1.8rem; margin: 0; }
+.board .tree-arrow { position: absolute; top: 0; left: var(--indent); width: 1.4rem; height: 1.8rem; margin: 0; padding: 0; }
 .board .tree-row:hover { --panel: #151412; }
 .board .tree-row[aria-selected="true"] { --panel: #241d10; background: #3b2f1a; }
 
 .board [data-level="day"] { --indent: 0.5rem; border-top: 1px solid var(--rule); background: var(--raised); }
-.board [data-level="session"] { --indent: 1.1rem; }
+.board [data-level="session"] { --indent: 1.1rem; border-top: 1px solid var(--rule); }
 .board [data-level="work"] { --indent: 1.7rem; }
 .board [data-level="movement"], .break { --indent: 2.5rem; }
 
@@ -50,3 +50,14 @@
 .break { min-height: 1.4rem; color: var(--muted-foreground); }
 .break .title { font-size: 0.8rem; font-style: italic; }
 .break .strip { background-image: repeating-linear-gradient(-45deg, transparent 0 5px, #1d1b18 5px 7px); }
+
+/* Dragging. */
+.board .tree-row:is([data-level="work"], [data-level="movement"]) { cursor: grab; }
+.grip { position: absolute; top: 0.45rem; left: calc(var(--indent) + 0.35rem); width: 0.9rem; height: 0.9rem; color: #7b7263; }
+.board.dragging, .board.dragging .tree-row { cursor: grabbing; }
+.board .carried .cells { opacity: 0.4; }
+
+.board { --mark: #fff3d6; }
+.board.refusing { --mark: var(--refused); }
+.board [data-drop]::after { content: ""; position: absolute; inset: auto 0 -1px 2.5rem; z-index: 2; height: 2px; background: var(--mark); box-shadow: 0 0 8px var(--mark); }
+.board [data-drop="above"]::after { inset-block: -1px auto; }

@@ -8,6 +8,7 @@
 
 .total { display: grid; justify-items: end; color: var(--muted-foreground); font-size: 0.8rem; }
 .total strong { color: var(--waiting); font-size: 2rem; font-weight: 600; font-variant-numeric: tabular-nums; line-height: 1.1; text-shadow: 0 0 18px #ffa51f55; white-space: nowrap; }
+.total.nobody strong { color: var(--playing); text-shadow: 0 0 18px #3fd68066; }
 
 .bar { display: flex; flex-wrap: wrap; align-items: center; gap: 0.4rem 1.5rem; padding: 0.25rem 1.25rem 0.5rem; border-bottom: 1px solid var(--rule); }
 .desk { display: flex; flex: 1; min-height: 0; }
@@ -17,6 +18,6 @@
 
 .inspector { flex: none; width: 20rem; overflow-y: auto; border-left: 1px solid var(--rule); background: var(--raised); }
 .inspector section { padding: 0.9rem 1.1rem; }
-.inspector h2 { margin: 0; color: var(--brass); font-size: 1.15rem; font-weight: 500; }
+.inspector h2 { margin: 0; color: var(--brass); font: 1.2rem/1.25 var(--font-heading); }
 .selection { display: grid; gap: 0.4rem; border-bottom: 1px solid var(--rule); }
 .selection p { margin: 0; }

@@ -1,6 +1,7 @@
 // The outline, with a strip of lamps beside every row.
 import extra/tree_view
 import extra/viewers/trees
+import ../drag
 import ../plan
 import ../rules/outline { Row }
 import ./lamps { SectionNames }
@@ -24,7 +25,12 @@ pub view Board() {
     plan.select(@current_id)
   }
 
-  <div class="board">
+  <div
+    class="board"
+    class.dragging={drag.held is not none}
+    class.refusing={drag.outcome is some(:refused(_))}
+    on.touchmove={if drag.gesture.is_lifted { event.prevent_default() }}
+  >
     <div class="cells headings">
       <span class="what">"Running order"</span>
       <span class="start">"Start"</span>
@@ -35,7 +41,15 @@ pub view Board() {
       view row(it) {
         if plan.row(it.id) is some(row) {
           if row.break_before() is some(end) { <BreakLine end={end}/> }
-          <tree_view.TreeRow tree={@tree} row={it} data-row={row.id} data-level={row.level.name}>
+          <tree_view.TreeRow
+            tree={@tree}
+            row={it}
+            data-row={row.id}
+            data-level={row.level.name}
+            data-drop={drag.marked_side(row)?.name}
+            class.carried={drag.carries(row)}
+            on.pointerdown={drag.press(row, event)}
+          >
             <RowCells row={row}/>
           </tree_view.TreeRow>
         }

@@ -1,4 +1,5 @@
 // The panel beside the outline, which is about the selected row.
+import ../drag
 import ../plan
 import ../rules/calendar { Session }
 import ../rules/outline { Row }
@@ -6,19 +7,21 @@ import ../rules/words { duration }
 import ./calls_panel { Calls }
 
 pub view Inspector() {
-  live sessions: List<Session> = if plan.selected.level == :day {
-    plan.selected.session.day.sessions()
-  } else {
-    [plan.selected.session]
-  }
-
   <aside class="inspector" aria-label="Selected row">
     <section class="selection">
       <h2>{plan.selected.full_title()}</h2>
       <p class="muted">{summary(plan.selected)}</p>
     </section>
-    for session in @sessions { <Calls session={session} slots={plan.week.slots}/> }
+    for session in sessions_to_show() { <Calls session={session} slots={drag.preview.slots}/> }
   </aside>
+}
+
+// During a drag, the session that the row would land in is shown too.
+fn sessions_to_show() -> List<Session> {
+  row = plan.selected
+  if row.level == :day { return row.session.day.sessions() }
+  landing = drag.preview.slots.first_where(slot => row.slot_ids().has(slot.id))?.session
+  Session.all.filter(session => session == row.session or landing == session)
 }
 
 fn summary(row: Row) -> Text {

@@ -1,4 +1,5 @@
 // What one row of the outline shows.
+import icons { Icon }
 import ../rules/outline { Row }
 import ../rules/timetable { break_minutes }
 import ../rules/words { clock, duration, span }
@@ -7,6 +8,7 @@ import ./lamps { Strip }
 pub view RowCells(row: Row) {
   <div class="cells">
     <span class="what">
+      if row.level == :movement { <Icon name={icons.grip_vertical} class="grip"/> }
       <span class="title">{row.title}</span>
       if row.level == :session { <SessionNotes row={row}/> }
       if row.is_movable() { <span class="minutes">{length(row)}</span> }

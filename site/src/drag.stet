@@ -1,0 +1,121 @@
+// A row that's being dragged. The week isn't touched until the drop, so there's nothing for a
+// canceled drag to undo.
+import browser
+import page
+import extra/sortable/dragging
+import ./plan
+import ./rules/changes { Place }
+import ./rules/forecast { Forecast, forecast }
+import ./rules/moves
+import ./rules/outline { Row }
+
+// `inside` is the top of what a row holds.
+pub type Side = above | inside | below
+
+data Aim { row_id: Text, side: Side }
+
+var held_id: Text? = none
+var aim: Aim? = none
+
+pub live gesture = dragging.drag<Text>(
+  on.lift: lift(value),
+  on.follow: follow(),
+  on.drop: drop(),
+  on.cancel: let_go(),
+)
+
+pub live held: Row? = if @held_id is some(id) { plan.row(id) } else { none }
+
+// What a drop would do now. It's none if it would do nothing.
+pub live outcome = forecast_drop()
+
+// The week as it would be after a drop, or else as it is.
+pub live preview = if @outcome is some(:allowed(week, _)) { week } else { plan.week }
+
+pub fn press(row: Row, event: PointerEvent) {
+  if row.is_movable() { @gesture.begin(row.id, event.handle) }
+}
+
+// Where this row shows the line that marks the drop, if it does.
+pub fn marked_side(row: Row) -> Side? {
+  if @outcome is not none and @aim is some(aim) and aim.row_id == row.id { aim.side } else { none }
+}
+
+pub fn carries(row: Row) -> Bool { @held_id is some(id) and (row.id == id or row.parent == id) }
+
+fn lift(id: Str) {
+  plan.select(id)
+  @held_id = Text(id)
+  if document.query_selector("div.board") is some(board) { @gesture.capture_in(board) }
+  follow()
+}
+
+fn follow() { @aim = aim_at(@gesture.pointer) }
+
+fn drop() {
+  if copy @held is some(row) and aimed_place() is some(place) { plan.move(row, place) }
+  let_go()
+}
+
+fn let_go() {
+  @held_id = none
+  @aim = none
+}
+
+task cancel_on_escape {
+  run while @held_id is not none
+
+  await Window.wait_for_key("Escape")
+  @gesture.stop()
+  let_go()
+}
+
+task scroll_at_edges {
+  run while @held_id is not none
+
+  board = document.query_selector("div.board") else return
+  var last_frame = await Window.next_frame()
+  loop {
+    now = await Window.next_frame()
+    @gesture.scroll_near_edges(board, now - last_frame)
+    last_frame = now
+
+    // The rows may have moved under a pointer that's still.
+    follow()
+  }
+}
+
+// A point on a break aims at the row after it, and one past the last row aims below that.
+fn aim_at(point: dragging.Point) -> Aim? {
+  board = try page.rect(".board")
+  if not (board.x <= point.x <= board.x + board.width
+      and board.y <= point.y <= board.y + board.height) {
+    return none
+  }
+
+  var nearest: Aim? = none
+  for row in plan.rows {
+    box = page.rect("[data-row={row.id}]") else continue
+    nearest = Aim { row_id: row.id, side: side_of(row, point.y < box.y + box.height / 2.0) }
+    if point.y < box.y + box.height { break }
+  }
+
+  nearest
+}
+
+fn side_of(row: Row, is_upper_half: Bool) -> Side {
+  if not row.is_movable() { return :inside }
+  if is_upper_half { return :above }
+  is_open = page.rect("[data-row={row.id}][aria-expanded=true]") is not none
+  if is_open { :inside } else { :below }
+}
+
+fn aimed_place() -> Place? {
+  aimed = try @aim
+  target = try plan.row(aimed.row_id)
+  if aimed.side == :below { moves.below(target, plan.week.slots) } else { moves.above(target) }
+}
+
+fn forecast_drop() -> Forecast? {
+  forecast(plan.week, try moves.move_to(try @held, try aimed_place(), plan.week.slots))
+}

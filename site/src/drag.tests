@@ -1,0 +1,105 @@
+import test_tabs { BrowserTab, css, wait }
+import ./helpers { news, open_planner, order, total }
+
+with test_tabs
+
+const upper_half = 4.0
+const lower_half = 24.0
+
+fn carry(tab: BrowserTab, id: Str, target: Str, y: F64) {
+  tab.point_at(helpers.row(id), 150.0, 14.0)
+  tab.pointer_down()
+  tab.point_at(helpers.row(id), 170.0, 14.0)
+  tab.point_at(helpers.row(target), 150.0, y)
+}
+
+fn card(tab: BrowserTab) -> List<Text> { tab.texts(css(".drag-card > *")) }
+
+test "a drag previews the start, the waiting and the calls, and the drop makes them so" {
+  tab = open_planner()
+  carry(tab, "movement-4", "movement-1", lower_half)
+  expect card(tab) == ["Brahms IV. Finale", "Monday evening at 19:30", "3 h 35 min less waiting"]
+  expect total(tab) == "24 h"
+  expect tab.has_text(css(".calls li", showing: "Trombones"), "19:00–19:55")
+  expect tab.attribute(css("[data-drop=below]"), "data-row") == "movement-1"
+
+  tab.pointer_up()
+  expect order(tab, 3) == ["19:00 IV. Finale", "19:30 IV. Finale", "19:55 II. Andante sostenuto"]
+  expect total(tab) == "24 h" and card(tab).is_empty()
+  expect helpers.lamps(tab, "movement-2").starts_with("GG GG GG GGG GGAA GG ... ")
+}
+
+test "a work takes its movements with it" {
+  tab = open_planner()
+  carry(tab, "work-7", "thursday_evening", lower_half)
+  expect tab.texts(css(".calls h2"))
+    == ["Calls for Tuesday afternoon", "Calls for Thursday evening"]
+  tab.pointer_up()
+  expect order(tab, 15)[12..]
+    == ["19:00 III. Laideronnette", "19:45 II. Tom Thumb", "20:25 I. Un poco sostenuto"]
+  expect tab.attribute(css("[role=treeitem][aria-selected=true]"), "data-row") == "work-7"
+}
+
+test "below a folded work is after all of its movements" {
+  tab = open_planner()
+  tab.click(helpers.row("work-7", ".tree-arrow"))
+  carry(tab, "work-6", "work-7", lower_half)
+  tab.pointer_up()
+  expect news(tab)
+    == "Moved Strauss Serenade for 13 Winds to Tuesday afternoon at 15:40: 8 h 45 min less waiting."
+}
+
+test "a drop that's refused says why, and nothing shifts" {
+  tab = open_planner()
+  before = order(tab, 19)
+  (id, why) = each(
+    ("movement-7", "Monday evening would run 20 min past 21:30, counting 1 break."),
+    ("work-9", "The concerto needs Mira Castellan, who is away on Monday evening."),
+  )
+  carry(tab, id, "movement-4", upper_half)
+  expect card(tab)[1] == why
+  tab.pointer_up()
+  expect tab.has_text(css(".toast"), why)
+  expect order(tab, 19) == before and total(tab) == "27 h 35 min" and tab.is_disabled("Undo")
+}
+
+test "a drag that's abandoned changes nothing" {
+  tab = open_planner()
+  carry(tab, "work-7", "work-6", upper_half)
+  expect total(tab) == "18 h 50 min"
+  match each("escape", "outside", "itself") {
+    "escape" => tab.press("escape")
+    "outside" => tab.point_at(css(".inspector"), 100.0, 300.0)
+    else => tab.point_at(helpers.row("movement-8"), 150.0, upper_half)
+  }
+
+  tab.pointer_up()
+  expect total(tab) == "27 h 35 min" and card(tab).is_empty() and tab.is_disabled("Undo")
+}
+
+test "the keys move nothing during a drag" {
+  tab = open_planner()
+  carry(tab, "movement-4", "movement-4", upper_half)
+  tab.press("alt+up")
+  tab.pointer_up()
+  expect tab.is_disabled("Undo")
+}
+
+test "a row that's held at the edge scrolls the outline to the end of the week" {
+  tab = open_planner()
+  tab.resize(1280, 700)
+  carry(tab, "movement-2", "movement-3", lower_half)
+  tab.point_at(css(".board"), 150.0, tab.bounding_box(css(".board")).height - 3.0)
+  wait(3s)
+  tab.pointer_up()
+  expect news(tab).starts_with("Moved Brahms II. Andante sostenuto to Friday morning at 11:50")
+}
+
+test "a finger rests on a row to lift it" {
+  tab = open_planner()
+  tab.finger_down(helpers.row("movement-4"), 150.0, 14.0)
+  wait(1s)
+  tab.finger_move(helpers.row("movement-2"), 150.0, upper_half)
+  tab.finger_up()
+  expect total(tab) == "24 h" and tab.is_enabled("Undo")
+}
