@@ -1,13 +1,15 @@
 // The keyboard's shortcuts, and what they do.
+import widgets/menus
 import widgets/shortcuts
 import ./drag
 import ./plan
 
-pub type Command = earlier | later | undo | redo
+pub type Command = earlier | later | move | undo | redo
 
 pub const all: List<shortcuts.Command<Command>> = [
   shortcuts.Command { id: :earlier, label: "Move the row earlier", keys: "alt+up" },
   shortcuts.Command { id: :later, label: "Move the row later", keys: "alt+down" },
+  shortcuts.Command { id: :move, label: "Move it to another session", keys: "alt+m" },
   shortcuts.Command { id: :undo, label: "Undo", keys: "mod+z" },
   shortcuts.Command { id: :redo, label: "Redo", keys: "mod+shift+z" },
 ]
@@ -19,6 +21,7 @@ pub fn run(command: Command) {
   match command {
     :earlier => plan.step(:earlier)
     :later => plan.step(:later)
+    :move => menus.open_menu("move-menu")
     :undo => plan.take_back()
     :redo => plan.redo()
   }

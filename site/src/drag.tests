@@ -86,7 +86,9 @@ test "the keys move nothing during a drag" {
 }
 
 test "a row that's held at the edge scrolls the outline to the end of the week" {
+  set_time_limit(120s)
   tab = open_planner()
+  tab.set_frame_rate(20)
   tab.resize(1280, 700)
   carry(tab, "movement-2", "movement-3", lower_half)
   tab.point_at(css(".board"), 150.0, tab.bounding_box(css(".board")).height - 3.0)

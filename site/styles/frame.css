@@ -21,3 +21,5 @@
 .inspector h2 { margin: 0; color: var(--brass); font: 1.2rem/1.25 var(--font-heading); }
 .selection { display: grid; gap: 0.4rem; border-bottom: 1px solid var(--rule); }
 .selection p { margin: 0; }
+.actions { display: grid; grid-template-columns: repeat(3, 1fr); gap: 0.35rem; margin-top: 0.2rem; }
+.choice { display: grid; max-width: 26rem; text-align: start; white-space: normal; }

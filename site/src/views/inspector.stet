@@ -5,12 +5,14 @@ import ../rules/calendar { Session }
 import ../rules/outline { Row }
 import ../rules/words { duration }
 import ./calls_panel { Calls }
+import ./row_actions { RowActions }
 
 pub view Inspector() {
   <aside class="inspector" aria-label="Selected row">
     <section class="selection">
       <h2>{plan.selected.full_title()}</h2>
       <p class="muted">{summary(plan.selected)}</p>
+      if plan.selected.is_movable() { <RowActions row={plan.selected}/> }
     </section>
     for session in sessions_to_show() { <Calls session={session} slots={drag.preview.slots}/> }
   </aside>

@@ -1,0 +1,9 @@
+// One of several changes to choose from, with what it would do.
+import ../rules/forecast { Forecast }
+
+pub view Choice(title: Str, outcome: Forecast) {
+  <span class="choice">
+    <span>{title}</span>
+    <small data-verdict={outcome.verdict().name}>{outcome.describe()}</small>
+  </span>
+}

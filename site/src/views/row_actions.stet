@@ -1,0 +1,39 @@
+// The buttons that act on the selected work or movement.
+import icons { Icon }
+import widgets/menus
+import ../plan
+import ../rules/advice { best_place }
+import ../rules/calendar { Session }
+import ../rules/forecast { forecast }
+import ../rules/outline { Row }
+import ./choice { Choice }
+
+pub view RowActions(row: Row) {
+  <div class="actions">
+    <button
+      class="small"
+      data-tip="Move earlier"
+      data-tip-keys="Alt+↑"
+      on.click={plan.step(:earlier)}
+    >
+      <Icon name={icons.arrow_up}/>"Earlier"
+    </button>
+    <button class="small" data-tip="Move later" data-tip-keys="Alt+↓" on.click={plan.step(:later)}>
+      <Icon name={icons.arrow_down}/>"Later"
+    </button>
+    <menus.Menu id="move-menu" class="small">
+      view label() { "Move to…" }
+      for session in Session.all {
+        if session != row.session { <Destination row={row} session={session}/> }
+      }
+    </menus.Menu>
+  </div>
+}
+
+view Destination(row: Row, session: Session) {
+  live place = best_place(plan.week, session, to => :move(row.slot_ids(), to))
+
+  <menus.MenuItem on.click={plan.move(row, @place)}>
+    <Choice title={session.title()} outcome={forecast(plan.week, :move(row.slot_ids(), @place))}/>
+  </menus.MenuItem>
+}

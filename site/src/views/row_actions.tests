@@ -1,0 +1,44 @@
+import test_tabs { css }
+import ../helpers { news, open_planner, order, select }
+
+with test_tabs
+
+test "the buttons move the selected row a step" {
+  tab = open_planner()
+  tab.click("Earlier")
+  expect order(tab, 3)[2] == "20:00 IV. Finale"
+  tab.click("Later")
+  expect order(tab, 4)[3] == "20:40 IV. Finale"
+  select(tab, "monday")
+  expect not tab.is_visible("Earlier")
+}
+
+test "the menu says what each session would do, and moves a row past those that refuse it" {
+  tab = open_planner()
+  select(tab, "movement-10")
+  tab.press("alt+m")
+  expect tab.texts(css(".choice small")) == [
+    "The concerto needs Mira Castellan, who is away on Monday evening.",
+    "The concerto needs Mira Castellan, who is away on Tuesday afternoon.",
+    // Six people stop waiting for 30 minutes, but the soloist sits out The Fairy Garden.
+    "2 h 45 min less waiting",
+    "The concerto needs Mira Castellan, who is away on Thursday evening.",
+    "2 h 35 min less waiting",
+  ]
+  tab.press("end")
+  tab.press("enter")
+  expect news(tab)
+    == "Moved Beethoven II. Larghetto to Friday morning at 11:50: 2 h 35 min less waiting."
+  expect tab.is_focused(css("[role=tree]"))
+}
+
+test "a session can be emptied, and filled again" {
+  tab = open_planner()
+  select(tab, "work-15")
+  tab.click("Later")
+  select(tab, "thursday_evening")
+  expect tab.is_visible("Nothing is rehearsed, so everyone has this session off.")
+  expect tab.texts(helpers.row("thursday_evening", ".minutes")) == ["150 min free"]
+  tab.drag(helpers.row("movement-6", ".title"), helpers.row("thursday_evening", ".title"))
+  expect tab.texts(helpers.row("movement-6", ".start")) == ["19:00"]
+}
