@@ -10,6 +10,7 @@ import ./views/board { Board }
 import ./views/drag_card { DragCard }
 import ./views/inspector { Inspector }
 import ./views/lamps { Legend }
+import ./views/split_dialog { SplitDialog }
 import ./views/toolbar { Toolbar }
 
 view Page() {
@@ -29,6 +30,7 @@ view Page() {
     <div class="bar"><Legend/><Toolbar/></div>
     <main class="desk"><Board/><Inspector/></main>
     <p class="news" role="status">{plan.news}</p>
+    if plan.splitting is some(slot) { <SplitDialog key={slot.id} slot={slot}/> }
     <DragCard/>
     <toasts.ToastList/>
     <tooltips.Tooltips/>

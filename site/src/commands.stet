@@ -4,12 +4,14 @@ import widgets/shortcuts
 import ./drag
 import ./plan
 
-pub type Command = earlier | later | move | undo | redo
+pub type Command = earlier | later | move | split | join | undo | redo
 
 pub const all: List<shortcuts.Command<Command>> = [
   shortcuts.Command { id: :earlier, label: "Move the row earlier", keys: "alt+up" },
   shortcuts.Command { id: :later, label: "Move the row later", keys: "alt+down" },
   shortcuts.Command { id: :move, label: "Move it to another session", keys: "alt+m" },
+  shortcuts.Command { id: :split, label: "Split the movement", keys: "alt+s" },
+  shortcuts.Command { id: :join, label: "Join it to another part", keys: "alt+j" },
   shortcuts.Command { id: :undo, label: "Undo", keys: "mod+z" },
   shortcuts.Command { id: :redo, label: "Redo", keys: "mod+shift+z" },
 ]
@@ -22,6 +24,8 @@ pub fn run(command: Command) {
     :earlier => plan.step(:earlier)
     :later => plan.step(:later)
     :move => menus.open_menu("move-menu")
+    :split => plan.begin_split()
+    :join => menus.open_menu("join-menu")
     :undo => plan.take_back()
     :redo => plan.redo()
   }

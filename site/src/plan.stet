@@ -4,6 +4,7 @@ import widgets/toasts
 import ./rules/calls { total_waiting }
 import ./rules/changes { Change, Place }
 import ./rules/moves { Direction }
+import ./rules/timetable { Slot, split_step }
 import ./rules/week { Week }
 import ./rules/words { clock, effect, reason }
 import ./rules/first_draft { first_draft }
@@ -18,6 +19,9 @@ var history = undo.History<Snapshot>.new()
 
 // A sentence about the latest change.
 pub var news = ""
+
+// The slot that the person is being asked how to split.
+pub var splitting: Slot? = none
 
 pub live rows = rows_of(@week.slots)
 pub live waiting = total_waiting(@week.slots)
@@ -39,6 +43,24 @@ pub fn step(direction: Direction) {
 pub fn move(moved: Row, place: Place) {
   change = moves.move_to(moved, place, @week.slots) else return
   make(change, "Moved {moved.full_title()} to", moved.level, moved.times[0].slot.id)
+}
+
+pub fn begin_split() {
+  slot = @selected.slot() else return refuse("Only a movement can be split.")
+  if slot.minutes < 2 * split_step { return refuse("This is too short to split.") }
+  @splitting = slot
+}
+
+pub fn cancel_split() { @splitting = none }
+
+pub fn split(slot: Slot, minutes: Int, place: Place) {
+  deed = "Split {minutes} min of {slot.movement.full_title()} off to"
+  make(:split(slot.id, minutes, place), deed, :movement, changes.next_id(@week.slots))
+  @splitting = none
+}
+
+pub fn join(slot: Slot, into: Slot) {
+  make(:join(slot.id, into.id), "Joined {slot.movement.full_title()} on", :movement, into.id)
 }
 
 // Makes a change, or says why not. It then selects the row at `level` that has the slot `slot_id`,

@@ -38,6 +38,11 @@ pub fn Row.waiting(self) -> Int { @lamps.sum(lamp => lamp.waiting) }
 pub fn Row.playing_count(self) -> Int { @lamps.count(lamp => lamp.playing > 0) }
 pub fn Row.waiting_count(self) -> Int { @lamps.count(lamp => lamp.waiting > 0) }
 
+// The slot that a movement's row stands for. Other rows have none.
+pub fn Row.slot(self) -> Slot? {
+  if @level == :movement { @times[0].slot } else { none }
+}
+
 // A name that makes sense away from the outline.
 pub fn Row.full_title(self) -> Text {
   match @level {

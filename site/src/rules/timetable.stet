@@ -7,6 +7,9 @@ import ./program { Movement }
 pub const longest_stretch = 90
 pub const break_minutes = 15
 
+// The page splits movements in steps of this many minutes.
+pub const split_step = 5
+
 // A break never interrupts a slot, so no slot can be longer than a stretch.
 pub type Minutes = Int where 1 <= it <= longest_stretch
 

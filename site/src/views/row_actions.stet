@@ -6,6 +6,8 @@ import ../rules/advice { best_place }
 import ../rules/calendar { Session }
 import ../rules/forecast { forecast }
 import ../rules/outline { Row }
+import ../rules/timetable { Slot }
+import ../rules/words { clock }
 import ./choice { Choice }
 
 pub view RowActions(row: Row) {
@@ -27,6 +29,12 @@ pub view RowActions(row: Row) {
         if session != row.session { <Destination row={row} session={session}/> }
       }
     </menus.Menu>
+    if row.slot() is some(slot) {
+      <button class="small" on.click={plan.begin_split()}>
+        <Icon name={icons.scissors}/>"Split…"
+      </button>
+      <JoinMenu slot={slot}/>
+    }
   </div>
 }
 
@@ -36,4 +44,22 @@ view Destination(row: Row, session: Session) {
   <menus.MenuItem on.click={plan.move(row, @place)}>
     <Choice title={session.title()} outcome={forecast(plan.week, :move(row.slot_ids(), @place))}/>
   </menus.MenuItem>
+}
+
+view JoinMenu(slot: Slot) {
+  live other_parts = plan.rows
+    .filter(row => row.slot() is some(other) and other.movement == slot.movement and other != slot)
+    .map(row => row.times[0])
+
+  <menus.Menu id="join-menu" class="small" disabled={@other_parts.is_empty()}>
+    view label() { <Icon name={icons.merge}/>"Join…" }
+    for part in @other_parts key part.slot.id {
+      <menus.MenuItem on.click={plan.join(slot, part.slot)}>
+        <Choice
+          title="Add to the {part.slot.minutes} min on {part.slot.session.title()} at {clock(part.start)}"
+          outcome={forecast(plan.week, :join(slot.id, part.slot.id))}
+        />
+      </menus.MenuItem>
+    }
+  </menus.Menu>
 }

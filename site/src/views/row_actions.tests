@@ -42,3 +42,22 @@ test "a session can be emptied, and filled again" {
   tab.drag(helpers.row("movement-6", ".title"), helpers.row("thursday_evening", ".title"))
   expect tab.texts(helpers.row("movement-6", ".start")) == ["19:00"]
 }
+
+test "the parts of a split movement can be joined, where there's room" {
+  tab = open_planner()
+  tab.click("Join…")
+  tab.click(css("[role=menuitem]", showing: "Add to the 30 min on Monday evening at 19:00"))
+  expect tab.texts(helpers.row("movement-1", ".minutes")) == ["55 of 80 min"]
+  expect tab.count(css("[data-level=movement]")) == 18
+
+  tab.press("alt+j")
+  tab.click(css("[role=menuitem]"))
+  expect tab.texts(helpers.row("movement-19", ".minutes")) == ["80 min"]
+  expect tab.is_disabled("Join…")
+
+  select(tab, "movement-15")
+  tab.click("Join…")
+  tab.click(css("[role=menuitem]"))
+  expect tab.has_text(css(".toast"), "Tuesday evening would run 5 min past 21:30")
+  expect tab.texts(helpers.row("movement-15", ".minutes")) == ["40 of 70 min"]
+}

@@ -1,0 +1,48 @@
+import test_tabs { BrowserTab, css, role }
+import ../helpers { news, open_planner, select }
+
+with test_tabs
+
+fn choose(tab: BrowserTab, minutes: Int, session: Str) {
+  tab.type("Minutes to move", "{minutes}")
+  tab.click(css("input[value={session}]"))
+}
+
+test "a split shares a movement's minutes between two sessions" {
+  tab = open_planner()
+  select(tab, "movement-2")
+  tab.click("Split…")
+  choose(tab, 25, "thursday_evening")
+  expect tab.texts(css(".shares p")) == ["25 min to move", "5 min left on Monday evening"]
+  tab.click("Split")
+  expect tab.texts(helpers.row("movement-2", ".minutes")) == ["5 of 30 min"]
+  expect tab.texts(helpers.row("movement-20", ".minutes")) == ["25 of 30 min"]
+  expect news(tab).ends_with("Thursday evening at 19:40: 2 h 5 min less waiting.")
+
+  select(tab, "movement-2")
+  tab.press("alt+s")
+  expect tab.has_text(css(".toast"), "This is too short to split.")
+}
+
+test "a split can only be made to a session that takes it" {
+  tab = open_planner()
+  select(tab, "movement-7")
+  tab.press("alt+s")
+  expect tab.is_disabled("Split")
+  choose(tab, 25, "monday_evening")
+  expect tab.is_enabled("Split")
+  tab.type("Minutes to move", "30")
+  expect tab.is_visible("Monday evening would run 5 min past 21:30, counting 1 break.")
+  expect tab.is_disabled("Split")
+}
+
+test "a split that's left half done changes nothing, and is forgotten" {
+  tab = open_planner()
+  tab.press("alt+s")
+  choose(tab, 20, "friday_morning")
+  tab.press("alt+up")
+  tab.press("escape")
+  expect not tab.is_visible(role(:dialog)) and tab.is_disabled("Undo")
+  tab.press("alt+s")
+  expect tab.value("Minutes to move") == "10" and tab.is_disabled("Split")
+}
