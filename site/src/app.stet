@@ -27,6 +27,9 @@ view Page() {
       </hgroup>
       <Total/>
     </header>
+    if plan.is_save_unreadable {
+      <p class="alert warning">"The saved week couldn't be read, so this is the first draft."</p>
+    }
     <div class="bar"><Legend/><Toolbar/></div>
     <main class="desk"><Board/><Inspector/></main>
     <p class="news" role="status">{plan.news}</p>

@@ -1,4 +1,5 @@
 // The week that's being planned, and the row that's selected in it.
+import storage
 import extra/undo
 import widgets/toasts
 import ./rules/calls { total_waiting }
@@ -10,11 +11,14 @@ import ./rules/words { clock, effect, reason }
 import ./rules/first_draft { first_draft }
 import ./rules/outline { Level, Row, rows_of }
 
+// The finale that keeps the trombones until the end of Monday.
+const first_selection = "movement-4"
+
 // Undo brings back the selection too, so that it's plain what was undone.
 data Snapshot { week: Week, selected_id: Text }
 
-pub var week = first_draft()
-var selected_id = "movement-4"
+live saved = storage.slot("week", first_draft(), on.outside_change: follow_other_tab())
+var selected_id = Text(first_selection)
 var history = undo.History<Snapshot>.new()
 
 // A sentence about the latest change.
@@ -23,6 +27,8 @@ pub var news = ""
 // The slot that the person is being asked how to split.
 pub var splitting: Slot? = none
 
+pub live week = @saved.value
+pub live is_save_unreadable = @saved.is_unreadable
 pub live rows = rows_of(@week.slots)
 pub live waiting = total_waiting(@week.slots)
 pub live selected = row(@selected_id) else @rows[0]
@@ -66,12 +72,16 @@ pub fn join(slot: Slot, into: Slot) {
 // Makes a change, or says why not. It then selects the row at `level` that has the slot `slot_id`,
 // and ends the sentence `deed` with where that is.
 fn make(change: Change, deed: Str, level: Level, slot_id: Int) {
-  var next = copy @week
-  next.apply(change) catch refusal { return refuse(reason(refusal)) }
+  before = @saved.change(it => {
+    unchanged = copy it
+    it.apply(change)
+    unchanged
+  }) catch refusal {
+    return refuse(reason(refusal))
+  }
 
-  added = total_waiting(next.slots) - @waiting
-  @history.record(snapshot())
-  @week = next
+  added = @waiting - total_waiting(before.slots)
+  @history.record(Snapshot { week: before, selected_id: @selected_id })
 
   landed = @rows.first_where(it => it.level == level and it.slot_ids().has(slot_id))
     else panic("every slot has its rows")
@@ -98,10 +108,22 @@ pub fn redo() {
   if @history.redo(edit state) { restore(state, "Redone") }
 }
 
+pub fn start_over() {
+  @history.record(snapshot())
+  restore(Snapshot { week: first_draft(), selected_id: first_selection }, "Back to the first draft")
+}
+
+// Undo would erase the other tab's work, and the slot that was being split may have changed.
+fn follow_other_tab() {
+  @history.clear()
+  @splitting = none
+  @news = "The week was changed in another tab."
+}
+
 fn snapshot() -> Snapshot { Snapshot { week: @week, selected_id: @selected_id } }
 
 fn restore(state: Snapshot, deed: Str) {
   @news = "{deed}: {effect(total_waiting(state.week.slots) - @waiting)}."
-  @week = state.week
+  @saved.set(state.week)
   @selected_id = state.selected_id
 }

@@ -22,4 +22,5 @@
 .selection { display: grid; gap: 0.4rem; border-bottom: 1px solid var(--rule); }
 .selection p { margin: 0; }
 .actions { display: grid; grid-template-columns: repeat(3, 1fr); gap: 0.35rem; margin-top: 0.2rem; }
+[role="menuitem"] .choice { padding-block: 0.3rem; }
 .choice { display: grid; max-width: 26rem; text-align: start; white-space: normal; }

@@ -1,6 +1,7 @@
 // The buttons that act on the whole week.
 import icons { Icon }
 import ../plan
+import ../rules/first_draft { first_draft }
 
 pub view Toolbar() {
   <div class="row end tools">
@@ -21,6 +22,9 @@ pub view Toolbar() {
       on.click={plan.redo()}
     >
       <Icon name={icons.redo_2}/>
+    </button>
+    <button class="ghost" disabled={plan.week == first_draft()} on.click={plan.start_over()}>
+      "Start over"
     </button>
   </div>
 }

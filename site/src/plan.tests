@@ -1,0 +1,51 @@
+import test_tabs { role }
+import ./helpers { open_planner, total }
+
+with test_tabs
+
+test "the week is kept after a reload" {
+  tab = open_planner()
+  tab.click("Earlier")
+  tab.reload()
+  expect total(tab) == "25 h 30 min"
+}
+
+test "starting over can be undone" {
+  tab = open_planner()
+  expect tab.is_disabled("Start over")
+  tab.click("Earlier")
+  tab.click("Start over")
+  expect total(tab) == "27 h 35 min"
+  tab.click("Undo")
+  tab.reload()
+  expect total(tab) == "25 h 30 min"
+}
+
+test "two tabs work on one week, and neither can undo the other's change" {
+  first = open_planner()
+  second = open_planner()
+  first.click("Earlier")
+  first.click("Split…")
+  expect first.is_visible(role(:dialog))
+  second.click("Earlier")
+  expect total(first) == "24 h" and total(second) == "24 h"
+  expect not first.is_visible(role(:dialog)) and first.is_disabled("Undo")
+}
+
+test "a saved week that has lost minutes is set aside, and the page says so" {
+  tab = open_planner()
+  tab.click("Earlier")
+  text = tab.stored(:local, "week") else panic("nothing was saved")
+  tab.store(:local, "week", text.replace(`"minutes":15`, `"minutes":10`))
+  tab.reload()
+  expect tab.is_visible("The saved week couldn't be read, so this is the first draft.")
+  expect total(tab) == "27 h 35 min"
+}
+
+test "planning goes on when the browser can't save" {
+  tab = open_planner()
+  tab.set_storage_full(true)
+  tab.click("Earlier")
+  tab.click("Earlier")
+  expect total(tab) == "24 h"
+}
