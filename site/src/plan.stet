@@ -2,6 +2,7 @@
 import storage
 import extra/undo
 import widgets/toasts
+import ./rules/advice { best_move }
 import ./rules/calls { total_waiting }
 import ./rules/changes { Change, Place }
 import ./rules/moves { Direction }
@@ -49,6 +50,14 @@ pub fn step(direction: Direction) {
 pub fn move(moved: Row, place: Place) {
   change = moves.move_to(moved, place, @week.slots) else return
   make(change, "Moved {moved.full_title()} to", moved.level, moved.times[0].slot.id)
+}
+
+pub fn make_best_move() {
+  if best_move(@week) is some(best) {
+    move(best.row, best.place)
+  } else {
+    @news = "No single move would cut the waiting any further."
+  }
 }
 
 pub fn begin_split() {

@@ -49,3 +49,10 @@ test "planning goes on when the browser can't save" {
   tab.click("Earlier")
   expect total(tab) == "24 h"
 }
+
+test "the best move lets the strings go before the serenade" {
+  tab = open_planner()
+  tab.click("Make the best move")
+  expect total(tab) == "18 h 50 min"
+  expect helpers.order(tab, 8)[7] == "15:40 Andante"
+}

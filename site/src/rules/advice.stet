@@ -2,6 +2,8 @@
 import ./calendar { Session }
 import ./changes { Change, Place }
 import ./forecast { Forecast, forecast }
+import ./moves { move_to }
+import ./outline { Row, rows_of }
 import ./week { Week }
 
 // Every place in a session. They're listed last first, so that a tie disturbs the fewest start
@@ -27,4 +29,25 @@ fn cost(outcome: Forecast) -> (Bool, Int) {
     :refused(:overrun(_, finish, _)) => (true, finish)
     :refused(_) => (true, 0)
   }
+}
+
+pub data Advice { row: Row, place: Place }
+
+// The one move of a work or a movement that saves the most waiting, or none if no move saves any.
+pub fn best_move(week: Week) -> Advice? {
+  places = Session.all.flat_map(session => places_in(session, week))
+  rows = rows_of(week.slots).filter(row => row.is_movable())
+
+  // Of two moves that save as much, one that stays in its session wins, and then the shorter.
+  var best: Advice? = none, best_rank = (0, false, 0)
+  for row in rows {
+    for place in places {
+      change = move_to(row, place, week.slots) else continue
+      :allowed(_, added) = forecast(week, change) else continue
+      rank = (added, place.session != row.session, row.minutes())
+      if rank < best_rank { (best, best_rank) = (Advice { row, place }, rank) }
+    }
+  }
+
+  best
 }

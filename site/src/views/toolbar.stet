@@ -26,5 +26,13 @@ pub view Toolbar() {
     <button class="ghost" disabled={plan.week == first_draft()} on.click={plan.start_over()}>
       "Start over"
     </button>
+    <button
+      class="primary"
+      data-tip="Makes the one move that saves the most waiting"
+      disabled={plan.waiting == 0}
+      on.click={plan.make_best_move()}
+    >
+      <Icon name={icons.sparkles}/>"Make the best move"
+    </button>
   </div>
 }
