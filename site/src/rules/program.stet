@@ -52,8 +52,17 @@ table scoring(movement: Movement) -> List<Part> {
   :brahms_4                    => strings + winds + extra_winds + trumpets_and_drums + trombones
 }
 
+// A search for the best move reads these a million times, so they're put together only once.
+const scorings = Movement.all.map(scoring)
+
 pub fn Movement.needs(self, player: Player) -> Bool {
-  scoring(self).any(part => player.part == part or player.doubles == part)
+  // A person is needed if the score has either of their parts.
+  claim result
+    == (scoring(self).has(player.part)
+      or (player.doubles is some(second) and scoring(self).has(second)))
+
+  prove scorings[Int(self)] == scoring(self) by { cases self }
+  scorings[Int(self)].any(part => player.part == part or player.doubles == part)
 }
 
 // The people who play in this movement, in score order.
