@@ -1,6 +1,7 @@
 @import "stet/look";
 @import "./styles/frame.css";
 @import "./styles/board.css";
+@import "./styles/sheet.css";
 
 @palette { color: #c9a45c; gray: warm }
 

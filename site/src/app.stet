@@ -1,4 +1,5 @@
 import widgets/shortcuts
+import widgets/tabs
 import widgets/toasts
 import widgets/tooltips
 import ./commands
@@ -6,10 +7,12 @@ import ./drag
 import ./plan
 import ./rules/calls { total_waiting }
 import ./rules/words { duration }
+import ./screen { Screen }
 import ./views/board { Board }
 import ./views/drag_card { DragCard }
 import ./views/inspector { Inspector }
 import ./views/lamps { Legend }
+import ./views/sheet { Sheet }
 import ./views/split_dialog { SplitDialog }
 import ./views/toolbar { Toolbar }
 
@@ -30,8 +33,21 @@ view Page() {
     if plan.is_save_unreadable {
       <p class="alert warning">"The saved week couldn't be read, so this is the first draft."</p>
     }
-    <div class="bar"><Legend/><Toolbar/></div>
-    <main class="desk"><Board/><Inspector/></main>
+    <div class="bar">
+      <tabs.Tabs id="screens" aria-label="Views" items={Screen.all} selected={screen.showing} on.select={screen.show(value)}>
+        view label(it) { {it.title} }
+      </tabs.Tabs>
+      if screen.showing == :order { <Legend/> }
+      <Toolbar/>
+    </div>
+    <main class="desk">
+      <tabs.Panel id="screens" class="desk">
+        match screen.showing {
+          :order => { <Board/><Inspector/> }
+          :sheet => <Sheet/>
+        }
+      </tabs.Panel>
+    </main>
     <p class="news" role="status">{plan.news}</p>
     if plan.splitting is some(slot) { <SplitDialog key={slot.id} slot={slot}/> }
     <DragCard/>

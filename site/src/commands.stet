@@ -3,6 +3,7 @@ import widgets/menus
 import widgets/shortcuts
 import ./drag
 import ./plan
+import ./screen
 
 pub type Command = earlier | later | move | split | join | best_move | undo | redo
 
@@ -20,6 +21,9 @@ pub const all: List<shortcuts.Command<Command>> = [
 pub fn run(command: Command) {
   // The rows hold still while one of them is in the hand.
   if drag.gesture.is_lifted { return }
+
+  // A row that can't be seen isn't moved.
+  if screen.showing == :sheet and command is not :best_move | :undo | :redo { return }
 
   match command {
     :earlier => plan.step(:earlier)

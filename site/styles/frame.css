@@ -11,7 +11,8 @@
 .total.nobody strong { color: var(--playing); text-shadow: 0 0 18px #3fd68066; }
 
 .bar { display: flex; flex-wrap: wrap; align-items: center; gap: 0.4rem 1.5rem; padding: 0.25rem 1.25rem 0.5rem; border-bottom: 1px solid var(--rule); }
-.desk { display: flex; flex: 1; min-height: 0; }
+.desk { display: flex; flex: 1; min-width: 0; min-height: 0; margin: 0; padding: 0; }
+.bar [role="tablist"] { margin: 0; border: 0; box-shadow: none; }
 .tools { --gap: 0.25rem; }
 
 .news { min-height: 2rem; margin: 0; padding: 0.35rem 1.25rem; border-top: 1px solid var(--rule); color: var(--brass); font-size: 0.85rem; }

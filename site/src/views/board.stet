@@ -32,7 +32,7 @@ pub view Board() {
     on.touchmove={if drag.gesture.is_lifted { event.prevent_default() }}
   >
     <div class="cells headings">
-      <span class="what">"Running order"</span>
+      <span class="what">"Day, session, work and movement"</span>
       <span class="start">"Start"</span>
       <SectionNames/>
       <span class="wait">"Waiting"</span>

@@ -1,0 +1,29 @@
+import test_tabs { BrowserTab, css, wait }
+import ../helpers { open_planner }
+
+with test_tabs
+
+fn look_up(tab: BrowserTab, words: Str) -> Text {
+  tab.type(css(".call-sheet input"), words)
+  wait(1s)
+  tab.texts(css("tbody td")).filter(text => not text.is_empty()).join(" | ")
+}
+
+test "the flute who doubles piccolo has one line, with all of the week's calls" {
+  tab = open_planner()
+  tab.click("Call sheet")
+  expect tab.texts(css("thead th"))[2..8].join(", ")
+    == "Mon evening, Tue afternoon, Tue evening, Thu afternoon, Thu evening, Fri morning"
+  expect look_up(tab, "piccolo")
+    == "Jun Takeda | Flute 2 / Piccolo | 19:00–21:05 | 14:00–16:05 | 20:25–20:55"
+      + " | 14:00–15:30 | 19:00–19:40 | 10:00–11:50 | 6 h 40 min | 1 h 15 min"
+}
+
+test "the sheet follows a move, and the keys don't move a row that it hides" {
+  tab = open_planner()
+  tab.click("Earlier")
+  tab.click("Call sheet")
+  tab.press("alt+up")
+  expect look_up(tab, "Ingrid")
+    == "Ingrid Solheim | Trombone 1 | 19:00–20:25 | Off | Off | Off | Off | 11:25–11:50 | 1 h 20 min | 30 min"
+}
