@@ -23,7 +23,7 @@ var selected_id = Text(first_selection)
 var history = undo.History<Snapshot>.new()
 
 // A sentence about the latest change.
-pub var news = ""
+pub var news = "The trombones sit through most of Monday. Try dragging the second Finale up to the first, or press Alt+↑."
 
 // The slot that the person is being asked how to split.
 pub var splitting: Slot? = none

@@ -2,9 +2,14 @@
 import icons { Icon }
 import ../plan
 import ../rules/first_draft { first_draft }
+import ./help { Help }
 
 pub view Toolbar() {
+  var shows_help = false
+
+  if @shows_help { <Help on.close={@shows_help = false}/> }
   <div class="row end tools">
+    <button class="ghost icon" aria-label="Rules and keys" data-tip="Rules and keys" on.click={@shows_help = true}><Icon name={icons.circle_question_mark}/></button>
     <button
       class="ghost icon"
       aria-label="Undo"
