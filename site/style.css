@@ -2,6 +2,8 @@
 @import "./styles/frame.css";
 @import "./styles/board.css";
 @import "./styles/sheet.css";
+@import "./styles/narrow.css";
+@import "./styles/print.css";
 
 @palette { color: #c9a45c; gray: warm }
 

@@ -34,7 +34,13 @@ view Page() {
       <p class="alert warning">"The saved week couldn't be read, so this is the first draft."</p>
     }
     <div class="bar">
-      <tabs.Tabs id="screens" aria-label="Views" items={Screen.all} selected={screen.showing} on.select={screen.show(value)}>
+      <tabs.Tabs
+        id="screens"
+        aria-label="Views"
+        items={Screen.all}
+        selected={screen.showing}
+        on.select={screen.show(value)}
+      >
         view label(it) { {it.title} }
       </tabs.Tabs>
       if screen.showing == :order { <Legend/> }

@@ -1,8 +1,8 @@
 // Which of the page's two tabs is showing.
 
 pub table Screen | title: Str {
-  order | "Running order"
-  sheet | "Call sheet"
+  order          | "Running order"
+  sheet          | "Call sheet"
 }
 
 pub var showing = Screen.order

@@ -1,13 +1,15 @@
-/* The call sheet, on the screen and on paper. */
-.call-sheet { flex: 1; min-width: 0; padding: 0.9rem 1.25rem; overflow-y: auto; font-variant-numeric: tabular-nums; }
-.call-sheet > .row { margin-bottom: 0.75rem; }
-.waits { color: light-dark(#8a5200, var(--waiting)); }
-
-@page { size: landscape; }
-
-@media print {
-  .app, .desk { display: block; height: auto; background: none; }
-  .masthead h1 { color: black; }
-  .masthead p, .bar, .news, .call-sheet > .row { display: none; }
-  .call-sheet { padding: 0; overflow: visible; zoom: 0.8; }
+/* The call sheet. Its table scrolls, so that the headings stay in view. */
+.call-sheet {
+  display: flex;
+  flex: 1;
+  flex-direction: column;
+  gap: 0.75rem;
+  min-width: 0;
+  min-height: 0;
+  padding: 0.9rem 1.25rem 0;
+  background: var(--background);
+  font-variant-numeric: tabular-nums;
 }
+
+.sheet-table { min-height: 0; overflow: auto; }
+.waits { color: var(--waiting); }

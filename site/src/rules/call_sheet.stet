@@ -15,7 +15,14 @@ pub Line is fields.Fields
 pub fn lines_of(slots: [Slot]) -> List<Line> {
   timetables = Session.all.map(session => times_in(session, slots))
   Player.all.map(player => {
-    var line = Line { name: player.full_name, chair: player.chair(), playing: 0, waiting: 0, calls: [] }
+    var line = Line {
+      name: player.full_name,
+      chair: player.chair(),
+      playing: 0,
+      waiting: 0,
+      calls: [],
+    }
+
     for times in timetables {
       attendance = Attendance(player, times)
       tally = attendance.tally(times)

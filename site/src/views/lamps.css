@@ -22,7 +22,7 @@
   white-space: nowrap;
 }
 
-.lamp { height: var(--lamp-height, 13px); border-radius: 4px; background: #272521; transition: background-color 0.3s, box-shadow 0.3s; }
+.lamp { height: var(--lamp-height, 13px); border-radius: 4px; background: #fff4dc20; transition: background-color 0.3s, box-shadow 0.3s; }
 .bank .lamp { width: calc(100% / max(var(--lamps), 2) - 3px); margin-inline: 1.5px; }
 .lamp[data-glow="playing"] { background: var(--playing); box-shadow: 0 0 6px #3fd68055; }
 

@@ -7,11 +7,13 @@ import ../rules/call_sheet { Line, heading, lines_of, off }
 import ../rules/words { duration }
 
 fn columns() -> List<data_table.Column> {
-  [column("name", "Player"), column("chair", "Chair")]
-    + Session.all.map(session => column(session.name, heading(session), has_data: false))
+  [column("name", "Player", width: 140), column("chair", "Chair", width: 165)]
+    + Session.all.map(
+      session => column(session.name, heading(session), width: 112, has_data: false)
+    )
     + [
-      column("playing", "Playing", searchable: false),
-      column("waiting", "Waiting", searchable: false),
+      column("playing", "Playing", width: 105, searchable: false),
+      column("waiting", "Waiting", width: 105, searchable: false),
     ]
 }
 
@@ -24,7 +26,7 @@ pub view Sheet() {
       <data_table.Search table={@table}/>
       <button class="end" on.click={Window.print()}><Icon name={icons.printer}/>"Print"</button>
     </div>
-    <data_table.Table table={@table} label="Calls for the week">
+    <data_table.Table table={@table} label="Calls for the week" class="sheet-table">
       view cell(line, field) { <Cell line={line} field={field}/> }
     </data_table.Table>
   </div>

@@ -9,35 +9,30 @@ pub view Toolbar() {
 
   if @shows_help { <Help on.close={@shows_help = false}/> }
   <div class="row end tools">
-    <button class="ghost icon" aria-label="Rules and keys" data-tip="Rules and keys" on.click={@shows_help = true}><Icon name={icons.circle_question_mark}/></button>
-    <button
-      class="ghost icon"
-      aria-label="Undo"
-      data-tip="Undo"
-      disabled={not plan.can_undo}
-      on.click={plan.take_back()}
-    >
+    <Tool name="Rules and keys" on.click={@shows_help = true}>
+      <Icon name={icons.circle_question_mark}/>
+    </Tool>
+    <Tool name="Start over" disabled={plan.week == first_draft()} on.click={plan.start_over()}>
+      <Icon name={icons.list_restart}/>
+    </Tool>
+    <Tool name="Undo" disabled={not plan.can_undo} on.click={plan.take_back()}>
       <Icon name={icons.undo_2}/>
-    </button>
-    <button
-      class="ghost icon"
-      aria-label="Redo"
-      data-tip="Redo"
-      disabled={not plan.can_redo}
-      on.click={plan.redo()}
-    >
+    </Tool>
+    <Tool name="Redo" disabled={not plan.can_redo} on.click={plan.redo()}>
       <Icon name={icons.redo_2}/>
-    </button>
-    <button class="ghost" disabled={plan.week == first_draft()} on.click={plan.start_over()}>
-      "Start over"
-    </button>
+    </Tool>
     <button
       class="primary"
+      aria-label="Make the best move"
       data-tip="Makes the one move that saves the most waiting"
       disabled={plan.waiting == 0}
       on.click={plan.make_best_move()}
     >
-      <Icon name={icons.sparkles}/>"Make the best move"
+      <Icon name={icons.sparkles}/><span class="wide-only">"Make the best move"</span>
     </button>
   </div>
+}
+
+view Tool(name: Str, children: view(), ...button) {
+  <button class="ghost icon" aria-label={name} data-tip={name} ...>children()</button>
 }
