@@ -54,7 +54,7 @@ view Page() {
         }
       </tabs.Panel>
     </main>
-    <p class="news" role="status">{plan.news}</p>
+    <News/>
     if plan.splitting is some(slot) { <SplitDialog key={slot.id} slot={slot}/> }
     <DragCard/>
     <toasts.ToastList/>
@@ -74,5 +74,15 @@ view Total() {
     <strong>
       if @waiting == 0 { "Nobody waits" } else { {duration(@waiting)} }
     </strong>
+  </p>
+}
+
+view News() {
+  <p class="news" role="status">
+    if plan.news.is_empty() and plan.is_first_draft and screen.showing == :order {
+      "The trombones sit out half of Monday. Try moving the second Finale up, by dragging it or with Alt+↑."
+    } else {
+      "{plan.news}"
+    }
   </p>
 }

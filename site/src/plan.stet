@@ -23,13 +23,14 @@ var selected_id = Text(first_selection)
 var history = undo.History<Snapshot>.new()
 
 // A sentence about the latest change.
-pub var news = "The trombones sit through most of Monday. Try dragging the second Finale up to the first, or press Alt+↑."
+pub var news = ""
 
 // The slot that the person is being asked how to split.
 pub var splitting: Slot? = none
 
 pub live week = @saved.value
 pub live is_save_unreadable = @saved.is_unreadable
+pub live is_first_draft = @week == first_draft()
 pub live rows = rows_of(@week.slots)
 pub live waiting = total_waiting(@week.slots)
 pub live selected = row(@selected_id) else @rows[0]

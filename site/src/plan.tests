@@ -5,8 +5,10 @@ with test_tabs
 
 test "the week is kept after a reload" {
   tab = open_planner()
+  expect helpers.news(tab).starts_with("The trombones")
   tab.click("Earlier")
   tab.reload()
+  expect helpers.news(tab) == ""
   expect total(tab) == "25 h 30 min"
 }
 

@@ -1,7 +1,6 @@
 // The buttons that act on the whole week.
 import icons { Icon }
 import ../plan
-import ../rules/first_draft { first_draft }
 import ./help { Help }
 
 pub view Toolbar() {
@@ -12,7 +11,7 @@ pub view Toolbar() {
     <Tool name="Rules and keys" on.click={@shows_help = true}>
       <Icon name={icons.circle_question_mark}/>
     </Tool>
-    <Tool name="Start over" disabled={plan.week == first_draft()} on.click={plan.start_over()}>
+    <Tool name="Start over" disabled={plan.is_first_draft} on.click={plan.start_over()}>
       <Icon name={icons.list_restart}/>
     </Tool>
     <Tool name="Undo" disabled={not plan.can_undo} on.click={plan.take_back()}>
