@@ -17,3 +17,17 @@ test "the page fits a phone, a tablet and a laptop, with the lamps under their n
   tab.click("Call sheet")
   expect not tab.overflows_horizontally(css(".sheet-table"))
 }
+
+test "taking the best move each time ends with nobody waiting" {
+  set_time_limit(120s)
+  tab = open_planner()
+  expect tab.count(css(".board [data-glow=waiting]")) > 0
+  for _ in 0..7 { tab.press("alt+b") }
+  expect helpers.total(tab) == "Nobody waits" and tab.is_disabled("Make the best move")
+  expect tab.count(css(".board [data-glow=waiting]")) == 0
+}
+
+test "random use doesn't break the page" {
+  set_time_limit(120s)
+  open_planner().run_random_steps(60)
+}

@@ -72,3 +72,22 @@ test "a move can be undone and redone" {
   tab.click("Redo")
   expect total(tab) == "25 h 30 min" and tab.is_disabled("Redo")
 }
+
+test "a row that steps into a folded session stays in sight, and selected" {
+  tab = open_planner()
+  tab.click(helpers.row("tuesday_afternoon", ".tree-arrow"))
+  select(tab, "movement-4")
+  tab.press("alt+down")
+  expect tab.texts(css("[aria-selected=true] .start")) == ["14:00"]
+  tab.press("alt+down")
+  expect news(tab).starts_with("Moved Brahms IV. Finale to Tuesday afternoon at 14:15")
+}
+
+test "undoing a join brings back the row, and selects it" {
+  tab = open_planner()
+  tab.press("alt+j")
+  tab.press("enter")
+  expect not tab.is_visible(helpers.row("movement-4"))
+  tab.press("ctrl+z")
+  expect tab.texts(css("[aria-selected=true] .start")) == ["20:40"]
+}
