@@ -1,5 +1,5 @@
 // A session's calls, with the players who have just the same session listed together.
-import ./calls { Activity, Attendance, Call }
+import ./calls { Activity, Call, everyone_at }
 import ./roster { Player, Section }
 import ./timetable { Timed }
 
@@ -9,8 +9,7 @@ pub data Group { players: List<Player>, call: Call?, activities: List<Activity>,
 // Those who come first are listed first, and those who aren't called last.
 pub fn groups_in(times: [Timed]) -> List<Group> {
   var groups = Map<List<Activity>, Group>()
-  for player in Player.all {
-    attendance = Attendance(player, times)
+  for attendance in everyone_at(times) {
     activities = times.map(timed => attendance.during(timed))
     empty = Group {
       players: [],
@@ -19,7 +18,7 @@ pub fn groups_in(times: [Timed]) -> List<Group> {
       waiting: attendance.tally(times).waiting,
     }
 
-    groups.get_or_insert(activities, empty).players.push(player)
+    groups.get_or_insert(activities, empty).players.push(attendance.player)
   }
 
   groups.values().sorted_by(group => if group.call is some(call) {

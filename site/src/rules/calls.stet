@@ -47,6 +47,16 @@ pub fn Attendance.new(player: Player, times: [Timed]) -> Attendance {
   Attendance { player, call: call_for(player, times) }
 }
 
+pub fn everyone_at(times: [Timed]) -> List<Attendance> {
+  // Each person is there exactly once, in score order, however many parts they play.
+  claim result.size == Player.all.size
+  claim every player: Player {
+    result[Int(player)].player == player and result[Int(player)].call == call_for(player, times)
+  }
+
+  Player.all.map(player => Attendance(player, times))
+}
+
 pub fn Attendance.during(self, timed: Timed) -> Activity {
   if timed.slot.movement.needs(@player) { return :playing }
   if @call is some(call) and call.covers(timed) { :waiting } else { :absent }
@@ -69,6 +79,16 @@ pub fn Attendance.tally(self, rows: [Timed]) -> Tally {
   Tally { playing, waiting }
 }
 
+// Whatever the week's slots, a player's call to a slot's session covers all of its minutes.
+pub proof fn no_entry_is_missed(player: Player, slots: [Slot], slot: Slot) {
+  require slots.has(slot) and slot.movement.needs(player)
+
+  spec times = times_in(slot.session, slots)
+  claim call_for(player, times) is some(call) and any it in times {
+    it.slot == slot and call.from <= it.start and it.start + slot.minutes <= call.until
+  }
+}
+
 // Someone waits just when they sit a row out between two that they play in. So nobody is kept
 // before their first entry or after their last.
 pub proof fn waits_only_between_entries(
@@ -88,7 +108,7 @@ pub proof fn waits_only_between_entries(
 
 // The minutes that people wait in one session, added up over everyone.
 pub fn waiting_in(times: [Timed]) -> Int {
-  Player.all.sum(player => Attendance(player, times).tally(times).waiting)
+  everyone_at(times).sum(attendance => attendance.tally(times).waiting)
 }
 
 pub fn total_waiting(slots: [Slot]) -> Int {

@@ -1,6 +1,6 @@
 // The week as the rows of an outline: days, sessions, works and movements, each with its lamps.
 import ./calendar { Day, Session }
-import ./calls { Attendance }
+import ./calls { Attendance, everyone_at }
 import ./roster { Player }
 import ./timetable { Slot, Timed, times_in }
 
@@ -99,7 +99,7 @@ fn Sitting.row(self, level: Level, id: Str, parent: Str, title: Str, times: [Tim
 
 fn session_rows(session: Session, slots: [Slot]) -> List<Row> {
   times = times_in(session, slots)
-  sitting = Sitting { session, attendances: Player.all.map(player => Attendance(player, times)) }
+  sitting = Sitting { session, attendances: everyone_at(times) }
 
   var rows: List<Row> = [
     sitting.row(:session, session.name, session.day.name, session.period, times),

@@ -65,18 +65,6 @@ pub fn Movement.needs(self, player: Player) -> Bool {
   scorings[Int(self)].any(part => player.part == part or player.doubles == part)
 }
 
-// The people who play in this movement, in score order.
-pub fn Movement.players(self) -> List<Player> {
-  // Someone is counted once if the score has either of their parts, and once if it has both.
-  claim every player: Player {
-    has_a_part = any part in scoring(self) { player.part == part or player.doubles == part }
-    result.count(other => other == player) == if has_a_part { 1 } else { 0 }
-  }
-
-  prove every player: Player { Player.all.count(other => other == player) == 1 }
-  Player.all.filter(player => @needs(player))
-}
-
 // Such as "Brahms IV. Finale".
 pub fn Movement.full_title(self) -> Text { "{@work.composer} {@title}" }
 

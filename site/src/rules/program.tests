@@ -1,13 +1,13 @@
 import ./roster { soloist }
 
-test "the serenade for thirteen winds needs thirteen people" {
-  expect Movement.strauss.players().size == 13
-}
+fn headcount(movement: Movement) -> Int { Player.all.count(player => movement.needs(player)) }
+
+test "the serenade for thirteen winds needs thirteen people" { expect headcount(:strauss) == 13 }
 
 test "someone who doubles flute and piccolo is one person" {
   // Tom Thumb has twelve wind parts for ten wind players, and twenty strings.
   expect scoring(:ravel_2).has(:flute_2) and scoring(:ravel_2).has(:piccolo)
-  expect Movement.ravel_2.players().size == 30
+  expect headcount(:ravel_2) == 30
 }
 
 test "someone is needed for their second instrument alone" {
