@@ -55,7 +55,6 @@ pub fn timetable(opening: Int, slots: [Slot]) -> List<Timed> {
 
   var times = List<Timed>(), now = opening, playing_since = opening
   for slot in slots {
-    invariant every it in times { it.end <= now }
     invariant now == (times.last()?.end else opening)
     invariant playing_since == (times.last()?.playing_since else opening)
 

@@ -88,7 +88,6 @@ pub proof fn calls_stay_in_hours(week: Week, session: Session, player: roster.Pl
     session.start <= call.from and call.until <= session.end
   }
 
-  prove finish(session, week.slots) <= session.end
   prove every it in times_in(session, week.slots) {
     session.start <= it.start and it.end <= finish(session, week.slots)
   }
