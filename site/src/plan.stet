@@ -5,12 +5,12 @@ import widgets/toasts
 import ./rules/advice { best_move }
 import ./rules/calls { total_waiting }
 import ./rules/changes { Change, Place }
+import ./rules/first_draft { first_draft }
 import ./rules/moves { Direction }
+import ./rules/outline { Level, Row, rows_of }
 import ./rules/timetable { Slot, split_step }
 import ./rules/week { Week }
 import ./rules/words { clock, effect, reason }
-import ./rules/first_draft { first_draft }
-import ./rules/outline { Level, Row, rows_of }
 
 // The finale that keeps the trombones until the end of Monday.
 const first_selection = "movement-4"

@@ -15,6 +15,8 @@ test "the outline shows start times, breaks and the time that's left" {
   expect tab.texts(css("[data-level=movement] .minutes"))[..2] == ["30 of 80 min", "30 min"]
   expect tab.texts(css("[data-level=session] .minutes"))
     == [25, 25, 35, 60, 110, 70].map(free => "{free} min free")
+  expect tab.texts(css("[data-level=work] .start"))[..4] == ["19:00", "14:00", "14:15", "14:40"]
+  expect tab.texts(helpers.row("friday_morning", ".hours")) == ["10:00–13:00"]
   expect tab.is_visible(helpers.row("monday_evening", ".away"))
   expect not tab.is_visible(helpers.row("friday_morning", ".away"))
 }
@@ -35,6 +37,14 @@ test "waiting is added up over everyone, for each day and for the week" {
   expect tab.texts(css("[data-level=day] .wait"))
     == ["4 h 35 min", "11 h 45 min", "2 h 15 min", "9 h"]
   expect total(tab) == "27 h 35 min"
+}
+
+test "a lamp of two colors is amber for the share that's spent waiting" {
+  // A trombone waits for 30 of the 85 minutes that are left once the second Finale moves up.
+  tab = open_planner()
+  tab.press("alt+up")
+  style = tab.attribute(helpers.row("work-1", "[data-player=ingrid]"), "style") else ""
+  expect style.contains("--amber: 35%")
 }
 
 test "a lamp says whose it is" {

@@ -46,6 +46,7 @@ test "a session can be emptied, and filled again" {
 test "the parts of a split movement can be joined, where there's room" {
   tab = open_planner()
   tab.click("Join…")
+  expect tab.texts(css(".choice small")) == ["3 h 35 min less waiting", "3 h 35 min less waiting"]
   tab.click(css("[role=menuitem]", showing: "Add to the 30 min on Monday evening at 19:00"))
   expect tab.texts(helpers.row("movement-1", ".minutes")) == ["55 of 80 min"]
   expect tab.count(css("[data-level=movement]")) == 18
