@@ -40,6 +40,14 @@ test "a step crosses into the next session, and back" {
   expect order(tab, 19) == before
 }
 
+test "a session's only movement steps to the end of the session before" {
+  tab = open_planner()
+  select(tab, "movement-15")
+  tab.press("alt+up")
+  expect news(tab).starts_with("Moved Brahms I. Un poco sostenuto to Thursday afternoon at 15:45")
+  expect tab.texts(helpers.row("movement-15", ".start")) == ["15:45"]
+}
+
 test "a step that's refused gives the reason once, and nothing shifts" {
   set_time_limit(120s)
   tab = open_planner()

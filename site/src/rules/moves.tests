@@ -1,72 +1,107 @@
-// Plays random changes on the week, and compares what the outline shows with a plain model that
-// goes through each session a minute at a time.
-import ./calendar { Session }
+// Plays random gestures on the week and on a plain model, and compares the two.
 import ./calls
 import ./first_draft { first_draft }
+import ./gestures { Gesture, change_for, picked, played }
+import ./model { Model, Span }
 import ./outline { rows_of }
-import ./program { Movement }
 import ./roster { Player }
+import ./timetable { Minutes }
 import ./week { Week }
 
-type Gesture =
-  | drop(row: u8, target: u8, is_below: Bool)
-  | press(row: u8, direction: Direction)
-  | split(slot: u8, minutes: u8, session: Session)
-
-fn movable(week: Week, pick: u8) -> Row {
-  rows = rows_of(week.slots).filter(row => row.is_movable())
-  rows[pick % rows.size]
-}
-
-fn change_for(gesture: Gesture, week: Week) -> Change? {
+// What the person asked for, whether or not it's allowed. It's none if it makes no sense.
+fn asked(gesture: Gesture, model: Model) -> Model? {
+  slots = model.orders.flat_map(order => order)
   match gesture {
     :drop(pick, target, is_below) => {
-      place = if is_below {
-        below(movable(week, target), week.slots)
-      } else {
-        above(movable(week, target))
-      }
-
-      move_to(movable(week, pick), place, week.slots)
+      over = picked(model.spans(), target)
+      at = if is_below and over.level is :work | :movement { over.until } else { over.from }
+      model.moved(picked(model.movable(), pick), over.session, at)
     }
-    :press(pick, direction) => {
-      row = movable(week, pick)
-      move_to(row, try step(row, direction, rows_of(week.slots)), week.slots)
+    :press(pick, direction) => stepped(model, picked(model.movable(), pick), direction)
+    :split(pick, minutes, session, position) => {
+      slot = picked(slots, pick)
+      going = try Minutes.of(minutes % 45)
+      id = (try slots.map(it => it.id).max()) + 1
+      var orders = resized(model, slot, try Minutes.of(slot.minutes - going))
+      edit order = orders[Int(session)]
+      order.insert(position % (order.size + 1), Slot { ..slot, id, minutes: going, session })
+      Model { orders }
     }
-    :split(pick, minutes, session) =>
-      :split(week.slots[pick % week.slots.size].id, minutes % 45, Place { session, before: none })
+    :join(pick, into) => {
+      slot = picked(slots, pick)
+      others = slots.filter(other => other.movement == slot.movement and other != slot)
+      if others.is_empty() { return model }
+      other = picked(others, into)
+      orders = resized(model, other, other.minutes + slot.minutes)
+      Model { orders: orders.map(order => order.filter(it => it != slot)) }
+    }
   }
 }
 
-fn played(gestures: [Gesture]) -> Week {
+fn resized(model: Model, slot: Slot, minutes: Minutes) -> List<List<Slot>> {
+  model.orders.map(order => order.map(it => if it == slot { Slot { ..it, minutes } } else { it }))
+}
+
+fn stepped(model: Model, span: Span, direction: Direction) -> Model {
+  peers = model.spans().filter(it => it.level == span.level and it.session == span.session)
+  match direction {
+    :earlier if peers.first_where(it => it.until == span.from) is some(peer) =>
+      model.moved(span, span.session, peer.from)
+    :later if peers.first_where(it => it.from == span.until) is some(peer) =>
+      model.moved(span, span.session, peer.until)
+    :earlier if Session.all.get(Int(span.session) - 1) is some(session) =>
+      model.moved(span, session, model.order(session).size)
+    :later if Session.all.get(Int(span.session) + 1) is some(session) =>
+      model.moved(span, session, 0)
+    else => model
+  }
+}
+
+// A gesture does just what was asked, or is refused for a true reason. It's only passed over
+// without a word if it asks for the week as it is.
+fn play_and_compare(gesture: Gesture, edit week: Week) {
+  before = Model(week)
+  wanted = asked(gesture, before)
+  offered = change_for(gesture, week)
+  expect (offered is none) == (wanted == before)
+
+  change = offered else return
+  objections = wanted?.objections() else [:senseless]
+  week.apply(change) catch refusal {
+    expect objections.has(refusal) and Model(week) == before
+    return
+  }
+
+  expect objections.is_empty() and Model(week) == wanted
+}
+
+test "moves, splits and joins do what the model does" (gestures: [Gesture; 24]) {
   var week = first_draft()
-  for gesture in gestures {
-    change = change_for(gesture, week) else continue
-    week.apply(change) catch _ { continue }
-  }
-
-  week
+  for gesture in gestures { play_and_compare(gesture, edit week) }
 }
 
-// What's rehearsed in each minute of a session, with none for a minute of a break.
-fn each_minute(week: Week, session: Session) -> List<Movement?> {
-  var minutes = List<Movement?>()
-  for slot in week.slots.filter(it => it.session == session) {
-    rested_at = (minutes.find_last_where(it => it is none) else -1) + 1
-    if minutes.size - rested_at + slot.minutes > 90 { minutes.grow_by(15, none) }
-    minutes.grow_by(slot.minutes, slot.movement)
-  }
+test "every step and every drop in the first draft does what the model does" {
+  model = Model(first_draft())
+  for row in 0..model.movable().size {
+    var all: List<Gesture> = [:press(u8(row), :earlier), :press(u8(row), :later)]
+    for target in 0..model.spans().size {
+      all.extend([:drop(u8(row), u8(target), false), :drop(u8(row), u8(target), true)])
+    }
 
-  minutes
+    for gesture in all {
+      var week = first_draft()
+      play_and_compare(gesture, edit week)
+    }
+  }
 }
 
 test "each session's lamps and calls match the model" (gestures: [Gesture; 8], player: Player) {
   week = played(gestures)
   for row in rows_of(week.slots).filter(it => it.level == :session) {
-    minutes = each_minute(week, row.session)
+    minutes = Model(week).each_minute(row.session)
     expect row.session.start + minutes.size <= row.session.end
 
-    plays = minutes.map(it => it is some(movement) and movement.needs(player))
+    plays = minutes.map(it => it is some(slot) and slot.movement.needs(player))
     lamp = row.lamps[Int(player)]
     call = calls.call_for(player, row.times)
     (some(first), some(last)) = (plays.find(true), plays.find_last_where(it => it)) else {

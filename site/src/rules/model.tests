@@ -1,0 +1,87 @@
+// A slow, plain week for tests to compare with, written from the rules in README.md. It shares only
+// the tables and `needs` with the real code, so keep it apart, however alike the two look.
+import ./calendar { Session }
+import ./outline { Level }
+import ./timetable { Slot }
+import ./week { Refusal, Week }
+
+// A running order for each session.
+pub data Model { orders: List<List<Slot>> }
+
+// A row of the outline, as a range of its session's running order. A day's is empty.
+pub data Span { level: Level, session: Session, from: Int, until: Int }
+
+pub fn Model.new(week: Week) -> Model {
+  var orders = List.filled(Session.all.size, List<Slot>())
+  for slot in week.slots { orders[Int(slot.session)].push(slot) }
+  Model { orders }
+}
+
+pub fn Model.order(self, session: Session) -> List<Slot> { @orders[Int(session)] }
+
+// The outline's rows, from top to bottom.
+pub fn Model.spans(self) -> List<Span> {
+  var spans = List<Span>()
+  for session in Session.all {
+    if spans.last()?.session.day != session.day {
+      spans.push(Span { level: :day, session, from: 0, until: 0 })
+    }
+
+    works = @order(session).map(slot => slot.movement.work)
+    spans.push(Span { level: :session, session, from: 0, until: works.size })
+    for from, work in works {
+      if from == 0 or works[from - 1] != work {
+        var until = from
+        while works.get(until) == work { until += 1 }
+        spans.push(Span { level: :work, session, from, until })
+      }
+
+      spans.push(Span { level: :movement, session, from, until: from + 1 })
+    }
+  }
+
+  spans
+}
+
+pub fn Model.movable(self) -> List<Span> { @spans().filter(span => span.level is :work | :movement) }
+
+// Puts a row in the gap `at` of a session, where gaps are counted before the row is lifted out.
+pub fn Model.moved(self, span: Span, session: Session, at: Int) -> Model {
+  going = @order(span.session)[span.from..span.until].map(slot => Slot { ..slot, session })
+  lifted = if session == span.session { (at - span.from).clamp(0, going.size) } else { 0 }
+
+  var orders = @orders
+  orders[Int(span.session)].remove_range(span.from, span.until)
+  for slot in reverse going { orders[Int(session)].insert(at - lifted, slot) }
+  Model { orders }
+}
+
+// What's rehearsed in each minute of a session, with none for a minute of a break.
+pub fn Model.each_minute(self, session: Session) -> List<Slot?> {
+  var minutes = List<Slot?>()
+  for slot in @order(session) {
+    rested_at = (minutes.find_last_where(it => it is none) else -1) + 1
+    if minutes.size - rested_at + slot.minutes > 90 { minutes.grow_by(15, none) }
+    minutes.grow_by(slot.minutes, slot)
+  }
+
+  minutes
+}
+
+// Every true reason to refuse this week.
+pub fn Model.objections(self) -> List<Refusal> {
+  var found = List<Refusal>()
+  for session in Session.all {
+    if not session.has_soloist and @order(session).any(slot => slot.movement.work == :concerto) {
+      found.push(:soloist_away(session))
+    }
+
+    minutes = @each_minute(session)
+    if session.start + minutes.size > session.end {
+      breaks = minutes.count(it => it is none) / 15
+      found.push(:overrun(session, session.start + minutes.size, breaks))
+    }
+  }
+
+  found
+}
