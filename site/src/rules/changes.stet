@@ -1,10 +1,19 @@
 // What moving, splitting and joining do to the slots. week.stet decides whether they're allowed.
 import ./calendar { Session }
 import ./program { Movement }
-import ./timetable { Minutes, Slot }
+import ./timetable { Minutes, Slot, longest_stretch, order_in }
+
+part proofs/changes
 
 // Just before the slot that has this id, or else at the end of the session.
 pub data Place { session: Session, before: Int? }
+
+pub fn Place.is_among(self, slots: [Slot]) -> Bool {
+  claim result
+    == (@before is none or any slot in slots { slot.id == @before and slot.session == @session })
+
+  @before is none or slots.any(slot => slot.id == @before and slot.session == @session)
+}
 
 pub type Change =
   | move(ids: List<Int>, to: Place)
@@ -23,7 +32,8 @@ pub fn has_distinct_ids(slots: [Slot]) -> Bool {
   slots.all(slot => count_of(slot.id, slots) <= 1)
 }
 
-// Returns none for a change that makes no sense, such as a split that leaves nothing behind.
+// Returns none for a change that makes no sense, such as a split that leaves nothing behind, or a
+// move to a place that isn't there.
 pub fn Change.applied_to(self, slots: [Slot]) -> List<Slot>? {
   // No movement loses or gains a minute.
   claim if result is some(changed) {
@@ -33,10 +43,74 @@ pub fn Change.applied_to(self, slots: [Slot]) -> List<Slot>? {
   claim if result is some(changed) and has_distinct_ids(slots) { has_distinct_ids(changed) }
 
   match self {
+    :move(_, to) | :split(_, _, to) if not to.is_among(slots) => none
+    :move(ids, to) if ids.any(id => id == to.before) => none
     :move(ids, to) => moved(slots, ids, to)
     :split(id, minutes, to) => split(slots, try position(slots, id), minutes, to)
     :join(id, into) => joined(slots, try position(slots, id), try position(slots, into))
   }
+}
+
+// `changed` has `added` at that place, together and in order. Apart from that, each session has
+// just what it has in `others`, in the same order and with the same minutes.
+pub spec fn is_put_at(to: Place, added: [Slot], others: [Slot], changed: [Slot]) -> Bool {
+  order = order_in(to.session, others)
+  at = order.find_where(slot => slot.id == to.before) else order.size
+  order_in(to.session, changed) == order[..at] + added + order[at..] and every session: Session {
+    session == to.session or order_in(session, changed) == order_in(session, others)
+  }
+}
+
+// The slots that move land where they were aimed, in the order that they had. No other is
+// disturbed.
+pub proof fn a_move_lands(slots: [Slot], ids: List<Int>, to: Place) {
+  require has_distinct_ids(slots)
+
+  spec going =
+    slots.filter(slot => ids.has(slot.id)).map(slot => Slot { ..slot, session: to.session })
+  spec staying = slots.filter(slot => not ids.has(slot.id))
+  spec outcome = Change.move(ids, to).applied_to(slots)
+  claim (outcome is not none) == (to.is_among(slots) and every id in ids { id != to.before })
+  claim if outcome is some(changed) { is_put_at(to, going, staying, changed) }
+}
+
+// A split takes its minutes from a slot that stays where it is, and gives them to a new one, which
+// lands where it was aimed. No other is disturbed.
+pub proof fn a_split_lands(slots: [Slot], at: Size, minutes: Int, to: Place) {
+  require has_distinct_ids(slots) and at < slots.size
+
+  spec slot = slots[at]
+  spec outcome = Change.split(slot.id, minutes, to).applied_to(slots)
+  claim (outcome is not none) == (0 < minutes < slot.minutes and to.is_among(slots))
+  claim if outcome is some(changed) {
+    added = Slot { ..slot, id: next_id(slots), minutes, session: to.session }
+    left = Slot { ..slot, minutes: slot.minutes - minutes }
+    is_put_at(to, [added], slots[..at] + [left] + slots[at + 1..], changed)
+  }
+
+  ids_differ(slots)
+  prove position(slots, slot.id) == at
+}
+
+// A join takes one slot out, and gives its minutes to another, which stays where it is. No other is
+// disturbed.
+pub proof fn a_join_lands(slots: [Slot], from: Size, into: Size) {
+  require has_distinct_ids(slots) and from < slots.size and into < slots.size
+
+  spec minutes = slots[from].minutes + slots[into].minutes
+  spec outcome = Change.join(slots[from].id, slots[into].id).applied_to(slots)
+  claim (outcome is not none)
+    == (from != into
+      and slots[from].movement == slots[into].movement
+      and minutes <= longest_stretch)
+  claim if outcome is some(changed) {
+    grown = slots[..into] + [Slot { ..slots[into], minutes }] + slots[into + 1..]
+    changed == grown[..from] + grown[from + 1..]
+  }
+
+  ids_differ(slots)
+  prove position(slots, slots[from].id) == from
+  prove position(slots, slots[into].id) == into
 }
 
 fn position(slots: [Slot], id: Int?) -> Size? { slots.find_where(slot => slot.id == id) }
@@ -51,9 +125,16 @@ pub fn next_id(slots: [Slot]) -> Int {
 fn moved(slots: [Slot], ids: [Int], to: Place) -> List<Slot> {
   claim every movement: Movement { minutes_of(movement, result) == minutes_of(movement, slots) }
   claim every id: Int { count_of(id, result) == count_of(id, slots) }
+  claim if has_distinct_ids(slots) and to.is_among(slots) and not ids.any(id => id == to.before) {
+    added = slots.filter(slot => ids.has(slot.id)).map(slot => Slot { ..slot, session: to.session })
+    is_put_at(to, added, slots.filter(slot => not ids.has(slot.id)), result)
+  }
 
   var going = List<Slot>(), staying = List<Slot>()
   for at, slot in slots {
+    invariant staying == slots[..at].filter(it => not ids.has(it.id))
+    invariant going
+      == slots[..at].filter(it => ids.has(it.id)).map(it => Slot { ..it, session: to.session })
     invariant every id: Int {
       count_of(id, going) + count_of(id, staying) == count_of(id, slots[..at])
     }
@@ -70,10 +151,11 @@ fn moved(slots: [Slot], ids: [Int], to: Place) -> List<Slot> {
     }
   }
 
-  inserted(staying, going, to.before)
+  proof ids_differ(staying)
+  inserted(staying, going, to)
 }
 
-fn inserted(slots: [Slot], added: [Slot], before: Int?) -> List<Slot> {
+fn inserted(slots: [Slot], added: [Slot], to: Place) -> List<Slot> {
   claim every movement: Movement {
     minutes_of(movement, result) == minutes_of(movement, slots) + minutes_of(movement, added)
   }
@@ -82,7 +164,14 @@ fn inserted(slots: [Slot], added: [Slot], before: Int?) -> List<Slot> {
     count_of(id, result) == count_of(id, slots) + count_of(id, added)
   }
 
-  at = position(slots, before) else slots.size
+  claim if no_id_repeats(slots)
+      and to.is_among(slots)
+      and added.all(it => it.session == to.session) {
+    is_put_at(to, added, slots, result)
+  }
+
+  at = position(slots, to.before) else slots.size
+  proof insertion_lands(slots, added, to, at)
   slots[..at] + added + slots[at..]
 }
 
@@ -96,7 +185,7 @@ fn split(take slots: List<Slot>, at: Size, minutes: Int, to: Place) -> List<Slot
   }
 
   slots[at].minutes = try Minutes.of(slots[at].minutes - going)
-  inserted(slots, [added], to.before)
+  inserted(slots, [added], to)
 }
 
 fn joined(take slots: List<Slot>, from: Size, into: Size) -> List<Slot>? {

@@ -19,6 +19,17 @@ test "slots move together, and keep their order" {
   expect after(:move([3], on_friday(none)), :friday_morning) == [(4, 50), (3, 45)]
 }
 
+test "nothing is sent to a place that isn't there" {
+  // Slot 2 is on Monday, and there's no slot 99.
+  place = on_friday(each(2, 99))
+  expect Change.move([1], place).applied_to(slots) is none
+  expect Change.split(1, 10, place).applied_to(slots) is none
+}
+
+test "slots can't go before one of themselves" {
+  expect Change.move([3], on_friday(3)).applied_to(slots) is none
+}
+
 test "a split sends some minutes on, and leaves the rest" {
   expect after(:split(2, 10, on_friday(3)), :monday_evening) == [(1, 30), (2, 20)]
   expect after(:split(2, 10, on_friday(3)), :friday_morning) == [(5, 10), (3, 45), (4, 50)]

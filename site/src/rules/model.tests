@@ -43,7 +43,9 @@ pub fn Model.spans(self) -> List<Span> {
   spans
 }
 
-pub fn Model.movable(self) -> List<Span> { @spans().filter(span => span.level is :work | :movement) }
+pub fn Model.movable(self) -> List<Span> {
+  @spans().filter(span => span.level is :work | :movement)
+}
 
 // Puts a row in the gap `at` of a session, where gaps are counted before the row is lifted out.
 pub fn Model.moved(self, span: Span, session: Session, at: Int) -> Model {

@@ -71,6 +71,11 @@ pub fn timetable(opening: Int, slots: [Slot]) -> List<Timed> {
   times
 }
 
+// The running order of one session, out of a whole week's slots.
+pub spec fn order_in(session: Session, slots: [Slot]) -> [Slot] {
+  slots.filter(slot => slot.session == session)
+}
+
 // The timetable of one session, out of a whole week's slots.
 pub fn times_in(session: Session, slots: [Slot]) -> List<Timed> {
   timetable(session.start, slots.filter(slot => slot.session == session))
