@@ -1,7 +1,9 @@
 // A slow, plain week for tests to compare with, written from the rules in README.md. It shares only
 // the tables and `needs` with the real code, so keep it apart, however alike the two look.
 import ./calendar { Session }
+import ./calls { Activity, Call }
 import ./outline { Level }
+import ./roster { Player }
 import ./timetable { Slot }
 import ./week { Refusal, Week }
 
@@ -86,4 +88,31 @@ pub fn Model.objections(self) -> List<Refusal> {
   }
 
   found
+}
+
+// One player's session: their call, and what they do in each minute that isn't a break.
+pub data Stay { call: Call?, minutes: List<(Slot, Activity)> }
+
+pub fn Model.stay(self, session: Session, player: Player) -> Stay {
+  rehearsed = @each_minute(session)
+  plays = rehearsed.map(it => it is some(slot) and slot.movement.needs(player))
+  from = plays.find(true) else 0
+  until = (plays.find_last_where(it => it) else -1) + 1
+
+  var stay = Stay { call: none, minutes: [] }
+  if from < until {
+    stay.call = Call { from: session.start + from, until: session.start + until }
+  }
+
+  for minute, it in rehearsed {
+    slot = it else continue
+    idle: Activity = if from <= minute < until { :waiting } else { :absent }
+    stay.minutes.push((slot, if plays[minute] { :playing } else { idle }))
+  }
+
+  stay
+}
+
+pub fn Stay.spent(self, activity: Activity, during: [Slot]) -> Int {
+  @minutes.count(((slot, doing)) => doing == activity and during.has(slot))
 }

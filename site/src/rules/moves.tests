@@ -1,10 +1,8 @@
 // Plays random gestures on the week and on a plain model, and compares the two.
-import ./calls
 import ./first_draft { first_draft }
-import ./gestures { Gesture, change_for, picked, played }
+import ./gestures { Gesture, change_for, picked }
 import ./model { Model, Span }
 import ./outline { rows_of }
-import ./roster { Player }
 import ./timetable { Minutes }
 import ./week { Week }
 
@@ -92,27 +90,6 @@ test "every step and every drop in the first draft does what the model does" {
       var week = first_draft()
       play_and_compare(gesture, edit week)
     }
-  }
-}
-
-test "each session's lamps and calls match the model" (gestures: [Gesture; 8], player: Player) {
-  week = played(gestures)
-  for row in rows_of(week.slots).filter(it => it.level == :session) {
-    minutes = Model(week).each_minute(row.session)
-    expect row.session.start + minutes.size <= row.session.end
-
-    plays = minutes.map(it => it is some(slot) and slot.movement.needs(player))
-    lamp = row.lamps[Int(player)]
-    call = calls.call_for(player, row.times)
-    (some(first), some(last)) = (plays.find(true), plays.find_last_where(it => it)) else {
-      expect lamp.glow() == :unlit and call is none
-      continue
-    }
-
-    expect call
-      == calls.Call { from: row.session.start + first, until: row.session.start + last + 1 }
-    expect lamp.playing == plays.count(it => it)
-    expect lamp.waiting == minutes[first..last + 1].count(it => it is not none) - lamp.playing
   }
 }
 

@@ -1,5 +1,7 @@
 import ./changes { Place }
 import ./first_draft { first_draft }
+import ./gestures { Gesture, played }
+import ./model { Model, Span }
 
 fn lamp(id: Str, player: Player) -> Lamp {
   row = rows_of(first_draft().slots).first_where(it => it.id == id) else panic("no such row")
@@ -34,4 +36,82 @@ test "every level of the outline adds up to the same totals" {
     expect rows.sum(row => row.minutes()) == 545
     expect rows.sum(row => row.waiting()) == calls.total_waiting(slots)
   }
+}
+
+fn sessions_under(span: Span) -> List<Session> {
+  Session.all.filter(
+    it => it == span.session or (span.level == :day and it.day == span.session.day)
+  )
+}
+
+fn slots_under(span: Span, model: Model) -> List<Slot> {
+  if span.level == :day {
+    return sessions_under(span).flat_map(session => model.order(session))
+  }
+
+  model.order(span.session)[span.from..span.until]
+}
+
+test "the rows, their parents and their times match the model" (gestures: [Gesture; 16]) {
+  week = played(gestures)
+  model = Model(week)
+  rows = rows_of(week.slots)
+  expect model.objections().is_empty()
+  expect rows.size == model.spans().size
+  expect Set.of(rows.map(row => row.id)).size == rows.size
+
+  for i, span in model.spans() {
+    row = rows[i]
+    expect (row.level, row.session) == (span.level, span.session)
+    expect row.times.map(timed => timed.slot) == slots_under(span, model)
+    expect row.parent == rows[..i].last_where(it => Int(it.level) == Int(row.level) - 1)?.id
+    for timed in row.times {
+      opening = timed.slot.session.start
+      minutes = model.each_minute(timed.slot.session)
+      expect minutes.find_where(it => it == timed.slot) == timed.start - opening
+      expect minutes.find_last_where(it => it == timed.slot) == timed.end - opening - 1
+    }
+  }
+}
+
+test "each of the model's breaks is shown once, above all that follows it" (
+  gestures: [Gesture; 16],
+) {
+  week = played(gestures)
+  rows = rows_of(week.slots)
+  var expected = List<(Text, Int)>()
+  for session in Session.all {
+    minutes = Model(week).each_minute(session)
+    for minute in 1..minutes.size {
+      (none, some(slot)) = (minutes[minute - 1], minutes[minute]) else continue
+      row = rows.first_where(it => it.level is :work | :movement and it.times[0].slot == slot)
+        else panic("the slot has no row")
+      expected.push((row.id, session.start + minute))
+    }
+  }
+
+  expect rows.filter_map(row => row.break_before().map(end => (row.id, end))) == expected
+}
+
+test "every row's lamps and counts match the model" (gestures: [Gesture; 16]) {
+  week = played(gestures)
+  model = Model(week)
+  rows = rows_of(week.slots)
+  stays = Player.all.map(player => Session.all.map(session => model.stay(session, player)))
+  for i, span in model.spans() {
+    slots = slots_under(span, model)
+    sessions = sessions_under(span)
+    lamps = Player.all.map(player => Lamp {
+      player,
+      playing: sessions.sum(it => stays[Int(player)][Int(it)].spent(:playing, slots)),
+      waiting: sessions.sum(it => stays[Int(player)][Int(it)].spent(:waiting, slots)),
+    })
+
+    expect rows[i].lamps == lamps
+    expect rows[i].playing_count() == lamps.count(it => it.glow() is :playing | :both)
+    expect rows[i].waiting_count() == lamps.count(it => it.glow() is :waiting | :both)
+  }
+
+  expect calls.total_waiting(week.slots)
+    == stays.sum(own => own.sum(it => it.spent(:waiting, week.slots)))
 }
