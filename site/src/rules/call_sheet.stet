@@ -1,9 +1,9 @@
 // Each player's calls for the whole week, as they'd be pinned up backstage.
 import fields
 import ./calendar { Session }
-import ./calls { Attendance }
+import ./calls { Attendance, call_for }
 import ./roster { Player }
-import ./timetable { Slot, times_in }
+import ./timetable { Slot, Timed, times_in }
 import ./words { span }
 
 pub const off = "Off"
@@ -11,28 +11,53 @@ pub const off = "Off"
 pub data Line { name: Text, chair: Text, playing: Int, waiting: Int, calls: List<Text> }
 pub Line is fields.Fields
 
-// There's a line for each person, in score order. It has a call for each session, or else `off`.
+// The line has this player's call for each session, or else `off`, and their totals for the week.
+spec fn Line.describes(self, player: Player, timetables: [List<Timed>]) -> Bool {
+  @name == player.full_name
+    and @chair == player.chair()
+    and @playing == timetables.sum(times => Attendance(player, times).tally(times).playing)
+    and @waiting == timetables.sum(times => Attendance(player, times).tally(times).waiting)
+    and @calls.size == timetables.size
+    and every i, times in timetables {
+      @calls[i]
+        == if call_for(player, times) is some(call) { span(call.from, call.until) } else { off }
+    }
+}
+
 pub fn lines_of(slots: [Slot]) -> List<Line> {
+  // There's a line for each person, in score order.
+  claim result.size == Player.all.size
+  claim every player: Player {
+    result[Int(player)].describes(player, Session.all.map(session => times_in(session, slots)))
+  }
+
   timetables = Session.all.map(session => times_in(session, slots))
-  Player.all.map(player => {
-    var line = Line {
-      name: player.full_name,
-      chair: player.chair(),
-      playing: 0,
-      waiting: 0,
-      calls: [],
-    }
+  prove every player: Player { Player.all[Int(player)] == player }
+  Player.all.map(player => line_for(player, timetables))
+}
 
-    for times in timetables {
-      attendance = Attendance(player, times)
-      tally = attendance.tally(times)
-      line.playing += tally.playing
-      line.waiting += tally.waiting
-      line.calls.push(if attendance.call is some(call) { span(call.from, call.until) } else { off })
-    }
+fn line_for(player: Player, timetables: [List<Timed>]) -> Line {
+  claim result.describes(player, timetables)
 
-    line
-  })
+  var line = Line {
+    name: player.full_name,
+    chair: player.chair(),
+    playing: 0,
+    waiting: 0,
+    calls: [],
+  }
+
+  for at, times in timetables {
+    invariant line.describes(player, timetables[..at])
+
+    attendance = Attendance(player, times)
+    tally = attendance.tally(times)
+    line.playing += tally.playing
+    line.waiting += tally.waiting
+    line.calls.push(if attendance.call is some(call) { span(call.from, call.until) } else { off })
+  }
+
+  line
 }
 
 pub fn heading(session: Session) -> Text { "{session.day.short} {session.period.lower_ascii()}" }
