@@ -58,6 +58,8 @@ pub fn everyone_at(times: [Timed]) -> List<Attendance> {
 }
 
 pub fn Attendance.during(self, timed: Timed) -> Activity {
+  claim (result == :playing) == timed.slot.movement.needs(@player)
+
   if timed.slot.movement.needs(@player) { return :playing }
   if @call is some(call) and call.covers(timed) { :waiting } else { :absent }
 }

@@ -4,6 +4,8 @@ import ./calls { Attendance, everyone_at }
 import ./roster { Player }
 import ./timetable { Slot, Timed, times_in }
 
+part proofs/outline
+
 pub type Level = day | session | work | movement
 
 // A row that holds several movements may have a player in some of them and waiting in others.
@@ -66,29 +68,172 @@ pub fn Row.break_before(self) -> Int? {
 // The id of a work's or a movement's row, which is named for the first slot under it.
 pub fn row_id(level: Level, slot_id: Int) -> Text { "{level.name}-{slot_id}" }
 
+// There's a lamp for each person, in score order, with the minutes that they play and wait under
+// this row, given their call for the whole timetable.
+spec fn Row.is_lit_by(self, timetable: [Timed]) -> Bool {
+  @lamps.size == Player.all.size and every player: Player {
+    tally = Attendance(player, timetable).tally(@times)
+    @lamps[Int(player)] == Lamp { player, playing: tally.playing, waiting: tally.waiting }
+  }
+}
+
+// The row stands over one movement of the timetable, or a whole run of one work's, starting at
+// `from`.
+pub spec fn Row.stands_at(self, from: Int, timetable: [Timed]) -> Bool {
+  if @level == :work {
+    is_whole_run(@times, from, timetable)
+  } else {
+    0 <= from < timetable.size and @times == [timetable[from]]
+  }
+}
+
+spec fn is_whole_run(run: [Timed], from: Int, timetable: [Timed]) -> Bool {
+  until = from + run.size
+  0 <= from < until <= timetable.size
+    and run == timetable[from..until]
+    and starts_run(from, timetable)
+    and (until == timetable.size or starts_run(until, timetable))
+    and every i in from + 1..until { not starts_run(i, timetable) }
+}
+
+spec fn starts_run(at: Int, timetable: [Timed]) -> Bool {
+  at == 0
+    or (0 < at < timetable.size
+      and timetable[at - 1].slot.movement.work != timetable[at].slot.movement.work)
+}
+
+spec fn Row.is_true_to(self, timetable: [Timed]) -> Bool {
+  @is_lit_by(timetable)
+    and if @level == :session {
+      @times == timetable
+    } else {
+      any from in 0..timetable.size { @stands_at(from, timetable) }
+    }
+}
+
+// All that the rows of one level list for a session, from top to bottom.
+spec fn listed(rows: [Row], level: Level, session: Session) -> [Timed] {
+  rows.filter(row => row.level == level and row.session == session).flat_map(row => row.times)
+}
+
+spec fn lists_the_day(rows: [Row], day: Day, slots: [Slot]) -> Bool {
+  every level: Level {
+    every session: Session {
+      level == :day
+        or listed(rows, level, session)
+          == if session.day == day { times_in(session, slots) } else { [] }
+    }
+  }
+}
+
+spec fn Row.adds_up(self, rows: [Row]) -> Bool {
+  @lamps.size == Player.all.size and every i, lamp in @lamps {
+    lamp.player == Player.all[i]
+      and lamp.playing == rows.sum(row => row.lamps.get(i)?.playing else 0)
+      and lamp.waiting == rows.sum(row => row.lamps.get(i)?.waiting else 0)
+  }
+}
+
 // The rows from top to bottom.
-pub fn rows_of(slots: [Slot]) -> List<Row> { Day.all.flat_map(day => day_rows(day, slots)) }
+pub fn rows_of(slots: [Slot]) -> List<Row> {
+  claim every row in result {
+    row.level == :day or row.is_true_to(times_in(row.session, slots))
+  }
+
+  claim every level: Level {
+    every session: Session {
+      level == :day or listed(result, level, session) == times_in(session, slots)
+    }
+  }
+
+  rows = Day.all.flat_map(day => day_rows(day, slots))
+  spec pieces = Day.all.map(day => day_rows(day, slots))
+  prove rows == pieces.flat_map(it => it)
+  prove every level: Level {
+    every session: Session {
+      if level != :day { listed(rows, level, session) == times_in(session, slots) }
+    }
+  } by {
+    listed_in_one_piece(pieces, level, session, Int(session.day))
+  }
+
+  rows
+}
 
 fn day_rows(day: Day, slots: [Slot]) -> List<Row> {
-  below = day.sessions().flat_map(session => session_rows(session, slots))
-  sessions = below.filter(row => row.level == :session)
+  claim every row in result {
+    row.level == :day or row.is_true_to(times_in(row.session, slots))
+  }
 
-  // Everyone is released between a day's sessions, so its lamps only add theirs up.
-  lamps = Player.all.map(player => Lamp {
-    player,
-    playing: sessions.sum(row => row.lamps[Int(player)].playing),
-    waiting: sessions.sum(row => row.lamps[Int(player)].waiting),
-  })
+  claim lists_the_day(result, day, slots)
+  claim result[0].adds_up(result[1..].filter(row => row.level == :session))
 
+  below = rows_under(day, slots)
+  top = day_row(day, below.filter(row => row.level == :session))
+  prove ([top] + below)[1..] == below
+  [top] + below
+}
+
+// Everyone is released between a day's sessions, so its lamps only add theirs up.
+fn day_row(day: Day, sessions: [Row]) -> Row {
+  claim result.level == :day and result.adds_up(sessions)
+
+  lamps = Player.all.map(player => summed_lamp(player, sessions))
+  prove every i, player in Player.all { Int(player) == i }
   times = sessions.flat_map(row => row.times)
   session = sessions[0].session
-  [Row { id: day.name, parent: none, level: :day, title: day.title, session, times, lamps }] + below
+  Row { id: day.name, parent: none, level: :day, title: day.title, session, times, lamps }
+}
+
+fn summed_lamp(player: Player, rows: [Row]) -> Lamp {
+  claim result.player == player
+  claim result.playing == rows.sum(row => row.lamps.get(Int(player))?.playing else 0)
+  claim result.waiting == rows.sum(row => row.lamps.get(Int(player))?.waiting else 0)
+
+  Lamp {
+    player,
+    playing: rows.sum(row => row.lamps[Int(player)].playing),
+    waiting: rows.sum(row => row.lamps[Int(player)].waiting),
+  }
+}
+
+fn rows_under(day: Day, slots: [Slot]) -> List<Row> {
+  claim every row in result { row.is_true_to(times_in(row.session, slots)) }
+  claim lists_the_day(result, day, slots)
+
+  rows = day.sessions().flat_map(session => session_rows(session, slots))
+  spec pieces = day.sessions().map(session => session_rows(session, slots))
+  prove rows == pieces.flat_map(it => it)
+  prove every level: Level {
+    every session: Session {
+      if level != :day {
+        listed(rows, level, session)
+          == if session.day == day { times_in(session, slots) } else { [] }
+      }
+    }
+  } by {
+    prove day.sessions().has(session) == (session.day == day)
+    prove every i, it in day.sessions() {
+      if it == session { day.sessions().find(session) == i }
+    } by {
+      cases day
+    }
+
+    listed_in_one_piece(pieces, level, session, day.sessions().find(session) else -1)
+  }
+
+  rows
 }
 
 // A session with everyone's calls, which all of its rows share.
 type Sitting { session: Session, attendances: List<Attendance> }
 
 fn Sitting.row(self, level: Level, id: Str, parent: Str, title: Str, times: [Timed]) -> Row {
+  claim result.level == level and result.session == @session and result.times == times
+  claim every timetable: List<Timed> {
+    if @attendances == everyone_at(timetable) { result.is_lit_by(timetable) }
+  }
+
   lamps = @attendances.map(attendance => {
     tally = attendance.tally(times)
     Lamp { player: attendance.player, playing: tally.playing, waiting: tally.waiting }
@@ -98,18 +243,44 @@ fn Sitting.row(self, level: Level, id: Str, parent: Str, title: Str, times: [Tim
 }
 
 fn session_rows(session: Session, slots: [Slot]) -> List<Row> {
+  claim every row in result {
+    row.level != :day and row.session == session and row.is_true_to(times_in(session, slots))
+  }
+
+  claim every level: Level {
+    level == :day or listed(result, level, session) == times_in(session, slots)
+  }
+
   times = times_in(session, slots)
   sitting = Sitting { session, attendances: everyone_at(times) }
 
   var rows: List<Row> = [
     sitting.row(:session, session.name, session.day.name, session.period, times),
   ]
-  for run in runs_of_one_work(times) {
+  runs = runs_of_one_work(times)
+  for done, run in runs {
+    invariant every row in rows {
+      row.level != :day and row.session == session and row.is_true_to(times)
+    }
+
+    invariant listed(rows, :session, session) == times
+    invariant listed(rows, :work, session) == runs[..done].flat_map(it => it)
+    invariant listed(rows, :movement, session) == runs[..done].flat_map(it => it)
+
     work_id = row_id(:work, run[0].slot.id)
     rows.push(
       sitting.row(:work, work_id, session.name, run[0].slot.movement.work.full_title(), run)
     )
-    for timed in run {
+    for at, timed in run {
+      invariant every row in rows {
+        row.level != :day and row.session == session and row.is_true_to(times)
+      }
+
+      invariant listed(rows, :session, session) == times
+      invariant listed(rows, :work, session) == runs[..done].flat_map(it => it) + run
+      invariant listed(rows, :movement, session) == runs[..done].flat_map(it => it) + run[..at]
+
+      prove times.has(timed)
       rows.push(
         sitting.row(
           :movement,
@@ -128,8 +299,25 @@ fn session_rows(session: Session, slots: [Slot]) -> List<Row> {
 // A work's row isn't stored. It stands over each run of that work's movements, so it appears,
 // divides and goes as they move.
 fn runs_of_one_work(times: [Timed]) -> List<List<Timed>> {
+  claim result.flat_map(it => it) == times
+  claim every run in result {
+    any from in 0..times.size { is_whole_run(run, from, times) }
+  }
+
   var runs = List<List<Timed>>()
   for i, timed in times {
+    invariant runs.flat_map(it => it) == times[..i]
+    invariant (runs.size == 0) == (i == 0)
+    invariant every k in 0..runs.size - 1 {
+      any from in 0..times.size { is_whole_run(runs[k], from, times) }
+    }
+
+    invariant if runs.last() is some(run) { is_whole_run(run, i - run.size, times[..i]) }
+
+    prove if runs.last() is some(run) and starts_run(i, times) {
+      is_whole_run(run, i - run.size, times)
+    }
+
     if i == 0 or times[i - 1].slot.movement.work != timed.slot.movement.work { runs.push([]) }
     runs[runs.size - 1].push(timed)
   }

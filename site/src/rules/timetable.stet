@@ -78,6 +78,9 @@ pub spec fn order_in(session: Session, slots: [Slot]) -> [Slot] {
 
 // The timetable of one session, out of a whole week's slots.
 pub fn times_in(session: Session, slots: [Slot]) -> List<Timed> {
+  claim result.map(it => it.slot) == order_in(session, slots)
+  claim if result.first() is some(first) { first.start == session.start }
+
   timetable(session.start, slots.filter(slot => slot.session == session))
 }
 
