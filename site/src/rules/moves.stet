@@ -1,8 +1,10 @@
 // Turns what a person does to a row into a change to the week.
 import ./calendar { Session }
-import ./changes { Change, Place }
+import ./changes { Change, Place, has_distinct_ids }
 import ./outline { Row }
-import ./timetable { Slot }
+import ./timetable { Slot, order_in, times_in }
+
+part proofs/moves
 
 pub type Direction = earlier | later
 
@@ -21,9 +23,72 @@ pub fn below(row: Row, slots: [Slot]) -> Place {
 
 // Returns none if the row is at that place already.
 pub fn move_to(row: Row, place: Place, slots: [Slot]) -> Change? {
+  claim result is none or result == Change.move(row.slot_ids(), place)
+
   ids = row.slot_ids()
   is_there = ids.any(id => place.before == id) or place == below(row, slots)
   if is_there { none } else { :move(ids, place) }
+}
+
+// The place that has this many of a session's slots above it.
+spec fn gap(at: Int, session: Session, slots: [Slot]) -> Place {
+  Place { session, before: order_in(session, slots).get(at)?.id }
+}
+
+// A move is passed over just if it's aimed at the row's own top or bottom, or inside it.
+pub proof fn no_move_is_dropped(slots: [Slot], row: Row, from: Size, session: Session, at: Size) {
+  require has_distinct_ids(slots) and row.stands_at(from, times_in(row.session, slots))
+  require at <= order_in(session, slots).size
+
+  spec until = from + row.times.size
+  claim (move_to(row, gap(at, session, slots), slots) is none)
+    == (session == row.session and from <= at <= until)
+
+  edges_are_found(slots, row, from)
+  ids_pick_the_row(slots, row, from)
+  if at < order_in(session, slots).size {
+    spec id = order_in(session, slots)[at].id
+    prove row.slot_ids().has(id) == (session == row.session and from <= at < until)
+  }
+
+  ids_differ_across_sessions(slots)
+}
+
+// A drop above or below a row is aimed just above or just below it.
+pub proof fn edges_are_found(slots: [Slot], row: Row, from: Size) {
+  require has_distinct_ids(slots) and row.stands_at(from, times_in(row.session, slots))
+
+  claim above(row) == gap(from, row.session, slots)
+  claim below(row, slots) == gap(from + row.times.size, row.session, slots)
+
+  ids_pick_the_row(slots, row, from)
+  prove row.times[0].slot == order_in(row.session, slots)[from]
+  spec ids = order_in(row.session, slots).map(slot => slot.id)
+  prove row.slot_ids().has(ids[from + row.times.size - 1])
+  prove ids.find_last_where(id => row.slot_ids().has(id)) == from + row.times.size - 1
+}
+
+// A move takes the row's own slots, in the row's order, and no others.
+pub proof fn a_row_moves_whole(slots: [Slot], row: Row, from: Size) {
+  require has_distinct_ids(slots) and row.stands_at(from, times_in(row.session, slots))
+
+  spec ids = row.slot_ids()
+  claim slots.filter(slot => ids.has(slot.id)) == row.times.map(timed => timed.slot)
+
+  ids_pick_the_row(slots, row, from)
+  spec order = order_in(row.session, slots)
+  spec until = from + row.times.size
+  prove every slot in slots {
+    if ids.has(slot.id) { slot.session == row.session }
+  } by {
+    prove order_in(slot.session, slots).has(slot)
+  }
+
+  picked_from_one_session(slots, ids, row.session)
+  filter_none(order[..from], slot => ids.has(slot.id))
+  filter_all(order[from..until], slot => ids.has(slot.id))
+  filter_none(order[until..], slot => ids.has(slot.id))
+  prove order == order[..from] + order[from..until] + order[until..]
 }
 
 // One step takes a movement past a movement, or a work past a work. From either end of a session it
