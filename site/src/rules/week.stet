@@ -13,6 +13,17 @@ pub type Refusal =
   | overrun(session: Session, finish: Int, breaks: Int)
   | senseless
 
+pub spec fn Refusal.is_true_of(self, slots: [Slot]) -> Bool {
+  match self {
+    :soloist_away(session) => not session.has_soloist
+      and any slot in slots { slot.session == session and slot.movement.work.is_concerto }
+    :overrun(session, end, breaks) => end == finish(session, slots)
+      and end > session.end
+      and breaks == times_in(session, slots).count(it => it.follows_break)
+    :senseless => false
+  }
+}
+
 pub type Week { pub readonly slots: List<Slot> }
   // Every movement has exactly the minutes that the program gives it.
   claim every movement in Movement.all { minutes_of(movement, @slots) == movement.minutes }
@@ -30,19 +41,14 @@ fn has_soloist_when_needed(slots: [Slot]) -> Bool {
   slots.all(slot => slot.session.has_soloist or not slot.movement.work.is_concerto)
 }
 
+pub spec fn can_be_held(slots: [Slot]) -> Bool {
+  ends_on_time(slots) and has_soloist_when_needed(slots)
+}
+
 // Why these slots can't be the week, or none if they can.
 fn objection(slots: [Slot]) -> Refusal? {
   claim (result is none) == (ends_on_time(slots) and has_soloist_when_needed(slots))
-
-  // The reason that's given is true.
-  claim if result is some(:overrun(session, end, _)) {
-    end == finish(session, slots) and end > session.end
-  }
-
-  claim if result is some(:soloist_away(session)) {
-    not session.has_soloist
-      and any slot in slots { slot.session == session and slot.movement.work.is_concerto }
-  }
+  claim if result is some(refusal) { refusal.is_true_of(slots) }
 
   for slot in slots {
     if slot.movement.work.is_concerto and not slot.session.has_soloist {
@@ -76,6 +82,11 @@ pub fn Week.apply(edit self, change: Change) {
   claim succeeds
     == (proposed is some(slots) and ends_on_time(slots) and has_soloist_when_needed(slots))
   claim if fails { identical(self, old self) } else { proposed == @slots }
+
+  // The reason that's given is true.
+  claim if fails Refusal(refusal) {
+    if proposed is some(slots) { refusal.is_true_of(slots) } else { refusal == :senseless }
+  }
 
   changed = change.applied_to(@slots) else fail Refusal.senseless
   if objection(changed) is some(refusal) { fail refusal }
