@@ -4,7 +4,7 @@ import ./calendar { Session }
 import ./calls { Activity, Call }
 import ./outline { Level }
 import ./roster { Player }
-import ./timetable { Slot }
+import ./timetable { Minutes, Slot }
 import ./week { Refusal, Week }
 
 // A running order for each session.
@@ -20,6 +20,8 @@ pub fn Model.new(week: Week) -> Model {
 }
 
 pub fn Model.order(self, session: Session) -> List<Slot> { @orders[Int(session)] }
+
+pub fn Model.slots(self) -> List<Slot> { @orders.flat_map(order => order) }
 
 // The outline's rows, from top to bottom.
 pub fn Model.spans(self) -> List<Span> {
@@ -58,6 +60,24 @@ pub fn Model.moved(self, span: Span, session: Session, at: Int) -> Model {
   orders[Int(span.session)].remove_range(span.from, span.until)
   for slot in reverse going { orders[Int(session)].insert(at - lifted, slot) }
   Model { orders }
+}
+
+// Returns none unless there's time on both sides.
+pub fn Model.split(self, slot: Slot, minutes: Int, session: Session, at: Int) -> Model? {
+  if not (0 < minutes < slot.minutes) { return none }
+  id = (try @slots().map(it => it.id).max()) + 1
+  var orders = @resized(slot, slot.minutes - minutes)
+  orders[Int(session)].insert(at, Slot { ..slot, id, minutes, session })
+  Model { orders }
+}
+
+pub fn Model.joined(self, slot: Slot, into: Slot) -> Model {
+  orders = @resized(into, into.minutes + slot.minutes)
+  Model { orders: orders.map(order => order.filter(it => it != slot)) }
+}
+
+fn Model.resized(self, slot: Slot, minutes: Minutes) -> List<List<Slot>> {
+  @orders.map(order => order.map(it => if it == slot { Slot { ..it, minutes } } else { it }))
 }
 
 // What's rehearsed in each minute of a session, with none for a minute of a break.
@@ -115,4 +135,21 @@ pub fn Model.stay(self, session: Session, player: Player) -> Stay {
 
 pub fn Stay.spent(self, activity: Activity, during: [Slot]) -> Int {
   @minutes.count(((slot, doing)) => doing == activity and during.has(slot))
+}
+
+// The minutes that everyone sits out between two things that they play.
+pub fn Model.waiting(self) -> Int {
+  var total = 0
+  for order in @orders {
+    for player in Player.all {
+      plays = order.map(slot => slot.movement.needs(player))
+      for at, slot in order {
+        if plays[..at].has(true) and not plays[at] and plays[at..].has(true) {
+          total += slot.minutes
+        }
+      }
+    }
+  }
+
+  total
 }

@@ -3,12 +3,11 @@ import ./first_draft { first_draft }
 import ./gestures { Gesture, change_for, picked }
 import ./model { Model, Span }
 import ./outline { rows_of }
-import ./timetable { Minutes }
 import ./week { Week }
 
 // What the person asked for, whether or not it's allowed. It's none if it makes no sense.
 fn asked(gesture: Gesture, model: Model) -> Model? {
-  slots = model.orders.flat_map(order => order)
+  slots = model.slots()
   match gesture {
     :drop(pick, target, is_below) => {
       over = picked(model.spans(), target)
@@ -17,27 +16,15 @@ fn asked(gesture: Gesture, model: Model) -> Model? {
     }
     :press(pick, direction) => stepped(model, picked(model.movable(), pick), direction)
     :split(pick, minutes, session, position) => {
-      slot = picked(slots, pick)
-      going = try Minutes.of(minutes % 45)
-      id = (try slots.map(it => it.id).max()) + 1
-      var orders = resized(model, slot, try Minutes.of(slot.minutes - going))
-      edit order = orders[Int(session)]
-      order.insert(position % (order.size + 1), Slot { ..slot, id, minutes: going, session })
-      Model { orders }
+      at = position % (model.order(session).size + 1)
+      model.split(picked(slots, pick), minutes % 45, session, at)
     }
     :join(pick, into) => {
       slot = picked(slots, pick)
       others = slots.filter(other => other.movement == slot.movement and other != slot)
-      if others.is_empty() { return model }
-      other = picked(others, into)
-      orders = resized(model, other, other.minutes + slot.minutes)
-      Model { orders: orders.map(order => order.filter(it => it != slot)) }
+      if others.is_empty() { model } else { model.joined(slot, picked(others, into)) }
     }
   }
-}
-
-fn resized(model: Model, slot: Slot, minutes: Minutes) -> List<List<Slot>> {
-  model.orders.map(order => order.map(it => if it == slot { Slot { ..it, minutes } } else { it }))
 }
 
 fn stepped(model: Model, span: Span, direction: Direction) -> Model {
