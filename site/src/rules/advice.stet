@@ -9,6 +9,10 @@ import ./week { Week }
 // Every place in a session. They're listed last first, so that a tie disturbs the fewest start
 // times.
 fn places_in(session: Session, week: Week) -> List<Place> {
+  claim every place: Place {
+    result.has(place) == (place.session == session and place.is_among(week.slots))
+  }
+
   var places: List<Place> = [Place { session, before: none }]
   for slot in reverse week.slots {
     if slot.session == session { places.push(Place { session, before: slot.id }) }
@@ -17,8 +21,21 @@ fn places_in(session: Session, week: Week) -> List<Place> {
   places
 }
 
+// Whenever `other` is allowed, so is this, and it leaves people waiting no longer.
+spec fn is_as_good(outcome: Forecast, other: Forecast) -> Bool {
+  :allowed(_, other_added) = other else return true
+  outcome is :allowed(_, added) and added <= other_added
+}
+
 // The best place in a session for a change. If all are refused, it's the one that comes closest.
 pub fn best_place(week: Week, session: Session, change_for: fn(Place) -> Change) -> Place {
+  claim result.session == session and result.is_among(week.slots)
+  claim every place: Place {
+    if place.session == session and place.is_among(week.slots) {
+      is_as_good(forecast(week, change_for(result)), forecast(week, change_for(place)))
+    }
+  }
+
   places_in(session, week).min_by(place => cost(forecast(week, change_for(place))))
     else panic("even an empty session has an end")
 }
@@ -33,15 +50,64 @@ fn cost(outcome: Forecast) -> (Bool, Int) {
 
 pub data Advice { row: Row, place: Place }
 
+// The waiting that a move would add. One that's refused, or that goes nowhere, adds none.
+spec fn added_by(row: Row, place: Place, week: Week) -> Int {
+  change = move_to(row, place, week.slots) else return 0
+  :allowed(_, added) = forecast(week, change) else return 0
+  added
+}
+
 // The one move of a work or a movement that saves the most waiting, or none if no move saves any.
 pub fn best_move(week: Week) -> Advice? {
+  claim if result is some(advice) {
+    rows_of(week.slots).has(advice.row)
+      and advice.row.is_movable()
+      and added_by(advice.row, advice.place, week) < 0
+  }
+
+  claim every row in rows_of(week.slots) {
+    least = if result is some(advice) { added_by(advice.row, advice.place, week) } else { 0 }
+    every place: Place {
+      if row.is_movable() and place.is_among(week.slots) { least <= added_by(row, place, week) }
+    }
+  }
+
   places = Session.all.flat_map(session => places_in(session, week))
+  prove every place: Place {
+    if place.is_among(week.slots) { places.has(place) }
+  } by {
+    prove Session.all[Int(place.session)] == place.session
+    prove places_in(place.session, week).has(place)
+  }
+
   rows = rows_of(week.slots).filter(row => row.is_movable())
 
   // Of two moves that save as much, one that stays in its session wins, and then the shorter.
   var best: Advice? = none, best_rank = (0, false, 0)
-  for row in rows {
-    for place in places {
+  for done, row in rows {
+    invariant if best is some(it) {
+      rows.has(it.row) and best_rank.0 == added_by(it.row, it.place, week) and best_rank.0 < 0
+    } else {
+      best_rank == (0, false, 0)
+    }
+
+    invariant every tried in rows[..done] {
+      every to in places { best_rank.0 <= added_by(tried, to, week) }
+    }
+
+    for at, place in places {
+      invariant if best is some(it) {
+        rows.has(it.row) and best_rank.0 == added_by(it.row, it.place, week) and best_rank.0 < 0
+      } else {
+        best_rank == (0, false, 0)
+      }
+
+      invariant every tried in rows[..done] {
+        every to in places { best_rank.0 <= added_by(tried, to, week) }
+      }
+
+      invariant every to in places[..at] { best_rank.0 <= added_by(row, to, week) }
+
       change = move_to(row, place, week.slots) else continue
       :allowed(_, added) = forecast(week, change) else continue
       rank = (added, place.session != row.session, row.minutes())
