@@ -1,4 +1,4 @@
-import test_tabs { role }
+import test_tabs { css, role }
 import ./helpers { open_planner, total }
 
 with test_tabs
@@ -57,4 +57,32 @@ test "the best move lets the strings go before the serenade" {
   tab.click("Make the best move")
   expect total(tab) == "18 h 50 min"
   expect helpers.order(tab, 8)[7] == "15:40 Andante"
+}
+
+test "undo and redo retrace a move, a join and a best move, and pass over a refusal" {
+  tab = open_planner()
+  outline = css("[data-level=movement] .cells")
+  var seen: List<List<Text>> = [tab.texts(outline)]
+  for keys in ["alt+up", "alt+j enter", "alt+b"] {
+    for key in keys.words() { tab.press(key) }
+    expect not seen.has(tab.texts(outline))
+    seen.push(tab.texts(outline))
+  }
+
+  helpers.select(tab, "movement-9")
+  tab.press("alt+up")
+  expect tab.has_text(css(".toast"), "who is away") and tab.texts(outline) == seen[3]
+
+  for earlier in reverse seen[..3] {
+    tab.click("Undo")
+    expect tab.texts(outline) == earlier
+  }
+
+  expect tab.is_disabled("Undo")
+  for later in seen[1..] {
+    tab.click("Redo")
+    expect tab.texts(outline) == later
+  }
+
+  expect tab.is_disabled("Redo")
 }

@@ -62,3 +62,14 @@ test "the parts of a split movement can be joined, where there's room" {
   expect tab.has_text(css(".toast"), "Tuesday evening would run 5 min past 21:30")
   expect tab.texts(helpers.row("movement-15", ".minutes")) == ["40 of 70 min"]
 }
+
+test "the menu moves a row to its best place, which needn't be the session's end" {
+  // At any later place on Friday, someone would sit through the Pavane.
+  tab = open_planner()
+  select(tab, "movement-5")
+  tab.click("Move to…")
+  tab.click(css("[role=menuitem]", showing: "Friday morning"))
+
+  // The strings and the harp no longer sit through Tuesday's 25 minutes of Strauss.
+  expect news(tab) == "Moved Ravel I. Pavane to Friday morning at 10:00: 8 h 45 min less waiting."
+}

@@ -1,5 +1,6 @@
 import test_tabs { BrowserTab, css, wait }
 import ../helpers { open_planner }
+import ../rules/first_draft { first_draft }
 
 with test_tabs
 
@@ -26,4 +27,13 @@ test "the sheet follows a move, and the keys don't move a row that it hides" {
   tab.press("alt+up")
   expect look_up(tab, "Ingrid")
     == "Ingrid Solheim | Trombone 1 | 19:00–20:25 | Off | Off | Off | Off | 11:25–11:50 | 1 h 20 min | 30 min"
+}
+
+test "the sheet has everyone, and sorts by minutes and not by how they're written" {
+  tab = open_planner()
+  tab.click("Call sheet")
+  tab.click(css("thead button", showing: "Waiting"))
+  lines = lines_of(first_draft().slots).sorted_by(line => line.waiting)
+  expect lines.size == 43
+  expect tab.texts(css("tbody td:first-child")) == lines.map(line => line.name)
 }

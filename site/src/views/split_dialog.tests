@@ -46,3 +46,24 @@ test "a split that's left half done changes nothing, and is forgotten" {
   tab.press("alt+s")
   expect tab.value("Minutes to move") == "10" and tab.is_disabled("Split")
 }
+
+test "a split goes to its best place, which needn't be the session's end" {
+  // At any later place on Friday, someone would sit through Laideronnette, or wait for it.
+  tab = open_planner()
+  select(tab, "movement-7")
+  tab.press("alt+s")
+  choose(tab, 20, "friday_morning")
+  tab.click("Split")
+  expect news(tab)
+    == "Split 20 min of Ravel III. Laideronnette off to Friday morning at 10:00: no change in waiting."
+}
+
+test "a session is only called full when its last minute is used" {
+  tab = open_planner()
+  (minutes, note) = each((20, "5 min free"), (25, "Full"))
+  select(tab, "movement-7")
+  tab.press("alt+s")
+  choose(tab, minutes, "monday_evening")
+  tab.click("Split")
+  expect tab.texts(helpers.row("monday_evening", ".minutes")) == [note]
+}

@@ -1,0 +1,14 @@
+import ./changes { Place }
+import ./first_draft { first_draft }
+
+fn verdict_on(id: Int, before: Int) -> Verdict {
+  forecast(first_draft(), :move([id], Place { session: :monday_evening, before })).verdict()
+}
+
+// Monday has the Finale, the Andante, the Allegretto and the Finale again.
+test verdict_on {
+  4, 2 => :better
+  3, 2 => :same
+  8, 2 => :worse
+  9, 2 => :refused
+}
