@@ -1,5 +1,10 @@
+import json
 import test_tabs { css, role, wait }
 import ../helpers { open_planner, order, total }
+import ../rules/changes { Place }
+import ../rules/first_draft { first_draft }
+import ../rules/outline { rows_of }
+import ../rules/words { clock, duration }
 
 with test_tabs
 
@@ -53,4 +58,23 @@ test "a lamp says whose it is" {
   wait(1s)
   expect tab.texts(role(:tooltip))
     == ["Tomás Herrera, Oboe 2 / English horn: plays 1 h 10 min, waits 30 min"]
+}
+
+// outline.tests compares the rows with the model. This reads them back from the page.
+test "every row of a rearranged week shows its start, its counts and its waiting" {
+  // Thursday evening is emptied, and a work is divided.
+  var week = first_draft()
+  week.apply(:move([15], Place { session: :friday_morning, before: none }))
+  week.apply(:split(7, 10, Place { session: :monday_evening, before: 3 }))
+  tab = open_planner()
+  tab.store(:local, "week", json.encode(week))
+
+  rows = rows_of(week.slots)
+  expect tab.texts(css("[data-row] .title")) == rows.map(row => row.title)
+  expect tab.texts(css("[data-row] .start"))
+    == rows.filter(row => row.is_movable()).map(row => clock(row.times[0].start))
+  expect tab.texts(css("[data-row] .sr-only"))
+    == rows.map(row => "{row.playing_count()} play, {row.waiting_count()} wait")
+  expect tab.texts(css("[data-row] .wait"))
+    == rows.map(row => if row.waiting() == 0 { Text("") } else { duration(row.waiting()) })
 }
