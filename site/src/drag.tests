@@ -40,6 +40,14 @@ test "a work takes its movements with it" {
   expect tab.attribute(css("[role=treeitem][aria-selected=true]"), "data-row") == "work-7"
 }
 
+test "a work that meets the rest of itself is said to start when the preview said" {
+  tab = open_planner()
+  carry(tab, "work-7", "work-6", upper_half)
+  expect card(tab)[1] == "Tuesday afternoon at 14:15"
+  tab.pointer_up()
+  expect news(tab).starts_with("Moved Ravel Mother Goose Suite to Tuesday afternoon at 14:15")
+}
+
 test "below a folded work is after all of its movements" {
   tab = open_planner()
   tab.click(helpers.row("work-7", ".tree-arrow"))

@@ -80,7 +80,7 @@ pub fn join(slot: Slot, into: Slot) {
 }
 
 // Makes a change, or says why not. It then selects the row at `level` that has the slot `slot_id`,
-// and ends the sentence `deed` with where that is.
+// and ends the sentence `deed` with where that slot is.
 fn make(change: Change, deed: Str, level: Level, slot_id: Int) {
   before = @saved.change(it => {
     unchanged = copy it
@@ -96,7 +96,10 @@ fn make(change: Change, deed: Str, level: Level, slot_id: Int) {
   landed = @rows.first_where(it => it.level == level and it.slot_ids().has(slot_id))
     else panic("every slot has its rows")
   @selected_id = landed.id
-  @news = "{deed} {landed.session.title()} at {clock(landed.times[0].start)}: {effect(added)}."
+
+  // A work that lands after more of itself shares that row, which starts earlier.
+  timed = landed.times.first_where(it => it.slot.id == slot_id) else panic("the row has the slot")
+  @news = "{deed} {landed.session.title()} at {clock(timed.start)}: {effect(added)}."
 }
 
 // A key that's held down would otherwise pile up the same toast.
