@@ -59,12 +59,14 @@ spec fn added_by(row: Row, place: Place, week: Week) -> Int {
 
 // The one move of a work or a movement that saves the most waiting, or none if no move saves any.
 pub fn best_move(week: Week) -> Advice? {
+  // The advice is a move that's allowed, and it saves some waiting.
   claim if result is some(advice) {
     rows_of(week.slots).has(advice.row)
       and advice.row.is_movable()
       and added_by(advice.row, advice.place, week) < 0
   }
 
+  // No move of any row to any place saves more.
   claim every row in rows_of(week.slots) {
     least = if result is some(advice) { added_by(advice.row, advice.place, week) } else { 0 }
     every place: Place {
@@ -76,7 +78,6 @@ pub fn best_move(week: Week) -> Advice? {
   prove every place: Place {
     if place.is_among(week.slots) { places.has(place) }
   } by {
-    prove Session.all[Int(place.session)] == place.session
     prove places_in(place.session, week).has(place)
   }
 
@@ -95,19 +96,7 @@ pub fn best_move(week: Week) -> Advice? {
       every to in places { best_rank.0 <= added_by(tried, to, week) }
     }
 
-    for at, place in places {
-      invariant if best is some(it) {
-        rows.has(it.row) and best_rank.0 == added_by(it.row, it.place, week) and best_rank.0 < 0
-      } else {
-        best_rank == (0, false, 0)
-      }
-
-      invariant every tried in rows[..done] {
-        every to in places { best_rank.0 <= added_by(tried, to, week) }
-      }
-
-      invariant every to in places[..at] { best_rank.0 <= added_by(row, to, week) }
-
+    for place in places {
       change = move_to(row, place, week.slots) else continue
       :allowed(_, added) = forecast(week, change) else continue
       rank = (added, place.session != row.session, row.minutes())

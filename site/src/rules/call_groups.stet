@@ -23,6 +23,7 @@ spec fn are_in_order(upper: Call?, lower: Call?) -> Bool {
 }
 
 pub fn groups_in(times: [Timed]) -> List<Group> {
+  // Everyone is listed exactly once, in a group that tells the truth about them.
   claim every player: Player { result.sum(group => group.players.count_of(player)) == 1 }
   claim every group in result { not group.players.is_empty() }
   claim every group in result {

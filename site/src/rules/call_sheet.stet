@@ -47,9 +47,7 @@ fn line_for(player: Player, timetables: [List<Timed>]) -> Line {
     calls: [],
   }
 
-  for at, times in timetables {
-    invariant line.describes(player, timetables[..at])
-
+  for times in timetables {
     attendance = Attendance(player, times)
     tally = attendance.tally(times)
     line.playing += tally.playing

@@ -89,7 +89,6 @@ pub proof fn a_split_lands(slots: [Slot], at: Size, minutes: Int, to: Place) {
   }
 
   ids_differ(slots)
-  prove position(slots, slot.id) == at
 }
 
 // A join takes one slot out, and gives its minutes to another, which stays where it is. No other is
@@ -108,7 +107,6 @@ pub proof fn a_join_lands(slots: [Slot], from: Size, into: Size) {
     changed == grown[..from] + grown[from + 1..]
   }
 
-  ids_differ(slots)
   prove position(slots, slots[from].id) == from
   prove position(slots, slots[into].id) == into
 }

@@ -62,10 +62,6 @@ pub proof fn edges_are_found(slots: [Slot], row: Row, from: Size) {
   claim below(row, slots) == gap(from + row.times.size, row.session, slots)
 
   ids_pick_the_row(slots, row, from)
-  prove row.times[0].slot == order_in(row.session, slots)[from]
-  spec ids = order_in(row.session, slots).map(slot => slot.id)
-  prove row.slot_ids().has(ids[from + row.times.size - 1])
-  prove ids.find_last_where(id => row.slot_ids().has(id)) == from + row.times.size - 1
 }
 
 // A move takes the row's own slots, in the row's order, and no others.
@@ -76,15 +72,11 @@ pub proof fn a_row_moves_whole(slots: [Slot], row: Row, from: Size) {
   claim slots.filter(slot => ids.has(slot.id)) == row.times.map(timed => timed.slot)
 
   ids_pick_the_row(slots, row, from)
+  picked_from_one_session(slots, ids, row.session)
+
+  // In that session, the ids pick nothing above the row, all of the row, and nothing below it.
   spec order = order_in(row.session, slots)
   spec until = from + row.times.size
-  prove every slot in slots {
-    if ids.has(slot.id) { slot.session == row.session }
-  } by {
-    prove order_in(slot.session, slots).has(slot)
-  }
-
-  picked_from_one_session(slots, ids, row.session)
   filter_none(order[..from], slot => ids.has(slot.id))
   filter_all(order[from..until], slot => ids.has(slot.id))
   filter_none(order[until..], slot => ids.has(slot.id))

@@ -102,6 +102,8 @@ spec fn starts_run(at: Int, timetable: [Timed]) -> Bool {
       and timetable[at - 1].slot.movement.work != timetable[at].slot.movement.work)
 }
 
+// The row has the right lamps, and stands over the whole timetable, a run or a movement, as its
+// level says.
 spec fn Row.is_true_to(self, timetable: [Timed]) -> Bool {
   @is_lit_by(timetable)
     and if @level == :session {
@@ -116,6 +118,7 @@ spec fn listed(rows: [Row], level: Level, session: Session) -> [Timed] {
   rows.filter(row => row.level == level and row.session == session).flat_map(row => row.times)
 }
 
+// Each level under the day lists all of that day's sessions, and nothing of any other day's.
 spec fn lists_the_day(rows: [Row], day: Day, slots: [Slot]) -> Bool {
   every level: Level {
     every session: Session {
@@ -126,6 +129,7 @@ spec fn lists_the_day(rows: [Row], day: Day, slots: [Slot]) -> Bool {
   }
 }
 
+// Each of this row's lamps has the minutes of that person's lamps in `rows`, added up.
 spec fn Row.adds_up(self, rows: [Row]) -> Bool {
   @lamps.size == Player.all.size and every i, lamp in @lamps {
     lamp.player == Player.all[i]
@@ -140,6 +144,7 @@ pub fn rows_of(slots: [Slot]) -> List<Row> {
     row.level == :day or row.is_true_to(times_in(row.session, slots))
   }
 
+  // Sessions, works and movements each list all that's rehearsed, once and in order.
   claim every level: Level {
     every session: Session {
       level == :day or listed(result, level, session) == times_in(session, slots)

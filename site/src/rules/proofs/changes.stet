@@ -8,12 +8,6 @@ pub spec fn no_id_repeats(slots: [Slot]) -> Bool {
 
 pub proof fn ids_differ(slots: [Slot]) {
   claim if has_distinct_ids(slots) { no_id_repeats(slots) }
-
-  prove every i in 0..slots.size {
-    every j in 0..i {
-      if slots[j].id == slots[i].id { count_of(slots[i].id, slots) >= 2 }
-    }
-  }
 }
 
 // An insertion in the whole week's slots is an insertion in one session's running order.
@@ -26,12 +20,7 @@ proof fn insertion_lands(slots: [Slot], added: [Slot], to: Place, at: Size) {
   }
 
   if no_id_repeats(slots) and to.is_among(slots) and added.all(it => it.session == to.session) {
-    spec early = order_in(to.session, slots[..at])
-    spec late = order_in(to.session, slots[at..])
     prove slots == slots[..at] + slots[at..]
-    prove every session: Session {
-      order_in(session, slots) == order_in(session, slots[..at]) + order_in(session, slots[at..])
-    }
 
     prove every session: Session {
       order_in(session, slots[..at] + added + slots[at..])
@@ -42,10 +31,9 @@ proof fn insertion_lands(slots: [Slot], added: [Slot], to: Place, at: Size) {
 
     prove order_in(to.session, added) == added
     prove every session: Session { session == to.session or order_in(session, added).size == 0 }
-    prove every slot in early { slot.id != to.before }
-    prove if at < slots.size { slots[at].session == to.session }
+
+    // What's left of that session after `at` begins with the slot that was aimed at.
+    spec late = order_in(to.session, slots[at..])
     prove late.size == 0 or late[0].id == to.before
-    prove ((early + late).find_where(slot => slot.id == to.before) else (early + late).size)
-      == early.size
   }
 }

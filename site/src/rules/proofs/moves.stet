@@ -11,10 +11,6 @@ proof fn ids_differ_across_sessions(slots: [Slot]) {
   }
 
   changes.ids_differ(slots)
-  prove every session: Session { changes.no_id_repeats(order_in(session, slots)) }
-  prove every a in slots {
-    every b in slots { a.id != b.id or a == b }
-  }
 }
 
 proof fn ids_pick_the_row(slots: [Slot], row: Row, from: Size) {
@@ -32,9 +28,7 @@ proof fn ids_pick_the_row(slots: [Slot], row: Row, from: Size) {
 
   ids_differ_across_sessions(slots)
   spec order = order_in(row.session, slots)
-  prove every i, timed in row.times { timed.slot == order[from + i] }
   prove every i, id in ids { id == order[from + i].id }
-  prove every at in from..until { ids[at - from] == order[at].id and ids.has(order[at].id) }
 }
 
 proof fn picked_from_one_session(slots: [Slot], ids: [Int], session: Session) {

@@ -9,6 +9,5 @@ proof fn listed_in_one_piece(pieces: [List<Row>], level: Level, session: Session
   if pieces.size > 0 {
     spec last = pieces.size - 1
     listed_in_one_piece(pieces[..last], level, session, at)
-    prove pieces.flat_map(it => it) == pieces[..last].flat_map(it => it) + pieces[last]
   }
 }
