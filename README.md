@@ -32,23 +32,34 @@ The week is kept in the browser. The program, roster and sessions are invented a
 - Moving, splitting and joining never lose rehearsal minutes.
 - A change that would overrun a session, or put the concerto where its soloist is away, is refused with the reason, and nothing shifts.
 - A work's row stands over each run of its movements, so two runs that meet become one row. Days and sessions don't move.
+- A session's calls list together those who have just the same session. Those who come first are listed first, and among them those who leave first. Those who aren't called are last.
+- Of two moves that save as much, the best is one that stays in its session, and then the shorter row. Of two places that are as good, the best is the later.
 
 ## What's proved, and what's only tested
 
-These are proved for every input, of the functions in site/src/rules:
+These are proved of the functions in site/src/rules, for every input on which they return. That they never panic is only tested.
 
-- Every week gives each movement exactly its minutes, overruns no session, and has no concerto while the soloist is away. A saved week is checked against these as it's read (week.stet).
-- No move, split or join changes any movement's total minutes (changes.stet).
-- Once a change has been worked out, it's accepted exactly if it keeps those rules. A refused one leaves the week as it was. The overrun or the absence that the check finds is real (week.stet).
-- A player's call covers everything that they play in a session, and begins and ends with something that they play. They wait just during what they sit out between two entries (calls.stet). No call is outside a session's hours, and the soloist isn't called while she's away (week.stet).
-- A movement needs a person exactly if it has either of their parts (program.stet), and a session's attendance has each person once (calls.stet).
-- Movements follow each other with no gap or overlap apart from the breaks, which come just where the rule says (timetable.stet).
+| Proved | Where the proof stops, and tests take over |
+|-|-|
+| Every week gives each movement exactly its minutes, overruns no session, and has no concerto while the soloist is away (week.stet) | A saved week is checked against these at run time, as it's read. The tables of minutes and hours are taken as given |
+| Movements follow each other from the session's start, with no gap or overlap apart from the breaks, which come just where the rule says (timetable.stet) | Which row a break is drawn above |
+| A move takes all of a row's movements and no others, and lands them where it was aimed, in their order. It's passed over just if the row is there already (moves.stet, changes.stet) | Which place Alt+↑ and Alt+↓ aim at, which row the pointer is over, and where a drop on a day or a session is aimed |
+| A split's new part lands where it was aimed, and a join gives its minutes to the part that was chosen. After a move, a split or a join, every other movement has the same session, order and minutes, and no movement's total has changed (changes.stet) | Which splits and joins the page offers |
+| A change that makes sense is accepted exactly if it keeps the week's rules. A refused one leaves the week as it was, and the overrun or the absence that's given as its reason is real (week.stet) | The wording of the reason |
+| A preview has the week that the change would make, and its difference in total waiting, or else a true reason to refuse it (forecast.stet) | Adding up the total waiting, over players and sessions |
+| A movement needs a person exactly if it has either of their parts (program.stet). Their call covers everything that they play in a session, and begins and ends with something that they play. They wait just during what they sit out between two entries (calls.stet). No call is outside a session's hours, and the soloist isn't called while she's away (week.stet) | The scorings are taken as given |
+| A session's calls list each person exactly once, in order, with their own call, their own waiting, and what they do in each movement (call_groups.stet) | The groups' titles, and that people who have the same session share one group |
+| The call sheet has a line for each person, with their call for each session, and their playing and waiting for the week (call_sheet.stet) | How a time is written, and the sheet's headings, searching and sorting |
+| The outline's sessions, works and movements each list all that's rehearsed in a session, once and in order, and a work's row stands over a whole run. Each of those rows has a lamp for each person, with the minutes that they play and wait under it. A day's lamps add up its sessions' (outline.stet) | The rows' ids, parents and titles, the order of sessions, how the levels are interleaved, a row's totals, and a lamp's color |
+| The best move is allowed and saves waiting, and no move of a work or a movement saves more. There's none only if no move saves any. For a move or a split, no allowed place in a session beats the best place (advice.stet) | They're judged by the total waiting, whose sum is only tested. So are ties, and the place that's chosen when all are refused |
 
-The rest is only tested: that a move, split or join does what was asked and lands where it was aimed, the outline's rows and lamps, the totals, the call sheet, the wording of reasons, the search for the best move, undo, saving, and all that's drawn. Sessions' lamps and calls are also compared with a minute-by-minute model, on randomly rearranged weeks.
+Nothing outside site/src/rules has claims of its own. That the page hands these functions the right row and shows their answers is only tested, in a browser, as are undo, saving and all that's drawn.
+
+The rules are also compared with a plain, minute-by-minute model (model.tests), on weeks that random drops, steps, splits and joins have rearranged (gestures.tests). That covers each change or refusal, every row, lamp and break, the total waiting, the groups and the call sheet. The best move and the best place are compared with a plain search.
 
 ## The code
 
-site/src/rules has the rules, with no vars or views. plan.stet and drag.stet have the state, and views/ draws it.
+site/src/rules has the rules, with no vars or views, and rules/proofs has the lemmas that their claims lean on. plan.stet and drag.stet have the state, and views/ draws it.
 
 The page uses Stet's look, tree_view, sortable's `dragging`, data_table, undo, icons, dialog, menus, shortcuts, tabs, toasts and tooltips. It leaves out these:
 
