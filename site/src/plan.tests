@@ -1,5 +1,8 @@
+import json
 import test_tabs { css, role }
 import ./helpers { open_planner, total }
+import ./rules/changes { Place }
+import ./rules/first_draft { first_draft }
 
 with test_tabs
 
@@ -32,6 +35,19 @@ test "two tabs work on one week, and neither can undo the other's change" {
   second.click("Earlier")
   expect total(first) == "24 h" and total(second) == "24 h"
   expect not first.is_visible(role(:dialog)) and first.is_disabled("Undo")
+}
+
+test "Undo keeps a change that another tab made while this one was asleep" {
+  tab = open_planner()
+  tab.click("Earlier")
+  var theirs = first_draft()
+  theirs.apply(:move([6], Place { session: :tuesday_afternoon, before: none }))
+  tab.store(:local, "week", json.encode(theirs), is_heard: false)
+
+  tab.click("Undo")
+  expect helpers.news(tab) == "The week was changed in another tab."
+  tab.reload()
+  expect total(tab) == "18 h 50 min"
 }
 
 test "a saved week that has lost minutes is set aside, and the page says so" {
