@@ -50,6 +50,32 @@ test "Undo keeps a change that another tab made while this one was asleep" {
   expect total(tab) == "18 h 50 min"
 }
 
+test "whatever is done in a tab that slept, undoing it all leaves the other tab's week" {
+  set_time_limit(180s)
+  tab = open_planner()
+  for key in ["alt+up", "alt+up", "ctrl+z"] { tab.press(key) }
+
+  // Each has the keys that are pressed before the sleep, and the control that's used after it.
+  (keys, control) = each(
+    ("", role(:button, "Undo")),
+    ("", role(:button, "Redo")),
+    ("", role(:button, "Start over")),
+    ("", role(:button, "Earlier")),
+    ("", role(:button, "Make the best move")),
+    ("alt+m", css("[role=menuitem]", showing: "Friday")),
+    ("alt+j", css("[role=menuitem]", showing: "Monday")),
+    ("alt+s tab space", role(:button, "Split")),
+  )
+  for key in keys.words() { tab.press(key) }
+  var theirs = first_draft()
+  theirs.apply(:join(19, 1))
+  tab.store(:local, "week", json.encode(theirs), is_heard: false)
+
+  tab.click(control)
+  while tab.is_enabled("Undo") { tab.click("Undo") }
+  expect tab.stored(:local, "week") == json.encode(theirs)
+}
+
 test "a saved week that has lost minutes is set aside, and the page says so" {
   tab = open_planner()
   tab.click("Earlier")
