@@ -70,6 +70,9 @@ pub fn begin_split() {
 pub fn cancel_split() { @splitting = none }
 
 pub fn split(slot: Slot, minutes: Int, place: Place) {
+  catch_up()
+  if @splitting is none { return }
+
   deed = "Split {minutes} min of {slot.movement.full_title()} off to"
   make(:split(slot.id, minutes, place), deed, :movement, changes.next_id(@week.slots))
   @splitting = none
@@ -112,19 +115,26 @@ action refuse(why: Text) {
 }
 
 pub fn take_back() {
+  catch_up()
   var state = snapshot()
   if @history.undo(edit state) { restore(state, "Undone") }
 }
 
 pub fn redo() {
+  catch_up()
   var state = snapshot()
   if @history.redo(edit state) { restore(state, "Redone") }
 }
 
 pub fn start_over() {
+  catch_up()
   @history.record(snapshot())
   restore(Snapshot { week: first_draft(), selected_id: first_selection }, "Back to the first draft")
 }
+
+// A tab that was frozen in the background hasn't heard what the others saved meanwhile. If they
+// saved anything, this runs `follow_other_tab`.
+fn catch_up() { @saved.read_again() }
 
 // Undo would erase the other tab's work, and the slot that was being split may have changed.
 fn follow_other_tab() {

@@ -92,6 +92,8 @@ test "planning goes on when the browser can't save" {
   tab.click("Earlier")
   tab.click("Earlier")
   expect total(tab) == "24 h"
+  tab.click("Undo")
+  expect total(tab) == "25 h 30 min"
 }
 
 test "the best move lets the strings go before the serenade" {
