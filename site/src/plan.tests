@@ -15,6 +15,13 @@ test "the week is kept after a reload" {
   expect total(tab) == "25 h 30 min"
 }
 
+// A browser that's killed can lose a minute of what was saved in any other area.
+test "the week is saved where it outlasts a crash of the browser" {
+  tab = open_planner()
+  tab.click("Earlier")
+  expect tab.stored_keys(:unsent).has("week")
+}
+
 test "starting over can be undone" {
   tab = open_planner()
   expect tab.is_disabled("Start over")
