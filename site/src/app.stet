@@ -31,7 +31,8 @@ view Page() {
       <Total/>
     </header>
     if plan.is_save_unreadable {
-      <p class="alert warning">"The saved week couldn't be read, so this is the first draft."</p>
+      instead = if plan.is_first_draft { "the first draft" } else { "another one" }
+      <p class="alert warning">"The saved week couldn't be read, so this is {instead}."</p>
     }
     <div class="bar">
       <tabs.Tabs

@@ -18,7 +18,13 @@ const first_selection = "movement-4"
 // Undo brings back the selection too, so that it's plain what was undone.
 data Snapshot { week: Week, selected_id: Text }
 
-live saved = storage.slot("week", first_draft(), on.outside_change: follow_other_tab())
+// Only `:unsent` outlasts a crash of the browser. Until a week is saved there, the page goes on
+// from any that an earlier version left in `:local`.
+live inherited = storage.slot("week", first_draft())
+
+live saved =
+  storage.slot("week", @inherited.value, area: :unsent, on.outside_change: follow_other_tab())
+
 var selected_id = Text(first_selection)
 var history = undo.History<Snapshot>.new()
 
@@ -29,7 +35,10 @@ pub var news = ""
 pub var splitting: Slot? = none
 
 pub live week = @saved.value
-pub live is_save_unreadable = @saved.is_unreadable
+
+pub live is_save_unreadable =
+  @saved.is_unreadable or (@saved.found is none and @inherited.is_unreadable)
+
 pub live is_first_draft = @week == first_draft()
 pub live rows = rows_of(@week.slots)
 pub live waiting = total_waiting(@week.slots)
@@ -140,7 +149,7 @@ fn catch_up() { @saved.read_again() }
 fn follow_other_tab() {
   @history.clear()
   @splitting = none
-  @news = "The week was changed in another tab."
+  @news = "The week was changed in another tab, or restored after a crash."
 }
 
 fn snapshot() -> Snapshot { Snapshot { week: @week, selected_id: @selected_id } }

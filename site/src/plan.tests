@@ -22,6 +22,20 @@ test "the week is saved where it outlasts a crash of the browser" {
   expect tab.stored_keys(:unsent).has("week")
 }
 
+test "planning goes on from a week that an earlier version saved" {
+  var older = first_draft()
+  older.apply(:move([6], Place { session: :tuesday_afternoon, before: none }))
+  tab = open_planner()
+  tab.store(:local, "week", json.encode(older))
+  tab.reload()
+  expect total(tab) == "18 h 50 min"
+
+  (button, expected) = each(("Earlier", "16 h 45 min"), ("Start over", "27 h 35 min"))
+  tab.click(button)
+  tab.reload()
+  expect total(tab) == expected
+}
+
 test "starting over can be undone" {
   tab = open_planner()
   expect tab.is_disabled("Start over")
@@ -49,10 +63,10 @@ test "Undo keeps a change that another tab made while this one was asleep" {
   tab.click("Earlier")
   var theirs = first_draft()
   theirs.apply(:move([6], Place { session: :tuesday_afternoon, before: none }))
-  tab.store(:local, "week", json.encode(theirs), is_heard: false)
+  tab.store(:unsent, "week", json.encode(theirs), is_heard: false)
 
   tab.click("Undo")
-  expect helpers.news(tab) == "The week was changed in another tab."
+  expect helpers.news(tab) == "The week was changed in another tab, or restored after a crash."
   tab.reload()
   expect total(tab) == "18 h 50 min"
 }
@@ -76,27 +90,29 @@ test "whatever is done in a tab that slept, undoing it all leaves the other tab'
   for key in keys.words() { tab.press(key) }
   var theirs = first_draft()
   theirs.apply(:join(19, 1))
-  tab.store(:local, "week", json.encode(theirs), is_heard: false)
+  tab.store(:unsent, "week", json.encode(theirs), is_heard: false)
 
   tab.click(control)
   while tab.is_enabled("Undo") { tab.click("Undo") }
-  expect tab.stored(:local, "week") == json.encode(theirs)
+  expect tab.stored(:unsent, "week") == json.encode(theirs)
 }
 
 test "a saved week that has lost minutes is set aside, and the page says so" {
   tab = open_planner()
-  tab.click("Earlier")
-  text = tab.stored(:local, "week") else panic("nothing was saved")
-  tab.store(:local, "week", text.replace(`"minutes":15`, `"minutes":10`))
+  damaged = json.encode(first_draft()).replace(`"minutes":15`, `"minutes":10`)
+  tab.store(each(:unsent, :local), "week", damaged)
   tab.reload()
   expect tab.is_visible("The saved week couldn't be read, so this is the first draft.")
   expect total(tab) == "27 h 35 min"
+  tab.click("Earlier")
+  expect not tab.is_visible(css(".alert"))
 }
 
 test "planning goes on when the browser can't save" {
   tab = open_planner()
-  tab.set_storage_full(true)
+  tab.set_storage_full(each(true, false))
   tab.click("Earlier")
+  tab.set_storage_full(true)
   tab.click("Earlier")
   expect total(tab) == "24 h"
   tab.click("Undo")

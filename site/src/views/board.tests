@@ -67,7 +67,7 @@ test "every row of a rearranged week shows its start, its counts and its waiting
   week.apply(:move([15], Place { session: :friday_morning, before: none }))
   week.apply(:split(7, 10, Place { session: :monday_evening, before: 3 }))
   tab = open_planner()
-  tab.store(:local, "week", json.encode(week))
+  tab.store(:unsent, "week", json.encode(week))
 
   rows = rows_of(week.slots)
   expect tab.texts(css("[data-row] .title")) == rows.map(row => row.title)
