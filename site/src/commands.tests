@@ -71,6 +71,15 @@ test "a step that's refused gives the reason once, and nothing shifts" {
   expect order(tab, 19) == before and tab.is_disabled("Undo")
 }
 
+test "a refusal gives its reason again after the first was dismissed" {
+  tab = open_planner()
+  select(tab, "movement-9")
+  tab.click("Earlier")
+  tab.click("Dismiss")
+  tab.click("Earlier")
+  expect tab.count(css(".toast"), showing: "who is away on Tuesday afternoon") == 1
+}
+
 test "a move can be undone and redone" {
   tab = open_planner()
   tab.press("alt+up")
