@@ -1,4 +1,4 @@
-import test_tabs { css }
+import test_tabs { css, wait }
 import ./helpers { news, open_planner, order, select, total }
 
 with test_tabs
@@ -78,6 +78,31 @@ test "a refusal gives its reason again after the first was dismissed" {
   tab.click("Dismiss")
   tab.click("Earlier")
   expect tab.count(css(".toast"), showing: "who is away on Tuesday afternoon") == 1
+}
+
+test "whatever came before a refusal, the page gives just its reason" {
+  set_time_limit(120s)
+  tab = open_planner()
+  tab.set_frame_rate(4)
+  tab.press("alt+up")
+  select(tab, "movement-9")
+  tab.press("alt+up")
+  match each("dismissal", "pause", "long pause", "moves", "other reason") {
+    "dismissal" => tab.click("Dismiss")
+    "pause" => wait(4s)
+    "long pause" => wait(8s)
+    "moves" => for key in ["alt+down", "alt+up"] { tab.press(key) }
+    else => {
+      select(tab, "movement-1")
+      tab.press("alt+up")
+      select(tab, "movement-9")
+    }
+  }
+
+  tab.press("alt+up")
+  wait(1s)
+  expect tab.count(css(".toast")) == 1 and news(tab) == ""
+  expect tab.has_text(css(".toast"), "who is away on Tuesday afternoon")
 }
 
 test "a move can be undone and redone" {
