@@ -114,13 +114,12 @@ fn make(change: Change, deed: Str, level: Level, slot_id: Int) {
   @news = "{deed} {landed.session.title()} at {clock(timed.start)}: {effect(added)}."
 }
 
-// A key that's held down would otherwise pile up the same toast.
+// A restart takes the last refusal's toast away, so a key that's held down doesn't pile them up.
 action refuse(why: Text) {
-  skip if running for why
+  restart if running
 
   @news = ""
-  toasts.show("{why} Nothing was moved.", kind: :warning, duration: 6s)
-  await sleep(3s)
+  _ = await toasts.show_with_button("{why} Nothing was moved.", "OK", kind: :warning, duration: 6s)
 }
 
 pub fn take_back() {
