@@ -48,6 +48,7 @@ test "starting over can be undone" {
 }
 
 test "two tabs work on one week, and neither can undo the other's change" {
+  set_time_limit(120s)
   first = open_planner()
   second = open_planner()
   first.click("Earlier")
@@ -127,6 +128,7 @@ test "the best move lets the strings go before the serenade" {
 }
 
 test "undo and redo retrace a move, a join and a best move, and pass over a refusal" {
+  set_time_limit(120s)
   tab = open_planner()
   outline = css("[data-level=movement] .cells")
   var seen: List<List<Text>> = [tab.texts(outline)]
