@@ -47,6 +47,14 @@ test "starting over can be undone" {
   expect total(tab) == "25 h 30 min"
 }
 
+test "there's nothing to start over after a row goes away and comes back" {
+  tab = open_planner()
+  tab.click("Later")
+  expect tab.is_enabled("Start over")
+  tab.click("Earlier")
+  expect tab.is_disabled("Start over")
+}
+
 test "two tabs work on one week, and neither can undo the other's change" {
   set_time_limit(120s)
   first = open_planner()
