@@ -5,7 +5,7 @@ import widgets/toasts
 import ./rules/advice { best_move }
 import ./rules/calls { total_waiting }
 import ./rules/changes { Change, Place }
-import ./rules/first_draft { first_draft }
+import ./rules/first_draft { first_draft, matches_first_draft }
 import ./rules/moves { Direction }
 import ./rules/outline { Level, Row, rows_of }
 import ./rules/timetable { Slot, split_step }
@@ -39,7 +39,7 @@ pub live week = @saved.value
 pub live is_save_unreadable =
   @saved.is_unreadable or (@saved.found is none and @inherited.is_unreadable)
 
-pub live is_first_draft = @week == first_draft()
+pub live is_first_draft = matches_first_draft(@week)
 pub live rows = rows_of(@week.slots)
 pub live waiting = total_waiting(@week.slots)
 pub live selected = row(@selected_id) else @rows[0]

@@ -23,3 +23,5 @@ pub fn first_draft() -> Week {
 
   Week.from_slots(slots) else panic("the first draft breaks a rule")
 }
+
+pub fn matches_first_draft(week: Week) -> Bool { week == first_draft() }
