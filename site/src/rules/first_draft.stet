@@ -24,4 +24,10 @@ pub fn first_draft() -> Week {
   Week.from_slots(slots) else panic("the first draft breaks a rule")
 }
 
-pub fn matches_first_draft(week: Week) -> Bool { week == first_draft() }
+// Changes that cancel out may leave the slots with other ids, or stored in another order.
+pub fn matches_first_draft(week: Week) -> Bool {
+  Session.all.all(session => {
+    order = week.slots.filter(slot => slot.session == session)
+    order.map(slot => (slot.movement, slot.minutes)) == running_order(session)
+  })
+}
