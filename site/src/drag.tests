@@ -93,6 +93,13 @@ test "the keys move nothing during a drag" {
   expect tab.is_disabled("Undo")
 }
 
+test "an arrow key during a drag leaves the preview of the calls alone" {
+  tab = open_planner()
+  carry(tab, "movement-4", "thursday_evening", lower_half)
+  tab.press("down")
+  expect tab.texts(css(".calls h2")) == ["Calls for Monday evening", "Calls for Thursday evening"]
+}
+
 test "a row that's held at the edge scrolls the outline to the end of the week" {
   set_time_limit(120s)
   tab = open_planner()
