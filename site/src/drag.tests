@@ -100,6 +100,20 @@ test "an arrow key during a drag leaves the preview of the calls alone" {
   expect tab.texts(css(".calls h2")) == ["Calls for Monday evening", "Calls for Thursday evening"]
 }
 
+test "no key but Escape changes what a drag shows, or what its drop does" {
+  set_time_limit(120s)
+  tab = open_planner()
+  carry(tab, "movement-4", "thursday_evening", lower_half)
+  before = tab.screen()
+  for key in each("down", "left left", "end", "f", "tab enter", "shift+tab enter").words() {
+    tab.press(key)
+  }
+
+  expect tab.screen() == before
+  tab.pointer_up()
+  expect news(tab).starts_with("Moved Brahms IV. Finale to Thursday evening at 19:00")
+}
+
 test "a row that's held at the edge scrolls the outline to the end of the week" {
   set_time_limit(120s)
   tab = open_planner()
