@@ -60,6 +60,9 @@ fn drop() {
 fn let_go() {
   @held_id = none
   @aim = none
+
+  // The card that had the focus is about to go.
+  if document.query_selector("div.tree") is some(tree) { tree.focus() }
 }
 
 task cancel_on_escape {

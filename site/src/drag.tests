@@ -83,6 +83,7 @@ test "a drag that's abandoned changes nothing" {
 
   tab.pointer_up()
   expect total(tab) == "27 h 35 min" and card(tab).is_empty() and tab.is_disabled("Undo")
+  expect tab.is_focused(css("[role=tree]"))
 }
 
 test "the keys move nothing during a drag" {
@@ -112,6 +113,7 @@ test "no key but Escape changes what a drag shows, or what its drop does" {
   expect tab.screen() == before
   tab.pointer_up()
   expect news(tab).starts_with("Moved Brahms IV. Finale to Thursday evening at 19:00")
+  expect tab.is_focused(css("[role=tree]"))
 }
 
 test "a row that's held at the edge scrolls the outline to the end of the week" {
@@ -124,6 +126,7 @@ test "a row that's held at the edge scrolls the outline to the end of the week" 
   wait(3s)
   tab.pointer_up()
   expect news(tab).starts_with("Moved Brahms II. Andante sostenuto to Friday morning at 11:50")
+  expect tab.bounding_box(helpers.row("movement-2")).overlaps(tab.bounding_box(css(".board")))
 }
 
 test "a finger rests on a row to lift it" {

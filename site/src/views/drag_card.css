@@ -10,5 +10,6 @@
   border-radius: 0.5rem;
   background: var(--raised);
   box-shadow: 0 10px 30px #000;
+  outline: none;
   pointer-events: none;
 }

@@ -1,4 +1,5 @@
-// The card that follows the pointer, and says what dropping the row there would do.
+// The card that follows the pointer, and says what dropping the row there would do. It holds
+// the focus, so that no key reaches the outline or a button during the drag.
 import ../drag
 import ../rules/outline { Row }
 import ../rules/timetable { times_in }
@@ -10,6 +11,9 @@ pub view DragCard() {
 
   <div
     class="drag-card"
+    tabindex="-1"
+    autofocus
+    on.keydown={if event.key == "Tab" { event.prevent_default() }}
     style.--x="{drag.gesture.pointer.x}px"
     style.--y="{drag.gesture.pointer.y}px"
   >
