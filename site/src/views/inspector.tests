@@ -42,3 +42,10 @@ test "a row counts people and not parts, and a day shows each of its sessions" {
   expect tab.texts(css(".calls h2"))
     == ["Calls for Thursday afternoon", "Calls for Thursday evening"]
 }
+
+test "the keys alone can find out whose a lamp is, and how long they wait" {
+  tab = open_planner()
+  tab.press_in(css("[role=tree]"), "home")
+  for key in ["tab", "enter"] { tab.press(key) }
+  expect tab.is_visible("Ingrid Solheim, Trombone 1: plays 55 min, waits 55 min")
+}
