@@ -1,5 +1,6 @@
 import test_tabs { css }
 import ../helpers { open_planner, select }
+import ../rules/roster { Player }
 
 with test_tabs
 
@@ -48,4 +49,19 @@ test "the keys alone can find out whose a lamp is, and how long they wait" {
   tab.press_in(css("[role=tree]"), "home")
   for key in ["tab", "enter"] { tab.press(key) }
   expect tab.is_visible("Ingrid Solheim, Trombone 1: plays 55 min, waits 55 min")
+}
+
+test "all that a row's lamps tell the pointer is written out for the keys" {
+  set_time_limit(120s)
+  tab = open_planner()
+  tab.press_in(css("[role=tree]"), "home")
+  for key in ["tab", "enter"] { tab.press(key) }
+
+  for id in ["monday", "monday_evening", "work-1", "movement-1", "movement-2"] {
+    tips = Player.all.filter_map(
+      player => tab.attribute(helpers.row(id, "[data-player={player.name}]"), "data-tip")
+    )
+    expect tips.size == 43 and tab.texts(css(".inspector details li")) == tips
+    tab.press_in(css("[role=tree]"), "down")
+  }
 }
