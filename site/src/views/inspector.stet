@@ -5,6 +5,7 @@ import ../rules/calendar { Session }
 import ../rules/outline { Row }
 import ../rules/words { duration }
 import ./calls_panel { Calls }
+import ./lamps { Captions }
 import ./row_actions { RowActions }
 
 pub view Inspector() {
@@ -15,6 +16,12 @@ pub view Inspector() {
       if plan.selected.is_movable() { <RowActions row={plan.selected}/> }
     </section>
     for session in sessions_to_show() { <Calls session={session} slots={drag.preview.slots}/> }
+    <section>
+      <details>
+        <summary>"Each player in this row"</summary>
+        <Captions lamps={plan.selected.lamps}/>
+      </details>
+    </section>
   </aside>
 }
 

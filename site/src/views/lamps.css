@@ -37,3 +37,5 @@
 .legend { display: flex; flex-wrap: wrap; gap: 0.2rem 1rem; margin: 0; padding: 0; color: var(--muted-foreground); font-size: 0.8rem; }
 .legend li { display: flex; align-items: center; gap: 0.4rem; margin: 0; }
 .legend .lamp { width: 8px; }
+
+.captions { padding: 0; font-size: 0.78rem; list-style: none; }

@@ -19,18 +19,27 @@ view Bulb(lamp: Lamp) {
     class="lamp"
     data-glow={lamp.glow().name}
     data-player={lamp.player.name}
-    data-tip="{lamp.player.full_name}, {lamp.player.chair()}: {caption(lamp)}"
+    data-tip={caption(lamp)}
     style.--amber="{100 * lamp.waiting / max(1, lamp.playing + lamp.waiting)}%"
   ></i>
 }
 
+// What a strip's tooltips say, for someone who has no pointer to rest on it.
+pub view Captions(lamps: [Lamp]) {
+  <ul class="captions">
+    for lamp in lamps { <li class.waits={lamp.waiting > 0}>{caption(lamp)}</li> }
+  </ul>
+}
+
 fn caption(lamp: Lamp) -> Text {
-  match lamp.glow() {
+  doing = match lamp.glow() {
     :playing => "plays {duration(lamp.playing)}"
     :waiting => "waits {duration(lamp.waiting)}"
     :both => "plays {duration(lamp.playing)}, waits {duration(lamp.waiting)}"
     :unlit => "not here"
   }
+
+  "{lamp.player.full_name}, {lamp.player.chair()}: {doing}"
 }
 
 // The sections' names, which line up with the strips below them.
