@@ -18,6 +18,12 @@ test "the page fits a phone, a tablet and a laptop, with the lamps under their n
   expect not tab.overflows_horizontally(css(".sheet-table"))
 }
 
+test "the outline has room on a laptop that's zoomed to 200%" {
+  tab = open_planner()
+  tab.resize(640, 320)
+  expect tab.bounding_box(css(".board")).height >= 200.0
+}
+
 test "taking the best move each time ends with nobody waiting" {
   set_time_limit(120s)
   tab = open_planner()
