@@ -24,6 +24,19 @@ test "the outline has room on a laptop that's zoomed to 200%" {
   expect tab.bounding_box(css(".board")).height >= 200.0
 }
 
+test "a window of any shape has room for three rows, and cuts nothing off at the side" {
+  set_time_limit(120s)
+  tab = open_planner()
+  for width in [1280, 820, 667, 390, 320] {
+    for height in [800, 375, 256] {
+      tab.resize(width, height)
+      room = tab.bounding_box(css(".board")).height - tab.bounding_box(css(".headings")).height
+      expect room >= 3.0 * tab.bounding_box(helpers.row("movement-1")).height
+      expect not tab.overflows_horizontally(css("html, .board, .inspector"))
+    }
+  }
+}
+
 test "taking the best move each time ends with nobody waiting" {
   set_time_limit(120s)
   tab = open_planner()
