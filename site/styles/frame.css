@@ -1,5 +1,5 @@
-/* The masthead, and the frame that fills the window. */
-.app { display: flex; flex-direction: column; height: 100dvh; background: var(--hall); }
+/* The masthead, and the frame that fills the window. In a short window, the page scrolls. */
+.app { display: flex; flex-direction: column; height: 100dvh; min-height: 26rem; background: var(--hall); }
 
 .masthead { display: flex; align-items: center; gap: 0.5rem 2rem; padding: 0.9rem 1.25rem 0.4rem; }
 .masthead hgroup { margin-right: auto; }

@@ -18,12 +18,17 @@
   .cells.headings .bank { font-size: 0.52rem; }
 }
 
+@container (width < 22rem) {
+  .cells .what { gap: 0.2rem; padding-right: 0.2rem; }
+}
+
 @media screen and (width < 64rem) {
   .legend { order: 1; width: 100%; }
 }
 
 /* On a phone the inspector goes below the outline, and scrolls to show the calls. */
 @media screen and (width < 48rem) {
+  .app { min-height: 37rem; }
   .masthead { gap: 0.75rem; padding: 0.5rem 0.75rem 0; }
   .masthead h1 { font-size: 1.15rem; }
   .masthead hgroup p { display: none; }
@@ -39,7 +44,7 @@
   .inspector section { padding: 0.5rem 0.75rem; }
   .inspector h2 { font-size: 1rem; }
   .selection p { display: none; }
-  .actions { display: flex; }
+  .actions { display: flex; flex-wrap: wrap; }
   .actions > button { flex: auto; }
   .actions svg { display: none; }
   .news { padding-inline: 0.75rem; font-size: 0.75rem; }
