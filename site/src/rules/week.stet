@@ -88,6 +88,8 @@ pub fn Week.apply(edit self, change: Change) {
     if proposed is some(slots) { refusal.is_true_of(slots) } else { refusal == :senseless }
   }
 
+  claim never panics
+
   changed = change.applied_to(@slots) else fail Refusal.senseless
   if objection(changed) is some(refusal) { fail refusal }
   @slots = changed
