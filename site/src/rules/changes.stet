@@ -113,11 +113,20 @@ pub proof fn a_join_lands(slots: [Slot], from: Size, into: Size) {
 
 fn position(slots: [Slot], id: Int?) -> Size? { slots.find_where(slot => slot.id == id) }
 
-// The id that the next split gives to its new slot.
+// The id that the next split gives to its new slot, which is the lowest that's free.
 pub fn next_id(slots: [Slot]) -> Int {
-  claim every slot in slots { slot.id < result }
+  claim every slot in slots { slot.id != result }
 
-  (slots.map(slot => slot.id).max() else 0) + 1
+  ids = slots.map(slot => slot.id).sorted()
+  var free = 1
+  for at, id in ids {
+    invariant free <= at + 1
+    invariant every seen in ids[..at] { seen != free }
+
+    if id == free { free += 1 }
+  }
+
+  free
 }
 
 fn moved(slots: [Slot], ids: [Int], to: Place) -> List<Slot> {

@@ -65,7 +65,8 @@ pub fn Model.moved(self, span: Span, session: Session, at: Int) -> Model {
 // Returns none unless there's time on both sides.
 pub fn Model.split(self, slot: Slot, minutes: Int, session: Session, at: Int) -> Model? {
   if not (0 < minutes < slot.minutes) { return none }
-  id = (try @slots().map(it => it.id).max()) + 1
+  var id = 1
+  while @slots().any(it => it.id == id) { id += 1 }
   var orders = @resized(slot, slot.minutes - minutes)
   orders[Int(session)].insert(at, Slot { ..slot, id, minutes, session })
   Model { orders }
