@@ -110,9 +110,17 @@ pub proof fn waits_only_between_entries(
 
 // The minutes that people wait in one session, added up over everyone.
 pub fn waiting_in(times: [Timed]) -> Int {
+  claim result == Player.all.sum(player => Attendance(player, times).tally(times).waiting)
+
   everyone_at(times).sum(attendance => attendance.tally(times).waiting)
 }
 
 pub fn total_waiting(slots: [Slot]) -> Int {
+  // Each person's waiting in each session is counted exactly once.
+  claim result == Session.all.sum(session => {
+    times = times_in(session, slots)
+    Player.all.sum(player => Attendance(player, times).tally(times).waiting)
+  })
+
   Session.all.sum(session => waiting_in(times_in(session, slots)))
 }
