@@ -62,7 +62,7 @@ pub fn best_move(week: Week) -> Advice? {
   // The advice is a move that's allowed, and it saves some waiting.
   claim if result is some(advice) {
     rows_of(week.slots).has(advice.row)
-      and advice.row.is_movable()
+      and advice.row.level is :work | :movement
       and added_by(advice.row, advice.place, week) < 0
   }
 
@@ -70,7 +70,9 @@ pub fn best_move(week: Week) -> Advice? {
   claim every row in rows_of(week.slots) {
     least = if result is some(advice) { added_by(advice.row, advice.place, week) } else { 0 }
     every place: Place {
-      if row.is_movable() and place.is_among(week.slots) { least <= added_by(row, place, week) }
+      if row.level is :work | :movement and place.is_among(week.slots) {
+        least <= added_by(row, place, week)
+      }
     }
   }
 

@@ -16,7 +16,9 @@ pub fn forecast(week: Week, change: Change) -> Forecast {
     proposed == after.slots and total_waiting(week.slots) + added == total_waiting(after.slots)
   }
 
-  claim if result is :refused(refusal) and proposed is some(slots) { refusal.is_true_of(slots) }
+  claim if result is :refused(refusal) {
+    if proposed is some(slots) { refusal.is_true_of(slots) } else { refusal == :senseless }
+  }
 
   var next = week
   next.apply(change) catch refusal { return :refused(refusal) }

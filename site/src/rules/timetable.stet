@@ -53,6 +53,12 @@ pub fn timetable(opening: Int, slots: [Slot]) -> List<Timed> {
     result[i].follows_break == (played + slots[i].minutes > longest_stretch)
   }
 
+  // So the whole takes just the slots' minutes and the breaks.
+  claim (result.last()?.end else opening)
+    == opening
+      + slots.sum(slot => Int(slot.minutes))
+      + break_minutes * result.count(it => it.follows_break)
+
   var times = List<Timed>(), now = opening, playing_since = opening
   for slot in slots {
     invariant now == (times.last()?.end else opening)
@@ -86,5 +92,11 @@ pub fn times_in(session: Session, slots: [Slot]) -> List<Timed> {
 
 // When the last note of a session is played.
 pub fn finish(session: Session, slots: [Slot]) -> Int {
+  // An overrun is judged by this, so it counts all of the minutes and the breaks, and nothing else.
+  claim result
+    == session.start
+      + order_in(session, slots).sum(slot => Int(slot.minutes))
+      + break_minutes * times_in(session, slots).count(it => it.follows_break)
+
   times_in(session, slots).last()?.end else session.start
 }
