@@ -27,16 +27,26 @@ spec fn is_as_good(outcome: Forecast, other: Forecast) -> Bool {
   outcome is :allowed(_, added) and added <= other_added
 }
 
-// The best place in a session for a change. If all are refused, it's the one that comes closest.
-pub fn best_place(week: Week, session: Session, change_for: fn(Place) -> Change) -> Place {
+// A move or a split that has no place to go yet.
+pub type Transfer = move(ids: List<Int>) | split(id: Int, minutes: Int)
+
+pub fn Transfer.to(self, place: Place) -> Change {
+  match self {
+    :move(ids) => :move(ids, place)
+    :split(id, minutes) => :split(id, minutes, place)
+  }
+}
+
+// The best place in a session for a transfer. If all are refused, it's the one that comes closest.
+pub fn best_place(week: Week, session: Session, transfer: Transfer) -> Place {
   claim result.session == session and result.is_among(week.slots)
   claim every place: Place {
     if place.session == session and place.is_among(week.slots) {
-      is_as_good(forecast(week, change_for(result)), forecast(week, change_for(place)))
+      is_as_good(forecast(week, transfer.to(result)), forecast(week, transfer.to(place)))
     }
   }
 
-  places_in(session, week).min_by(place => cost(forecast(week, change_for(place))))
+  places_in(session, week).min_by(place => cost(forecast(week, transfer.to(place))))
     else panic("even an empty session has an end")
 }
 

@@ -62,14 +62,9 @@ test "each best move from the first draft matches a plain search, until there's 
 }
 
 // `options` has the week that each place in the session would give.
-fn compare_best_place(
-  week: Week,
-  session: Session,
-  options: [Model],
-  change_for: fn(Place) -> Change,
-) {
+fn compare_best_place(week: Week, session: Session, options: [Model], transfer: Transfer) {
   allowed = options.filter(it => it.objections().is_empty())
-  match forecast(week, change_for(best_place(week, session, change_for))) {
+  match forecast(week, transfer.to(best_place(week, session, transfer))) {
     :allowed(next, added) => {
       // Of two places that are as good, the later wins.
       expect Model(next) == allowed.reversed().min_by(it => it.waiting())
@@ -89,7 +84,7 @@ test "a row's best place is a plain search's" (gestures: [Gesture; 16], pick: u8
   span = picked(model.movable(), pick)
   for session in Session.all.filter(it => it != row.session) {
     options = List.filled_by(model.order(session).size + 1, at => model.moved(span, session, at))
-    compare_best_place(week, session, options, to => :move(row.slot_ids(), to))
+    compare_best_place(week, session, options, :move(row.slot_ids()))
   }
 }
 
@@ -103,6 +98,6 @@ test "a split's best place is a plain search's" (gestures: [Gesture; 16], pick: 
       model.split(slot, minutes, session, at) else panic("the split leaves nothing")
     })
 
-    compare_best_place(week, session, options, to => :split(slot.id, minutes, to))
+    compare_best_place(week, session, options, :split(slot.id, minutes))
   }
 }

@@ -4,7 +4,6 @@ import widgets/menus
 import ../plan
 import ../rules/advice { best_place }
 import ../rules/calendar { Session }
-import ../rules/changes { Place }
 import ../rules/forecast { forecast }
 import ../rules/outline { Row }
 import ../rules/timetable { Slot }
@@ -39,13 +38,8 @@ pub view RowActions(row: Row) {
   </div>
 }
 
-// best_place's claim doesn't cover a closure that reads a view's parameters, so it's made here.
-fn best_place_for(ids: [Int], session: Session) -> Place {
-  best_place(plan.week, session, to => :move(ids, to))
-}
-
 view Destination(row: Row, session: Session) {
-  live place = best_place_for(row.slot_ids(), session)
+  live place = best_place(plan.week, session, :move(row.slot_ids()))
 
   <menus.MenuItem on.click={plan.move(row, @place)}>
     <Choice title={session.title()} outcome={forecast(plan.week, :move(row.slot_ids(), @place))}/>

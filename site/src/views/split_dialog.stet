@@ -13,7 +13,7 @@ data Offer { place: Place, outcome: Forecast }
 fn offers_for(slot: Slot, minutes: Int) -> List<Offer> {
   others = Session.all.filter(session => session != slot.session)
   others.map(session => {
-    place = best_place(plan.week, session, to => :split(slot.id, minutes, to))
+    place = best_place(plan.week, session, :split(slot.id, minutes))
     Offer { place, outcome: forecast(plan.week, :split(slot.id, minutes, place)) }
   })
 }
