@@ -34,6 +34,8 @@ pub fn groups_in(times: [Timed]) -> List<Group> {
     every j in 0..i { are_in_order(result[j].call, lower.call) }
   }
 
+  claim never panics
+
   // A group's key is all that it says of its players.
   var groups = Map<Group, Group>()
   for at, attendance in everyone_at(times) {

@@ -31,6 +31,8 @@ pub fn lines_of(slots: [Slot]) -> List<Line> {
     result[Int(player)].describes(player, Session.all.map(session => times_in(session, slots)))
   }
 
+  claim never panics
+
   timetables = Session.all.map(session => times_in(session, slots))
   prove every player: Player { Player.all[Int(player)] == player }
   Player.all.map(player => line_for(player, timetables))
