@@ -9,6 +9,12 @@ It's a web page with no server, written in Stet. Stet's pages are experimental, 
     stet prove          # proves the claims
     stet release        # writes the site to site/dist
 
+## Questions for the owner
+
+- **Should Alt+↑ and Alt+↓ jump over a place that's refused?** They stop there and give the reason. So if an evening has 70, 30 and 25 minutes, the first can be dragged to the end but can't step there, since the middle needs a second break. The keys have to go round by another session.
+- **Should the best move count the calls that it adds?** It and Move to… weigh only waiting, so they may call someone to a session that they had off.
+- **Will a week be split very finely?** The page stands still while it looks for the best move. That took 0.2 seconds for the first draft's 19 parts, 0.5 for 36, 1.4 for 59, and 7 for all 109.
+
 ## Using it
 
 | To | Do this | Or press |
@@ -18,10 +24,11 @@ It's a web page with no server, written in Stet. Stet's pages are experimental, 
 | Share a movement's time between sessions, in steps of 5 minutes | Split… | Alt+S |
 | Put two of its parts together again | Join… | Alt+J |
 | Make the one move that saves the most waiting | Make the best move | Alt+B |
+| See whose a lamp is, and how long they play and wait | Rest the pointer on it, or open "Each player in this row" under the calls | |
 | Take back a change | Undo | Ctrl+Z or ⌘Z |
 | Search, sort or print everyone's calls | Call sheet | |
 
-The week is kept in the browser. The program, roster and sessions are invented and fixed, as tables in site/src/rules, and the scorings are simplified.
+The week is kept in the browser, where it outlasts a crash, and is the same in every tab. A change in one tab clears Undo in the others, so that none can erase it. The program, roster and sessions are invented and fixed, as tables in site/src/rules, and the scorings are simplified.
 
 ## The rules
 
@@ -37,21 +44,21 @@ The week is kept in the browser. The program, roster and sessions are invented a
 
 ## What's proved, and what's only tested
 
-These are proved of the functions in site/src/rules, for every input on which they return. That they never panic is only tested.
+These are proved of the functions in site/src/rules, for every input on which they return. Changing the week, listing a session's calls and making the call sheet are also proved never to panic. For the rest, such as the outline's rows, previews and the best move, that's only tested.
 
 | Proved | Where the proof stops, and tests take over |
 |-|-|
 | Every week gives each movement exactly its minutes, overruns no session, and has no concerto while the soloist is away (week.stet) | A saved week is checked against these at run time, as it's read. The tables of minutes and hours are taken as given |
-| Movements follow each other from the session's start, with no gap or overlap apart from the breaks, which come just where the rule says (timetable.stet) | Which row a break is drawn above |
+| Movements follow each other from the session's start, with no gap or overlap apart from the breaks, which come just where the rule says. A session takes just its minutes and its breaks (timetable.stet) | Which row a break is drawn above. The figures 90 and 15 are taken as given |
 | A move takes all of a row's movements and no others, and lands them where it was aimed, in their order. It's passed over just if the row is there already (moves.stet, changes.stet) | Which place Alt+↑ and Alt+↓ aim at, which row the pointer is over, and where a drop on a day or a session is aimed |
 | A split's new part lands where it was aimed, and a join gives its minutes to the part that was chosen. After a move, a split or a join, every other movement has the same session, order and minutes, and no movement's total has changed (changes.stet) | Which splits and joins the page offers |
 | A change that makes sense is accepted exactly if it keeps the week's rules. A refused one leaves the week as it was, and the overrun or the absence that's given as its reason is real (week.stet) | The wording of the reason |
-| A preview has the week that the change would make, and its difference in total waiting, or else a true reason to refuse it (forecast.stet) | Adding up the total waiting, over players and sessions |
+| A preview has the week that the change would make, and its difference in total waiting, or else a true reason to refuse it (forecast.stet). The total counts each person's waiting in each session once (calls.stet) | How the difference is worded and colored |
 | A movement needs a person exactly if it has either of their parts (program.stet). Their call covers everything that they play in a session, and begins and ends with something that they play. They wait just during what they sit out between two entries (calls.stet). No call is outside a session's hours, and the soloist isn't called while she's away (week.stet) | The scorings are taken as given |
 | A session's calls list each person exactly once, in order, with their own call, their own waiting, and what they do in each movement (call_groups.stet) | The groups' titles, and that people who have the same session share one group |
 | The call sheet has a line for each person, with their call for each session, and their playing and waiting for the week (call_sheet.stet) | How a time is written, and the sheet's headings, searching and sorting |
-| The outline's sessions, works and movements each list all that's rehearsed in a session, once and in order, and a work's row stands over a whole run. Each of those rows has a lamp for each person, with the minutes that they play and wait under it. A day's lamps add up its sessions' (outline.stet) | The rows' ids, parents and titles, the order of sessions, how the levels are interleaved, a row's totals, and a lamp's color |
-| The best move is allowed and saves waiting, and no move of a work or a movement saves more. There's none only if no move saves any. For a move or a split, no allowed place in a session beats the best place (advice.stet) | They're judged by the total waiting, whose sum is only tested. So are ties, and the place that's chosen when all are refused |
+| The outline's sessions, works and movements each list all that's rehearsed in a session, once and in order, and a work's row stands over a whole run. Each of those rows has a lamp for each person, with the minutes that they play and wait under it. A day's lamps add up its sessions' (outline.stet) | The rows' ids, parents and titles, that each day has a row, the order of sessions, how the levels are interleaved, a row's totals, and a lamp's color |
+| The best move is allowed and saves waiting, and no move of a work or a movement saves more. There's none only if no move saves any. For a move or a split, no allowed place in a session beats the best place (advice.stet) | Ties, and the place that's chosen when all are refused |
 
 Nothing outside site/src/rules has claims of its own. That the page hands these functions the right row and shows their answers is only tested, in a browser, as are undo, saving and all that's drawn.
 
