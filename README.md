@@ -9,12 +9,6 @@ It's a web page with no server, written in Stet. Stet's pages are experimental, 
     stet prove          # proves the claims
     stet release        # writes the site to site/dist
 
-## Questions for the owner
-
-- **Should Alt+↑ and Alt+↓ jump over a place that's refused?** They stop there and give the reason. So if an evening has 70, 30 and 25 minutes, the first can be dragged to the end but can't step there, since the middle needs a second break. The keys have to go round by another session.
-- **Should the best move count the calls that it adds?** It and Move to… weigh only waiting, so they may call someone to a session that they had off.
-- **Will a week be split very finely?** The page stands still while it looks for the best move. That took 0.2 seconds for the first draft's 19 parts, 0.5 for 36, 1.4 for 59, and 7 for all 109.
-
 ## Using it
 
 | To | Do this | Or press |
@@ -23,7 +17,7 @@ It's a web page with no server, written in Stet. Stet's pages are experimental, 
 | Send it to its best place in another session | Move to… | Alt+M |
 | Share a movement's time between sessions, in steps of 5 minutes | Split… | Alt+S |
 | Put two of its parts together again | Join… | Alt+J |
-| Make the one move that saves the most waiting | Make the best move | Alt+B |
+| Make the one move that saves the most waiting without adding a call | Make the best move | Alt+B |
 | See whose a lamp is, and how long they play and wait | Rest the pointer on it, or open "Each player in this row" under the calls | |
 | Take back a change | Undo | Ctrl+Z or ⌘Z |
 | Search, sort or print everyone's calls | Call sheet | |
@@ -40,7 +34,15 @@ The week is kept in the browser, where it outlasts a crash, and is the same in e
 - A change that would overrun a session, or put the concerto where its soloist is away, is refused with the reason, and nothing shifts.
 - A work's row stands over each run of its movements, so two runs that meet become one row. Days and sessions don't move.
 - A session's calls list together those who have just the same session. Those who come first are listed first, and among them those who leave first. Those who aren't called are last.
+- A call is one person in one session. A change adds a call where someone was off and is now called, and drops one where someone was called and is now off. The two aren't set against each other.
+- Wherever the page gives a change's difference in waiting, it gives its calls too, as in "2 h less waiting, 3 calls added, 1 call dropped". A count of zero is left out. A choice that adds a call is amber, like one that adds waiting, however much waiting it saves.
+- The best move never adds a call. Of the allowed moves that add none, it's the one that saves the most waiting. If none of them saves any, nothing changes, and the page says so.
 - Of two moves that save as much, the best is one that stays in its session, and then the shorter row. Of two places that are as good, the best is the later.
+
+## Limits
+
+- Alt+↑ and Alt+↓ stop at a place that's refused, and give the reason. So if an evening has 70, 30 and 25 minutes, the first can be dragged to the end but can't step there, since the middle needs a second break. The keys have to go round by another session.
+- The page stands still while it looks for the best move, which is meant for weeks of up to about 40 parts. That took 0.2 seconds for the first draft's 19 parts, 0.5 for 36, 1.4 for 59, and 7 for all 109.
 
 ## What's proved, and what's only tested
 
