@@ -1,7 +1,7 @@
 // Each player's calls for the whole week, as they'd be pinned up backstage.
 import fields
 import ./calendar { Session }
-import ./calls { Attendance, call_for }
+import ./calls { Attendance, call_for, is_called }
 import ./roster { Player }
 import ./timetable { Slot, Timed, times_in }
 import ./words { span }
@@ -58,6 +58,20 @@ fn line_for(player: Player, timetables: [List<Timed>]) -> Line {
   }
 
   line
+}
+
+// The call sheet says "Off" for this person and session.
+pub spec fn is_off(player: Player, session: Session, slots: [Slot]) -> Bool {
+  opaque
+  lines_of(slots)[Int(player)].calls[Int(session)] == off
+}
+
+pub proof fn off_means_not_called(slots: [Slot]) {
+  claim every player: Player {
+    every session: Session {
+      is_off(player, session, slots) == not is_called(player, session, slots)
+    }
+  }
 }
 
 pub fn heading(session: Session) -> Text { "{session.day.short} {session.period.lower_ascii()}" }

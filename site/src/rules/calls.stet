@@ -40,6 +40,12 @@ pub fn call_for(player: Player, times: [Timed]) -> Call? {
   call
 }
 
+pub fn is_called(player: Player, session: Session, slots: [Slot]) -> Bool {
+  claim result == (call_for(player, times_in(session, slots)) is not none)
+
+  slots.any(slot => slot.session == session and slot.movement.needs(player))
+}
+
 // One player's part in one session.
 pub type Attendance { pub readonly player: Player, pub readonly call: Call? }
 

@@ -154,3 +154,11 @@ pub fn Model.waiting(self) -> Int {
 
   total
 }
+
+// Each person in each session that they have to come to.
+pub fn Model.calls(self) -> List<(Player, Session)> {
+  Session.all.flat_map(session => {
+    called = Player.all.filter(player => @stay(session, player).call is not none)
+    called.map(player => (player, session))
+  })
+}

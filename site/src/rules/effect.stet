@@ -1,0 +1,64 @@
+// What a change to the week does to the players.
+import ./calendar { Session }
+import ./call_sheet { is_off, off_means_not_called }
+import ./calls { is_called, total_waiting }
+import ./roster { Player }
+import ./timetable { Slot }
+import ./words
+
+// `waiting` is how many more minutes people wait, so a change that saves some has less than zero.
+pub data Effect { waiting: Int, calls_added: Int, calls_dropped: Int }
+
+// How many people have this session off on the first week's call sheet, and not on the second's.
+spec fn no_longer_off(session: Session, first: [Slot], second: [Slot]) -> Int {
+  Player.all.count(player => is_off(player, session, first) and not is_off(player, session, second))
+}
+
+pub fn Effect.between(before: [Slot], after: [Slot]) -> Effect {
+  claim total_waiting(before) + result.waiting == total_waiting(after)
+
+  // The calls are exactly those by which the call sheet changes from Off, and to Off.
+  claim result.calls_added == Session.all.sum(session => no_longer_off(session, before, after))
+  claim result.calls_dropped == Session.all.sum(session => no_longer_off(session, after, before))
+
+  Effect {
+    waiting: total_waiting(after) - total_waiting(before),
+    calls_added: calls_added(before, after),
+    calls_dropped: calls_added(after, before),
+  }
+}
+
+pub fn calls_added(before: [Slot], after: [Slot]) -> Int {
+  claim result == Session.all.sum(session => no_longer_off(session, before, after))
+
+  Session.all.sum(session => newly_called(session, before, after))
+}
+
+fn newly_called(session: Session, before: [Slot], after: [Slot]) -> Int {
+  claim result == no_longer_off(session, before, after)
+
+  proof off_means_not_called(before)
+  proof off_means_not_called(after)
+  proof count_same(
+    Player.all,
+    player => is_off(player, session, before) and not is_off(player, session, after),
+    player => is_called(player, session, after) and not is_called(player, session, before),
+  )
+  Player.all.count(
+    player => is_called(player, session, after) and not is_called(player, session, before)
+  )
+}
+
+// Such as "2 h less waiting, 3 calls added, 1 call dropped".
+pub fn Effect.describe(self) -> Text {
+  var text = words.effect(@waiting)
+  if @calls_added > 0 {
+    text.add(", {@calls_added.with_noun("call", "calls")} added")
+  }
+
+  if @calls_dropped > 0 {
+    text.add(", {@calls_dropped.with_noun("call", "calls")} dropped")
+  }
+
+  text
+}
