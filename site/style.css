@@ -19,7 +19,7 @@
   --refused: #ff8f7d;
 }
 
-/* What a change would do to the waiting, wherever that's forecast. */
+/* What a change would do to the waiting and the calls, wherever that's forecast. */
 [data-verdict="better"] { color: var(--playing); }
 [data-verdict="same"] { color: var(--muted-foreground); }
 [data-verdict="worse"] { color: var(--waiting); }

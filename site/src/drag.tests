@@ -29,6 +29,16 @@ test "a drag previews the start, the waiting and the calls, and the drop makes t
   expect helpers.lamps(tab, "movement-2").starts_with("GG GG GG GGG GGAA GG ... ")
 }
 
+test "a drag previews the calls that it adds and drops, and doesn't color that as a gain" {
+  tab = open_planner()
+  carry(tab, "movement-19", "movement-15", lower_half)
+  effect = "2 h less waiting, 3 calls added, 3 calls dropped"
+  expect card(tab) == ["Brahms IV. Finale", "Thursday evening at 19:40", effect]
+  expect tab.attribute(css(".drag-card [data-verdict]"), "data-verdict") == "worse"
+  tab.pointer_up()
+  expect news(tab) == "Moved Brahms IV. Finale to Thursday evening at 19:40: {effect}."
+}
+
 test "a work takes its movements with it" {
   tab = open_planner()
   carry(tab, "work-7", "thursday_evening", lower_half)

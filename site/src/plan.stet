@@ -5,12 +5,13 @@ import widgets/toasts
 import ./rules/advice { best_move }
 import ./rules/calls { total_waiting }
 import ./rules/changes { Change, Place }
+import ./rules/effect { Effect }
 import ./rules/first_draft { first_draft, matches_first_draft }
 import ./rules/moves { Direction }
 import ./rules/outline { Level, Row, rows_of }
 import ./rules/timetable { Slot, split_step }
 import ./rules/week { Week }
-import ./rules/words { clock, effect, reason }
+import ./rules/words { clock, reason }
 
 // The finale that keeps the trombones until the end of Monday.
 const first_selection = "movement-4"
@@ -102,7 +103,7 @@ fn make(change: Change, deed: Str, level: Level, slot_id: Int) {
     return refuse(reason(refusal))
   }
 
-  added = @waiting - total_waiting(before.slots)
+  effect = Effect.between(before.slots, @week.slots)
   @history.record(Snapshot { week: before, selected_id: @selected_id })
 
   landed = @rows.first_where(it => it.level == level and it.slot_ids().has(slot_id))
@@ -111,7 +112,7 @@ fn make(change: Change, deed: Str, level: Level, slot_id: Int) {
 
   // A work that lands after more of itself shares that row, which starts earlier.
   timed = landed.times.first_where(it => it.slot.id == slot_id) else panic("the row has the slot")
-  @news = "{deed} {landed.session.title()} at {clock(timed.start)}: {effect(added)}."
+  @news = "{deed} {landed.session.title()} at {clock(timed.start)}: {effect.describe()}."
 }
 
 // A restart takes the last refusal's toast away, so a key that's held down doesn't pile them up.
@@ -154,7 +155,7 @@ fn follow_other_tab() {
 fn snapshot() -> Snapshot { Snapshot { week: @week, selected_id: @selected_id } }
 
 fn restore(state: Snapshot, deed: Str) {
-  @news = "{deed}: {effect(total_waiting(state.week.slots) - @waiting)}."
+  @news = "{deed}: {Effect.between(@week.slots, state.week.slots).describe()}."
   @saved.set(state.week)
   @selected_id = state.selected_id
 }

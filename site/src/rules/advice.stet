@@ -23,8 +23,8 @@ fn places_in(session: Session, week: Week) -> List<Place> {
 
 // Whenever `other` is allowed, so is this, and it leaves people waiting no longer.
 spec fn is_as_good(outcome: Forecast, other: Forecast) -> Bool {
-  :allowed(_, other_added) = other else return true
-  outcome is :allowed(_, added) and added <= other_added
+  :allowed(_, other_effect) = other else return true
+  outcome is :allowed(_, effect) and effect.waiting <= other_effect.waiting
 }
 
 // A move or a split that has no place to go yet.
@@ -52,7 +52,7 @@ pub fn best_place(week: Week, session: Session, transfer: Transfer) -> Place {
 
 fn cost(outcome: Forecast) -> (Bool, Int) {
   match outcome {
-    :allowed(_, added) => (false, added)
+    :allowed(_, effect) => (false, effect.waiting)
     :refused(:overrun(_, finish, _)) => (true, finish)
     :refused(_) => (true, 0)
   }
@@ -63,8 +63,8 @@ pub data Advice { row: Row, place: Place }
 // The waiting that a move would add. One that's refused, or that goes nowhere, adds none.
 spec fn added_by(row: Row, place: Place, week: Week) -> Int {
   change = move_to(row, place, week.slots) else return 0
-  :allowed(_, added) = forecast(week, change) else return 0
-  added
+  :allowed(_, effect) = forecast(week, change) else return 0
+  effect.waiting
 }
 
 // The one move of a work or a movement that saves the most waiting, or none if no move saves any.
@@ -110,8 +110,8 @@ pub fn best_move(week: Week) -> Advice? {
 
     for place in places {
       change = move_to(row, place, week.slots) else continue
-      :allowed(_, added) = forecast(week, change) else continue
-      rank = (added, place.session != row.session, row.minutes())
+      :allowed(_, effect) = forecast(week, change) else continue
+      rank = (effect.waiting, place.session != row.session, row.minutes())
       if rank < best_rank { (best, best_rank) = (Advice { row, place }, rank) }
     }
   }

@@ -65,10 +65,10 @@ test "each best move from the first draft matches a plain search, until there's 
 fn compare_best_place(week: Week, session: Session, options: [Model], transfer: Transfer) {
   allowed = options.filter(it => it.objections().is_empty())
   match forecast(week, transfer.to(best_place(week, session, transfer))) {
-    :allowed(next, added) => {
+    :allowed(next, effect) => {
       // Of two places that are as good, the later wins.
       expect Model(next) == allowed.reversed().min_by(it => it.waiting())
-      expect added == Model(next).waiting() - Model(week).waiting()
+      expect effect.waiting == Model(next).waiting() - Model(week).waiting()
     }
     :refused(refusal) => {
       closest = options.min_by(it => it.each_minute(session).size) else panic("there's no place")

@@ -4,7 +4,7 @@ import ./call_sheet { is_off, off_means_not_called }
 import ./calls { is_called, total_waiting }
 import ./roster { Player }
 import ./timetable { Slot }
-import ./words
+import ./words { duration }
 
 // `waiting` is how many more minutes people wait, so a change that saves some has less than zero.
 pub data Effect { waiting: Int, calls_added: Int, calls_dropped: Int }
@@ -51,7 +51,8 @@ fn newly_called(session: Session, before: [Slot], after: [Slot]) -> Int {
 
 // Such as "2 h less waiting, 3 calls added, 1 call dropped".
 pub fn Effect.describe(self) -> Text {
-  var text = words.effect(@waiting)
+  amount = "{duration(@waiting.abs())} {if @waiting < 0 { "less" } else { "more" }}"
+  var text = if @waiting == 0 { "no change in waiting" } else { "{amount} waiting" }
   if @calls_added > 0 {
     text.add(", {@calls_added.with_noun("call", "calls")} added")
   }

@@ -1,19 +1,18 @@
 // What a change would do, before it's made.
-import ./calls { total_waiting }
 import ./changes { Change }
+import ./effect { Effect }
 import ./week { Refusal, Week, can_be_held }
-import ./words { effect, reason }
+import ./words { reason }
 
-// `added` is how many more minutes people would wait, so a good change has less than zero.
-pub type Forecast = allowed(week: Week, added: Int) | refused(Refusal)
+pub type Forecast = allowed(week: Week, effect: Effect) | refused(Refusal)
 
 pub fn forecast(week: Week, change: Change) -> Forecast {
   spec proposed = change.applied_to(week.slots)
 
   // A preview shows what the change would really do, or a true reason that it would be refused.
   claim (result is :allowed(_, _)) == (proposed is some(slots) and can_be_held(slots))
-  claim if result is :allowed(after, added) {
-    proposed == after.slots and total_waiting(week.slots) + added == total_waiting(after.slots)
+  claim if result is :allowed(after, effect) {
+    proposed == after.slots and effect == Effect.between(week.slots, after.slots)
   }
 
   claim if result is :refused(refusal) {
@@ -22,24 +21,24 @@ pub fn forecast(week: Week, change: Change) -> Forecast {
 
   var next = week
   next.apply(change) catch refusal { return :refused(refusal) }
-  added = total_waiting(next.slots) - total_waiting(week.slots)
-  :allowed(next, added)
+  :allowed(next, Effect.between(week.slots, next.slots))
 }
 
 pub fn Forecast.describe(self) -> Text {
   match self {
-    :allowed(_, added) => effect(added)
+    :allowed(_, effect) => effect.describe()
     :refused(refusal) => reason(refusal)
   }
 }
 
 pub type Verdict = better | same | worse | refused
 
+// Coming in for a session costs a player far more than some waiting, so no saving makes up for it.
 pub fn Forecast.verdict(self) -> Verdict {
   match self {
-    :allowed(_, added) if added < 0 => :better
-    :allowed(_, 0) => :same
-    :allowed(_, _) => :worse
+    :allowed(_, it) if it.calls_added > 0 or it.waiting > 0 => :worse
+    :allowed(_, it) if it.waiting < 0 => :better
+    :allowed(_, _) => :same
     :refused(_) => :refused
   }
 }

@@ -12,3 +12,9 @@ test verdict_on {
   8, 2 => :worse
   9, 2 => :refused
 }
+
+test "no saving makes a change that adds a call look like a gain, or like nothing" (drawn: Effect) {
+  if drawn.calls_added > 0 {
+    expect Forecast.allowed(first_draft(), drawn).verdict() == :worse
+  }
+}

@@ -1,4 +1,4 @@
-// How the page writes times, and explains what a change did or why it was refused.
+// How the page writes times, and explains why a change was refused.
 import ./roster { soloist }
 import ./week { Refusal }
 
@@ -11,12 +11,6 @@ pub fn duration(minutes: Int) -> Text {
   if minutes < 60 { return "{minutes} min" }
   if minutes % 60 == 0 { return "{minutes / 60} h" }
   "{minutes / 60} h {minutes % 60} min"
-}
-
-// What a change does to the total waiting, given how many minutes it adds.
-pub fn effect(added: Int) -> Text {
-  if added == 0 { return "no change in waiting" }
-  "{duration(added.abs())} {if added < 0 { "less" } else { "more" }} waiting"
 }
 
 pub fn reason(refusal: Refusal) -> Text {

@@ -73,3 +73,40 @@ test "the menu moves a row to its best place, which needn't be the session's end
   // The strings and the harp no longer sit through Tuesday's 25 minutes of Strauss.
   expect news(tab) == "Moved Ravel I. Pavane to Friday morning at 10:00: 8 h 45 min less waiting."
 }
+
+test "the menu gives the calls that a move adds and drops, and doesn't color it as a gain" {
+  tab = open_planner()
+  select(tab, "movement-19")
+  tab.click("Move to…")
+  offer = css(".choice:has([data-verdict=worse])", showing: "Thursday evening")
+  expect tab.texts(offer) == ["Thursday evening 2 h less waiting, 3 calls added, 3 calls dropped"]
+  tab.click(offer)
+  expect news(tab)
+    == "Moved Brahms IV. Finale to Thursday evening at 19:40: 2 h less waiting, 3 calls added, 3 calls dropped."
+}
+
+test "the sentence after a move, Undo, Redo and Start over gives the harp's call" {
+  tab = open_planner()
+  select(tab, "movement-5")
+  tab.click("Move to…")
+  tab.click(css("[role=menuitem]", showing: "Thursday evening"))
+  expect news(tab)
+    == "Moved Ravel I. Pavane to Thursday evening at 19:40: 8 h 45 min less waiting, 1 call added."
+  tab.click("Undo")
+  expect news(tab) == "Undone: 8 h 45 min more waiting, 1 call dropped."
+  tab.click("Redo")
+  expect news(tab) == "Redone: 8 h 45 min less waiting, 1 call added."
+  tab.click("Start over")
+  expect news(tab) == "Back to the first draft: 8 h 45 min more waiting, 1 call dropped."
+}
+
+test "a join gives the call that it drops, in the menu and afterwards" {
+  tab = open_planner()
+  select(tab, "movement-14")
+  tab.click("Join…")
+  expect tab.texts(css(".choice [data-verdict=better]"))
+    == ["2 h 15 min less waiting, 1 call dropped"]
+  tab.click(css("[role=menuitem]"))
+  expect news(tab)
+    == "Joined Ravel V. The Fairy Garden on Friday morning at 10:00: 2 h 15 min less waiting, 1 call dropped."
+}

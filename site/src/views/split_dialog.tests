@@ -67,3 +67,14 @@ test "a session is only called full when its last minute is used" {
   tab.click("Split")
   expect tab.texts(helpers.row("monday_evening", ".minutes")) == [note]
 }
+
+test "a split gives the calls that it adds, in the dialog and afterwards" {
+  tab = open_planner()
+  select(tab, "movement-1")
+  tab.press("alt+s")
+  choose(tab, 10, "thursday_afternoon")
+  expect tab.texts(css("label:has(:checked) small")) == ["20 min more waiting, 5 calls added"]
+  tab.click("Split")
+  expect news(tab)
+    == "Split 10 min of Brahms IV. Finale off to Thursday afternoon at 14:30: 20 min more waiting, 5 calls added."
+}
