@@ -1,8 +1,11 @@
 import json
 import test_tabs { css, role }
 import ./helpers { open_planner, total }
+import ./rules/calendar { Session }
 import ./rules/changes { Place }
 import ./rules/first_draft { first_draft }
+import ./rules/program { Movement }
+import ./rules/timetable { Minutes }
 
 with test_tabs
 
@@ -133,6 +136,46 @@ test "the best move lets the strings go before the serenade" {
   tab.click("Make the best move")
   expect total(tab) == "18 h 50 min"
   expect helpers.order(tab, 8)[7] == "15:40 Andante"
+}
+
+test "seven best moves leave nobody waiting, and the harp still has Monday off" {
+  set_time_limit(120s)
+  tab = open_planner()
+  for _ in 0..6 { tab.press("alt+b") }
+  expect total(tab) == "30 min"
+  tab.press("alt+b")
+  expect helpers.news(tab)
+    == "Moved Ravel Mother Goose Suite to Thursday afternoon at 14:45: 30 min less waiting, 3 calls dropped."
+  expect total(tab) == "Nobody waits"
+  tab.click("Call sheet")
+  expect tab.has_text(css("tr", showing: "Harp"), "Harp Off")
+}
+
+table crowded_order(session: Session) -> List<(Movement, Minutes)> {
+  :monday_evening     => [(:ravel_2, 25), (:brahms_3, 25), (:ravel_3, 45), (:ravel_1, 15)]
+  :tuesday_afternoon  => []
+  :tuesday_evening    => [(:brahms_1, 30), (:strauss, 20)]
+  :thursday_afternoon => [(:brahms_4, 25), (:brahms_1, 40), (:beethoven_3, 45)]
+  :thursday_evening   => [(:brahms_4, 30), (:brahms_2, 30), (:ravel_4, 30), (:ravel_5, 20), (:ravel_5, 15)]
+  :friday_morning     => [(:beethoven_2, 30), (:beethoven_1, 40), (:beethoven_1, 30), (:brahms_4, 25), (:strauss, 25)]
+}
+
+test "the best move doesn't call people to an empty afternoon to save 30 minutes" {
+  var slots = List<Slot>()
+  for session in Session.all {
+    for (movement, minutes) in crowded_order(session) {
+      slots.push(Slot { id: slots.size + 1, movement, minutes, session })
+    }
+  }
+
+  crowded = json.encode(Week.from_slots(slots) else panic("the week breaks a rule"))
+  tab = open_planner()
+  tab.store(:unsent, "week", crowded)
+  tab.reload()
+  expect total(tab) == "30 min"
+  tab.click("Make the best move")
+  expect helpers.news(tab) == "No single move would cut the waiting without adding a call."
+  expect tab.stored(:unsent, "week") == crowded and tab.is_disabled("Undo")
 }
 
 test "undo and redo retrace a move, a join and a best move, and pass over a refusal" {
