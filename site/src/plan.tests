@@ -178,6 +178,19 @@ test "the best move doesn't call people to an empty afternoon to save 30 minutes
   expect tab.stored(:unsent, "week") == crowded and tab.is_disabled("Undo")
 }
 
+test "the best move keeps a session off that another tab gave while this one was asleep" {
+  // The first draft's best move would bring the Strauss back to Tuesday, and three people with it.
+  tab = open_planner()
+  var theirs = first_draft()
+  theirs.apply(:move([6], Place { session: :thursday_evening, before: none }))
+  tab.store(:unsent, "week", json.encode(theirs), is_heard: false)
+
+  tab.click("Make the best move")
+  ours = json.decode<Week>(tab.stored(:unsent, "week") else panic("nothing was saved"))
+  made = Effect.between(theirs.slots, ours.slots)
+  expect made.calls_added == 0 and made.waiting < 0
+}
+
 test "undo and redo retrace a move, a join and a best move, and pass over a refusal" {
   set_time_limit(120s)
   tab = open_planner()

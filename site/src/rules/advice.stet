@@ -1,9 +1,11 @@
 // Looks for the places that leave people waiting least. It only proposes, and the week decides.
 import ./calendar { Session }
+import ./call_sheet { is_off }
 import ./changes { Change, Place }
 import ./forecast { Forecast, forecast }
 import ./moves { move_to }
 import ./outline { Row, rows_of }
+import ./roster { Player }
 import ./week { Week }
 
 // Every place in a session. They're listed last first, so that a tie disturbs the fewest start
@@ -60,23 +62,34 @@ fn cost(outcome: Forecast) -> (Bool, Int) {
 
 pub data Advice { row: Row, place: Place }
 
-// The waiting that a move would add. One that's refused, or that goes nowhere, adds none.
+// The waiting that a move would add. One that's refused, goes nowhere or adds a call counts as none.
 spec fn added_by(row: Row, place: Place, week: Week) -> Int {
   change = move_to(row, place, week.slots) else return 0
   :allowed(_, effect) = forecast(week, change) else return 0
-  effect.waiting
+  if effect.calls_added == 0 { effect.waiting } else { 0 }
 }
 
-// The one move of a work or a movement that saves the most waiting, or none if no move saves any.
+spec fn keeps_sessions_off(advice: Advice, week: Week) -> Bool {
+  after = Change.move(advice.row.slot_ids(), advice.place).applied_to(week.slots) else return false
+  every player: Player {
+    every session: Session { if is_off(player, session, week.slots) { is_off(player, session, after) } }
+  }
+}
+
+// Of the moves of a work or a movement that add no call, the one that saves the most waiting. It's
+// none if none of them saves any.
 pub fn best_move(week: Week) -> Advice? {
-  // The advice is a move that's allowed, and it saves some waiting.
+  // Nobody is called to a session that they had off.
+  claim if result is some(advice) { keeps_sessions_off(advice, week) }
+
+  // The advice is a move that's allowed, adds no call, and saves some waiting.
   claim if result is some(advice) {
     rows_of(week.slots).has(advice.row)
       and advice.row.level is :work | :movement
       and added_by(advice.row, advice.place, week) < 0
   }
 
-  // No move of any row to any place saves more.
+  // No move of any row to any place saves more, unless it adds a call.
   claim every row in rows_of(week.slots) {
     least = if result is some(advice) { added_by(advice.row, advice.place, week) } else { 0 }
     every place: Place {
