@@ -64,10 +64,11 @@ pub fn move(moved: Row, place: Place) {
 }
 
 pub fn make_best_move() {
+  catch_up()
   if best_move(@week) is some(best) {
     move(best.row, best.place)
   } else {
-    @news = "No single move would cut the waiting any further."
+    @news = "No single move would cut the waiting without adding a call."
   }
 }
 

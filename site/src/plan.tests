@@ -1,5 +1,5 @@
 import json
-import test_tabs { css, role }
+import test_tabs { css, role, wait }
 import ./helpers { open_planner, total }
 import ./rules/calendar { Session }
 import ./rules/changes { Place }
@@ -148,7 +148,9 @@ test "seven best moves leave nobody waiting, and the harp still has Monday off" 
     == "Moved Ravel Mother Goose Suite to Thursday afternoon at 14:45: 30 min less waiting, 3 calls dropped."
   expect total(tab) == "Nobody waits"
   tab.click("Call sheet")
-  expect tab.has_text(css("tr", showing: "Harp"), "Harp Off")
+  tab.type(css(".call-sheet input"), "harp")
+  wait(1s)
+  expect tab.texts(css("tbody td"))[1..3] == ["Harp", "Off"]
 }
 
 table crowded_order(session: Session) -> List<(Movement, Minutes)> {

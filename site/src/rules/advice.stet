@@ -1,11 +1,11 @@
 // Looks for the places that leave people waiting least. It only proposes, and the week decides.
 import ./calendar { Session }
-import ./call_sheet { is_off }
+import ./calls { total_waiting }
 import ./changes { Change, Place }
+import ./effect { calls_added, stays_off }
 import ./forecast { Forecast, forecast }
 import ./moves { move_to }
 import ./outline { Row, rows_of }
-import ./roster { Player }
 import ./week { Week }
 
 // Every place in a session. They're listed last first, so that a tie disturbs the fewest start
@@ -25,8 +25,8 @@ fn places_in(session: Session, week: Week) -> List<Place> {
 
 // Whenever `other` is allowed, so is this, and it leaves people waiting no longer.
 spec fn is_as_good(outcome: Forecast, other: Forecast) -> Bool {
-  :allowed(_, other_effect) = other else return true
-  outcome is :allowed(_, effect) and effect.waiting <= other_effect.waiting
+  :allowed(_, theirs) = other else return true
+  outcome is :allowed(_, ours) and ours.waiting <= theirs.waiting
 }
 
 // A move or a split that has no place to go yet.
@@ -62,25 +62,24 @@ fn cost(outcome: Forecast) -> (Bool, Int) {
 
 pub data Advice { row: Row, place: Place }
 
-// The waiting that a move would add. One that's refused, goes nowhere or adds a call counts as none.
+// The waiting that a move would add. One that's refused, goes nowhere or adds a call counts as
+// none.
 spec fn added_by(row: Row, place: Place, week: Week) -> Int {
   change = move_to(row, place, week.slots) else return 0
-  :allowed(_, effect) = forecast(week, change) else return 0
-  if effect.calls_added == 0 { effect.waiting } else { 0 }
+  :allowed(_, it) = forecast(week, change) else return 0
+  if it.calls_added == 0 { it.waiting } else { 0 }
 }
 
-spec fn keeps_sessions_off(advice: Advice, week: Week) -> Bool {
-  after = Change.move(advice.row.slot_ids(), advice.place).applied_to(week.slots) else return false
-  every player: Player {
-    every session: Session { if is_off(player, session, week.slots) { is_off(player, session, after) } }
-  }
+spec fn Advice.keeps_sessions_off(self, week: Week) -> Bool {
+  after = Change.move(@row.slot_ids(), @place).applied_to(week.slots) else return false
+  every session: Session { stays_off(session, week.slots, after) }
 }
 
 // Of the moves of a work or a movement that add no call, the one that saves the most waiting. It's
 // none if none of them saves any.
 pub fn best_move(week: Week) -> Advice? {
   // Nobody is called to a session that they had off.
-  claim if result is some(advice) { keeps_sessions_off(advice, week) }
+  claim if result is some(advice) { advice.keeps_sessions_off(week) }
 
   // The advice is a move that's allowed, adds no call, and saves some waiting.
   claim if result is some(advice) {
@@ -107,6 +106,7 @@ pub fn best_move(week: Week) -> Advice? {
   }
 
   rows = rows_of(week.slots).filter(row => row.is_movable())
+  waiting = total_waiting(week.slots)
 
   // Of two moves that save as much, one that stays in its session wins, and then the shorter.
   var best: Advice? = none, best_rank = (0, false, 0)
@@ -117,15 +117,21 @@ pub fn best_move(week: Week) -> Advice? {
       best_rank == (0, false, 0)
     }
 
+    invariant if best is some(it) { it.keeps_sessions_off(week) }
     invariant every tried in rows[..done] {
       every to in places { best_rank.0 <= added_by(tried, to, week) }
     }
 
     for place in places {
       change = move_to(row, place, week.slots) else continue
-      :allowed(_, effect) = forecast(week, change) else continue
-      rank = (effect.waiting, place.session != row.session, row.minutes())
-      if rank < best_rank { (best, best_rank) = (Advice { row, place }, rank) }
+      var next = copy week
+      next.apply(change) catch _ { continue }
+      rank = (total_waiting(next.slots) - waiting, place.session != row.session, row.minutes())
+
+      // A whole forecast of each move would be slow, so calls are only counted for one that leads.
+      if rank < best_rank and calls_added(week.slots, next.slots) == 0 {
+        (best, best_rank) = (Advice { row, place }, rank)
+      }
     }
   }
 

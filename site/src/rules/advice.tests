@@ -35,7 +35,8 @@ fn neighbors_of(model: Model) -> List<Neighbor> {
 fn compare_best_move(week: Week) {
   waiting = Model(week).waiting()
   calls = Set.of(Model(week).calls())
-  better = neighbors_of(Model(week)).filter(it => it.rank.0 < waiting and it.model.calls().all(call => calls.has(call)))
+  better = neighbors_of(Model(week))
+    .filter(it => it.rank.0 < waiting and it.model.calls().all(call => calls.has(call)))
   found = best_move(week)
   expect (found is none) == better.is_empty()
 

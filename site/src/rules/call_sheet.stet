@@ -60,13 +60,16 @@ fn line_for(player: Player, timetables: [List<Timed>]) -> Line {
   line
 }
 
-// The call sheet says "Off" for this person and session.
+// The call sheet says "Off" for this person and session. Any list that code can hold is short
+// enough.
 pub spec fn is_off(player: Player, session: Session, slots: [Slot]) -> Bool {
   opaque
-  lines_of(slots)[Int(player)].calls[Int(session)] == off
+  slots.size <= Size.max_items() and lines_of(slots)[Int(player)].calls[Int(session)] == off
 }
 
 pub proof fn off_means_not_called(slots: [Slot]) {
+  require slots.size <= Size.max_items()
+
   claim every player: Player {
     every session: Session {
       is_off(player, session, slots) == not is_called(player, session, slots)

@@ -28,10 +28,41 @@ pub fn Effect.between(before: [Slot], after: [Slot]) -> Effect {
   }
 }
 
+// Whoever has this session off on the first week's call sheet has it off on the second's.
+pub spec fn stays_off(session: Session, first: [Slot], second: [Slot]) -> Bool {
+  every player: Player {
+    if is_off(player, session, first) { is_off(player, session, second) }
+  }
+}
+
 pub fn calls_added(before: [Slot], after: [Slot]) -> Int {
   claim result == Session.all.sum(session => no_longer_off(session, before, after))
+  claim if result == 0 {
+    every session: Session { stays_off(session, before, after) }
+  }
 
+  proof zero_means_all_stay_off(before, after)
   Session.all.sum(session => newly_called(session, before, after))
+}
+
+proof fn zero_means_all_stay_off(first: [Slot], second: [Slot]) {
+  spec total = Session.all.sum(session => no_longer_off(session, first, second))
+  claim if total == 0 {
+    every session: Session { stays_off(session, first, second) }
+  }
+
+  prove every session: Session { no_longer_off(session, first, second) >= 0 }
+  prove every session: Session {
+    if total == 0 { stays_off(session, first, second) }
+  } by {
+    prove Session.all.has(session)
+    prove no_longer_off(session, first, second) == 0
+    count_range(
+      Player.all,
+      player => is_off(player, session, first) and not is_off(player, session, second),
+    )
+    prove every player: Player { Player.all.has(player) }
+  }
 }
 
 fn newly_called(session: Session, before: [Slot], after: [Slot]) -> Int {

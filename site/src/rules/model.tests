@@ -158,7 +158,8 @@ pub fn Model.waiting(self) -> Int {
 // Each person in each session that they have to come to.
 pub fn Model.calls(self) -> List<(Player, Session)> {
   Session.all.flat_map(session => {
-    called = Player.all.filter(player => @stay(session, player).call is not none)
+    movements = @order(session).map(slot => slot.movement)
+    called = Player.all.filter(player => movements.any(it => it.needs(player)))
     called.map(player => (player, session))
   })
 }

@@ -23,7 +23,7 @@ pub view Toolbar() {
     <button
       class="primary"
       aria-label="Make the best move"
-      data-tip="Makes the one move that saves the most waiting"
+      data-tip="Makes the one move that saves the most waiting without adding a call"
       disabled={plan.waiting == 0}
       on.click={plan.make_best_move()}
     >
