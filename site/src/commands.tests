@@ -1,5 +1,5 @@
 import test_tabs { css, wait }
-import ./helpers { news, open_planner, order, select, total }
+import ./helpers { news, open_planner, order, select, selection, total }
 
 with test_tabs
 
@@ -132,4 +132,13 @@ test "undoing a join brings back the row, and selects it" {
   expect not tab.is_visible(helpers.row("movement-4"))
   tab.press("ctrl+z")
   expect tab.texts(css("[aria-selected=true] .start")) == ["20:40"]
+}
+
+test "undoing a best move selects the row that went back, and Redo selects it where it lands" {
+  tab = open_planner()
+  tab.press("alt+b")
+  tab.click("Undo")
+  expect selection(tab) == "14:15 Strauss Serenade for 13 Winds"
+  tab.click("Redo")
+  expect selection(tab) == "15:40 Strauss Serenade for 13 Winds"
 }

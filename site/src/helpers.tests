@@ -46,3 +46,8 @@ table letter(glow: Str) -> Str {
 pub fn select(tab: BrowserTab, id: Str) { tab.click(row(id, ".title")) }
 
 pub fn news(tab: BrowserTab) -> Text { tab.texts(css(".news")).join("") }
+
+// The selected work or movement, as "20:40 IV. Finale".
+pub fn selection(tab: BrowserTab) -> Text {
+  tab.texts(css("[aria-selected=true] :is(.title, .start)")).reversed().join(" ")
+}
