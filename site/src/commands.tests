@@ -142,3 +142,39 @@ test "undoing a best move selects the row that went back, and Redo selects it wh
   tab.click("Redo")
   expect selection(tab) == "15:40 Strauss Serenade for 13 Winds"
 }
+
+test "Undo and Redo select the row of each kind of change, whatever is selected in between" {
+  set_time_limit(180s)
+  tab = open_planner()
+  distraction: Str? = each(none, "movement-10", "friday")
+
+  // Each has the row to select and the keys to press, and then the changed row before and after.
+  steps = [
+    (
+      "movement-2",
+      "alt+b",
+      "14:15 Strauss Serenade for 13 Winds",
+      "15:40 Strauss Serenade for 13 Winds",
+    ),
+    ("movement-3", "alt+up", "20:00 III. Un poco allegretto", "19:30 III. Un poco allegretto"),
+    ("movement-14", "alt+j enter", "15:15 V. The Fairy Garden", "10:00 V. The Fairy Garden"),
+    ("movement-5", "alt+s tab space enter", "14:00 I. Pavane", "21:05 I. Pavane"),
+  ]
+  for (id, keys, _, after) in steps {
+    select(tab, id)
+    for key in keys.words() { tab.press(key) }
+    expect selection(tab) == after
+  }
+
+  for (_, _, before, _) in reverse steps {
+    if distraction is some(id) { select(tab, id) }
+    tab.click("Undo")
+    expect selection(tab) == before
+  }
+
+  for (_, _, _, after) in steps {
+    if distraction is some(id) { select(tab, id) }
+    tab.click("Redo")
+    expect selection(tab) == after
+  }
+}
