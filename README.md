@@ -38,6 +38,7 @@ The week is kept in the browser, where it outlasts a crash, and is the same in e
 - Wherever the page gives a change's difference in waiting, it gives its calls too, as in "2 h less waiting, 3 calls added, 1 call dropped". A count of zero is left out. A choice that adds a call is amber, like one that adds waiting, however much waiting it saves.
 - The best move never adds a call. Of the allowed moves that add none, it's the one that saves the most waiting. If none of them saves any, nothing changes, and the page says so.
 - Of two moves that save as much, the best is one that stays in its session, and then the shorter row. Of two places that are as good, the best is the later.
+- Undo selects the row that went back, and Redo selects it where it lands, whatever has been selected since.
 
 ## Limits
 

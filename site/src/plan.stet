@@ -8,7 +8,7 @@ import ./rules/changes { Change, Place }
 import ./rules/effect { Effect }
 import ./rules/first_draft { first_draft, matches_first_draft }
 import ./rules/moves { Direction }
-import ./rules/outline { Level, Row, rows_of }
+import ./rules/outline { Level, Row, row_id, rows_of }
 import ./rules/timetable { Slot, split_step }
 import ./rules/week { Week }
 import ./rules/words { clock, reason }
@@ -16,8 +16,10 @@ import ./rules/words { clock, reason }
 // The finale that keeps the trombones until the end of Monday.
 const first_selection = "movement-4"
 
-// Undo brings back the selection too, so that it's plain what was undone.
 data Snapshot { week: Week, selected_id: Text }
+
+// Each side of a change selects the row that it changed, so that it's plain what Undo and Redo did.
+data Step { before: Snapshot, after: Snapshot }
 
 // Only `:unsent` outlasts a crash of the browser. Until a week is saved there, the page goes on
 // from any that an earlier version left in `:local`.
@@ -27,7 +29,10 @@ live saved =
   storage.slot("week", @inherited.value, area: :unsent, on.outside_change: follow_other_tab())
 
 var selected_id = Text(first_selection)
-var history = undo.History<Snapshot>.new()
+
+// The step that Undo would take back. `history` has those before and after it.
+var latest: Step? = none
+var history = undo.History<Step?>.new()
 
 // A sentence about the latest change.
 pub var news = ""
@@ -60,7 +65,7 @@ pub fn step(direction: Direction) {
 
 pub fn move(moved: Row, place: Place) {
   change = moves.move_to(moved, place, @week.slots) else return
-  make(change, "Moved {moved.full_title()} to", moved.level, moved.times[0].slot.id)
+  make(change, "Moved {moved.full_title()} to", moved.id, moved.level, moved.times[0].slot.id)
 }
 
 pub fn make_best_move() {
@@ -85,17 +90,19 @@ pub fn split(slot: Slot, minutes: Int, place: Place) {
   if @splitting is none { return }
 
   deed = "Split {minutes} min of {slot.movement.full_title()} off to"
-  make(:split(slot.id, minutes, place), deed, :movement, changes.next_id(@week.slots))
+  new_id = changes.next_id(@week.slots)
+  make(:split(slot.id, minutes, place), deed, row_id(:movement, slot.id), :movement, new_id)
   @splitting = none
 }
 
 pub fn join(slot: Slot, into: Slot) {
-  make(:join(slot.id, into.id), "Joined {slot.movement.full_title()} on", :movement, into.id)
+  deed = "Joined {slot.movement.full_title()} on"
+  make(:join(slot.id, into.id), deed, row_id(:movement, slot.id), :movement, into.id)
 }
 
-// Makes a change, or says why not. It then selects the row at `level` that has the slot `slot_id`,
-// and ends the sentence `deed` with where that slot is.
-fn make(change: Change, deed: Str, level: Level, slot_id: Int) {
+// Makes a change to the row `changed_id`, or says why not. It then selects the row at `level` that
+// has the slot `slot_id`, and ends the sentence `deed` with where that slot is.
+fn make(change: Change, deed: Str, changed_id: Str, level: Level, slot_id: Int) {
   before = @saved.change(it => {
     unchanged = copy it
     it.apply(change)
@@ -105,11 +112,10 @@ fn make(change: Change, deed: Str, level: Level, slot_id: Int) {
   }
 
   effect = Effect.between(before.slots, @week.slots)
-  @history.record(Snapshot { week: before, selected_id: @selected_id })
-
   landed = @rows.first_where(it => it.level == level and it.slot_ids().has(slot_id))
     else panic("every slot has its rows")
   @selected_id = landed.id
+  record_step(Snapshot { week: before, selected_id: changed_id })
 
   // A work that lands after more of itself shares that row, which starts earlier.
   timed = landed.times.first_where(it => it.slot.id == slot_id) else panic("the row has the slot")
@@ -126,20 +132,23 @@ action refuse(why: Text) {
 
 pub fn take_back() {
   catch_up()
-  var state = snapshot()
-  if @history.undo(edit state) { restore(state, "Undone") }
+  if copy @latest is some(undone) and @history.undo(edit @latest) {
+    restore(undone.before, "Undone")
+  }
 }
 
 pub fn redo() {
   catch_up()
-  var state = snapshot()
-  if @history.redo(edit state) { restore(state, "Redone") }
+  if @history.redo(edit @latest) and copy @latest is some(redone) {
+    restore(redone.after, "Redone")
+  }
 }
 
 pub fn start_over() {
   catch_up()
-  @history.record(snapshot())
+  before = snapshot()
   restore(Snapshot { week: first_draft(), selected_id: first_selection }, "Back to the first draft")
+  record_step(before)
 }
 
 // A tab that was frozen in the background hasn't heard what the others saved meanwhile. If they
@@ -149,11 +158,17 @@ fn catch_up() { @saved.read_again() }
 // Undo would erase the other tab's work, and the slot that was being split may have changed.
 fn follow_other_tab() {
   @history.clear()
+  @latest = none
   @splitting = none
   @news = "The week was changed in another tab, or restored after a crash."
 }
 
 fn snapshot() -> Snapshot { Snapshot { week: @week, selected_id: @selected_id } }
+
+fn record_step(before: Snapshot) {
+  @history.record(@latest)
+  @latest = Step { before, after: snapshot() }
+}
 
 fn restore(state: Snapshot, deed: Str) {
   @news = "{deed}: {Effect.between(@week.slots, state.week.slots).describe()}."
