@@ -178,3 +178,19 @@ test "Undo and Redo select the row of each kind of change, whatever is selected 
     expect selection(tab) == after
   }
 }
+
+test "Alt+M and Alt+J say why they don't apply to a row, and nothing shifts" {
+  set_time_limit(120s)
+  tab = open_planner()
+  before = order(tab, 19)
+  for (id, key, why) in [
+    ("monday_evening", "alt+m", "A day or a session can't be moved."),
+    ("work-1", "alt+j", "Only a movement can be joined."),
+    ("movement-5", "alt+j", "This movement has no other part."),
+  ] {
+    select(tab, id)
+    tab.press(key)
+    expect tab.count(css(".toast"), showing: "{why} Nothing was moved.") == 1
+    expect order(tab, 19) == before and tab.is_disabled("Undo")
+  }
+}
