@@ -194,3 +194,19 @@ test "Alt+M and Alt+J say why they don't apply to a row, and nothing shifts" {
     expect order(tab, 19) == before and tab.is_disabled("Undo")
   }
 }
+
+test "on any kind of row, each key for a row either acts, asks or gives a reason" {
+  set_time_limit(180s)
+  tab = open_planner()
+  id = each("tuesday", "tuesday_afternoon", "work-7", "movement-5", "movement-14")
+  for command in all.filter(it => it.id is not :best_move | :undo | :redo) {
+    select(tab, id)
+    tab.press(command.keys)
+    acts = tab.is_enabled("Undo")
+    asks = tab.is_visible(css("[role=menu], dialog"))
+    refuses = tab.is_visible(css(".toast"))
+    expect [acts, asks, refuses].count(it => it) == 1
+
+    if acts { tab.click("Undo") } else if asks { tab.press("escape") } else { tab.click("Dismiss") }
+  }
+}
