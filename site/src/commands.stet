@@ -1,5 +1,4 @@
 // The keyboard's shortcuts, and what they do.
-import widgets/menus
 import widgets/shortcuts
 import ./drag
 import ./plan
@@ -28,9 +27,9 @@ pub fn run(command: Command) {
   match command {
     :earlier => plan.step(:earlier)
     :later => plan.step(:later)
-    :move => menus.open_menu("move-menu")
+    :move => plan.begin_move()
     :split => plan.begin_split()
-    :join => menus.open_menu("join-menu")
+    :join => plan.begin_join()
     :best_move => plan.make_best_move()
     :undo => plan.take_back()
     :redo => plan.redo()

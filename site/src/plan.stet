@@ -1,6 +1,7 @@
 // The week that's being planned, and the row that's selected in it.
 import storage
 import extra/undo
+import widgets/menus
 import widgets/toasts
 import ./rules/advice { best_move }
 import ./rules/calls { total_waiting }
@@ -9,7 +10,7 @@ import ./rules/effect { Effect }
 import ./rules/first_draft { first_draft, matches_first_draft }
 import ./rules/moves { Direction }
 import ./rules/outline { Level, Row, row_id, rows_of }
-import ./rules/timetable { Slot, split_step }
+import ./rules/timetable { Slot, Timed, split_step }
 import ./rules/week { Week }
 import ./rules/words { clock, reason }
 
@@ -63,6 +64,11 @@ pub fn step(direction: Direction) {
   move(copy @selected, place)
 }
 
+pub fn begin_move() {
+  if not @selected.is_movable() { return refuse("A day or a session can't be moved.") }
+  menus.open_menu("move-menu")
+}
+
 pub fn move(moved: Row, place: Place) {
   change = moves.move_to(moved, place, @week.slots) else return
   make(change, "Moved {moved.full_title()} to", moved.id, moved.level, moved.times[0].slot.id)
@@ -93,6 +99,19 @@ pub fn split(slot: Slot, minutes: Int, place: Place) {
   new_id = changes.next_id(@week.slots)
   make(:split(slot.id, minutes, place), deed, row_id(:movement, slot.id), :movement, new_id)
   @splitting = none
+}
+
+// The rest of this slot's movement, in the outline's order.
+pub fn other_parts(slot: Slot) -> List<Timed> {
+  @rows
+    .filter(it => it.slot() is some(other) and other.movement == slot.movement and other != slot)
+    .map(it => it.times[0])
+}
+
+pub fn begin_join() {
+  slot = @selected.slot() else return refuse("Only a movement can be joined.")
+  if other_parts(slot).is_empty() { return refuse("This movement has no other part.") }
+  menus.open_menu("join-menu")
 }
 
 pub fn join(slot: Slot, into: Slot) {

@@ -47,9 +47,7 @@ view Destination(row: Row, session: Session) {
 }
 
 view JoinMenu(slot: Slot) {
-  live other_parts = plan.rows
-    .filter(row => row.slot() is some(other) and other.movement == slot.movement and other != slot)
-    .map(row => row.times[0])
+  live other_parts = plan.other_parts(slot)
 
   <menus.Menu id="join-menu" class="small" disabled={@other_parts.is_empty()}>
     view label() { <Icon name={icons.merge}/>"Join…" }
