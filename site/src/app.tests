@@ -1,4 +1,4 @@
-import test_tabs { css }
+import test_tabs { css, role }
 import ./helpers { open_planner }
 
 with test_tabs
@@ -49,4 +49,37 @@ test "taking the best move each time ends with nobody waiting" {
 test "random use doesn't break the page" {
   set_time_limit(120s)
   open_planner().run_random_steps(60)
+}
+
+test "a control keeps the focus after a change, or hands it on if the change disables it" {
+  set_time_limit(180s)
+  tab = open_planner()
+  outline = css("[role=tree]")
+
+  // Each has the keys that set the scene, a control, the keys to press there, and who is left with
+  // the focus.
+  (scene, control, keys, heir) = each(
+    ("", "Earlier", "enter", role(:button, "Earlier")),
+    ("", "Join…", "enter enter", role(:button, "Join…")),
+    ("", "Split…", "enter tab space enter", role(:button, "Split…")),
+    ("", "Join…", "enter enter enter enter", outline),
+    ("alt+j enter", "Join…", "alt+j enter", outline),
+    ("alt+j enter alt+j enter ctrl+z", "Join…", "ctrl+shift+z", outline),
+    ("alt+up", "Undo", "enter", outline),
+    ("alt+up ctrl+z", "Redo", "enter", outline),
+    ("alt+up ctrl+z", "Redo", "alt+down", outline),
+    ("alt+up", "Start over", "enter", outline),
+  )
+  for key in scene.words() { tab.press(key) }
+  tab.focus(control)
+  for key in keys.words() { tab.press(key) }
+  expect tab.is_focused(heir)
+}
+
+test "on the call sheet, which has no outline, a disabled control hands the focus to the tab" {
+  tab = open_planner()
+  tab.press("alt+up")
+  tab.click("Call sheet")
+  tab.press_in("Undo", "enter")
+  expect tab.is_focused(css("[role=tab]", text: "Call sheet"))
 }
