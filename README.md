@@ -39,6 +39,8 @@ The week is kept in the browser, where it outlasts a crash, and is the same in e
 - The best move never adds a call. Of the allowed moves that add none, it's the one that saves the most waiting. If none of them saves any, nothing changes, and the page says so.
 - Of two moves that save as much, the best is one that stays in its session, and then the shorter row. Of two places that are as good, the best is the later.
 - Undo selects the row that went back, and Redo selects it where it lands, whatever has been selected since.
+- A key that doesn't apply to the selected row gives the reason.
+- If a change leaves the focus nowhere, as when the last join disables Join…, it goes to the outline's selected row. On the call sheet, it goes to the tab.
 
 ## Limits
 

@@ -1,4 +1,5 @@
 // The week that's being planned, and the row that's selected in it.
+import browser
 import storage
 import extra/undo
 import widgets/menus
@@ -139,6 +140,20 @@ fn make(change: Change, deed: Str, changed_id: Str, level: Level, slot_id: Int) 
   // A work that lands after more of itself shares that row, which starts earlier.
   timed = landed.times.first_where(it => it.slot.id == slot_id) else panic("the row has the slot")
   @news = "{deed} {landed.session.title()} at {clock(timed.start)}: {effect.describe()}."
+  rescue_focus()
+}
+
+// A change may disable the control that has the focus, as the last join does to Join….
+action rescue_focus() {
+  restart if running
+
+  await next_draw()
+  if document.query_selector(":focus:not(:disabled)") is not none { return }
+  if document.query_selector("div.tree") is some(tree) {
+    tree.focus(prevent_scroll: true)
+  } else {
+    Window.focus_match("[role=tab][aria-selected=true]", 0)
+  }
 }
 
 // A restart takes the last refusal's toast away, so a key that's held down doesn't pile them up.
@@ -193,4 +208,5 @@ fn restore(state: Snapshot, deed: Str) {
   @news = "{deed}: {Effect.between(@week.slots, state.week.slots).describe()}."
   @saved.set(state.week)
   @selected_id = state.selected_id
+  rescue_focus()
 }
