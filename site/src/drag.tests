@@ -39,6 +39,16 @@ test "a drag previews the calls that it adds and drops, and doesn't color that a
   expect news(tab) == "Moved Brahms IV. Finale to Thursday evening at 19:40: {effect}."
 }
 
+test "the card's calls stay in sight at the bottom of the window" {
+  tab = open_planner()
+  target = tab.bounding_box(helpers.row("movement-15"))
+  height = (target.y + target.height).to_int_clamped(0, 2000) + 40
+  tab.resize(1440, height)
+  carry(tab, "movement-12", "movement-15", lower_half)
+  box = tab.bounding_box(css(".drag-card"))
+  expect card(tab)[2].contains("calls added") and box.y + box.height <= F64(height)
+}
+
 test "a work takes its movements with it" {
   tab = open_planner()
   carry(tab, "work-7", "thursday_evening", lower_half)

@@ -1,6 +1,6 @@
 .drag-card {
   position: fixed;
-  top: min(var(--y) + 1.1rem, 100dvh - 6rem);
+  top: min(var(--y) + 1.1rem, 100dvh - 8rem);
   left: min(var(--x) + 1.1rem, 100vw - 17.5rem);
   z-index: 10;
   display: grid;
