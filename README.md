@@ -45,7 +45,7 @@ The week is kept in the browser, where it outlasts a crash, and is the same in e
 ## Limits
 
 - Alt+↑ and Alt+↓ stop at a place that's refused, and give the reason. So if an evening has 70, 30 and 25 minutes, the first can be dragged to the end but can't step there, since the middle needs a second break. The keys have to go round by another session.
-- The page stands still while it looks for the best move, which is meant for weeks of up to about 40 parts. That took 0.2 seconds for the first draft's 19 parts, 0.5 for 36, 1.4 for 59, and 7 for all 109.
+- The page stands still while it looks for the best move, which is meant for weeks of up to about 40 parts. That took 0.3 seconds for the first draft's 19 parts, 0.5 for 40, 1.1 for 59, and 5 for all 109.
 
 ## What's proved, and what's only tested
 
@@ -58,16 +58,17 @@ These are proved of the functions in site/src/rules, for every input on which th
 | A move takes all of a row's movements and no others, and lands them where it was aimed, in their order. It's passed over just if the row is there already (moves.stet, changes.stet) | Which place Alt+↑ and Alt+↓ aim at, which row the pointer is over, and where a drop on a day or a session is aimed |
 | A split's new part lands where it was aimed, and a join gives its minutes to the part that was chosen. After a move, a split or a join, every other movement has the same session, order and minutes, and no movement's total has changed (changes.stet) | Which splits and joins the page offers |
 | A change that makes sense is accepted exactly if it keeps the week's rules. A refused one leaves the week as it was, and the overrun or the absence that's given as its reason is real (week.stet) | The wording of the reason |
-| A preview has the week that the change would make, and its difference in total waiting, or else a true reason to refuse it (forecast.stet). The total counts each person's waiting in each session once (calls.stet) | How the difference is worded and colored |
+| A preview has the week that the change would make, its difference in total waiting and its calls, or else a true reason to refuse it (forecast.stet). The total counts each person's waiting in each session once (calls.stet) | How the difference is worded and colored |
+| The numbers of calls that are added and dropped between two weeks are exactly those of the call sheet's cells that change from Off and to Off (effect.stet). The sheet says Off just where someone has no call (call_sheet.stet) | Their wording and color, and that the sentence after a change, Undo, Redo or Start over compares the right two weeks |
 | A movement needs a person exactly if it has either of their parts (program.stet). Their call covers everything that they play in a session, and begins and ends with something that they play. They wait just during what they sit out between two entries (calls.stet). No call is outside a session's hours, and the soloist isn't called while she's away (week.stet) | The scorings are taken as given |
 | A session's calls list each person exactly once, in order, with their own call, their own waiting, and what they do in each movement (call_groups.stet) | The groups' titles, and that people who have the same session share one group |
 | The call sheet has a line for each person, with their call for each session, and their playing and waiting for the week (call_sheet.stet) | How a time is written, and the sheet's headings, searching and sorting |
 | The outline's sessions, works and movements each list all that's rehearsed in a session, once and in order, and a work's row stands over a whole run. Each of those rows has a lamp for each person, with the minutes that they play and wait under it. A day's lamps add up its sessions' (outline.stet) | The rows' ids, parents and titles, that each day has a row, the order of sessions, how the levels are interleaved, a row's totals, and a lamp's color |
-| The best move is allowed and saves waiting, and no move of a work or a movement saves more. There's none only if no move saves any. For a move or a split, no allowed place in a session beats the best place (advice.stet) | Ties, and the place that's chosen when all are refused |
+| The best move is allowed, saves waiting, and calls nobody to a session that they had off. No allowed move of a work or a movement that adds no call saves more, and there's none only if no such move saves any. For a move or a split, no allowed place in a session leaves less waiting than the best place (advice.stet) | Ties, and the place that's chosen when all are refused |
 
-Nothing outside site/src/rules has claims of its own. That the page hands these functions the right row and shows their answers is only tested, in a browser, as are undo, saving and all that's drawn.
+Nothing outside site/src/rules has claims of its own. That the page hands these functions the right row and shows their answers is only tested, in a browser, as are undo, the focus, saving and all that's drawn.
 
-The rules are also compared with a plain, minute-by-minute model (model.tests), on weeks that random drops, steps, splits and joins have rearranged (gestures.tests). That covers each change or refusal, every row, lamp and break, the total waiting, the groups and the call sheet. The best move and the best place are compared with a plain search.
+The rules are also compared with a plain, minute-by-minute model (model.tests), on weeks that random drops, steps, splits and joins have rearranged (gestures.tests). That covers each change or refusal, every row, lamp and break, the total waiting, the calls added and dropped, the groups and the call sheet. The best move and the best place are compared with a plain search.
 
 ## The code
 
