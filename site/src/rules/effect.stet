@@ -61,7 +61,6 @@ proof fn zero_means_all_stay_off(first: [Slot], second: [Slot]) {
       Player.all,
       player => is_off(player, session, first) and not is_off(player, session, second),
     )
-    prove every player: Player { Player.all.has(player) }
   }
 }
 
