@@ -42,6 +42,29 @@ The week is kept in the browser, where it outlasts a crash, and is the same in e
 - A key that doesn't apply to the selected row gives the reason.
 - If a change leaves the focus nowhere, as when the last join disables Join…, it goes to the outline's selected row. On the call sheet, it goes to the tab.
 
+### The program
+
+- A work has a composer and a title. A movement has a title, 5 to 300 minutes in steps of 5, and at least one instrument. Blank names and other bad entries are refused with the reason. Things with the same title stay distinct.
+- A new work goes at the program's end, and a new movement at its work's end. It starts with the instruments of the movement before it in the program, even if that's in another work. A work may have no movements.
+- The soloist has a name, an instrument and sessions away. Any movement that needs the soloist counts as a concerto.
+- New program removes every work, and keeps the soloist. Start over brings back the sample program, its soloist and its first draft.
+- A new movement's minutes, and any that are added to an old one, go to Not yet placed.
+- Minutes that are cut come first from Not yet placed, and then from the movement's parts, latest in the week first. A part that's emptied goes, and so do all the parts of a movement or a work that's removed.
+- If an edit leaves parts needing the soloist while the soloist is away, just those parts go to Not yet placed, and the sentence says why. If the same edit cuts minutes, the cut is made first.
+- Every other part keeps its session, order and minutes.
+- Each edit is one step of Undo, and its sentence gives the difference in waiting and calls. One that's refused, or that changes nothing, is no step.
+- The program is saved with the week. A week that was saved without one has the sample.
+
+### Not yet placed
+
+- Minutes that are in no session stand at the outline's foot, in program order, with one row for each movement, under its work. They have no start, and call nobody.
+- Each movement's minutes in sessions, plus those not yet placed, are exactly what the program gives it.
+- They're placed by dragging, Move to…, Split… or Join…. A work's are placed all together or not at all.
+- A work or a movement is sent back by dragging or Move to…. That's amber, however much waiting it saves.
+- The best move, Alt+↑ and Alt+↓ neither take from there nor send there.
+- While anything is there, the masthead and the call sheet say how much, on paper too. The masthead's total isn't green then, or during a drag that adds calls.
+- No part in a session may be longer than 90 minutes. A move, split or join that would make one is refused with the reason.
+
 ## Limits
 
 - Alt+↑ and Alt+↓ stop at a place that's refused, and give the reason. So if an evening has 70, 30 and 25 minutes, the first can be dragged to the end but can't step there, since the middle needs a second break. The keys have to go round by another session.
