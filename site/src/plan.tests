@@ -4,7 +4,8 @@ import ./helpers { open_planner, total }
 import ./rules/calendar { Session }
 import ./rules/changes { Place }
 import ./rules/first_draft { first_draft }
-import ./rules/program { Movement }
+import ./rules/sample { Sample, sample_program }
+import ./rules/saved_week { week_without_program }
 import ./rules/timetable { Minutes }
 
 with test_tabs
@@ -37,6 +38,16 @@ test "planning goes on from a week that an earlier version saved" {
   tab.click(button)
   tab.reload()
   expect total(tab) == expected
+}
+
+test "planning goes on from a week that was saved without a program" {
+  tab = open_planner()
+  tab.store(each(:unsent, :local), "week", week_without_program)
+  tab.reload()
+  expect total(tab) == "22 h 35 min" and not tab.is_visible(css(".alert"))
+  tab.click("Earlier")
+  tab.reload()
+  expect total(tab) == "20 h 30 min"
 }
 
 test "starting over can be undone" {
@@ -153,7 +164,7 @@ test "seven best moves leave nobody waiting, and the harp still has Monday off" 
   expect tab.texts(css("tbody td"))[1..3] == ["Harp", "Off"]
 }
 
-table crowded_order(session: Session) -> List<(Movement, Minutes)> {
+table crowded_order(session: Session) -> List<(Sample, Minutes)> {
   :monday_evening     => [(:ravel_2, 25), (:brahms_3, 25), (:ravel_3, 45), (:ravel_1, 15)]
   :tuesday_afternoon  => []
   :tuesday_evening    => [(:brahms_1, 30), (:strauss, 20)]
@@ -165,12 +176,13 @@ table crowded_order(session: Session) -> List<(Movement, Minutes)> {
 test "the best move doesn't call people to an empty afternoon to save 30 minutes" {
   var slots = List<Slot>()
   for session in Session.all {
-    for (movement, minutes) in crowded_order(session) {
-      slots.push(Slot { id: slots.size + 1, movement, minutes, session })
+    for (it, minutes) in crowded_order(session) {
+      slots.push(Slot { id: slots.size + 1, movement: it.movement(), minutes, session })
     }
   }
 
-  crowded = json.encode(Week.from_slots(slots) else panic("the week breaks a rule"))
+  crowded =
+    json.encode(Week.from_slots(sample_program(), slots) else panic("the week breaks a rule"))
   tab = open_planner()
   tab.store(:unsent, "week", crowded)
   tab.reload()

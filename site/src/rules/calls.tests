@@ -1,9 +1,14 @@
-import ./program { Movement }
+import ./sample { Sample }
 import ./timetable { Minutes }
 
-fn evening(order: [(Movement, Minutes)]) -> List<Timed> {
-  slots =
-    order.map(((movement, minutes)) => Slot { id: 0, movement, minutes, session: :monday_evening })
+fn evening(order: [(Sample, Minutes)]) -> List<Timed> {
+  slots = order.map(((it, minutes)) => Slot {
+    id: 0,
+    movement: it.movement(),
+    minutes,
+    session: :monday_evening,
+  })
+
   timetable.timetable(0, slots)
 }
 

@@ -21,7 +21,7 @@ pub type Change =
   | join(id: Int, into: Int)
 
 pub fn minutes_of(movement: Movement, slots: [Slot]) -> Int {
-  slots.sum(slot => if slot.movement == movement { slot.minutes } else { 0 })
+  slots.sum(slot => if slot.movement.id == movement.id { slot.minutes } else { 0 })
 }
 
 fn count_of(id: Int, slots: [Slot]) -> Int { slots.count(slot => slot.id == id) }

@@ -1,10 +1,10 @@
 // The week as the conductor sent it, which keeps the rules but leaves a lot of people waiting.
 import ./calendar { Session }
-import ./program { Movement }
+import ./sample { Sample, sample_program }
 import ./timetable { Minutes, Slot }
 import ./week { Week }
 
-table running_order(session: Session) -> List<(Movement, Minutes)> {
+table running_order(session: Session) -> List<(Sample, Minutes)> {
   :monday_evening     => [(:brahms_4, 30), (:brahms_2, 30), (:brahms_3, 25), (:brahms_4, 25)]
   :tuesday_afternoon  => [(:ravel_1, 15), (:strauss, 25), (:ravel_3, 45), (:ravel_2, 25)]
   :tuesday_evening    => [(:beethoven_1, 40), (:beethoven_2, 30), (:brahms_1, 30)]
@@ -16,18 +16,21 @@ table running_order(session: Session) -> List<(Movement, Minutes)> {
 pub fn first_draft() -> Week {
   var slots = List<Slot>()
   for session in Session.all {
-    for (movement, minutes) in running_order(session) {
-      slots.push(Slot { id: slots.size + 1, movement, minutes, session })
+    for (it, minutes) in running_order(session) {
+      slots.push(Slot { id: slots.size + 1, movement: it.movement(), minutes, session })
     }
   }
 
-  Week.from_slots(slots) else panic("the first draft breaks a rule")
+  Week.from_slots(sample_program(), slots) else panic("the first draft breaks a rule")
 }
 
 // Changes that cancel out may leave the slots with other ids, or stored in another order.
 pub fn matches_first_draft(week: Week) -> Bool {
-  Session.all.all(session => {
+  has_sample =
+    week.program == sample_program() and week.program.in_order() == sample_program().in_order()
+  has_sample and Session.all.all(session => {
     order = week.slots.filter(slot => slot.session == session)
-    order.map(slot => (slot.movement, slot.minutes)) == running_order(session)
+    order.map(slot => (slot.movement.id, slot.minutes))
+      == running_order(session).map(((it, minutes)) => (it.id(), minutes))
   })
 }

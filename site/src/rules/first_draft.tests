@@ -15,7 +15,7 @@ test "a week matches the first draft just if its outline reads the same" (
     slots = played(gestures[..count]).slots
       .sorted_by(slot => ranks[Int(slot.session)])
       .map(slot => Slot { ..slot, id: slot.id + offset })
-    week = Week.from_slots(slots) else panic("the week breaks a rule")
+    week = Week.from_slots(sample_program(), slots) else panic("the week breaks a rule")
     expect matches_first_draft(week) == (as_shown(week) == as_shown(first_draft()))
   }
 }

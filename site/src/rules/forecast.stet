@@ -10,13 +10,17 @@ pub fn forecast(week: Week, change: Change) -> Forecast {
   spec proposed = change.applied_to(week.slots)
 
   // A preview shows what the change would really do, or a true reason that it would be refused.
-  claim (result is :allowed(_, _)) == (proposed is some(slots) and can_be_held(slots))
+  claim (result is :allowed(_, _)) == (proposed is some(slots) and can_be_held(week.program, slots))
   claim if result is :allowed(after, effect) {
     proposed == after.slots and effect == Effect.between(week.slots, after.slots)
   }
 
   claim if result is :refused(refusal) {
-    if proposed is some(slots) { refusal.is_true_of(slots) } else { refusal == :senseless }
+    if proposed is some(slots) {
+      refusal.is_true_of(week.program, slots)
+    } else {
+      refusal == :senseless
+    }
   }
 
   var next = week

@@ -3,12 +3,13 @@
 import ./calendar { Session }
 import ./calls { Activity, Call }
 import ./outline { Level }
+import ./program { Program }
 import ./roster { Player }
 import ./timetable { Minutes, Slot }
 import ./week { Refusal, Week }
 
 // A running order for each session.
-pub data Model { orders: List<List<Slot>> }
+pub data Model { program: Program, orders: List<List<Slot>> }
 
 // A row of the outline, as a range of its session's running order. A day's is empty.
 pub data Span { level: Level, session: Session, from: Int, until: Int }
@@ -16,7 +17,7 @@ pub data Span { level: Level, session: Session, from: Int, until: Int }
 pub fn Model.new(week: Week) -> Model {
   var orders = List.filled(Session.all.size, List<Slot>())
   for slot in week.slots { orders[Int(slot.session)].push(slot) }
-  Model { orders }
+  Model { program: week.program, orders }
 }
 
 pub fn Model.order(self, session: Session) -> List<Slot> { @orders[Int(session)] }
@@ -59,7 +60,7 @@ pub fn Model.moved(self, span: Span, session: Session, at: Int) -> Model {
   var orders = @orders
   orders[Int(span.session)].remove_range(span.from, span.until)
   for slot in reverse going { orders[Int(session)].insert(at - lifted, slot) }
-  Model { orders }
+  Model { ..self, orders }
 }
 
 // Returns none unless there's time on both sides.
@@ -69,12 +70,12 @@ pub fn Model.split(self, slot: Slot, minutes: Int, session: Session, at: Int) ->
   while @slots().any(it => it.id == id) { id += 1 }
   var orders = @resized(slot, slot.minutes - minutes)
   orders[Int(session)].insert(at, Slot { ..slot, id, minutes, session })
-  Model { orders }
+  Model { ..self, orders }
 }
 
 pub fn Model.joined(self, slot: Slot, into: Slot) -> Model {
   orders = @resized(into, into.minutes + slot.minutes)
-  Model { orders: orders.map(order => order.filter(it => it != slot)) }
+  Model { ..self, orders: orders.map(order => order.filter(it => it != slot)) }
 }
 
 fn Model.resized(self, slot: Slot, minutes: Minutes) -> List<List<Slot>> {
@@ -97,7 +98,8 @@ pub fn Model.each_minute(self, session: Session) -> List<Slot?> {
 pub fn Model.objections(self) -> List<Refusal> {
   var found = List<Refusal>()
   for session in Session.all {
-    if not session.has_soloist and @order(session).any(slot => slot.movement.work == :concerto) {
+    if @program.soloist.away.has(session)
+        and @order(session).any(slot => slot.movement.scoring.has(:soloist)) {
       found.push(:soloist_away(session))
     }
 

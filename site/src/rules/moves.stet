@@ -2,7 +2,7 @@
 import ./calendar { Session }
 import ./changes { Change, Place, has_distinct_ids }
 import ./outline { Row }
-import ./timetable { Slot, order_in, times_in }
+import ./timetable { Slot, Timed, order_in, times_in }
 
 part proofs/moves
 
@@ -10,7 +10,7 @@ pub type Direction = earlier | later
 
 // The place just before a row's first slot. For a day or a session, that's its start.
 pub fn above(row: Row) -> Place {
-  first = row.times.first_where(timed => timed.slot.session == row.session)
+  first: read Timed? = row.times.first_where(timed => timed.slot.session == row.session)
   Place { session: row.session, before: first?.slot.id }
 }
 

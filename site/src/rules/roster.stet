@@ -1,5 +1,6 @@
 // The orchestra. A score asks for parts, but it's people who are called and who wait, and one
 // person may cover two parts. Every table here is in score order.
+import json { Json }
 
 pub table Section  | title: Str               | short: Str {
   flutes           | "Flutes"                 | "Fl"
@@ -44,13 +45,15 @@ pub table Part  | title: Str      | section: Section {
   percussion    | "Percussion"    | :percussion
   harp          | "Harp"          | :harp_and_celesta
   celesta       | "Celesta"       | :harp_and_celesta
-  solo_violin   | "Solo violin"   | :soloist
+  soloist       | "Solo violin"   | :soloist
   violin_1      | "Violin I"      | :first_violins
   violin_2      | "Violin II"     | :second_violins
   viola         | "Viola"         | :violas
   cello         | "Cello"         | :cellos
   bass          | "Double bass"   | :basses
 }
+
+pub Part is Json
 
 pub table Player | full_name: Str    | part: Part     | doubles: Part? {
   amara          | "Amara Okafor"    | :flute_1       | none
@@ -75,7 +78,7 @@ pub table Player | full_name: Str    | part: Part     | doubles: Part? {
   kofi           | "Kofi Mensah"     | :percussion    | none
   niamh          | "Niamh Doyle"     | :harp          | none
   wen            | "Wen Zhao"        | :celesta       | none
-  mira           | "Mira Castellan"  | :solo_violin   | none
+  mira           | "Mira Castellan"  | :soloist       | none
   anneke         | "Anneke de Vries" | :violin_1      | none
   daniel         | "Daniel Cho"      | :violin_1      | none
   lucia          | "Lucía Ferrer"    | :violin_1      | none

@@ -1,5 +1,4 @@
 // Turns a session's running order into start times, with breaks where the break rule puts them.
-import json { Json }
 import ./calendar { Session }
 import ./program { Movement }
 
@@ -15,7 +14,6 @@ pub type Minutes = Int where 1 <= it <= longest_stretch
 
 // Some or all of a movement's rehearsal time, in one session.
 pub data Slot { key id: Int, movement: Movement, minutes: Minutes, session: Session }
-pub Slot is Json
 
 // `playing_since` is when the session began, or when its latest break ended.
 pub data Timed { slot: Slot, start: Int, end: Int, playing_since: Int, follows_break: Bool }

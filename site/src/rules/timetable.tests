@@ -1,6 +1,13 @@
+import ./sample { Sample }
+
 fn starts(lengths: [Minutes]) -> List<Int> {
-  slots =
-    lengths.map(minutes => Slot { id: 0, movement: :strauss, minutes, session: :monday_evening })
+  slots = lengths.map(minutes => Slot {
+    id: 0,
+    movement: Sample.strauss.movement(),
+    minutes,
+    session: :monday_evening,
+  })
+
   timetable(0, slots).map(timed => timed.start)
 }
 
@@ -17,7 +24,9 @@ test "the order decides how many breaks there are" {
 }
 
 test "a session is timed from its own slots" {
-  slots = [Slot { id: 1, movement: :strauss, minutes: 45, session: :monday_evening }]
+  slots = [
+    Slot { id: 1, movement: Sample.strauss.movement(), minutes: 45, session: :monday_evening },
+  ]
   expect finish(:monday_evening, slots) == calendar.at(19, 45)
   expect finish(:friday_morning, slots) == calendar.at(10, 0)
 }

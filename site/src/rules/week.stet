@@ -4,8 +4,9 @@ import json { Json }
 import ./calendar { Session }
 import ./calls
 import ./changes { Change, has_distinct_ids, minutes_of }
-import ./program { Movement }
+import ./program { Program }
 import ./roster { soloist }
+import ./saved_week { SavedWeek }
 import ./timetable { Slot, finish, times_in }
 
 pub type Refusal =
@@ -13,10 +14,10 @@ pub type Refusal =
   | overrun(session: Session, finish: Int, breaks: Int)
   | senseless
 
-pub spec fn Refusal.is_true_of(self, slots: [Slot]) -> Bool {
+pub spec fn Refusal.is_true_of(self, program: Program, slots: [Slot]) -> Bool {
   match self {
-    :soloist_away(session) => not session.has_soloist
-      and any slot in slots { slot.session == session and slot.movement.work.is_concerto }
+    :soloist_away(session) => program.soloist.away.has(session)
+      and any slot in slots { slot.session == session and slot.movement.is_concerto() }
     :overrun(session, end, breaks) => end == finish(session, slots)
       and end > session.end
       and breaks == times_in(session, slots).count(it => it.follows_break)
@@ -24,36 +25,44 @@ pub spec fn Refusal.is_true_of(self, slots: [Slot]) -> Bool {
   }
 }
 
-pub type Week { pub readonly slots: List<Slot> }
-  // Every movement has exactly the minutes that the program gives it.
-  claim every movement in Movement.all { minutes_of(movement, @slots) == movement.minutes }
+pub type Week { pub readonly program: Program, pub readonly slots: List<Slot> }
+  claim keeps_to(@program, @slots)
   claim ends_on_time(@slots)
-  claim has_soloist_when_needed(@slots)
+  claim has_soloist_when_needed(@program, @slots)
   claim has_distinct_ids(@slots)
 
-pub Week is Json
+pub Week is Json { is_saved = true }
+
+pub Week is StandIn {
+  fn stand_in(self) -> SavedWeek { SavedWeek(self) }
+  fn from_stand_in(take saved: SavedWeek) -> Week? { saved.restored() }
+}
+
+// Each slot has one of the program's movements, which has exactly the minutes that it's given.
+fn keeps_to(program: Program, slots: [Slot]) -> Bool {
+  slots.all(slot => program.has(slot.movement))
+    and program.movements.all((_, movement) => minutes_of(movement, slots) == movement.minutes)
+}
 
 fn ends_on_time(slots: [Slot]) -> Bool {
   Session.all.all(session => finish(session, slots) <= session.end)
 }
 
-fn has_soloist_when_needed(slots: [Slot]) -> Bool {
-  slots.all(slot => slot.session.has_soloist or not slot.movement.work.is_concerto)
+fn has_soloist_when_needed(program: Program, slots: [Slot]) -> Bool {
+  slots.all(slot => not program.soloist.misses(slot.movement, slot.session))
 }
 
-pub spec fn can_be_held(slots: [Slot]) -> Bool {
-  ends_on_time(slots) and has_soloist_when_needed(slots)
+pub spec fn can_be_held(program: Program, slots: [Slot]) -> Bool {
+  ends_on_time(slots) and has_soloist_when_needed(program, slots)
 }
 
 // Why these slots can't be the week, or none if they can.
-fn objection(slots: [Slot]) -> Refusal? {
-  claim (result is none) == (ends_on_time(slots) and has_soloist_when_needed(slots))
-  claim if result is some(refusal) { refusal.is_true_of(slots) }
+fn objection(program: Program, slots: [Slot]) -> Refusal? {
+  claim (result is none) == can_be_held(program, slots)
+  claim if result is some(refusal) { refusal.is_true_of(program, slots) }
 
   for slot in slots {
-    if slot.movement.work.is_concerto and not slot.session.has_soloist {
-      return :soloist_away(slot.session)
-    }
+    if program.soloist.misses(slot.movement, slot.session) { return :soloist_away(slot.session) }
   }
 
   for session in Session.all {
@@ -66,10 +75,9 @@ fn objection(slots: [Slot]) -> Refusal? {
   none
 }
 
-pub fn Week.from_slots(slots: [Slot]) -> Week? {
-  is_complete = Movement.all.all(movement => minutes_of(movement, slots) == movement.minutes)
-  if is_complete and has_distinct_ids(slots) and objection(slots) is none {
-    Week { slots }
+pub fn Week.from_slots(program: Program, slots: [Slot]) -> Week? {
+  if keeps_to(program, slots) and has_distinct_ids(slots) and objection(program, slots) is none {
+    Week { program, slots }
   } else {
     none
   }
@@ -79,19 +87,23 @@ pub fn Week.apply(edit self, change: Change) {
   spec proposed = change.applied_to(old @slots)
 
   // A change is made exactly if it keeps the rules. If it's refused, nothing shifts.
-  claim succeeds
-    == (proposed is some(slots) and ends_on_time(slots) and has_soloist_when_needed(slots))
+  claim succeeds == (proposed is some(slots) and can_be_held(@program, slots))
   claim if fails { identical(self, old self) } else { proposed == @slots }
+  claim identical(@program, old @program)
 
   // The reason that's given is true.
   claim if fails Refusal(refusal) {
-    if proposed is some(slots) { refusal.is_true_of(slots) } else { refusal == :senseless }
+    if proposed is some(slots) {
+      refusal.is_true_of(@program, slots)
+    } else {
+      refusal == :senseless
+    }
   }
 
   claim never panics
 
   changed = change.applied_to(@slots) else fail Refusal.senseless
-  if objection(changed) is some(refusal) { fail refusal }
+  if objection(@program, changed) is some(refusal) { fail refusal }
   @slots = changed
 }
 
@@ -106,7 +118,8 @@ pub proof fn calls_stay_in_hours(week: Week, session: Session, player: roster.Pl
   }
 }
 
-// Whatever the week, the soloist isn't called while she's away.
+// Whatever the week, the soloist isn't called while away.
 pub proof fn soloist_is_left_alone(week: Week, session: Session) {
-  claim session.has_soloist or calls.call_for(soloist, times_in(session, week.slots)) is none
+  claim not week.program.soloist.away.has(session)
+    or calls.call_for(soloist, times_in(session, week.slots)) is none
 }

@@ -44,11 +44,12 @@ test "a saved week that breaks a rule isn't read" {
   expect json.try_decode<Week>(saved.replace(`"minutes":15`, `"minutes":10`)) is none
   expect json.try_decode<Week>(saved.replace("thursday_evening", "monday_evening")) is none
   expect json.try_decode<Week>(saved.replace("thursday_afternoon", "thursday_evening")) is none
-  expect json.try_decode<Week>(saved.replace(`"id":2,`, `"id":1,`)) is none
+  expect json.try_decode<Week>(saved.replace(`"id":2,"movement"`, `"id":1,"movement"`)) is none
 }
 
 test "a saved week that has the largest id can still be split" {
-  saved = json.encode(first_draft()).replace(`"id":2,`, `"id":9223372036854775807,`)
+  saved =
+    json.encode(first_draft()).replace(`"id":2,"movement"`, `"id":9223372036854775807,"movement"`)
   var week = json.decode<Week>(saved)
   week.apply(:split(7, 25, end_of(:monday_evening)))
   expect finish(:monday_evening, week.slots) == at(21, 30)

@@ -1,5 +1,6 @@
 // What one row of the outline shows.
 import icons { Icon }
+import ../plan
 import ../rules/outline { Row }
 import ../rules/timetable { break_minutes }
 import ../rules/words { clock, duration, span }
@@ -34,7 +35,7 @@ view SessionNotes(row: Row) {
   live free = @session.end - (row.times.last()?.end else @session.start)
 
   <span class="hours">{span(@session.start, @session.end)}</span>
-  if not @session.has_soloist { <span class="away">"Soloist away"</span> }
+  if plan.week.program.soloist.away.has(@session) { <span class="away">"Soloist away"</span> }
   <span class="minutes">
     if @free == 0 { "Full" } else { "{@free} min free" }
   </span>

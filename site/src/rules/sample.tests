@@ -1,6 +1,6 @@
-import ./roster { soloist }
+import ./roster { Player }
 
-fn headcount(movement: Movement) -> Int { Player.all.count(player => movement.needs(player)) }
+fn headcount(it: Sample) -> Int { Player.all.count(player => it.movement().needs(player)) }
 
 test "the serenade for thirteen winds needs thirteen people" { expect headcount(:strauss) == 13 }
 
@@ -12,15 +12,17 @@ test "someone who doubles flute and piccolo is one person" {
 
 test "someone is needed for their second instrument alone" {
   expect not scoring(:ravel_1).has(:oboe_2)
-  expect Movement.ravel_1.needs(:tomas)
+  expect Sample.ravel_1.movement().needs(:tomas)
 }
 
 test "the trombones play in only the last movement" {
-  expect Movement.all.filter(movement => movement.needs(:ingrid)) == [Movement.brahms_4]
+  expect Sample.all.filter(it => it.movement().needs(:ingrid)) == [Sample.brahms_4]
 }
 
 test "the soloist plays in all of the concerto, and in nothing else" {
-  for movement in Movement.all { expect movement.needs(soloist) == movement.work.is_concerto }
+  for it in Sample.all {
+    expect it.movement().needs(roster.soloist) == (it.work == concerto)
+  }
 }
 
 test "every part has a player" {
