@@ -177,7 +177,7 @@ test "the best move doesn't call people to an empty afternoon to save 30 minutes
   var slots = List<Slot>()
   for session in Session.all {
     for (it, minutes) in crowded_order(session) {
-      slots.push(Slot { id: slots.size + 1, movement: it.movement(), minutes, session })
+      slots.push(Slot { id: slots.size + 1, movement: Frozen.of(it.movement()), minutes, session })
     }
   }
 

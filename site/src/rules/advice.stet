@@ -1,6 +1,6 @@
 // Looks for the places that leave people waiting least. It only proposes, and the week decides.
 import ./calendar { Session }
-import ./calls { total_waiting }
+import ./calls { Baseline, total_waiting }
 import ./changes { Change, Place }
 import ./effect { calls_added, stays_off }
 import ./forecast { Forecast, forecast }
@@ -107,6 +107,7 @@ pub fn best_move(week: Week) -> Advice? {
 
   rows = rows_of(week.slots).filter(row => row.is_movable())
   waiting = total_waiting(week.slots)
+  baseline = Baseline(week.slots)
 
   // Of two moves that save as much, one that stays in its session wins, and then the shorter.
   var best: Advice? = none, best_rank = (0, false, 0)
@@ -124,12 +125,11 @@ pub fn best_move(week: Week) -> Advice? {
 
     for place in places {
       change = move_to(row, place, week.slots) else continue
-      var next = copy week
-      next.apply(change) catch _ { continue }
-      rank = (total_waiting(next.slots) - waiting, place.session != row.session, row.minutes())
+      next = week.slots_after(change) catch _ { continue }
+      rank = (baseline.waiting_with(next) - waiting, place.session != row.session, row.minutes())
 
       // A whole forecast of each move would be slow, so calls are only counted for one that leads.
-      if rank < best_rank and calls_added(week.slots, next.slots) == 0 {
+      if rank < best_rank and calls_added(week.slots, next) == 0 {
         (best, best_rank) = (Advice { row, place }, rank)
       }
     }

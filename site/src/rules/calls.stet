@@ -130,3 +130,25 @@ pub fn total_waiting(slots: [Slot]) -> Int {
 
   Session.all.sum(session => waiting_in(times_in(session, slots)))
 }
+
+// A week's timetables and the waiting in each, which a week that's much like it can reuse.
+pub type Baseline { timetables: List<List<Timed>>, waits: List<Int> }
+  claim @timetables.size == Session.all.size
+    and @waits == @timetables.map(times => waiting_in(times))
+
+pub fn Baseline.new(slots: [Slot]) -> Baseline {
+  timetables = Session.all.map(session => times_in(session, slots))
+  Baseline { waits: timetables.map(times => waiting_in(times)), timetables }
+}
+
+pub fn Baseline.waiting_with(self, slots: [Slot]) -> Int {
+  claim result == total_waiting(slots)
+
+  Session.all.sum(session => @waiting_during(session, times_in(session, slots)))
+}
+
+fn Baseline.waiting_during(self, session: Session, times: [Timed]) -> Int {
+  claim result == waiting_in(times)
+
+  if times == @timetables[Int(session)] { @waits[Int(session)] } else { waiting_in(times) }
+}

@@ -4,7 +4,7 @@ import ./timetable { Minutes }
 fn evening(order: [(Sample, Minutes)]) -> List<Timed> {
   slots = order.map(((it, minutes)) => Slot {
     id: 0,
-    movement: it.movement(),
+    movement: Frozen.of(it.movement()),
     minutes,
     session: :monday_evening,
   })

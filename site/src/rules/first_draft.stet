@@ -17,7 +17,7 @@ pub fn first_draft() -> Week {
   var slots = List<Slot>()
   for session in Session.all {
     for (it, minutes) in running_order(session) {
-      slots.push(Slot { id: slots.size + 1, movement: it.movement(), minutes, session })
+      slots.push(Slot { id: slots.size + 1, movement: Frozen.of(it.movement()), minutes, session })
     }
   }
 

@@ -68,7 +68,13 @@ pub fn Movement.needs(self, player: Player) -> Bool {
   claim result
     == (@scoring.has(player.part) or (player.doubles is some(second) and @scoring.has(second)))
 
-  @scoring.any(part => player.part == part or player.doubles == part)
+  // A search for the best move asks this a million times, so the tables are read only once.
+  (own, doubled) = (player.part, player.doubles else player.part)
+  for part in @scoring {
+    if part == own or part == doubled { return true }
+  }
+
+  false
 }
 
 pub fn Movement.is_concerto(self) -> Bool { @needs(roster.soloist) }

@@ -50,7 +50,12 @@ pub fn SavedWeek.restored(self) -> Week? {
   var slots = List<Slot>()
   for it in @slots {
     movement = try program.movements.get(it.movement)
-    slots.push(Slot { id: it.id, movement, minutes: it.minutes, session: it.session })
+    slots.push(Slot {
+      id: it.id,
+      movement: Frozen.of(movement),
+      minutes: it.minutes,
+      session: it.session,
+    })
   }
 
   Week.from_slots(program, slots)

@@ -12,8 +12,9 @@ pub const split_step = 5
 // A break never interrupts a slot, so no slot can be longer than a stretch.
 pub type Minutes = Int where 1 <= it <= longest_stretch
 
-// Some or all of a movement's rehearsal time, in one session.
-pub data Slot { key id: Int, movement: Movement, minutes: Minutes, session: Session }
+// Some or all of a movement's rehearsal time, in one session. The movement is frozen, since a
+// search for the best move copies every slot thousands of times.
+pub data Slot { key id: Int, movement: Frozen<Movement>, minutes: Minutes, session: Session }
 
 // `playing_since` is when the session began, or when its latest break ended.
 pub data Timed { slot: Slot, start: Int, end: Int, playing_since: Int, follows_break: Bool }

@@ -3,7 +3,7 @@ import ./sample { Sample }
 fn starts(lengths: [Minutes]) -> List<Int> {
   slots = lengths.map(minutes => Slot {
     id: 0,
-    movement: Sample.strauss.movement(),
+    movement: Frozen.of(Sample.strauss.movement()),
     minutes,
     session: :monday_evening,
   })
@@ -25,7 +25,12 @@ test "the order decides how many breaks there are" {
 
 test "a session is timed from its own slots" {
   slots = [
-    Slot { id: 1, movement: Sample.strauss.movement(), minutes: 45, session: :monday_evening },
+    Slot {
+      id: 1,
+      movement: Frozen.of(Sample.strauss.movement()),
+      minutes: 45,
+      session: :monday_evening,
+    },
   ]
   expect finish(:monday_evening, slots) == calendar.at(19, 45)
   expect finish(:friday_morning, slots) == calendar.at(10, 0)

@@ -102,9 +102,14 @@ pub fn Week.apply(edit self, change: Change) {
 
   claim never panics
 
+  @slots = @slots_after(change)
+}
+
+// The slots that a change would leave. It fails if the change would be refused.
+pub fn Week.slots_after(self, change: Change) -> List<Slot> {
   changed = change.applied_to(@slots) else fail Refusal.senseless
   if objection(@program, changed) is some(refusal) { fail refusal }
-  @slots = changed
+  changed
 }
 
 // Whatever the week, nobody is called before a session opens or kept after it should end.
