@@ -43,6 +43,7 @@ pub var news = ""
 pub var splitting: Slot? = none
 
 pub live week = @saved.value
+pub live soloist = @week.program.soloist
 
 pub live is_save_unreadable =
   @saved.is_unreadable or (@saved.found is none and @inherited.is_unreadable)
@@ -128,7 +129,7 @@ fn make(change: Change, deed: Str, changed_id: Str, level: Level, slot_id: Int) 
     it.apply(change)
     unchanged
   }) catch refusal {
-    return refuse(reason(refusal))
+    return refuse(reason(refusal, @soloist))
   }
 
   effect = Effect.between(before.slots, @week.slots)

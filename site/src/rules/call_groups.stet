@@ -1,5 +1,6 @@
 // A session's calls, with the players who have just the same session listed together.
 import ./calls { Activity, Attendance, Call, everyone_at }
+import ./program { Soloist }
 import ./roster { Player, Section }
 import ./timetable { Timed }
 
@@ -73,7 +74,7 @@ pub fn groups_in(times: [Timed]) -> List<Group> {
 }
 
 // Such as "Flutes, Oboe 1, Strings". Whole sections are named in place of their chairs.
-pub fn Group.title(self) -> Text {
+pub fn Group.title(self, soloist: Soloist) -> Text {
   has_all_strings =
     Player.all.all(player => @players.has(player) or not player.part.section.is_strings())
 
@@ -82,9 +83,9 @@ pub fn Group.title(self) -> Text {
     if has_all_strings and section.is_strings() { continue }
     members = @players.filter(player => player.part.section == section)
     if members == section.players() {
-      names.push(section.title)
+      names.push(section.title(soloist))
     } else {
-      names.append(members.map(player => player.chair()))
+      names.append(members.map(player => player.chair(soloist)))
     }
   }
 

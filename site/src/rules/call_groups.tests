@@ -2,6 +2,7 @@ import ./calendar { Session }
 import ./first_draft { first_draft }
 import ./gestures { Gesture, played }
 import ./model { Model }
+import ./sample { sample_soloist }
 import ./timetable { times_in }
 import ./words { span }
 
@@ -46,14 +47,16 @@ test "each player is in one group, which has their session in the model" (gestur
 fn meant_by(name: Str) -> List<Player> {
   Player.all.filter(player => {
     is_string = player.part is :violin_1 | :violin_2 | :viola | :cello | :bass
-    name == player.chair() or name == player.part.section.title or (name == "Strings" and is_string)
+    name == player.chair(sample_soloist)
+      or name == player.part.section.title(sample_soloist)
+      or (name == "Strings" and is_string)
   })
 }
 
 test "a group's title names its players, and nobody else" (gestures: [Gesture; 16]) {
   week = played(gestures)
   for group in Session.all.flat_map(session => groups_in(times_in(session, week.slots))) {
-    title = group.title()
+    title = group.title(sample_soloist)
     expect title.split_text(", ").list().flat_map(name => meant_by(name)) == group.players
   }
 }

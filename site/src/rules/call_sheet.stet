@@ -2,19 +2,21 @@
 import fields
 import ./calendar { Session }
 import ./calls { Attendance, call_for, is_called }
+import ./program { Soloist }
 import ./roster { Player }
 import ./timetable { Slot, Timed, times_in }
 import ./words { span }
 
 pub const off = "Off"
 
-pub data Line { name: Text, chair: Text, playing: Int, waiting: Int, calls: List<Text> }
+// A soloist may have another player's name, so lines are told apart by `id`.
+pub data Line { id: Text, name: Text, chair: Text, playing: Int, waiting: Int, calls: List<Text> }
 pub Line is fields.Fields
 
 // The line has this player's call for each session, or else `off`, and their totals for the week.
-spec fn Line.describes(self, player: Player, timetables: [List<Timed>]) -> Bool {
-  @name == player.full_name
-    and @chair == player.chair()
+spec fn Line.describes(self, player: Player, soloist: Soloist, timetables: [List<Timed>]) -> Bool {
+  @name == player.full_name(soloist)
+    and @chair == player.chair(soloist)
     and @playing == timetables.sum(times => Attendance(player, times).tally(times).playing)
     and @waiting == timetables.sum(times => Attendance(player, times).tally(times).waiting)
     and @calls.size == timetables.size
@@ -24,26 +26,31 @@ spec fn Line.describes(self, player: Player, timetables: [List<Timed>]) -> Bool 
     }
 }
 
-pub fn lines_of(slots: [Slot]) -> List<Line> {
+pub fn lines_of(soloist: Soloist, slots: [Slot]) -> List<Line> {
   // There's a line for each person, in score order.
   claim result.size == Player.all.size
   claim every player: Player {
-    result[Int(player)].describes(player, Session.all.map(session => times_in(session, slots)))
+    result[Int(player)].describes(
+      player,
+      soloist,
+      Session.all.map(session => times_in(session, slots)),
+    )
   }
 
   claim never panics
 
   timetables = Session.all.map(session => times_in(session, slots))
   prove every player: Player { Player.all[Int(player)] == player }
-  Player.all.map(player => line_for(player, timetables))
+  Player.all.map(player => line_for(player, soloist, timetables))
 }
 
-fn line_for(player: Player, timetables: [List<Timed>]) -> Line {
-  claim result.describes(player, timetables)
+fn line_for(player: Player, soloist: Soloist, timetables: [List<Timed>]) -> Line {
+  claim result.describes(player, soloist, timetables)
 
   var line = Line {
-    name: player.full_name,
-    chair: player.chair(),
+    id: player.name,
+    name: player.full_name(soloist),
+    chair: player.chair(soloist),
     playing: 0,
     waiting: 0,
     calls: [],
@@ -60,11 +67,13 @@ fn line_for(player: Player, timetables: [List<Timed>]) -> Line {
   line
 }
 
-// The call sheet says "Off" for this person and session. Any list that code can hold is short
-// enough.
+// The call sheet says "Off" for this person and session, whoever the soloist is. Any list that code
+// can hold is short enough.
 pub spec fn is_off(player: Player, session: Session, slots: [Slot]) -> Bool {
   opaque
-  slots.size <= Size.max_items() and lines_of(slots)[Int(player)].calls[Int(session)] == off
+  slots.size <= Size.max_items() and every soloist: Soloist {
+    lines_of(soloist, slots)[Int(player)].calls[Int(session)] == off
+  }
 }
 
 pub proof fn off_means_not_called(slots: [Slot]) {

@@ -7,17 +7,19 @@ test "every line of the call sheet matches the model" (gestures: [Gesture; 16]) 
   expected = Player.all.map(player => {
     stays = Session.all.map(session => model.stay(session, player))
     Line {
-      name: player.full_name,
-      chair: player.chair(),
+      id: player.name,
+      name: player.full_name(week.program.soloist),
+      chair: player.chair(week.program.soloist),
       playing: stays.sum(stay => stay.spent(:playing, week.slots)),
       waiting: stays.sum(stay => stay.spent(:waiting, week.slots)),
       calls: stays.map(stay => stay.call.map(call => span(call.from, call.until)) else "Off"),
     }
   })
 
-  expect lines_of(week.slots) == expected
+  expect lines_of(week.program.soloist, week.slots) == expected
 }
 
-test "no two players share a name, since the sheet tells its lines apart by that" {
-  expect Set.of(lines_of([]).map(line => line.name)).size == Player.all.size
+test "no two lines share an id, even if the soloist has another player's name" {
+  soloist = Soloist { name: "Jun Takeda", instrument: "flute", away: [] }
+  expect Set.of(lines_of(soloist, []).map(line => line.id)).size == Player.all.size
 }

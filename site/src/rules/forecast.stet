@@ -1,6 +1,7 @@
 // What a change would do, before it's made.
 import ./changes { Change }
 import ./effect { Effect }
+import ./program { Soloist }
 import ./week { Refusal, Week, can_be_held }
 import ./words { reason }
 
@@ -28,10 +29,10 @@ pub fn forecast(week: Week, change: Change) -> Forecast {
   :allowed(next, Effect.between(week.slots, next.slots))
 }
 
-pub fn Forecast.describe(self) -> Text {
+pub fn Forecast.describe(self, soloist: Soloist) -> Text {
   match self {
     :allowed(_, effect) => effect.describe()
-    :refused(refusal) => reason(refusal)
+    :refused(refusal) => reason(refusal, soloist)
   }
 }
 

@@ -77,7 +77,12 @@ pub fn Movement.needs(self, player: Player) -> Bool {
   false
 }
 
-pub fn Movement.is_concerto(self) -> Bool { @needs(roster.soloist) }
+pub fn Movement.is_concerto(self) -> Bool { @needs(:soloist) }
+
+// Such as "Solo violin".
+pub fn Soloist.chair(self) -> Text {
+  if @instrument.lower_ascii().starts_with("solo ") { @instrument } else { "Solo {@instrument}" }
+}
 
 // The movement needs the soloist, who is away for that session.
 pub fn Soloist.misses(self, movement: Movement, session: Session) -> Bool {

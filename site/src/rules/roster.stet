@@ -1,8 +1,11 @@
 // The orchestra. A score asks for parts, but it's people who are called and who wait, and one
 // person may cover two parts. Every table here is in score order.
+//
+// The soloist's chair is filled by the program, so the tables have no names for it.
 import json { Json }
+import ./program { Soloist }
 
-pub table Section  | title: Str               | short: Str {
+pub table Section  | listed_title: Str?       | short: Str {
   flutes           | "Flutes"                 | "Fl"
   oboes            | "Oboes"                  | "Ob"
   clarinets        | "Clarinets"              | "Cl"
@@ -12,7 +15,7 @@ pub table Section  | title: Str               | short: Str {
   trombones        | "Trombones"              | "Tbn"
   percussion       | "Timpani and percussion" | "Perc"
   harp_and_celesta | "Harp and celesta"       | "H/C"
-  soloist          | "Solo violin"            | "Solo"
+  soloist          | none                     | "Solo"
   first_violins    | "First violins"          | "Vln I"
   second_violins   | "Second violins"         | "Vln II"
   violas           | "Violas"                 | "Vla"
@@ -20,42 +23,42 @@ pub table Section  | title: Str               | short: Str {
   basses           | "Basses"                 | "Db"
 }
 
-pub table Part  | title: Str      | section: Section {
-  flute_1       | "Flute 1"       | :flutes
-  flute_2       | "Flute 2"       | :flutes
-  piccolo       | "Piccolo"       | :flutes
-  oboe_1        | "Oboe 1"        | :oboes
-  oboe_2        | "Oboe 2"        | :oboes
-  english_horn  | "English horn"  | :oboes
-  clarinet_1    | "Clarinet 1"    | :clarinets
-  clarinet_2    | "Clarinet 2"    | :clarinets
-  bassoon_1     | "Bassoon 1"     | :bassoons
-  bassoon_2     | "Bassoon 2"     | :bassoons
-  contrabassoon | "Contrabassoon" | :bassoons
-  horn_1        | "Horn 1"        | :horns
-  horn_2        | "Horn 2"        | :horns
-  horn_3        | "Horn 3"        | :horns
-  horn_4        | "Horn 4"        | :horns
-  trumpet_1     | "Trumpet 1"     | :trumpets
-  trumpet_2     | "Trumpet 2"     | :trumpets
-  trombone_1    | "Trombone 1"    | :trombones
-  trombone_2    | "Trombone 2"    | :trombones
-  bass_trombone | "Bass trombone" | :trombones
-  timpani       | "Timpani"       | :percussion
-  percussion    | "Percussion"    | :percussion
-  harp          | "Harp"          | :harp_and_celesta
-  celesta       | "Celesta"       | :harp_and_celesta
-  soloist       | "Solo violin"   | :soloist
-  violin_1      | "Violin I"      | :first_violins
-  violin_2      | "Violin II"     | :second_violins
-  viola         | "Viola"         | :violas
-  cello         | "Cello"         | :cellos
-  bass          | "Double bass"   | :basses
+pub table Part  | listed_title: Str? | section: Section {
+  flute_1       | "Flute 1"          | :flutes
+  flute_2       | "Flute 2"          | :flutes
+  piccolo       | "Piccolo"          | :flutes
+  oboe_1        | "Oboe 1"           | :oboes
+  oboe_2        | "Oboe 2"           | :oboes
+  english_horn  | "English horn"     | :oboes
+  clarinet_1    | "Clarinet 1"       | :clarinets
+  clarinet_2    | "Clarinet 2"       | :clarinets
+  bassoon_1     | "Bassoon 1"        | :bassoons
+  bassoon_2     | "Bassoon 2"        | :bassoons
+  contrabassoon | "Contrabassoon"    | :bassoons
+  horn_1        | "Horn 1"           | :horns
+  horn_2        | "Horn 2"           | :horns
+  horn_3        | "Horn 3"           | :horns
+  horn_4        | "Horn 4"           | :horns
+  trumpet_1     | "Trumpet 1"        | :trumpets
+  trumpet_2     | "Trumpet 2"        | :trumpets
+  trombone_1    | "Trombone 1"       | :trombones
+  trombone_2    | "Trombone 2"       | :trombones
+  bass_trombone | "Bass trombone"    | :trombones
+  timpani       | "Timpani"          | :percussion
+  percussion    | "Percussion"       | :percussion
+  harp          | "Harp"             | :harp_and_celesta
+  celesta       | "Celesta"          | :harp_and_celesta
+  soloist       | none               | :soloist
+  violin_1      | "Violin I"         | :first_violins
+  violin_2      | "Violin II"        | :second_violins
+  viola         | "Viola"            | :violas
+  cello         | "Cello"            | :cellos
+  bass          | "Double bass"      | :basses
 }
 
 pub Part is Json
 
-pub table Player | full_name: Str    | part: Part     | doubles: Part? {
+pub table Player | listed_name: Str? | part: Part     | doubles: Part? {
   amara          | "Amara Okafor"    | :flute_1       | none
   jun            | "Jun Takeda"      | :flute_2       | :piccolo
   elise          | "Élise Marchand"  | :oboe_1        | none
@@ -78,7 +81,7 @@ pub table Player | full_name: Str    | part: Part     | doubles: Part? {
   kofi           | "Kofi Mensah"     | :percussion    | none
   niamh          | "Niamh Doyle"     | :harp          | none
   wen            | "Wen Zhao"        | :celesta       | none
-  mira           | "Mira Castellan"  | :soloist       | none
+  soloist        | none              | :soloist       | none
   anneke         | "Anneke de Vries" | :violin_1      | none
   daniel         | "Daniel Cho"      | :violin_1      | none
   lucia          | "Lucía Ferrer"    | :violin_1      | none
@@ -101,11 +104,14 @@ pub table Player | full_name: Str    | part: Part     | doubles: Part? {
   ines           | "Inês Duarte"     | :bass          | none
 }
 
-pub const soloist = Player.mira
+pub fn Section.title(self, soloist: Soloist) -> Text { @listed_title else soloist.chair() }
+pub fn Part.title(self, soloist: Soloist) -> Text { @listed_title else soloist.chair() }
+pub fn Player.full_name(self, soloist: Soloist) -> Text { @listed_name else soloist.name }
 
 // Such as "Flute 2 / Piccolo".
-pub fn Player.chair(self) -> Text {
-  if @doubles is some(second) { "{@part.title} / {second.title}" } else { @part.title }
+pub fn Player.chair(self, soloist: Soloist) -> Text {
+  first = @part.title(soloist)
+  if @doubles is some(second) { "{first} / {second.title(soloist)}" } else { first }
 }
 
 pub fn Section.is_strings(self) -> Bool { Int(self) >= Int(Section.first_violins) }

@@ -21,7 +21,7 @@ test "the trombones play in only the last movement" {
 
 test "the soloist plays in all of the concerto, and in nothing else" {
   for it in Sample.all {
-    expect it.movement().needs(roster.soloist) == (it.work == concerto)
+    expect it.movement().needs(:soloist) == (it.work == concerto)
   }
 }
 

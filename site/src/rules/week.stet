@@ -5,7 +5,7 @@ import ./calendar { Session }
 import ./calls
 import ./changes { Change, has_distinct_ids, minutes_of }
 import ./program { Program }
-import ./roster { soloist }
+import ./roster
 import ./saved_week { SavedWeek }
 import ./timetable { Slot, finish, times_in }
 
@@ -126,5 +126,5 @@ pub proof fn calls_stay_in_hours(week: Week, session: Session, player: roster.Pl
 // Whatever the week, the soloist isn't called while away.
 pub proof fn soloist_is_left_alone(week: Week, session: Session) {
   claim not week.program.soloist.away.has(session)
-    or calls.call_for(soloist, times_in(session, week.slots)) is none
+    or calls.call_for(:soloist, times_in(session, week.slots)) is none
 }

@@ -1,5 +1,5 @@
 // How the page writes times, and explains why a change was refused.
-import ./roster { soloist }
+import ./program { Soloist }
 import ./week { Refusal }
 
 // Such as "19:05".
@@ -13,10 +13,9 @@ pub fn duration(minutes: Int) -> Text {
   "{minutes / 60} h {minutes % 60} min"
 }
 
-pub fn reason(refusal: Refusal) -> Text {
+pub fn reason(refusal: Refusal, soloist: Soloist) -> Text {
   match refusal {
-    :soloist_away(session) =>
-      "The concerto needs {soloist.full_name}, who is away on {session.title()}."
+    :soloist_away(session) => "The concerto needs {soloist.name}, who is away on {session.title()}."
     :overrun(session, finish, breaks) => {
       counting = if breaks == 0 { "" } else { ", counting {breaks.with_noun("break", "breaks")}" }
       "{session.title()} would run {duration(finish - session.end)} past {clock(session.end)}{counting}."

@@ -1,4 +1,5 @@
 // Who is called to a session and when they can go home, each with a bar of their time there.
+import ../plan
 import ../rules/calendar { Session }
 import ../rules/call_groups { Group, groups_in }
 import ../rules/timetable { Slot, Timed, times_in }
@@ -46,8 +47,8 @@ view GroupCall(group: Group, session: Session, times: [Timed]) {
       <strong class="muted">"Not called"</strong>
     }
     if group.waiting > 0 { <em>"{duration(group.waiting)} waiting"</em> }
-    <p data-tip={group.players.map(player => player.full_name).join(", ")}>
-      "{group.title()} ({group.players.size})"
+    <p data-tip={group.players.map(player => player.full_name(plan.soloist)).join(", ")}>
+      "{group.title(plan.soloist)} ({group.players.size})"
     </p>
   </li>
 }

@@ -1,6 +1,7 @@
 // The card that follows the pointer, and says what dropping the row there would do. It holds
 // the focus, so that no key reaches the outline or a button during the drag.
 import ../drag
+import ../plan
 import ../rules/outline { Row }
 import ../rules/timetable { times_in }
 import ../rules/week { Week }
@@ -20,7 +21,7 @@ pub view DragCard() {
     <strong>{row.full_title()}</strong>
     if drag.outcome is some(outcome) {
       if outcome is :allowed(week, _) and landing(row, week) is some(text) { <span>{text}</span> }
-      <span data-verdict={outcome.verdict().name}>{outcome.describe()}</span>
+      <span data-verdict={outcome.verdict().name}>{outcome.describe(plan.soloist)}</span>
     } else {
       <span class="muted">"Stays where it is"</span>
     }

@@ -2,7 +2,7 @@
 import widgets/dialog
 import widgets/shortcuts
 import ../commands
-import ../rules/roster { soloist }
+import ../plan
 import ../rules/timetable { break_minutes, longest_stretch }
 
 pub view Help(on.close) {
@@ -20,7 +20,7 @@ pub view Help(on.close) {
           "After at most {longest_stretch} minutes there's a break of {break_minutes}. It comes between movements, and isn't counted as waiting."
         </li>
         <li>
-          "No session may overrun, and the concerto can't be rehearsed while {soloist.full_name} is away."
+          "No session may overrun, and the concerto can't be rehearsed while {plan.soloist.name} is away."
         </li>
       </ul>
       <h2>"Keys"</h2>

@@ -1,4 +1,5 @@
 // The strip of lamps, which has one for each person, in score order.
+import ../plan
 import ../rules/outline { Glow, Lamp }
 import ../rules/roster { Player, Section }
 import ../rules/words { duration }
@@ -39,14 +40,18 @@ fn caption(lamp: Lamp) -> Text {
     :unlit => "not here"
   }
 
-  "{lamp.player.full_name}, {lamp.player.chair()}: {doing}"
+  "{lamp.player.full_name(plan.soloist)}, {lamp.player.chair(plan.soloist)}: {doing}"
 }
 
 // The sections' names, which line up with the strips below them.
 pub view SectionNames() {
   <div class="strip" aria-hidden="true">
     for section in Section.all {
-      <span class="bank name" style.--lamps={section.players().size} data-tip={section.title}>
+      <span
+        class="bank name"
+        style.--lamps={section.players().size}
+        data-tip={section.title(plan.soloist)}
+      >
         {section.short}
       </span>
     }

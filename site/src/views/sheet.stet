@@ -18,8 +18,12 @@ fn columns() -> List<data_table.Column> {
 }
 
 pub view Sheet() {
-  live table =
-    data_table.table(lines_of(plan.week.slots), line => line.name, columns(), is_paged: false)
+  live table = data_table.table(
+    lines_of(plan.soloist, plan.week.slots),
+    line => line.id,
+    columns(),
+    is_paged: false,
+  )
 
   <div class="call-sheet">
     <div class="row">

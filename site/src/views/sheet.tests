@@ -1,3 +1,4 @@
+import json
 import test_tabs { BrowserTab, css, wait }
 import ../helpers { open_planner }
 import ../rules/first_draft { first_draft }
@@ -33,7 +34,18 @@ test "the sheet has everyone, and sorts by minutes and not by how they're writte
   tab = open_planner()
   tab.click("Call sheet")
   tab.click(css("thead button", showing: "Waiting"))
-  lines = lines_of(first_draft().slots).sorted_by(line => line.waiting)
+  lines =
+    lines_of(first_draft().program.soloist, first_draft().slots).sorted_by(line => line.waiting)
   expect lines.size == 43
   expect tab.texts(css("tbody td:first-child")) == lines.map(line => line.name)
+}
+
+test "the soloist has the program's name and instrument, and a line of their own" {
+  tab = open_planner()
+  saved = json.encode(first_draft()).replace("Mira Castellan", "Wen Zhao")
+  tab.store(:unsent, "week", saved.replace(`"violin"`, `"piano"`))
+  expect tab.has_text(css(".calls"), "Solo piano")
+  tab.click("Call sheet")
+  _ = look_up(tab, "Wen Zhao")
+  expect tab.texts(css("tbody td:nth-child(2)")) == ["Celesta", "Solo piano"]
 }
