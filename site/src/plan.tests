@@ -120,9 +120,9 @@ test "whatever is done in a tab that slept, undoing it all leaves the other tab'
   expect tab.stored(:unsent, "week") == json.encode(theirs)
 }
 
-test "a saved week that has lost minutes is set aside, and the page says so" {
+test "a saved week that has more minutes than its program is set aside, and the page says so" {
   tab = open_planner()
-  damaged = json.encode(first_draft()).replace(`"minutes":15`, `"minutes":10`)
+  damaged = json.encode(first_draft()).replace(`"minutes":15,"session"`, `"minutes":20,"session"`)
   tab.store(each(:unsent, :local), "week", damaged)
   tab.reload()
   expect tab.is_visible("The saved week couldn't be read, so this is the first draft.")

@@ -1,7 +1,7 @@
 // Looks for the places that leave people waiting least. It only proposes, and the week decides.
 import ./calendar { Session }
 import ./calls { Baseline, total_waiting }
-import ./changes { Change, Place }
+import ./changes { Change, Place, Share }
 import ./effect { calls_added, stays_off }
 import ./forecast { Forecast, forecast }
 import ./moves { move_to }
@@ -29,13 +29,14 @@ spec fn is_as_good(outcome: Forecast, other: Forecast) -> Bool {
   outcome is :allowed(_, ours) and ours.waiting <= theirs.waiting
 }
 
-// A move or a split that has no place to go yet.
-pub type Transfer = move(ids: List<Int>) | split(id: Int, minutes: Int)
+// A move, a split or a placing that has no place to go yet.
+pub type Transfer = move(ids: List<Int>) | split(id: Int, minutes: Int) | place(shares: List<Share>)
 
 pub fn Transfer.to(self, place: Place) -> Change {
   match self {
     :move(ids) => :move(ids, place)
     :split(id, minutes) => :split(id, minutes, place)
+    :place(shares) => :place(shares, place)
   }
 }
 

@@ -82,8 +82,8 @@ fn compare_best_place(week: Week, session: Session, options: [Model], transfer: 
 test "a row's best place is a plain search's" (gestures: [Gesture; 16], pick: u8) {
   week = played(gestures)
   model = Model(week)
-  row = picked(rows_of(week.slots).filter(it => it.is_movable()), pick)
-  span = picked(model.movable(), pick)
+  row = picked(rows_of(week.slots).filter(it => it.is_movable()), pick) else return
+  span = picked(model.movable(), pick) else panic("the model has no such row")
   for session in Session.all.filter(it => it != row.session) {
     options = List.filled_by(model.order(session).size + 1, at => model.moved(span, session, at))
     compare_best_place(week, session, options, :move(row.slot_ids()))
@@ -93,7 +93,7 @@ test "a row's best place is a plain search's" (gestures: [Gesture; 16], pick: u8
 test "a split's best place is a plain search's" (gestures: [Gesture; 16], pick: u8, share: u8) {
   week = played(gestures)
   model = Model(week)
-  slot = picked(model.slots().filter(it => it.minutes > 1), pick)
+  slot = picked(model.slots().filter(it => it.minutes > 1), pick) else return
   minutes = 1 + share % (slot.minutes - 1)
   for session in Session.all {
     options = List.filled_by(model.order(session).size + 1, at => {
@@ -101,5 +101,19 @@ test "a split's best place is a plain search's" (gestures: [Gesture; 16], pick: 
     })
 
     compare_best_place(week, session, options, :split(slot.id, minutes))
+  }
+}
+
+test "the best place for minutes not yet placed is a plain search's" (
+  gestures: [Gesture; 16],
+  pick: u8,
+) {
+  week = played(gestures)
+  model = Model(week)
+  share = picked(model.unplaced().filter(it => it.minutes <= 90), pick) else return
+  for session in Session.all {
+    options =
+      List.filled_by(model.order(session).size + 1, at => model.placed([share], session, at))
+    compare_best_place(week, session, options, :place([share]))
   }
 }

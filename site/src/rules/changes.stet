@@ -1,6 +1,6 @@
-// What moving, splitting and joining do to the slots. week.stet decides whether they're allowed.
+// What rearranging does to the slots. week.stet decides whether it's allowed.
 import ./calendar { Session }
-import ./program { Movement }
+import ./program { Movement, most_minutes }
 import ./timetable { Minutes, Slot, longest_stretch, order_in }
 
 part proofs/changes
@@ -15,13 +15,36 @@ pub fn Place.is_among(self, slots: [Slot]) -> Bool {
   @before is none or slots.any(slot => slot.id == @before and slot.session == @session)
 }
 
+pub type ShareMinutes = Int where 1 <= it <= most_minutes
+
+// Some of a movement's minutes that are in no session.
+pub data Share { movement: Movement, minutes: ShareMinutes }
+
+// `place` makes new slots of minutes that aren't yet placed, and `top_up` joins some to a slot.
 pub type Change =
   | move(ids: List<Int>, to: Place)
   | split(id: Int, minutes: Int, to: Place)
   | join(id: Int, into: Int)
+  | place(shares: List<Share>, to: Place)
+  | top_up(share: Share, into: Int)
+  | send_back(ids: List<Int>)
 
 pub fn minutes_of(movement: Movement, slots: [Slot]) -> Int {
   slots.sum(slot => if slot.movement.id == movement.id { slot.minutes } else { 0 })
+}
+
+pub fn minutes_shared(movement: Movement, shares: [Share]) -> Int {
+  shares.sum(share => if share.movement.id == movement.id { share.minutes } else { 0 })
+}
+
+// The minutes of a movement that a change is asked to bring into the sessions, or out of them.
+pub spec fn Change.brings_in(self, movement: Movement, slots: [Slot]) -> Int {
+  match self {
+    :move(_, _) | :split(_, _, _) | :join(_, _) => 0
+    :place(shares, _) => minutes_shared(movement, shares)
+    :top_up(share, _) => minutes_shared(movement, [share])
+    :send_back(ids) => -minutes_of(movement, slots.filter(slot => ids.has(slot.id)))
+  }
 }
 
 fn count_of(id: Int, slots: [Slot]) -> Int { slots.count(slot => slot.id == id) }
@@ -33,23 +56,40 @@ pub fn has_distinct_ids(slots: [Slot]) -> Bool {
 }
 
 // Returns none for a change that makes no sense, such as a split that leaves nothing behind, or a
-// move to a place that isn't there.
+// move to a place that isn't there. So it does for one that would make a slot too long.
 pub fn Change.applied_to(self, slots: [Slot]) -> List<Slot>? {
-  // No movement loses or gains a minute.
+  // No movement's slots lose or gain a minute, apart from those that are placed or sent back.
   claim if result is some(changed) {
-    every movement: Movement { minutes_of(movement, changed) == minutes_of(movement, slots) }
+    every movement: Movement { minutes_of(movement, changed) == minutes_of(movement, slots) + @brings_in(movement, slots) }
   }
 
   claim if result is some(changed) and has_distinct_ids(slots) { has_distinct_ids(changed) }
 
   match self {
-    :move(_, to) | :split(_, _, to) if not to.is_among(slots) => none
+    :move(_, to) | :split(_, _, to) | :place(_, to) if not to.is_among(slots) => none
     :move(ids, to) if ids.any(id => id == to.before) => none
     :move(ids, to) => moved(slots, ids, to)
     :split(id, minutes, to) => split(slots, try position(slots, id), minutes, to)
     :join(id, into) => joined(slots, try position(slots, id), try position(slots, into))
+    :place(shares, to) => inserted(slots, try new_slots(shares, to.session, slots), to)
+    :top_up(share, into) => topped_up(slots, share, try position(slots, into))
+    :send_back(ids) => slots.filter(slot => not ids.has(slot.id))
   }
 }
+
+// If the change asks for a slot that's longer than a stretch, its minutes.
+pub fn Change.overlong_part(self, slots: [Slot]) -> Int? {
+  longest = match self {
+    :join(id, into) => Int(try length_of(id, slots)) + try length_of(into, slots)
+    :place(shares, _) => try shares.map(share => Int(share.minutes)).max()
+    :top_up(share, into) => Int(share.minutes) + try length_of(into, slots)
+    :move(_, _) | :split(_, _, _) | :send_back(_) => return none
+  }
+
+  if longest > longest_stretch { longest } else { none }
+}
+
+fn length_of(id: Int, slots: [Slot]) -> Minutes? { slots[try position(slots, id)].minutes }
 
 // `changed` has `added` at that place, together and in order. Apart from that, each session has
 // just what it has in `others`, in the same order and with the same minutes.
@@ -199,5 +239,22 @@ fn joined(take slots: List<Slot>, from: Size, into: Size) -> List<Slot>? {
   if from == into or slots[from].movement != slots[into].movement { return none }
   slots[into].minutes = try Minutes.of(slots[into].minutes + slots[from].minutes)
   _ = slots.remove(from)
+  slots
+}
+
+// A slot for each share, with an id that's new to `slots`.
+fn new_slots(shares: [Share], session: Session, slots: [Slot]) -> List<Slot>? {
+  var added = List<Slot>()
+  for share in shares {
+    minutes = try Minutes.of(share.minutes)
+    added.push(Slot { id: next_id(slots + added), movement: Frozen.of(share.movement), minutes, session })
+  }
+
+  added
+}
+
+fn topped_up(take slots: List<Slot>, share: Share, into: Size) -> List<Slot>? {
+  if slots[into].movement.id != share.movement.id { return none }
+  slots[into].minutes = try Minutes.of(slots[into].minutes + share.minutes)
   slots
 }

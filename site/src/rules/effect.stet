@@ -7,7 +7,8 @@ import ./timetable { Slot }
 import ./words { duration }
 
 // `waiting` is how many more minutes people wait, so a change that saves some has less than zero.
-pub data Effect { waiting: Int, calls_added: Int, calls_dropped: Int }
+// `rehearsed` is how many more minutes are in sessions.
+pub data Effect { waiting: Int, calls_added: Int, calls_dropped: Int, rehearsed: Int = 0 }
 
 // How many people have this session off on the first week's call sheet, and not on the second's.
 spec fn no_longer_off(session: Session, first: [Slot], second: [Slot]) -> Int {
@@ -25,6 +26,7 @@ pub fn Effect.between(before: [Slot], after: [Slot]) -> Effect {
     waiting: total_waiting(after) - total_waiting(before),
     calls_added: calls_added(before, after),
     calls_dropped: calls_added(after, before),
+    rehearsed: after.sum(slot => Int(slot.minutes)) - before.sum(slot => Int(slot.minutes)),
   }
 }
 

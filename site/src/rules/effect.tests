@@ -41,5 +41,6 @@ test "the effect of going from one week to any other is the model's" (
     waiting: Model(after).waiting() - Model(before).waiting(),
     calls_added: called_after.count(call => not called_before.has(call)),
     calls_dropped: called_before.count(call => not called_after.has(call)),
+    rehearsed: Model(after).rehearsed() - Model(before).rehearsed(),
   }
 }

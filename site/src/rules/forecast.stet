@@ -16,13 +16,7 @@ pub fn forecast(week: Week, change: Change) -> Forecast {
     proposed == after.slots and effect == Effect.between(week.slots, after.slots)
   }
 
-  claim if result is :refused(refusal) {
-    if proposed is some(slots) {
-      refusal.is_true_of(week.program, slots)
-    } else {
-      refusal == :senseless
-    }
-  }
+  claim if result is :refused(refusal) { refusal.explains(change, week) }
 
   var next = week
   next.apply(change) catch refusal { return :refused(refusal) }
@@ -39,9 +33,10 @@ pub fn Forecast.describe(self, soloist: Soloist) -> Text {
 pub type Verdict = better | same | worse | refused
 
 // Coming in for a session costs a player far more than some waiting, so no saving makes up for it.
+// Nor is it a gain to save waiting by rehearsing less.
 pub fn Forecast.verdict(self) -> Verdict {
   match self {
-    :allowed(_, it) if it.calls_added > 0 or it.waiting > 0 => :worse
+    :allowed(_, it) if it.calls_added > 0 or it.waiting > 0 or it.rehearsed < 0 => :worse
     :allowed(_, it) if it.waiting < 0 => :better
     :allowed(_, _) => :same
     :refused(_) => :refused

@@ -18,3 +18,9 @@ test "no saving makes a change that adds a call look like a gain, or like nothin
     expect Forecast.allowed(first_draft(), drawn).verdict() == :worse
   }
 }
+
+test "sending a part back never looks like a gain, or like nothing" {
+  for slot in first_draft().slots {
+    expect forecast(first_draft(), :send_back([slot.id])).verdict() == :worse
+  }
+}

@@ -1,9 +1,10 @@
 // Things that a person can do to the week, for tests to draw at random.
 import ./calendar { Session }
-import ./changes { Change, Place }
+import ./changes { Change, Place, Share }
 import ./first_draft { first_draft }
 import ./moves { Direction, above, below, move_to, step }
 import ./outline { rows_of }
+import ./timetable { Slot }
 import ./week { Week }
 
 // Each number picks one of the rows, slots or places that the week has by then.
@@ -12,8 +13,25 @@ pub type Gesture =
   | press(row: u8, direction: Direction)
   | split(slot: u8, minutes: u8, session: Session, position: u8)
   | join(slot: u8, into: u8)
+  | send_back(row: u8)
+  | place(share: u8, portion: Portion, session: Session, position: u8)
+  | top_up(share: u8, into: u8)
 
-pub fn picked<T: Copy>(choices: [T], pick: u8) -> T { choices[pick % choices.size] }
+// How much is placed: all that's left of a work, all of a movement, or some of it.
+pub type Portion = work | movement | minutes(u8)
+
+pub fn Portion.of(self, shares: [Share], pick: u8) -> List<Share>? {
+  share = try picked(shares, pick)
+  match self {
+    :work => shares.filter(it => it.movement.work == share.movement.work)
+    :movement => [share]
+    :minutes(wanted) => [Share { ..share, minutes: 1 + wanted % share.minutes }]
+  }
+}
+
+pub fn picked<T: Copy>(choices: [T], pick: u8) -> T? {
+  if choices.is_empty() { none } else { choices[pick % choices.size] }
+}
 
 pub fn change_for(gesture: Gesture, week: Week) -> Change? {
   rows = rows_of(week.slots)
@@ -21,25 +39,35 @@ pub fn change_for(gesture: Gesture, week: Week) -> Change? {
   slots = rows.filter_map(row => row.slot())
   match gesture {
     :drop(pick, target, is_below) => {
-      over = picked(rows, target)
+      over = try picked(rows, target)
       place = if is_below and over.is_movable() { below(over, week.slots) } else { above(over) }
-      move_to(picked(movable, pick), place, week.slots)
+      move_to(try picked(movable, pick), place, week.slots)
     }
     :press(pick, direction) => {
-      row = picked(movable, pick)
+      row = try picked(movable, pick)
       move_to(row, try step(row, direction, rows), week.slots)
     }
-    :split(pick, minutes, session, position) => {
-      ids = slots.filter(slot => slot.session == session).map(slot => slot.id)
-      place = Place { session, before: ids.get(position % (ids.size + 1)) }
-      :split(picked(slots, pick).id, minutes % 45, place)
-    }
+    :split(pick, minutes, session, position) =>
+      :split((try picked(slots, pick)).id, minutes % 45, gap_in(session, position, slots))
     :join(pick, into) => {
-      slot = picked(slots, pick)
+      slot = try picked(slots, pick)
       others = slots.filter(other => other.movement == slot.movement and other != slot)
-      if others.is_empty() { none } else { :join(slot.id, picked(others, into).id) }
+      :join(slot.id, (try picked(others, into)).id)
+    }
+    :send_back(pick) => :send_back((try picked(movable, pick)).slot_ids())
+    :place(pick, portion, session, position) =>
+      :place(try portion.of(week.unplaced(), pick), gap_in(session, position, slots))
+    :top_up(pick, into) => {
+      share = try picked(week.unplaced(), pick)
+      parts = slots.filter(slot => slot.movement.id == share.movement.id)
+      :top_up(share, (try picked(parts, into)).id)
     }
   }
+}
+
+fn gap_in(session: Session, position: u8, slots: [Slot]) -> Place {
+  ids = slots.filter(slot => slot.session == session).map(slot => slot.id)
+  Place { session, before: ids.get(position % (ids.size + 1)) }
 }
 
 // The first draft, after those of the gestures that it doesn't refuse.

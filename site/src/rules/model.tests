@@ -2,6 +2,7 @@
 // the tables and `needs` with the real code, so keep it apart, however alike the two look.
 import ./calendar { Session }
 import ./calls { Activity, Call }
+import ./changes { Share }
 import ./outline { Level }
 import ./program { Program }
 import ./roster { Player }
@@ -66,15 +67,64 @@ pub fn Model.moved(self, span: Span, session: Session, at: Int) -> Model {
 // Returns none unless there's time on both sides.
 pub fn Model.split(self, slot: Slot, minutes: Int, session: Session, at: Int) -> Model? {
   if not (0 < minutes < slot.minutes) { return none }
-  var id = 1
-  while @slots().any(it => it.id == id) { id += 1 }
   var orders = @resized(slot, slot.minutes - minutes)
-  orders[Int(session)].insert(at, Slot { ..slot, id, minutes, session })
+  orders[Int(session)].insert(at, Slot { ..slot, id: @free_id(), minutes, session })
   Model { ..self, orders }
 }
 
+fn Model.free_id(self) -> Int {
+  var id = 1
+  while @slots().any(it => it.id == id) { id += 1 }
+  id
+}
+
+fn part_of(minutes: Int) -> Minutes {
+  if minutes > 90 { fail Refusal.too_long(minutes) }
+  minutes
+}
+
+// Each movement that has minutes in no session, work by work.
+pub fn Model.unplaced(self) -> List<Share> {
+  var shares = List<Share>()
+  for _, work in @program.works {
+    for id, movement in @program.movements {
+      var left: Int = movement.minutes
+      for order in @orders {
+        for slot in order {
+          if slot.movement.id == id { left -= slot.minutes }
+        }
+      }
+
+      if movement.work == work and left != 0 { shares.push(Share { movement, minutes: left }) }
+    }
+  }
+
+  shares
+}
+
+pub fn Model.sent_back(self, span: Span) -> Model {
+  var orders = @orders
+  orders[Int(span.session)].remove_range(span.from, span.until)
+  Model { ..self, orders }
+}
+
+pub fn Model.placed(self, shares: [Share], session: Session, at: Int) -> Model {
+  _ = part_of(shares.map(share => Int(share.minutes)).max() else 1)
+  var next = self
+  for i, share in shares {
+    slot = Slot { id: next.free_id(), movement: Frozen.of(share.movement), minutes: share.minutes, session }
+    next.orders[Int(session)].insert(at + i, slot)
+  }
+
+  next
+}
+
+pub fn Model.topped_up(self, minutes: Int, into: Slot) -> Model {
+  Model { ..self, orders: @resized(into, part_of(into.minutes + minutes)) }
+}
+
 pub fn Model.joined(self, slot: Slot, into: Slot) -> Model {
-  orders = @resized(into, into.minutes + slot.minutes)
+  orders = @resized(into, part_of(into.minutes + slot.minutes))
   Model { ..self, orders: orders.map(order => order.filter(it => it != slot)) }
 }
 
@@ -92,6 +142,10 @@ pub fn Model.each_minute(self, session: Session) -> List<Slot?> {
   }
 
   minutes
+}
+
+pub fn Model.rehearsed(self) -> Int {
+  Session.all.sum(session => @each_minute(session).count(it => it is not none))
 }
 
 // Every true reason to refuse this week.

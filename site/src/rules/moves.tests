@@ -1,28 +1,48 @@
 // Plays random gestures on the week and on a plain model, and compares the two.
 import ./first_draft { first_draft }
+import ./forecast { forecast }
 import ./gestures { Gesture, change_for, picked }
 import ./model { Model, Span }
 import ./outline { rows_of }
 import ./week { Week }
 
-// What the person asked for, whether or not it's allowed. It's none if it makes no sense.
+// What the person asked for, whether or not it's allowed. It's none if it makes no sense, and fails
+// if a part would be too long.
 fn asked(gesture: Gesture, model: Model) -> Model? {
   slots = model.slots()
   match gesture {
     :drop(pick, target, is_below) => {
-      over = picked(model.spans(), target)
+      span = picked(model.movable(), pick) else return model
+      over = picked(model.spans(), target) else return model
       at = if is_below and over.level is :work | :movement { over.until } else { over.from }
-      model.moved(picked(model.movable(), pick), over.session, at)
+      model.moved(span, over.session, at)
     }
-    :press(pick, direction) => stepped(model, picked(model.movable(), pick), direction)
+    :press(pick, direction) => {
+      span = picked(model.movable(), pick) else return model
+      stepped(model, span, direction)
+    }
     :split(pick, minutes, session, position) => {
-      at = position % (model.order(session).size + 1)
-      model.split(picked(slots, pick), minutes % 45, session, at)
+      slot = picked(slots, pick) else return model
+      model.split(slot, minutes % 45, session, position % (model.order(session).size + 1))
     }
     :join(pick, into) => {
-      slot = picked(slots, pick)
+      slot = picked(slots, pick) else return model
       others = slots.filter(other => other.movement == slot.movement and other != slot)
-      if others.is_empty() { model } else { model.joined(slot, picked(others, into)) }
+      part = picked(others, into) else return model
+      model.joined(slot, part)
+    }
+    :send_back(pick) => {
+      span = picked(model.movable(), pick) else return model
+      model.sent_back(span)
+    }
+    :place(pick, portion, session, position) => {
+      shares = portion.of(model.unplaced(), pick) else return model
+      model.placed(shares, session, position % (model.order(session).size + 1))
+    }
+    :top_up(pick, into) => {
+      share = picked(model.unplaced(), pick) else return model
+      part = picked(slots.filter(it => it.movement.id == share.movement.id), into) else return model
+      model.topped_up(share.minutes, part)
     }
   }
 }
@@ -46,8 +66,12 @@ fn stepped(model: Model, span: Span, direction: Direction) -> Model {
 // without a word if it asks for the week as it is.
 fn play_and_compare(gesture: Gesture, edit week: Week) {
   before = Model(week)
-  wanted = asked(gesture, before)
   offered = change_for(gesture, week)
+  wanted = asked(gesture, before) catch refusal {
+    expect offered is some(it) and forecast(week, it) == :refused(refusal)
+    return
+  }
+
   expect (offered is none) == (wanted == before)
 
   change = offered else return
@@ -58,9 +82,10 @@ fn play_and_compare(gesture: Gesture, edit week: Week) {
   }
 
   expect objections.is_empty() and Model(week) == wanted
+  expect week.unplaced() == wanted?.unplaced()
 }
 
-test "moves, splits and joins do what the model does" (gestures: [Gesture; 24]) {
+test "moving, splitting, joining, placing and sending back do what the model does" (gestures: [Gesture; 24]) {
   var week = first_draft()
   for gesture in gestures { play_and_compare(gesture, edit week) }
 }

@@ -3,8 +3,8 @@
 import json { Json }
 import ./calendar { Session }
 import ./calls
-import ./changes { Change, has_distinct_ids, minutes_of }
-import ./program { Program }
+import ./changes { Change, Share, has_distinct_ids, minutes_of, minutes_shared }
+import ./program { Movement, Program }
 import ./roster
 import ./saved_week { SavedWeek }
 import ./timetable { Slot, finish, times_in }
@@ -12,6 +12,7 @@ import ./timetable { Slot, finish, times_in }
 pub type Refusal =
   | soloist_away(session: Session)
   | overrun(session: Session, finish: Int, breaks: Int)
+  | too_long(minutes: Int)
   | senseless
 
 pub spec fn Refusal.is_true_of(self, program: Program, slots: [Slot]) -> Bool {
@@ -21,7 +22,17 @@ pub spec fn Refusal.is_true_of(self, program: Program, slots: [Slot]) -> Bool {
     :overrun(session, end, breaks) => end == finish(session, slots)
       and end > session.end
       and breaks == times_in(session, slots).count(it => it.follows_break)
-    :senseless => false
+    :too_long(_) | :senseless => false
+  }
+}
+
+pub spec fn Refusal.explains(self, change: Change, week: Week) -> Bool {
+  if change.applied_to(week.slots) is some(slots) and keeps_to(week.program, slots) {
+    @is_true_of(week.program, slots)
+  } else if change.overlong_part(week.slots) is some(minutes) {
+    self == :too_long(minutes)
+  } else {
+    self == :senseless
   }
 }
 
@@ -38,10 +49,11 @@ pub Week is StandIn {
   fn from_stand_in(take saved: SavedWeek) -> Week? { saved.restored() }
 }
 
-// Each slot has one of the program's movements, which has exactly the minutes that it's given.
+// Each slot has one of the program's movements, and none has more minutes than it's given. The rest
+// of its minutes are those that aren't yet placed.
 fn keeps_to(program: Program, slots: [Slot]) -> Bool {
   slots.all(slot => program.has(slot.movement))
-    and program.movements.all((_, movement) => minutes_of(movement, slots) == movement.minutes)
+    and program.movements.all((_, movement) => minutes_of(movement, slots) <= movement.minutes)
 }
 
 fn ends_on_time(slots: [Slot]) -> Bool {
@@ -53,12 +65,12 @@ fn has_soloist_when_needed(program: Program, slots: [Slot]) -> Bool {
 }
 
 pub spec fn can_be_held(program: Program, slots: [Slot]) -> Bool {
-  ends_on_time(slots) and has_soloist_when_needed(program, slots)
+  keeps_to(program, slots) and ends_on_time(slots) and has_soloist_when_needed(program, slots)
 }
 
 // Why these slots can't be the week, or none if they can.
 fn objection(program: Program, slots: [Slot]) -> Refusal? {
-  claim (result is none) == can_be_held(program, slots)
+  claim (result is none) == (ends_on_time(slots) and has_soloist_when_needed(program, slots))
   claim if result is some(refusal) { refusal.is_true_of(program, slots) }
 
   for slot in slots {
@@ -92,13 +104,7 @@ pub fn Week.apply(edit self, change: Change) {
   claim identical(@program, old @program)
 
   // The reason that's given is true.
-  claim if fails Refusal(refusal) {
-    if proposed is some(slots) {
-      refusal.is_true_of(@program, slots)
-    } else {
-      refusal == :senseless
-    }
-  }
+  claim if fails Refusal(refusal) { refusal.explains(change, old self) }
 
   claim never panics
 
@@ -107,10 +113,29 @@ pub fn Week.apply(edit self, change: Change) {
 
 // The slots that a change would leave. It fails if the change would be refused.
 pub fn Week.slots_after(self, change: Change) -> List<Slot> {
-  changed = change.applied_to(@slots) else fail Refusal.senseless
+  changed = change.applied_to(@slots) else {
+    if change.overlong_part(@slots) is some(minutes) { fail Refusal.too_long(minutes) }
+    fail Refusal.senseless
+  }
+
+  // Only these two could ask for minutes that the program doesn't have.
+  if change is :place(_, _) | :top_up(_, _) and not keeps_to(@program, changed) { fail Refusal.senseless }
   if objection(@program, changed) is some(refusal) { fail refusal }
   changed
 }
+
+// The minutes that are in no session, with one share for each movement, in program order.
+pub fn Week.unplaced(self) -> List<Share> {
+  var shares = List<Share>()
+  for movement in @program.in_order() {
+    minutes = movement.minutes - minutes_of(movement, @slots)
+    if minutes > 0 { shares.push(Share { movement, minutes }) }
+  }
+
+  shares
+}
+
+pub fn Week.unplaced_minutes(self) -> Int { @unplaced().sum(share => Int(share.minutes)) }
 
 // Whatever the week, nobody is called before a session opens or kept after it should end.
 pub proof fn calls_stay_in_hours(week: Week, session: Session, player: roster.Player) {

@@ -41,7 +41,7 @@ test "no part of the concerto goes where the soloist is away" {
 test "a saved week that breaks a rule isn't read" {
   saved = json.encode(first_draft())
   expect json.try_decode<Week>(saved) == first_draft()
-  expect json.try_decode<Week>(saved.replace(`"minutes":15`, `"minutes":10`)) is none
+  expect json.try_decode<Week>(saved.replace(`"minutes":15,"session"`, `"minutes":20,"session"`)) is none
   expect json.try_decode<Week>(saved.replace("thursday_evening", "monday_evening")) is none
   expect json.try_decode<Week>(saved.replace("thursday_afternoon", "thursday_evening")) is none
   expect json.try_decode<Week>(saved.replace(`"id":2,"movement"`, `"id":1,"movement"`)) is none
@@ -53,4 +53,20 @@ test "a saved week that has the largest id can still be split" {
   var week = json.decode<Week>(saved)
   week.apply(:split(7, 25, end_of(:monday_evening)))
   expect finish(:monday_evening, week.slots) == at(21, 30)
+}
+
+test "no more can be placed than is left" {
+  var week = first_draft()
+  week.apply(:send_back([6]))
+  before = copy week
+  share = week.unplaced()[0]
+  too_much = Share { ..share, minutes: 30 }
+  change: Change = each(
+    :place([too_much], end_of(:thursday_evening)),
+    :place([share, share], end_of(:thursday_evening)),
+    :top_up(too_much, 17),
+    :top_up(share, 5),
+  )
+  expect week.apply(change) fails Refusal.senseless
+  expect week == before and week.unplaced_minutes() == 25
 }

@@ -1,5 +1,6 @@
 // How the page writes times, and explains why a change was refused.
 import ./program { Soloist }
+import ./timetable { longest_stretch }
 import ./week { Refusal }
 
 // Such as "19:05".
@@ -20,6 +21,8 @@ pub fn reason(refusal: Refusal, soloist: Soloist) -> Text {
       counting = if breaks == 0 { "" } else { ", counting {breaks.with_noun("break", "breaks")}" }
       "{session.title()} would run {duration(finish - session.end)} past {clock(session.end)}{counting}."
     }
+    :too_long(minutes) =>
+      "A part of {minutes} min would have no break, so none may be longer than {longest_stretch} minutes."
     :senseless => "That doesn't fit the week as it is now."
   }
 }
