@@ -4,10 +4,11 @@ import browser
 import page
 import extra/sortable/dragging
 import ./plan
-import ./rules/changes { Place }
+import ./rules/changes { Change }
+import ./rules/entries { Entry, Target, landing }
 import ./rules/forecast { Forecast, forecast }
 import ./rules/moves
-import ./rules/outline { Row }
+import ./rules/timetable { Timed }
 
 // `inside` is the top of what a row holds.
 pub type Side = above | inside | below
@@ -24,7 +25,7 @@ pub live gesture = dragging.drag<Text>(
   on.cancel: let_go(),
 )
 
-pub live held: Row? = if @held_id is some(id) { plan.row(id) } else { none }
+pub live held: Entry? = if @held_id is some(id) { plan.entry(id) } else { none }
 
 // What a drop would do now. It's none if it would do nothing.
 pub live outcome = forecast_drop()
@@ -32,16 +33,32 @@ pub live outcome = forecast_drop()
 // The week as it would be after a drop, or else as it is.
 pub live preview = if @outcome is some(:allowed(week, _)) { week } else { plan.week }
 
-pub fn press(row: Row, event: PointerEvent) {
-  if row.is_movable() { @gesture.begin(row.id, event.handle) }
+// Where the row would start. It's none unless a drop would put it in a session.
+pub live lands_at: Timed? = if @outcome is some(:allowed(week, _))
+    and aimed_change() is some(change) {
+  landing(change, plan.week.slots, week.slots)
+} else {
+  none
 }
 
-// Where this row shows the line that marks the drop, if it does.
-pub fn marked_side(row: Row) -> Side? {
-  if @outcome is not none and @aim is some(aim) and aim.row_id == row.id { aim.side } else { none }
+pub fn press(row: Entry, event: PointerEvent) {
+  if row.is_movable() { @gesture.begin(row.id(), event.handle) }
 }
 
-pub fn carries(row: Row) -> Bool { @held_id is some(id) and (row.id == id or row.parent == id) }
+// Where this row shows the line that marks the drop, if it does. What's sent back goes in program
+// order, so that's marked at the heading.
+pub fn marked_side(row: Entry) -> Side? {
+  if @outcome is none { return none }
+  if row is :unplaced(_) {
+    return if not row.is_movable() and aimed_target() is some(:unplaced) { :inside } else { none }
+  }
+
+  if @aim is some(aim) and aim.row_id == row.id() { aim.side } else { none }
+}
+
+pub fn carries(row: Entry) -> Bool {
+  @held_id is some(id) and (row.id() == id or row.parent() == id)
+}
 
 fn lift(id: Str) {
   plan.select(id)
@@ -53,7 +70,7 @@ fn lift(id: Str) {
 fn follow() { @aim = aim_at(@gesture.pointer) }
 
 fn drop() {
-  if copy @held is some(row) and aimed_place() is some(place) { plan.move(row, place) }
+  if copy @held is some(row) and aimed_target() is some(target) { plan.move(row, target) }
   let_go()
 }
 
@@ -97,28 +114,28 @@ fn aim_at(point: dragging.Point) -> Aim? {
   }
 
   var nearest: Aim? = none
-  for row in plan.rows {
-    box = page.rect("[data-row={row.id}]") else continue
-    nearest = Aim { row_id: row.id, side: side_of(row, point.y < box.y + box.height / 2.0) }
+  for row in plan.all_rows {
+    box = page.rect("[data-row={row.id()}]") else continue
+    nearest = Aim { row_id: row.id(), side: side_of(row, point.y < box.y + box.height / 2.0) }
     if point.y < box.y + box.height { break }
   }
 
   nearest
 }
 
-fn side_of(row: Row, is_upper_half: Bool) -> Side {
+fn side_of(row: Entry, is_upper_half: Bool) -> Side {
   if not row.is_movable() { return :inside }
   if is_upper_half { return :above }
-  is_open = page.rect("[data-row={row.id}][aria-expanded=true]") is not none
+  is_open = page.rect("[data-row={row.id()}][aria-expanded=true]") is not none
   if is_open { :inside } else { :below }
 }
 
-fn aimed_place() -> Place? {
+fn aimed_target() -> Target? {
   aimed = try @aim
-  target = try plan.row(aimed.row_id)
-  if aimed.side == :below { moves.below(target, plan.week.slots) } else { moves.above(target) }
+  :placed(row) = (try plan.entry(aimed.row_id)) else return :unplaced
+  :at(if aimed.side == :below { moves.below(row, plan.week.slots) } else { moves.above(row) })
 }
 
-fn forecast_drop() -> Forecast? {
-  forecast(plan.week, try moves.move_to(try @held, try aimed_place(), plan.week.slots))
-}
+fn aimed_change() -> Change? { (try @held).moved_to(try aimed_target(), plan.week.slots) }
+
+fn forecast_drop() -> Forecast? { forecast(plan.week, try aimed_change()) }

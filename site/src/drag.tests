@@ -144,6 +144,8 @@ test "a row that's held at the edge scrolls the outline to the end of the week" 
   carry(tab, "movement-2", "movement-3", lower_half)
   tab.point_at(css(".board"), 150.0, tab.bounding_box(css(".board")).height - 3.0)
   wait(3s)
+  expect card(tab)[1] == "Not yet placed"
+  tab.point_at(helpers.row("movement-19"), 150.0, lower_half)
   tab.pointer_up()
   expect news(tab).starts_with("Moved Brahms II. Andante sostenuto to Friday morning at 11:50")
   expect tab.bounding_box(helpers.row("movement-2")).overlaps(tab.bounding_box(css(".board")))
@@ -156,4 +158,22 @@ test "a finger rests on a row to lift it" {
   tab.finger_move(helpers.row("movement-2"), 150.0, upper_half)
   tab.finger_up()
   expect total(tab) == "24 h" and tab.is_enabled("Undo")
+}
+
+test "a row is dragged to Not yet placed, which isn't colored as a gain, and back" {
+  tab = open_planner()
+  carry(tab, "movement-6", "unplaced", lower_half)
+  expect card(tab)
+    == ["Strauss Andante", "Not yet placed", "8 h 45 min less waiting, 3 calls dropped"]
+  expect tab.attribute(css(".drag-card [data-verdict]"), "data-verdict") == "worse"
+  expect tab.attribute(css("[data-drop]"), "data-row") == "unplaced"
+  tab.pointer_up()
+
+  carry(tab, "unplaced-movement-1", "unplaced", lower_half)
+  expect card(tab)[1] == "Stays where it is"
+  tab.point_at(helpers.row("movement-8"), 150.0, lower_half)
+  expect card(tab)[1..] == ["Tuesday afternoon at 15:40", "no change in waiting, 3 calls added"]
+  expect tab.texts(css(".calls h2")) == ["Calls for Tuesday afternoon"]
+  tab.pointer_up()
+  expect helpers.selection(tab) == "15:40 Andante" and helpers.unplaced(tab).is_empty()
 }

@@ -51,3 +51,15 @@ pub fn news(tab: BrowserTab) -> Text { tab.texts(css(".news")).join("") }
 pub fn selection(tab: BrowserTab) -> Text {
   tab.texts(css("[aria-selected=true] :is(.title, .start)")).reversed().join(" ")
 }
+
+// The works and movements under Not yet placed, each as "Andante, 25 of 45 min".
+pub fn unplaced(tab: BrowserTab) -> List<Text> {
+  cells = tab.texts(css("[data-row^=unplaced-] :is(.title, .minutes)"))
+  List.filled_by(cells.size / 2, i => "{cells[2 * i]}, {cells[2 * i + 1]}")
+}
+
+pub fn move_to(tab: BrowserTab, id: Str, destination: Str) {
+  select(tab, id)
+  tab.click("Move to…")
+  tab.click(css("[role=menuitem]", showing: destination))
+}

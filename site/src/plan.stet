@@ -8,9 +8,10 @@ import ./rules/advice { best_move }
 import ./rules/calls { total_waiting }
 import ./rules/changes { Change, Place }
 import ./rules/effect { Effect }
+import ./rules/entries { Entry, Target, entries_of, landing, unplaced_id, unplaced_title }
 import ./rules/first_draft { first_draft, matches_first_draft }
 import ./rules/moves { Direction }
-import ./rules/outline { Level, Row, row_id, rows_of }
+import ./rules/outline { rows_of }
 import ./rules/timetable { Slot, Timed, split_step }
 import ./rules/week { Week }
 import ./rules/words { clock, reason }
@@ -49,21 +50,24 @@ pub live is_save_unreadable =
   @saved.is_unreadable or (@saved.found is none and @inherited.is_unreadable)
 
 pub live is_first_draft = matches_first_draft(@week)
-pub live rows = rows_of(@week.slots)
+live rows = rows_of(@week.slots)
+pub live all_rows = entries_of(@rows, @week.unplaced())
 pub live waiting = total_waiting(@week.slots)
-pub live selected = row(@selected_id) else @rows[0]
+pub live selected = entry(@selected_id) else @all_rows[0]
 pub live can_undo = @history.can_undo()
 pub live can_redo = @history.can_redo()
 
-pub fn row(id: Str) -> Row? { @rows.first_where(it => it.id == id) }
+pub fn entry(id: Str) -> Entry? { @all_rows.first_where(it => it.id() == id) }
 
 pub fn select(id: Str) { @selected_id = id }
 
 pub fn step(direction: Direction) {
   if not @selected.is_movable() { return refuse("Days and sessions stay as they're booked.") }
-  place = moves.step(@selected, direction, @rows)
-    else return refuse("The week has no {direction.name} place.")
-  move(copy @selected, place)
+  :placed(row) =
+    copy @selected else return refuse("This isn't yet placed, so drag it or use Move to… instead.")
+  place =
+    moves.step(row, direction, @rows) else return refuse("The week has no {direction.name} place.")
+  move(:placed(row), :at(place))
 }
 
 pub fn begin_move() {
@@ -71,15 +75,15 @@ pub fn begin_move() {
   menus.open_menu("move-menu")
 }
 
-pub fn move(moved: Row, place: Place) {
-  change = moves.move_to(moved, place, @week.slots) else return
-  make(change, "Moved {moved.full_title()} to", moved.id, moved.level, moved.times[0].slot.id)
+pub fn move(moved: Entry, target: Target) {
+  change = moved.moved_to(target, @week.slots) else return
+  make(change, "Moved {moved.full_title()} to", moved)
 }
 
 pub fn make_best_move() {
   catch_up()
   if best_move(@week) is some(best) {
-    move(best.row, best.place)
+    move(:placed(best.row), :at(best.place))
   } else {
     @news = "No single move would cut the waiting without adding a call."
   }
@@ -98,8 +102,7 @@ pub fn split(slot: Slot, minutes: Int, place: Place) {
   if @splitting is none { return }
 
   deed = "Split {minutes} min of {slot.movement.full_title()} off to"
-  new_id = changes.next_id(@week.slots)
-  make(:split(slot.id, minutes, place), deed, row_id(:movement, slot.id), :movement, new_id)
+  make(:split(slot.id, minutes, place), deed, copy @selected)
   @splitting = none
 }
 
@@ -118,12 +121,19 @@ pub fn begin_join() {
 
 pub fn join(slot: Slot, into: Slot) {
   deed = "Joined {slot.movement.full_title()} on"
-  make(:join(slot.id, into.id), deed, row_id(:movement, slot.id), :movement, into.id)
+  make(:join(slot.id, into.id), deed, copy @selected)
 }
 
-// Makes a change to the row `changed_id`, or says why not. It then selects the row at `level` that
-// has the slot `slot_id`, and ends the sentence `deed` with where that slot is.
-fn make(change: Change, deed: Str, changed_id: Str, level: Level, slot_id: Int) {
+// Makes a change to a row, or says why not. It then selects the row where it lands, and ends the
+// sentence `deed` with where that is.
+fn make(change: Change, deed: Str, changed: Entry) {
+  // Another tab may have removed the row, and given its ids to something else.
+  catch_up()
+  is_current = entry(changed.id()) is some(it)
+    and it.slot_ids() == changed.slot_ids()
+    and it.movements() == changed.movements()
+  if not is_current { return refuse(reason(:senseless, @soloist)) }
+
   before = @saved.change(it => {
     unchanged = copy it
     it.apply(change)
@@ -132,15 +142,18 @@ fn make(change: Change, deed: Str, changed_id: Str, level: Level, slot_id: Int) 
     return refuse(reason(refusal, @soloist))
   }
 
-  effect = Effect.between(before.slots, @week.slots)
-  landed = @rows.first_where(it => it.level == level and it.slot_ids().has(slot_id))
-    else panic("every slot has its rows")
-  @selected_id = landed.id
-  record_step(Snapshot { week: before, selected_id: changed_id })
+  var destination = Text(unplaced_title)
+  if landing(change, before.slots, @week.slots) is some(timed) {
+    landed = @rows.first_where(it => it.level == changed.level() and it.times.has(timed))
+      else panic("every slot has its rows")
+    @selected_id = landed.id
+    destination = "{timed.slot.session.title()} at {clock(timed.start)}"
+  } else {
+    @selected_id = unplaced_id(changed.level(), changed.movements()[0])
+  }
 
-  // A work that lands after more of itself shares that row, which starts earlier.
-  timed = landed.times.first_where(it => it.slot.id == slot_id) else panic("the row has the slot")
-  @news = "{deed} {landed.session.title()} at {clock(timed.start)}: {effect.describe()}."
+  record_step(Snapshot { week: before, selected_id: changed.id() })
+  @news = "{deed} {destination}: {Effect.between(before.slots, @week.slots).describe()}."
   rescue_focus()
 }
 

@@ -120,6 +120,16 @@ test "whatever is done in a tab that slept, undoing it all leaves the other tab'
   expect tab.stored(:unsent, "week") == json.encode(theirs)
 }
 
+test "a row that another tab sent back while this one was asleep isn't moved" {
+  tab = open_planner()
+  var theirs = first_draft()
+  theirs.apply(:send_back([4]))
+  tab.store(:unsent, "week", json.encode(theirs), is_heard: false)
+  tab.click("Earlier")
+  expect tab.has_text(css(".toast"), "That doesn't fit the week as it is now.")
+  expect tab.stored(:unsent, "week") == json.encode(theirs)
+}
+
 test "a saved week that has more minutes than its program is set aside, and the page says so" {
   tab = open_planner()
   damaged = json.encode(first_draft()).replace(`"minutes":15,"session"`, `"minutes":20,"session"`)

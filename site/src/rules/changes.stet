@@ -60,7 +60,9 @@ pub fn has_distinct_ids(slots: [Slot]) -> Bool {
 pub fn Change.applied_to(self, slots: [Slot]) -> List<Slot>? {
   // No movement's slots lose or gain a minute, apart from those that are placed or sent back.
   claim if result is some(changed) {
-    every movement: Movement { minutes_of(movement, changed) == minutes_of(movement, slots) + @brings_in(movement, slots) }
+    every movement: Movement {
+      minutes_of(movement, changed) == minutes_of(movement, slots) + @brings_in(movement, slots)
+    }
   }
 
   claim if result is some(changed) and has_distinct_ids(slots) { has_distinct_ids(changed) }
@@ -247,7 +249,12 @@ fn new_slots(shares: [Share], session: Session, slots: [Slot]) -> List<Slot>? {
   var added = List<Slot>()
   for share in shares {
     minutes = try Minutes.of(share.minutes)
-    added.push(Slot { id: next_id(slots + added), movement: Frozen.of(share.movement), minutes, session })
+    added.push(Slot {
+      id: next_id(slots + added[..]),
+      movement: Frozen.of(share.movement),
+      minutes,
+      session,
+    })
   }
 
   added

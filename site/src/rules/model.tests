@@ -112,7 +112,13 @@ pub fn Model.placed(self, shares: [Share], session: Session, at: Int) -> Model {
   _ = part_of(shares.map(share => Int(share.minutes)).max() else 1)
   var next = self
   for i, share in shares {
-    slot = Slot { id: next.free_id(), movement: Frozen.of(share.movement), minutes: share.minutes, session }
+    slot = Slot {
+      id: next.free_id(),
+      movement: Frozen.of(share.movement),
+      minutes: share.minutes,
+      session,
+    }
+
     next.orders[Int(session)].insert(at + i, slot)
   }
 

@@ -85,7 +85,9 @@ fn play_and_compare(gesture: Gesture, edit week: Week) {
   expect week.unplaced() == wanted?.unplaced()
 }
 
-test "moving, splitting, joining, placing and sending back do what the model does" (gestures: [Gesture; 24]) {
+test "moving, splitting, joining, placing and sending back do what the model does" (
+  gestures: [Gesture; 24],
+) {
   var week = first_draft()
   for gesture in gestures { play_and_compare(gesture, edit week) }
 }

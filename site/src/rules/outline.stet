@@ -45,15 +45,6 @@ pub fn Row.slot(self) -> Slot? {
   if @level == :movement { @times[0].slot } else { none }
 }
 
-// A name that makes sense away from the outline.
-pub fn Row.full_title(self) -> Text {
-  match @level {
-    :session => @session.title()
-    :movement => @times[0].slot.movement.full_title()
-    :day | :work => @title
-  }
-}
-
 // Days and sessions are fixed by the hall's bookings.
 pub fn Row.is_movable(self) -> Bool { @level is :work | :movement }
 

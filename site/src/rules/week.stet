@@ -119,7 +119,10 @@ pub fn Week.slots_after(self, change: Change) -> List<Slot> {
   }
 
   // Only these two could ask for minutes that the program doesn't have.
-  if change is :place(_, _) | :top_up(_, _) and not keeps_to(@program, changed) { fail Refusal.senseless }
+  if change is :place(_, _) | :top_up(_, _) and not keeps_to(@program, changed) {
+    fail Refusal.senseless
+  }
+
   if objection(@program, changed) is some(refusal) { fail refusal }
   changed
 }

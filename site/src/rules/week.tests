@@ -41,7 +41,8 @@ test "no part of the concerto goes where the soloist is away" {
 test "a saved week that breaks a rule isn't read" {
   saved = json.encode(first_draft())
   expect json.try_decode<Week>(saved) == first_draft()
-  expect json.try_decode<Week>(saved.replace(`"minutes":15,"session"`, `"minutes":20,"session"`)) is none
+  expect json.try_decode<Week>(saved.replace(`"minutes":15,"session"`, `"minutes":20,"session"`))
+    is none
   expect json.try_decode<Week>(saved.replace("thursday_evening", "monday_evening")) is none
   expect json.try_decode<Week>(saved.replace("thursday_afternoon", "thursday_evening")) is none
   expect json.try_decode<Week>(saved.replace(`"id":2,"movement"`, `"id":1,"movement"`)) is none

@@ -21,8 +21,7 @@ pub fn reason(refusal: Refusal, soloist: Soloist) -> Text {
       counting = if breaks == 0 { "" } else { ", counting {breaks.with_noun("break", "breaks")}" }
       "{session.title()} would run {duration(finish - session.end)} past {clock(session.end)}{counting}."
     }
-    :too_long(minutes) =>
-      "A part of {minutes} min would have no break, so none may be longer than {longest_stretch} minutes."
+    :too_long(minutes) => "A part of {minutes} min would have no break, so none may be longer than {longest_stretch} minutes."
     :senseless => "That doesn't fit the week as it is now."
   }
 }

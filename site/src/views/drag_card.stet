@@ -2,9 +2,7 @@
 // the focus, so that no key reaches the outline or a button during the drag.
 import ../drag
 import ../plan
-import ../rules/outline { Row }
-import ../rules/timetable { times_in }
-import ../rules/week { Week }
+import ../rules/entries { unplaced_title }
 import ../rules/words { clock }
 
 pub view DragCard() {
@@ -20,17 +18,14 @@ pub view DragCard() {
   >
     <strong>{row.full_title()}</strong>
     if drag.outcome is some(outcome) {
-      if outcome is :allowed(week, _) and landing(row, week) is some(text) { <span>{text}</span> }
+      if drag.lands_at is some(timed) {
+        <span>"{timed.slot.session.title()} at {clock(timed.start)}"</span>
+      } else if outcome is :allowed(_, _) {
+        <span>{unplaced_title}</span>
+      }
       <span data-verdict={outcome.verdict().name}>{outcome.describe(plan.soloist)}</span>
     } else {
       <span class="muted">"Stays where it is"</span>
     }
   </div>
-}
-
-// Where and when the row starts in this week.
-fn landing(row: Row, week: Week) -> Text? {
-  slot = try week.slots.first_where(it => it.id == row.times[0].slot.id)
-  timed = try times_in(slot.session, week.slots).first_where(it => it.slot == slot)
-  "{slot.session.title()} at {clock(timed.start)}"
 }

@@ -2,7 +2,7 @@
 import ../drag
 import ../plan
 import ../rules/calendar { Session }
-import ../rules/outline { Row }
+import ../rules/entries { Entry }
 import ../rules/words { duration }
 import ./calls_panel { Calls }
 import ./lamps { Captions }
@@ -19,7 +19,7 @@ pub view Inspector() {
     <section>
       <details>
         <summary>"Each player in this row"</summary>
-        <Captions lamps={plan.selected.lamps}/>
+        <Captions lamps={plan.selected.lamps()}/>
       </details>
     </section>
   </aside>
@@ -27,12 +27,13 @@ pub view Inspector() {
 
 // During a drag, the session that the row would land in is shown too.
 fn sessions_to_show() -> List<Session> {
-  row = plan.selected
+  landing = drag.lands_at?.slot.session
+  :placed(row) = plan.selected else return Session.all.filter(session => landing == session)
   if row.level == :day { return row.session.day.sessions() }
-  landing = drag.preview.slots.first_where(slot => row.slot_ids().has(slot.id))?.session
   Session.all.filter(session => session == row.session or landing == session)
 }
 
-fn summary(row: Row) -> Text {
+fn summary(entry: Entry) -> Text {
+  :placed(row) = entry else return "{duration(entry.minutes())} in no session · nobody called"
   "{duration(row.minutes())} · {row.playing_count()} playing · {row.waiting_count()} waiting"
 }

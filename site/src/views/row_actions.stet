@@ -4,30 +4,44 @@ import widgets/menus
 import ../plan
 import ../rules/advice { best_place }
 import ../rules/calendar { Session }
+import ../rules/entries { Entry, Target, unplaced_title }
 import ../rules/forecast { forecast }
-import ../rules/outline { Row }
 import ../rules/timetable { Slot }
 import ../rules/words { clock }
 import ./choice { Choice }
 
-pub view RowActions(row: Row) {
+pub view RowActions(row: Entry) {
   <div class="actions">
     <button
       class="small"
       data-tip="Move earlier"
       data-tip-keys="Alt+↑"
+      disabled={row is :unplaced(_)}
       on.click={plan.step(:earlier)}
     >
       <Icon name={icons.arrow_up}/>"Earlier"
     </button>
-    <button class="small" data-tip="Move later" data-tip-keys="Alt+↓" on.click={plan.step(:later)}>
+    <button
+      class="small"
+      data-tip="Move later"
+      data-tip-keys="Alt+↓"
+      disabled={row is :unplaced(_)}
+      on.click={plan.step(:later)}
+    >
       <Icon name={icons.arrow_down}/>"Later"
     </button>
     <menus.Menu id="move-menu" class="small">
       view label() { "Move to…" }
       for session in Session.all {
-        if session != row.session { <Destination row={row} session={session}/> }
+        if row.session() != session {
+          <Destination
+            row={row}
+            title={session.title()}
+            target={:at(best_place(plan.week, session, row.whole()))}
+          />
+        }
       }
+      <Destination row={row} title={unplaced_title} target={:unplaced}/>
     </menus.Menu>
     if row.slot() is some(slot) {
       <button class="small" on.click={plan.begin_split()}>
@@ -38,11 +52,11 @@ pub view RowActions(row: Row) {
   </div>
 }
 
-view Destination(row: Row, session: Session) {
-  live place = best_place(plan.week, session, :move(row.slot_ids()))
+view Destination(row: Entry, title: Str, target: Target) {
+  change = row.moved_to(target, plan.week.slots) else return
 
-  <menus.MenuItem on.click={plan.move(row, @place)}>
-    <Choice title={session.title()} outcome={forecast(plan.week, :move(row.slot_ids(), @place))}/>
+  <menus.MenuItem on.click={plan.move(row, target)}>
+    <Choice title={title} outcome={forecast(plan.week, change)}/>
   </menus.MenuItem>
 }
 

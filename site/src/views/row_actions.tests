@@ -24,8 +24,10 @@ test "the menu says what each session would do, and moves a row past those that 
     "2 h 45 min less waiting",
     "The concerto needs Mira Castellan, who is away on Thursday evening.",
     "2 h 35 min less waiting",
+    "3 h less waiting",
   ]
   tab.press("end")
+  tab.press("up")
   tab.press("enter")
   expect news(tab)
     == "Moved Beethoven II. Larghetto to Friday morning at 11:50: 2 h 35 min less waiting."

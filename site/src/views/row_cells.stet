@@ -1,33 +1,36 @@
 // What one row of the outline shows.
 import icons { Icon }
 import ../plan
+import ../rules/entries { Entry }
 import ../rules/outline { Row }
 import ../rules/timetable { break_minutes }
 import ../rules/words { clock, duration, span }
 import ./lamps { Strip }
 
-pub view RowCells(row: Row) {
+pub view RowCells(row: Entry) {
   <div class="cells">
     <span class="what">
-      if row.level == :movement { <Icon name={icons.grip_vertical} class="grip"/> }
-      <span class="title">{row.title}</span>
-      if row.level == :session { <SessionNotes row={row}/> }
-      if row.is_movable() { <span class="minutes">{length(row)}</span> }
+      if row.level() == :movement { <Icon name={icons.grip_vertical} class="grip"/> }
+      <span class="title">{row.title()}</span>
+      if row is :placed(placed) and placed.level == :session { <SessionNotes row={placed}/> }
+      if row.is_movable() or row is :unplaced(_) { <span class="minutes">{length(row)}</span> }
     </span>
-    if row.is_movable() { <span class="start">{clock(row.times[0].start)}</span> }
-    <span class="sr-only">"{row.playing_count()} play, {row.waiting_count()} wait"</span>
-    <Strip lamps={row.lamps}/>
-    <span class="wait">
-      if row.waiting() > 0 { {duration(row.waiting())} }
-    </span>
+    if row is :placed(placed) {
+      if row.is_movable() { <span class="start">{clock(placed.times[0].start)}</span> }
+      <span class="sr-only">"{placed.playing_count()} play, {placed.waiting_count()} wait"</span>
+      <span class="wait">
+        if placed.waiting() > 0 { {duration(placed.waiting())} }
+      </span>
+    }
+    <Strip lamps={row.lamps()}/>
   </div>
 }
 
 // Such as "30 min", or "30 of 80 min" for a movement that's split.
-fn length(row: Row) -> Text {
-  whole = row.times[0].slot.movement.minutes
-  is_split = row.level == :movement and row.minutes() < whole
-  if is_split { "{row.minutes()} of {whole} min" } else { "{row.minutes()} min" }
+fn length(row: Entry) -> Text {
+  if row.minutes() == 0 { return "Nothing" }
+  whole = row.movement()?.minutes else return "{row.minutes()} min"
+  if row.minutes() < whole { "{row.minutes()} of {whole} min" } else { "{whole} min" }
 }
 
 view SessionNotes(row: Row) {

@@ -1,0 +1,52 @@
+// Minutes that aren't yet placed, as they're met on the page.
+import test_tabs { css }
+import ./helpers { move_to, news, open_planner, order, select, total, unplaced }
+
+with test_tabs
+
+test "parts that are sent back stand in program order, with one row for each movement" {
+  set_time_limit(120s)
+  tab = open_planner()
+  expect tab.texts(helpers.row("unplaced", ".minutes")) == ["Nothing"]
+  for id in ["work-7", "movement-6", "movement-17"] { move_to(tab, id, "Not yet placed") }
+  expect unplaced(tab) == [
+    "Strauss Serenade for 13 Winds, 45 min",
+    "Andante, 45 min",
+    "Ravel Mother Goose Suite, 70 min",
+    "II. Tom Thumb, 25 min",
+    "III. Laideronnette, 45 min",
+  ]
+  expect tab.count(css("[data-row^=unplaced] :is(.start, .lamp:not([data-glow=unlit]))")) == 0
+
+  move_to(tab, "unplaced-work-2", "Thursday evening")
+  expect news(tab).starts_with("Moved Ravel Mother Goose Suite to Thursday evening at 19:40")
+  expect order(tab, 14)[12..] == ["19:40 II. Tom Thumb", "20:20 III. Laideronnette"]
+  expect unplaced(tab).size == 2
+}
+
+test "sending back is amber in the menu, and Undo and Redo select the row" {
+  tab = open_planner()
+  select(tab, "movement-6")
+  tab.click("Move to…")
+  tab.click(css(".choice:has([data-verdict=worse])", showing: "Not yet placed"))
+  expect news(tab)
+    == "Moved Strauss Andante to Not yet placed: 8 h 45 min less waiting, 3 calls dropped."
+  tab.click("Undo")
+  expect helpers.selection(tab) == "14:15 Andante" and unplaced(tab).is_empty()
+  tab.click("Redo")
+  expect helpers.selection(tab) == "Andante" and unplaced(tab)[1] == "Andante, 25 of 45 min"
+}
+
+test "the arrows and the best move leave what's not yet placed alone" {
+  set_time_limit(120s)
+  tab = open_planner()
+  move_to(tab, "movement-6", "Not yet placed")
+  for key in ["alt+up", "alt+down"] {
+    tab.press_in(css("[role=tree]"), key)
+    expect tab.has_text(css(".toast"), "This isn't yet placed")
+    tab.click("Dismiss")
+  }
+
+  for _ in 0..6 { tab.press("alt+b") }
+  expect total(tab) == "Nobody waits" and unplaced(tab)[1..] == ["Andante, 25 of 45 min"]
+}
