@@ -56,7 +56,7 @@ view Page() {
       </tabs.Panel>
     </main>
     <News/>
-    if plan.splitting is some(slot) { <SplitDialog key={slot.id} slot={slot}/> }
+    if plan.splitting is some(row) { <SplitDialog key={row.id()} row={row}/> }
     <DragCard/>
     <toasts.ToastList/>
     <tooltips.Tooltips/>

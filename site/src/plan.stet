@@ -40,8 +40,8 @@ var history = undo.History<Step?>.new()
 // A sentence about the latest change.
 pub var news = ""
 
-// The slot that the person is being asked how to split.
-pub var splitting: Slot? = none
+// The row that the person is being asked how to split.
+pub var splitting: Entry? = none
 
 pub live week = @saved.value
 pub live soloist = @week.program.soloist
@@ -90,38 +90,41 @@ pub fn make_best_move() {
 }
 
 pub fn begin_split() {
-  slot = @selected.slot() else return refuse("Only a movement can be split.")
-  if slot.minutes < 2 * split_step { return refuse("This is too short to split.") }
-  @splitting = slot
+  if @selected.level() != :movement { return refuse("Only a movement can be split.") }
+  if @selected.minutes() < 2 * split_step { return refuse("This is too short to split.") }
+  @splitting = @selected
 }
 
 pub fn cancel_split() { @splitting = none }
 
-pub fn split(slot: Slot, minutes: Int, place: Place) {
+pub fn split(row: Entry, minutes: Int, place: Place) {
   catch_up()
   if @splitting is none { return }
 
-  deed = "Split {minutes} min of {slot.movement.full_title()} off to"
-  make(:split(slot.id, minutes, place), deed, copy @selected)
+  make(row.portion(minutes).to(place), "Split {minutes} min of {row.full_title()} off to", row)
   @splitting = none
 }
 
-// The rest of this slot's movement, in the outline's order.
-pub fn other_parts(slot: Slot) -> List<Timed> {
+// The parts in sessions that this movement's row could be joined to, in the outline's order.
+pub fn other_parts(row: Entry) -> List<Timed> {
+  id = row.movement()?.id
   @rows
-    .filter(it => it.slot() is some(other) and other.movement == slot.movement and other != slot)
+    .filter(it => it.slot() is some(slot) and slot.movement.id == id and it.id != row.id())
     .map(it => it.times[0])
 }
 
 pub fn begin_join() {
-  slot = @selected.slot() else return refuse("Only a movement can be joined.")
-  if other_parts(slot).is_empty() { return refuse("This movement has no other part.") }
+  movement = @selected.movement() else return refuse("Only a movement can be joined.")
+  if other_parts(@selected).is_empty() {
+    qualifier = if @selected.minutes() < movement.minutes { " in a session" } else { "" }
+    return refuse("This movement has no other part{qualifier}.")
+  }
+
   menus.open_menu("join-menu")
 }
 
-pub fn join(slot: Slot, into: Slot) {
-  deed = "Joined {slot.movement.full_title()} on"
-  make(:join(slot.id, into.id), deed, copy @selected)
+pub fn join(row: Entry, into: Slot) {
+  make(row.joined_to(into), "Joined {row.full_title()} on", row)
 }
 
 // Makes a change to a row, or says why not. It then selects the row where it lands, and ends the
@@ -203,7 +206,7 @@ pub fn start_over() {
 // saved anything, this runs `follow_other_tab`.
 fn catch_up() { @saved.read_again() }
 
-// Undo would erase the other tab's work, and the slot that was being split may have changed.
+// Undo would erase the other tab's work, and the row that was being split may have changed.
 fn follow_other_tab() {
   @history.clear()
   @latest = none

@@ -50,3 +50,24 @@ test "the arrows and the best move leave what's not yet placed alone" {
   for _ in 0..6 { tab.press("alt+b") }
   expect total(tab) == "Nobody waits" and unplaced(tab)[1..] == ["Andante, 25 of 45 min"]
 }
+
+test "minutes not yet placed can be split off to any session, and the rest joined to a part" {
+  tab = open_planner()
+  move_to(tab, "movement-7", "Not yet placed")
+  expect tab.is_disabled("Join…")
+  tab.click("Split…")
+  expect tab.texts(css(".shares p")) == ["20 min to move", "25 min left to place"]
+  expect tab.count(css("dialog input[type=radio]")) == 6
+  tab.click(css("input[value=friday_morning]"))
+  tab.click("Split")
+  expect news(tab)
+    == "Split 20 min of Ravel III. Laideronnette off to Friday morning at 10:00: no change in waiting."
+  expect unplaced(tab)[1] == "III. Laideronnette, 25 of 45 min"
+  tab.press("alt+j")
+  expect tab.has_text(css(".toast"), "This movement has no other part in a session.")
+
+  select(tab, "unplaced-movement-4")
+  tab.click("Join…")
+  tab.click(css("[role=menuitem]", showing: "Add to the 20 min on Friday morning"))
+  expect tab.texts(css("[aria-selected=true] .minutes")) == ["45 min"] and unplaced(tab).is_empty()
+}

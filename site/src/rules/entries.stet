@@ -1,7 +1,7 @@
 // The whole outline: the sessions' rows, and at their foot those of the minutes not yet placed.
 import ./advice { Transfer }
 import ./calendar { Session }
-import ./changes { Change, Place, Share, next_id }
+import ./changes { Change, Place, Share, ShareMinutes, next_id }
 import ./moves { move_to }
 import ./outline { Lamp, Level, Row }
 import ./program { Movement }
@@ -121,10 +121,6 @@ pub fn Entry.slot_ids(self) -> List<Int> {
   if self is :placed(row) { row.slot_ids() } else { [] }
 }
 
-pub fn Entry.slot(self) -> Slot? {
-  if self is :placed(row) { row.slot() } else { none }
-}
-
 // The movement that a movement's row stands for. Other rows have none.
 pub fn Entry.movement(self) -> Movement? {
   if @level() == :movement { @movements()[0] } else { none }
@@ -143,6 +139,22 @@ pub fn Entry.moved_to(self, target: Target, slots: [Slot]) -> Change? {
     (:placed(row), :unplaced) => :send_back(row.slot_ids())
     (:unplaced(row), :at(place)) => :place(row.shares, place)
     (:unplaced(_), :unplaced) => none
+  }
+}
+
+// Some of a movement's row, on its way to a session.
+pub fn Entry.portion(self, minutes: ShareMinutes) -> Transfer {
+  match self {
+    :placed(row) => :split(row.times[0].slot.id, minutes)
+    :unplaced(row) => :place([Share { ..row.shares[0], minutes }])
+  }
+}
+
+// Gives all of a movement's row to another of its parts.
+pub fn Entry.joined_to(self, into: Slot) -> Change {
+  match self {
+    :placed(row) => :join(row.times[0].slot.id, into.id)
+    :unplaced(row) => :top_up(row.shares[0], into.id)
   }
 }
 

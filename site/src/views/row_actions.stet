@@ -6,7 +6,6 @@ import ../rules/advice { best_place }
 import ../rules/calendar { Session }
 import ../rules/entries { Entry, Target, unplaced_title }
 import ../rules/forecast { forecast }
-import ../rules/timetable { Slot }
 import ../rules/words { clock }
 import ./choice { Choice }
 
@@ -43,11 +42,11 @@ pub view RowActions(row: Entry) {
       }
       <Destination row={row} title={unplaced_title} target={:unplaced}/>
     </menus.Menu>
-    if row.slot() is some(slot) {
+    if row.level() == :movement {
       <button class="small" on.click={plan.begin_split()}>
         <Icon name={icons.scissors}/>"Split…"
       </button>
-      <JoinMenu slot={slot}/>
+      <JoinMenu row={row}/>
     }
   </div>
 }
@@ -60,16 +59,16 @@ view Destination(row: Entry, title: Str, target: Target) {
   </menus.MenuItem>
 }
 
-view JoinMenu(slot: Slot) {
-  live other_parts = plan.other_parts(slot)
+view JoinMenu(row: Entry) {
+  live other_parts = plan.other_parts(row)
 
   <menus.Menu id="join-menu" class="small" disabled={@other_parts.is_empty()}>
     view label() { <Icon name={icons.merge}/>"Join…" }
     for part in @other_parts key part.slot.id {
-      <menus.MenuItem on.click={plan.join(slot, part.slot)}>
+      <menus.MenuItem on.click={plan.join(row, part.slot)}>
         <Choice
           title="Add to the {part.slot.minutes} min on {part.slot.session.title()} at {clock(part.start)}"
-          outcome={forecast(plan.week, :join(slot.id, part.slot.id))}
+          outcome={forecast(plan.week, row.joined_to(part.slot))}
         />
       </menus.MenuItem>
     }

@@ -4,39 +4,41 @@ import ../plan
 import ../rules/advice { best_place }
 import ../rules/calendar { Session }
 import ../rules/changes { Place }
+import ../rules/entries { Entry }
 import ../rules/forecast { Forecast, forecast }
-import ../rules/timetable { Slot, split_step }
+import ../rules/timetable { longest_stretch, split_step }
 import ./choice { Choice }
 
 data Offer { place: Place, outcome: Forecast }
 
-fn offers_for(slot: Slot, minutes: Int) -> List<Offer> {
-  others = Session.all.filter(session => session != slot.session)
+fn offers_for(row: Entry, minutes: Int) -> List<Offer> {
+  others = Session.all.filter(session => row.session() != session)
   others.map(session => {
-    place = best_place(plan.week, session, :split(slot.id, minutes))
-    Offer { place, outcome: forecast(plan.week, :split(slot.id, minutes, place)) }
+    place = best_place(plan.week, session, row.portion(minutes))
+    Offer { place, outcome: forecast(plan.week, row.portion(minutes).to(place)) }
   })
 }
 
-pub view SplitDialog(slot: Slot) {
-  var minutes: Int = slot.minutes / (2 * split_step) * split_step
+pub view SplitDialog(row: Entry) {
+  var minutes: Int = min(row.minutes() / (2 * split_step) * split_step, longest_stretch)
   var session: Session? = none
-  live offers = offers_for(slot, @minutes)
+  live whereabouts: Text = if row.session() is some(it) { "on {it.title()}" } else { "to place" }
+  live offers = offers_for(row, @minutes)
   live accepted = @offers.first_where(
     offer => @session == offer.place.session and offer.outcome is :allowed(_, _)
   )
 
   <dialog.Dialog aria-label="Split a movement" on.close={plan.cancel_split()}>
-    <form on.submit={if @accepted is some(offer) { plan.split(slot, @minutes, offer.place) }}>
-      <h2>"Split {slot.movement.full_title()}"</h2>
+    <form on.submit={if @accepted is some(offer) { plan.split(row, @minutes, offer.place) }}>
+      <h2>"Split {row.full_title()}"</h2>
       <div class="shares">
         <p><strong>"{@minutes} min"</strong>" to move"</p>
-        <p><strong>"{slot.minutes - @minutes} min"</strong>" left on {slot.session.title()}"</p>
+        <p><strong>"{row.minutes() - @minutes} min"</strong>" left {@whereabouts}"</p>
         <input
           type="range"
           aria-label="Minutes to move"
           min={split_step}
-          max={slot.minutes - split_step}
+          max={row.minutes() - split_step}
           step={split_step}
           value={edit @minutes}
         />
