@@ -5,8 +5,6 @@ import widgets/tooltips
 import ./commands
 import ./drag
 import ./plan
-import ./rules/calls { total_waiting }
-import ./rules/words { duration }
 import ./screen { Screen }
 import ./views/board { Board }
 import ./views/drag_card { DragCard }
@@ -15,6 +13,7 @@ import ./views/lamps { Legend }
 import ./views/sheet { Sheet }
 import ./views/split_dialog { SplitDialog }
 import ./views/toolbar { Toolbar }
+import ./views/totals { Total, Unplaced }
 
 view Page() {
   var listener = shortcuts.Listener()
@@ -28,6 +27,7 @@ view Page() {
         <h1>"Rehearsal Order Planner"</h1>
         <p>"Drag a movement or a whole work, and put out the amber lamps."</p>
       </hgroup>
+      <Unplaced week={drag.preview}/>
       <Total/>
     </header>
     if plan.is_save_unreadable {
@@ -61,21 +61,6 @@ view Page() {
     <toasts.ToastList/>
     <tooltips.Tooltips/>
   </div>
-}
-
-view Total() {
-  live waiting = total_waiting(drag.preview.slots)
-
-  <p class="total" class.nobody={@waiting == 0}>
-    if drag.outcome is some(:allowed(_, _)) {
-      "If you drop it here"
-    } else {
-      "Total waiting, all players"
-    }
-    <strong>
-      if @waiting == 0 { "Nobody waits" } else { {duration(@waiting)} }
-    </strong>
-  </p>
 }
 
 view News() {

@@ -43,6 +43,7 @@ test "taking the best move each time ends with nobody waiting" {
   expect tab.count(css(".board [data-glow=waiting]")) > 0
   for _ in 0..7 { tab.press("alt+b") }
   expect helpers.total(tab) == "Nobody waits" and tab.is_disabled("Make the best move")
+  expect tab.is_visible(css(".total.nobody"))
   expect tab.count(css(".board [data-glow=waiting]")) == 0
 }
 

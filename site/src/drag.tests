@@ -1,5 +1,8 @@
+import json
 import test_tabs { BrowserTab, css, wait }
 import ./helpers { news, open_planner, order, total }
+import ./rules/advice { best_move }
+import ./rules/first_draft { first_draft }
 
 with test_tabs
 
@@ -176,4 +179,28 @@ test "a row is dragged to Not yet placed, which isn't colored as a gain, and bac
   expect tab.texts(css(".calls h2")) == ["Calls for Tuesday afternoon"]
   tab.pointer_up()
   expect helpers.selection(tab) == "15:40 Andante" and helpers.unplaced(tab).is_empty()
+}
+
+test "the masthead gives the calls that a drag adds, and isn't green even if nobody would wait" {
+  var week = first_draft()
+  while best_move(week) is some(best) { week.apply(:move(best.row.slot_ids(), best.place)) }
+  tab = open_planner()
+  tab.store(:unsent, "week", json.encode(week))
+  expect tab.is_visible(css(".total.nobody"))
+  carry(tab, "movement-5", "movement-15", lower_half)
+  expect total(tab) == "Nobody waits" and not tab.is_visible(css(".total.nobody"))
+  expect tab.texts(css(".total [data-verdict=worse]")) == ["With 1 call added"]
+}
+
+test "the outline holds still while the masthead previews minutes not yet placed" {
+  set_time_limit(120s)
+  tab = open_planner()
+  for width in [1440, 780, 390, 320] {
+    tab.resize(width, 3600)
+    top = tab.bounding_box(css(".board")).y
+    carry(tab, "work-1", "unplaced", lower_half)
+    expect tab.is_visible("1 h 50 min not yet placed") and tab.bounding_box(css(".board")).y == top
+    tab.press("escape")
+    tab.pointer_up()
+  }
 }

@@ -37,7 +37,7 @@ test "sending back is amber in the menu, and Undo and Redo select the row" {
   expect helpers.selection(tab) == "Andante" and unplaced(tab)[1] == "Andante, 25 of 45 min"
 }
 
-test "the arrows and the best move leave what's not yet placed alone" {
+test "the arrows and the best move leave what's not yet placed, and the page says how much" {
   set_time_limit(120s)
   tab = open_planner()
   move_to(tab, "movement-6", "Not yet placed")
@@ -49,6 +49,20 @@ test "the arrows and the best move leave what's not yet placed alone" {
 
   for _ in 0..6 { tab.press("alt+b") }
   expect total(tab) == "Nobody waits" and unplaced(tab)[1..] == ["Andante, 25 of 45 min"]
+  expect tab.texts(css(".masthead .unplaced")) == ["25 min not yet placed"]
+  expect not tab.is_visible(css(".total.nobody"))
+
+  tab.click("Call sheet")
+  for is_printing in [true, false] {
+    tab.set_printing(is_printing)
+    expect tab.is_visible(css(".call-sheet .unplaced", text: "25 min not yet placed"))
+  }
+
+  tab.click("Running order")
+  move_to(tab, "movement-17", "Not yet placed")
+  expect unplaced(tab)[1..] == ["Andante, 45 min"]
+  tab.click("Start over")
+  expect not tab.is_visible(css(".unplaced"))
 }
 
 test "minutes not yet placed can be split off to any session, and the rest joined to a part" {

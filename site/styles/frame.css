@@ -1,14 +1,17 @@
 /* The masthead, and the frame that fills the window. In a short window, the page scrolls. */
 .app { display: flex; flex-direction: column; height: 100dvh; min-height: 26rem; background: var(--hall); }
 
-.masthead { display: flex; align-items: center; gap: 0.5rem 2rem; padding: 0.9rem 1.25rem 0.4rem; }
-.masthead hgroup { margin-right: auto; }
+/* Its height holds still whatever a drag previews, or the rows would shift under the pointer. */
+.masthead { display: flex; align-items: center; gap: 1rem; padding: 0.9rem 1.25rem 0.4rem; white-space: nowrap; }
+.masthead hgroup { min-width: 0; margin-right: auto; }
+.masthead hgroup > * { overflow: hidden; text-overflow: ellipsis; }
 .masthead h1 { margin: 0; color: var(--brass); font-size: 1.6rem; font-weight: 500; }
 .masthead p { margin: 0; }
 
 .total { display: grid; justify-items: end; color: var(--muted-foreground); font-size: 0.8rem; }
 .total strong { color: var(--waiting); font-size: 2rem; font-weight: 600; font-variant-numeric: tabular-nums; line-height: 1.1; text-shadow: 0 0 18px #ffa51f55; white-space: nowrap; }
 .total.nobody strong { color: var(--playing); text-shadow: 0 0 18px #3fd68066; }
+.unplaced { width: fit-content; padding: 0.1rem 0.7rem; border: 1px solid; border-radius: 1rem; color: var(--waiting); font-size: 0.85rem; font-weight: 600; white-space: nowrap; }
 
 .bar { display: flex; flex-wrap: wrap; align-items: center; gap: 0.4rem 1.5rem; padding: 0.25rem 1.25rem 0.5rem; border-bottom: 1px solid var(--rule); }
 .desk { display: flex; flex: 1; min-width: 0; min-height: 0; margin: 0; padding: 0; }

@@ -5,6 +5,7 @@ import ../plan
 import ../rules/calendar { Session }
 import ../rules/call_sheet { Line, heading, lines_of, off }
 import ../rules/words { duration }
+import ./totals { Unplaced }
 
 fn columns() -> List<data_table.Column> {
   [column("name", "Player", width: 140), column("chair", "Chair", width: 165)]
@@ -30,6 +31,7 @@ pub view Sheet() {
       <data_table.Search table={@table}/>
       <button class="end" on.click={Window.print()}><Icon name={icons.printer}/>"Print"</button>
     </div>
+    <Unplaced week={plan.week}/>
     <data_table.Table table={@table} label="Calls for the week" class="sheet-table">
       view cell(line, field) { <Cell line={line} field={field}/> }
     </data_table.Table>
