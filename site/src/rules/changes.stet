@@ -1,5 +1,6 @@
 // What rearranging does to the slots. week.stet decides whether it's allowed.
 import ./calendar { Session }
+import ./free_id { lowest_free }
 import ./program { Movement, most_minutes }
 import ./timetable { Minutes, Slot, longest_stretch, order_in }
 
@@ -159,16 +160,7 @@ fn position(slots: [Slot], id: Int?) -> Size? { slots.find_where(slot => slot.id
 pub fn next_id(slots: [Slot]) -> Int {
   claim every slot in slots { slot.id != result }
 
-  ids = slots.map(slot => slot.id).sorted()
-  var free = 1
-  for at, id in ids {
-    invariant free <= at + 1
-    invariant every seen in ids[..at] { seen != free }
-
-    if id == free { free += 1 }
-  }
-
-  free
+  lowest_free(slots.map(slot => slot.id))
 }
 
 fn moved(slots: [Slot], ids: [Int], to: Place) -> List<Slot> {

@@ -1,9 +1,12 @@
 // Things that a person can do to the week, for tests to draw at random.
 import ./calendar { Session }
 import ./changes { Change, Place, Share }
+import ./edits { Edit }
 import ./first_draft { first_draft }
 import ./moves { Direction, above, below, move_to, step }
 import ./outline { rows_of }
+import ./program { Movement, Program, Soloist, Work }
+import ./roster { Part }
 import ./timetable { Slot }
 import ./week { Week }
 
@@ -16,6 +19,48 @@ pub type Gesture =
   | send_back(row: u8)
   | place(share: u8, portion: Portion, session: Session, position: u8)
   | top_up(share: u8, into: u8)
+  | revise(Revision)
+
+// An edit to the program. All that it adds has one title, and has to stay distinct.
+pub type Revision =
+  | add_work
+  | rename_work(work: u8)
+  | remove_work(work: u8)
+  | add_movement(work: u8, steps: u8, parts: [Part; 3])
+  | change_movement(movement: u8, steps: u8?, part: Part?, has_soloist: Bool)
+  | remove_movement(movement: u8)
+  | set_away([Session; 2])
+
+// Most are short, so that they cut as often as they add.
+fn length_for(steps: u8) -> Int {
+  5 + 5 * Int(if steps < 200 { steps % 12 } else { steps - 196 })
+}
+
+pub fn Revision.edit_to(self, program: Program) -> Edit? {
+  works = program.works.values()
+  match self {
+    :add_work => :put_work(Work { id: program.new_work_id(), composer: "Anon", title: "Air" })
+    :rename_work(pick) =>
+      :put_work(Work { ..(try picked(works, pick)), composer: "Anon", title: "Air" })
+    :remove_work(pick) => :remove_work(try picked(works, pick))
+    :add_movement(pick, steps, parts) => :put_movement(Movement {
+      id: program.new_movement_id(),
+      work: try picked(works, pick),
+      title: "Air",
+      minutes: length_for(steps),
+      scoring: parts.map(part => part),
+    })
+    :change_movement(pick, steps, part, has_soloist) => {
+      var movement = try picked(program.in_order(), pick)
+      if steps is some(it) { movement.minutes = length_for(it) }
+      if part is some(it) { movement.scoring = [it] }
+      if has_soloist { movement.scoring = movement.scoring + [:soloist] }
+      :put_movement(movement)
+    }
+    :remove_movement(pick) => :remove_movement(try picked(program.in_order(), pick))
+    :set_away(away) => :set_soloist(Soloist { ..program.soloist, away: away.map(it => it) })
+  }
+}
 
 // How much is placed: all that's left of a work, all of a movement, or some of it.
 pub type Portion = work | movement | minutes(u8)
@@ -62,6 +107,7 @@ pub fn change_for(gesture: Gesture, week: Week) -> Change? {
       parts = slots.filter(slot => slot.movement.id == share.movement.id)
       :top_up(share, (try picked(parts, into)).id)
     }
+    :revise(_) => none
   }
 }
 
@@ -74,6 +120,10 @@ fn gap_in(session: Session, position: u8, slots: [Slot]) -> Place {
 pub fn played(gestures: [Gesture]) -> Week {
   var week = first_draft()
   for gesture in gestures {
+    if gesture is :revise(revision) and revision.edit_to(week.program) is some(it) {
+      _ = week.adopt(it.applied_to(week.program))
+    }
+
     change = change_for(gesture, week) else continue
     week.apply(change) catch _ { continue }
   }

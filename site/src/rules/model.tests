@@ -102,6 +102,36 @@ pub fn Model.unplaced(self) -> List<Share> {
   shares
 }
 
+// The week after an edit to its program, which takes each minute that's cut off the week's end.
+pub fn Model.revised(self, program: Program) -> Model {
+  var left = Map.of(@slots(), slot => (slot.id, Int(slot.minutes)))
+  unplaced = @unplaced()
+  for id, movement in @program.movements {
+    var to_cut = movement.minutes - (program.movements.get(id)?.minutes else 0)
+    to_cut -= unplaced.sum(it => if it.movement.id == id { it.minutes } else { 0 })
+    for slot in reverse @slots() {
+      while slot.movement.id == id and to_cut > 0 and left[slot.id] > 0 {
+        left[slot.id] -= 1
+        to_cut -= 1
+      }
+    }
+  }
+
+  var orders = List.filled(Session.all.size, List<Slot>())
+  for slot in @slots() {
+    if left[slot.id] == 0 { continue }
+    movement = program.movements[slot.movement.id]
+    if movement.scoring.has(:soloist) and program.soloist.away.has(slot.session) { continue }
+    orders[Int(slot.session)].push(Slot {
+      ..slot,
+      movement: Frozen.of(movement),
+      minutes: left[slot.id],
+    })
+  }
+
+  Model { program, orders }
+}
+
 pub fn Model.sent_back(self, span: Span) -> Model {
   var orders = @orders
   orders[Int(span.session)].remove_range(span.from, span.until)

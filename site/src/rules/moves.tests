@@ -1,7 +1,7 @@
 // Plays random gestures on the week and on a plain model, and compares the two.
 import ./first_draft { first_draft }
 import ./forecast { forecast }
-import ./gestures { Gesture, change_for, picked }
+import ./gestures { Gesture, Revision, change_for, picked, played }
 import ./model { Model, Span }
 import ./outline { rows_of }
 import ./week { Week }
@@ -44,6 +44,7 @@ fn asked(gesture: Gesture, model: Model) -> Model? {
       part = picked(slots.filter(it => it.movement.id == share.movement.id), into) else return model
       model.topped_up(share.minutes, part)
     }
+    :revise(_) => model
   }
 }
 
@@ -62,9 +63,27 @@ fn stepped(model: Model, span: Span, direction: Direction) -> Model {
   }
 }
 
+fn revise_and_compare(revision: Revision, edit week: Week) {
+  program = (revision.edit_to(week.program) else return).applied_to(week.program)
+  wanted = Model(week).revised(program)
+  _ = week.adopt(program)
+  expect Model(week) == wanted and wanted.objections().is_empty()
+  expect week.unplaced() == wanted.unplaced()
+}
+
+test "edits to a rearranged week do what the model does" (
+  gestures: [Gesture; 12],
+  revisions: [Revision; 8],
+) {
+  var week = played(gestures)
+  for revision in revisions { revise_and_compare(revision, edit week) }
+}
+
 // A gesture does just what was asked, or is refused for a true reason. It's only passed over
 // without a word if it asks for the week as it is.
 fn play_and_compare(gesture: Gesture, edit week: Week) {
+  if gesture is :revise(revision) { return revise_and_compare(revision, edit week) }
+
   before = Model(week)
   offered = change_for(gesture, week)
   wanted = asked(gesture, before) catch refusal {

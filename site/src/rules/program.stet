@@ -1,6 +1,7 @@
 // The concert's program: its works, each movement's minutes and instruments, and its soloist.
 import json { Json }
 import ./calendar { Session }
+import ./free_id { lowest_free }
 import ./roster { Part, Player }
 
 pub const minutes_step = 5
@@ -51,6 +52,16 @@ pub fn Program.put_movement(edit self, movement: Movement) {
 
   @movements[movement.id] = movement
 }
+
+pub fn Program.remove_work(edit self, id: Int) {
+  @works.retain((key, _) => key != id)
+  @movements.retain((_, movement) => movement.work.id != id)
+}
+
+pub fn Program.remove_movement(edit self, id: Int) { @movements.retain((key, _) => key != id) }
+
+pub fn Program.new_work_id(self) -> Int { lowest_free(@works.keys()) }
+pub fn Program.new_movement_id(self) -> Int { lowest_free(@movements.keys()) }
 
 pub fn Program.has(self, movement: Movement) -> Bool { @movements.get(movement.id) == movement }
 

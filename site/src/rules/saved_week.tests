@@ -1,5 +1,6 @@
 import ./changes { Place }
 import ./first_draft { first_draft }
+import ./gestures { Gesture, played }
 
 // The page wrote this before the program could be edited.
 pub const week_without_program: Str = embed "week_without_program.json"
@@ -22,4 +23,10 @@ test "a saved program that breaks a rule isn't read" {
     (`"away":[`, `"away":["friday_morning",`),
   )
   expect saved.contains(sound) and json.try_decode<Week>(saved.replace(sound, damaged)) is none
+}
+
+test "any week reads back as it was saved, in the same order" (gestures: [Gesture; 24]) {
+  week = played(gestures)
+  read_back = json.decode<Week>(json.encode(week))
+  expect read_back == week and read_back.program.in_order() == week.program.in_order()
 }

@@ -5,6 +5,7 @@ import ./calendar { Session }
 import ./calls
 import ./changes { Change, Share, has_distinct_ids, minutes_of, minutes_shared }
 import ./program { Movement, Program }
+import ./refit { cut_to }
 import ./roster
 import ./saved_week { SavedWeek }
 import ./timetable { Slot, finish, times_in }
@@ -125,6 +126,15 @@ pub fn Week.slots_after(self, change: Change) -> List<Slot> {
 
   if objection(@program, changed) is some(refusal) { fail refusal }
   changed
+}
+
+// Takes an edited program. Returns the parts that had to be sent back, since they need the soloist
+// while the soloist is away.
+pub fn Week.adopt(edit self, program: Program) -> List<Slot> {
+  cut = cut_to(program, @slots)
+  @program = program
+  @slots = cut.filter(slot => not program.soloist.misses(slot.movement, slot.session))
+  cut.filter(slot => program.soloist.misses(slot.movement, slot.session))
 }
 
 // The minutes that are in no session, with one share for each movement, in program order.

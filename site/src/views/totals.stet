@@ -28,5 +28,7 @@ pub view Total() {
 pub view Unplaced(week: Week) {
   live minutes = week.unplaced_minutes()
 
-  if @minutes > 0 { <div class="unplaced">"{duration(@minutes)} not yet placed"</div> }
+  if @minutes > 0 {
+    <div class="unplaced">"{duration(@minutes)} not yet placed"</div>
+  }
 }
