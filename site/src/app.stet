@@ -10,6 +10,7 @@ import ./views/board { Board }
 import ./views/drag_card { DragCard }
 import ./views/inspector { Inspector }
 import ./views/lamps { Legend }
+import ./views/program_tab { ProgramTab }
 import ./views/sheet { Sheet }
 import ./views/split_dialog { SplitDialog }
 import ./views/toolbar { Toolbar }
@@ -47,11 +48,15 @@ view Page() {
       if screen.showing == :order { <Legend/> }
       <Toolbar/>
     </div>
+    if plan.week.program.works.is_empty() and screen.showing != :program {
+      <p class="alert">"The program has no works. To add one, open the Program tab and choose Add a work."</p>
+    }
     <main class="desk">
       <tabs.Panel id="screens" class="desk">
         match screen.showing {
           :order => { <Board/><Inspector/> }
           :sheet => <Sheet/>
+          :program => <ProgramTab/>
         }
       </tabs.Panel>
     </main>

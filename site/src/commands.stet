@@ -22,7 +22,7 @@ pub fn run(command: Command) {
   if drag.gesture.is_lifted { return }
 
   // A row that can't be seen isn't moved.
-  if screen.showing == :sheet and command is not :best_move | :undo | :redo { return }
+  if screen.showing != :order and command is not :best_move | :undo | :redo { return }
 
   match command {
     :earlier => plan.step(:earlier)

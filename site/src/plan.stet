@@ -7,6 +7,7 @@ import widgets/toasts
 import ./rules/advice { best_move }
 import ./rules/calls { total_waiting }
 import ./rules/changes { Change, Place }
+import ./rules/edits { Edit, why_sent_back }
 import ./rules/effect { Effect }
 import ./rules/entries { Entry, Target, entries_of, landing, unplaced_id, unplaced_title }
 import ./rules/first_draft { first_draft, matches_first_draft }
@@ -158,6 +159,45 @@ fn make(change: Change, deed: Str, changed: Entry) {
   record_step(Snapshot { week: before, selected_id: changed.id() })
   @news = "{deed} {destination}: {Effect.between(before.slots, @week.slots).describe()}."
   rescue_focus()
+}
+
+pub fn revise(revision: Edit) {
+  // An edit names things by their ids, so it's only made to the program that it was meant for.
+  seen = copy @week.program
+  catch_up()
+  if @week.program != seen {
+    @news = "The program was changed in another tab, so this edit wasn't made."
+    return
+  }
+
+  edited = revision.applied_to(seen)
+  if edited == seen { return }
+
+  (before, rows_before) = (copy @week, copy @all_rows)
+  sent_back = @saved.change(it => it.adopt(edited))
+  changed_id = row_edited(rows_before, revision, sent_back)
+  @selected_id = row_edited(@all_rows, revision, sent_back)
+  record_step(Snapshot { week: before, selected_id: changed_id })
+
+  @news = "{revision.deed(seen)}: {Effect.between(before.slots, @week.slots).describe()}."
+  if why_sent_back(sent_back, @soloist) is some(why) { @news += " {why}" }
+  rescue_focus()
+}
+
+// The id of the last of these rows that an edit is about, since that's where minutes come and go.
+// If there's none, it's the selected one.
+fn row_edited(among: [Entry], revision: Edit, sent_back: [Slot]) -> Text {
+  for row in reverse among {
+    is_edited = match revision {
+      :put_work(it) | :remove_work(it) => row.level() == :work and row.movements()[0].work.id == it.id
+      :put_movement(it) | :remove_movement(it) => row.movement()?.id == it.id
+      :set_soloist(_) | :clear => sent_back.any(part => row.slot_ids() == [part.id] or row.id() == unplaced_id(:movement, part.movement))
+    }
+
+    if is_edited { return row.id() }
+  }
+
+  @selected_id
 }
 
 // A change may disable the control that has the focus, as the last join does to Join….

@@ -1,8 +1,9 @@
-// Which of the page's two tabs is showing.
+// Which of the page's tabs is showing.
 
 pub table Screen | title: Str {
   order          | "Running order"
   sheet          | "Call sheet"
+  program | "Program"
 }
 
 pub var showing = Screen.order

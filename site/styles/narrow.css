@@ -28,7 +28,7 @@
 
 /* On a phone the inspector goes below the outline, and scrolls to show the calls. */
 @media screen and (width < 48rem) {
-  .app { min-height: 37rem; }
+  .app { min-height: 38rem; }
   .masthead { display: grid; grid-template: auto 1rem / minmax(0, 1fr) 8.75rem; gap: 0 0.5rem; padding: 0.5rem 0.75rem 0; }
   .masthead .unplaced { padding: 0; border: 0; font-size: 0.7rem; }
   .masthead h1 { font-size: 1.15rem; white-space: normal; }

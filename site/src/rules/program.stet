@@ -100,6 +100,20 @@ pub fn Soloist.misses(self, movement: Movement, session: Session) -> Bool {
   @away.has(session) and movement.is_concerto()
 }
 
+// Such as "Flute 1, Piccolo, Strings".
+pub fn Movement.instruments(self, soloist: Soloist) -> Text {
+  has_all_strings = Part.all.all(part => @scoring.has(part) or not part.section.is_strings())
+  var names = List<Text>()
+  for part in Part.all {
+    if @scoring.has(part) and not (has_all_strings and part.section.is_strings()) {
+      names.push(part.title(soloist))
+    }
+  }
+
+  if has_all_strings { names.push("Strings") }
+  names.join(", ")
+}
+
 // Such as "Brahms IV. Finale".
 pub fn Movement.full_title(self) -> Text { "{@work.composer} {@title}" }
 

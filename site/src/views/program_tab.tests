@@ -1,0 +1,86 @@
+import json
+import test_tabs { BrowserTab, css }
+import ../helpers { news, open_planner, order, total }
+import ../rules/edits { Edit }
+import ../rules/first_draft { first_draft }
+import ../rules/sample { Sample }
+
+with test_tabs
+
+pub fn open_program() -> BrowserTab {
+  tab = open_planner()
+  tab.click("Program")
+  tab
+}
+
+test "the program lists each work's movements, and the keys don't move a row that it hides" {
+  tab = open_program()
+  expect tab.is_visible("4 works · 545 min to rehearse")
+  expect tab.texts(css(".work h2"))[..2]
+    == ["Strauss Serenade for 13 Winds", "Ravel Mother Goose Suite"]
+  expect tab.texts(css(".work :is(strong, small, .length)"))[3..6] == [
+    "I. Pavane",
+    "Flute 1, Flute 2, Oboe 1, English horn, Clarinet 1, Horn 1, Harp, Strings",
+    "15 min",
+  ]
+  tab.press("alt+up")
+  expect tab.is_disabled("Undo")
+}
+
+test "removing a movement removes all its parts, and Undo selects the last of them" {
+  tab = open_program()
+  tab.press_in("Remove IV. Finale", "enter")
+  expect tab.is_focused(css(".work", showing: "Brahms"))
+  tab.click("Running order")
+  expect tab.count(css("[data-level=movement]")) == 16
+  tab.click("Undo")
+  expect helpers.selection(tab) == "11:25 IV. Finale" and tab.is_disabled("Start over")
+}
+
+test "a work is removed, then all of them, and two Undos bring back the first draft" {
+  set_time_limit(120s)
+  tab = open_planner()
+  before = order(tab, 19)
+  tab.click("Program")
+  tab.click("Remove Ravel Mother Goose Suite")
+  expect news(tab) == "Removed Ravel Mother Goose Suite: 18 h less waiting, 31 calls dropped."
+  tab.press_in("New program", "enter")
+  expect tab.has_text(css(".empty"), "Choose Add a work")
+  expect tab.is_focused(css("[role=tab]", text: "Program"))
+
+  tab.click("Call sheet")
+  expect tab.count(css("td", text: "Off")) == 43 * 6
+  tab.click("Running order")
+  expect tab.has_text(css(".alert"), "open the Program tab and choose Add a work")
+  expect tab.texts(css("[data-level=session] .minutes"))
+    == [150, 150, 150, 150, 150, 180].map(free => "{free} min free")
+  for key in ["alt+b", "ctrl+z", "ctrl+z"] { tab.press(key) }
+  expect order(tab, 19) == before and tab.is_disabled("Start over") and tab.is_disabled("Undo")
+}
+
+test "the program is the same in every tab, and Start over brings back the sample" {
+  set_time_limit(120s)
+  (first, second) = (open_program(), open_program())
+  first.click("New program")
+  expect second.count(css(".work")) == 0
+  second.click("Start over")
+  expect first.count(css(".work")) == 4
+    and total(first) == "27 h 35 min"
+    and first.is_disabled("Undo")
+}
+
+test "a tab that slept keeps another tab's moves, and makes no edit over another's" {
+  set_time_limit(120s)
+  tab = open_program()
+  var theirs = first_draft()
+  theirs.apply(:send_back([6]))
+  tab.store(:unsent, "week", json.encode(theirs), is_heard: false)
+  tab.click("Remove III. Rondo")
+  expect news(tab).starts_with("Removed Beethoven") and tab.is_visible("25 min not yet placed")
+
+  _ = theirs.adopt(Edit.remove_movement(Sample.ravel_2.movement()).applied_to(theirs.program))
+  tab.store(:unsent, "week", json.encode(theirs), is_heard: false)
+  tab.click("Remove I. Pavane")
+  expect news(tab) == "The program was changed in another tab, so this edit wasn't made."
+  expect tab.stored(:unsent, "week") == json.encode(theirs) and tab.is_disabled("Undo")
+}
