@@ -28,3 +28,6 @@
 .actions { display: grid; grid-template-columns: repeat(3, 1fr); gap: 0.35rem; margin-top: 0.2rem; }
 [role="menuitem"] .choice { padding-block: 0.3rem; }
 .choice { display: grid; max-width: 26rem; text-align: start; white-space: normal; }
+
+/* Titles and names are typed, so they may be of any length. */
+.news, .choice, .calls p, .drag-card, .toast p, h2 { overflow-wrap: anywhere; }

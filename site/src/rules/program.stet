@@ -74,6 +74,17 @@ pub fn Program.in_order(self) -> List<Movement> {
   @works.values().flat_map(work => @movements_of(work))
 }
 
+// What a new movement of this work starts with: the instruments of the one that will be before it.
+pub fn Program.scoring_at_end_of(self, work: Work) -> List<Part> {
+  var scoring = List<Part>()
+  for id, it in @works {
+    if @movements_of(it).last() is some(last) { scoring = last.scoring }
+    if id == work.id { break }
+  }
+
+  scoring
+}
+
 pub fn Movement.needs(self, player: Player) -> Bool {
   // A person is needed if the score has either of their parts.
   claim result

@@ -8,6 +8,6 @@ p { margin: 0; }
 button { flex: none; }
 
 ul { margin: 0.5rem 0 0; padding: 0; }
-li { padding-block: 0.4rem; border-top: 1px solid var(--rule); }
-small { display: block; }
+li { flex-wrap: wrap; row-gap: 0; padding-block: 0.4rem; border-top: 1px solid var(--rule); }
+small { display: block; order: 1; width: 100%; }
 .length { font-variant-numeric: tabular-nums; white-space: nowrap; }

@@ -20,8 +20,8 @@ test "the program lists each work's movements, and the keys don't move a row tha
     == ["Strauss Serenade for 13 Winds", "Ravel Mother Goose Suite"]
   expect tab.texts(css(".work :is(strong, small, .length)"))[3..6] == [
     "I. Pavane",
-    "Flute 1, Flute 2, Oboe 1, English horn, Clarinet 1, Horn 1, Harp, Strings",
     "15 min",
+    "Flute 1, Flute 2, Oboe 1, English horn, Clarinet 1, Horn 1, Harp, Strings",
   ]
   tab.press("alt+up")
   expect tab.is_disabled("Undo")

@@ -1,0 +1,133 @@
+// The dialogs that edit the program.
+import browser
+import widgets/dialog
+import ../plan
+import ../rules/program { Movement, Work }
+import ../rules/roster { Part }
+import ../rules/typed { Mistake, read_minutes, read_name, read_scoring }
+
+// A work or a movement whose id isn't in the program is a new one.
+pub type Subject = work(id: Int) | movement(work: Work, id: Int)
+
+pub view ProgramForm(subject: Subject, on.close) {
+  match subject {
+    :work(id) => <WorkForm key={id} id={id} on.close={on.close()}/>
+    :movement(work, id) => <MovementForm key={id} work={work} id={id} on.close={on.close()}/>
+  }
+}
+
+view WorkForm(id: Int, on.close) {
+  live saved: Work? = plan.week.program.works.get(id)
+  var composer: Text = @saved?.composer else ""
+  var title: Text = @saved?.title else ""
+  var mistake: Mistake? = none
+
+  fn save() {
+    is_new = @saved is none
+    plan.revise(:put_work(Work {
+      id,
+      composer: read_name(@composer, "composer"),
+      title: read_name(@title, "title"),
+    }))
+
+    if is_new { go_to_work(id) }
+    on.close()
+  }
+
+  <Form
+    heading={if @saved is none { "New work" } else { "Edit the work" }}
+    mistake={@mistake}
+    on.save={save() catch it { @mistake = it }}
+    on.close={on.close()}
+  >
+    <label>"Composer" <input value={edit @composer}/></label>
+    <label>"Title" <input value={edit @title}/></label>
+  </Form>
+}
+
+// A new work needs a movement next.
+action go_to_work(id: Int) {
+  restart if running
+
+  await next_draw()
+  if document.query_selector("button#add-to-{id}") is some(button) { button.focus() }
+}
+
+view MovementForm(work: Work, id: Int, on.close) {
+  live saved: Movement? = plan.week.program.movements.get(id)
+  var title: Text = @saved?.title else ""
+  var minutes: Text = if @saved is some(it) { "{it.minutes}" } else { "" }
+  var ticked: List<Part> = if @saved is some(it) {
+    it.scoring
+  } else {
+    plan.week.program.scoring_at_end_of(work)
+  }
+
+  var mistake: Mistake? = none
+
+  fn save() {
+    plan.revise(:put_movement(Movement {
+      id,
+      work,
+      title: read_name(@title, "title"),
+      minutes: read_minutes(@minutes),
+      scoring: read_scoring(@ticked),
+    }))
+
+    on.close()
+  }
+
+  <Form
+    heading="{if @saved is none { "New movement" } else { "Edit a movement" }} of {work.full_title()}"
+    mistake={@mistake}
+    on.save={save() catch it { @mistake = it }}
+    on.close={on.close()}
+  >
+    <div class="pair">
+      <label>"Title" <input value={edit @title}/></label>
+      <label>"Minutes" <input inputmode="numeric" value={edit @minutes}/></label>
+    </div>
+    <fieldset>
+      <legend>"Instruments"</legend>
+      <div class="row">
+        <button
+          type="button"
+          class="small"
+          on.click={@ticked = Part.all.filter(it => it != :soloist or @ticked.has(it))}
+        >
+          "Whole orchestra"
+        </button>
+        <button type="button" class="small" on.click={@ticked = []}>"None"</button>
+      </div>
+      <div class="ticks">
+        for part in Part.all {
+          <label>
+            <input
+              type="checkbox"
+              checked={@ticked.has(part)}
+              on.change={
+                if checked { @ticked.push(part) } else { @ticked.retain(it => it != part) }
+              }
+            />
+            {part.title(plan.soloist)}
+          </label>
+        }
+      </div>
+    </fieldset>
+  </Form>
+}
+
+// A stray click outside doesn't throw away what's been entered.
+view Form(heading: Str, mistake: Mistake?, children: view(), on.save, on.close) {
+  <dialog.AlertDialog aria-label={heading} on.close={on.close()}>
+    <form on.submit={on.save()}>
+      <h2>{heading}</h2>
+      children()
+      <footer>
+        if mistake is some(it) { <p role="alert" data-verdict="refused">{it.reason()}</p> }
+        <button type="button" on.click={on.close()}>"Cancel"</button>
+        <button class="primary">"Save"</button>
+      </footer>
+    </form>
+  </dialog.AlertDialog>
+}
