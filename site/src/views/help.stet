@@ -20,7 +20,13 @@ pub view Help(on.close) {
           "After at most {longest_stretch} minutes there's a break of {break_minutes}. It comes between movements, and isn't counted as waiting."
         </li>
         <li>
-          "No session may overrun, and the concerto can't be rehearsed while {plan.soloist.name} is away."
+          "No session may overrun, and a concerto can't be rehearsed while {plan.soloist.name} is away."
+        </li>
+        <li>
+          "No part in a session may be longer than {longest_stretch} minutes. Minutes that are in no session stand under Not yet placed, and call nobody."
+        </li>
+        <li>
+          "Minutes that you add to the program go there. Those that you cut come from there first, and then from the latest parts in the week."
         </li>
       </ul>
       <h2>"Keys"</h2>

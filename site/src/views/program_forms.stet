@@ -2,17 +2,19 @@
 import browser
 import widgets/dialog
 import ../plan
-import ../rules/program { Movement, Work }
+import ../rules/calendar { Session }
+import ../rules/program { Movement, Soloist, Work }
 import ../rules/roster { Part }
 import ../rules/typed { Mistake, read_minutes, read_name, read_scoring }
 
 // A work or a movement whose id isn't in the program is a new one.
-pub type Subject = work(id: Int) | movement(work: Work, id: Int)
+pub type Subject = work(id: Int) | movement(work: Work, id: Int) | soloist
 
 pub view ProgramForm(subject: Subject, on.close) {
   match subject {
     :work(id) => <WorkForm key={id} id={id} on.close={on.close()}/>
     :movement(work, id) => <MovementForm key={id} work={work} id={id} on.close={on.close()}/>
+    :soloist => <SoloistForm on.close={on.close()}/>
   }
 }
 
@@ -113,6 +115,41 @@ view MovementForm(work: Work, id: Int, on.close) {
           </label>
         }
       </div>
+    </fieldset>
+  </Form>
+}
+
+view SoloistForm(on.close) {
+  var name: Text = plan.soloist.name
+  var instrument: Text = plan.soloist.instrument
+  var is_away = Session.all.map(session => plan.soloist.away.has(session))
+  var mistake: Mistake? = none
+
+  fn save() {
+    plan.revise(:set_soloist(Soloist {
+      name: read_name(@name, "soloist's name"),
+      instrument: read_name(@instrument, "instrument"),
+      away: Session.all.filter(session => @is_away[Int(session)]),
+    }))
+
+    on.close()
+  }
+
+  <Form
+    heading="The soloist"
+    mistake={@mistake}
+    on.save={save() catch it { @mistake = it }}
+    on.close={on.close()}
+  >
+    <label>"Name" <input value={edit @name}/></label>
+    <label>"Instrument" <input value={edit @instrument}/></label>
+    <fieldset>
+      <legend>"Away on"</legend>
+      for session in Session.all {
+        <label>
+          <input type="checkbox" checked={edit @is_away[Int(session)]}/>{session.title()}
+        </label>
+      }
     </fieldset>
   </Form>
 }

@@ -210,3 +210,66 @@ test "on a phone the program fits, and a form's reason and buttons are in sight"
     expect 0.0 <= box.y and box.y + box.height <= 640.0
   }
 }
+
+test "just the parts that need an absent soloist are sent back, and the sentence says why" {
+  set_time_limit(120s)
+  tab = open_program()
+  tab.click("Edit soloist")
+  tab.type("Name", "Ada Lund")
+  tab.click("Thursday afternoon")
+  tab.click("Save")
+  expect news(tab)
+    == "Changed the soloist: 2 h 15 min less waiting, 3 calls dropped."
+      + " 45 min of Beethoven III. Rondo went to Not yet placed, since Ada Lund is away on Thursday afternoon."
+  tab.click("Running order")
+  expect order(tab, 13)[12] == "14:30 V. The Fairy Garden"
+    and helpers.selection(tab) == "III. Rondo"
+  move_to(tab, "unplaced-movement-9", "Thursday afternoon")
+  expect tab.has_text(
+    css(".toast"),
+    "The concerto needs Ada Lund, who is away on Thursday afternoon.",
+  )
+
+  tab.click("Program")
+  toggle(tab, "I. Un poco sostenuto", "Solo violin")
+  expect news(tab)
+    == "Changed Brahms I. Un poco sostenuto: no change in waiting, 36 calls dropped."
+      + " 40 min of Brahms I. Un poco sostenuto went to Not yet placed, since Ada Lund is away on Thursday evening."
+  tab.click("Running order")
+  expect lengths(tab, [11, 15]) == ["30 of 70 min"]
+  expect [1, 3].map(at => unplaced(tab)[at])
+    == ["III. Rondo, 45 min", "I. Un poco sostenuto, 40 of 70 min"]
+}
+
+test "the soloist needs a name and an instrument, and Start over brings back the sample's" {
+  set_time_limit(120s)
+  tab = open_program()
+  tab.click("Edit soloist")
+  for (field, named, text) in [
+    ("Name", "soloist's name", "Ada Lund"),
+    ("Instrument", "instrument", "Solo cello"),
+  ] {
+    tab.type(field, " ")
+    tab.click("Save")
+    expect tab.is_visible("The {named} can't be blank.")
+    tab.type(field, text)
+  }
+
+  for session in ["Monday evening", "Tuesday evening", "Friday morning"] { tab.click(session) }
+  tab.click("Save")
+  expect news(tab).ends_with(
+    "100 min of 2 movements went to Not yet placed, since Ada Lund is away on Tuesday evening and Friday morning."
+  )
+  expect tab.texts(css(".soloist small"))
+    == ["Solo cello · Away on Tuesday afternoon, Tuesday evening, Thursday evening, Friday morning"]
+  tab.click("Start over")
+  expect tab.texts(css(".soloist :is(h2, small)")) == [
+    "Mira Castellan",
+    "Solo violin · Away on Monday evening, Tuesday afternoon, Thursday evening",
+  ]
+}
+
+test "random edits don't break the page" {
+  set_time_limit(120s)
+  open_program().run_random_steps(60)
+}

@@ -27,6 +27,7 @@ pub view ProgramTab() {
         <Icon name={icons.plus}/>"Add a work"
       </button>
     </header>
+    <SoloistCard on.open={@editing = :soloist}/>
     for work in @works { <WorkCard work={work} on.open={@editing = value}/> }
     if @works.is_empty() {
       <p class="empty">
@@ -34,6 +35,23 @@ pub view ProgramTab() {
       </p>
     }
   </div>
+}
+
+view SoloistCard(on.open) {
+  live away = plan.soloist.away.map(session => session.title()).join(", ")
+
+  <section class="soloist" aria-label="Soloist">
+    <header>
+      <div>
+        <h2>{plan.soloist.name}</h2>
+        <small class="muted">
+          "{plan.soloist.chair()} · "
+          if @away.is_empty() { "Never away" } else { "Away on {@away}" }
+        </small>
+      </div>
+      <button class="small" on.click={on.open()}>"Edit soloist"</button>
+    </header>
+  </section>
 }
 
 view WorkCard(work: Work, on.open: Subject) {
