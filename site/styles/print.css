@@ -1,5 +1,6 @@
 /* On paper the page is light, apart from the lamps' panel, and has no controls. */
 @page { size: landscape; }
+@page sheet { size: A4 portrait; margin: 12mm 8mm; }
 
 @media print {
   .app { --hall: white; --raised: white; --brass: #8a6a2a; }
@@ -9,5 +10,14 @@
   .board .tree-row[aria-selected="true"] { background: none; }
   .app :is(.cells .title, .cells .wait, .waits, .unplaced) { color: black; }
   .strip { print-color-adjust: exact; }
-  .call-sheet { padding: 0; zoom: 0.75; }
+
+  /* The call sheet fits one page. */
+  body:has(.call-sheet) { page: sheet; }
+  .app:has(.call-sheet) .masthead { padding: 0 0 0.4rem; }
+  .call-sheet { padding: 0; }
+  .sheet-table { margin: 0; }
+  .sheet-table table { width: 100%; min-width: 0; table-layout: auto; }
+  .sheet-table :is(th, td) { width: auto; height: 19px; padding: 0 3px; font-size: 7.5pt; line-height: 1.2; }
+  .sheet-table td:nth-child(-n + 2) { overflow-wrap: anywhere; white-space: normal; }
+  .sheet-table th button { height: auto; min-height: 0; margin: 0; padding: 0; font-size: inherit; }
 }

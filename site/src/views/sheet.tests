@@ -49,3 +49,26 @@ test "the soloist has the program's name and instrument, and a line of their own
   _ = look_up(tab, "Wen Zhao")
   expect tab.texts(css("tbody td:nth-child(2)")) == ["Celesta", "Solo piano"]
 }
+
+test "on a wide screen, Waiting stands beside Playing" {
+  tab = open_planner()
+  tab.click("Call sheet")
+  for width in [1440, 2560] {
+    tab.resize(width, 900)
+    expect tab.bounding_box(css("th", text: "Waiting")).width < 140.0
+  }
+}
+
+test "on paper the sheet fits one A4 page" {
+  tab = open_planner()
+  helpers.move_to(tab, "movement-6", "Not yet placed")
+  tab.click("Call sheet")
+
+  // This is what the margins leave, in pixels.
+  tab.resize(733, 1031)
+  tab.set_printing(true)
+  expect tab.count(css("tbody td:first-child")) == 43
+  sheet = tab.bounding_box(css(".sheet-table table"))
+  expect sheet.y + sheet.height <= 1031.0
+  expect not tab.overflows_horizontally(css("html, .sheet-table, th, td"))
+}
