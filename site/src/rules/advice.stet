@@ -124,10 +124,16 @@ pub fn best_move(week: Week) -> Advice? {
       every to in places { best_rank.0 <= added_by(tried, to, week) }
     }
 
-    for place in places {
+    spec so_far = best_rank.0
+    for at, place in places {
+      invariant best_rank.0 <= so_far
+      invariant every to in places[..at] { best_rank.0 <= added_by(row, to, week) }
+
       change = move_to(row, place, week.slots) else continue
       next = week.slots_after(change) catch _ { continue }
       rank = (baseline.waiting_with(next) - waiting, place.session != row.session, row.minutes())
+      prove added_by(row, place, week)
+        == if calls_added(week.slots, next) == 0 { rank.0 } else { 0 }
 
       // A whole forecast of each move would be slow, so calls are only counted for one that leads.
       if rank < best_rank and calls_added(week.slots, next) == 0 {

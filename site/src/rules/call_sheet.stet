@@ -37,10 +37,17 @@ pub fn lines_of(soloist: Soloist, slots: [Slot]) -> List<Line> {
     )
   }
 
+  claim every player: Player {
+    every session: Session {
+      (result[Int(player)].calls[Int(session)] == off) == is_off(player, session, slots)
+    }
+  }
+
   claim never panics
 
   timetables = Session.all.map(session => times_in(session, slots))
   prove every player: Player { Player.all[Int(player)] == player }
+  prove every session: Session { Session.all[Int(session)] == session }
   Player.all.map(player => line_for(player, soloist, timetables))
 }
 
@@ -57,23 +64,24 @@ fn line_for(player: Player, soloist: Soloist, timetables: [List<Timed>]) -> Line
   }
 
   for times in timetables {
-    attendance = Attendance(player, times)
-    tally = attendance.tally(times)
+    tally = Attendance(player, times).tally(times)
     line.playing += tally.playing
     line.waiting += tally.waiting
-    line.calls.push(if attendance.call is some(call) { span(call.from, call.until) } else { off })
+    line.calls.push(cell_for(player, times))
   }
 
   line
 }
 
-// The call sheet says "Off" for this person and session, whoever the soloist is. Any list that code
+fn cell_for(player: Player, times: [Timed]) -> Text {
+  if call_for(player, times) is some(call) { span(call.from, call.until) } else { off }
+}
+
+// The call sheet says "Off" for this person and session, as `lines_of` claims. Any list that code
 // can hold is short enough.
 pub spec fn is_off(player: Player, session: Session, slots: [Slot]) -> Bool {
   opaque
-  slots.size <= Size.max_items() and every soloist: Soloist {
-    lines_of(soloist, slots)[Int(player)].calls[Int(session)] == off
-  }
+  slots.size <= Size.max_items() and cell_for(player, times_in(session, slots)) == off
 }
 
 pub proof fn off_means_not_called(slots: [Slot]) {

@@ -1,7 +1,7 @@
 // When each player has to be at a session, and what they're doing while they're there.
 import ./calendar { Session }
 import ./roster { Player }
-import ./timetable { Slot, Timed, times_in }
+import ./timetable { Slot, Timed, longest_stretch, times_in }
 
 // A player is called for `from`, and released at `until`.
 pub data Call { from: Int, until: Int }
@@ -74,6 +74,7 @@ pub fn Attendance.during(self, timed: Timed) -> Activity {
 pub fn Attendance.tally(self, rows: [Timed]) -> Tally {
   claim result.playing == rows.sum(it => if @during(it) == :playing { it.slot.minutes } else { 0 })
   claim result.waiting == rows.sum(it => if @during(it) == :waiting { it.slot.minutes } else { 0 })
+  claim 0 <= result.waiting <= longest_stretch * rows.size
 
   var playing = 0, waiting = 0
   for timed in rows {
@@ -121,12 +122,37 @@ pub fn waiting_in(times: [Timed]) -> Int {
   everyone_at(times).sum(attendance => attendance.tally(times).waiting)
 }
 
+proof fn waiting_is_bounded(times: List<Timed>) {
+  require times.size <= Size.max_items()
+  claim 0 <= waiting_in(times) <= Player.all.size * longest_stretch * times.size
+
+  prove every player: Player {
+    0 <= Attendance(player, times).tally(times).waiting <= longest_stretch * times.size
+  }
+
+  sum_bounds(
+    Player.all,
+    player => Attendance(player, times).tally(times).waiting,
+    0,
+    longest_stretch * times.size,
+  )
+}
+
 pub fn total_waiting(slots: [Slot]) -> Int {
   // Each person's waiting in each session is counted exactly once.
   claim result == Session.all.sum(session => {
     times = times_in(session, slots)
     Player.all.sum(player => Attendance(player, times).tally(times).waiting)
   })
+
+  claim result >= 0
+  claim never panics
+
+  prove every session in Session.all {
+    0 <= waiting_in(times_in(session, slots)) <= Player.all.size * longest_stretch * slots.size
+  } by {
+    waiting_is_bounded(times_in(session, slots))
+  }
 
   Session.all.sum(session => waiting_in(times_in(session, slots)))
 }

@@ -48,7 +48,7 @@ pub spec fn Change.brings_in(self, movement: Movement, slots: [Slot]) -> Int {
   }
 }
 
-fn count_of(id: Int, slots: [Slot]) -> Int { slots.count(slot => slot.id == id) }
+pub fn count_of(id: Int, slots: [Slot]) -> Int { slots.count(slot => slot.id == id) }
 
 pub fn has_distinct_ids(slots: [Slot]) -> Bool {
   claim result == every id: Int { count_of(id, slots) <= 1 }
@@ -68,6 +68,13 @@ pub fn Change.applied_to(self, slots: [Slot]) -> List<Slot>? {
 
   claim if result is some(changed) and has_distinct_ids(slots) { has_distinct_ids(changed) }
 
+  // Only placing can bring in another movement.
+  claim if result is some(changed) and self is not :place(_, _) {
+    every it in changed {
+      any slot in slots { slot.movement == it.movement }
+    }
+  }
+
   match self {
     :move(_, to) | :split(_, _, to) | :place(_, to) if not to.is_among(slots) => none
     :move(ids, to) if ids.any(id => id == to.before) => none
@@ -82,6 +89,8 @@ pub fn Change.applied_to(self, slots: [Slot]) -> List<Slot>? {
 
 // If the change asks for a slot that's longer than a stretch, its minutes.
 pub fn Change.overlong_part(self, slots: [Slot]) -> Int? {
+  claim if result is some(minutes) { minutes > longest_stretch and @applied_to(slots) is none }
+
   longest = match self {
     :join(id, into) => Int(try length_of(id, slots)) + try length_of(into, slots)
     :place(shares, _) => try shares.map(share => Int(share.minutes)).max()
@@ -145,6 +154,10 @@ pub proof fn a_join_lands(slots: [Slot], from: Size, into: Size) {
     == (from != into
       and slots[from].movement == slots[into].movement
       and minutes <= longest_stretch)
+  claim if minutes > longest_stretch {
+    Change.join(slots[from].id, slots[into].id).overlong_part(slots) == minutes
+  }
+
   claim if outcome is some(changed) {
     grown = slots[..into] + [Slot { ..slots[into], minutes }] + slots[into + 1..]
     changed == grown[..from] + grown[from + 1..]
@@ -152,6 +165,41 @@ pub proof fn a_join_lands(slots: [Slot], from: Size, into: Size) {
 
   prove position(slots, slots[from].id) == from
   prove position(slots, slots[into].id) == into
+}
+
+// Each share that's placed becomes one new slot, and they land where they were aimed, in order. No
+// other is disturbed.
+pub proof fn a_placing_lands(slots: [Slot], shares: List<Share>, to: Place) {
+  require has_distinct_ids(slots)
+
+  spec change = Change.place(shares, to)
+  spec are_short = shares.all(share => share.minutes <= longest_stretch)
+  claim (change.applied_to(slots) is not none) == (are_short and to.is_among(slots))
+  claim (change.overlong_part(slots) is none) == are_short
+  claim if change.applied_to(slots) is some(changed) {
+    new_slots(shares, to.session, slots) is some(added) and is_put_at(to, added, slots, changed)
+  }
+}
+
+// A share that's joined to a slot gives it its minutes. No other is disturbed.
+pub proof fn a_top_up_lands(slots: [Slot], share: Share, into: Size) {
+  require has_distinct_ids(slots) and into < slots.size
+
+  spec minutes = slots[into].minutes + share.minutes
+  spec change = Change.top_up(share, slots[into].id)
+  claim (change.applied_to(slots) is not none)
+    == (slots[into].movement.id == share.movement.id and minutes <= longest_stretch)
+  claim if minutes > longest_stretch { change.overlong_part(slots) == minutes }
+  claim if change.applied_to(slots) is some(changed) {
+    changed == slots[..into] + [Slot { ..slots[into], minutes }] + slots[into + 1..]
+  }
+
+  prove position(slots, slots[into].id) == into
+}
+
+// Sending back takes out just the slots that were named.
+pub proof fn sending_back_leaves_the_rest(slots: [Slot], ids: List<Int>) {
+  claim Change.send_back(ids).applied_to(slots) == slots.filter(slot => not ids.has(slot.id))
 }
 
 fn position(slots: [Slot], id: Int?) -> Size? { slots.find_where(slot => slot.id == id) }
@@ -236,10 +284,30 @@ fn joined(take slots: List<Slot>, from: Size, into: Size) -> List<Slot>? {
   slots
 }
 
-// A slot for each share, with an id that's new to `slots`.
+// `added` has a slot for each share, with an id that's new to `slots`.
+spec fn are_made_of(added: [Slot], shares: [Share], session: Session, slots: [Slot]) -> Bool {
+  added.size == shares.size
+    and (every i, it in added {
+      it.movement.value == shares[i].movement
+        and it.minutes == shares[i].minutes
+        and it.session == session
+    })
+    and (every movement: Movement {
+      minutes_of(movement, added) == minutes_shared(movement, shares)
+    })
+    and every id: Int {
+      count_of(id, added) == 0 or count_of(id, added) + count_of(id, slots) == 1
+    }
+}
+
 fn new_slots(shares: [Share], session: Session, slots: [Slot]) -> List<Slot>? {
+  claim (result is none) == any share in shares { share.minutes > longest_stretch }
+  claim if result is some(added) { are_made_of(added, shares, session, slots) }
+
   var added = List<Slot>()
-  for share in shares {
+  for at, share in shares {
+    invariant are_made_of(added, shares[..at], session, slots)
+
     minutes = try Minutes.of(share.minutes)
     added.push(Slot {
       id: next_id(slots + added[..]),

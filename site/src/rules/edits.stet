@@ -45,6 +45,9 @@ pub fn why_sent_back(parts: [Slot], soloist: Soloist) -> Text? {
   count = Set.of(parts.map(part => part.movement.id)).size
   what: Text = if count == 1 { first.movement.full_title() } else { "{count} movements" }
   minutes = parts.sum(part => Int(part.minutes))
-  away = Session.all.filter(it => parts.any(part => part.session == it)).map(it => it.title()).join(" and ")
+  away = Session.all
+    .filter(it => parts.any(part => part.session == it))
+    .map(it => it.title())
+    .join(" and ")
   "{minutes} min of {what} went to Not yet placed, since {soloist.name} is away on {away}."
 }

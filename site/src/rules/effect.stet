@@ -21,6 +21,7 @@ pub fn Effect.between(before: [Slot], after: [Slot]) -> Effect {
   // The calls are exactly those by which the call sheet changes from Off, and to Off.
   claim result.calls_added == Session.all.sum(session => no_longer_off(session, before, after))
   claim result.calls_dropped == Session.all.sum(session => no_longer_off(session, after, before))
+  claim never panics
 
   Effect {
     waiting: total_waiting(after) - total_waiting(before),

@@ -17,6 +17,7 @@ pub fn forecast(week: Week, change: Change) -> Forecast {
   }
 
   claim if result is :refused(refusal) { refusal.explains(change, week) }
+  claim never panics
 
   var next = week
   next.apply(change) catch refusal { return :refused(refusal) }

@@ -40,6 +40,15 @@ pub fn Program.new(soloist: Soloist) -> Program {
 
 // Adds a work, or renames the one that has its id.
 pub fn Program.put_work(edit self, work: Work) {
+  claim every id: Int {
+    @works.get(id) == if id == work.id { some(work) } else { (old @works).get(id) }
+  }
+
+  claim every id: Int { @movements.has(id) == (old @movements).has(id) }
+  claim every id, it in old @movements {
+    @movements.get(id) == if it.work.id == work.id { Movement { ..it, work } } else { it }
+  }
+
   @works[work.id] = work
   for _, edit movement in @movements {
     if movement.work.id == work.id { movement.work = work }
@@ -50,18 +59,46 @@ pub fn Program.put_work(edit self, work: Work) {
 pub fn Program.put_movement(edit self, movement: Movement) {
   require @works.get(movement.work.id) == movement.work
 
+  claim every id: Int {
+    @movements.get(id) == if id == movement.id { some(movement) } else { (old @movements).get(id) }
+  }
+
   @movements[movement.id] = movement
 }
 
 pub fn Program.remove_work(edit self, id: Int) {
+  claim every key: Int {
+    @works.get(key) == if key == id { none } else { (old @works).get(key) }
+  }
+
+  claim every key: Int {
+    @movements.get(key)
+      == if (old @movements).get(key)?.work.id == id { none } else { (old @movements).get(key) }
+  }
+
   @works.retain((key, _) => key != id)
   @movements.retain((_, movement) => movement.work.id != id)
 }
 
-pub fn Program.remove_movement(edit self, id: Int) { @movements.retain((key, _) => key != id) }
+pub fn Program.remove_movement(edit self, id: Int) {
+  claim every key: Int {
+    @movements.get(key) == if key == id { none } else { (old @movements).get(key) }
+  }
 
-pub fn Program.new_work_id(self) -> Int { lowest_free(@works.keys()) }
-pub fn Program.new_movement_id(self) -> Int { lowest_free(@movements.keys()) }
+  @movements.retain((key, _) => key != id)
+}
+
+pub fn Program.new_work_id(self) -> Int {
+  claim not @works.has(result)
+
+  lowest_free(@works.keys())
+}
+
+pub fn Program.new_movement_id(self) -> Int {
+  claim not @movements.has(result)
+
+  lowest_free(@movements.keys())
+}
 
 pub fn Program.has(self, movement: Movement) -> Bool { @movements.get(movement.id) == movement }
 
@@ -71,7 +108,11 @@ pub fn Program.movements_of(self, work: Work) -> List<Movement> {
 
 // Every movement, in program order.
 pub fn Program.in_order(self) -> List<Movement> {
-  @works.values().flat_map(work => @movements_of(work))
+  claim is_permutation(result, @movements.values())
+
+  order = @works.keys()
+  @movements.values()
+    .sorted_by(it => order.find(it.work.id) else panic("the program has every movement's work"))
 }
 
 // What a new movement of this work starts with: the instruments of the one that will be before it.

@@ -5,7 +5,7 @@ import ./calendar { Session }
 import ./calls
 import ./changes { Change, Share, has_distinct_ids, minutes_of, minutes_shared }
 import ./program { Movement, Program }
-import ./refit { cut_to }
+import ./refit { cut_to, dropping_adds_no_minutes, dropping_is_no_slower, finishes_no_later }
 import ./roster
 import ./saved_week { SavedWeek }
 import ./timetable { Slot, finish, times_in }
@@ -114,6 +114,11 @@ pub fn Week.apply(edit self, change: Change) {
 
 // The slots that a change would leave. It fails if the change would be refused.
 pub fn Week.slots_after(self, change: Change) -> List<Slot> {
+  spec proposed = change.applied_to(@slots)
+  claim succeeds == (proposed is some(slots) and can_be_held(@program, slots))
+  claim if succeeds { proposed == result }
+  claim if fails Refusal(refusal) { refusal.explains(change, self) }
+
   changed = change.applied_to(@slots) else {
     if change.overlong_part(@slots) is some(minutes) { fail Refusal.too_long(minutes) }
     fail Refusal.senseless
@@ -131,7 +136,32 @@ pub fn Week.slots_after(self, change: Change) -> List<Slot> {
 // Takes an edited program. Returns the parts that had to be sent back, since they need the soloist
 // while the soloist is away.
 pub fn Week.adopt(edit self, program: Program) -> List<Slot> {
+  spec left = cut_to(program, old @slots)
+
+  // After any cuts, just the parts that would call an absent soloist go.
+  claim identical(@program, program)
+  claim @slots == left.filter(
+    it => not (program.soloist.away.has(it.session) and it.movement.scoring.has(:soloist))
+  )
+  claim result
+    == left.filter(it => program.soloist.away.has(it.session) and it.movement.scoring.has(:soloist))
+  claim never panics
+
   cut = cut_to(program, @slots)
+  proof dropping_is_no_slower(program.soloist, cut)
+  spec kept = cut.filter(slot => not program.soloist.misses(slot.movement, slot.session))
+  prove every slot in kept { program.has(slot.movement) }
+  prove every _, movement in program.movements {
+    minutes_of(movement, kept) <= movement.minutes
+  } by {
+    dropping_adds_no_minutes(program.soloist, cut, movement)
+  }
+
+  prove keeps_to(program, kept)
+  prove every session: Session { finish(session, kept) <= finish(session, @slots) } by {
+    finishes_no_later(session, kept, @slots)
+  }
+
   @program = program
   @slots = cut.filter(slot => not program.soloist.misses(slot.movement, slot.session))
   cut.filter(slot => program.soloist.misses(slot.movement, slot.session))
@@ -139,8 +169,27 @@ pub fn Week.adopt(edit self, program: Program) -> List<Slot> {
 
 // The minutes that are in no session, with one share for each movement, in program order.
 pub fn Week.unplaced(self) -> List<Share> {
+  // A movement's minutes in sessions, plus those not yet placed, are just what the program gives
+  // it.
+  claim every _, movement in @program.movements {
+    minutes_of(movement, @slots) + minutes_shared(movement, result) == movement.minutes
+  }
+
+  claim every share in result {
+    @program.has(share.movement)
+      and share.minutes == share.movement.minutes - minutes_of(share.movement, @slots)
+  }
+
+  movements = @program.in_order()
+  prove every id, _ in @program.movements { movements.count(it => it.id == id) == 1 }
+
   var shares = List<Share>()
-  for movement in @program.in_order() {
+  for at, movement in movements {
+    invariant every id, it in @program.movements {
+      minutes_shared(it, shares)
+        == movements[..at].count(other => other.id == id) * (it.minutes - minutes_of(it, @slots))
+    }
+
     minutes = movement.minutes - minutes_of(movement, @slots)
     if minutes > 0 { shares.push(Share { movement, minutes }) }
   }
