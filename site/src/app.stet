@@ -49,7 +49,9 @@ view Page() {
       <Toolbar/>
     </div>
     if plan.week.program.works.is_empty() and screen.showing != :program {
-      <p class="alert">"The program has no works. To add one, open the Program tab and choose Add a work."</p>
+      <p class="alert">
+        "The program has no works. To add one, open the Program tab and choose Add a work."
+      </p>
     }
     <main class="desk">
       <tabs.Panel id="screens" class="desk">

@@ -189,9 +189,12 @@ pub fn revise(revision: Edit) {
 fn row_edited(among: [Entry], revision: Edit, sent_back: [Slot]) -> Text {
   for row in reverse among {
     is_edited = match revision {
-      :put_work(it) | :remove_work(it) => row.level() == :work and row.movements()[0].work.id == it.id
+      :put_work(it) | :remove_work(it) =>
+        row.level() == :work and row.movements()[0].work.id == it.id
       :put_movement(it) | :remove_movement(it) => row.movement()?.id == it.id
-      :set_soloist(_) | :clear => sent_back.any(part => row.slot_ids() == [part.id] or row.id() == unplaced_id(:movement, part.movement))
+      :set_soloist(_) | :clear => sent_back.any(
+        part => row.slot_ids() == [part.id] or row.id() == unplaced_id(:movement, part.movement)
+      )
     }
 
     if is_edited { return row.id() }

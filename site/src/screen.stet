@@ -3,7 +3,7 @@
 pub table Screen | title: Str {
   order          | "Running order"
   sheet          | "Call sheet"
-  program | "Program"
+  program        | "Program"
 }
 
 pub var showing = Screen.order

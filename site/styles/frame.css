@@ -30,4 +30,4 @@
 .choice { display: grid; max-width: 26rem; text-align: start; white-space: normal; }
 
 /* Titles and names are typed, so they may be of any length. */
-.news, .choice, .calls p, .drag-card, .toast p, h2 { overflow-wrap: anywhere; }
+.news, .choice, .calls p, .drag-card, .toast > :not(button), h2 { overflow-wrap: anywhere; }

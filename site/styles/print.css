@@ -17,7 +17,7 @@
   .call-sheet { padding: 0; }
   .sheet-table { margin: 0; }
   .sheet-table table { width: 100%; min-width: 0; table-layout: auto; }
-  .sheet-table :is(th, td) { width: auto; height: 19px; padding: 0 3px; font-size: 7.5pt; line-height: 1.2; }
-  .sheet-table td:nth-child(-n + 2) { overflow-wrap: anywhere; white-space: normal; }
+  .sheet-table :is(th, td) { width: auto; height: 19px; padding: 0 3px; font-size: 7.5pt; line-height: 1.2; white-space: nowrap; }
+  .sheet-table td:nth-child(-n + 2) { width: 112px; overflow-wrap: anywhere; white-space: normal; }
   .sheet-table th button { height: auto; min-height: 0; margin: 0; padding: 0; font-size: inherit; }
 }

@@ -59,8 +59,12 @@ test "on a wide screen, Waiting stands beside Playing" {
   }
 }
 
-test "on paper the sheet fits one A4 page" {
+test "on paper the sheet fits one A4 page, even if the soloist has a long name" {
+  set_time_limit(120s)
   tab = open_planner()
+  name =
+    each("Mira Castellan", "María de los Ángeles Fernández-Castellanos y Montenegro de la Vega")
+  tab.store(:unsent, "week", json.encode(first_draft()).replace("Mira Castellan", name))
   helpers.move_to(tab, "movement-6", "Not yet placed")
   tab.click("Call sheet")
 

@@ -11,7 +11,12 @@ pub view Toolbar() {
     <Tool name="Rules and keys" on.click={@shows_help = true}>
       <Icon name={icons.circle_question_mark}/>
     </Tool>
-    <button class="ghost" data-tip="Brings back the sample program and its first draft" disabled={plan.is_first_draft} on.click={plan.start_over()}>
+    <button
+      class="ghost"
+      data-tip="Brings back the sample program and its first draft"
+      disabled={plan.is_first_draft}
+      on.click={plan.start_over()}
+    >
       "Start over"
     </button>
     <Tool name="Undo" disabled={not plan.can_undo} on.click={plan.take_back()}>
