@@ -17,12 +17,15 @@ It's a web page with no server, written in Stet. Stet's pages are experimental, 
 | Send it to its best place in another session | Move to… | Alt+M |
 | Share a movement's time between sessions, in steps of 5 minutes | Split… | Alt+S |
 | Put two of its parts together again | Join… | Alt+J |
+| Place minutes that are in no session | Drag them from Not yet placed, or use Move to…, Split… or Join… | |
+| Take a movement or a work out of its session | Drag it to Not yet placed, or use Move to… | Alt+M |
+| Add, edit or remove works and movements, or change the soloist | Program | |
 | Make the one move that saves the most waiting without adding a call | Make the best move | Alt+B |
 | See whose a lamp is, and how long they play and wait | Rest the pointer on it, or open "Each player in this row" under the calls | |
 | Take back a change | Undo | Ctrl+Z or ⌘Z |
 | Search, sort or print everyone's calls | Call sheet | |
 
-The week is kept in the browser, where it outlasts a crash, and is the same in every tab. A change in one tab clears Undo in the others, so that none can erase it. The program, roster and sessions are invented and fixed, as tables in site/src/rules, and the scorings are simplified.
+The week is kept in the browser, where it outlasts a crash, and is the same in every tab. A change in one tab clears Undo in the others, so that none can erase it. The roster and sessions are invented and fixed, as tables in site/src/rules. The page starts with a sample program, whose scorings are simplified.
 
 ## The rules
 
@@ -31,7 +34,7 @@ The week is kept in the browser, where it outlasts a crash, and is the same in e
 - Someone who doubles, such as on flute and piccolo, is one person with one lamp and one call.
 - A 15-minute break comes before any movement that would take the playing past 90 minutes on end. It uses up the session's time, and isn't counted as waiting.
 - Moving, splitting and joining never lose rehearsal minutes.
-- A change that would overrun a session, or put the concerto where its soloist is away, is refused with the reason, and nothing shifts.
+- A change that would overrun a session, or put a concerto where the soloist is away, is refused with the reason, and nothing shifts.
 - A work's row stands over each run of its movements, so two runs that meet become one row. Days and sessions don't move.
 - A session's calls list together those who have just the same session. Those who come first are listed first, and among them those who leave first. Those who aren't called are last.
 - A call is one person in one session. A change adds a call where someone was off and is now called, and drops one where someone was called and is now off. The two aren't set against each other.
@@ -40,20 +43,21 @@ The week is kept in the browser, where it outlasts a crash, and is the same in e
 - Of two moves that save as much, the best is one that stays in its session, and then the shorter row. Of two places that are as good, the best is the later.
 - Undo selects the row that went back, and Redo selects it where it lands, whatever has been selected since.
 - A key that doesn't apply to the selected row gives the reason.
-- If a change leaves the focus nowhere, as when the last join disables Join…, it goes to the outline's selected row. On the call sheet, it goes to the tab.
+- If a change leaves the focus nowhere, as when the last join disables Join…, it goes to the outline's selected row. On the call sheet or the program, it goes to the tab.
 
 ### The program
 
 - A work has a composer and a title. A movement has a title, 5 to 300 minutes in steps of 5, and at least one instrument. Blank names and other bad entries are refused with the reason. Things with the same title stay distinct.
 - A new work goes at the program's end, and a new movement at its work's end. It starts with the instruments of the movement before it in the program, even if that's in another work. A work may have no movements.
-- The soloist has a name, an instrument and sessions away. Any movement that needs the soloist counts as a concerto.
+- The soloist has a name, an instrument and sessions away, and is listed as in "Solo violin". Any movement that needs the soloist counts as a concerto.
 - New program removes every work, and keeps the soloist. Start over brings back the sample program, its soloist and its first draft.
 - A new movement's minutes, and any that are added to an old one, go to Not yet placed.
 - Minutes that are cut come first from Not yet placed, and then from the movement's parts, latest in the week first. A part that's emptied goes, and so do all the parts of a movement or a work that's removed.
 - If an edit leaves parts needing the soloist while the soloist is away, just those parts go to Not yet placed, and the sentence says why. If the same edit cuts minutes, the cut is made first.
 - Every other part keeps its session, order and minutes.
 - Each edit is one step of Undo, and its sentence gives the difference in waiting and calls. One that's refused, or that changes nothing, is no step.
-- The program is saved with the week. A week that was saved without one has the sample.
+- An edit, and its Undo, select the outline's last row for what was edited, if there is one.
+- The program is saved with the week. A week that was saved without one has the sample. If another tab changes the program, an open form closes, and an edit that was meant for the old program isn't made.
 
 ### Not yet placed
 
@@ -68,22 +72,26 @@ The week is kept in the browser, where it outlasts a crash, and is the same in e
 ## Limits
 
 - Alt+↑ and Alt+↓ stop at a place that's refused, and give the reason. So if an evening has 70, 30 and 25 minutes, the first can be dragged to the end but can't step there, since the middle needs a second break. The keys have to go round by another session.
-- The page stands still while it looks for the best move, which is meant for weeks of up to about 40 parts. That took 0.3 seconds for the first draft's 19 parts, 0.5 for 40, 1.1 for 59, and 5 for all 109.
+- The page stands still while it looks for the best move, which is meant for weeks of up to about 40 parts. That took 0.3 seconds for the sample in 40 parts, 0.6 for 40 works crowded into two sessions, and 3.4 for 162 parts.
+- The call sheet fits one A4 page, with room for the soloist's name to take about eight lines.
 
 ## What's proved, and what's only tested
 
-These are proved of the functions in site/src/rules, for every input on which they return. Changing the week, listing a session's calls and making the call sheet are also proved never to panic. For the rest, such as the outline's rows, previews and the best move, that's only tested.
+These are proved of the functions in site/src/rules, for every input on which they return. Changing the week, fitting it to an edited program, previews, listing a session's calls and making the call sheet are also proved never to panic. For the rest, such as the outline's rows and the best move, that's only tested.
 
 | Proved | Where the proof stops, and tests take over |
 |-|-|
-| Every week gives each movement exactly its minutes, overruns no session, and has no concerto while the soloist is away (week.stet) | A saved week is checked against these at run time, as it's read. The tables of minutes and hours are taken as given |
+| With any program, every week has only that program's movements, overruns no session, and has no concerto while the soloist is away. Each movement's minutes in sessions, plus those not yet placed, are exactly what the program gives it (week.stet) | A saved week is checked against these at run time, as it's read. The sessions' hours are taken as given. The rows under Not yet placed, their order and their total |
+| An edit cuts first what's not yet placed, and then the latest parts. After that, just the parts that need an absent soloist go. Every other part keeps its session, order and minutes, and no session ends later (refit.stet, week.stet) | The edit's sentence |
+| Adding, changing or removing a work or a movement leaves the other movements as they were, and a new one's id isn't in use (program.stet). Minutes are accepted just if they're 5 to 300 in steps of 5, and instruments just if there's one (typed.stet) | Program order, which edit a button or a form makes, a new movement's first instruments, and that a refused form changes nothing. That a name isn't blank is checked on every call |
 | Movements follow each other from the session's start, with no gap or overlap apart from the breaks, which come just where the rule says. A session takes just its minutes and its breaks (timetable.stet) | Which row a break is drawn above. The figures 90 and 15 are taken as given |
 | A move takes all of a row's movements and no others, and lands them where it was aimed, in their order. It's passed over just if the row is there already (moves.stet, changes.stet) | Which place Alt+↑ and Alt+↓ aim at, which row the pointer is over, and where a drop on a day or a session is aimed |
 | A split's new part lands where it was aimed, and a join gives its minutes to the part that was chosen. After a move, a split or a join, every other movement has the same session, order and minutes, and no movement's total has changed (changes.stet) | Which splits and joins the page offers |
+| Minutes that are placed land where they were aimed, or in the part that was chosen, and sending back takes out just the parts named. No other part changes. A placing or a join that would make a part of over 90 minutes is refused as too long (changes.stet, week.stet) | Which minutes a row under Not yet placed stands for, and that Alt+↑ and Alt+↓ leave it alone |
 | A change that makes sense is accepted exactly if it keeps the week's rules. A refused one leaves the week as it was, and the overrun or the absence that's given as its reason is real (week.stet) | The wording of the reason |
 | A preview has the week that the change would make, its difference in total waiting and its calls, or else a true reason to refuse it (forecast.stet). The total counts each person's waiting in each session once (calls.stet) | How the difference is worded and colored |
 | The numbers of calls that are added and dropped between two weeks are exactly those of the call sheet's cells that change from Off and to Off (effect.stet). The sheet says Off just where someone has no call (call_sheet.stet) | Their wording and color, and that the sentence after a change, Undo, Redo or Start over compares the right two weeks |
-| A movement needs a person exactly if it has either of their parts (program.stet). Their call covers everything that they play in a session, and begins and ends with something that they play. They wait just during what they sit out between two entries (calls.stet). No call is outside a session's hours, and the soloist isn't called while she's away (week.stet) | The scorings are taken as given |
+| A movement needs a person exactly if it has either of their parts (program.stet). Their call covers everything that they play in a session, and begins and ends with something that they play. They wait just during what they sit out between two entries (calls.stet). No call is outside a session's hours, and the soloist isn't called while she's away (week.stet) | Who plays which part is taken as given |
 | A session's calls list each person exactly once, in order, with their own call, their own waiting, and what they do in each movement (call_groups.stet) | The groups' titles, and that people who have the same session share one group |
 | The call sheet has a line for each person, with their call for each session, and their playing and waiting for the week (call_sheet.stet) | How a time is written, and the sheet's headings, searching and sorting |
 | The outline's sessions, works and movements each list all that's rehearsed in a session, once and in order, and a work's row stands over a whole run. Each of those rows has a lamp for each person, with the minutes that they play and wait under it. A day's lamps add up its sessions' (outline.stet) | The rows' ids, parents and titles, that each day has a row, the order of sessions, how the levels are interleaved, a row's totals, and a lamp's color |
@@ -91,7 +99,7 @@ These are proved of the functions in site/src/rules, for every input on which th
 
 Nothing outside site/src/rules has claims of its own. That the page hands these functions the right row and shows their answers is only tested, in a browser, as are undo, the focus, saving and all that's drawn.
 
-The rules are also compared with a plain, minute-by-minute model (model.tests), on weeks that random drops, steps, splits and joins have rearranged (gestures.tests). That covers each change or refusal, every row, lamp and break, the total waiting, the calls added and dropped, the groups and the call sheet. The best move and the best place are compared with a plain search.
+The rules are also compared with a plain, minute-by-minute model (model.tests), on weeks that random drops, steps, splits, joins, placings, sendings back and edits to the program have changed (gestures.tests). That covers each change or refusal, every row, lamp and break, the total waiting, the calls added and dropped, the groups and the call sheet. The best move and the best place are compared with a plain search.
 
 ## The code
 
@@ -100,4 +108,6 @@ site/src/rules has the rules, with no vars or views, and rules/proofs has the le
 The page uses Stet's look, tree_view, sortable's `dragging`, data_table, undo, icons, dialog, menus, shortcuts, tabs, toasts and tooltips. It leaves out these:
 
 - tree_view's `Movable` and sortable's lists, though it uses the pieces under them. `Movable` only reports the drop, so there could be no preview, and its locked rows take no others, as a session has to. Sortable's lists are flat.
+- combobox's `MultiSelect`, for a movement's instruments. Most of the 30 are usually chosen, and checkboxes in score order show which are missing, as chips wouldn't.
+- data_table, for the program, which is a list of works with their movements under them, in an order that mustn't be sorted.
 - panes, since the inspector has a fixed width and goes under the outline on a phone.
