@@ -3,9 +3,11 @@
 import json { Json }
 import ./calendar { Session }
 import ./calls
-import ./changes { Change, Share, has_distinct_ids, minutes_of, minutes_shared }
+import ./changes { Change, Share, count_of, has_distinct_ids, minutes_of, minutes_shared }
 import ./program { Movement, Program }
-import ./refit { cut_to, dropping_adds_no_minutes, dropping_is_no_slower, finishes_no_later }
+import ./refit {
+  cut_to, dropping_adds_no_ids, dropping_adds_no_minutes, dropping_is_no_slower, finishes_no_later,
+}
 import ./roster
 import ./saved_week { SavedWeek }
 import ./timetable { Slot, finish, times_in }
@@ -158,6 +160,10 @@ pub fn Week.adopt(edit self, program: Program) -> List<Slot> {
   }
 
   prove keeps_to(program, kept)
+  prove every id: Int { count_of(id, kept) <= count_of(id, @slots) } by {
+    dropping_adds_no_ids(program.soloist, cut, id)
+  }
+
   prove every session: Session { finish(session, kept) <= finish(session, @slots) } by {
     finishes_no_later(session, kept, @slots)
   }

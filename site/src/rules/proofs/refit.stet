@@ -83,6 +83,11 @@ pub proof fn dropping_adds_no_minutes(soloist: Soloist, slots: [Slot], movement:
   claim minutes_of(movement, kept) <= minutes_of(movement, slots)
 }
 
+pub proof fn dropping_adds_no_ids(soloist: Soloist, slots: [Slot], id: Int) {
+  spec kept = slots.filter(slot => not soloist.misses(slot.movement, slot.session))
+  claim count_of(id, kept) <= count_of(id, slots)
+}
+
 // Taking minutes out of a session can move its breaks. The rest of this file shows that it never
 // adds one, so that no edit can make a session overrun.
 
