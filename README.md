@@ -45,6 +45,17 @@ The week is kept in the browser, where it outlasts a crash, and is the same in e
 - A key that doesn't apply to the selected row gives the reason.
 - If a change leaves the focus nowhere, as when the last join disables Join…, it goes to the outline's selected row. On the call sheet or the program, it goes to the tab.
 
+### A session's hours
+
+- Times are on the 24-hour clock, in steps of 5 minutes, from 06:00 to 23:55. They can be typed as 18:30, 18.30 or 1830, since a phone's number keys may have no colon.
+- A session ends after it starts, and a day's second session starts at least 30 minutes after its first ends. A bad entry is refused with the reason.
+- Hours that are too short for what the session holds are refused as an overrun, and nothing shifts. The ticket didn't cover this. The other way would be to send parts to Not yet placed, but then the page would be choosing which.
+- The rehearsal begins at the session's start. Every time that's shown or printed goes by the hours, as do moves, previews and the best move, and nobody is called before a session starts.
+- Changing one session's hours changes nothing in any other session. The six sessions keep their names and days, and the soloist is away for the same ones.
+- Each change is one step of Undo, which selects the session. Its sentence gives the session and its new hours, as does that of an Undo, Redo or Start over that changes them. Saving the same hours is no step.
+- The hours are saved with the week. New program keeps them. Start over brings back the usual ones, which a week that was saved without hours has too.
+- If another tab changes the week, an open Hours… closes, and what was typed in it isn't saved.
+
 ### The program
 
 - A work has a composer and a title. A movement has a title, 5 to 300 minutes in steps of 5, and at least one instrument. Blank names and other bad entries are refused with the reason. Things with the same title stay distinct.
@@ -68,6 +79,7 @@ The week is kept in the browser, where it outlasts a crash, and is the same in e
 - The best move, Alt+↑ and Alt+↓ neither take from there nor send there.
 - While anything is there, the masthead and the call sheet say how much, on paper too. The masthead's total isn't green then, or during a drag that adds calls.
 - No part in a session may be longer than 90 minutes. A move, split or join that would make one is refused with the reason.
+- For a row that has such a part, Move to… gives that reason once, and offers Split… in place of the sessions. For a work, that splits its movement with the most minutes to place.
 
 ## Limits
 
