@@ -36,7 +36,7 @@ pub live preview = if @outcome is some(:allowed(week, _)) { week } else { plan.w
 // Where the row would start. It's none unless a drop would put it in a session.
 pub live lands_at: Timed? = if @outcome is some(:allowed(week, _))
     and aimed_change() is some(change) {
-  landing(change, plan.week.slots, week.slots)
+  landing(change, plan.week.slots, week)
 } else {
   none
 }

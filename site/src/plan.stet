@@ -51,9 +51,9 @@ pub live is_save_unreadable =
   @saved.is_unreadable or (@saved.found is none and @inherited.is_unreadable)
 
 pub live is_first_draft = matches_first_draft(@week)
-live rows = rows_of(@week.slots)
+live rows = rows_of(@week.bookings, @week.slots)
 pub live all_rows = entries_of(@rows, @week.unplaced())
-pub live waiting = total_waiting(@week.slots)
+pub live waiting = total_waiting(@week.bookings, @week.slots)
 pub live selected = entry(@selected_id) else @all_rows[0]
 pub live can_undo = @history.can_undo()
 pub live can_redo = @history.can_redo()
@@ -147,7 +147,7 @@ fn make(change: Change, deed: Str, changed: Entry) {
   }
 
   var destination = Text(unplaced_title)
-  if landing(change, before.slots, @week.slots) is some(timed) {
+  if landing(change, before.slots, @week) is some(timed) {
     landed = @rows.first_where(it => it.level == changed.level() and it.times.has(timed))
       else panic("every slot has its rows")
     @selected_id = landed.id
@@ -157,7 +157,7 @@ fn make(change: Change, deed: Str, changed: Entry) {
   }
 
   record_step(Snapshot { week: before, selected_id: changed.id() })
-  @news = "{deed} {destination}: {Effect.between(before.slots, @week.slots).describe()}."
+  @news = "{deed} {destination}: {Effect.between(before, @week).describe()}."
   rescue_focus()
 }
 
@@ -179,7 +179,7 @@ pub fn revise(revision: Edit) {
   @selected_id = row_edited(@all_rows, revision, sent_back)
   record_step(Snapshot { week: before, selected_id: changed_id })
 
-  @news = "{revision.deed(seen)}: {Effect.between(before.slots, @week.slots).describe()}."
+  @news = "{revision.deed(seen)}: {Effect.between(before, @week).describe()}."
   if why_sent_back(sent_back, @soloist) is some(why) { @news += " {why}" }
   rescue_focus()
 }
@@ -265,7 +265,7 @@ fn record_step(before: Snapshot) {
 }
 
 fn restore(state: Snapshot, deed: Str) {
-  @news = "{deed}: {Effect.between(@week.slots, state.week.slots).describe()}."
+  @news = "{deed}: {Effect.between(@week, state.week).describe()}."
   @saved.set(state.week)
   @selected_id = state.selected_id
   rescue_focus()

@@ -5,7 +5,7 @@ import ./rules/calendar { Session }
 import ./rules/changes { Place }
 import ./rules/first_draft { first_draft }
 import ./rules/sample { Sample, sample_program }
-import ./rules/saved_week { week_without_program }
+import ./rules/saved_week { week_without_hours, week_without_program }
 import ./rules/timetable { Minutes }
 
 with test_tabs
@@ -48,6 +48,23 @@ test "planning goes on from a week that was saved without a program" {
   tab.click("Earlier")
   tab.reload()
   expect total(tab) == "20 h 30 min"
+}
+
+test "a week that was saved without hours has the usual ones" {
+  tab = open_planner()
+  tab.store(:unsent, "week", week_without_hours)
+  tab.reload()
+  expect helpers.order(tab, 3)[2] == "20:00 IV. Finale" and not tab.is_visible(css(".alert"))
+  expect tab.texts(css(".hours")).join(" ")
+    == "19:00–21:30 14:00–16:30 19:00–21:30 14:00–16:30 19:00–21:30 10:00–13:00"
+}
+
+test "the outline goes by the hours that were saved, until Start over" {
+  tab = open_planner()
+  tab.store(:unsent, "week", json.encode(first_draft()).replace(`"start":600`, `"start":570`))
+  expect helpers.order(tab, 16)[15] == "09:30 V. The Fairy Garden"
+  tab.click("Start over")
+  expect helpers.order(tab, 16)[15] == "10:00 V. The Fairy Garden"
 }
 
 test "starting over can be undone" {
@@ -191,8 +208,10 @@ test "the best move doesn't call people to an empty afternoon to save 30 minutes
     }
   }
 
-  crowded =
-    json.encode(Week.from_slots(sample_program(), slots) else panic("the week breaks a rule"))
+  crowded = json.encode(
+    Week.from_slots(sample_program(), first_draft().bookings, slots)
+      else panic("the week breaks a rule")
+  )
   tab = open_planner()
   tab.store(:unsent, "week", crowded)
   tab.reload()
@@ -211,7 +230,7 @@ test "the best move keeps a session off that another tab gave while this one was
 
   tab.click("Make the best move")
   ours = json.decode<Week>(tab.stored(:unsent, "week") else panic("nothing was saved"))
-  made = Effect.between(theirs.slots, ours.slots)
+  made = Effect.between(theirs, ours)
   expect made.calls_added == 0 and made.waiting < 0
 }
 

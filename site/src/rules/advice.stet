@@ -56,7 +56,7 @@ pub fn best_place(week: Week, session: Session, transfer: Transfer) -> Place {
 fn cost(outcome: Forecast) -> (Bool, Int) {
   match outcome {
     :allowed(_, effect) => (false, effect.waiting)
-    :refused(:overrun(_, finish, _)) => (true, finish)
+    :refused(:overrun(_, _, finish, _)) => (true, finish)
     :refused(_) => (true, 0)
   }
 }
@@ -84,13 +84,13 @@ pub fn best_move(week: Week) -> Advice? {
 
   // The advice is a move that's allowed, adds no call, and saves some waiting.
   claim if result is some(advice) {
-    rows_of(week.slots).has(advice.row)
+    rows_of(week.bookings, week.slots).has(advice.row)
       and advice.row.level is :work | :movement
       and added_by(advice.row, advice.place, week) < 0
   }
 
   // No move of any row to any place saves more, unless it adds a call.
-  claim every row in rows_of(week.slots) {
+  claim every row in rows_of(week.bookings, week.slots) {
     least = if result is some(advice) { added_by(advice.row, advice.place, week) } else { 0 }
     every place: Place {
       if row.level is :work | :movement and place.is_among(week.slots) {
@@ -106,9 +106,9 @@ pub fn best_move(week: Week) -> Advice? {
     prove places_in(place.session, week).has(place)
   }
 
-  rows = rows_of(week.slots).filter(row => row.is_movable())
-  waiting = total_waiting(week.slots)
-  baseline = Baseline(week.slots)
+  rows = rows_of(week.bookings, week.slots).filter(row => row.is_movable())
+  waiting = total_waiting(week.bookings, week.slots)
+  baseline = Baseline(week.bookings, week.slots)
 
   // Of two moves that save as much, one that stays in its session wins, and then the shorter.
   var best: Advice? = none, best_rank = (0, false, 0)
@@ -131,7 +131,8 @@ pub fn best_move(week: Week) -> Advice? {
 
       change = move_to(row, place, week.slots) else continue
       next = week.slots_after(change) catch _ { continue }
-      rank = (baseline.waiting_with(next) - waiting, place.session != row.session, row.minutes())
+      added = baseline.waiting_with(week.bookings, next) - waiting
+      rank = (added, place.session != row.session, row.minutes())
       prove added_by(row, place, week)
         == if calls_added(week.slots, next) == 0 { rank.0 } else { 0 }
 

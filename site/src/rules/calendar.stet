@@ -8,13 +8,13 @@ pub table Day | title: Str | short: Str {
   friday      | "Friday"   | "Fri"
 }
 
-pub table Session    | day: Day  | period: Str | start: Int | end: Int {
-  monday_evening     | :monday   | "Evening"   | at(19, 0)  | at(21, 30)
-  tuesday_afternoon  | :tuesday  | "Afternoon" | at(14, 0)  | at(16, 30)
-  tuesday_evening    | :tuesday  | "Evening"   | at(19, 0)  | at(21, 30)
-  thursday_afternoon | :thursday | "Afternoon" | at(14, 0)  | at(16, 30)
-  thursday_evening   | :thursday | "Evening"   | at(19, 0)  | at(21, 30)
-  friday_morning     | :friday   | "Morning"   | at(10, 0)  | at(13, 0)
+pub table Session    | day: Day  | period: Str {
+  monday_evening     | :monday   | "Evening"
+  tuesday_afternoon  | :tuesday  | "Afternoon"
+  tuesday_evening    | :tuesday  | "Evening"
+  thursday_afternoon | :thursday | "Afternoon"
+  thursday_evening   | :thursday | "Evening"
+  friday_morning     | :friday   | "Morning"
 }
 
 pub Session is Json

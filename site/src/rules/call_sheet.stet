@@ -1,5 +1,6 @@
 // Each player's calls for the whole week, as they'd be pinned up backstage.
 import fields
+import ./bookings { Bookings, usual_bookings }
 import ./calendar { Session }
 import ./calls { Attendance, call_for, is_called }
 import ./program { Soloist }
@@ -26,14 +27,14 @@ spec fn Line.describes(self, player: Player, soloist: Soloist, timetables: [List
     }
 }
 
-pub fn lines_of(soloist: Soloist, slots: [Slot]) -> List<Line> {
+pub fn lines_of(soloist: Soloist, bookings: Bookings, slots: [Slot]) -> List<Line> {
   // There's a line for each person, in score order.
   claim result.size == Player.all.size
   claim every player: Player {
     result[Int(player)].describes(
       player,
       soloist,
-      Session.all.map(session => times_in(session, slots)),
+      Session.all.map(session => times_in(session, bookings, slots)),
     )
   }
 
@@ -45,7 +46,7 @@ pub fn lines_of(soloist: Soloist, slots: [Slot]) -> List<Line> {
 
   claim never panics
 
-  timetables = Session.all.map(session => times_in(session, slots))
+  timetables = Session.all.map(session => times_in(session, bookings, slots))
   prove every player: Player { Player.all[Int(player)] == player }
   prove every session: Session { Session.all[Int(session)] == session }
   Player.all.map(player => line_for(player, soloist, timetables))
@@ -77,11 +78,12 @@ fn cell_for(player: Player, times: [Timed]) -> Text {
   if call_for(player, times) is some(call) { span(call.from, call.until) } else { off }
 }
 
-// The call sheet says "Off" for this person and session, as `lines_of` claims. Any list that code
-// can hold is short enough.
+// The call sheet says "Off" for this person and session, and `lines_of` claims that it does so
+// whatever the hours. Any list that code can hold is short enough.
 pub spec fn is_off(player: Player, session: Session, slots: [Slot]) -> Bool {
   opaque
-  slots.size <= Size.max_items() and cell_for(player, times_in(session, slots)) == off
+  slots.size <= Size.max_items()
+    and cell_for(player, times_in(session, usual_bookings(), slots)) == off
 }
 
 pub proof fn off_means_not_called(slots: [Slot]) {

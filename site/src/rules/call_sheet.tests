@@ -16,10 +16,11 @@ test "every line of the call sheet matches the model" (gestures: [Gesture; 16]) 
     }
   })
 
-  expect lines_of(week.program.soloist, week.slots) == expected
+  expect lines_of(week.program.soloist, week.bookings, week.slots) == expected
 }
 
 test "no two lines share an id, even if the soloist has another player's name" {
   soloist = Soloist { name: "Jun Takeda", instrument: "flute", away: [] }
-  expect Set.of(lines_of(soloist, []).map(line => line.id)).size == Player.all.size
+  expect Set.of(lines_of(soloist, usual_bookings(), []).map(line => line.id)).size
+    == Player.all.size
 }

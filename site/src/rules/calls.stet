@@ -1,4 +1,5 @@
 // When each player has to be at a session, and what they're doing while they're there.
+import ./bookings { Bookings, Time }
 import ./calendar { Session }
 import ./roster { Player }
 import ./timetable { Slot, Timed, longest_stretch, times_in }
@@ -41,7 +42,9 @@ pub fn call_for(player: Player, times: [Timed]) -> Call? {
 }
 
 pub fn is_called(player: Player, session: Session, slots: [Slot]) -> Bool {
-  claim result == (call_for(player, times_in(session, slots)) is not none)
+  claim every bookings: Bookings {
+    result == (call_for(player, times_in(session, bookings, slots)) is not none)
+  }
 
   slots.any(slot => slot.session == session and slot.movement.needs(player))
 }
@@ -89,10 +92,10 @@ pub fn Attendance.tally(self, rows: [Timed]) -> Tally {
 }
 
 // Whatever the week's slots, a player's call to a slot's session covers all of its minutes.
-pub proof fn no_entry_is_missed(player: Player, slots: [Slot], slot: Slot) {
+pub proof fn no_entry_is_missed(player: Player, bookings: Bookings, slots: [Slot], slot: Slot) {
   require slots.has(slot) and slot.movement.needs(player)
 
-  spec times = times_in(slot.session, slots)
+  spec times = times_in(slot.session, bookings, slots)
   claim call_for(player, times) is some(call) and any it in times {
     it.slot == slot and call.from <= it.start and it.start + slot.minutes <= call.until
   }
@@ -100,15 +103,10 @@ pub proof fn no_entry_is_missed(player: Player, slots: [Slot], slot: Slot) {
 
 // Someone waits just when they sit a row out between two that they play in. So nobody is kept
 // before their first entry or after their last.
-pub proof fn waits_only_between_entries(
-  player: Player,
-  session: Session,
-  slots: [Slot],
-  row: Size,
-) {
+pub proof fn waits_only_between_entries(player: Player, opening: Time, slots: [Slot], row: Size) {
   require row < slots.size
 
-  spec times = timetable.timetable(session.start, slots)
+  spec times = timetable.timetable(opening, slots)
   spec has_played = any i in 0..row { slots[i].movement.needs(player) }
   spec will_play = any i in row + 1..slots.size { slots[i].movement.needs(player) }
   claim (Attendance(player, times).during(times[row]) == :waiting)
@@ -138,10 +136,10 @@ proof fn waiting_is_bounded(times: List<Timed>) {
   )
 }
 
-pub fn total_waiting(slots: [Slot]) -> Int {
+pub fn total_waiting(bookings: Bookings, slots: [Slot]) -> Int {
   // Each person's waiting in each session is counted exactly once.
   claim result == Session.all.sum(session => {
-    times = times_in(session, slots)
+    times = times_in(session, bookings, slots)
     Player.all.sum(player => Attendance(player, times).tally(times).waiting)
   })
 
@@ -149,12 +147,14 @@ pub fn total_waiting(slots: [Slot]) -> Int {
   claim never panics
 
   prove every session in Session.all {
-    0 <= waiting_in(times_in(session, slots)) <= Player.all.size * longest_stretch * slots.size
+    0
+      <= waiting_in(times_in(session, bookings, slots))
+      <= Player.all.size * longest_stretch * slots.size
   } by {
-    waiting_is_bounded(times_in(session, slots))
+    waiting_is_bounded(times_in(session, bookings, slots))
   }
 
-  Session.all.sum(session => waiting_in(times_in(session, slots)))
+  Session.all.sum(session => waiting_in(times_in(session, bookings, slots)))
 }
 
 // A week's timetables and the waiting in each, which a week that's much like it can reuse.
@@ -162,15 +162,15 @@ pub type Baseline { timetables: List<List<Timed>>, waits: List<Int> }
   claim @timetables.size == Session.all.size
     and @waits == @timetables.map(times => waiting_in(times))
 
-pub fn Baseline.new(slots: [Slot]) -> Baseline {
-  timetables = Session.all.map(session => times_in(session, slots))
+pub fn Baseline.new(bookings: Bookings, slots: [Slot]) -> Baseline {
+  timetables = Session.all.map(session => times_in(session, bookings, slots))
   Baseline { waits: timetables.map(times => waiting_in(times)), timetables }
 }
 
-pub fn Baseline.waiting_with(self, slots: [Slot]) -> Int {
-  claim result == total_waiting(slots)
+pub fn Baseline.waiting_with(self, bookings: Bookings, slots: [Slot]) -> Int {
+  claim result == total_waiting(bookings, slots)
 
-  Session.all.sum(session => @waiting_during(session, times_in(session, slots)))
+  Session.all.sum(session => @waiting_during(session, times_in(session, bookings, slots)))
 }
 
 fn Baseline.waiting_during(self, session: Session, times: [Timed]) -> Int {

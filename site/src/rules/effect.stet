@@ -4,6 +4,7 @@ import ./call_sheet { is_off, off_means_not_called }
 import ./calls { is_called, total_waiting }
 import ./roster { Player }
 import ./timetable { Slot }
+import ./week { Week }
 import ./words { duration }
 
 // `waiting` is how many more minutes people wait, so a change that saves some has less than zero.
@@ -15,19 +16,24 @@ spec fn no_longer_off(session: Session, first: [Slot], second: [Slot]) -> Int {
   Player.all.count(player => is_off(player, session, first) and not is_off(player, session, second))
 }
 
-pub fn Effect.between(before: [Slot], after: [Slot]) -> Effect {
-  claim total_waiting(before) + result.waiting == total_waiting(after)
+pub fn Effect.between(before: Week, after: Week) -> Effect {
+  claim total_waiting(before.bookings, before.slots) + result.waiting
+    == total_waiting(after.bookings, after.slots)
 
   // The calls are exactly those by which the call sheet changes from Off, and to Off.
-  claim result.calls_added == Session.all.sum(session => no_longer_off(session, before, after))
-  claim result.calls_dropped == Session.all.sum(session => no_longer_off(session, after, before))
+  claim result.calls_added
+    == Session.all.sum(session => no_longer_off(session, before.slots, after.slots))
+  claim result.calls_dropped
+    == Session.all.sum(session => no_longer_off(session, after.slots, before.slots))
   claim never panics
 
   Effect {
-    waiting: total_waiting(after) - total_waiting(before),
-    calls_added: calls_added(before, after),
-    calls_dropped: calls_added(after, before),
-    rehearsed: after.sum(slot => Int(slot.minutes)) - before.sum(slot => Int(slot.minutes)),
+    waiting: total_waiting(after.bookings, after.slots)
+      - total_waiting(before.bookings, before.slots),
+    calls_added: calls_added(before.slots, after.slots),
+    calls_dropped: calls_added(after.slots, before.slots),
+    rehearsed: after.slots.sum(slot => Int(slot.minutes))
+      - before.slots.sum(slot => Int(slot.minutes)),
   }
 }
 

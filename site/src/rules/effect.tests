@@ -17,7 +17,7 @@ test wording {
 fn moving_to_thursday_evening(id: Int) -> Effect {
   var week = first_draft()
   week.apply(:move([id], Place { session: :thursday_evening, before: none }))
-  Effect.between(first_draft().slots, week.slots)
+  Effect.between(first_draft(), week)
 }
 
 test "the calls that are added and dropped aren't set against each other" {
@@ -37,7 +37,7 @@ test "the effect of going from one week to any other is the model's" (
 ) {
   (before, after) = (played(first), played(second))
   (called_before, called_after) = (Model(before).calls(), Model(after).calls())
-  expect Effect.between(before.slots, after.slots) == Effect {
+  expect Effect.between(before, after) == Effect {
     waiting: Model(after).waiting() - Model(before).waiting(),
     calls_added: called_after.count(call => not called_before.has(call)),
     calls_dropped: called_before.count(call => not called_after.has(call)),

@@ -7,6 +7,7 @@ import ./outline { Lamp, Level, Row }
 import ./program { Movement }
 import ./roster { Player }
 import ./timetable { Slot, Timed, times_in }
+import ./week { Week }
 
 pub const unplaced_title = "Not yet placed"
 
@@ -160,7 +161,7 @@ pub fn Entry.joined_to(self, into: Slot) -> Change {
 
 // The slot that a change moves, makes or adds to, or the first of several, as it is afterwards. One
 // that sends slots back has none.
-pub fn landing(change: Change, before: [Slot], after: [Slot]) -> Timed? {
+pub fn landing(change: Change, before: [Slot], after: Week) -> Timed? {
   id = match change {
     :move(ids, _) => try ids.first()
     :split(_, _, _) | :place(_, _) => next_id(before)
@@ -168,6 +169,6 @@ pub fn landing(change: Change, before: [Slot], after: [Slot]) -> Timed? {
     :send_back(_) => return none
   }
 
-  slot = try after.first_where(it => it.id == id)
-  times_in(slot.session, after).first_where(it => it.slot.id == id)
+  slot = try after.slots.first_where(it => it.id == id)
+  times_in(slot.session, after.bookings, after.slots).first_where(it => it.slot.id == id)
 }

@@ -1,4 +1,5 @@
 // The week as the conductor sent it, which keeps the rules but leaves a lot of people waiting.
+import ./bookings { usual_bookings }
 import ./calendar { Session }
 import ./sample { Sample, sample_program }
 import ./timetable { Minutes, Slot }
@@ -21,14 +22,15 @@ pub fn first_draft() -> Week {
     }
   }
 
-  Week.from_slots(sample_program(), slots) else panic("the first draft breaks a rule")
+  Week.from_slots(sample_program(), usual_bookings(), slots)
+    else panic("the first draft breaks a rule")
 }
 
 // Changes that cancel out may leave the slots with other ids, or stored in another order.
 pub fn matches_first_draft(week: Week) -> Bool {
   has_sample =
     week.program == sample_program() and week.program.in_order() == sample_program().in_order()
-  has_sample and Session.all.all(session => {
+  has_sample and week.bookings == usual_bookings() and Session.all.all(session => {
     order = week.slots.filter(slot => slot.session == session)
     order.map(slot => (slot.movement.id, slot.minutes))
       == running_order(session).map(((it, minutes)) => (it.id(), minutes))

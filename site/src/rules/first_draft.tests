@@ -2,7 +2,7 @@ import ./gestures { Gesture, played }
 import ./outline { rows_of }
 
 fn as_shown(week: Week) -> List<(Text, Int)> {
-  rows_of(week.slots).map(row => (row.title, row.minutes()))
+  rows_of(week.bookings, week.slots).map(row => (row.title, row.minutes()))
 }
 
 test "a week matches the first draft just if it has the sample and reads the same" (
@@ -17,7 +17,8 @@ test "a week matches the first draft just if it has the sample and reads the sam
     slots = played(gestures[..count]).slots
       .sorted_by(slot => ranks[Int(slot.session)])
       .map(slot => Slot { ..slot, id: slot.id + offset })
-    week = Week.from_slots(program, slots) else panic("the week breaks a rule")
+    week = Week.from_slots(program, played(gestures[..count]).bookings, slots)
+      else panic("the week breaks a rule")
     expect matches_first_draft(week)
       == (as_shown(week) == as_shown(first_draft()) and program == sample_program())
   }

@@ -11,9 +11,12 @@ pub fn forecast(week: Week, change: Change) -> Forecast {
   spec proposed = change.applied_to(week.slots)
 
   // A preview shows what the change would really do, or a true reason that it would be refused.
-  claim (result is :allowed(_, _)) == (proposed is some(slots) and can_be_held(week.program, slots))
+  claim (result is :allowed(_, _))
+    == (proposed is some(slots) and can_be_held(week.program, week.bookings, slots))
   claim if result is :allowed(after, effect) {
-    proposed == after.slots and effect == Effect.between(week.slots, after.slots)
+    proposed == after.slots
+      and after.bookings == week.bookings
+      and effect == Effect.between(week, after)
   }
 
   claim if result is :refused(refusal) { refusal.explains(change, week) }
@@ -21,7 +24,7 @@ pub fn forecast(week: Week, change: Change) -> Forecast {
 
   var next = week
   next.apply(change) catch refusal { return :refused(refusal) }
-  :allowed(next, Effect.between(week.slots, next.slots))
+  :allowed(next, Effect.between(week, next))
 }
 
 pub fn Forecast.describe(self, soloist: Soloist) -> Text {

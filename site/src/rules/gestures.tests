@@ -79,7 +79,7 @@ pub fn picked<T: Copy>(choices: [T], pick: u8) -> T? {
 }
 
 pub fn change_for(gesture: Gesture, week: Week) -> Change? {
-  rows = rows_of(week.slots)
+  rows = rows_of(week.bookings, week.slots)
   movable = rows.filter(row => row.is_movable())
   slots = rows.filter_map(row => row.slot())
   match gesture {

@@ -9,8 +9,8 @@ import ./roster { Player }
 import ./timetable { Minutes, Slot }
 import ./week { Refusal, Week }
 
-// A running order for each session.
-pub data Model { program: Program, orders: List<List<Slot>> }
+// A start, an end and a running order for each session.
+pub data Model { program: Program, hours: List<(Int, Int)>, orders: List<List<Slot>> }
 
 // A row of the outline, as a range of its session's running order. A day's is empty.
 pub data Span { level: Level, session: Session, from: Int, until: Int }
@@ -18,8 +18,13 @@ pub data Span { level: Level, session: Session, from: Int, until: Int }
 pub fn Model.new(week: Week) -> Model {
   var orders = List.filled(Session.all.size, List<Slot>())
   for slot in week.slots { orders[Int(slot.session)].push(slot) }
-  Model { program: week.program, orders }
+  hours = week.bookings.all.map(it => (Int(it.start), Int(it.end)))
+  Model { program: week.program, hours, orders }
 }
+
+pub fn Model.start(self, session: Session) -> Int { @hours[Int(session)].0 }
+
+pub fn Model.end(self, session: Session) -> Int { @hours[Int(session)].1 }
 
 pub fn Model.order(self, session: Session) -> List<Slot> { @orders[Int(session)] }
 
@@ -129,7 +134,7 @@ pub fn Model.revised(self, program: Program) -> Model {
     })
   }
 
-  Model { program, orders }
+  Model { ..self, program, orders }
 }
 
 pub fn Model.sent_back(self, span: Span) -> Model {
@@ -194,9 +199,9 @@ pub fn Model.objections(self) -> List<Refusal> {
     }
 
     minutes = @each_minute(session)
-    if session.start + minutes.size > session.end {
+    if @start(session) + minutes.size > @end(session) {
       breaks = minutes.count(it => it is none) / 15
-      found.push(:overrun(session, session.start + minutes.size, breaks))
+      found.push(:overrun(session, @end(session), @start(session) + minutes.size, breaks))
     }
   }
 
@@ -214,7 +219,7 @@ pub fn Model.stay(self, session: Session, player: Player) -> Stay {
 
   var stay = Stay { call: none, minutes: [] }
   if from < until {
-    stay.call = Call { from: session.start + from, until: session.start + until }
+    stay.call = Call { from: @start(session) + from, until: @start(session) + until }
   }
 
   for minute, it in rehearsed {

@@ -1,4 +1,5 @@
 // Turns what a person does to a row into a change to the week.
+import ./bookings { Bookings }
 import ./calendar { Session }
 import ./changes { Change, Place, has_distinct_ids }
 import ./outline { Row }
@@ -36,16 +37,23 @@ spec fn gap(at: Int, session: Session, slots: [Slot]) -> Place {
 }
 
 // A move is passed over just if it's aimed at the row's own top or bottom, or inside it.
-pub proof fn no_move_is_dropped(slots: [Slot], row: Row, from: Size, session: Session, at: Size) {
-  require has_distinct_ids(slots) and row.stands_at(from, times_in(row.session, slots))
+pub proof fn no_move_is_dropped(
+  bookings: Bookings,
+  slots: [Slot],
+  row: Row,
+  from: Size,
+  session: Session,
+  at: Size,
+) {
+  require has_distinct_ids(slots) and row.stands_at(from, times_in(row.session, bookings, slots))
   require at <= order_in(session, slots).size
 
   spec until = from + row.times.size
   claim (move_to(row, gap(at, session, slots), slots) is none)
     == (session == row.session and from <= at <= until)
 
-  edges_are_found(slots, row, from)
-  ids_pick_the_row(slots, row, from)
+  edges_are_found(bookings, slots, row, from)
+  ids_pick_the_row(bookings, slots, row, from)
   if at < order_in(session, slots).size {
     spec id = order_in(session, slots)[at].id
     prove row.slot_ids().has(id) == (session == row.session and from <= at < until)
@@ -55,23 +63,23 @@ pub proof fn no_move_is_dropped(slots: [Slot], row: Row, from: Size, session: Se
 }
 
 // A drop above or below a row is aimed just above or just below it.
-pub proof fn edges_are_found(slots: [Slot], row: Row, from: Size) {
-  require has_distinct_ids(slots) and row.stands_at(from, times_in(row.session, slots))
+pub proof fn edges_are_found(bookings: Bookings, slots: [Slot], row: Row, from: Size) {
+  require has_distinct_ids(slots) and row.stands_at(from, times_in(row.session, bookings, slots))
 
   claim above(row) == gap(from, row.session, slots)
   claim below(row, slots) == gap(from + row.times.size, row.session, slots)
 
-  ids_pick_the_row(slots, row, from)
+  ids_pick_the_row(bookings, slots, row, from)
 }
 
 // A move takes the row's own slots, in the row's order, and no others.
-pub proof fn a_row_moves_whole(slots: [Slot], row: Row, from: Size) {
-  require has_distinct_ids(slots) and row.stands_at(from, times_in(row.session, slots))
+pub proof fn a_row_moves_whole(bookings: Bookings, slots: [Slot], row: Row, from: Size) {
+  require has_distinct_ids(slots) and row.stands_at(from, times_in(row.session, bookings, slots))
 
   spec ids = row.slot_ids()
   claim slots.filter(slot => ids.has(slot.id)) == row.times.map(timed => timed.slot)
 
-  ids_pick_the_row(slots, row, from)
+  ids_pick_the_row(bookings, slots, row, from)
   picked_from_one_session(slots, ids, row.session)
 
   // In that session, the ids pick nothing above the row, all of the row, and nothing below it.

@@ -131,11 +131,12 @@ test "a step later and a step earlier bring a movement back" {
   for slot in week.slots[..18] {
     var slots = copy week.slots
     for direction in [Direction.later, Direction.earlier] {
-      rows = rows_of(slots)
+      rows = rows_of(week.bookings, slots)
       row = rows.first_where(it => it.slot()?.id == slot.id) else panic("the row has gone")
       place = step(row, direction, rows) else panic("there's no step")
       slots = Change.move([slot.id], place).applied_to(slots) else panic("the move was refused")
-      expect (rows_of(slots) == rows_of(week.slots)) == (direction == :earlier)
+      expect (rows_of(week.bookings, slots) == rows_of(week.bookings, week.slots))
+        == (direction == :earlier)
     }
   }
 }

@@ -1,4 +1,5 @@
 // The week as the rows of an outline: days, sessions, works and movements, each with its lamps.
+import ./bookings { Bookings }
 import ./calendar { Day, Session }
 import ./calls { Attendance, everyone_at }
 import ./roster { Player }
@@ -110,12 +111,12 @@ spec fn listed(rows: [Row], level: Level, session: Session) -> [Timed] {
 }
 
 // Each level under the day lists all of that day's sessions, and nothing of any other day's.
-spec fn lists_the_day(rows: [Row], day: Day, slots: [Slot]) -> Bool {
+spec fn lists_the_day(rows: [Row], day: Day, bookings: Bookings, slots: [Slot]) -> Bool {
   every level: Level {
     every session: Session {
       level == :day
         or listed(rows, level, session)
-          == if session.day == day { times_in(session, slots) } else { [] }
+          == if session.day == day { times_in(session, bookings, slots) } else { [] }
     }
   }
 }
@@ -130,24 +131,26 @@ spec fn Row.adds_up(self, rows: [Row]) -> Bool {
 }
 
 // The rows from top to bottom.
-pub fn rows_of(slots: [Slot]) -> List<Row> {
+pub fn rows_of(bookings: Bookings, slots: [Slot]) -> List<Row> {
   claim every row in result {
-    row.level == :day or row.is_true_to(times_in(row.session, slots))
+    row.level == :day or row.is_true_to(times_in(row.session, bookings, slots))
   }
 
   // Sessions, works and movements each list all that's rehearsed, once and in order.
   claim every level: Level {
     every session: Session {
-      level == :day or listed(result, level, session) == times_in(session, slots)
+      level == :day or listed(result, level, session) == times_in(session, bookings, slots)
     }
   }
 
-  rows = Day.all.flat_map(day => day_rows(day, slots))
-  spec pieces = Day.all.map(day => day_rows(day, slots))
+  rows = Day.all.flat_map(day => day_rows(day, bookings, slots))
+  spec pieces = Day.all.map(day => day_rows(day, bookings, slots))
   prove rows == pieces.flat_map(it => it)
   prove every level: Level {
     every session: Session {
-      if level != :day { listed(rows, level, session) == times_in(session, slots) }
+      if level != :day {
+        listed(rows, level, session) == times_in(session, bookings, slots)
+      }
     }
   } by {
     listed_in_one_piece(pieces, level, session, Int(session.day))
@@ -156,15 +159,15 @@ pub fn rows_of(slots: [Slot]) -> List<Row> {
   rows
 }
 
-fn day_rows(day: Day, slots: [Slot]) -> List<Row> {
+fn day_rows(day: Day, bookings: Bookings, slots: [Slot]) -> List<Row> {
   claim every row in result {
-    row.level == :day or row.is_true_to(times_in(row.session, slots))
+    row.level == :day or row.is_true_to(times_in(row.session, bookings, slots))
   }
 
-  claim lists_the_day(result, day, slots)
+  claim lists_the_day(result, day, bookings, slots)
   claim result[0].adds_up(result[1..].filter(row => row.level == :session))
 
-  below = rows_under(day, slots)
+  below = rows_under(day, bookings, slots)
   top = day_row(day, below.filter(row => row.level == :session))
   prove ([top] + below)[1..] == below
   [top] + below
@@ -193,18 +196,18 @@ fn summed_lamp(player: Player, rows: [Row]) -> Lamp {
   }
 }
 
-fn rows_under(day: Day, slots: [Slot]) -> List<Row> {
-  claim every row in result { row.is_true_to(times_in(row.session, slots)) }
-  claim lists_the_day(result, day, slots)
+fn rows_under(day: Day, bookings: Bookings, slots: [Slot]) -> List<Row> {
+  claim every row in result { row.is_true_to(times_in(row.session, bookings, slots)) }
+  claim lists_the_day(result, day, bookings, slots)
 
-  rows = day.sessions().flat_map(session => session_rows(session, slots))
-  spec pieces = day.sessions().map(session => session_rows(session, slots))
+  rows = day.sessions().flat_map(session => session_rows(session, bookings, slots))
+  spec pieces = day.sessions().map(session => session_rows(session, bookings, slots))
   prove rows == pieces.flat_map(it => it)
   prove every level: Level {
     every session: Session {
       if level != :day {
         listed(rows, level, session)
-          == if session.day == day { times_in(session, slots) } else { [] }
+          == if session.day == day { times_in(session, bookings, slots) } else { [] }
       }
     }
   } by {
@@ -238,16 +241,18 @@ fn Sitting.row(self, level: Level, id: Str, parent: Str, title: Str, times: [Tim
   Row { id, parent: Text(parent), level, title, session: @session, times, lamps }
 }
 
-fn session_rows(session: Session, slots: [Slot]) -> List<Row> {
+fn session_rows(session: Session, bookings: Bookings, slots: [Slot]) -> List<Row> {
   claim every row in result {
-    row.level != :day and row.session == session and row.is_true_to(times_in(session, slots))
+    row.level != :day
+      and row.session == session
+      and row.is_true_to(times_in(session, bookings, slots))
   }
 
   claim every level: Level {
-    level == :day or listed(result, level, session) == times_in(session, slots)
+    level == :day or listed(result, level, session) == times_in(session, bookings, slots)
   }
 
-  times = times_in(session, slots)
+  times = times_in(session, bookings, slots)
   sitting = Sitting { session, attendances: everyone_at(times) }
 
   var rows: List<Row> = [

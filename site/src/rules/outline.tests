@@ -4,7 +4,8 @@ import ./gestures { Gesture, played }
 import ./model { Model, Span }
 
 fn lamp(id: Str, player: Player) -> Lamp {
-  row = rows_of(first_draft().slots).first_where(it => it.id == id) else panic("no such row")
+  row = rows_of(first_draft().bookings, first_draft().slots).first_where(it => it.id == id)
+    else panic("no such row")
   row.lamps[Int(player)]
 }
 
@@ -24,17 +25,17 @@ test "a day adds up its sessions, and not the time between them" {
 test "a movement that lands inside another work divides it" {
   var week = first_draft()
   week.apply(:move([5], Place { session: :monday_evening, before: 3 }))
-  works = rows_of(week.slots).filter(row => row.parent == "monday_evening")
+  works = rows_of(week.bookings, week.slots).filter(row => row.parent == "monday_evening")
   expect works.map(row => "{row.title}, {row.minutes()}")
     == ["Brahms Symphony No. 1, 60", "Ravel Mother Goose Suite, 15", "Brahms Symphony No. 1, 50"]
 }
 
 test "every level of the outline adds up to the same totals" {
-  slots = first_draft().slots
+  week = first_draft()
   for level in Level.all {
-    rows = rows_of(slots).filter(row => row.level == level)
+    rows = rows_of(week.bookings, week.slots).filter(row => row.level == level)
     expect rows.sum(row => row.minutes()) == 545
-    expect rows.sum(row => row.waiting()) == calls.total_waiting(slots)
+    expect rows.sum(row => row.waiting()) == calls.total_waiting(week.bookings, week.slots)
   }
 }
 
@@ -55,7 +56,7 @@ fn slots_under(span: Span, model: Model) -> List<Slot> {
 test "the rows, their parents and their times match the model" (gestures: [Gesture; 16]) {
   week = played(gestures)
   model = Model(week)
-  rows = rows_of(week.slots)
+  rows = rows_of(week.bookings, week.slots)
   expect model.objections().is_empty()
   expect rows.size == model.spans().size
   expect Set.of(rows.map(row => row.id)).size == rows.size
@@ -66,7 +67,7 @@ test "the rows, their parents and their times match the model" (gestures: [Gestu
     expect row.times.map(timed => timed.slot) == slots_under(span, model)
     expect row.parent == rows[..i].last_where(it => Int(it.level) == Int(row.level) - 1)?.id
     for timed in row.times {
-      opening = timed.slot.session.start
+      opening = model.start(timed.slot.session)
       minutes = model.each_minute(timed.slot.session)
       expect minutes.find_where(it => it == timed.slot) == timed.start - opening
       expect minutes.find_last_where(it => it == timed.slot) == timed.end - opening - 1
@@ -78,7 +79,7 @@ test "each of the model's breaks is shown once, above all that follows it" (
   gestures: [Gesture; 16],
 ) {
   week = played(gestures)
-  rows = rows_of(week.slots)
+  rows = rows_of(week.bookings, week.slots)
   var expected = List<(Text, Int)>()
   for session in Session.all {
     minutes = Model(week).each_minute(session)
@@ -86,7 +87,7 @@ test "each of the model's breaks is shown once, above all that follows it" (
       (none, some(slot)) = (minutes[minute - 1], minutes[minute]) else continue
       row = rows.first_where(it => it.level is :work | :movement and it.times[0].slot == slot)
         else panic("the slot has no row")
-      expected.push((row.id, session.start + minute))
+      expected.push((row.id, Model(week).start(session) + minute))
     }
   }
 
@@ -96,7 +97,7 @@ test "each of the model's breaks is shown once, above all that follows it" (
 test "every row's lamps and counts match the model" (gestures: [Gesture; 16]) {
   week = played(gestures)
   model = Model(week)
-  rows = rows_of(week.slots)
+  rows = rows_of(week.bookings, week.slots)
   stays = Player.all.map(player => Session.all.map(session => model.stay(session, player)))
   for i, span in model.spans() {
     slots = slots_under(span, model)
@@ -112,6 +113,6 @@ test "every row's lamps and counts match the model" (gestures: [Gesture; 16]) {
     expect rows[i].waiting_count() == lamps.count(it => it.glow() is :waiting | :both)
   }
 
-  expect calls.total_waiting(week.slots)
+  expect calls.total_waiting(week.bookings, week.slots)
     == stays.sum(own => own.sum(it => it.spent(:waiting, week.slots)))
 }

@@ -1,4 +1,5 @@
 // What an edit to the program does to the slots.
+import ./bookings { Bookings }
 import ./calendar { Session }
 import ./changes { count_of, minutes_of }
 import ./program { Movement, Program, Soloist }

@@ -1,13 +1,20 @@
 // A week as it's saved. Each work and movement is written once, and the rest name it by its id.
 import json { Json }
+import ./bookings { Bookings, Hours, usual_bookings }
 import ./calendar { Session }
 import ./program { Length, Movement, Name, Program, Scoring, Soloist, Work }
 import ./sample { Sample, sample_program }
 import ./timetable { Minutes, Slot }
 import ./week { Week }
 
-// Weeks were once saved without a program, and those have the sample.
-pub data SavedWeek { slots: List<SavedSlot>, program: SavedProgram? = none }
+// Weeks were once saved without a program, and those have the sample. Those that were saved
+// without hours have the usual ones.
+pub data SavedWeek {
+  slots: List<SavedSlot>,
+  program: SavedProgram? = none,
+  hours: List<Hours>? = none,
+}
+
 pub SavedWeek is Json
 
 pub data SavedProgram { works: List<Work>, movements: List<SavedMovement>, soloist: Soloist }
@@ -41,12 +48,13 @@ pub fn SavedWeek.new(week: Week) -> SavedWeek {
     session: it.session,
   })
 
-  SavedWeek { slots, program: SavedProgram(week.program) }
+  SavedWeek { slots, program: SavedProgram(week.program), hours: week.bookings.all }
 }
 
 // Returns none if what was saved breaks a rule.
 pub fn SavedWeek.restored(self) -> Week? {
   program = if @program is some(saved) { try saved.restored() } else { sample_program() }
+  bookings = if @hours is some(all) { try Bookings.from_hours(all) } else { usual_bookings() }
   var slots = List<Slot>()
   for it in @slots {
     movement = try program.movements.get(it.movement)
@@ -58,7 +66,7 @@ pub fn SavedWeek.restored(self) -> Week? {
     })
   }
 
-  Week.from_slots(program, slots)
+  Week.from_slots(program, bookings, slots)
 }
 
 fn SavedProgram.new(program: Program) -> SavedProgram {

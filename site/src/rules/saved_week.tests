@@ -1,6 +1,8 @@
 import ./changes { Place }
+import ./edits { Edit }
 import ./first_draft { first_draft }
 import ./gestures { Gesture, played }
+import ./words
 
 // The page wrote this before the program could be edited.
 pub const week_without_program: Str = embed "week_without_program.json"
@@ -10,6 +12,35 @@ test "a week that was saved without a program opens unchanged, with the sample" 
   expected.apply(:move([6], Place { session: :tuesday_afternoon, before: none }))
   expected.apply(:split(7, 10, Place { session: :friday_morning, before: none }))
   expect json.try_decode<Week>(week_without_program) == expected
+}
+
+// The page wrote this before the hours could be changed.
+pub const week_without_hours: Str = embed "week_without_hours.json"
+
+test "a week that was saved without hours opens unchanged, with the usual ones" {
+  var expected = first_draft()
+  expected.apply(:move([4], Place { session: :monday_evening, before: 3 }))
+  ravel = Sample.ravel_1.movement().work
+  _ = expected.adopt(Edit.remove_work(ravel).applied_to(expected.program))
+  week = json.decode<Week>(week_without_hours)
+  expect week == expected
+  expect week.bookings.all.map(it => words.span(it.start, it.end)).join(" ")
+    == "19:00–21:30 14:00–16:30 19:00–21:30 14:00–16:30 19:00–21:30 10:00–13:00"
+}
+
+test "saved hours that break a rule aren't read" {
+  saved = json.encode(first_draft())
+  (sound, damaged) = each(
+    (`"start":600`, `"start":602`),
+    (`"start":600`, `"start":355`),
+    (`"end":780`, `"end":1440`),
+    (`"end":780`, `"end":600`),
+    (`"end":780`, `"end":705`),
+    (`"end":990`, `"end":1115`),
+    (`,{"start":600,"end":780}`, ""),
+    (`"end":780}`, `"end":780},{"start":900,"end":960}`),
+  )
+  expect saved.contains(sound) and json.try_decode<Week>(saved.replace(sound, damaged)) is none
 }
 
 test "a saved program that breaks a rule isn't read" {

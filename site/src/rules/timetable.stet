@@ -1,4 +1,5 @@
 // Turns a session's running order into start times, with breaks where the break rule puts them.
+import ./bookings { Bookings }
 import ./calendar { Session }
 import ./program { Movement }
 
@@ -82,20 +83,20 @@ pub spec fn order_in(session: Session, slots: [Slot]) -> [Slot] {
 }
 
 // The timetable of one session, out of a whole week's slots.
-pub fn times_in(session: Session, slots: [Slot]) -> List<Timed> {
+pub fn times_in(session: Session, bookings: Bookings, slots: [Slot]) -> List<Timed> {
   claim result.map(it => it.slot) == order_in(session, slots)
-  claim if result.first() is some(first) { first.start == session.start }
+  claim if result.first() is some(first) { first.start == bookings.hours(session).start }
 
-  timetable(session.start, slots.filter(slot => slot.session == session))
+  timetable(bookings.hours(session).start, slots.filter(slot => slot.session == session))
 }
 
 // When the last note of a session is played.
-pub fn finish(session: Session, slots: [Slot]) -> Int {
+pub fn finish(session: Session, bookings: Bookings, slots: [Slot]) -> Int {
   // An overrun is judged by this, so it counts all of the minutes and the breaks, and nothing else.
   claim result
-    == session.start
+    == bookings.hours(session).start
       + order_in(session, slots).sum(slot => Int(slot.minutes))
-      + break_minutes * times_in(session, slots).count(it => it.follows_break)
+      + break_minutes * times_in(session, bookings, slots).count(it => it.follows_break)
 
-  times_in(session, slots).last()?.end else session.start
+  times_in(session, bookings, slots).last()?.end else bookings.hours(session).start
 }

@@ -32,6 +32,6 @@ test "a session is timed from its own slots" {
       session: :monday_evening,
     },
   ]
-  expect finish(:monday_evening, slots) == calendar.at(19, 45)
-  expect finish(:friday_morning, slots) == calendar.at(10, 0)
+  expect finish(:monday_evening, bookings.usual_bookings(), slots) == calendar.at(19, 45)
+  expect finish(:friday_morning, bookings.usual_bookings(), slots) == calendar.at(10, 0)
 }

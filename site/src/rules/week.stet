@@ -1,6 +1,7 @@
 // A rehearsal week that keeps every rule. The page only ever holds one of these, so no handler can
 // put it in a state that breaks them.
 import json { Json }
+import ./bookings { Bookings }
 import ./calendar { Session }
 import ./calls
 import ./changes { Change, Share, count_of, has_distinct_ids, minutes_of, minutes_shared }
@@ -14,24 +15,25 @@ import ./timetable { Slot, finish, times_in }
 
 pub type Refusal =
   | soloist_away(session: Session)
-  | overrun(session: Session, finish: Int, breaks: Int)
+  | overrun(session: Session, end: Int, finish: Int, breaks: Int)
   | too_long(minutes: Int)
   | senseless
 
-pub spec fn Refusal.is_true_of(self, program: Program, slots: [Slot]) -> Bool {
+pub spec fn Refusal.is_true_of(self, program: Program, bookings: Bookings, slots: [Slot]) -> Bool {
   match self {
     :soloist_away(session) => program.soloist.away.has(session)
       and any slot in slots { slot.session == session and slot.movement.is_concerto() }
-    :overrun(session, end, breaks) => end == finish(session, slots)
-      and end > session.end
-      and breaks == times_in(session, slots).count(it => it.follows_break)
+    :overrun(session, end, finished, breaks) => end == bookings.hours(session).end
+      and finished == finish(session, bookings, slots)
+      and finished > end
+      and breaks == times_in(session, bookings, slots).count(it => it.follows_break)
     :too_long(_) | :senseless => false
   }
 }
 
 pub spec fn Refusal.explains(self, change: Change, week: Week) -> Bool {
   if change.applied_to(week.slots) is some(slots) and keeps_to(week.program, slots) {
-    @is_true_of(week.program, slots)
+    @is_true_of(week.program, week.bookings, slots)
   } else if change.overlong_part(week.slots) is some(minutes) {
     self == :too_long(minutes)
   } else {
@@ -39,9 +41,13 @@ pub spec fn Refusal.explains(self, change: Change, week: Week) -> Bool {
   }
 }
 
-pub type Week { pub readonly program: Program, pub readonly slots: List<Slot> }
+pub type Week {
+  pub readonly program: Program,
+  pub readonly bookings: Bookings,
+  pub readonly slots: List<Slot>,
+}
   claim keeps_to(@program, @slots)
-  claim ends_on_time(@slots)
+  claim ends_on_time(@bookings, @slots)
   claim has_soloist_when_needed(@program, @slots)
   claim has_distinct_ids(@slots)
 
@@ -59,40 +65,46 @@ fn keeps_to(program: Program, slots: [Slot]) -> Bool {
     and program.movements.all((_, movement) => minutes_of(movement, slots) <= movement.minutes)
 }
 
-fn ends_on_time(slots: [Slot]) -> Bool {
-  Session.all.all(session => finish(session, slots) <= session.end)
+fn ends_on_time(bookings: Bookings, slots: [Slot]) -> Bool {
+  Session.all.all(session => finish(session, bookings, slots) <= bookings.hours(session).end)
 }
 
 fn has_soloist_when_needed(program: Program, slots: [Slot]) -> Bool {
   slots.all(slot => not program.soloist.misses(slot.movement, slot.session))
 }
 
-pub spec fn can_be_held(program: Program, slots: [Slot]) -> Bool {
-  keeps_to(program, slots) and ends_on_time(slots) and has_soloist_when_needed(program, slots)
+pub spec fn can_be_held(program: Program, bookings: Bookings, slots: [Slot]) -> Bool {
+  keeps_to(program, slots)
+    and ends_on_time(bookings, slots)
+    and has_soloist_when_needed(program, slots)
 }
 
 // Why these slots can't be the week, or none if they can.
-fn objection(program: Program, slots: [Slot]) -> Refusal? {
-  claim (result is none) == (ends_on_time(slots) and has_soloist_when_needed(program, slots))
-  claim if result is some(refusal) { refusal.is_true_of(program, slots) }
+fn objection(program: Program, bookings: Bookings, slots: [Slot]) -> Refusal? {
+  claim (result is none)
+    == (ends_on_time(bookings, slots) and has_soloist_when_needed(program, slots))
+  claim if result is some(refusal) { refusal.is_true_of(program, bookings, slots) }
 
   for slot in slots {
     if program.soloist.misses(slot.movement, slot.session) { return :soloist_away(slot.session) }
   }
 
   for session in Session.all {
-    end = finish(session, slots)
-    if end > session.end {
-      return :overrun(session, end, times_in(session, slots).count(it => it.follows_break))
+    (end, finished) = (bookings.hours(session).end, finish(session, bookings, slots))
+    if finished > end {
+      breaks = times_in(session, bookings, slots).count(it => it.follows_break)
+      return :overrun(session, end, finished, breaks)
     }
   }
 
   none
 }
 
-pub fn Week.from_slots(program: Program, slots: [Slot]) -> Week? {
-  if keeps_to(program, slots) and has_distinct_ids(slots) and objection(program, slots) is none {
-    Week { program, slots }
+pub fn Week.from_slots(program: Program, bookings: Bookings, slots: [Slot]) -> Week? {
+  if keeps_to(program, slots)
+      and has_distinct_ids(slots)
+      and objection(program, bookings, slots) is none {
+    Week { program, bookings, slots }
   } else {
     none
   }
@@ -102,9 +114,9 @@ pub fn Week.apply(edit self, change: Change) {
   spec proposed = change.applied_to(old @slots)
 
   // A change is made exactly if it keeps the rules. If it's refused, nothing shifts.
-  claim succeeds == (proposed is some(slots) and can_be_held(@program, slots))
+  claim succeeds == (proposed is some(slots) and can_be_held(@program, @bookings, slots))
   claim if fails { identical(self, old self) } else { proposed == @slots }
-  claim identical(@program, old @program)
+  claim identical(@program, old @program) and @bookings == old @bookings
 
   // The reason that's given is true.
   claim if fails Refusal(refusal) { refusal.explains(change, old self) }
@@ -117,7 +129,7 @@ pub fn Week.apply(edit self, change: Change) {
 // The slots that a change would leave. It fails if the change would be refused.
 pub fn Week.slots_after(self, change: Change) -> List<Slot> {
   spec proposed = change.applied_to(@slots)
-  claim succeeds == (proposed is some(slots) and can_be_held(@program, slots))
+  claim succeeds == (proposed is some(slots) and can_be_held(@program, @bookings, slots))
   claim if succeeds { proposed == result }
   claim if fails Refusal(refusal) { refusal.explains(change, self) }
 
@@ -131,7 +143,7 @@ pub fn Week.slots_after(self, change: Change) -> List<Slot> {
     fail Refusal.senseless
   }
 
-  if objection(@program, changed) is some(refusal) { fail refusal }
+  if objection(@program, @bookings, changed) is some(refusal) { fail refusal }
   changed
 }
 
@@ -141,7 +153,7 @@ pub fn Week.adopt(edit self, program: Program) -> List<Slot> {
   spec left = cut_to(program, old @slots)
 
   // After any cuts, just the parts that would call an absent soloist go.
-  claim identical(@program, program)
+  claim identical(@program, program) and @bookings == old @bookings
   claim @slots == left.filter(
     it => not (program.soloist.away.has(it.session) and it.movement.scoring.has(:soloist))
   )
@@ -164,8 +176,10 @@ pub fn Week.adopt(edit self, program: Program) -> List<Slot> {
     dropping_adds_no_ids(program.soloist, cut, id)
   }
 
-  prove every session: Session { finish(session, kept) <= finish(session, @slots) } by {
-    finishes_no_later(session, kept, @slots)
+  prove every session: Session {
+    finish(session, @bookings, kept) <= finish(session, @bookings, @slots)
+  } by {
+    finishes_no_later(session, @bookings, kept, @slots)
   }
 
   @program = program
@@ -207,17 +221,18 @@ pub fn Week.unplaced_minutes(self) -> Int { @unplaced().sum(share => Int(share.m
 
 // Whatever the week, nobody is called before a session opens or kept after it should end.
 pub proof fn calls_stay_in_hours(week: Week, session: Session, player: roster.Player) {
-  claim if calls.call_for(player, times_in(session, week.slots)) is some(call) {
-    session.start <= call.from and call.until <= session.end
+  spec hours = week.bookings.hours(session)
+  claim if calls.call_for(player, times_in(session, week.bookings, week.slots)) is some(call) {
+    hours.start <= call.from and call.until <= hours.end
   }
 
-  prove every it in times_in(session, week.slots) {
-    session.start <= it.start and it.end <= finish(session, week.slots)
+  prove every it in times_in(session, week.bookings, week.slots) {
+    hours.start <= it.start and it.end <= finish(session, week.bookings, week.slots)
   }
 }
 
 // Whatever the week, the soloist isn't called while away.
 pub proof fn soloist_is_left_alone(week: Week, session: Session) {
   claim not week.program.soloist.away.has(session)
-    or calls.call_for(:soloist, times_in(session, week.slots)) is none
+    or calls.call_for(:soloist, times_in(session, week.bookings, week.slots)) is none
 }

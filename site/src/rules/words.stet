@@ -17,9 +17,9 @@ pub fn duration(minutes: Int) -> Text {
 pub fn reason(refusal: Refusal, soloist: Soloist) -> Text {
   match refusal {
     :soloist_away(session) => "The concerto needs {soloist.name}, who is away on {session.title()}."
-    :overrun(session, finish, breaks) => {
+    :overrun(session, end, finish, breaks) => {
       counting = if breaks == 0 { "" } else { ", counting {breaks.with_noun("break", "breaks")}" }
-      "{session.title()} would run {duration(finish - session.end)} past {clock(session.end)}{counting}."
+      "{session.title()} would run {duration(finish - end)} past {clock(end)}{counting}."
     }
     :too_long(minutes) => "A part of {minutes} min would have no break, so none may be longer than {longest_stretch} minutes."
     :senseless => "That doesn't fit the week as it is now."

@@ -1,12 +1,15 @@
 // Who is called to a session and when they can go home, each with a bar of their time there.
 import ../plan
+import ../rules/bookings { Hours }
 import ../rules/calendar { Session }
 import ../rules/call_groups { Group, groups_in }
-import ../rules/timetable { Slot, Timed, times_in }
+import ../rules/timetable { Timed, times_in }
+import ../rules/week { Week }
 import ../rules/words { clock, duration, span }
 
-pub view Calls(session: Session, slots: [Slot]) {
-  live times = times_in(session, slots)
+pub view Calls(session: Session, week: Week) {
+  live hours = week.bookings.hours(session)
+  live times = times_in(session, week.bookings, week.slots)
 
   <section class="calls">
     <h2>"Calls for {session.title()}"</h2>
@@ -14,22 +17,22 @@ pub view Calls(session: Session, slots: [Slot]) {
       <p class="muted">"Nothing is rehearsed, so everyone has this session off."</p>
     } else {
       <div class="scale" aria-hidden="true">
-        <span>{clock(session.start)}</span><span>{clock(session.end)}</span>
+        <span>{clock(@hours.start)}</span><span>{clock(@hours.end)}</span>
       </div>
       <ul>
         for group in groups_in(@times) key group.players[0] {
-          <GroupCall group={group} session={session} times={@times}/>
+          <GroupCall group={group} hours={@hours} times={@times}/>
         }
       </ul>
     }
   </section>
 }
 
-view GroupCall(group: Group, session: Session, times: [Timed]) {
+view GroupCall(group: Group, hours: Hours, times: [Timed]) {
   <li>
     if group.call is some(call) {
       <svg
-        viewBox="{session.start} 0 {session.end - session.start} 1"
+        viewBox="{hours.start} 0 {hours.end - hours.start} 1"
         preserveAspectRatio="none"
         aria-hidden="true"
       >

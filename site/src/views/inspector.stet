@@ -15,7 +15,7 @@ pub view Inspector() {
       <p class="muted">{summary(plan.selected)}</p>
       if plan.selected.is_movable() { <RowActions row={plan.selected}/> }
     </section>
-    for session in sessions_to_show() { <Calls session={session} slots={drag.preview.slots}/> }
+    for session in sessions_to_show() { <Calls session={session} week={drag.preview}/> }
     <section>
       <details>
         <summary>"Each player in this row"</summary>

@@ -34,11 +34,11 @@ fn length(row: Entry) -> Text {
 }
 
 view SessionNotes(row: Row) {
-  live session = row.session
-  live free = @session.end - (row.times.last()?.end else @session.start)
+  live hours = plan.week.bookings.hours(row.session)
+  live free = @hours.end - (row.times.last()?.end else @hours.start)
 
-  <span class="hours">{span(@session.start, @session.end)}</span>
-  if plan.week.program.soloist.away.has(@session) { <span class="away">"Soloist away"</span> }
+  <span class="hours">{span(@hours.start, @hours.end)}</span>
+  if plan.week.program.soloist.away.has(row.session) { <span class="away">"Soloist away"</span> }
   <span class="minutes">
     if @free == 0 { "Full" } else { "{@free} min free" }
   </span>

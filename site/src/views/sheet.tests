@@ -34,8 +34,8 @@ test "the sheet has everyone, and sorts by minutes and not by how they're writte
   tab = open_planner()
   tab.click("Call sheet")
   tab.click(css("thead button", showing: "Waiting"))
-  lines =
-    lines_of(first_draft().program.soloist, first_draft().slots).sorted_by(line => line.waiting)
+  week = first_draft()
+  lines = lines_of(week.program.soloist, week.bookings, week.slots).sorted_by(line => line.waiting)
   expect lines.size == 43
   expect tab.texts(css("tbody td:first-child")) == lines.map(line => line.name)
 }

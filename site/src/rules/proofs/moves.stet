@@ -13,8 +13,8 @@ proof fn ids_differ_across_sessions(slots: [Slot]) {
   changes.ids_differ(slots)
 }
 
-proof fn ids_pick_the_row(slots: [Slot], row: Row, from: Size) {
-  require has_distinct_ids(slots) and row.stands_at(from, times_in(row.session, slots))
+proof fn ids_pick_the_row(bookings: Bookings, slots: [Slot], row: Row, from: Size) {
+  require has_distinct_ids(slots) and row.stands_at(from, times_in(row.session, bookings, slots))
 
   spec until = from + row.times.size
   spec ids = row.slot_ids()

@@ -153,9 +153,9 @@ pub proof fn dropping_is_no_slower(soloist: Soloist, slots: [Slot]) {
   }
 }
 
-proof fn breaks_are_counted(session: Session, slots: [Slot]) {
+proof fn breaks_are_counted(session: Session, bookings: Bookings, slots: [Slot]) {
   spec order = order_in(session, slots)
-  spec times = timetable.times_in(session, slots)
+  spec times = timetable.times_in(session, bookings, slots)
   claim times.count(it => it.follows_break) == breaks(order)
 
   prove every i in 0..order.size {
@@ -167,11 +167,11 @@ proof fn breaks_are_counted(session: Session, slots: [Slot]) {
   }
 }
 
-pub proof fn finishes_no_later(session: Session, short: [Slot], long: [Slot]) {
+pub proof fn finishes_no_later(session: Session, bookings: Bookings, short: [Slot], long: [Slot]) {
   require is_no_slower(order_in(session, short), order_in(session, long))
-  claim finish(session, short) <= finish(session, long)
+  claim finish(session, bookings, short) <= finish(session, bookings, long)
 
   // Each finishes after just its minutes and its breaks.
-  breaks_are_counted(session, short)
-  breaks_are_counted(session, long)
+  breaks_are_counted(session, bookings, short)
+  breaks_are_counted(session, bookings, long)
 }

@@ -1,0 +1,45 @@
+// The hours that the hall is booked for, which can change from week to week.
+import json { Json }
+import ./calendar { Session, at }
+
+pub const earliest_time = at(6, 0)
+pub const latest_time = at(23, 55)
+pub const time_step = 5
+
+// The fewest minutes between a day's two sessions.
+pub const shortest_gap = 30
+
+pub type Time = Int where earliest_time <= it <= latest_time and it % time_step == 0
+
+pub data Hours { start: Time, end: Time } where start < end
+pub Hours is Json
+
+table usual_hours(session: Session) -> Hours {
+  :monday_evening     => Hours { start: at(19, 0), end: at(21, 30) }
+  :tuesday_afternoon  => Hours { start: at(14, 0), end: at(16, 30) }
+  :tuesday_evening    => Hours { start: at(19, 0), end: at(21, 30) }
+  :thursday_afternoon => Hours { start: at(14, 0), end: at(16, 30) }
+  :thursday_evening   => Hours { start: at(19, 0), end: at(21, 30) }
+  :friday_morning     => Hours { start: at(10, 0), end: at(13, 0) }
+}
+
+// Each session's hours, in the week's order.
+pub type Bookings { pub readonly all: List<Hours> }
+  claim are_bookable(@all)
+
+fn are_bookable(all: [Hours]) -> Bool {
+  all.size == Session.all.size and Session.all.all(first => Session.all.all(second => {
+    first.day != second.day
+      or Int(first) >= Int(second)
+      or all[Int(first)].end + shortest_gap <= all[Int(second)].start
+  }))
+}
+
+// Returns none unless each session has hours, and a day's two are far enough apart.
+pub fn Bookings.from_hours(all: [Hours]) -> Bookings? {
+  if are_bookable(all) { Bookings { all } } else { none }
+}
+
+pub fn usual_bookings() -> Bookings { Bookings { all: Session.all.map(usual_hours) } }
+
+pub fn Bookings.hours(self, session: Session) -> Hours { @all[Int(session)] }
