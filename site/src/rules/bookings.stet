@@ -43,3 +43,21 @@ pub fn Bookings.from_hours(all: [Hours]) -> Bookings? {
 pub fn usual_bookings() -> Bookings { Bookings { all: Session.all.map(usual_hours) } }
 
 pub fn Bookings.hours(self, session: Session) -> Hours { @all[Int(session)] }
+
+// The day's other session, if these hours would leave too little time between the two, or put them
+// out of order.
+pub fn Bookings.clash(self, session: Session, hours: Hours) -> Session? {
+  Session.all.first_where(
+    other => other.day == session.day
+      and ((Int(other) < Int(session) and @hours(other).end + shortest_gap > hours.start)
+        or (Int(other) > Int(session) and hours.end + shortest_gap > @hours(other).start))
+  )
+}
+
+pub fn Bookings.changed(self, session: Session, hours: Hours) -> Bookings {
+  require @clash(session, hours) is none
+
+  var all = @all
+  all[Int(session)] = hours
+  Bookings { all }
+}

@@ -1,8 +1,10 @@
+import ./bookings { Hours }
 import ./gestures { Gesture, played }
 import ./outline { rows_of }
 
-fn as_shown(week: Week) -> List<(Text, Int)> {
-  rows_of(week.bookings, week.slots).map(row => (row.title, row.minutes()))
+fn as_shown(week: Week) -> List<(Text, Int, Hours)> {
+  rows = rows_of(week.bookings, week.slots)
+  rows.map(row => (row.title, row.minutes(), week.bookings.hours(row.session)))
 }
 
 test "a week matches the first draft just if it has the sample and reads the same" (

@@ -1,4 +1,5 @@
 // Things that a person can do to the week, for tests to draw at random.
+import ./bookings { Hours, Time }
 import ./calendar { Session }
 import ./changes { Change, Place, Share }
 import ./edits { Edit }
@@ -20,6 +21,7 @@ pub type Gesture =
   | place(share: u8, portion: Portion, session: Session, position: u8)
   | top_up(share: u8, into: u8)
   | revise(Revision)
+  | rebook(session: Session, start: u8, end: u8)
 
 // An edit to the program. All that it adds has one title, and has to stay distinct.
 pub type Revision =
@@ -60,6 +62,16 @@ pub fn Revision.edit_to(self, program: Program) -> Edit? {
     :remove_movement(pick) => :remove_movement(try picked(program.in_order(), pick))
     :set_away(away) => :set_soloist(Soloist { ..program.soloist, away: away.map(it => it) })
   }
+}
+
+// Most times are within an hour and a half of the one that the session has, where the rules bite.
+fn time_for(pick: u8, now: Time) -> Time? {
+  Time.of(if pick < 148 { now + 5 * (Int(pick) % 37 - 18) } else { 360 + 10 * (Int(pick) - 148) })
+}
+
+pub fn hours_for(start: u8, end: u8, now: Hours) -> Hours? {
+  (from, until) = (try time_for(start, now.start), try time_for(end, now.end))
+  if from < until { Hours { start: from, end: until } } else { none }
 }
 
 // How much is placed: all that's left of a work, all of a movement, or some of it.
@@ -107,7 +119,7 @@ pub fn change_for(gesture: Gesture, week: Week) -> Change? {
       parts = slots.filter(slot => slot.movement.id == share.movement.id)
       :top_up(share, (try picked(parts, into)).id)
     }
-    :revise(_) => none
+    :revise(_) | :rebook(_, _, _) => none
   }
 }
 
@@ -122,6 +134,11 @@ pub fn played(gestures: [Gesture]) -> Week {
   for gesture in gestures {
     if gesture is :revise(revision) and revision.edit_to(week.program) is some(it) {
       _ = week.adopt(it.applied_to(week.program))
+    }
+
+    if gesture is :rebook(session, start, end)
+        and hours_for(start, end, week.bookings.hours(session)) is some(hours) {
+      week.rebook(session, hours) catch _ { continue }
     }
 
     change = change_for(gesture, week) else continue

@@ -1,5 +1,6 @@
 // A slow, plain week for tests to compare with, written from the rules in README.md. It shares only
 // the tables and `needs` with the real code, so keep it apart, however alike the two look.
+import ./bookings { Hours }
 import ./calendar { Session }
 import ./calls { Activity, Call }
 import ./changes { Share }
@@ -135,6 +136,23 @@ pub fn Model.revised(self, program: Program) -> Model {
   }
 
   Model { ..self, program, orders }
+}
+
+// Fails if a day's second session would start less than 30 minutes after its first ends.
+pub fn Model.rebooked(self, session: Session, start: Int, end: Int) -> Model {
+  var next = self
+  next.hours[Int(session)] = (start, end)
+  for (first, second) in [
+    (Session.tuesday_afternoon, Session.tuesday_evening),
+    (Session.thursday_afternoon, Session.thursday_evening),
+  ] {
+    if next.start(second) - next.end(first) < 30 {
+      other = if session == first { second } else { first }
+      fail Refusal.too_close(other, Hours { start: @start(other), end: @end(other) })
+    }
+  }
+
+  next
 }
 
 pub fn Model.sent_back(self, span: Span) -> Model {

@@ -1,7 +1,8 @@
 // Plays random gestures on the week and on a plain model, and compares the two.
+import ./bookings { Hours }
 import ./first_draft { first_draft }
 import ./forecast { forecast }
-import ./gestures { Gesture, Revision, change_for, picked, played }
+import ./gestures { Gesture, Revision, change_for, hours_for, picked, played }
 import ./model { Model, Span }
 import ./outline { rows_of }
 import ./week { Week }
@@ -44,7 +45,7 @@ fn asked(gesture: Gesture, model: Model) -> Model? {
       part = picked(slots.filter(it => it.movement.id == share.movement.id), into) else return model
       model.topped_up(share.minutes, part)
     }
-    :revise(_) => model
+    :revise(_) | :rebook(_, _, _) => model
   }
 }
 
@@ -79,10 +80,38 @@ test "edits to a rearranged week do what the model does" (
   for revision in revisions { revise_and_compare(revision, edit week) }
 }
 
+fn rebook_and_compare(session: Session, hours: Hours, edit week: Week) {
+  before = Model(week)
+  wanted = before.rebooked(session, hours.start, hours.end) catch refusal {
+    expect week.rebook(session, hours) fails refusal
+    expect Model(week) == before
+    return
+  }
+
+  week.rebook(session, hours) catch refusal {
+    expect wanted.objections() == [refusal] and Model(week) == before
+    return
+  }
+
+  expect wanted.objections().is_empty() and Model(week) == wanted
+}
+
+test "changes to a rearranged week's hours do what the model does" (
+  gestures: [Gesture; 12],
+  picks: [(Session, u8, u8); 12],
+) {
+  var week = played(gestures)
+  for (session, start, end) in picks { play_and_compare(:rebook(session, start, end), edit week) }
+}
+
 // A gesture does just what was asked, or is refused for a true reason. It's only passed over
 // without a word if it asks for the week as it is.
 fn play_and_compare(gesture: Gesture, edit week: Week) {
   if gesture is :revise(revision) { return revise_and_compare(revision, edit week) }
+  if gesture is :rebook(session, start, end) {
+    hours = hours_for(start, end, week.bookings.hours(session)) else return
+    return rebook_and_compare(session, hours, edit week)
+  }
 
   before = Model(week)
   offered = change_for(gesture, week)

@@ -1,7 +1,7 @@
 // A rehearsal week that keeps every rule. The page only ever holds one of these, so no handler can
 // put it in a state that breaks them.
 import json { Json }
-import ./bookings { Bookings }
+import ./bookings { Bookings, Hours }
 import ./calendar { Session }
 import ./calls
 import ./changes { Change, Share, count_of, has_distinct_ids, minutes_of, minutes_shared }
@@ -17,6 +17,7 @@ pub type Refusal =
   | soloist_away(session: Session)
   | overrun(session: Session, end: Int, finish: Int, breaks: Int)
   | too_long(minutes: Int)
+  | too_close(other: Session, hours: Hours)
   | senseless
 
 pub spec fn Refusal.is_true_of(self, program: Program, bookings: Bookings, slots: [Slot]) -> Bool {
@@ -27,7 +28,7 @@ pub spec fn Refusal.is_true_of(self, program: Program, bookings: Bookings, slots
       and finished == finish(session, bookings, slots)
       and finished > end
       and breaks == times_in(session, bookings, slots).count(it => it.follows_break)
-    :too_long(_) | :senseless => false
+    :too_long(_) | :too_close(_, _) | :senseless => false
   }
 }
 
@@ -185,6 +186,18 @@ pub fn Week.adopt(edit self, program: Program) -> List<Slot> {
   @program = program
   @slots = cut.filter(slot => not program.soloist.misses(slot.movement, slot.session))
   cut.filter(slot => program.soloist.misses(slot.movement, slot.session))
+}
+
+// Gives a session new hours. It fails if they're too close to its day's other session, or too short
+// for what it holds.
+pub fn Week.rebook(edit self, session: Session, hours: Hours) {
+  if @bookings.clash(session, hours) is some(other) {
+    fail Refusal.too_close(other, @bookings.hours(other))
+  }
+
+  changed = @bookings.changed(session, hours)
+  if objection(@program, changed, @slots) is some(refusal) { fail refusal }
+  @bookings = changed
 }
 
 // The minutes that are in no session, with one share for each movement, in program order.

@@ -1,4 +1,5 @@
 // How the page writes times, and explains why a change was refused.
+import ./bookings { shortest_gap }
 import ./program { Soloist }
 import ./timetable { longest_stretch }
 import ./week { Refusal }
@@ -22,6 +23,7 @@ pub fn reason(refusal: Refusal, soloist: Soloist) -> Text {
       "{session.title()} would run {duration(finish - end)} past {clock(end)}{counting}."
     }
     :too_long(minutes) => "A part of {minutes} min would have no break, so none may be longer than {longest_stretch} minutes."
+    :too_close(other, hours) => "{other.title()} is {span(hours.start, hours.end)}, and a day's second session has to start at least {shortest_gap} minutes after its first ends."
     :senseless => "That doesn't fit the week as it is now."
   }
 }
