@@ -8,6 +8,7 @@ import ./plan
 import ./screen { Screen }
 import ./views/board { Board }
 import ./views/drag_card { DragCard }
+import ./views/hours_form { HoursForm }
 import ./views/inspector { Inspector }
 import ./views/lamps { Legend }
 import ./views/program_tab { ProgramTab }
@@ -64,6 +65,7 @@ view Page() {
     </main>
     <News/>
     if plan.splitting is some(row) { <SplitDialog key={row.id()} row={row}/> }
+    if plan.rebooking is some(session) { <HoursForm key={session} session={session}/> }
     <DragCard/>
     <toasts.ToastList/>
     <tooltips.Tooltips/>

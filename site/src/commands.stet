@@ -4,7 +4,7 @@ import ./drag
 import ./plan
 import ./screen
 
-pub type Command = earlier | later | move | split | join | best_move | undo | redo
+pub type Command = earlier | later | move | split | join | hours | best_move | undo | redo
 
 pub const all: List<shortcuts.Command<Command>> = [
   shortcuts.Command { id: :earlier, label: "Move the row earlier", keys: "alt+up" },
@@ -12,6 +12,7 @@ pub const all: List<shortcuts.Command<Command>> = [
   shortcuts.Command { id: :move, label: "Move it to another session", keys: "alt+m" },
   shortcuts.Command { id: :split, label: "Split the movement", keys: "alt+s" },
   shortcuts.Command { id: :join, label: "Join it to another part", keys: "alt+j" },
+  shortcuts.Command { id: :hours, label: "Change the session's hours", keys: "alt+h" },
   shortcuts.Command { id: :best_move, label: "Make the best move", keys: "alt+b" },
   shortcuts.Command { id: :undo, label: "Undo", keys: "mod+z" },
   shortcuts.Command { id: :redo, label: "Redo", keys: "mod+shift+z" },
@@ -30,6 +31,7 @@ pub fn run(command: Command) {
     :move => plan.begin_move()
     :split => plan.begin_split()
     :join => plan.begin_join()
+    :hours => plan.begin_rebook()
     :best_move => plan.make_best_move()
     :undo => plan.take_back()
     :redo => plan.redo()

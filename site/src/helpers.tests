@@ -1,5 +1,5 @@
 // Ways for the page tests to read the page.
-import test_tabs { BrowserTab, css, open_blank_tab }
+import test_tabs { BrowserTab, css, open_blank_tab, role }
 import ./rules/roster { Section }
 
 // The window is tall enough for every row to be drawn.
@@ -62,4 +62,17 @@ pub fn move_to(tab: BrowserTab, id: Str, destination: Str) {
   select(tab, id)
   tab.click("Move to…")
   tab.click(css("[role=menuitem]", showing: destination))
+}
+
+pub fn set_hours(tab: BrowserTab, session: Str, start: Str, end: Str) {
+  select(tab, session)
+  tab.click("Hours…")
+  tab.type(role(:field, "Start"), start)
+  tab.type(role(:field, "End"), end)
+  tab.click("Save")
+}
+
+// A session's hours and what's left of them, as "19:00–21:30, 25 min free".
+pub fn hours(tab: BrowserTab, session: Str) -> Text {
+  tab.texts(row(session, ":is(.hours, .minutes)")).join(", ")
 }

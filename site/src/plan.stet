@@ -5,6 +5,8 @@ import extra/undo
 import widgets/menus
 import widgets/toasts
 import ./rules/advice { best_move }
+import ./rules/bookings { Hours }
+import ./rules/calendar { Session }
 import ./rules/calls { total_waiting }
 import ./rules/changes { Change, Place }
 import ./rules/edits { Edit, why_sent_back }
@@ -15,7 +17,7 @@ import ./rules/moves { Direction }
 import ./rules/outline { rows_of }
 import ./rules/timetable { Slot, Timed, split_step }
 import ./rules/week { Week }
-import ./rules/words { clock, reason }
+import ./rules/words { clock, reason, span }
 
 // The finale that keeps the trombones until the end of Monday.
 const first_selection = "movement-4"
@@ -43,6 +45,9 @@ pub var news = ""
 
 // The row that the person is being asked how to split.
 pub var splitting: Entry? = none
+
+// The session whose hours the person is being asked for.
+pub var rebooking: Session? = none
 
 pub live week = @saved.value
 pub live soloist = @week.program.soloist
@@ -161,6 +166,41 @@ fn make(change: Change, deed: Str, changed: Entry) {
   rescue_focus()
 }
 
+pub fn begin_rebook() {
+  if @selected.level() != :session { return refuse("Only a session has hours.") }
+  @rebooking = @selected.session()
+}
+
+pub fn cancel_rebook() { @rebooking = none }
+
+// Fails if the week refuses the hours, and then the form stays open.
+pub fn rebook(session: Session, hours: Hours) {
+  catch_up()
+  if @rebooking is none {
+    @news = "The week was changed in another tab, so these hours weren't saved."
+    return
+  }
+
+  if hours != @week.bookings.hours(session) {
+    before = copy @week
+    @saved.change(it => it.rebook(session, hours))
+    @selected_id = session.name
+    record_step(Snapshot { week: before, selected_id: session.name })
+    @news = new_hours(before, @week).join(" ")
+  }
+
+  @rebooking = none
+}
+
+// A sentence for each session whose hours have changed.
+fn new_hours(before: Week, after: Week) -> List<Text> {
+  Session.all.filter_map(session => {
+    hours = after.bookings.hours(session)
+    if hours == before.bookings.hours(session) { return none }
+    "{session.title()} is now {span(hours.start, hours.end)}."
+  })
+}
+
 pub fn revise(revision: Edit) {
   // An edit names things by their ids, so it's only made to the program that it was meant for.
   seen = copy @week.program
@@ -249,11 +289,12 @@ pub fn start_over() {
 // saved anything, this runs `follow_other_tab`.
 fn catch_up() { @saved.read_again() }
 
-// Undo would erase the other tab's work, and the row that was being split may have changed.
+// Undo would erase the other tab's work, and what a dialog was asking about may have changed.
 fn follow_other_tab() {
   @history.clear()
   @latest = none
   @splitting = none
+  @rebooking = none
   @news = "The week was changed in another tab, or restored after a crash."
 }
 
@@ -266,6 +307,7 @@ fn record_step(before: Snapshot) {
 
 fn restore(state: Snapshot, deed: Str) {
   @news = "{deed}: {Effect.between(@week, state.week).describe()}."
+  for sentence in new_hours(@week, state.week) { @news += " {sentence}" }
   @saved.set(state.week)
   @selected_id = state.selected_id
   rescue_focus()

@@ -1,9 +1,16 @@
-// Reads what's been entered in the program's forms, or refuses it with the reason.
+// Reads what's been entered in the page's forms, or refuses it with the reason.
 import unicode
+import ./bookings { Hours, Time, earliest_time, latest_time, time_step }
 import ./program { Length, Name, Scoring, minutes_step, most_minutes }
 import ./roster { Part }
+import ./words { clock }
 
-pub type Mistake = blank(field: Text) | bad_minutes | no_instrument
+pub type Mistake =
+  | blank(field: Text)
+  | bad_minutes
+  | no_instrument
+  | bad_time(field: Text)
+  | ends_too_soon
 
 pub fn Mistake.reason(self) -> Text {
   match self {
@@ -11,6 +18,8 @@ pub fn Mistake.reason(self) -> Text {
     :bad_minutes =>
       "The minutes have to be from {minutes_step} to {most_minutes}, in steps of {minutes_step}."
     :no_instrument => "A movement needs at least one instrument."
+    :bad_time(field) => "The {field} has to be a time from {clock(earliest_time)} to {clock(latest_time)}, in steps of {time_step} minutes."
+    :ends_too_soon => "The end has to be after the start."
   }
 }
 
@@ -33,6 +42,24 @@ pub fn read_scoring(ticked: [Part]) -> Scoring {
   claim if succeeds { is_permutation(result, ticked) }
 
   Scoring.of(ticked.sorted_by(part => Int(part))) else fail Mistake.no_instrument
+}
+
+pub fn read_hours(start_text: Str, end_text: Str) -> Hours {
+  start = read_time(start_text) else fail Mistake.bad_time("start")
+  end = read_time(end_text) else fail Mistake.bad_time("end")
+  if end <= start { fail Mistake.ends_too_soon }
+  Hours { start, end }
+}
+
+// Reads "18:30", and also "18.30" and "1830", since a phone's number keys may have no colon.
+fn read_time(text: Str) -> Time? {
+  typed = text.trim().bytes
+  if typed.size < 3 { return none }
+
+  before = typed[..typed.size - 2]
+  hour = try (before.strip_suffix(":") else before.strip_suffix(".") else before).parse_digits(10)
+  minute = try typed[typed.size - 2..].parse_digits(10)
+  if hour < 24 and minute < 60 { Time.of(hour * 60 + minute) } else { none }
 }
 
 expect read_name("\u{a0}Finlandia ", "title") == "Finlandia"

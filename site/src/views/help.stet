@@ -3,6 +3,7 @@ import widgets/dialog
 import widgets/shortcuts
 import ../commands
 import ../plan
+import ../rules/bookings { shortest_gap }
 import ../rules/timetable { break_minutes, longest_stretch }
 
 pub view Help(on.close) {
@@ -21,6 +22,9 @@ pub view Help(on.close) {
         </li>
         <li>
           "No session may overrun, and a concerto can't be rehearsed while {plan.soloist.name} is away."
+        </li>
+        <li>
+          "To change a session's start or end, select it and choose Hours…. A day's two sessions have to be at least {shortest_gap} minutes apart."
         </li>
         <li>
           "No part in a session may be longer than {longest_stretch} minutes. Minutes that are in no session stand under Not yet placed, and call nobody."

@@ -1,4 +1,5 @@
 // The panel beside the outline, which is about the selected row.
+import icons { Icon }
 import ../drag
 import ../plan
 import ../rules/calendar { Session }
@@ -14,6 +15,13 @@ pub view Inspector() {
       <h2>{plan.selected.full_title()}</h2>
       <p class="muted">{summary(plan.selected)}</p>
       if plan.selected.is_movable() { <RowActions row={plan.selected}/> }
+      if plan.selected.level() == :session {
+        <div class="actions">
+          <button class="small" on.click={plan.begin_rebook()}>
+            <Icon name={icons.clock}/>"Hours…"
+          </button>
+        </div>
+      }
     </section>
     for session in sessions_to_show() { <Calls session={session} week={drag.preview}/> }
     <section>

@@ -1,11 +1,11 @@
 // The dialogs that edit the program.
 import browser
-import widgets/dialog
 import ../plan
 import ../rules/calendar { Session }
 import ../rules/program { Movement, Soloist, Work }
 import ../rules/roster { Part }
 import ../rules/typed { Mistake, read_minutes, read_name, read_scoring }
+import ./form { Form }
 
 // A work or a movement whose id isn't in the program is a new one.
 pub type Subject = work(id: Int) | movement(work: Work, id: Int) | soloist
@@ -38,7 +38,7 @@ view WorkForm(id: Int, on.close) {
 
   <Form
     heading={if @saved is none { "New work" } else { "Edit the work" }}
-    mistake={@mistake}
+    reason={@mistake?.reason()}
     on.save={save() catch it { @mistake = it }}
     on.close={on.close()}
   >
@@ -81,7 +81,7 @@ view MovementForm(work: Work, id: Int, on.close) {
 
   <Form
     heading="{if @saved is none { "New movement" } else { "Edit a movement" }} of {work.full_title()}"
-    mistake={@mistake}
+    reason={@mistake?.reason()}
     on.save={save() catch it { @mistake = it }}
     on.close={on.close()}
   >
@@ -137,7 +137,7 @@ view SoloistForm(on.close) {
 
   <Form
     heading="The soloist"
-    mistake={@mistake}
+    reason={@mistake?.reason()}
     on.save={save() catch it { @mistake = it }}
     on.close={on.close()}
   >
@@ -152,19 +152,4 @@ view SoloistForm(on.close) {
       }
     </fieldset>
   </Form>
-}
-
-// A stray click outside doesn't throw away what's been entered.
-view Form(heading: Str, mistake: Mistake?, children: view(), on.save, on.close) {
-  <dialog.AlertDialog aria-label={heading} on.close={on.close()}>
-    <form on.submit={on.save()}>
-      <h2>{heading}</h2>
-      children()
-      <footer>
-        if mistake is some(it) { <p role="alert" data-verdict="refused">{it.reason()}</p> }
-        <button type="button" on.click={on.close()}>"Cancel"</button>
-        <button class="primary">"Save"</button>
-      </footer>
-    </form>
-  </dialog.AlertDialog>
 }

@@ -1,0 +1,2 @@
+.times { display: grid; grid-template-columns: repeat(2, minmax(0, 1fr)); gap: 0.75rem; }
+.times input { width: 100%; }
