@@ -32,6 +32,18 @@ test "a drag previews the start, the waiting and the calls, and the drop makes t
   expect helpers.lamps(tab, "movement-2").starts_with("GG GG GG GGG GGAA GG ... ")
 }
 
+test "a drag's preview goes by the hours that were set" {
+  set_time_limit(120s)
+  tab = open_planner()
+  helpers.set_hours(tab, "monday_evening", "18:30", "20:35")
+  carry(tab, "movement-4", "movement-1", lower_half)
+  expect card(tab) == ["Brahms IV. Finale", "Monday evening at 19:00", "3 h 35 min less waiting"]
+  expect tab.has_text(css(".calls li", showing: "Trombones"), "18:30–19:25")
+  tab.pointer_up()
+  carry(tab, "movement-5", "movement-3", lower_half)
+  expect card(tab)[1] == "Monday evening would run 15 min past 20:35, counting 1 break."
+}
+
 test "a drag previews the calls that it adds and drops, and doesn't color that as a gain" {
   tab = open_planner()
   carry(tab, "movement-19", "movement-15", lower_half)

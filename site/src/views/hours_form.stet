@@ -1,4 +1,5 @@
 // Asks for a session's start and end.
+import browser
 import ../plan
 import ../rules/calendar { Session }
 import ../rules/typed { Mistake, read_hours }
@@ -6,7 +7,6 @@ import ../rules/week { Refusal }
 import ../rules/words { clock, reason }
 import ./form { Form }
 
-// The fields are plain text, since the browser's own time field may show a 12-hour clock.
 pub view HoursForm(session: Session) {
   var start = clock(plan.week.bookings.hours(session).start)
   var end = clock(plan.week.bookings.hours(session).end)
@@ -28,9 +28,23 @@ pub view HoursForm(session: Session) {
     on.close={plan.cancel_rebook()}
   >
     <div class="times">
-      <label>"Start" <input inputmode="numeric" autocomplete="off" value={edit @start}/></label>
-      <label>"End" <input inputmode="numeric" autocomplete="off" value={edit @end}/></label>
+      <TimeField label="Start" text={edit @start}/>
+      <TimeField label="End" text={edit @end}/>
     </div>
     <p class="muted">"Use the 24-hour clock, as in 18:30 or 1830."</p>
   </Form>
+}
+
+// It's plain text, since the browser's own time field may show a 12-hour clock. The focus selects
+// the old time, so that typing replaces it.
+view TimeField(label: Str, edit text: Text) {
+  <label>
+    {label}
+    <input
+      inputmode="numeric"
+      autocomplete="off"
+      value={edit @text}
+      on.focus={if document.query_selector("input:focus") is some(field) { field.select() }}
+    />
+  </label>
 }

@@ -1,5 +1,9 @@
-import test_tabs { BrowserTab, css, role }
+import json
+import test_tabs { BrowserTab, css, open_blank_tab, role }
 import ../helpers { hours, move_to, news, open_planner, order, select, set_hours, total }
+import ../rules/bookings { Hours }
+import ../rules/calendar { at }
+import ../rules/first_draft { first_draft }
 
 with test_tabs
 
@@ -131,4 +135,74 @@ test "New program keeps the hours, and Start over brings back the usual ones" {
 
   tab.click("Start over")
   expect hours(tab, "monday_evening") == "19:00–21:30, 25 min free" and order(tab, 19) == draft
+}
+
+test "the keys alone change the hours, and no shortcut acts behind the form" {
+  set_time_limit(120s)
+  tab = open_planner()
+  tab.press_in(css("[role=tree]"), "home")
+  tab.press("alt+h")
+  expect tab.has_text(css(".toast"), "Only a session has hours.")
+  for key in "down alt+h alt+b 1 8 3 0 tab 2 1 0 0 enter".words() { tab.press(key) }
+  expect hours(tab, "monday_evening") == "18:30–21:00, 25 min free"
+  expect total(tab) == "27 h 35 min" and tab.is_focused(css("[role=tree]"))
+
+  for key in ["tab", "enter"] { tab.press(key) }
+  expect (tab.value(role(:field, "Start")), tab.value(role(:field, "End"))) == ("18:30", "21:00")
+  tab.press("escape")
+  expect tab.is_focused("Hours…")
+}
+
+test "on a phone, a finger and the number keys change the hours, and nothing is cut off" {
+  set_time_limit(120s)
+  tab = open_blank_tab()
+  tab.add_touch_screen()
+  tab.resize(320, 640)
+  tab.visit("/")
+  tab.tap(helpers.row("monday_evening", ".title"))
+  tab.tap("Hours…")
+  tab.type(role(:field, "End"), "2400")
+  tab.tap("Save")
+  expect not tab.overflows_horizontally(css("dialog"))
+  for target in [css("dialog [role=alert]"), role(:button, "Save")] {
+    box = tab.bounding_box(target)
+    expect 0.0 <= box.y and box.y + box.height <= 640.0
+  }
+
+  tab.type(role(:field, "Start"), "600")
+  tab.type(role(:field, "End"), "2355")
+  tab.tap("Save")
+  expect hours(tab, "monday_evening") == "06:00–23:55, 950 min free"
+  expect not tab.overflows_horizontally(css("html, .board, .inspector, .what"))
+}
+
+test "hours that two tabs set at once can't bring a day's sessions too close" {
+  set_time_limit(120s)
+  tab = open_planner()
+  select(tab, "tuesday_afternoon")
+  tab.click("Hours…")
+  tab.type(role(:field, "End"), "18:30")
+  var theirs = first_draft()
+  theirs.rebook(:tuesday_evening, Hours { start: at(17, 0), end: at(21, 30) })
+
+  // A tab that was asleep only finds out as it saves.
+  is_heard = each(true, false)
+  tab.store(:unsent, "week", json.encode(theirs), is_heard: is_heard)
+  if not is_heard {
+    tab.click("Save")
+    expect news(tab) == "The week was changed in another tab, so these hours weren't saved."
+  }
+
+  expect not tab.is_visible(css("dialog")) and tab.is_disabled("Undo")
+  expect tab.stored(:unsent, "week") == json.encode(theirs)
+}
+
+test "the menus and the sentence after a join go by the new hours" {
+  set_time_limit(120s)
+  tab = open_planner()
+  set_hours(tab, "friday_morning", "09:30", "13:00")
+  select(tab, "movement-14")
+  tab.click("Join…")
+  tab.click(css("[role=menuitem]", showing: "Add to the 20 min on Friday morning at 09:30"))
+  expect news(tab).starts_with("Joined Ravel V. The Fairy Garden on Friday morning at 09:30")
 }
