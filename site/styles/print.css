@@ -20,4 +20,7 @@
   .sheet-table :is(th, td) { width: auto; height: 19px; padding: 0 3px; font-size: 7.5pt; line-height: 1.2; white-space: nowrap; }
   .sheet-table td:nth-child(-n + 2) { width: 112px; overflow-wrap: anywhere; white-space: normal; }
   .sheet-table th button { height: auto; min-height: 0; margin: 0; padding: 0; font-size: inherit; }
+
+  /* Even when it isn't showing, the arrow for sorting would push its heading down and aside. */
+  .sheet-table th svg { display: none; }
 }

@@ -76,3 +76,20 @@ test "on paper the sheet fits one A4 page, even if the soloist has a long name" 
   expect sheet.y + sheet.height <= 1031.0
   expect not tab.overflows_horizontally(css("html, .sheet-table, th, td"))
 }
+
+test "on paper the headings stand at one height, each in line with its column" {
+  set_time_limit(120s)
+  tab = open_planner()
+  tab.click("Call sheet")
+  if each(false, true) { tab.click(css("thead button", showing: "Waiting")) }
+  tab.resize(733, 1031)
+  tab.set_printing(true)
+  headings = tab.bounding_boxes(css("th span"))
+  expect headings.size == 10 and headings.all(it => (it.y - headings[0].y).abs() < 0.5)
+
+  // Calls line up on the left, and figures on the right.
+  call = tab.bounding_boxes(css("td:nth-child(3) span"))[0]
+  expect (headings[2].x - call.x).abs() < 0.5
+  figure = tab.bounding_boxes(css("td:nth-child(10) span"))[0]
+  expect (headings[9].x + headings[9].width - figure.x - figure.width).abs() < 0.5
+}
