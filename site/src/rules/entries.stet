@@ -6,7 +6,7 @@ import ./moves { move_to }
 import ./outline { Lamp, Level, Row }
 import ./program { Movement }
 import ./roster { Player }
-import ./timetable { Slot, Timed, times_in }
+import ./timetable { Slot, Timed, longest_stretch, times_in }
 import ./week { Week }
 
 pub const unplaced_title = "Not yet placed"
@@ -110,6 +110,13 @@ pub fn Entry.whole(self) -> Transfer {
     :placed(row) => :move(row.slot_ids())
     :unplaced(row) => :place(row.shares)
   }
+}
+
+// The longest of a row's unplaced movements, if that's too long to go to any session whole.
+pub fn Entry.overlong_share(self) -> Share? {
+  :unplaced(row) = self else return none
+  longest = try row.shares.max_by(share => Int(share.minutes))
+  if longest.minutes > longest_stretch { longest } else { none }
 }
 
 pub fn Entry.is_movable(self) -> Bool { @level() is :work | :movement }

@@ -115,11 +115,35 @@ test "no join, move or split makes a part of over 90 minutes" {
 
   set_minutes(tab, "I. Un poco sostenuto", 300)
   tab.click("Move to…")
-  expect tab.texts(css(".choice small")) == List.filled(6, "A part of 170 min {why}")
+  expect tab.texts(css(".choice small")) == ["A part of 170 min {why}"]
   tab.press("escape")
   tab.click("Split…")
   tab.type("Minutes to move", "95")
   expect tab.texts(css("dialog .choice small")) == List.filled(6, "A part of 95 min {why}")
+}
+
+test "Move to… points minutes that are too long to Split…, for a movement or its work" {
+  set_time_limit(120s)
+  tab = open_program()
+  set_minutes(tab, "I. Pavane", 105)
+  tab.click("Move to…")
+  expect tab.count(css("[role=menuitem]")) == 6 and not tab.has_text(role(:menu), "Split…")
+  tab.press("escape")
+
+  set_minutes(tab, "III. Laideronnette", 255)
+  select(tab, each("unplaced-movement-4", "unplaced-work-2"))
+  tab.press("alt+m")
+  expect tab.texts(css("[role=menuitem]")) == [
+    "Use Split… to place III. Laideronnette in parts"
+      + " A part of 210 min would have no break, so none may be longer than 90 minutes.",
+  ]
+  tab.press("enter")
+  expect tab.is_focused("Minutes to move")
+  tab.click(css("input[value=thursday_evening]"))
+  tab.click("Split")
+  expect news(tab).starts_with("Split 90 min of Ravel III. Laideronnette off to Thursday evening")
+  expect unplaced(tab)[2] == "III. Laideronnette, 120 of 255 min"
+  expect tab.is_focused(css("[role=tree]"))
 }
 
 test "bad entries are refused with the reason, and change nothing" {

@@ -4,7 +4,8 @@ import widgets/menus
 import ../plan
 import ../rules/advice { best_place }
 import ../rules/calendar { Session }
-import ../rules/entries { Entry, Target, unplaced_title }
+import ../rules/changes { Share }
+import ../rules/entries { Entry, Target, unplaced_id, unplaced_title }
 import ../rules/forecast { forecast }
 import ../rules/words { clock }
 import ./choice { Choice }
@@ -31,13 +32,17 @@ pub view RowActions(row: Entry) {
     </button>
     <menus.Menu id="move-menu" class="small">
       view label() { "Move to…" }
-      for session in Session.all {
-        if row.session() != session {
-          <Destination
-            row={row}
-            title={session.title()}
-            target={:at(best_place(plan.week, session, row.whole()))}
-          />
+      if row.overlong_share() is some(share) {
+        <SplitFirst share={share}/>
+      } else {
+        for session in Session.all {
+          if row.session() != session {
+            <Destination
+              row={row}
+              title={session.title()}
+              target={:at(best_place(plan.week, session, row.whole()))}
+            />
+          }
         }
       }
       <Destination row={row} title={unplaced_title} target={:unplaced}/>
@@ -56,6 +61,21 @@ view Destination(row: Entry, title: Str, target: Target) {
 
   <menus.MenuItem on.click={plan.move(row, target)}>
     <Choice title={title} outcome={forecast(plan.week, change)}/>
+  </menus.MenuItem>
+}
+
+// Every session would refuse these minutes, so the menu says why once, and offers the way on.
+view SplitFirst(share: Share) {
+  fn split() {
+    plan.select(unplaced_id(:movement, share.movement))
+    plan.begin_split()
+  }
+
+  <menus.MenuItem on.click={split()}>
+    <Choice
+      title="Use Split… to place {share.movement.title} in parts"
+      outcome={:refused(:too_long(share.minutes))}
+    />
   </menus.MenuItem>
 }
 
