@@ -44,9 +44,23 @@ pub fn usual_bookings() -> Bookings { Bookings { all: Session.all.map(usual_hour
 
 pub fn Bookings.hours(self, session: Session) -> Hours { @all[Int(session)] }
 
+// A day's second session has to start at least 30 minutes after its first ends.
+pub spec fn Bookings.is_too_close(self, session: Session, hours: Hours, other: Session) -> Bool {
+  match (session, other) {
+    (:tuesday_afternoon, :tuesday_evening) | (:thursday_afternoon, :thursday_evening) =>
+      @hours(other).start - hours.end < 30
+    (:tuesday_evening, :tuesday_afternoon) | (:thursday_evening, :thursday_afternoon) =>
+      hours.start - @hours(other).end < 30
+    else => false
+  }
+}
+
 // The day's other session, if these hours would leave too little time between the two, or put them
 // out of order.
 pub fn Bookings.clash(self, session: Session, hours: Hours) -> Session? {
+  claim (result is none) == every other: Session { not @is_too_close(session, hours, other) }
+  claim if result is some(other) { @is_too_close(session, hours, other) }
+
   Session.all.first_where(
     other => other.day == session.day
       and ((Int(other) < Int(session) and @hours(other).end + shortest_gap > hours.start)
@@ -56,6 +70,10 @@ pub fn Bookings.clash(self, session: Session, hours: Hours) -> Session? {
 
 pub fn Bookings.changed(self, session: Session, hours: Hours) -> Bookings {
   require @clash(session, hours) is none
+
+  claim every it: Session {
+    result.hours(it) == if it == session { hours } else { @hours(it) }
+  }
 
   var all = @all
   all[Int(session)] = hours

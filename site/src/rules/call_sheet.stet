@@ -1,6 +1,6 @@
 // Each player's calls for the whole week, as they'd be pinned up backstage.
 import fields
-import ./bookings { Bookings, usual_bookings }
+import ./bookings { Bookings }
 import ./calendar { Session }
 import ./calls { Attendance, call_for, is_called }
 import ./program { Soloist }
@@ -49,7 +49,21 @@ pub fn lines_of(soloist: Soloist, bookings: Bookings, slots: [Slot]) -> List<Lin
   timetables = Session.all.map(session => times_in(session, bookings, slots))
   prove every player: Player { Player.all[Int(player)] == player }
   prove every session: Session { Session.all[Int(session)] == session }
-  Player.all.map(player => line_for(player, soloist, timetables))
+  lines = Player.all.map(player => line_for(player, soloist, timetables))
+  prove every player: Player {
+    every session: Session {
+      (lines[Int(player)].calls[Int(session)] == off) == is_off(player, session, slots)
+    }
+  } by {
+    spec times = times_in(session, bookings, slots)
+    prove timetables[Int(session)] == times
+    prove lines[Int(player)].describes(player, soloist, timetables)
+    prove (lines[Int(player)].calls[Int(session)] == off) == (call_for(player, times) is none)
+    prove is_called(player, session, slots) == (call_for(player, times) is not none)
+    off_means_not_called(slots)
+  }
+
+  lines
 }
 
 fn line_for(player: Player, soloist: Soloist, timetables: [List<Timed>]) -> Line {
@@ -82,8 +96,7 @@ fn cell_for(player: Player, times: [Timed]) -> Text {
 // whatever the hours. Any list that code can hold is short enough.
 pub spec fn is_off(player: Player, session: Session, slots: [Slot]) -> Bool {
   opaque
-  slots.size <= Size.max_items()
-    and cell_for(player, times_in(session, usual_bookings(), slots)) == off
+  slots.size <= Size.max_items() and not is_called(player, session, slots)
 }
 
 pub proof fn off_means_not_called(slots: [Slot]) {

@@ -21,6 +21,6 @@ test "every line of the call sheet matches the model" (gestures: [Gesture; 16]) 
 
 test "no two lines share an id, even if the soloist has another player's name" {
   soloist = Soloist { name: "Jun Takeda", instrument: "flute", away: [] }
-  expect Set.of(lines_of(soloist, usual_bookings(), []).map(line => line.id)).size
+  expect Set.of(lines_of(soloist, bookings.usual_bookings(), []).map(line => line.id)).size
     == Player.all.size
 }

@@ -100,3 +100,25 @@ pub fn finish(session: Session, bookings: Bookings, slots: [Slot]) -> Int {
 
   times_in(session, bookings, slots).last()?.end else bookings.hours(session).start
 }
+
+// Under other hours, a session's movements and breaks all move by just as much as its start.
+pub proof fn starts_shift_everything(
+  session: Session,
+  was: Bookings,
+  now: Bookings,
+  slots: [Slot],
+) {
+  spec shift = now.hours(session).start - was.hours(session).start
+  spec before = times_in(session, was, slots)
+  spec after = times_in(session, now, slots)
+  claim after.size == before.size
+  claim every i in 0..before.size {
+    after[i].slot == before[i].slot
+      and after[i].start == before[i].start + shift
+      and after[i].end == before[i].end + shift
+      and after[i].playing_since == before[i].playing_since + shift
+      and after[i].follows_break == before[i].follows_break
+  }
+
+  claim finish(session, now, slots) == finish(session, was, slots) + shift
+}

@@ -45,6 +45,10 @@ pub fn read_scoring(ticked: [Part]) -> Scoring {
 }
 
 pub fn read_hours(start_text: Str, end_text: Str) -> Hours {
+  spec times = (read_time(start_text), read_time(end_text))
+  claim succeeds == (times is (some(start), some(end)) and start < end)
+  claim if succeeds { times.0 == result.start and times.1 == result.end }
+
   start = read_time(start_text) else fail Mistake.bad_time("start")
   end = read_time(end_text) else fail Mistake.bad_time("end")
   if end <= start { fail Mistake.ends_too_soon }

@@ -11,7 +11,7 @@ import ./refit {
 }
 import ./roster
 import ./saved_week { SavedWeek }
-import ./timetable { Slot, finish, times_in }
+import ./timetable { Slot, finish, starts_shift_everything, times_in }
 
 pub type Refusal =
   | soloist_away(session: Session)
@@ -144,6 +144,7 @@ pub fn Week.slots_after(self, change: Change) -> List<Slot> {
     fail Refusal.senseless
   }
 
+  prove keeps_to(@program, changed)
   if objection(@program, @bookings, changed) is some(refusal) { fail refusal }
   changed
 }
@@ -191,11 +192,49 @@ pub fn Week.adopt(edit self, program: Program) -> List<Slot> {
 // Gives a session new hours. It fails if they're too close to its day's other session, or too short
 // for what it holds.
 pub fn Week.rebook(edit self, session: Session, hours: Hours) {
+  spec was = old @bookings
+  spec has_gap = every other: Session { not was.is_too_close(session, hours, other) }
+  spec needed = finish(session, was, old @slots) - was.hours(session).start
+
+  // The hours are taken exactly if they keep the rules. If they're refused, nothing shifts.
+  claim succeeds == (has_gap and needed <= hours.end - hours.start)
+  claim if fails { identical(self, old self) } else { @bookings.hours(session) == hours }
+  claim identical(@program, old @program) and identical(@slots, old @slots)
+
+  // Every other session keeps its hours and its timetable, and so its calls.
+  claim every other: Session {
+    other == session
+      or (@bookings.hours(other) == was.hours(other)
+        and times_in(other, @bookings, @slots) == times_in(other, was, @slots))
+  }
+
+  // The reason that's given is true.
+  claim if fails Refusal(refusal) {
+    match refusal {
+      :too_close(other, theirs) =>
+        theirs == was.hours(other) and was.is_too_close(session, hours, other)
+      :overrun(overrun, end, finished, _) => overrun == session
+        and end == hours.end
+        and finished == hours.start + needed
+        and finished > end
+      else => false
+    }
+  }
+
+  claim never panics
+
   if @bookings.clash(session, hours) is some(other) {
     fail Refusal.too_close(other, @bookings.hours(other))
   }
 
   changed = @bookings.changed(session, hours)
+  proof starts_shift_everything(session, @bookings, changed, @slots)
+  prove every other: Session {
+    other == session or finish(other, changed, @slots) <= changed.hours(other).end
+  } by {
+    starts_shift_everything(other, @bookings, changed, @slots)
+  }
+
   if objection(@program, changed, @slots) is some(refusal) { fail refusal }
   @bookings = changed
 }
@@ -242,6 +281,24 @@ pub proof fn calls_stay_in_hours(week: Week, session: Session, player: roster.Pl
   prove every it in times_in(session, week.bookings, week.slots) {
     hours.start <= it.start and it.end <= finish(session, week.bookings, week.slots)
   }
+}
+
+// Whatever the hours, nobody is wanted in two places at once, or without half an hour in between.
+pub proof fn calls_leave_a_rest(
+  week: Week,
+  first: Session,
+  second: Session,
+  player: roster.Player,
+) {
+  require first.day == second.day and Int(first) < Int(second)
+
+  claim if calls.call_for(player, times_in(first, week.bookings, week.slots)) is some(early)
+      and calls.call_for(player, times_in(second, week.bookings, week.slots)) is some(late) {
+    early.until + 30 <= late.from
+  }
+
+  calls_stay_in_hours(week, first, player)
+  calls_stay_in_hours(week, second, player)
 }
 
 // Whatever the week, the soloist isn't called while away.
