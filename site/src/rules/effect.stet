@@ -1,6 +1,6 @@
 // What a change to the week does to the players.
 import ./calendar { Session }
-import ./call_sheet { is_off, off_means_not_called }
+import ./call_sheet { is_off }
 import ./calls { is_called, total_waiting }
 import ./roster { Player }
 import ./timetable { Slot }
@@ -76,8 +76,6 @@ proof fn zero_means_all_stay_off(first: [Slot], second: [Slot]) {
 fn newly_called(session: Session, before: [Slot], after: [Slot]) -> Int {
   claim result == no_longer_off(session, before, after)
 
-  proof off_means_not_called(before)
-  proof off_means_not_called(after)
   proof count_same(
     Player.all,
     player => is_off(player, session, before) and not is_off(player, session, after),
