@@ -19,13 +19,14 @@ It's a web page with no server, written in Stet. Stet's pages are experimental, 
 | Put two of its parts together again | Join… | Alt+J |
 | Place minutes that are in no session | Drag them from Not yet placed, or use Move to…, Split… or Join… | |
 | Take a movement or a work out of its session | Drag it to Not yet placed, or use Move to… | Alt+M |
+| Change a session's start or end | Select it, and choose Hours… | Alt+H |
 | Add, edit or remove works and movements, or change the soloist | Program | |
 | Make the one move that saves the most waiting without adding a call | Make the best move | Alt+B |
 | See whose a lamp is, and how long they play and wait | Rest the pointer on it, or open "Each player in this row" under the calls | |
 | Take back a change | Undo | Ctrl+Z or ⌘Z |
 | Search, sort or print everyone's calls | Call sheet | |
 
-The week is kept in the browser, where it outlasts a crash, and is the same in every tab. A change in one tab clears Undo in the others, so that none can erase it. The roster and sessions are invented and fixed, as tables in site/src/rules. The page starts with a sample program, whose scorings are simplified.
+The week is kept in the browser, where it outlasts a crash, and is the same in every tab. A change in one tab clears Undo in the others, so that none can erase it. The roster and the six sessions are invented and fixed, as tables in site/src/rules, where the usual hours are too. The page starts with a sample program, whose scorings are simplified.
 
 ## The rules
 
@@ -84,16 +85,19 @@ The week is kept in the browser, where it outlasts a crash, and is the same in e
 ## Limits
 
 - Alt+↑ and Alt+↓ stop at a place that's refused, and give the reason. So if an evening has 70, 30 and 25 minutes, the first can be dragged to the end but can't step there, since the middle needs a second break. The keys have to go round by another session.
-- The page stands still while it looks for the best move, which is meant for weeks of up to about 40 parts. That took 0.3 seconds for the sample in 40 parts, 0.6 for 40 works crowded into two sessions, and 3.4 for 162 parts.
+- The page stands still while it looks for the best move, which is meant for weeks of up to about 40 parts. That took 0.3 seconds for the sample in 40 parts, 0.6 for 40 works crowded into two sessions, and 3.4 for 162 parts. Longer hours make room for far more, and 360 parts took 74 seconds.
+- A version of the page from before Hours… drops the hours if it saves the week, and can't read a week that overruns the usual ones. So reload any tab that's been left open since then.
 - The call sheet fits one A4 page, with room for the soloist's name to take about eight lines.
 
 ## What's proved, and what's only tested
 
-These are proved of the functions in site/src/rules, for every input on which they return. Changing the week, fitting it to an edited program, previews, listing a session's calls and making the call sheet are also proved never to panic. For the rest, such as the outline's rows and the best move, that's only tested.
+These are proved of the functions in site/src/rules, for every input on which they return. Changing the week or its hours, fitting it to an edited program, previews, listing a session's calls and making the call sheet are also proved never to panic. For the rest, such as the outline's rows and the best move, that's only tested.
 
 | Proved | Where the proof stops, and tests take over |
 |-|-|
-| With any program, every week has only that program's movements, overruns no session, and has no concerto while the soloist is away. Each movement's minutes in sessions, plus those not yet placed, are exactly what the program gives it (week.stet) | A saved week is checked against these at run time, as it's read. The sessions' hours are taken as given. The rows under Not yet placed, their order and their total |
+| With any program, every week has only that program's movements, overruns no session, and has no concerto while the soloist is away. Each movement's minutes in sessions, plus those not yet placed, are exactly what the program gives it (week.stet) | A saved week is checked against these at run time, as it's read. The rows under Not yet placed, their order and their total |
+| In every week, each session runs within 06:00 to 23:55, starts and ends on a step of 5 minutes, and ends after it starts. A day's second session starts at least 30 minutes after its first ends, so anyone who's called to both has that long between (bookings.stet, week.stet) | Saved hours are checked at run time, as they're read. How a typed time is read, the usual hours, and that Start over and an older save have those |
+| New hours are accepted exactly if they keep that gap and the session still fits. Refused ones leave the week as it was, and the clash or the overrun that's given as the reason is real. Every other session keeps its hours and its timetable, and the parts, the program and the soloist stay as they were. No move, split, join or edit changes the hours (week.stet). A session's movements and breaks shift by just as much as its start (timetable.stet) | The wording of the reason, and its count of breaks. That each view is given the week's hours |
 | An edit cuts first what's not yet placed, and then the latest parts. After that, just the parts that need an absent soloist go. Every other part keeps its session, order and minutes, and no session ends later (refit.stet, week.stet) | The edit's sentence |
 | Adding, changing or removing a work or a movement leaves the other movements as they were, and a new one's id isn't in use (program.stet). Minutes are accepted just if they're 5 to 300 in steps of 5, and instruments just if there's one (typed.stet) | Program order, which edit a button or a form makes, a new movement's first instruments, and that a refused form changes nothing. That a name isn't blank is checked on every call |
 | Movements follow each other from the session's start, with no gap or overlap apart from the breaks, which come just where the rule says. A session takes just its minutes and its breaks (timetable.stet) | Which row a break is drawn above. The figures 90 and 15 are taken as given |
@@ -103,7 +107,7 @@ These are proved of the functions in site/src/rules, for every input on which th
 | A change that makes sense is accepted exactly if it keeps the week's rules. A refused one leaves the week as it was, and the overrun or the absence that's given as its reason is real (week.stet) | The wording of the reason |
 | A preview has the week that the change would make, its difference in total waiting and its calls, or else a true reason to refuse it (forecast.stet). The total counts each person's waiting in each session once (calls.stet) | How the difference is worded and colored |
 | The numbers of calls that are added and dropped between two weeks are exactly those of the call sheet's cells that change from Off and to Off (effect.stet). The sheet says Off just where someone has no call (call_sheet.stet) | Their wording and color, and that the sentence after a change, Undo, Redo or Start over compares the right two weeks |
-| A movement needs a person exactly if it has either of their parts (program.stet). Their call covers everything that they play in a session, and begins and ends with something that they play. They wait just during what they sit out between two entries (calls.stet). No call is outside a session's hours, and the soloist isn't called while she's away (week.stet) | Who plays which part is taken as given |
+| A movement needs a person exactly if it has either of their parts (program.stet). Their call covers everything that they play in a session, and begins and ends with something that they play. They wait just during what they sit out between two entries (calls.stet). No call is outside the hours that the week gives its session, and the soloist isn't called while she's away (week.stet) | Who plays which part is taken as given |
 | A session's calls list each person exactly once, in order, with their own call, their own waiting, and what they do in each movement (call_groups.stet) | The groups' titles, and that people who have the same session share one group |
 | The call sheet has a line for each person, with their call for each session, and their playing and waiting for the week (call_sheet.stet) | How a time is written, and the sheet's headings, searching and sorting |
 | The outline's sessions, works and movements each list all that's rehearsed in a session, once and in order, and a work's row stands over a whole run. Each of those rows has a lamp for each person, with the minutes that they play and wait under it. A day's lamps add up its sessions' (outline.stet) | The rows' ids, parents and titles, that each day has a row, the order of sessions, how the levels are interleaved, a row's totals, and a lamp's color |
@@ -111,7 +115,7 @@ These are proved of the functions in site/src/rules, for every input on which th
 
 Nothing outside site/src/rules has claims of its own. That the page hands these functions the right row and shows their answers is only tested, in a browser, as are undo, the focus, saving and all that's drawn.
 
-The rules are also compared with a plain, minute-by-minute model (model.tests), on weeks that random drops, steps, splits, joins, placings, sendings back and edits to the program have changed (gestures.tests). That covers each change or refusal, every row, lamp and break, the total waiting, the calls added and dropped, the groups and the call sheet. The best move and the best place are compared with a plain search.
+The rules are also compared with a plain, minute-by-minute model (model.tests), on weeks that random drops, steps, splits, joins, placings, sendings back, new hours and edits to the program have changed (gestures.tests). That covers each change or refusal, every row, lamp and break, the total waiting, the calls added and dropped, the groups and the call sheet. The best move and the best place are compared with a plain search.
 
 ## The code
 
