@@ -41,7 +41,7 @@ The week is kept in the browser, where it outlasts a crash, and is the same in e
 - A call is one person in one session. A change adds a call where someone was off and is now called, and drops one where someone was called and is now off. The two aren't set against each other.
 - Wherever the page gives a change's difference in waiting, it gives its calls too, as in "2 h less waiting, 3 calls added, 1 call dropped". A count of zero is left out. A choice that adds a call is amber, like one that adds waiting, however much waiting it saves.
 - The best move never adds a call. Of the allowed moves that add none, it's the one that saves the most waiting. If none of them saves any, nothing changes, and the page says so.
-- Of two moves that save as much, the best is one that stays in its session, and then the shorter row. Of two places that are as good, the best is the later.
+- Of two moves that save as much, the best is one that stays in its session, and then the shorter row. Of two places in one session that are as good, the best is the later. Of two other sessions, it's the earlier.
 - Undo selects the row that went back, and Redo selects it where it lands, whatever has been selected since.
 - A key that doesn't apply to the selected row gives the reason.
 - If a change leaves the focus nowhere, as when the last join disables Join…, it goes to the outline's selected row. On the call sheet or the program, it goes to the tab.
@@ -91,29 +91,50 @@ The week is kept in the browser, where it outlasts a crash, and is the same in e
 
 ## What's proved, and what's only tested
 
-These are proved of the functions in site/src/rules, for every input on which they return. Changing the week or its hours, fitting it to an edited program, previews, listing a session's calls and making the call sheet are also proved never to panic. For the rest, such as the outline's rows and the best move, that's only tested.
+The proofs are about the functions in site/src/rules, whose files are named below. A *part* is some or all of a movement's minutes, in one session.
 
-| Proved | Where the proof stops, and tests take over |
+These gaps apply to every rule:
+
+- **The page itself is only tested,** in a browser. That includes which row, place or edit a click, key or drag stands for, which week and hours each view is given, Undo, Redo, Start over, the focus, and all that's drawn or printed.
+- **Wording is only tested:** reasons, sentences, titles, colors, and how a time is written.
+- **That a saved week comes back as it was is only tested,** as is opening an older version's. Each time one is read, it's checked against the rules under "Every week".
+- **Some facts are taken as given:** who plays which instrument, the usual hours, the 90 and 15 minutes of the break rule, and that times run from 06:00 to 23:55 in steps of 5.
+- **A proof says nothing if its function panics.** Changing the week or its hours, fitting it to an edited program, previews, a session's calls and the call sheet are proved never to. For the rest, such as the outline and the best move, that's only tested.
+
+| Proved | Only tested |
 |-|-|
-| With any program, every week has only that program's movements, overruns no session, and has no concerto while the soloist is away. Each movement's minutes in sessions, plus those not yet placed, are exactly what the program gives it (week.stet) | A saved week is checked against these at run time, as it's read. The rows under Not yet placed, their order and their total |
-| In every week, each session runs within 06:00 to 23:55, starts and ends on a step of 5 minutes, and ends after it starts. A day's second session starts at least 30 minutes after its first ends, so anyone who's called to both has that long between (bookings.stet, week.stet) | Saved hours are checked at run time, as they're read. How a typed time is read, the usual hours, and that Start over and an older save have those |
-| New hours are accepted exactly if they keep that gap and the session still fits. Refused ones leave the week as it was, and the clash or the overrun that's given as the reason is real. Every other session keeps its hours and its timetable, and the parts, the program and the soloist stay as they were. No move, split, join or edit changes the hours (week.stet). A session's movements and breaks shift by just as much as its start (timetable.stet) | The wording of the reason, and its count of breaks. That each view is given the week's hours |
-| An edit cuts first what's not yet placed, and then the latest parts. After that, just the parts that need an absent soloist go. Every other part keeps its session, order and minutes, and no session ends later (refit.stet, week.stet) | The edit's sentence |
-| Adding, changing or removing a work or a movement leaves the other movements as they were, and a new one's id isn't in use (program.stet). Minutes are accepted just if they're 5 to 300 in steps of 5, and instruments just if there's one (typed.stet) | Program order, which edit a button or a form makes, a new movement's first instruments, and that a refused form changes nothing. That a name isn't blank is checked on every call |
-| Movements follow each other from the session's start, with no gap or overlap apart from the breaks, which come just where the rule says. A session takes just its minutes and its breaks (timetable.stet) | Which row a break is drawn above. The figures 90 and 15 are taken as given |
-| A move takes all of a row's movements and no others, and lands them where it was aimed, in their order. It's passed over just if the row is there already (moves.stet, changes.stet) | Which place Alt+↑ and Alt+↓ aim at, which row the pointer is over, and where a drop on a day or a session is aimed |
-| A split's new part lands where it was aimed, and a join gives its minutes to the part that was chosen. After a move, a split or a join, every other movement has the same session, order and minutes, and no movement's total has changed (changes.stet) | Which splits and joins the page offers |
-| Minutes that are placed land where they were aimed, or in the part that was chosen, and sending back takes out just the parts named. No other part changes. A placing or a join that would make a part of over 90 minutes is refused as too long (changes.stet, week.stet) | Which minutes a row under Not yet placed stands for, and that Alt+↑ and Alt+↓ leave it alone |
-| A change that makes sense is accepted exactly if it keeps the week's rules. A refused one leaves the week as it was, and the overrun or the absence that's given as its reason is real (week.stet) | The wording of the reason |
-| A preview has the week that the change would make, its difference in total waiting and its calls, or else a true reason to refuse it (forecast.stet). The total counts each person's waiting in each session once (calls.stet) | How the difference is worded and colored |
-| The numbers of calls that are added and dropped between two weeks are exactly those of the call sheet's cells that change from Off and to Off (effect.stet). The sheet says Off just where someone has no call (call_sheet.stet) | Their wording and color, and that the sentence after a change, Undo, Redo or Start over compares the right two weeks |
-| A movement needs a person exactly if it has either of their parts (program.stet). Their call covers everything that they play in a session, and begins and ends with something that they play. They wait just during what they sit out between two entries (calls.stet). No call is outside the hours that the week gives its session, and the soloist isn't called while she's away (week.stet) | Who plays which part is taken as given |
-| A session's calls list each person exactly once, in order, with their own call, their own waiting, and what they do in each movement (call_groups.stet) | The groups' titles, and that people who have the same session share one group |
-| The call sheet has a line for each person, with their call for each session, and their playing and waiting for the week (call_sheet.stet) | How a time is written, and the sheet's headings, searching and sorting |
-| The outline's sessions, works and movements each list all that's rehearsed in a session, once and in order, and a work's row stands over a whole run. Each of those rows has a lamp for each person, with the minutes that they play and wait under it. A day's lamps add up its sessions' (outline.stet) | The rows' ids, parents and titles, that each day has a row, the order of sessions, how the levels are interleaved, a row's totals, and a lamp's color |
-| The best move is allowed, saves waiting, and calls nobody to a session that they had off. No allowed move of a work or a movement that adds no call saves more, and there's none only if no such move saves any. For a move or a split, no allowed place in a session leaves less waiting than the best place (advice.stet) | Ties, and the place that's chosen when all are refused |
-
-Nothing outside site/src/rules has claims of its own. That the page hands these functions the right row and shows their answers is only tested, in a browser, as are undo, the focus, saving and all that's drawn.
+| **Every week** (week.stet, bookings.stet) | |
+| No session overruns, and the soloist is never called while away | |
+| Sessions hold only the program's movements. Each movement's minutes in sessions, plus those not yet placed, are exactly what the program gives it | The rows under Not yet placed, their order and their total |
+| Each session ends after it starts, within the allowed times. A day's two sessions are at least 30 minutes apart | |
+| **Times and calls** (timetable.stet, calls.stet, program.stet, week.stet) | |
+| Movements follow each other from the session's start, with no overlap, and no gap but the breaks. Breaks come just where the rule says | The break's own row, and a session's free minutes |
+| Someone who doubles is needed if the movement has either of their instruments | |
+| A call covers all that the person plays in the session, and begins and ends with something that they play. It's never outside the session's hours | |
+| People wait only during movements that they sit out between two that they play. The total counts all of that waiting, once | |
+| **Rearranging** (moves.stet, changes.stet, week.stet) | |
+| Moving, splitting and joining never lose or add a minute, and disturb no other part | Which splits and joins are offered |
+| A move takes all of a row's movements and no others, and puts them where it was aimed, in order. A move is ignored only if the row is there already | Where Alt+↑, Alt+↓ and a drop on a day or a session aim |
+| Minutes that are split off or placed land where they were aimed. A join gives its minutes to the part that was chosen. Sending back takes out just the parts that were chosen | That Alt+↑ and Alt+↓ leave Not yet placed alone |
+| A change is refused if it would overrun a session, need an absent soloist or make a part of over 90 minutes, and the reason is true. Any other is accepted, unless it's impossible, such as a join of two different movements. A refused change shifts nothing | |
+| **Changing the hours** (week.stet, timetable.stet) | |
+| New hours are accepted exactly if they keep the day's sessions 30 minutes apart and the session's rehearsal still fits. Refused ones change nothing, and the reason is true | Reading a typed time, and the count of breaks in the reason |
+| The session's movements and breaks shift by just as much as its start. No other session's hours or times change, and nor does the running order or the program | |
+| No move, split, join or edit changes the hours | |
+| **Editing the program** (refit.stet, week.stet, program.stet, typed.stet) | |
+| A cut comes first from what's not yet placed, and then from the latest parts. After that, just the parts that need an absent soloist are sent back. Every other part keeps its session, order and minutes | |
+| Adding, changing or removing a work or a movement leaves the other movements as they were | Program order, New program, and a new movement's first instruments |
+| A movement's minutes are accepted exactly if they're 5 to 300 in steps of 5, and its instruments if there's at least one | That a refused form changes nothing. A blank name is checked for on every save |
+| **Previews and the best move** (forecast.stet, effect.stet, advice.stet) | |
+| A preview has the running order that the change would make and its true difference in waiting, or else a true reason to refuse it | The session and start time that a drag's card, or the sentence after a change, gives for the row |
+| The calls that a change adds and drops are exactly the call sheet's cells that change from Off and to Off | |
+| The best move is allowed, saves waiting, and calls nobody to a session that they had off. No allowed move of a work or a movement saves more without adding a call. It's found whenever there is one | Ties |
+| Move to… and Split… choose the allowed place in a session that leaves the least waiting | Ties, and the place that's chosen when all are refused |
+| **What's listed** (call_groups.stet, call_sheet.stet, outline.stet) | |
+| A session's calls list each person once, earliest first, with their own call, their waiting, and what they do in each movement | That people whose sessions are alike share one group |
+| The call sheet has a line for each person, with each session's call or Off, and their playing and waiting for the week | Its headings, searching and sorting |
+| The outline lists all that's rehearsed in each session, once and in order. A work's row covers a whole run of its movements | The order of days and sessions, and which row is under which |
+| Each session, work and movement has a lamp for each person, with the minutes that they play and wait there. A day's lamps add up its sessions' | That each day has a row, and a row's totals |
 
 The rules are also compared with a plain, minute-by-minute model (model.tests), on weeks that random drops, steps, splits, joins, placings, sendings back, new hours and edits to the program have changed (gestures.tests). That covers each change or refusal, every row, lamp and break, the total waiting, the calls added and dropped, the groups and the call sheet. The best move and the best place are compared with a plain search.
 
