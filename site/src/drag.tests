@@ -1,6 +1,6 @@
 import json
 import test_tabs { BrowserTab, css, wait }
-import ./helpers { news, open_planner, order, total }
+import ./helpers { news, open_planner, open_window, order, total }
 import ./rules/advice { best_move }
 import ./rules/first_draft { first_draft }
 
@@ -215,4 +215,51 @@ test "the outline holds still while the masthead previews minutes not yet placed
     tab.press("escape")
     tab.pointer_up()
   }
+}
+
+// Where the outline's rows are in the window, which changes if the outline or the page scrolls.
+fn scroll_position(tab: BrowserTab) -> F64 { tab.bounding_box(css("[role=tree]")).y }
+
+test "a click that slips sideways near the outline's foot moves nothing, though a drag does" {
+  set_time_limit(120s)
+  tab = open_window(1366, 768)
+  tab.set_frame_rate(20)
+  before = scroll_position(tab)
+  tab.point_at(css("html"), 200.0, 672.0)
+  tab.pointer_down()
+  tab.point_at(css("html"), 206.0, 672.0)
+  expect card(tab) == ["Ravel II. Tom Thumb", "Stays where it is"]
+  wait(each(0s, 2s))
+  tab.pointer_up()
+  expect scroll_position(tab) == before and tab.is_disabled("Undo")
+  expect helpers.selection(tab) == "15:40 II. Tom Thumb"
+
+  carry(tab, "movement-8", "tuesday_evening", 14.0)
+  wait(1s)
+  tab.pointer_up()
+  expect news(tab)
+    == "Moved Ravel II. Tom Thumb to Tuesday evening at 19:00: 1 h 10 min more waiting."
+}
+
+// Scrolls the outline until the row's top is at this height in the window.
+fn scroll_row_to(tab: BrowserTab, id: Str, y: F64) {
+  tab.scroll_by(css(".board"), 0.0, tab.bounding_box(helpers.row(id)).y - y)
+  wait(1s)
+  expect (tab.bounding_box(helpers.row(id)).y - y).abs() <= 1.0
+}
+
+test "a finger that only rests on a row moves nothing, near the foot, at the foot or at the top" {
+  set_time_limit(120s)
+  tab = open_window(390, 844)
+  tab.set_frame_rate(20)
+  (board, headings) = (tab.bounding_box(css(".board")), tab.bounding_box(css(".headings")))
+  at_foot = board.y + board.height - tab.bounding_box(helpers.row("movement-4")).height
+  scroll_row_to(tab, "movement-15", each(at_foot - 20.0, at_foot, headings.y + headings.height))
+  before = scroll_position(tab)
+  tab.finger_down(helpers.row("movement-15", ".title"), 40.0, 8.0)
+  wait(1s)
+  expect card(tab) == ["Brahms I. Un poco sostenuto", "Stays where it is"]
+  tab.finger_up()
+  expect scroll_position(tab) == before and tab.is_disabled("Undo")
+  expect helpers.selection(tab) == "19:00 I. Un poco sostenuto" and total(tab) == "27 h 35 min"
 }

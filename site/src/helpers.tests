@@ -2,13 +2,15 @@
 import test_tabs { BrowserTab, css, open_blank_tab, role }
 import ./rules/roster { Section }
 
-// The window is tall enough for every row to be drawn.
-pub fn open_planner() -> BrowserTab {
+pub fn open_window(width: Int, height: Int) -> BrowserTab {
   tab = open_blank_tab()
-  tab.resize(1440, 2000)
+  tab.resize(width, height)
   tab.visit("/")
   tab
 }
+
+// The window is tall enough for every row to be drawn.
+pub fn open_planner() -> BrowserTab { open_window(1440, 2000) }
 
 pub fn row(id: Str, part: Str = "") -> Text { css("[data-row={id}] {part}") }
 
