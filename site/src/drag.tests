@@ -234,7 +234,8 @@ test "a click that slips sideways near the outline's foot moves nothing, though 
   expect scroll_position(tab) == before and tab.is_disabled("Undo")
   expect helpers.selection(tab) == "15:40 II. Tom Thumb"
 
-  carry(tab, "movement-8", "tuesday_evening", 14.0)
+  tab.pointer_down()
+  tab.point_at(css("html"), 200.0, tab.bounding_box(helpers.row("tuesday_evening")).y + 14.0)
   wait(1s)
   tab.pointer_up()
   expect news(tab)
@@ -256,10 +257,93 @@ test "a finger that only rests on a row moves nothing, near the foot, at the foo
   at_foot = board.y + board.height - tab.bounding_box(helpers.row("movement-4")).height
   scroll_row_to(tab, "movement-15", each(at_foot - 20.0, at_foot, headings.y + headings.height))
   before = scroll_position(tab)
-  tab.finger_down(helpers.row("movement-15", ".title"), 40.0, 8.0)
+
+  // Aiming at the title itself would scroll it clear of the edge first.
+  title = tab.bounding_box(helpers.row("movement-15", ".title"))
+  tab.finger_down(css(".app"), title.x + 40.0, title.y + 8.0)
   wait(1s)
   expect card(tab) == ["Brahms I. Un poco sostenuto", "Stays where it is"]
   tab.finger_up()
   expect scroll_position(tab) == before and tab.is_disabled("Undo")
   expect helpers.selection(tab) == "19:00 I. Un poco sostenuto" and total(tab) == "27 h 35 min"
+}
+
+// Picks up what's at a point of the window, slips by a few pixels, holds it, and lets go.
+fn fumble(tab: BrowserTab, is_finger: Bool, y: F64, slip: (F64, F64)) {
+  window = css(".app")
+  on_page = y - tab.bounding_box(window).y
+  if is_finger {
+    tab.finger_down(window, 150.0, on_page)
+    wait(1s)
+    tab.finger_move(window, 150.0 + slip.0, on_page + slip.1)
+  } else {
+    tab.point_at(window, 150.0, on_page)
+    tab.pointer_down()
+    tab.point_at(window, 150.0 + slip.0, on_page + slip.1)
+  }
+
+  wait(1s)
+  expect card(tab)[1] == "Stays where it is"
+  if is_finger { tab.finger_up() } else { tab.pointer_up() }
+}
+
+test "wherever a row is picked up, nothing scrolls or changes unless it's carried off" {
+  set_time_limit(240s)
+
+  // In the last of these, the page scrolls too.
+  (width, height, is_finger) = each((1366, 520, false), (390, 844, true), (900, 340, false))
+  tab = open_window(width, height)
+  tab.set_frame_rate(4)
+  (board, headings) = (tab.bounding_box(css(".board")), tab.bounding_box(css(".headings")))
+  top = headings.y + headings.height
+  foot = min(board.y + board.height, F64(height) - 10.0)
+  for y in [top + 2.0, foot - 40.0, foot - 2.0] {
+    // Each has a row, how far down it's held, and the slip. These two rows are all that Thursday
+    // evening has, so the places just above and below them are in other sessions.
+    for (id, grip, slip) in [
+      ("movement-15", 0.95, (0.0, 10.0)),
+      ("work-15", 0.5, (60.0, 0.0)),
+      ("movement-15", 0.5, (6.0, 2.0)),
+      ("work-15", 0.05, (0.0, -10.0)),
+    ] {
+      scroll_row_to(tab, id, y - grip * tab.bounding_box(helpers.row(id)).height)
+      before = scroll_position(tab)
+      fumble(tab, is_finger, y, slip)
+      expect scroll_position(tab) == before and tab.is_disabled("Undo")
+      expect tab.attribute(css("[role=treeitem][aria-selected=true]"), "data-row") == id
+    }
+  }
+}
+
+test "a row that's picked up near an edge scrolls the outline only if it's carried toward that edge" {
+  set_time_limit(120s)
+  tab = open_window(1366, 768)
+  tab.set_frame_rate(4)
+  board = tab.bounding_box(css(".board"))
+  (from, to, direction) = each(
+    (board.height - 20.0, board.height - 3.0, -1),
+    (board.height - 20.0, board.height - 45.0, 0),
+    (42.0, 3.0, 1),
+    (42.0, 58.0, 0),
+  )
+  scroll_row_to(tab, "movement-12", board.y + from - 4.0)
+  before = scroll_position(tab)
+  tab.point_at(css(".board"), 150.0, from)
+  tab.pointer_down()
+  tab.point_at(css(".board"), 150.0, to)
+  wait(1s)
+  scrolled = scroll_position(tab) - before
+  expect if direction == 0 { scrolled == 0.0 } else { scrolled * F64(direction) > 50.0 }
+}
+
+test "a row that's held still isn't moved when another tab's change shifts the rows under it" {
+  tab = open_planner()
+  var theirs = first_draft()
+  theirs.apply(:send_back([1, 2, 3]))
+  tab.finger_down(helpers.row("movement-8"), 150.0, 14.0)
+  wait(1s)
+  tab.store(:unsent, "week", json.encode(theirs))
+  wait(1s)
+  tab.finger_up()
+  expect tab.stored(:unsent, "week") == json.encode(theirs)
 }
