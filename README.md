@@ -36,6 +36,8 @@ The week is kept in the browser, where it outlasts a crash, and is the same in e
 - A 15-minute break comes before any movement that would take the playing past 90 minutes on end. It uses up the session's time, and isn't counted as waiting.
 - Moving, splitting and joining never lose rehearsal minutes.
 - A change that would overrun a session, or put a concerto where the soloist is away, is refused with the reason, and nothing shifts.
+- A drag changes the week only if the row is carried somewhere else. Picking a row up selects it, but until the pointer has gone over 12 pixels up or down, the outline stays still and letting go changes nothing.
+- Carrying a row to the outline's top or foot scrolls it. A row that was near that edge already has to come over halfway to it.
 - A work's row stands over each run of its movements, so two runs that meet become one row. Days and sessions don't move.
 - A session's calls list together those who have just the same session. Those who come first are listed first, and among them those who leave first. Those who aren't called are last.
 - A call is one person in one session. A change adds a call where someone was off and is now called, and drops one where someone was called and is now off. The two aren't set against each other.

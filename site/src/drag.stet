@@ -15,8 +15,23 @@ pub type Side = above | inside | below
 
 data Aim { row_id: Text, side: Side }
 
+// A hand that only picks a row up may still slip this many pixels up or down.
+const longest_slip = 12.0
+
+// The heights in the window at which the pointer was pressed, and the farthest that it's been
+// since.
+data Travel { start: F64 = 0.0, highest: F64 = 0.0, lowest: F64 = 0.0 }
+
 var held_id: Text? = none
 var aim: Aim? = none
+var travel = Travel {}
+
+// Whether the latest press on a row lifted it. This outlasts the drop.
+pub var has_lifted = false
+
+// Until the row has been carried off, it's aimed nowhere and the outline doesn't scroll.
+live is_carried =
+  max(@travel.start - @travel.highest, @travel.lowest - @travel.start) > longest_slip
 
 pub live gesture = dragging.drag<Text>(
   on.lift: lift(value),
@@ -42,7 +57,10 @@ pub live lands_at: Timed? = if @outcome is some(:allowed(week, _))
 }
 
 pub fn press(row: Entry, event: PointerEvent) {
-  if row.is_movable() { @gesture.begin(row.id(), event.handle) }
+  @has_lifted = @gesture.is_lifted
+  if row.is_movable() and @gesture.begin(row.id(), event.handle) {
+    @travel = Travel { start: event.client_y, highest: event.client_y, lowest: event.client_y }
+  }
 }
 
 // Where this row shows the line that marks the drop, if it does. What's sent back goes in program
@@ -63,11 +81,16 @@ pub fn carries(row: Entry) -> Bool {
 fn lift(id: Str) {
   plan.select(id)
   @held_id = Text(id)
+  @has_lifted = true
   if document.query_selector("div.board") is some(board) { @gesture.capture_in(board) }
   follow()
 }
 
-fn follow() { @aim = aim_at(@gesture.pointer) }
+fn follow() {
+  @travel.highest = min(@travel.highest, @gesture.pointer.y)
+  @travel.lowest = max(@travel.lowest, @gesture.pointer.y)
+  if @is_carried { @aim = aim_at(@gesture.pointer) }
+}
 
 fn drop() {
   if copy @held is some(row) and aimed_target() is some(target) { plan.move(row, target) }
@@ -79,7 +102,7 @@ fn let_go() {
   @aim = none
 
   // The card that had the focus is about to go.
-  if document.query_selector("div.tree") is some(tree) { tree.focus() }
+  if document.query_selector("div.tree") is some(tree) { tree.focus(prevent_scroll: true) }
 }
 
 task cancel_on_escape {
@@ -97,12 +120,26 @@ task scroll_at_edges {
   var last_frame = await Window.next_frame()
   loop {
     now = await Window.next_frame()
-    @gesture.scroll_near_edges(board, now - last_frame)
+    if is_carried_to_edge(board.get_bounding_client_rect()) {
+      @gesture.scroll_near_edges(board, now - last_frame)
+    }
+
     last_frame = now
 
     // The rows may have moved under a pointer that's still.
     follow()
   }
+}
+
+// A row may have been near an edge all along, so it has to come over halfway to the nearer one.
+fn is_carried_to_edge(board: DOMRect) -> Bool {
+  y = @gesture.pointer.y
+  @is_carried
+    and if y < board.y + board.height / 2.0 {
+      y < (@travel.lowest + board.top) / 2.0
+    } else {
+      y > (@travel.highest + board.bottom) / 2.0
+    }
 }
 
 // A point on a break aims at the row after it, and one past the last row aims below that.

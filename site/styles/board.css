@@ -57,6 +57,10 @@
 .board.dragging, .board.dragging .tree-row { cursor: grabbing; }
 .board .carried .cells { opacity: 0.4; }
 
+/* Lifting a row selects it, and the tree scrolls to what's selected. But the browser doesn't scroll
+   to something that already reaches past both ends of the view, so this keeps the outline still. */
+.board.dragging :is(.tree-row, .break) { scroll-margin-block: 200vh; }
+
 .board { --mark: #fff3d6; }
 .board.refusing { --mark: var(--refused); }
 .board [data-drop]::after { content: ""; position: absolute; inset: auto 0 -1px 2.5rem; z-index: 2; height: 2px; background: var(--mark); box-shadow: 0 0 8px var(--mark); }

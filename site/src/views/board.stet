@@ -51,6 +51,8 @@ pub view Board() {
             data-drop={drag.marked_side(row)?.name}
             class.carried={drag.carries(row)}
             on.pointerdown={drag.press(row, event)}
+            // Or else a finger that only rested would click the row, which scrolls to it.
+            on.touchend={if drag.has_lifted { event.prevent_default() }}
           >
             <RowCells row={row}/>
           </tree_view.TreeRow>
