@@ -1,3 +1,4 @@
+import widgets/dialog
 import widgets/shortcuts
 import widgets/tabs
 import widgets/toasts
@@ -17,12 +18,21 @@ import ./views/split_dialog { SplitDialog }
 import ./views/toolbar { Toolbar }
 import ./views/totals { Total, Unplaced }
 
+// Nothing on the page starts over, or clears the program, unless the person has just said yes.
+claim before plan.start_over() { dialog.confirm returned true }
+
+claim before plan.revise(revision) {
+  if revision is :clear { dialog.confirm returned true }
+}
+
 view Page() {
   var listener = shortcuts.Listener()
 
   <div
     class="app dark"
-    on.keydown={if @listener.press(event, commands.all) is some(command) { commands.run(command) }}
+    on.keydown={
+      if @listener.press(event, commands.all()) is some(command) { commands.run(command) }
+    }
   >
     <header class="masthead">
       <hgroup>

@@ -199,7 +199,7 @@ test "on any kind of row, each key for a row either acts, asks or gives a reason
   set_time_limit(180s)
   tab = open_planner()
   id = each("tuesday", "tuesday_afternoon", "work-7", "movement-5", "movement-14")
-  for command in all.filter(it => it.id is not :best_move | :undo | :redo) {
+  for command in all().filter(it => it.id is not :best_move | :undo | :redo) {
     select(tab, id)
     tab.press(command.keys)
     acts = tab.is_enabled("Undo")

@@ -1,5 +1,7 @@
-import test_tabs { BrowserTab, css }
-import ./helpers { hours, open_planner, set_hours }
+import json
+import test_tabs { BrowserTab, css, role }
+import ./helpers { hours, news, open_planner, set_hours }
+import ./rules/first_draft { first_draft }
 
 with test_tabs
 
@@ -40,4 +42,59 @@ test "New program keeps the works until Erase is chosen, and another tab's chang
   expect works(first) == 0 and works(second) == 0
   first.click("Running order")
   expect hours(first, "monday_evening") == "18:30–21:00, 150 min free"
+}
+
+// The Program tab has both buttons. There's then one step to undo, and one to redo.
+fn ask(button: Str) -> BrowserTab {
+  tab = open_planner()
+  for key in ["alt+up", "alt+up", "ctrl+z"] { tab.press(key) }
+  tab.click("Program")
+  tab.click(button)
+  tab
+}
+
+test "each question says what will go, and any answer but Erase changes nothing" {
+  set_time_limit(120s)
+  (button, loss) = each(
+    ("Start over", "Your works, soloist, hours and running order will go."),
+    ("New program", "Every work and movement will go, and the running order with them."),
+  )
+  tab = ask(button)
+  for answer in ["Cancel", "escape", "enter", "space", "ctrl+z escape"] {
+    expect tab.has_text(css("dialog"), loss)
+    expect tab.texts(css("dialog button")) == ["Cancel", "Erase"]
+    expect tab.is_focused(role(:button, "Cancel"))
+    if answer == "Cancel" {
+      tab.click(answer)
+    } else {
+      for key in answer.words() { tab.press(key) }
+    }
+
+    expect not tab.is_visible(css("dialog")) and tab.is_focused(role(:button, button))
+    expect works(tab) == 4 and helpers.total(tab) == "25 h 30 min" and tab.is_enabled("Redo")
+    tab.click(button)
+  }
+
+  tab.click("Cancel")
+  tab.click("Undo")
+  expect helpers.total(tab) == "27 h 35 min" and tab.is_disabled("Undo")
+}
+
+test "nothing that another tab saves during the question is erased, even if this tab slept" {
+  set_time_limit(120s)
+  button = each("Start over", "New program")
+  tab = ask(button)
+  var theirs = first_draft()
+  theirs.apply(:send_back([6]))
+  is_heard = each(true, false)
+  tab.store(:unsent, "week", json.encode(theirs), is_heard: is_heard)
+  if not is_heard { tab.click("Erase") }
+  expect not tab.is_visible(css("dialog")) and tab.stored(:unsent, "week") == json.encode(theirs)
+  expect news(tab).starts_with("The week was changed in another tab") and tab.is_disabled("Undo")
+
+  tab.click(button)
+  tab.click("Erase")
+  expect tab.is_disabled(button)
+  tab.click("Undo")
+  expect tab.stored(:unsent, "week") == json.encode(theirs)
 }

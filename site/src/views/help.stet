@@ -35,7 +35,7 @@ pub view Help(on.close) {
       </ul>
       <h2>"Keys"</h2>
       <p>"In the outline, ↑ and ↓ choose a row, and ← and → fold and unfold it."</p>
-      <shortcuts.Sheet commands={commands.all}/>
+      <shortcuts.Sheet commands={commands.all()}/>
       <button on.click={on.close()}>"Close"</button>
     </div>
   </dialog.Dialog>
