@@ -44,6 +44,7 @@ The week is kept in the browser, where it outlasts a crash, and is the same in e
 - Wherever the page gives a change's difference in waiting, it gives its calls too, as in "2 h less waiting, 3 calls added, 1 call dropped". A count of zero is left out. A choice that adds a call is amber, like one that adds waiting, however much waiting it saves.
 - The best move never adds a call. Of the allowed moves that add none, it's the one that saves the most waiting. If none of them saves any, nothing changes, and the page says so.
 - Of two moves that save as much, the best is one that stays in its session, and then the shorter row. Of two places in one session that are as good, the best is the later. Of two other sessions, it's the earlier.
+- Start over and New program always ask first, saying what will go, with the focus on Cancel. Cancel or Escape changes nothing, and is no step of Undo. Erase is one step. If another tab changes the week meanwhile, the question closes and nothing is erased. Removing one work or movement doesn't ask.
 - Undo selects the row that went back, and Redo selects it where it lands, whatever has been selected since.
 - A key that doesn't apply to the selected row gives the reason.
 - If a change leaves the focus nowhere, as when the last join disables Join…, it goes to the outline's selected row. On the call sheet or the program, it goes to the tab.
@@ -93,11 +94,11 @@ The week is kept in the browser, where it outlasts a crash, and is the same in e
 
 ## What's proved, and what's only tested
 
-The proofs are about the functions in site/src/rules, whose files are named below. A *part* is some or all of a movement's minutes, in one session.
+The proofs are about the functions in site/src/rules, apart from the last in the table, and their files are named below. A *part* is some or all of a movement's minutes, in one session.
 
 These gaps apply to every rule:
 
-- **The page itself is only tested,** in a browser. That includes which row, place or edit a click, key or drag stands for, which week and hours each view is given, Undo, Redo, Start over, the focus, and all that's drawn or printed.
+- **The page itself is only tested,** in a browser, apart from its asking before it erases. That includes which row, place or edit a click, key or drag stands for, which week and hours each view is given, Undo, Redo, Start over, the focus, and all that's drawn or printed.
 - **Wording is only tested:** reasons, sentences, titles, colors, and how a time is written.
 - **That a saved week comes back as it was is only tested,** as is opening an older version's. Each time one is read, it's checked against the rules under "Every week".
 - **Some facts are taken as given:** who plays which instrument, the usual hours, the 90 and 15 minutes of the break rule, and that times run from 06:00 to 23:55 in steps of 5.
@@ -137,6 +138,8 @@ These gaps apply to every rule:
 | The call sheet has a line for each person, with each session's call or Off, and their playing and waiting for the week | Its headings, searching and sorting |
 | The outline lists all that's rehearsed in each session, once and in order. A work's row covers a whole run of its movements | The order of days and sessions, and which row is under which |
 | Each session, work and movement has a lamp for each person, with the minutes that they play and wait there. A day's lamps add up its sessions' | That each day has a row, and a row's totals |
+| **Erasing** (site/src/app.stet) | |
+| No click, key or task can run Start over or New program unless it has asked a question and been told yes. This rests on Stet's experimental model of a page | What the question says, that Erase does erase, and that another tab's change closes the question |
 
 The rules are also compared with a plain, minute-by-minute model (model.tests), on weeks that random drops, steps, splits, joins, placings, sendings back, new hours and edits to the program have changed (gestures.tests). That covers each change or refusal, every row, lamp and break, the total waiting, the calls added and dropped, the groups and the call sheet. The best move and the best place are compared with a plain search.
 

@@ -76,6 +76,7 @@ view Page() {
     <News/>
     if plan.splitting is some(row) { <SplitDialog key={row.id()} row={row}/> }
     if plan.rebooking is some(session) { <HoursForm key={session} session={session}/> }
+    <dialog.ConfirmDialog/>
     <DragCard/>
     <toasts.ToastList/>
     <tooltips.Tooltips/>

@@ -69,7 +69,7 @@ test "a control keeps the focus after a change, or hands it on if the change dis
     ("alt+up", "Undo", "enter", outline),
     ("alt+up ctrl+z", "Redo", "enter", outline),
     ("alt+up ctrl+z", "Redo", "alt+down", outline),
-    ("alt+up", "Start over", "enter", outline),
+    ("alt+up", "Start over", "enter tab enter", outline),
   )
   for key in scene.words() { tab.press(key) }
   tab.focus(control)

@@ -74,6 +74,12 @@ pub fn set_hours(tab: BrowserTab, session: Str, start: Str, end: Str) {
   tab.click("Save")
 }
 
+// Clicks Start over or New program, and says yes.
+pub fn erase(tab: BrowserTab, button: Str) {
+  tab.click(button)
+  tab.click("Erase")
+}
+
 // A session's hours and what's left of them, as "19:00–21:30, 25 min free".
 pub fn hours(tab: BrowserTab, session: Str) -> Text {
   tab.texts(row(session, ":is(.hours, .minutes)")).join(", ")

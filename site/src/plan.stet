@@ -2,6 +2,7 @@
 import browser
 import storage
 import extra/undo
+import widgets/dialog
 import widgets/menus
 import widgets/toasts
 import ./rules/advice { best_move }
@@ -278,8 +279,37 @@ pub fn redo() {
   }
 }
 
-pub fn start_over() {
+pub table Erasure | question: Str          | loss: Str {
+  week            | "Start over?"          | "Your works, soloist, hours and running order will go. The sample program and its first draft will take their place."
+  program         | "Begin a new program?" | "Every work and movement will go, and the running order with them. The soloist and the hours will stay."
+}
+
+pub fn begin_erase(erasure: Erasure) {
   catch_up()
+  ask_to_erase(erasure)
+}
+
+action ask_to_erase(erasure: Erasure) {
+  skip if running
+
+  seen = copy @week
+  is_agreed =
+    await dialog.confirm(erasure.question, erasure.loss, accept: "Erase", is_destructive: true)
+  if not is_agreed { return }
+
+  catch_up()
+  if @week != seen {
+    @news = "The week was changed in another tab, so nothing was erased."
+    return
+  }
+
+  match erasure {
+    :week => start_over()
+    :program => revise(:clear)
+  }
+}
+
+fn start_over() {
   before = snapshot()
   restore(Snapshot { week: first_draft(), selected_id: first_selection }, "Back to the first draft")
   record_step(before)
@@ -295,6 +325,7 @@ fn follow_other_tab() {
   @latest = none
   @splitting = none
   @rebooking = none
+  ask_to_erase.stop()
   @news = "The week was changed in another tab, or restored after a crash."
 }
 

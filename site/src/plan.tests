@@ -35,7 +35,7 @@ test "planning goes on from a week that an earlier version saved" {
   expect total(tab) == "18 h 50 min"
 
   (button, expected) = each(("Earlier", "16 h 45 min"), ("Start over", "27 h 35 min"))
-  tab.click(button)
+  if button == "Start over" { helpers.erase(tab, button) } else { tab.click(button) }
   tab.reload()
   expect total(tab) == expected
 }
@@ -63,7 +63,7 @@ test "the outline goes by the hours that were saved, until Start over" {
   tab = open_planner()
   tab.store(:unsent, "week", json.encode(first_draft()).replace(`"start":600`, `"start":570`))
   expect helpers.order(tab, 16)[15] == "09:30 V. The Fairy Garden"
-  tab.click("Start over")
+  helpers.erase(tab, "Start over")
   expect helpers.order(tab, 16)[15] == "10:00 V. The Fairy Garden"
 }
 
@@ -71,7 +71,7 @@ test "starting over can be undone" {
   tab = open_planner()
   expect tab.is_disabled("Start over")
   tab.click("Earlier")
-  tab.click("Start over")
+  helpers.erase(tab, "Start over")
   expect total(tab) == "27 h 35 min"
   tab.click("Undo")
   tab.reload()
@@ -133,6 +133,7 @@ test "whatever is done in a tab that slept, undoing it all leaves the other tab'
   tab.store(:unsent, "week", json.encode(theirs), is_heard: false)
 
   tab.click(control)
+  if control == role(:button, "Start over") { tab.click("Erase") }
   while tab.is_enabled("Undo") { tab.click("Undo") }
   expect tab.stored(:unsent, "week") == json.encode(theirs)
 }

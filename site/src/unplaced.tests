@@ -61,7 +61,7 @@ test "the arrows and the best move leave what's not yet placed, and the page say
   tab.click("Running order")
   move_to(tab, "movement-17", "Not yet placed")
   expect unplaced(tab)[1..] == ["Andante, 45 min"]
-  tab.click("Start over")
+  helpers.erase(tab, "Start over")
   expect not tab.is_visible(css(".unplaced"))
 }
 

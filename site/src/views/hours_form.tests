@@ -125,7 +125,7 @@ test "New program keeps the hours, and Start over brings back the usual ones" {
   tab = open_planner()
   draft = order(tab, 19)
   set_hours(tab, "monday_evening", "18:30", "21:00")
-  for button in ["Program", "New program", "Running order"] { tab.click(button) }
+  for button in ["Program", "New program", "Erase", "Running order"] { tab.click(button) }
   expect hours(tab, "monday_evening") == "18:30–21:00, 150 min free"
   for end in ["21:00", "18:30"] {
     set_hours(tab, "monday_evening", "21:00", end)
@@ -133,7 +133,7 @@ test "New program keeps the hours, and Start over brings back the usual ones" {
     tab.press("escape")
   }
 
-  tab.click("Start over")
+  helpers.erase(tab, "Start over")
   expect hours(tab, "monday_evening") == "19:00–21:30, 25 min free" and order(tab, 19) == draft
 }
 

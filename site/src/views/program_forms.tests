@@ -203,7 +203,7 @@ test "a new movement starts with the instruments of the one before it, if there 
   tab.click("Add a movement to Ravel Mother Goose Suite")
   expect tab.is_checked("Celesta") and tab.is_checked("Timpani") and not tab.is_checked("Piccolo")
   tab.click("Cancel")
-  tab.click("New program")
+  helpers.erase(tab, "New program")
   add_work(tab, "Sibelius", "Finlandia")
   tab.press("enter")
   expect tab.count(css("dialog :checked")) == 0
@@ -286,7 +286,7 @@ test "the soloist needs a name and an instrument, and Start over brings back the
   )
   expect tab.texts(css(".soloist small"))
     == ["Solo cello · Away on Tuesday afternoon, Tuesday evening, Thursday evening, Friday morning"]
-  tab.click("Start over")
+  helpers.erase(tab, "Start over")
   expect tab.texts(css(".soloist :is(h2, small)")) == [
     "Mira Castellan",
     "Solo violin · Away on Monday evening, Tuesday afternoon, Thursday evening",

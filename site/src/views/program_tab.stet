@@ -22,7 +22,9 @@ pub view ProgramTab() {
   <div class="program">
     <header>
       <p class="muted">"{@works.size.with_noun("work", "works")} · {@minutes} min to rehearse"</p>
-      <button disabled={@works.is_empty()} on.click={plan.revise(:clear)}>"New program"</button>
+      <button disabled={@works.is_empty()} on.click={plan.begin_erase(:program)}>
+        "New program"
+      </button>
       <button on.click={@editing = :work(plan.week.program.new_work_id())}>
         <Icon name={icons.plus}/>"Add a work"
       </button>

@@ -45,6 +45,7 @@ test "a work is removed, then all of them, and two Undos bring back the first dr
   tab.click("Remove Ravel Mother Goose Suite")
   expect news(tab) == "Removed Ravel Mother Goose Suite: 18 h less waiting, 31 calls dropped."
   tab.press_in("New program", "enter")
+  tab.press_in("Erase", "enter")
   expect tab.has_text(css(".empty"), "Choose Add a work")
   expect tab.is_focused(css("[role=tab]", text: "Program"))
 
@@ -61,9 +62,9 @@ test "a work is removed, then all of them, and two Undos bring back the first dr
 test "the program is the same in every tab, and Start over brings back the sample" {
   set_time_limit(120s)
   (first, second) = (open_program(), open_program())
-  first.click("New program")
+  helpers.erase(first, "New program")
   expect second.count(css(".work")) == 0
-  second.click("Start over")
+  helpers.erase(second, "Start over")
   expect first.count(css(".work")) == 4
     and total(first) == "27 h 35 min"
     and first.is_disabled("Undo")

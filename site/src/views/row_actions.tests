@@ -98,7 +98,7 @@ test "the sentence after a move, Undo, Redo and Start over gives the harp's call
   expect news(tab) == "Undone: 8 h 45 min more waiting, 1 call dropped."
   tab.click("Redo")
   expect news(tab) == "Redone: 8 h 45 min less waiting, 1 call added."
-  tab.click("Start over")
+  helpers.erase(tab, "Start over")
   expect news(tab) == "Back to the first draft: 8 h 45 min more waiting, 1 call dropped."
 }
 

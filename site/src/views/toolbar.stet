@@ -15,7 +15,7 @@ pub view Toolbar() {
       class="ghost"
       data-tip="Brings back the sample program and its first draft"
       disabled={plan.is_first_draft}
-      on.click={plan.start_over()}
+      on.click={plan.begin_erase(:week)}
     >
       "Start over"
     </button>
