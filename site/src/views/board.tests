@@ -78,3 +78,22 @@ test "every row of a rearranged week shows its start, its counts and its waiting
   expect tab.texts(css("[data-row] .wait"))
     == rows.map(row => if row.waiting() == 0 { Text("") } else { duration(row.waiting()) })
 }
+
+test "on paper a long title wraps, and overlaps nothing" {
+  set_time_limit(120s)
+  tab = open_planner()
+  for button in ["Program", "Edit Brahms Symphony No. 1"] { tab.click(button) }
+  tab.type("Composer", "Tchaikovsky")
+  tab.type("Title", "Symphony No. 6 in B minor, Pathétique")
+  for button in ["Save", "Running order"] { tab.click(button) }
+
+  // This is what the margins leave of A4 on its side, in pixels.
+  tab.resize(1047, 718)
+  tab.set_printing(true)
+  title = helpers.row("work-1", ".title")
+  expect tab.texts(title) == ["Tchaikovsky Symphony No. 6 in B minor, Pathétique"]
+  expect not tab.overflows_horizontally(title)
+  box = tab.bounding_box(title)
+  cells = tab.bounding_boxes(css(".cells :is(.title, .minutes, .start, .strip, .wait)"))
+  expect cells.count(it => it.overlaps(box)) == 1
+}
