@@ -91,6 +91,16 @@ async function open(sendToBrowser, url, { width = 1920, height = 1000, font = 16
     await settle();
   }
 
+  // Fills in the open form's fields, in order, and saves it.
+  async function save(...texts) {
+    await run(texts => texts.forEach((text, i) => {
+      const field = document.querySelectorAll("dialog input")[i];
+      field.value = text;
+      field.dispatchEvent(new Event("input", { bubbles: true }));
+    }), texts);
+    await click("Save");
+  }
+
   const features = Object.entries(media).map(([name, value]) => ({ name, value }));
   await send("Page.enable");
   await send("Page.setFontSizes", { fontSizes: { standard: font } });
@@ -99,5 +109,5 @@ async function open(sendToBrowser, url, { width = 1920, height = 1000, font = 16
   await send("Page.navigate", { url });
   while (!await run(() => document.querySelector(".tree-row") !== null)) await settle();
   await settle();
-  return { send, run, settle, resize, click };
+  return { send, run, settle, resize, click, save };
 }
