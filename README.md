@@ -49,6 +49,11 @@ The week is kept in the browser, where it outlasts a crash, and is the same in e
 - A key that doesn't apply to the selected row gives the reason.
 - If a change leaves the focus nowhere, as when the last join disables Join…, it goes to the outline's selected row. On the call sheet or the program, it goes to the tab.
 
+### Reading it
+
+- Every call on the call sheet can be read in full, as can its names, chairs, totals and headings, with the browser's font at 16 to 24 pixels. The sheet scrolls sideways if the window is too narrow, and a long soloist's name or instrument wraps.
+- In the printed running order, a long title wraps. On the screen it's cut short, and selecting its row gives the rest.
+
 ### A session's hours
 
 - Times are on the 24-hour clock, in steps of 5 minutes, from 06:00 to 23:55. They can be typed as 18:30, 18.30 or 1830, since a phone's number keys may have no colon.

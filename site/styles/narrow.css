@@ -3,7 +3,7 @@
   .cells {
     grid-template-columns: minmax(0, 1fr) 3.2rem 5.6rem;
     grid-template-areas: "what start wait" "strip strip strip";
-    grid-template-rows: 1.8rem auto;
+    grid-template-rows: minmax(1.8rem, auto) auto;
   }
 
   .tree-row .strip { padding-block: 0.35rem; }

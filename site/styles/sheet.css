@@ -7,11 +7,17 @@
   min-width: 0;
   min-height: 0;
 
-  /* Any spare width would go to the last column, and push it away from the rest. */
-  padding: 0.9rem max(1.25rem, (100% - 1210px) / 2) 0;
+  /* Any spare width would push the columns apart. */
+  padding: 0.9rem max(1.25rem, (100% - 75.625rem) / 2) 0;
   background: var(--background);
   font-variant-numeric: tabular-nums;
 }
 
 .sheet-table { min-height: 0; overflow: auto; }
+
+/* Each column is as wide as its words, at any font. Only the soloist's, which are typed, may wrap. */
+.sheet-table table { min-width: 0; table-layout: auto; }
+.sheet-table td:not(.wrap) { white-space: nowrap; }
+.sheet-table td.wrap { min-width: 10.5rem; overflow-wrap: anywhere; }
+
 .waits { color: var(--waiting); }

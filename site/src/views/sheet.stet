@@ -7,14 +7,13 @@ import ../rules/call_sheet { Line, heading, lines_of, off }
 import ../rules/words { duration }
 import ./totals { Unplaced }
 
+// No column has a width, since the table would cut off whatever is wider.
 fn columns() -> List<data_table.Column> {
-  [column("name", "Player", width: 140), column("chair", "Chair", width: 165)]
-    + Session.all.map(
-      session => column(session.name, heading(session), width: 112, has_data: false)
-    )
+  [column("name", "Player", cell_class: "wrap"), column("chair", "Chair", cell_class: "wrap")]
+    + Session.all.map(session => column(session.name, heading(session), has_data: false))
     + [
-      column("playing", "Playing", width: 105, searchable: false),
-      column("waiting", "Waiting", width: 105, searchable: false),
+      column("playing", "Playing", searchable: false),
+      column("waiting", "Waiting", searchable: false),
     ]
 }
 
