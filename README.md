@@ -53,6 +53,7 @@ The week is kept in the browser, where it outlasts a crash, and is the same in e
 
 - Every call on the call sheet can be read in full, as can its names, chairs, totals and headings, with the browser's font at 16 to 24 pixels. The sheet scrolls sideways if the window is too narrow, and a long soloist's name or instrument wraps.
 - In the printed running order, a long title wraps. On the screen it's cut short, and selecting its row gives the rest.
+- With forced colors, as in a high-contrast theme, the lamps keep their colors and their dark panel, in the legend too. An unlit lamp is hollow, and an open row's lamps aren't dimmed.
 
 ### A session's hours
 

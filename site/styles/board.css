@@ -65,3 +65,12 @@
 .board.refusing { --mark: var(--refused); }
 .board [data-drop]::after { content: ""; position: absolute; inset: auto 0 -1px 2.5rem; z-index: 2; height: 2px; background: var(--mark); box-shadow: 0 0 8px var(--mark); }
 .board [data-drop="above"]::after { inset-block: -1px auto; }
+
+/* A high-contrast theme takes away every background, and the lamps and the drop's mark are nothing
+   else. So they keep their own, and no row's lamps are dimmed. */
+@media (forced-colors: active) {
+  .cells .strip { forced-color-adjust: none; }
+  .tree-row[aria-expanded="true"] { --lamp-height: initial; }
+  .tree-row[aria-expanded="true"] .bank { opacity: 1; }
+  .board [data-drop]::after { background: CanvasText; box-shadow: 0 0 0 1px Canvas; forced-color-adjust: none; }
+}

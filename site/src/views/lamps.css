@@ -39,3 +39,10 @@
 .legend .lamp { width: 8px; }
 
 .captions { padding: 0; font-size: 0.78rem; list-style: none; }
+
+/* Each lamp in the legend gets a bit of the dark panel, and an unlit one is hollow, not faint. */
+@media (forced-colors: active) {
+  .lamp[data-glow] { box-shadow: none; forced-color-adjust: none; }
+  .lamp[data-glow="unlit"] { background: var(--panel); box-shadow: inset 0 0 0 1px #b8b8b8; }
+  .legend .lamp { margin-inline: 3px; outline: 3px solid var(--panel); }
+}
