@@ -84,3 +84,16 @@ test "on the call sheet, which has no outline, a disabled control hands the focu
   tab.press_in("Undo", "enter")
   expect tab.is_focused(css("[role=tab]", text: "Call sheet"))
 }
+
+test "the arrow keys work after a dialog is canceled and the best move is made" {
+  set_time_limit(120s)
+  tab = open_planner()
+  (id, button) = each(("movement-4", "Split…"), ("monday_evening", "Hours…"))
+  helpers.select(tab, id)
+  tab.click(button)
+  tab.click("Cancel")
+  tab.press("alt+b")
+  expect helpers.selection(tab) == "15:40 Strauss Serenade for 13 Winds"
+  tab.press("down")
+  expect helpers.selection(tab) == "15:40 Andante"
+}
