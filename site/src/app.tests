@@ -1,5 +1,8 @@
-import test_tabs { css, role }
+import json
+import test_tabs { BrowserTab, css, role }
 import ./helpers { open_planner }
+import ./rules/edits { Edit }
+import ./rules/first_draft { first_draft }
 
 with test_tabs
 
@@ -96,4 +99,62 @@ test "the arrow keys work after a dialog is canceled and the best move is made" 
   expect helpers.selection(tab) == "15:40 Strauss Serenade for 13 Winds"
   tab.press("down")
   expect helpers.selection(tab) == "15:40 Andante"
+}
+
+fn clear_in_another_tab(tab: BrowserTab) {
+  var theirs = first_draft()
+  _ = theirs.adopt(Edit.clear.applied_to(theirs.program))
+  tab.store(:unsent, "week", json.encode(theirs))
+}
+
+test "after any change, the focus is on the control that had it, or else on the outline" {
+  set_time_limit(180s)
+  change = each("alt+b", "ctrl+z", "another tab")
+  tab = open_planner()
+  for (id, name) in [
+    ("movement-4", "Earlier"),
+    ("movement-4", "Split…"),
+    ("movement-4", "Join…"),
+    ("work-1", "Move to…"),
+    ("monday_evening", "Hours…"),
+  ] {
+    // Undoing this selects a session, which has none of a movement's buttons.
+    tab.store(:unsent, "week", json.encode(first_draft()))
+    helpers.set_hours(tab, "friday_morning", "09:00", "13:00")
+    helpers.select(tab, id)
+    control = css("button:enabled", text: name)
+    tab.focus(control)
+    if change == "another tab" { clear_in_another_tab(tab) } else { tab.press(change) }
+    expect tab.is_focused(if tab.count(control) == 1 { control } else { css("[role=tree]") })
+  }
+}
+
+test "the focus isn't left nowhere by a form that's saved, or that another tab closes" {
+  set_time_limit(120s)
+  tab = open_planner()
+  match each("saved", "closed") {
+    "saved" => {
+      helpers.select(tab, "monday_evening")
+      tab.click(css("h1"))
+      tab.press("alt+h")
+      tab.type(role(:field, "End"), "22:00")
+      tab.press("enter")
+    }
+    else => {
+      tab.click("Split…")
+      clear_in_another_tab(tab)
+    }
+  }
+
+  expect tab.is_focused(css("[role=tree]"))
+}
+
+test "on the program, a change that takes away the focused control hands the focus to the tab" {
+  set_time_limit(120s)
+  tab = open_planner()
+  tab.click("Program")
+  button = each("Remove Brahms Symphony No. 1", "Edit Brahms Symphony No. 1", "New program")
+  tab.press_in(button, "enter")
+  if tab.is_visible(css("dialog")) { clear_in_another_tab(tab) }
+  expect tab.is_focused(css("[role=tab]", text: "Program"))
 }
