@@ -47,7 +47,7 @@ The week is kept in the browser, where it outlasts a crash, and is the same in e
 - Start over and New program always ask first, saying what will go, with the focus on Cancel. Cancel or Escape changes nothing, and is no step of Undo. Erase is one step. If another tab changes the week meanwhile, the question closes and nothing is erased. Removing one work or movement doesn't ask.
 - Undo selects the row that went back, and Redo selects it where it lands, whatever has been selected since.
 - A key that doesn't apply to the selected row gives the reason.
-- If a change leaves the focus nowhere, as when the last join disables Join…, it goes to the outline's selected row. On the call sheet or the program, it goes to the tab.
+- If a change leaves the focus nowhere, as when the last join disables Join… or the best move takes Split… away, it goes to the outline's selected row. That holds for another tab's change too. On the call sheet or the program, it goes to the tab. A button that can still be used keeps the focus.
 
 ### Reading it
 

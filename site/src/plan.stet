@@ -164,7 +164,6 @@ fn make(change: Change, deed: Str, changed: Entry) {
 
   record_step(Snapshot { week: before, selected_id: changed.id() })
   @news = "{deed} {destination}: {Effect.between(before, @week).describe()}."
-  rescue_focus()
 }
 
 pub fn begin_rebook() {
@@ -222,7 +221,6 @@ pub fn revise(revision: Edit) {
 
   @news = "{revision.deed(seen)}: {Effect.between(before, @week).describe()}."
   if why_sent_back(sent_back, @soloist) is some(why) { @news += " {why}" }
-  rescue_focus()
 }
 
 // The id of the last of these rows that an edit is about, since that's where minutes come and go.
@@ -244,12 +242,13 @@ fn row_edited(among: [Entry], revision: Edit, sent_back: [Slot]) -> Text {
   @selected_id
 }
 
-// A change may disable the control that has the focus, as the last join does to Join….
+// A change may disable the control that has the focus, as the last join does to Join…. Or it may
+// remove it, and then the focus falls to the tab's panel, where the arrow keys do nothing.
 action rescue_focus() {
   restart if running
 
   await next_draw()
-  if document.query_selector(":focus:not(:disabled)") is not none { return }
+  if document.query_selector(":focus:not(:disabled, [role=tabpanel])") is not none { return }
   if document.query_selector("div.tree") is some(tree) {
     tree.focus(prevent_scroll: true)
   } else {
@@ -327,6 +326,7 @@ fn follow_other_tab() {
   @rebooking = none
   ask_to_erase.stop()
   @news = "The week was changed in another tab, or restored after a crash."
+  rescue_focus()
 }
 
 fn snapshot() -> Snapshot { Snapshot { week: @week, selected_id: @selected_id } }
@@ -334,6 +334,7 @@ fn snapshot() -> Snapshot { Snapshot { week: @week, selected_id: @selected_id } 
 fn record_step(before: Snapshot) {
   @history.record(@latest)
   @latest = Step { before, after: snapshot() }
+  rescue_focus()
 }
 
 fn restore(state: Snapshot, deed: Str) {
