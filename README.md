@@ -4,10 +4,10 @@ An orchestra's rehearsal week, as an outline of days, sessions, works and moveme
 
 It's a web page with no server, written in Stet. Stet's pages are experimental, and this one has only been tried in Chromium.
 
-    stet run --watch    # serves it, and prints its address (needs Node 22.15 or later)
-    stet test           # runs the tests, most of which need Chromium
-    stet prove          # proves the claims
-    stet release        # writes the site to site/dist
+    stet run --watch       # serves it, and prints its address (needs Node 22.15 or later)
+    stet test --scripts    # runs the tests, most of which need Chromium
+    stet prove             # proves the claims
+    stet release           # writes the site to site/dist
 
 ## Using it
 
@@ -52,6 +52,7 @@ The week is kept in the browser, where it outlasts a crash, and is the same in e
 ### Reading it
 
 - Every call on the call sheet can be read in full, as can its names, chairs, totals and headings, with the browser's font at 16 to 24 pixels. The sheet scrolls sideways if the window is too narrow, and a long soloist's name or instrument wraps.
+- A call sheet that's printed after a search has just the matches.
 - In the printed running order, a long title wraps. On the screen it's cut short, and selecting its row gives the rest.
 - With forced colors, as in a high-contrast theme, the lamps keep their colors and their dark panel, in the legend too. An unlit lamp is hollow, and an open row's lamps aren't dimmed.
 
@@ -59,7 +60,7 @@ The week is kept in the browser, where it outlasts a crash, and is the same in e
 
 - Times are on the 24-hour clock, in steps of 5 minutes, from 06:00 to 23:55. They can be typed as 18:30, 18.30 or 1830, since a phone's number keys may have no colon.
 - A session ends after it starts, and a day's second session starts at least 30 minutes after its first ends. A bad entry is refused with the reason.
-- Hours that are too short for what the session holds are refused as an overrun, and nothing shifts. The ticket didn't cover this. The other way would be to send parts to Not yet placed, but then the page would be choosing which.
+- Hours that are too short for what the session holds are refused as an overrun, and nothing shifts.
 - The rehearsal begins at the session's start. Every time that's shown or printed goes by the hours, as do moves, previews and the best move, and nobody is called before a session starts.
 - Changing one session's hours changes nothing in any other session. The six sessions keep their names and days, and the soloist is away for the same ones.
 - Each change is one step of Undo, which selects the session. Its sentence gives the session and its new hours, as does that of an Undo, Redo or Start over that changes them. Saving the same hours is no step.
@@ -94,9 +95,9 @@ The week is kept in the browser, where it outlasts a crash, and is the same in e
 ## Limits
 
 - Alt+↑ and Alt+↓ stop at a place that's refused, and give the reason. So if an evening has 70, 30 and 25 minutes, the first can be dragged to the end but can't step there, since the middle needs a second break. The keys have to go round by another session.
-- The page stands still while it looks for the best move, which is meant for weeks of up to about 40 parts. That took 0.3 seconds for the sample in 40 parts, 0.6 for 40 works crowded into two sessions, and 3.4 for 162 parts. Longer hours make room for far more, and 360 parts took 74 seconds.
+- The page stands still while it looks for the best move, which is meant for weeks of up to about 40 parts. That took 0.3 seconds for the sample in 40 parts, 0.6 for 40 works crowded into two sessions, and 3.4 for 162 parts. Longer hours make room for far more, and 360 parts took 74 seconds. It gives no warning first.
 - A version of the page from before Hours… drops the hours if it saves the week, and can't read a week that overruns the usual ones. So reload any tab that's been left open since then.
-- The call sheet fits one A4 page, with room for the soloist's name to take about eight lines.
+- At the usual font, the call sheet fits one A4 page, with room for the soloist's name to take about eight lines.
 
 ## What's proved, and what's only tested
 
@@ -151,7 +152,7 @@ The rules are also compared with a plain, minute-by-minute model (model.tests), 
 
 ## The code
 
-site/src/rules has the rules, with no vars or views, and rules/proofs has the lemmas that their claims lean on. plan.stet and drag.stet have the state, and views/ draws it.
+site/src/rules has the rules, with no vars or views, and rules/proofs has the lemmas that their claims lean on. plan.stet and drag.stet have the state, and views/ draws it. The scripts in test/ drive Chromium themselves, for what a page test can't set: the browser's font size and forced colors, which are only emulated.
 
 The page uses Stet's look, tree_view, sortable's `dragging`, data_table, undo, icons, dialog, menus, shortcuts, tabs, toasts and tooltips. It leaves out these:
 

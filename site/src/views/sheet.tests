@@ -93,3 +93,11 @@ test "on paper the headings stand at one height, each in line with its column" {
   figure = tab.bounding_boxes(css("td:nth-child(10) span"))[0]
   expect (headings[9].x + headings[9].width - figure.x - figure.width).abs() < 0.5
 }
+
+test "a sheet that's printed after a search has just the matches" {
+  tab = open_planner()
+  tab.click("Call sheet")
+  _ = look_up(tab, "trombone")
+  tab.set_printing(true)
+  expect tab.texts(css("tbody td:first-child")) == ["Ingrid Solheim", "Marcus Bell", "Tevita Fonua"]
+}
