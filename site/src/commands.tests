@@ -179,12 +179,13 @@ test "Undo and Redo select the row of each kind of change, whatever is selected 
   }
 }
 
-test "Alt+M and Alt+J say why they don't apply to a row, and nothing shifts" {
+test "Alt+M, Alt+S and Alt+J say why they don't apply to a row, and nothing shifts" {
   set_time_limit(120s)
   tab = open_planner()
   before = order(tab, 19)
   for (id, key, why) in [
     ("monday_evening", "alt+m", "A day or a session can't be moved."),
+    ("work-1", "alt+s", "Only a movement can be split."),
     ("work-1", "alt+j", "Only a movement can be joined."),
     ("movement-5", "alt+j", "This movement has no other part."),
   ] {

@@ -347,3 +347,34 @@ test "a row that's held still isn't moved when another tab's change shifts the r
   tab.finger_up()
   expect tab.stored(:unsent, "week") == json.encode(theirs)
 }
+
+test "a drop on a break goes just above the row after it" {
+  tab = open_planner()
+  carry(tab, "movement-1", "movement-2", upper_half)
+  pause = tab.bounding_boxes(css(".break"))[0]
+  tab.point_at(css("html"), 150.0, pause.y + pause.height / 2.0)
+  expect card(tab) == ["Brahms IV. Finale", "Monday evening at 19:55", "3 h 45 min less waiting"]
+  tab.pointer_up()
+  expect order(tab, 4) == [
+    "19:00 II. Andante sostenuto",
+    "19:30 III. Un poco allegretto",
+    "19:55 IV. Finale",
+    "20:40 IV. Finale",
+  ]
+  expect tab.texts(css(".break .start"))[0] == "20:25"
+}
+
+test "a row is carried off once it's gone over 12 pixels, even if it comes back" {
+  tab = open_planner()
+  top = tab.bounding_box(helpers.row("movement-8")).y
+  tab.point_at(css("html"), 150.0, top + 24.0)
+  tab.pointer_down()
+  tab.point_at(css("html"), 150.0, top + 36.0)
+  expect card(tab) == ["Ravel II. Tom Thumb", "Stays where it is"]
+  tab.point_at(css("html"), 150.0, top + 38.0)
+  expect card(tab)[1] == "Tuesday evening at 19:00"
+  tab.point_at(css("html"), 150.0, top + 34.0)
+  tab.pointer_up()
+  expect news(tab)
+    == "Moved Ravel II. Tom Thumb to Tuesday evening at 19:00: 1 h 10 min more waiting."
+}

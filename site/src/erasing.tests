@@ -98,3 +98,28 @@ test "nothing that another tab saves during the question is erased, even if this
   tab.click("Undo")
   expect tab.stored(:unsent, "week") == json.encode(theirs)
 }
+
+test "New program keeps the soloist" {
+  set_time_limit(120s)
+  tab = open_planner()
+  for button in ["Program", "Edit soloist"] { tab.click(button) }
+  tab.type("Name", "Ada Lund")
+  tab.type("Instrument", "cello")
+  tab.click("Save")
+  helpers.erase(tab, "New program")
+  expect news(tab) == "Began a new program: 27 h 35 min less waiting, 229 calls dropped."
+  expect tab.texts(css(".soloist :is(h2, small)"))
+    == ["Ada Lund", "Solo cello · Away on Monday evening, Tuesday afternoon, Thursday evening"]
+}
+
+test "Start over selects Monday's second Finale, and its Undo the row that was selected" {
+  tab = open_planner()
+  helpers.select(tab, "movement-5")
+  tab.press("alt+up")
+  helpers.select(tab, "movement-10")
+  helpers.erase(tab, "Start over")
+  expect helpers.selection(tab) == "20:40 IV. Finale"
+  tab.click("Undo")
+  expect news(tab) == "Undone: 8 h 45 min less waiting, 1 call added."
+  expect helpers.selection(tab) == "19:40 II. Larghetto"
+}

@@ -85,3 +85,32 @@ test "minutes not yet placed can be split off to any session, and the rest joine
   tab.click(css("[role=menuitem]", showing: "Add to the 20 min on Friday morning"))
   expect tab.texts(css("[aria-selected=true] .minutes")) == ["45 min"] and unplaced(tab).is_empty()
 }
+
+test "a work's minutes are placed all together or not at all" {
+  tab = open_planner()
+  move_to(tab, "work-7", "Not yet placed")
+  expect news(tab)
+    == "Moved Ravel Mother Goose Suite to Not yet placed: 8 h 45 min less waiting, 2 calls dropped."
+
+  // Tom Thumb alone would fit.
+  move_to(tab, "unplaced-work-2", "Thursday afternoon")
+  expect tab.has_text(
+    css(".toast"),
+    "Thursday afternoon would run 25 min past 16:30, counting 1 break.",
+  )
+  expect unplaced(tab)[1..] == ["II. Tom Thumb, 25 min", "III. Laideronnette, 45 min"]
+  expect tab.texts(css(".masthead .unplaced")) == ["1 h 10 min not yet placed"]
+}
+
+test "the empty heading calls nobody, and has no hours and can't be moved" {
+  tab = open_planner()
+  select(tab, "unplaced")
+  expect tab.texts(css(".selection p")) == ["0 min in no session · nobody called"]
+  for (key, why) in [
+    ("alt+h", "Only a session has hours."),
+    ("alt+m", "A day or a session can't be moved."),
+  ] {
+    tab.press(key)
+    expect tab.count(css(".toast"), showing: "{why} Nothing was moved.") == 1
+  }
+}

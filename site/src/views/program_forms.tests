@@ -297,3 +297,33 @@ test "random edits don't break the page" {
   set_time_limit(120s)
   open_program().run_random_steps(60)
 }
+
+test "a work's new title, and its Undo, select the work's last row" {
+  set_time_limit(120s)
+  tab = open_program()
+  tab.click("Edit Ravel Mother Goose Suite")
+  tab.type("Title", "Ma mère l'Oye")
+  tab.click("Save")
+  expect news(tab) == "Changed Ravel Ma mère l'Oye: no change in waiting."
+  tab.click("Running order")
+  expect helpers.selection(tab) == "10:00 Ravel Ma mère l'Oye"
+  select(tab, "monday")
+  tab.click("Undo")
+  expect helpers.selection(tab) == "10:00 Ravel Mother Goose Suite"
+}
+
+test "the strings are named one by one where the violas aren't with them" {
+  set_time_limit(120s)
+  tab = open_program()
+  toggle(tab, "I. Pavane", "Viola")
+  expect news(tab) == "Changed Ravel I. Pavane: 1 h 40 min less waiting."
+  expect tab.texts(css(".work li small"))[1]
+    .ends_with("Harp, Violin I, Violin II, Cello, Double bass")
+  tab.click("Running order")
+  for (players, call) in [
+    ("First violins, Second violins, Cellos, Basses (16)", "14:00–16:05"),
+    ("Violas (4)", "14:40–16:05"),
+  ] {
+    expect tab.has_text(css(".calls li", showing: players), call)
+  }
+}
