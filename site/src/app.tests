@@ -1,6 +1,5 @@
-import json
 import test_tabs { BrowserTab, css, role }
-import ./helpers { open_planner }
+import ./helpers { open_planner, press_keys, store_week }
 import ./rules/edits { Edit }
 import ./rules/first_draft { first_draft }
 
@@ -74,9 +73,9 @@ test "a control keeps the focus after a change, or hands it on if the change dis
     ("alt+up ctrl+z", "Redo", "alt+down", outline),
     ("alt+up", "Start over", "enter tab enter", outline),
   )
-  for key in scene.words() { tab.press(key) }
+  press_keys(tab, scene)
   tab.focus(control)
-  for key in keys.words() { tab.press(key) }
+  press_keys(tab, keys)
   expect tab.is_focused(heir)
 }
 
@@ -104,7 +103,7 @@ test "the arrow keys work after a dialog is canceled and the best move is made" 
 fn clear_in_another_tab(tab: BrowserTab) {
   var theirs = first_draft()
   _ = theirs.adopt(Edit.clear.applied_to(theirs.program))
-  tab.store(:unsent, "week", json.encode(theirs))
+  store_week(tab, theirs)
 }
 
 test "after any change, the focus is on the control that had it, or else on the outline" {
@@ -119,7 +118,7 @@ test "after any change, the focus is on the control that had it, or else on the 
     ("monday_evening", "Hours…"),
   ] {
     // Undoing this selects a session, which has none of a movement's buttons.
-    tab.store(:unsent, "week", json.encode(first_draft()))
+    store_week(tab, first_draft())
     helpers.set_hours(tab, "friday_morning", "09:00", "13:00")
     helpers.select(tab, id)
     control = css("button:enabled", text: name)

@@ -1,13 +1,12 @@
 import test_tabs { css, wait }
-import ./helpers { news, open_planner, order, select, selection, total }
+import ./helpers { news, open_planner, order, press_keys, select, selection, total }
 
 with test_tabs
 
 test "the keys take a movement up the evening, and the trombones stop waiting" {
   tab = open_planner()
   select(tab, "movement-3")
-  tab.press("down")
-  tab.press("alt+up")
+  press_keys(tab, "down alt+up")
   expect news(tab) == "Moved Brahms IV. Finale to Monday evening at 20:00: 2 h 5 min less waiting."
   tab.press("alt+up")
   expect order(tab, 4) == [
@@ -91,7 +90,7 @@ test "whatever came before a refusal, the page gives just its reason" {
     "dismissal" => tab.click("Dismiss")
     "pause" => wait(4s)
     "long pause" => wait(8s)
-    "moves" => for key in ["alt+down", "alt+up"] { tab.press(key) }
+    "moves" => press_keys(tab, "alt+down alt+up")
     else => {
       select(tab, "movement-1")
       tab.press("alt+up")
@@ -107,8 +106,7 @@ test "whatever came before a refusal, the page gives just its reason" {
 
 test "a move can be undone and redone" {
   tab = open_planner()
-  tab.press("alt+up")
-  tab.press("ctrl+z")
+  press_keys(tab, "alt+up ctrl+z")
   expect total(tab) == "27 h 35 min" and tab.is_disabled("Undo")
   expect news(tab) == "Undone: 2 h 5 min more waiting."
   tab.click("Redo")
@@ -127,8 +125,7 @@ test "a row that steps into a folded session stays in sight, and selected" {
 
 test "undoing a join brings back the row, and selects it" {
   tab = open_planner()
-  tab.press("alt+j")
-  tab.press("enter")
+  press_keys(tab, "alt+j enter")
   expect not tab.is_visible(helpers.row("movement-4"))
   tab.press("ctrl+z")
   expect tab.texts(css("[aria-selected=true] .start")) == ["20:40"]
@@ -162,7 +159,7 @@ test "Undo and Redo select the row of each kind of change, whatever is selected 
   ]
   for (id, keys, _, after) in steps {
     select(tab, id)
-    for key in keys.words() { tab.press(key) }
+    press_keys(tab, keys)
     expect selection(tab) == after
   }
 

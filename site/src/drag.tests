@@ -1,6 +1,7 @@
-import json
 import test_tabs { BrowserTab, css, wait }
-import ./helpers { news, open_planner, open_window, order, total }
+import ./helpers {
+  has_stored, news, open_planner, open_window, order, press_keys, store_week, total,
+}
 import ./rules/advice { best_move }
 import ./rules/first_draft { first_draft }
 
@@ -141,10 +142,7 @@ test "no key but Escape changes what a drag shows, or what its drop does" {
   tab = open_planner()
   carry(tab, "movement-4", "thursday_evening", lower_half)
   before = tab.screen()
-  for key in each("down", "left left", "end", "f", "tab enter", "shift+tab enter").words() {
-    tab.press(key)
-  }
-
+  press_keys(tab, each("down", "left left", "end", "f", "tab enter", "shift+tab enter"))
   expect tab.screen() == before
   tab.pointer_up()
   expect news(tab).starts_with("Moved Brahms IV. Finale to Thursday evening at 19:00")
@@ -197,7 +195,7 @@ test "the masthead gives the calls that a drag adds, and isn't green even if nob
   var week = first_draft()
   while best_move(week) is some(best) { week.apply(:move(best.row.slot_ids(), best.place)) }
   tab = open_planner()
-  tab.store(:unsent, "week", json.encode(week))
+  store_week(tab, week)
   expect tab.is_visible(css(".total.nobody"))
   carry(tab, "movement-5", "movement-15", lower_half)
   expect total(tab) == "Nobody waits" and not tab.is_visible(css(".total.nobody"))
@@ -342,10 +340,10 @@ test "a row that's held still isn't moved when another tab's change shifts the r
   theirs.apply(:send_back([1, 2, 3]))
   tab.finger_down(helpers.row("movement-8"), 150.0, 14.0)
   wait(1s)
-  tab.store(:unsent, "week", json.encode(theirs))
+  store_week(tab, theirs)
   wait(1s)
   tab.finger_up()
-  expect tab.stored(:unsent, "week") == json.encode(theirs)
+  expect has_stored(tab, theirs)
 }
 
 test "a drop on a break goes just above the row after it" {

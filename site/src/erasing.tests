@@ -1,6 +1,5 @@
-import json
 import test_tabs { BrowserTab, css, role }
-import ./helpers { hours, news, open_planner, set_hours }
+import ./helpers { has_stored, hours, news, open_planner, press_keys, set_hours, store_week }
 import ./rules/first_draft { first_draft }
 
 with test_tabs
@@ -47,7 +46,7 @@ test "New program keeps the works until Erase is chosen, and another tab's chang
 // The Program tab has both buttons. There's then one step to undo, and one to redo.
 fn ask(button: Str) -> BrowserTab {
   tab = open_planner()
-  for key in ["alt+up", "alt+up", "ctrl+z"] { tab.press(key) }
+  press_keys(tab, "alt+up alt+up ctrl+z")
   tab.click("Program")
   tab.click(button)
   tab
@@ -64,12 +63,7 @@ test "each question says what will go, and any answer but Erase changes nothing"
     expect tab.has_text(css("dialog"), loss)
     expect tab.texts(css("dialog button")) == ["Cancel", "Erase"]
     expect tab.is_focused(role(:button, "Cancel"))
-    if answer == "Cancel" {
-      tab.click(answer)
-    } else {
-      for key in answer.words() { tab.press(key) }
-    }
-
+    if answer == "Cancel" { tab.click(answer) } else { press_keys(tab, answer) }
     expect not tab.is_visible(css("dialog")) and tab.is_focused(role(:button, button))
     expect works(tab) == 4 and helpers.total(tab) == "25 h 30 min" and tab.is_enabled("Redo")
     tab.click(button)
@@ -87,16 +81,16 @@ test "nothing that another tab saves during the question is erased, even if this
   var theirs = first_draft()
   theirs.apply(:send_back([6]))
   is_heard = each(true, false)
-  tab.store(:unsent, "week", json.encode(theirs), is_heard: is_heard)
+  store_week(tab, theirs, is_heard: is_heard)
   if not is_heard { tab.click("Erase") }
-  expect not tab.is_visible(css("dialog")) and tab.stored(:unsent, "week") == json.encode(theirs)
+  expect not tab.is_visible(css("dialog")) and has_stored(tab, theirs)
   expect news(tab).starts_with("The week was changed in another tab") and tab.is_disabled("Undo")
 
   tab.click(button)
   tab.click("Erase")
   expect tab.is_disabled(button)
   tab.click("Undo")
-  expect tab.stored(:unsent, "week") == json.encode(theirs)
+  expect has_stored(tab, theirs)
 }
 
 test "New program keeps the soloist" {

@@ -1,6 +1,8 @@
-// Ways for the page tests to read the page.
+// What the page tests share: ways to open the page, to work it and to read it.
+import json
 import test_tabs { BrowserTab, css, open_blank_tab, role }
 import ./rules/roster { Section }
+import ./rules/week { Week }
 
 pub fn open_window(width: Int, height: Int) -> BrowserTab {
   tab = open_blank_tab()
@@ -12,7 +14,27 @@ pub fn open_window(width: Int, height: Int) -> BrowserTab {
 // The window is tall enough for every row to be drawn.
 pub fn open_planner() -> BrowserTab { open_window(1440, 2000) }
 
-pub fn row(id: Str, part: Str = "") -> Text { css("[data-row={id}] {part}") }
+pub fn open_program() -> BrowserTab {
+  tab = open_planner()
+  tab.click("Program")
+  tab
+}
+
+// Saves a week as another tab would. A tab that's asleep doesn't hear of it.
+pub fn store_week(tab: BrowserTab, week: Week, is_heard: Bool = true) {
+  tab.store(:unsent, "week", json.encode(week), is_heard: is_heard)
+}
+
+pub fn has_stored(tab: BrowserTab, week: Week) -> Bool {
+  tab.stored(:unsent, "week") == json.encode(week)
+}
+
+// Presses each of a list of keys, such as "alt+j enter".
+pub fn press_keys(tab: BrowserTab, keys: Str) {
+  for key in keys.words() { tab.press(key) }
+}
+
+pub fn row(id: Str, inside: Str = "") -> Text { css("[data-row={id}] {inside}") }
 
 pub fn total(tab: BrowserTab) -> Text { tab.texts(css(".total strong"))[0] }
 
@@ -83,4 +105,12 @@ pub fn erase(tab: BrowserTab, button: Str) {
 // A session's hours and what's left of them, as "19:00–21:30, 25 min free".
 pub fn hours(tab: BrowserTab, session: Str) -> Text {
   tab.texts(row(session, ":is(.hours, .minutes)")).join(", ")
+}
+
+// The call sheet's lines. This ends on the running order.
+pub fn call_sheet(tab: BrowserTab) -> List<Text> {
+  tab.click("Call sheet")
+  lines = tab.texts(css("tbody tr"))
+  tab.click("Running order")
+  lines
 }

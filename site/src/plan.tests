@@ -1,10 +1,10 @@
 import json
 import test_tabs { css, role, wait }
-import ./helpers { open_planner, total }
+import ./helpers { has_stored, open_planner, press_keys, store_week, total }
 import ./rules/calendar { Session }
 import ./rules/changes { Place }
-import ./rules/first_draft { first_draft }
-import ./rules/sample { Sample, sample_program }
+import ./rules/first_draft { first_draft, sample_week }
+import ./rules/sample { Sample }
 import ./rules/saved_week { week_without_hours, week_without_program }
 import ./rules/timetable { Minutes }
 
@@ -103,7 +103,7 @@ test "Undo keeps a change that another tab made while this one was asleep" {
   tab.click("Earlier")
   var theirs = first_draft()
   theirs.apply(:move([6], Place { session: :tuesday_afternoon, before: none }))
-  tab.store(:unsent, "week", json.encode(theirs), is_heard: false)
+  store_week(tab, theirs, is_heard: false)
 
   tab.click("Undo")
   expect helpers.news(tab) == "The week was changed in another tab, or restored after a crash."
@@ -114,7 +114,7 @@ test "Undo keeps a change that another tab made while this one was asleep" {
 test "whatever is done in a tab that slept, undoing it all leaves the other tab's week" {
   set_time_limit(180s)
   tab = open_planner()
-  for key in ["alt+up", "alt+up", "ctrl+z"] { tab.press(key) }
+  press_keys(tab, "alt+up alt+up ctrl+z")
 
   // Each has the keys that are pressed before the sleep, and the control that's used after it.
   (keys, control) = each(
@@ -127,25 +127,25 @@ test "whatever is done in a tab that slept, undoing it all leaves the other tab'
     ("alt+j", css("[role=menuitem]", showing: "Monday")),
     ("alt+s tab space", role(:button, "Split")),
   )
-  for key in keys.words() { tab.press(key) }
+  press_keys(tab, keys)
   var theirs = first_draft()
   theirs.apply(:join(19, 1))
-  tab.store(:unsent, "week", json.encode(theirs), is_heard: false)
+  store_week(tab, theirs, is_heard: false)
 
   tab.click(control)
   if control == role(:button, "Start over") { tab.click("Erase") }
   while tab.is_enabled("Undo") { tab.click("Undo") }
-  expect tab.stored(:unsent, "week") == json.encode(theirs)
+  expect has_stored(tab, theirs)
 }
 
 test "a row that another tab sent back while this one was asleep isn't moved" {
   tab = open_planner()
   var theirs = first_draft()
   theirs.apply(:send_back([4]))
-  tab.store(:unsent, "week", json.encode(theirs), is_heard: false)
+  store_week(tab, theirs, is_heard: false)
   tab.click("Earlier")
   expect tab.has_text(css(".toast"), "That doesn't fit the week as it is now.")
-  expect tab.stored(:unsent, "week") == json.encode(theirs)
+  expect has_stored(tab, theirs)
 }
 
 test "a saved week that has more minutes than its program is set aside, and the page says so" {
@@ -202,24 +202,14 @@ table crowded_order(session: Session) -> List<(Sample, Minutes)> {
 }
 
 test "the best move doesn't call people to an empty afternoon to save 30 minutes" {
-  var slots = List<Slot>()
-  for session in Session.all {
-    for (it, minutes) in crowded_order(session) {
-      slots.push(Slot { id: slots.size + 1, movement: Frozen.of(it.movement()), minutes, session })
-    }
-  }
-
-  crowded = json.encode(
-    Week.from_slots(sample_program(), first_draft().bookings, slots)
-      else panic("the week breaks a rule")
-  )
+  crowded = sample_week(crowded_order)
   tab = open_planner()
-  tab.store(:unsent, "week", crowded)
+  store_week(tab, crowded)
   tab.reload()
   expect total(tab) == "30 min"
   tab.click("Make the best move")
   expect helpers.news(tab) == "No single move would cut the waiting without adding a call."
-  expect tab.stored(:unsent, "week") == crowded and tab.is_disabled("Undo")
+  expect has_stored(tab, crowded) and tab.is_disabled("Undo")
 }
 
 test "the best move keeps a session off that another tab gave while this one was asleep" {
@@ -227,7 +217,7 @@ test "the best move keeps a session off that another tab gave while this one was
   tab = open_planner()
   var theirs = first_draft()
   theirs.apply(:move([6], Place { session: :thursday_evening, before: none }))
-  tab.store(:unsent, "week", json.encode(theirs), is_heard: false)
+  store_week(tab, theirs, is_heard: false)
 
   tab.click("Make the best move")
   ours = json.decode<Week>(tab.stored(:unsent, "week") else panic("nothing was saved"))
@@ -241,7 +231,7 @@ test "undo and redo retrace a move, a join and a best move, and pass over a refu
   outline = css("[data-level=movement] .cells")
   var seen: List<List<Text>> = [tab.texts(outline)]
   for keys in ["alt+up", "alt+j enter", "alt+b"] {
-    for key in keys.words() { tab.press(key) }
+    press_keys(tab, keys)
     expect not seen.has(tab.texts(outline))
     seen.push(tab.texts(outline))
   }

@@ -2,14 +2,7 @@ import ./sample { Sample }
 import ./timetable { Minutes }
 
 fn evening(order: [(Sample, Minutes)]) -> List<Timed> {
-  slots = order.map(((it, minutes)) => Slot {
-    id: 0,
-    movement: Frozen.of(it.movement()),
-    minutes,
-    session: :monday_evening,
-  })
-
-  timetable.timetable(0, slots)
+  timetable.timetable(0, order.map(((it, minutes)) => it.slot(0, minutes, :monday_evening)))
 }
 
 test "the trombones are called for the finale alone" {

@@ -1,30 +1,10 @@
 import ./sample { Sample }
 
 const slots: List<Slot> = [
-  Slot {
-    id: 1,
-    movement: Frozen.of(Sample.brahms_4.movement()),
-    minutes: 30,
-    session: :monday_evening,
-  },
-  Slot {
-    id: 2,
-    movement: Frozen.of(Sample.brahms_2.movement()),
-    minutes: 30,
-    session: :monday_evening,
-  },
-  Slot {
-    id: 3,
-    movement: Frozen.of(Sample.strauss.movement()),
-    minutes: 45,
-    session: :friday_morning,
-  },
-  Slot {
-    id: 4,
-    movement: Frozen.of(Sample.brahms_4.movement()),
-    minutes: 50,
-    session: :friday_morning,
-  },
+  Sample.brahms_4.slot(1, 30, :monday_evening),
+  Sample.brahms_2.slot(2, 30, :monday_evening),
+  Sample.strauss.slot(3, 45, :friday_morning),
+  Sample.brahms_4.slot(4, 50, :friday_morning),
 ]
 
 fn on_friday(before: Int?) -> Place { Place { session: :friday_morning, before } }

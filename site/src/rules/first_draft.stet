@@ -14,16 +14,17 @@ table running_order(session: Session) -> List<(Sample, Minutes)> {
   :friday_morning     => [(:ravel_5, 20), (:strauss, 20), (:beethoven_1, 30), (:brahms_4, 25)]
 }
 
-pub fn first_draft() -> Week {
+pub fn first_draft() -> Week { sample_week(running_order) }
+
+// The sample program in the usual hours, with this running order for each session.
+pub fn sample_week(order_of: fn(Session) -> List<(Sample, Minutes)>) -> Week {
   var slots = List<Slot>()
   for session in Session.all {
-    for (it, minutes) in running_order(session) {
-      slots.push(Slot { id: slots.size + 1, movement: Frozen.of(it.movement()), minutes, session })
-    }
+    for (it, minutes) in order_of(session) { slots.push(it.slot(slots.size + 1, minutes, session)) }
   }
 
   Week.from_slots(sample_program(), usual_bookings(), slots)
-    else panic("the first draft breaks a rule")
+    else panic("the running order breaks a rule")
 }
 
 // Changes that cancel out may leave the slots with other ids, or stored in another order.

@@ -1,7 +1,9 @@
 // The program that the page starts with.
 import json { Json }
+import ./calendar { Session }
 import ./program { Length, Movement, Program, Soloist, Work }
 import ./roster { Part }
+import ./timetable { Minutes, Slot }
 
 const serenade = Work { id: 1, composer: "Strauss", title: "Serenade for 13 Winds" }
 const mother_goose = Work { id: 2, composer: "Ravel", title: "Mother Goose Suite" }
@@ -62,6 +64,10 @@ pub fn Sample.movement(self) -> Movement {
     minutes: @minutes,
     scoring: scoring(self).sorted_by(part => Int(part)),
   }
+}
+
+pub fn Sample.slot(self, id: Int, minutes: Minutes, session: Session) -> Slot {
+  Slot { id, movement: Frozen.of(@movement()), minutes, session }
 }
 
 pub const sample_soloist = Soloist {

@@ -1,13 +1,7 @@
 import ./sample { Sample }
 
 fn starts(lengths: [Minutes]) -> List<Int> {
-  slots = lengths.map(minutes => Slot {
-    id: 0,
-    movement: Frozen.of(Sample.strauss.movement()),
-    minutes,
-    session: :monday_evening,
-  })
-
+  slots = lengths.map(minutes => Sample.strauss.slot(0, minutes, :monday_evening))
   timetable(0, slots).map(timed => timed.start)
 }
 
@@ -24,14 +18,7 @@ test "the order decides how many breaks there are" {
 }
 
 test "a session is timed from its own slots" {
-  slots = [
-    Slot {
-      id: 1,
-      movement: Frozen.of(Sample.strauss.movement()),
-      minutes: 45,
-      session: :monday_evening,
-    },
-  ]
+  slots = [Sample.strauss.slot(1, 45, :monday_evening)]
   expect finish(:monday_evening, bookings.usual_bookings(), slots) == calendar.at(19, 45)
   expect finish(:friday_morning, bookings.usual_bookings(), slots) == calendar.at(10, 0)
 }

@@ -1,6 +1,5 @@
-import json
 import test_tabs { css, role, wait }
-import ../helpers { open_planner, order, total }
+import ../helpers { open_planner, order, store_week, total }
 import ../rules/changes { Place }
 import ../rules/first_draft { first_draft }
 import ../rules/outline { rows_of }
@@ -67,7 +66,7 @@ test "every row of a rearranged week shows its start, its counts and its waiting
   week.apply(:move([15], Place { session: :friday_morning, before: none }))
   week.apply(:split(7, 10, Place { session: :monday_evening, before: 3 }))
   tab = open_planner()
-  tab.store(:unsent, "week", json.encode(week))
+  store_week(tab, week)
 
   rows = rows_of(week.bookings, week.slots)
   expect tab.texts(css("[data-row] .title")) == rows.map(row => row.title) + ["Not yet placed"]

@@ -1,18 +1,13 @@
-import json
 import test_tabs { BrowserTab, css, open_blank_tab, role }
-import ../helpers { hours, move_to, news, open_planner, order, select, set_hours, total }
+import ../helpers {
+  call_sheet, has_stored, hours, move_to, news, open_planner, order, press_keys, select, set_hours,
+  store_week, total,
+}
 import ../rules/bookings { Hours }
 import ../rules/calendar { at }
 import ../rules/first_draft { first_draft }
 
 with test_tabs
-
-fn call_sheet(tab: BrowserTab) -> List<Text> {
-  tab.click("Call sheet")
-  lines = tab.texts(css("tbody tr"))
-  tab.click("Running order")
-  lines
-}
 
 fn why_not(tab: BrowserTab) -> Text { tab.texts(css("dialog [role=alert]")).join("") }
 
@@ -143,11 +138,11 @@ test "the keys alone change the hours, and no shortcut acts behind the form" {
   tab.press_in(css("[role=tree]"), "home")
   tab.press("alt+h")
   expect tab.has_text(css(".toast"), "Only a session has hours.")
-  for key in "down alt+h alt+b 1 8 3 0 tab 2 1 0 0 enter".words() { tab.press(key) }
+  press_keys(tab, "down alt+h alt+b 1 8 3 0 tab 2 1 0 0 enter")
   expect hours(tab, "monday_evening") == "18:30–21:00, 25 min free"
   expect total(tab) == "27 h 35 min" and tab.is_focused(css("[role=tree]"))
 
-  for key in ["tab", "enter"] { tab.press(key) }
+  press_keys(tab, "tab enter")
   expect (tab.value(role(:field, "Start")), tab.value(role(:field, "End"))) == ("18:30", "21:00")
   tab.press("escape")
   expect tab.is_focused("Hours…")
@@ -187,14 +182,14 @@ test "hours that two tabs set at once can't bring a day's sessions too close" {
 
   // A tab that was asleep only finds out as it saves.
   is_heard = each(true, false)
-  tab.store(:unsent, "week", json.encode(theirs), is_heard: is_heard)
+  store_week(tab, theirs, is_heard: is_heard)
   if not is_heard {
     tab.click("Save")
     expect news(tab) == "The week was changed in another tab, so these hours weren't saved."
   }
 
   expect not tab.is_visible(css("dialog")) and tab.is_disabled("Undo")
-  expect tab.stored(:unsent, "week") == json.encode(theirs)
+  expect has_stored(tab, theirs)
 }
 
 test "the menus and the sentence after a join go by the new hours" {

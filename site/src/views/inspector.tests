@@ -1,5 +1,5 @@
 import test_tabs { css }
-import ../helpers { open_planner, select }
+import ../helpers { open_planner, press_keys, select }
 import ../rules/roster { Player }
 
 with test_tabs
@@ -29,8 +29,7 @@ test "a move lets the trombones go home sooner" {
   tab = open_planner()
   trombones = css(".calls li", showing: "Trombones")
   expect tab.has_text(trombones, "19:00–21:05")
-  tab.press("alt+up")
-  tab.press("alt+up")
+  press_keys(tab, "alt+up alt+up")
   expect tab.has_text(trombones, "19:00–19:55")
 }
 
@@ -47,7 +46,7 @@ test "a row counts people and not parts, and a day shows each of its sessions" {
 test "the keys alone can find out whose a lamp is, and how long they wait" {
   tab = open_planner()
   tab.press_in(css("[role=tree]"), "home")
-  for key in ["tab", "enter"] { tab.press(key) }
+  press_keys(tab, "tab enter")
   expect tab.is_visible("Ingrid Solheim, Trombone 1: plays 55 min, waits 55 min")
 }
 
@@ -55,7 +54,7 @@ test "all that a row's lamps tell the pointer is written out for the keys" {
   set_time_limit(120s)
   tab = open_planner()
   tab.press_in(css("[role=tree]"), "home")
-  for key in ["tab", "enter"] { tab.press(key) }
+  press_keys(tab, "tab enter")
 
   for id in ["monday", "monday_evening", "work-1", "movement-1", "movement-2"] {
     tips = Player.all.filter_map(

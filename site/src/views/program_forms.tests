@@ -1,6 +1,5 @@
 import test_tabs { BrowserTab, css, role, wait }
-import ../helpers { move_to, news, order, select, unplaced }
-import ./program_tab { open_program }
+import ../helpers { call_sheet, move_to, news, open_program, order, select, unplaced }
 
 with test_tabs
 
@@ -29,11 +28,6 @@ fn lengths(tab: BrowserTab, ids: [Int]) -> List<Text> {
   ids.flat_map(id => tab.texts(helpers.row("movement-{id}", ".minutes")))
 }
 
-fn call_sheet(tab: BrowserTab) -> List<Text> {
-  tab.click("Call sheet")
-  tab.texts(css("tbody tr"))
-}
-
 test "Finlandia is added, waits to be placed, goes to Thursday evening and outlasts a reload" {
   set_time_limit(120s)
   tab = helpers.open_planner()
@@ -51,7 +45,6 @@ test "Finlandia is added, waits to be placed, goes to Thursday evening and outla
   tab.reload()
   expect tab.is_visible("40 min not yet placed") and call_sheet(tab) == before
 
-  tab.click("Running order")
   move_to(tab, "unplaced-movement-14", "Tuesday evening")
   expect tab.has_text(css(".toast"), "Tuesday evening would run 5 min past 21:30")
   move_to(tab, "unplaced-movement-14", "Thursday evening")

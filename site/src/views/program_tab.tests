@@ -1,17 +1,12 @@
-import json
-import test_tabs { BrowserTab, css }
-import ../helpers { news, open_planner, order, total }
+import test_tabs { css }
+import ../helpers {
+  has_stored, news, open_planner, open_program, order, press_keys, store_week, total,
+}
 import ../rules/edits { Edit }
 import ../rules/first_draft { first_draft }
 import ../rules/sample { Sample }
 
 with test_tabs
-
-pub fn open_program() -> BrowserTab {
-  tab = open_planner()
-  tab.click("Program")
-  tab
-}
 
 test "the program lists each work's movements, and the keys don't move a row that it hides" {
   tab = open_program()
@@ -55,7 +50,7 @@ test "a work is removed, then all of them, and two Undos bring back the first dr
   expect tab.has_text(css(".alert"), "open the Program tab and choose Add a work")
   expect tab.texts(css("[data-level=session] .minutes"))
     == [150, 150, 150, 150, 150, 180].map(free => "{free} min free")
-  for key in ["alt+b", "ctrl+z", "ctrl+z"] { tab.press(key) }
+  press_keys(tab, "alt+b ctrl+z ctrl+z")
   expect order(tab, 19) == before and tab.is_disabled("Start over") and tab.is_disabled("Undo")
 }
 
@@ -75,13 +70,13 @@ test "a tab that slept keeps another tab's moves, and makes no edit over another
   tab = open_program()
   var theirs = first_draft()
   theirs.apply(:send_back([6]))
-  tab.store(:unsent, "week", json.encode(theirs), is_heard: false)
+  store_week(tab, theirs, is_heard: false)
   tab.click("Remove III. Rondo")
   expect news(tab).starts_with("Removed Beethoven") and tab.is_visible("25 min not yet placed")
 
   _ = theirs.adopt(Edit.remove_movement(Sample.ravel_2.movement()).applied_to(theirs.program))
-  tab.store(:unsent, "week", json.encode(theirs), is_heard: false)
+  store_week(tab, theirs, is_heard: false)
   tab.click("Remove I. Pavane")
   expect news(tab) == "The program was changed in another tab, so this edit wasn't made."
-  expect tab.stored(:unsent, "week") == json.encode(theirs) and tab.is_disabled("Undo")
+  expect has_stored(tab, theirs) and tab.is_disabled("Undo")
 }

@@ -1,5 +1,5 @@
 import test_tabs { css }
-import ../helpers { news, open_planner, order, select, selection }
+import ../helpers { news, open_planner, order, press_keys, select, selection }
 
 with test_tabs
 
@@ -26,9 +26,7 @@ test "the menu says what each session would do, and moves a row past those that 
     "2 h 35 min less waiting",
     "3 h less waiting",
   ]
-  tab.press("end")
-  tab.press("up")
-  tab.press("enter")
+  press_keys(tab, "end up enter")
   expect news(tab)
     == "Moved Beethoven II. Larghetto to Friday morning at 11:50: 2 h 35 min less waiting."
   expect tab.is_focused(css("[role=tree]"))

@@ -1,7 +1,9 @@
-import json
 import test_tabs { BrowserTab, css, wait }
-import ../helpers { open_planner }
+import ../helpers { open_planner, store_week }
+import ../rules/edits { Edit }
 import ../rules/first_draft { first_draft }
+import ../rules/program { Name, Soloist }
+import ../rules/week { Week }
 
 with test_tabs
 
@@ -9,6 +11,13 @@ fn look_up(tab: BrowserTab, words: Str) -> Text {
   tab.type(css(".call-sheet input"), words)
   wait(1s)
   tab.texts(css("tbody td")).filter(text => not text.is_empty()).join(" | ")
+}
+
+fn with_soloist(name: Name, instrument: Name) -> Week {
+  var week = first_draft()
+  soloist = Soloist { ..week.program.soloist, name, instrument }
+  _ = week.adopt(Edit.set_soloist(soloist).applied_to(week.program))
+  week
 }
 
 test "the flute who doubles piccolo has one line, with all of the week's calls" {
@@ -42,8 +51,7 @@ test "the sheet has everyone, and sorts by minutes and not by how they're writte
 
 test "the soloist has the program's name and instrument, and a line of their own" {
   tab = open_planner()
-  saved = json.encode(first_draft()).replace("Mira Castellan", "Wen Zhao")
-  tab.store(:unsent, "week", saved.replace(`"violin"`, `"piano"`))
+  store_week(tab, with_soloist("Wen Zhao", "piano"))
   expect tab.has_text(css(".calls"), "Solo piano")
   tab.click("Call sheet")
   _ = look_up(tab, "Wen Zhao")
@@ -64,7 +72,7 @@ test "on paper the sheet fits one A4 page, even if the soloist has a long name" 
   tab = open_planner()
   name =
     each("Mira Castellan", "María de los Ángeles Fernández-Castellanos y Montenegro de la Vega")
-  tab.store(:unsent, "week", json.encode(first_draft()).replace("Mira Castellan", name))
+  store_week(tab, with_soloist(name, "violin"))
   helpers.move_to(tab, "movement-6", "Not yet placed")
   tab.click("Call sheet")
 

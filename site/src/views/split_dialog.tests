@@ -1,5 +1,5 @@
 import test_tabs { BrowserTab, css, role }
-import ../helpers { news, open_planner, select }
+import ../helpers { news, open_planner, press_keys, select }
 
 with test_tabs
 
@@ -40,8 +40,7 @@ test "a split that's left half done changes nothing, and is forgotten" {
   tab = open_planner()
   tab.press("alt+s")
   choose(tab, 20, "friday_morning")
-  tab.press("alt+up")
-  tab.press("escape")
+  press_keys(tab, "alt+up escape")
   expect not tab.is_visible(role(:dialog)) and tab.is_disabled("Undo")
   tab.press("alt+s")
   expect tab.value("Minutes to move") == "10" and tab.is_disabled("Split")
