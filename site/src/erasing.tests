@@ -117,3 +117,22 @@ test "Start over selects Monday's second Finale, and its Undo the row that was s
   expect news(tab) == "Undone: 8 h 45 min less waiting, 1 call added."
   expect helpers.selection(tab) == "19:40 II. Larghetto"
 }
+
+test "starting over can be undone" {
+  tab = open_planner()
+  expect tab.is_disabled("Start over")
+  tab.click("Earlier")
+  helpers.erase(tab, "Start over")
+  expect helpers.total(tab) == "27 h 35 min"
+  tab.click("Undo")
+  tab.reload()
+  expect helpers.total(tab) == "25 h 30 min"
+}
+
+test "there's nothing to start over after a row goes away and comes back" {
+  tab = open_planner()
+  tab.click("Later")
+  expect tab.is_enabled("Start over")
+  tab.click("Earlier")
+  expect tab.is_disabled("Start over")
+}

@@ -1,137 +1,8 @@
-// Plays random gestures on the week and on a plain model, and compares the two.
-import ./bookings { Hours }
+import ./comparisons { play_and_compare }
 import ./first_draft { first_draft }
-import ./forecast { forecast }
-import ./gestures { Gesture, Revision, change_for, hours_for, picked, played }
-import ./model { Model, Span }
+import ./gestures { Gesture }
+import ./model { Model }
 import ./outline { rows_of }
-import ./week { Week }
-
-// What the person asked for, whether or not it's allowed. It's none if it makes no sense, and fails
-// if a part would be too long.
-fn asked(gesture: Gesture, model: Model) -> Model? {
-  slots = model.slots()
-  match gesture {
-    :drop(pick, target, is_below) => {
-      span = picked(model.movable(), pick) else return model
-      over = picked(model.spans(), target) else return model
-      at = if is_below and over.level is :work | :movement { over.until } else { over.from }
-      model.moved(span, over.session, at)
-    }
-    :press(pick, direction) => {
-      span = picked(model.movable(), pick) else return model
-      stepped(model, span, direction)
-    }
-    :split(pick, minutes, session, position) => {
-      slot = picked(slots, pick) else return model
-      model.split(slot, minutes % 45, session, position % (model.order(session).size + 1))
-    }
-    :join(pick, into) => {
-      slot = picked(slots, pick) else return model
-      others = slots.filter(other => other.movement == slot.movement and other != slot)
-      part = picked(others, into) else return model
-      model.joined(slot, part)
-    }
-    :send_back(pick) => {
-      span = picked(model.movable(), pick) else return model
-      model.sent_back(span)
-    }
-    :place(pick, portion, session, position) => {
-      shares = portion.of(model.unplaced(), pick) else return model
-      model.placed(shares, session, position % (model.order(session).size + 1))
-    }
-    :top_up(pick, into) => {
-      share = picked(model.unplaced(), pick) else return model
-      part = picked(slots.filter(it => it.movement.id == share.movement.id), into) else return model
-      model.topped_up(share.minutes, part)
-    }
-    :revise(_) | :rebook(_, _, _) => model
-  }
-}
-
-fn stepped(model: Model, span: Span, direction: Direction) -> Model {
-  peers = model.spans().filter(it => it.level == span.level and it.session == span.session)
-  match direction {
-    :earlier if peers.first_where(it => it.until == span.from) is some(peer) =>
-      model.moved(span, span.session, peer.from)
-    :later if peers.first_where(it => it.from == span.until) is some(peer) =>
-      model.moved(span, span.session, peer.until)
-    :earlier if Session.all.get(Int(span.session) - 1) is some(session) =>
-      model.moved(span, session, model.order(session).size)
-    :later if Session.all.get(Int(span.session) + 1) is some(session) =>
-      model.moved(span, session, 0)
-    else => model
-  }
-}
-
-fn revise_and_compare(revision: Revision, edit week: Week) {
-  program = (revision.edit_to(week.program) else return).applied_to(week.program)
-  wanted = Model(week).revised(program)
-  _ = week.adopt(program)
-  expect Model(week) == wanted and wanted.objections().is_empty()
-  expect week.unplaced() == wanted.unplaced()
-}
-
-test "edits to a rearranged week do what the model does" (
-  gestures: [Gesture; 12],
-  revisions: [Revision; 8],
-) {
-  var week = played(gestures)
-  for revision in revisions { revise_and_compare(revision, edit week) }
-}
-
-fn rebook_and_compare(session: Session, hours: Hours, edit week: Week) {
-  before = Model(week)
-  wanted = before.rebooked(session, hours.start, hours.end) catch refusal {
-    expect week.rebook(session, hours) fails refusal
-    expect Model(week) == before
-    return
-  }
-
-  week.rebook(session, hours) catch refusal {
-    expect wanted.objections() == [refusal] and Model(week) == before
-    return
-  }
-
-  expect wanted.objections().is_empty() and Model(week) == wanted
-}
-
-test "changes to a rearranged week's hours do what the model does" (
-  gestures: [Gesture; 12],
-  picks: [(Session, u8, u8); 12],
-) {
-  var week = played(gestures)
-  for (session, start, end) in picks { play_and_compare(:rebook(session, start, end), edit week) }
-}
-
-// A gesture does just what was asked, or is refused for a true reason. It's only passed over
-// without a word if it asks for the week as it is.
-fn play_and_compare(gesture: Gesture, edit week: Week) {
-  if gesture is :revise(revision) { return revise_and_compare(revision, edit week) }
-  if gesture is :rebook(session, start, end) {
-    hours = hours_for(start, end, week.bookings.hours(session)) else return
-    return rebook_and_compare(session, hours, edit week)
-  }
-
-  before = Model(week)
-  offered = change_for(gesture, week)
-  wanted = asked(gesture, before) catch refusal {
-    expect offered is some(it) and forecast(week, it) == :refused(refusal)
-    return
-  }
-
-  expect (offered is none) == (wanted == before)
-
-  change = offered else return
-  objections = wanted?.objections() else [:senseless]
-  week.apply(change) catch refusal {
-    expect objections.has(refusal) and Model(week) == before
-    return
-  }
-
-  expect objections.is_empty() and Model(week) == wanted
-  expect week.unplaced() == wanted?.unplaced()
-}
 
 test "moving, splitting, joining, placing and sending back do what the model does" (
   gestures: [Gesture; 24],

@@ -1,4 +1,4 @@
-import test_tabs { BrowserTab, css, role, wait }
+import test_tabs { BrowserTab, css, role }
 import ../helpers { call_sheet, move_to, news, open_program, order, select, unplaced }
 
 with test_tabs

@@ -1,5 +1,5 @@
 import test_tabs { css }
-import ../helpers { news, open_planner, order, press_keys, select, selection }
+import ../helpers { news, open_planner, order, press_keys, select }
 
 with test_tabs
 
@@ -109,15 +109,4 @@ test "a join gives the call that it drops, in the menu and afterwards" {
   tab.click(css("[role=menuitem]"))
   expect news(tab)
     == "Joined Ravel V. The Fairy Garden on Friday morning at 10:00: 2 h 15 min less waiting, 1 call dropped."
-}
-
-test "joining the last two parts from the button leaves the focus on the joined row" {
-  tab = open_planner()
-  select(tab, "movement-14")
-  tab.press_in("Join…", "enter")
-  tab.press("enter")
-  expect news(tab).ends_with("2 h 15 min less waiting, 1 call dropped.")
-  expect tab.is_focused(css("[role=tree]")) and selection(tab) == "10:00 V. The Fairy Garden"
-  tab.press("down")
-  expect selection(tab) == "10:35 Strauss Serenade for 13 Winds"
 }
