@@ -67,3 +67,29 @@ test "a row that another tab sent back while this one was asleep isn't moved" {
   expect tab.has_text(css(".toast"), "That doesn't fit the week as it is now.")
   expect has_stored(tab, theirs)
 }
+
+test "in a tab that slept, any other save calls off a split or new hours, but only a change calls off an erasure" {
+  set_time_limit(120s)
+  changed = "The week was changed in another tab"
+  (id, keys, button, is_same_week, sentence) = each(
+    ("movement-4", "alt+s tab space", "Split", true, "{changed}, or restored after a crash."),
+    ("movement-4", "alt+s tab space", "Split", false, "{changed}, or restored after a crash."),
+    ("monday_evening", "alt+h 1 8 3 0", "Save", true, "{changed}, so these hours weren't saved."),
+    ("", "", "Erase", true, "Began a new program: 27 h 35 min less waiting, 229 calls dropped."),
+    ("", "", "Erase", false, "{changed}, so nothing was erased."),
+  )
+  tab = open_planner()
+  if button == "Erase" {
+    for it in ["Program", "New program"] { tab.click(it) }
+  } else {
+    helpers.select(tab, id)
+    press_keys(tab, keys)
+  }
+
+  var theirs = first_draft()
+  if not is_same_week { theirs.apply(:send_back([6])) }
+  store_week(tab, theirs, is_heard: false)
+  tab.click(button)
+  expect helpers.news(tab) == sentence and not tab.is_visible(css("dialog, .toast"))
+  expect has_stored(tab, theirs) == sentence.starts_with(changed)
+}

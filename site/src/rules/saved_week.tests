@@ -1,3 +1,4 @@
+import ./calendar { at }
 import ./changes { Place }
 import ./edits { Edit }
 import ./first_draft { first_draft }
@@ -26,6 +27,23 @@ test "a week that was saved without hours opens unchanged, with the usual ones" 
   expect week == expected
   expect week.bookings.all.map(it => words.span(it.start, it.end)).join(" ")
     == "19:00–21:30 14:00–16:30 19:00–21:30 14:00–16:30 19:00–21:30 10:00–13:00"
+}
+
+// The page wrote this with a program and hours, as it does today.
+const week_with_hours: Str = embed "week_with_hours.json"
+
+test "a week that was saved with its hours opens unchanged, and is saved just as it was" {
+  var expected = first_draft()
+  expected.apply(:move([4], Place { session: :monday_evening, before: 3 }))
+  expected.rebook(:friday_morning, Hours { start: at(9, 30), end: at(13, 0) })
+  pavane = Movement { ..Sample.ravel_1.movement(), minutes: 25 }
+  soloist = Soloist { ..expected.program.soloist, name: "Ada Lund", instrument: "cello" }
+  for it in [Edit.put_movement(pavane), Edit.set_soloist(soloist)] {
+    _ = expected.adopt(it.applied_to(expected.program))
+  }
+
+  expect json.decode<Week>(week_with_hours) == expected
+  expect json.encode(expected) == week_with_hours.trim()
 }
 
 test "saved hours that break a rule aren't read" {
