@@ -76,12 +76,12 @@ pub fn groups_in(times: [Timed]) -> List<Group> {
 // Such as "Flutes, Oboe 1, Strings". Whole sections are named in place of their chairs.
 pub fn Group.title(self, soloist: Soloist) -> Text {
   has_all_strings =
-    Player.all.all(player => @players.has(player) or not player.part.section.is_strings())
+    Player.all.all(player => @players.has(player) or not player.instrument.section.is_strings())
 
   var names = List<Text>()
   for section in Section.all {
     if has_all_strings and section.is_strings() { continue }
-    members = @players.filter(player => player.part.section == section)
+    members = @players.filter(player => player.instrument.section == section)
     if members == section.players() {
       names.push(section.title(soloist))
     } else {

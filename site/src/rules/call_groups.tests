@@ -46,9 +46,9 @@ test "each player is in one group, which has their session in the model" (gestur
 // Those whom a reader would take one of a title's names to mean.
 fn meant_by(name: Str) -> List<Player> {
   Player.all.filter(player => {
-    is_string = player.part is :violin_1 | :violin_2 | :viola | :cello | :bass
+    is_string = player.instrument is :violin_1 | :violin_2 | :viola | :cello | :bass
     name == player.chair(sample_soloist)
-      or name == player.part.section.title(sample_soloist)
+      or name == player.instrument.section.title(sample_soloist)
       or (name == "Strings" and is_string)
   })
 }

@@ -49,7 +49,7 @@ pub fn is_called(player: Player, session: Session, slots: [Slot]) -> Bool {
   slots.any(slot => slot.session == session and slot.movement.needs(player))
 }
 
-// One player's part in one session.
+// One player's time at one session.
 pub type Attendance { pub readonly player: Player, pub readonly call: Call? }
 
 pub fn Attendance.new(player: Player, times: [Timed]) -> Attendance {
@@ -57,7 +57,7 @@ pub fn Attendance.new(player: Player, times: [Timed]) -> Attendance {
 }
 
 pub fn everyone_at(times: [Timed]) -> List<Attendance> {
-  // Each person is there exactly once, in score order, however many parts they play.
+  // Each person is there exactly once, in score order, however many instruments they play.
   claim result.size == Player.all.size
   claim every player: Player {
     result[Int(player)].player == player and result[Int(player)].call == call_for(player, times)

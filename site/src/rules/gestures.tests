@@ -7,7 +7,7 @@ import ./first_draft { first_draft }
 import ./moves { Direction, above, below, move_to, step }
 import ./outline { rows_of }
 import ./program { Movement, Program, Soloist, Work }
-import ./roster { Part }
+import ./roster { Instrument }
 import ./timetable { Slot }
 import ./week { Week }
 
@@ -28,8 +28,8 @@ pub type Revision =
   | add_work
   | rename_work(work: u8)
   | remove_work(work: u8)
-  | add_movement(work: u8, steps: u8, parts: [Part; 3])
-  | change_movement(movement: u8, steps: u8?, part: Part?, has_soloist: Bool)
+  | add_movement(work: u8, steps: u8, scoring: [Instrument; 3])
+  | change_movement(movement: u8, steps: u8?, instrument: Instrument?, has_soloist: Bool)
   | remove_movement(movement: u8)
   | set_away([Session; 2])
 
@@ -45,17 +45,17 @@ pub fn Revision.edit_to(self, program: Program) -> Edit? {
     :rename_work(pick) =>
       :put_work(Work { ..(try picked(works, pick)), composer: "Anon", title: "Air" })
     :remove_work(pick) => :remove_work(try picked(works, pick))
-    :add_movement(pick, steps, parts) => :put_movement(Movement {
+    :add_movement(pick, steps, scoring) => :put_movement(Movement {
       id: program.new_movement_id(),
       work: try picked(works, pick),
       title: "Air",
       minutes: length_for(steps),
-      scoring: parts.map(part => part),
+      scoring: scoring.map(it => it),
     })
-    :change_movement(pick, steps, part, has_soloist) => {
+    :change_movement(pick, steps, instrument, has_soloist) => {
       var movement = try picked(program.in_order(), pick)
       if steps is some(it) { movement.minutes = length_for(it) }
-      if part is some(it) { movement.scoring = [it] }
+      if instrument is some(it) { movement.scoring = [it] }
       if has_soloist { movement.scoring = movement.scoring + [:soloist] }
       :put_movement(movement)
     }

@@ -2,7 +2,7 @@
 import json { Json }
 import ./calendar { Session }
 import ./free_id { lowest_free }
-import ./roster { Part, Player }
+import ./roster { Instrument, Player }
 
 pub const minutes_step = 5
 pub const most_minutes = 300
@@ -12,7 +12,7 @@ pub type Name = Text where not it.is_blank()
 // A movement's rehearsal time for the whole week.
 pub type Length = Int where minutes_step <= it <= most_minutes and it % minutes_step == 0
 
-pub type Scoring = List<Part> where not it.is_empty()
+pub type Scoring = List<Instrument> where not it.is_empty()
 
 // Two works or two movements may read alike, so they're told apart by their ids.
 pub data Work { key id: Int, composer: Name, title: Name }
@@ -116,8 +116,8 @@ pub fn Program.in_order(self) -> List<Movement> {
 }
 
 // What a new movement of this work starts with: the instruments of the one that will be before it.
-pub fn Program.scoring_at_end_of(self, work: Work) -> List<Part> {
-  var scoring = List<Part>()
+pub fn Program.scoring_at_end_of(self, work: Work) -> List<Instrument> {
+  var scoring = List<Instrument>()
   for id, it in @works {
     if @movements_of(it).last() is some(last) { scoring = last.scoring }
     if id == work.id { break }
@@ -127,14 +127,15 @@ pub fn Program.scoring_at_end_of(self, work: Work) -> List<Part> {
 }
 
 pub fn Movement.needs(self, player: Player) -> Bool {
-  // A person is needed if the score has either of their parts.
+  // A person is needed if the score has either of their instruments.
   claim result
-    == (@scoring.has(player.part) or (player.doubles is some(second) and @scoring.has(second)))
+    == (@scoring.has(player.instrument)
+      or (player.doubles is some(second) and @scoring.has(second)))
 
   // A search for the best move asks this a million times, so the tables are read only once.
-  (own, doubled) = (player.part, player.doubles else player.part)
-  for part in @scoring {
-    if part == own or part == doubled { return true }
+  (own, doubled) = (player.instrument, player.doubles else player.instrument)
+  for instrument in @scoring {
+    if instrument == own or instrument == doubled { return true }
   }
 
   false
@@ -154,11 +155,13 @@ pub fn Soloist.misses(self, movement: Movement, session: Session) -> Bool {
 
 // Such as "Flute 1, Piccolo, Strings".
 pub fn Movement.instruments(self, soloist: Soloist) -> Text {
-  has_all_strings = Part.all.all(part => @scoring.has(part) or not part.section.is_strings())
+  has_all_strings = Instrument.all.all(
+    instrument => @scoring.has(instrument) or not instrument.section.is_strings()
+  )
   var names = List<Text>()
-  for part in Part.all {
-    if @scoring.has(part) and not (has_all_strings and part.section.is_strings()) {
-      names.push(part.title(soloist))
+  for instrument in Instrument.all {
+    if @scoring.has(instrument) and not (has_all_strings and instrument.section.is_strings()) {
+      names.push(instrument.title(soloist))
     }
   }
 

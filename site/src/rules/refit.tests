@@ -2,12 +2,12 @@ import ./changes { Place }
 import ./edits { Edit }
 import ./first_draft { first_draft }
 import ./program { Length, Movement }
-import ./roster { Part }
+import ./roster { Instrument }
 import ./sample { Sample }
 
 // The Finale's parts after an edit. Monday's first has moved to the evening's end, so it's stored
 // after Friday's.
-fn finale_after(minutes: Length, added: [Part]) -> Text {
+fn finale_after(minutes: Length, added: [Instrument]) -> Text {
   var week = first_draft()
   week.apply(:move([1], Place { session: :monday_evening, before: none }))
   finale = Sample.brahms_4.movement()

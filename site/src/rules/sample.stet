@@ -2,7 +2,7 @@
 import json { Json }
 import ./calendar { Session }
 import ./program { Length, Movement, Program, Soloist, Work }
-import ./roster { Part }
+import ./roster { Instrument }
 import ./timetable { Minutes, Slot }
 
 const serenade = Work { id: 1, composer: "Strauss", title: "Serenade for 13 Winds" }
@@ -29,17 +29,21 @@ pub table Sample | work: Work   | title: Str                 | minutes: Length {
 // A week that was saved without a program has its movements by these names.
 pub Sample is Json
 
-const strings: List<Part> = [:violin_1, :violin_2, :viola, :cello, :bass]
-const flutes: List<Part> = [:flute_1, :flute_2]
-const oboes: List<Part> = [:oboe_1, :oboe_2]
-const sextet: List<Part> = [:clarinet_1, :clarinet_2, :bassoon_1, :bassoon_2, :horn_1, :horn_2]
-const winds: List<Part> = flutes + oboes + sextet
-const extra_winds: List<Part> = [:contrabassoon, :horn_3, :horn_4]
-const trumpets_and_drums: List<Part> = [:trumpet_1, :trumpet_2, :timpani]
-const trombones: List<Part> = [:trombone_1, :trombone_2, :bass_trombone]
-const colors: List<Part> = [:percussion, :harp, :celesta]
+const strings: List<Instrument> = [:violin_1, :violin_2, :viola, :cello, :bass]
+const flutes: List<Instrument> = [:flute_1, :flute_2]
+const oboes: List<Instrument> = [:oboe_1, :oboe_2]
 
-table scoring(movement: Sample) -> List<Part> {
+const sextet: List<Instrument> = [
+  :clarinet_1, :clarinet_2, :bassoon_1, :bassoon_2, :horn_1, :horn_2,
+]
+
+const winds: List<Instrument> = flutes + oboes + sextet
+const extra_winds: List<Instrument> = [:contrabassoon, :horn_3, :horn_4]
+const trumpets_and_drums: List<Instrument> = [:trumpet_1, :trumpet_2, :timpani]
+const trombones: List<Instrument> = [:trombone_1, :trombone_2, :bass_trombone]
+const colors: List<Instrument> = [:percussion, :harp, :celesta]
+
+table scoring(movement: Sample) -> List<Instrument> {
   :strauss                     => winds + extra_winds
   :ravel_1                     => strings + flutes + [:oboe_1, :english_horn, :clarinet_1, :horn_1, :harp]
   :ravel_2                     => strings + winds + [:piccolo, :english_horn]
@@ -62,7 +66,7 @@ pub fn Sample.movement(self) -> Movement {
     work: @work,
     title: @title,
     minutes: @minutes,
-    scoring: scoring(self).sorted_by(part => Int(part)),
+    scoring: scoring(self).sorted_by(it => Int(it)),
   }
 }
 

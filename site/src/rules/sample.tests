@@ -5,7 +5,7 @@ fn headcount(it: Sample) -> Int { Player.all.count(player => it.movement().needs
 test "the serenade for thirteen winds needs thirteen people" { expect headcount(:strauss) == 13 }
 
 test "someone who doubles flute and piccolo is one person" {
-  // Tom Thumb has twelve wind parts for ten wind players, and twenty strings.
+  // Tom Thumb has twelve wind instruments for ten wind players, and twenty strings.
   expect scoring(:ravel_2).has(:flute_2) and scoring(:ravel_2).has(:piccolo)
   expect headcount(:ravel_2) == 30
 }
@@ -25,8 +25,8 @@ test "the soloist plays in all of the concerto, and in nothing else" {
   }
 }
 
-test "every part has a player" {
-  for part in Part.all {
-    expect Player.all.any(player => player.part == part or player.doubles == part)
+test "every instrument has a player" {
+  for instrument in Instrument.all {
+    expect Player.all.any(player => player.instrument == instrument or player.doubles == instrument)
   }
 }

@@ -2,7 +2,7 @@
 import unicode
 import ./bookings { Hours, Time, earliest_time, latest_time, time_step }
 import ./program { Length, Name, Scoring, minutes_step, most_minutes }
-import ./roster { Part }
+import ./roster { Instrument }
 import ./words { clock }
 
 pub type Mistake =
@@ -37,11 +37,11 @@ pub fn read_minutes(text: Str) -> Length {
 }
 
 // Puts the instruments in score order.
-pub fn read_scoring(ticked: [Part]) -> Scoring {
+pub fn read_scoring(ticked: [Instrument]) -> Scoring {
   claim fails == ticked.is_empty()
   claim if succeeds { is_permutation(result, ticked) }
 
-  Scoring.of(ticked.sorted_by(part => Int(part))) else fail Mistake.no_instrument
+  Scoring.of(ticked.sorted_by(it => Int(it))) else fail Mistake.no_instrument
 }
 
 pub fn read_hours(start_text: Str, end_text: Str) -> Hours {

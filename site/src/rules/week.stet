@@ -5,7 +5,7 @@ import ./bookings { Bookings, Hours }
 import ./calendar { Session }
 import ./calls
 import ./changes { Change, Share, count_of, has_distinct_ids, minutes_of, minutes_shared }
-import ./program { Movement, Program }
+import ./program { Program }
 import ./refit {
   cut_to, dropping_adds_no_ids, dropping_adds_no_minutes, dropping_is_no_slower, finishes_no_later,
 }

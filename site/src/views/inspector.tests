@@ -33,7 +33,7 @@ test "a move lets the trombones go home sooner" {
   expect tab.has_text(trombones, "19:00–19:55")
 }
 
-test "a row counts people and not parts, and a day shows each of its sessions" {
+test "a row counts people and not instruments, and a day shows each of its sessions" {
   tab = open_planner()
   select(tab, "movement-8")
   expect tab.is_visible("25 min · 30 playing · 0 waiting")

@@ -1,7 +1,7 @@
 // The strip of lamps, which has one for each person, in score order.
 import ../plan
 import ../rules/outline { Glow, Lamp }
-import ../rules/roster { Player, Section }
+import ../rules/roster { Section }
 import ../rules/words { duration }
 
 pub view Strip(lamps: [Lamp]) {

@@ -3,7 +3,7 @@ import browser
 import ../plan
 import ../rules/calendar { Session }
 import ../rules/program { Movement, Soloist, Work }
-import ../rules/roster { Part }
+import ../rules/roster { Instrument }
 import ../rules/typed { Mistake, read_minutes, read_name, read_scoring }
 import ./form { Form }
 
@@ -59,7 +59,7 @@ view MovementForm(work: Work, id: Int, on.close) {
   live saved: Movement? = plan.week.program.movements.get(id)
   var title: Text = @saved?.title else ""
   var minutes: Text = if @saved is some(it) { "{it.minutes}" } else { "" }
-  var ticked: List<Part> = if @saved is some(it) {
+  var ticked: List<Instrument> = if @saved is some(it) {
     it.scoring
   } else {
     plan.week.program.scoring_at_end_of(work)
@@ -95,23 +95,23 @@ view MovementForm(work: Work, id: Int, on.close) {
         <button
           type="button"
           class="small"
-          on.click={@ticked = Part.all.filter(it => it != :soloist or @ticked.has(it))}
+          on.click={@ticked = Instrument.all.filter(it => it != :soloist or @ticked.has(it))}
         >
           "Whole orchestra"
         </button>
         <button type="button" class="small" on.click={@ticked = []}>"None"</button>
       </div>
       <div class="ticks">
-        for part in Part.all {
+        for choice in Instrument.all {
           <label>
             <input
               type="checkbox"
-              checked={@ticked.has(part)}
+              checked={@ticked.has(choice)}
               on.change={
-                if checked { @ticked.push(part) } else { @ticked.retain(it => it != part) }
+                if checked { @ticked.push(choice) } else { @ticked.retain(it => it != choice) }
               }
             />
-            {part.title(plan.soloist)}
+            {choice.title(plan.soloist)}
           </label>
         }
       </div>

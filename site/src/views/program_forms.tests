@@ -83,7 +83,7 @@ test "a cut comes first from what's not yet placed, and then from the latest par
   expect helpers.selection(tab) == "11:10 IV. Finale"
 }
 
-test "a change of instruments counts people, and not parts" {
+test "a change of instruments counts people, and not their instruments" {
   set_time_limit(120s)
   tab = open_program()
   toggle(tab, "III. Laideronnette", "Flute 2")

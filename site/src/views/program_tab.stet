@@ -1,7 +1,7 @@
 // The program's works and movements, and its soloist, with the buttons that edit them.
 import icons { Icon }
 import ../plan
-import ../rules/program { Movement, Work }
+import ../rules/program { Work }
 import ./program_forms { ProgramForm, Subject }
 
 pub view ProgramTab() {
