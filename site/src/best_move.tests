@@ -7,7 +7,7 @@ import ./rules/changes { Place }
 import ./rules/effect { Effect }
 import ./rules/first_draft { first_draft, sample_week }
 import ./rules/sample { Sample }
-import ./rules/timetable { Minutes }
+import ./rules/timetable { PartMinutes }
 import ./rules/week { Week }
 
 with test_tabs
@@ -44,7 +44,7 @@ test "seven best moves leave nobody waiting, and the harp still has Monday off" 
   expect tab.texts(css("tbody td"))[1..3] == ["Harp", "Off"]
 }
 
-table crowded_order(session: Session) -> List<(Sample, Minutes)> {
+table crowded_order(session: Session) -> List<(Sample, PartMinutes)> {
   :monday_evening     => [(:ravel_2, 25), (:brahms_3, 25), (:ravel_3, 45), (:ravel_1, 15)]
   :tuesday_afternoon  => []
   :tuesday_evening    => [(:brahms_1, 30), (:strauss, 20)]

@@ -51,7 +51,7 @@ pub live preview = if @outcome is some(:allowed(week, _)) { week } else { plan.w
 // Where the row would start. It's none unless a drop would put it in a session.
 pub live lands_at: Timed? = if @outcome is some(:allowed(week, _))
     and aimed_change() is some(change) {
-  landing(change, plan.week.slots, week)
+  landing(change, plan.week.parts, week)
 } else {
   none
 }
@@ -170,9 +170,9 @@ fn side_of(row: Entry, is_upper_half: Bool) -> Side {
 fn aimed_target() -> Target? {
   aimed = try @aim
   :placed(row) = (try plan.entry(aimed.row_id)) else return :unplaced
-  :at(if aimed.side == :below { moves.below(row, plan.week.slots) } else { moves.above(row) })
+  :at(if aimed.side == :below { moves.below(row, plan.week.parts) } else { moves.above(row) })
 }
 
-fn aimed_change() -> Change? { (try @held).moved_to(try aimed_target(), plan.week.slots) }
+fn aimed_change() -> Change? { (try @held).moved_to(try aimed_target(), plan.week.parts) }
 
 fn forecast_drop() -> Forecast? { forecast(plan.week, try aimed_change()) }

@@ -193,7 +193,7 @@ test "a row is dragged to Not yet placed, which isn't colored as a gain, and bac
 
 test "the masthead gives the calls that a drag adds, and isn't green even if nobody would wait" {
   var week = first_draft()
-  while best_move(week) is some(best) { week.apply(:move(best.row.slot_ids(), best.place)) }
+  while best_move(week) is some(best) { week.apply(:move(best.row.part_ids(), best.place)) }
   tab = open_planner()
   store_week(tab, week)
   expect tab.is_visible(css(".total.nobody"))

@@ -16,7 +16,7 @@ import ./rules/entries { Entry, Target, entries_of, landing, unplaced_id, unplac
 import ./rules/first_draft { first_draft, matches_first_draft }
 import ./rules/moves { Direction }
 import ./rules/outline { rows_of }
-import ./rules/timetable { Slot, Timed, split_step }
+import ./rules/timetable { Part, Timed, split_step }
 import ./rules/week { Week }
 import ./rules/words { clock, reason, span }
 
@@ -57,9 +57,9 @@ pub live is_save_unreadable =
   @saved.is_unreadable or (@saved.found is none and @inherited.is_unreadable)
 
 pub live is_first_draft = matches_first_draft(@week)
-live rows = rows_of(@week.bookings, @week.slots)
+live rows = rows_of(@week.bookings, @week.parts)
 pub live all_rows = entries_of(@rows, @week.unplaced())
-pub live waiting = total_waiting(@week.bookings, @week.slots)
+pub live waiting = total_waiting(@week.bookings, @week.parts)
 pub live selected = entry(@selected_id) else @all_rows[0]
 pub live can_undo = @history.can_undo()
 pub live can_redo = @history.can_redo()
@@ -83,7 +83,7 @@ pub fn begin_move() {
 }
 
 pub fn move(moved: Entry, target: Target) {
-  change = moved.moved_to(target, @week.slots) else return
+  change = moved.moved_to(target, @week.parts) else return
   make(change, "Moved {moved.full_title()} to", moved)
 }
 
@@ -116,7 +116,7 @@ pub fn split(row: Entry, minutes: Int, place: Place) {
 pub fn other_parts(row: Entry) -> List<Timed> {
   id = row.movement()?.id
   @rows
-    .filter(it => it.slot() is some(slot) and slot.movement.id == id and it.id != row.id())
+    .filter(it => it.part() is some(part) and part.movement.id == id and it.id != row.id())
     .map(it => it.times[0])
 }
 
@@ -130,7 +130,7 @@ pub fn begin_join() {
   menus.open_menu("join-menu")
 }
 
-pub fn join(row: Entry, into: Slot) {
+pub fn join(row: Entry, into: Part) {
   make(row.joined_to(into), "Joined {row.full_title()} on", row)
 }
 
@@ -140,7 +140,7 @@ fn make(change: Change, deed: Str, changed: Entry) {
   // Another tab may have removed the row, and given its ids to something else.
   catch_up()
   is_current = entry(changed.id()) is some(it)
-    and it.slot_ids() == changed.slot_ids()
+    and it.part_ids() == changed.part_ids()
     and it.movements() == changed.movements()
   if not is_current { return refuse(reason(:senseless, @soloist)) }
 
@@ -153,11 +153,11 @@ fn make(change: Change, deed: Str, changed: Entry) {
   }
 
   var destination = Text(unplaced_title)
-  if landing(change, before.slots, @week) is some(timed) {
+  if landing(change, before.parts, @week) is some(timed) {
     landed = @rows.first_where(it => it.level == changed.level() and it.times.has(timed))
-      else panic("every slot has its rows")
+      else panic("every part has its rows")
     @selected_id = landed.id
-    destination = "{timed.slot.session.title()} at {clock(timed.start)}"
+    destination = "{timed.part.session.title()} at {clock(timed.start)}"
   } else {
     @selected_id = unplaced_id(changed.level(), changed.movements()[0])
   }
@@ -225,14 +225,14 @@ pub fn revise(revision: Edit) {
 
 // The id of the last of these rows that an edit is about, since that's where minutes come and go.
 // If there's none, it's the selected one.
-fn row_edited(among: [Entry], revision: Edit, sent_back: [Slot]) -> Text {
+fn row_edited(among: [Entry], revision: Edit, sent_back: [Part]) -> Text {
   for row in reverse among {
     is_edited = match revision {
       :put_work(it) | :remove_work(it) =>
         row.level() == :work and row.movements()[0].work.id == it.id
       :put_movement(it) | :remove_movement(it) => row.movement()?.id == it.id
       :set_soloist(_) | :clear => sent_back.any(
-        part => row.slot_ids() == [part.id] or row.id() == unplaced_id(:movement, part.movement)
+        part => row.part_ids() == [part.id] or row.id() == unplaced_id(:movement, part.movement)
       )
     }
 

@@ -12,12 +12,12 @@ import ./week { Week }
 // times.
 fn places_in(session: Session, week: Week) -> List<Place> {
   claim every place: Place {
-    result.has(place) == (place.session == session and place.is_among(week.slots))
+    result.has(place) == (place.session == session and place.is_among(week.parts))
   }
 
   var places: List<Place> = [Place { session, before: none }]
-  for slot in reverse week.slots {
-    if slot.session == session { places.push(Place { session, before: slot.id }) }
+  for part in reverse week.parts {
+    if part.session == session { places.push(Place { session, before: part.id }) }
   }
 
   places
@@ -42,9 +42,9 @@ pub fn Transfer.to(self, place: Place) -> Change {
 
 // The best place in a session for a transfer. If all are refused, it's the one that comes closest.
 pub fn best_place(week: Week, session: Session, transfer: Transfer) -> Place {
-  claim result.session == session and result.is_among(week.slots)
+  claim result.session == session and result.is_among(week.parts)
   claim every place: Place {
-    if place.session == session and place.is_among(week.slots) {
+    if place.session == session and place.is_among(week.parts) {
       is_as_good(forecast(week, transfer.to(result)), forecast(week, transfer.to(place)))
     }
   }
@@ -66,14 +66,14 @@ pub data Advice { row: Row, place: Place }
 // The waiting that a move would add. One that's refused, goes nowhere or adds a call counts as
 // none.
 spec fn added_by(row: Row, place: Place, week: Week) -> Int {
-  change = move_to(row, place, week.slots) else return 0
+  change = move_to(row, place, week.parts) else return 0
   :allowed(_, it) = forecast(week, change) else return 0
   if it.calls_added == 0 { it.waiting } else { 0 }
 }
 
 spec fn Advice.keeps_sessions_off(self, week: Week) -> Bool {
-  after = Change.move(@row.slot_ids(), @place).applied_to(week.slots) else return false
-  every session: Session { stays_off(session, week.slots, after) }
+  after = Change.move(@row.part_ids(), @place).applied_to(week.parts) else return false
+  every session: Session { stays_off(session, week.parts, after) }
 }
 
 // Of the moves of a work or a movement that add no call, the one that saves the most waiting. It's
@@ -84,16 +84,16 @@ pub fn best_move(week: Week) -> Advice? {
 
   // The advice is a move that's allowed, adds no call, and saves some waiting.
   claim if result is some(advice) {
-    rows_of(week.bookings, week.slots).has(advice.row)
+    rows_of(week.bookings, week.parts).has(advice.row)
       and advice.row.level is :work | :movement
       and added_by(advice.row, advice.place, week) < 0
   }
 
   // No move of any row to any place saves more, unless it adds a call.
-  claim every row in rows_of(week.bookings, week.slots) {
+  claim every row in rows_of(week.bookings, week.parts) {
     least = if result is some(advice) { added_by(advice.row, advice.place, week) } else { 0 }
     every place: Place {
-      if row.level is :work | :movement and place.is_among(week.slots) {
+      if row.level is :work | :movement and place.is_among(week.parts) {
         least <= added_by(row, place, week)
       }
     }
@@ -101,14 +101,14 @@ pub fn best_move(week: Week) -> Advice? {
 
   places = Session.all.flat_map(session => places_in(session, week))
   prove every place: Place {
-    if place.is_among(week.slots) { places.has(place) }
+    if place.is_among(week.parts) { places.has(place) }
   } by {
     prove places_in(place.session, week).has(place)
   }
 
-  rows = rows_of(week.bookings, week.slots).filter(row => row.is_movable())
-  waiting = total_waiting(week.bookings, week.slots)
-  baseline = Baseline(week.bookings, week.slots)
+  rows = rows_of(week.bookings, week.parts).filter(row => row.is_movable())
+  waiting = total_waiting(week.bookings, week.parts)
+  baseline = Baseline(week.bookings, week.parts)
 
   // Of two moves that save as much, one that stays in its session wins, and then the shorter.
   var best: Advice? = none, best_rank = (0, false, 0)
@@ -129,15 +129,15 @@ pub fn best_move(week: Week) -> Advice? {
       invariant best_rank.0 <= so_far
       invariant every to in places[..at] { best_rank.0 <= added_by(row, to, week) }
 
-      change = move_to(row, place, week.slots) else continue
-      next = week.slots_after(change) catch _ { continue }
+      change = move_to(row, place, week.parts) else continue
+      next = week.parts_after(change) catch _ { continue }
       added = baseline.waiting_with(week.bookings, next) - waiting
       rank = (added, place.session != row.session, row.minutes())
       prove added_by(row, place, week)
-        == if calls_added(week.slots, next) == 0 { rank.0 } else { 0 }
+        == if calls_added(week.parts, next) == 0 { rank.0 } else { 0 }
 
       // A whole forecast of each move would be slow, so calls are only counted for one that leads.
-      if rank < best_rank and calls_added(week.slots, next) == 0 {
+      if rank < best_rank and calls_added(week.parts, next) == 0 {
         (best, best_rank) = (Advice { row, place }, rank)
       }
     }

@@ -16,7 +16,7 @@ data Neighbor { model: Model, rank: (Int, Bool, Int) }
 fn neighbors_of(model: Model) -> List<Neighbor> {
   var found = List<Neighbor>()
   for span in model.movable() {
-    length = model.order(span.session)[span.from..span.until].sum(slot => Int(slot.minutes))
+    length = model.order(span.session)[span.from..span.until].sum(part => Int(part.minutes))
     for session in Session.all {
       for at in 0..=model.order(session).size {
         next = model.moved(span, session, at)
@@ -41,7 +41,7 @@ fn compare_best_move(week: Week) {
   expect (found is none) == better.is_empty()
 
   advice = found else return
-  outcome = after(week, :move(advice.row.slot_ids(), advice.place))
+  outcome = after(week, :move(advice.row.part_ids(), advice.place))
   best_rank = better.map(it => it.rank).min()
   expect better.any(it => it.rank == best_rank and it.model == outcome)
 }
@@ -57,7 +57,7 @@ test "each best move from the first draft matches a plain search, until there's 
   loop {
     compare_best_move(week)
     advice = best_move(week) else break
-    week.apply(:move(advice.row.slot_ids(), advice.place))
+    week.apply(:move(advice.row.part_ids(), advice.place))
   }
 
   expect Model(week).waiting() == 0
@@ -82,25 +82,25 @@ fn compare_best_place(week: Week, session: Session, options: [Model], transfer: 
 test "a row's best place is a plain search's" (gestures: [Gesture; 16], pick: u8) {
   week = played(gestures)
   model = Model(week)
-  row = picked(rows_of(week.bookings, week.slots).filter(it => it.is_movable()), pick) else return
+  row = picked(rows_of(week.bookings, week.parts).filter(it => it.is_movable()), pick) else return
   span = picked(model.movable(), pick) else panic("the model has no such row")
   for session in Session.all.filter(it => it != row.session) {
     options = List.filled_by(model.order(session).size + 1, at => model.moved(span, session, at))
-    compare_best_place(week, session, options, :move(row.slot_ids()))
+    compare_best_place(week, session, options, :move(row.part_ids()))
   }
 }
 
 test "a split's best place is a plain search's" (gestures: [Gesture; 16], pick: u8, share: u8) {
   week = played(gestures)
   model = Model(week)
-  slot = picked(model.slots().filter(it => it.minutes > 1), pick) else return
-  minutes = 1 + share % (slot.minutes - 1)
+  part = picked(model.parts().filter(it => it.minutes > 1), pick) else return
+  minutes = 1 + share % (part.minutes - 1)
   for session in Session.all {
     options = List.filled_by(model.order(session).size + 1, at => {
-      model.split(slot, minutes, session, at) else panic("the split leaves nothing")
+      model.split(part, minutes, session, at) else panic("the split leaves nothing")
     })
 
-    compare_best_place(week, session, options, :split(slot.id, minutes))
+    compare_best_place(week, session, options, :split(part.id, minutes))
   }
 }
 

@@ -5,7 +5,7 @@ import ./calendar { Session }
 import ./calls { Attendance, call_for, is_called }
 import ./program { Soloist }
 import ./roster { Player }
-import ./timetable { Slot, Timed, times_in }
+import ./timetable { Part, Timed, times_in }
 import ./words { span }
 
 pub const off = "Off"
@@ -27,40 +27,40 @@ spec fn Line.describes(self, player: Player, soloist: Soloist, timetables: [List
     }
 }
 
-pub fn lines_of(soloist: Soloist, bookings: Bookings, slots: [Slot]) -> List<Line> {
+pub fn lines_of(soloist: Soloist, bookings: Bookings, parts: [Part]) -> List<Line> {
   // There's a line for each person, in score order.
   claim result.size == Player.all.size
   claim every player: Player {
     result[Int(player)].describes(
       player,
       soloist,
-      Session.all.map(session => times_in(session, bookings, slots)),
+      Session.all.map(session => times_in(session, bookings, parts)),
     )
   }
 
   claim every player: Player {
     every session: Session {
-      (result[Int(player)].calls[Int(session)] == off) == is_off(player, session, slots)
+      (result[Int(player)].calls[Int(session)] == off) == is_off(player, session, parts)
     }
   }
 
   claim never panics
 
-  timetables = Session.all.map(session => times_in(session, bookings, slots))
+  timetables = Session.all.map(session => times_in(session, bookings, parts))
   prove every player: Player { Player.all[Int(player)] == player }
   prove every session: Session { Session.all[Int(session)] == session }
   lines = Player.all.map(player => line_for(player, soloist, timetables))
   prove every player: Player {
     every session: Session {
-      (lines[Int(player)].calls[Int(session)] == off) == is_off(player, session, slots)
+      (lines[Int(player)].calls[Int(session)] == off) == is_off(player, session, parts)
     }
   } by {
-    spec times = times_in(session, bookings, slots)
+    spec times = times_in(session, bookings, parts)
     prove timetables[Int(session)] == times
     prove lines[Int(player)].describes(player, soloist, timetables)
     prove (lines[Int(player)].calls[Int(session)] == off) == (call_for(player, times) is none)
-    prove is_called(player, session, slots) == (call_for(player, times) is not none)
-    off_means_not_called(slots)
+    prove is_called(player, session, parts) == (call_for(player, times) is not none)
+    off_means_not_called(parts)
   }
 
   lines
@@ -94,17 +94,17 @@ fn cell_for(player: Player, times: [Timed]) -> Text {
 
 // The call sheet says "Off" for this person and session, and `lines_of` claims that it does so
 // whatever the hours. Any list that code can hold is short enough.
-pub spec fn is_off(player: Player, session: Session, slots: [Slot]) -> Bool {
+pub spec fn is_off(player: Player, session: Session, parts: [Part]) -> Bool {
   opaque
-  slots.size <= Size.max_items() and not is_called(player, session, slots)
+  parts.size <= Size.max_items() and not is_called(player, session, parts)
 }
 
-pub proof fn off_means_not_called(slots: [Slot]) {
-  require slots.size <= Size.max_items()
+pub proof fn off_means_not_called(parts: [Part]) {
+  require parts.size <= Size.max_items()
 
   claim every player: Player {
     every session: Session {
-      is_off(player, session, slots) == not is_called(player, session, slots)
+      is_off(player, session, parts) == not is_called(player, session, parts)
     }
   }
 }

@@ -10,13 +10,13 @@ test "every line of the call sheet matches the model" (gestures: [Gesture; 16]) 
       id: player.name,
       name: player.full_name(week.program.soloist),
       chair: player.chair(week.program.soloist),
-      playing: stays.sum(stay => stay.spent(:playing, week.slots)),
-      waiting: stays.sum(stay => stay.spent(:waiting, week.slots)),
+      playing: stays.sum(stay => stay.spent(:playing, week.parts)),
+      waiting: stays.sum(stay => stay.spent(:waiting, week.parts)),
       calls: stays.map(stay => stay.call.map(call => span(call.from, call.until)) else "Off"),
     }
   })
 
-  expect lines_of(week.program.soloist, week.bookings, week.slots) == expected
+  expect lines_of(week.program.soloist, week.bookings, week.parts) == expected
 }
 
 test "no two lines share an id, even if the soloist has another player's name" {

@@ -2,7 +2,7 @@
 import ./bookings { Bookings, Time }
 import ./calendar { Session }
 import ./roster { Player }
-import ./timetable { Slot, Timed, longest_stretch, times_in }
+import ./timetable { Part, Timed, longest_stretch, times_in }
 
 // A player is called for `from`, and released at `until`.
 pub data Call { from: Int, until: Int }
@@ -16,24 +16,24 @@ fn Call.covers(self, timed: Timed) -> Bool { @from <= timed.start and timed.end 
 
 pub fn call_for(player: Player, times: [Timed]) -> Call? {
   // A player is called if they play anything, and only then.
-  claim (result is none) == every it in times { not it.slot.movement.needs(player) }
+  claim (result is none) == every it in times { not it.part.movement.needs(player) }
 
   // The call covers everything that they play.
   claim if result is some(call) {
     every it in times {
-      if it.slot.movement.needs(player) { call.from <= it.start and it.end <= call.until }
+      if it.part.movement.needs(player) { call.from <= it.start and it.end <= call.until }
     }
   }
 
   // It begins with something that they play, and ends with something that they play.
   claim if result is some(call) {
-    (any it in times { it.slot.movement.needs(player) and it.start == call.from })
-      and (any it in times { it.slot.movement.needs(player) and it.end == call.until })
+    (any it in times { it.part.movement.needs(player) and it.start == call.from })
+      and (any it in times { it.part.movement.needs(player) and it.end == call.until })
   }
 
   var call: Call? = none
   for timed in times {
-    if not timed.slot.movement.needs(player) { continue }
+    if not timed.part.movement.needs(player) { continue }
     so_far = call else Call { from: timed.start, until: timed.end }
     call = Call { from: min(so_far.from, timed.start), until: max(so_far.until, timed.end) }
   }
@@ -41,12 +41,12 @@ pub fn call_for(player: Player, times: [Timed]) -> Call? {
   call
 }
 
-pub fn is_called(player: Player, session: Session, slots: [Slot]) -> Bool {
+pub fn is_called(player: Player, session: Session, parts: [Part]) -> Bool {
   claim every bookings: Bookings {
-    result == (call_for(player, times_in(session, bookings, slots)) is not none)
+    result == (call_for(player, times_in(session, bookings, parts)) is not none)
   }
 
-  slots.any(slot => slot.session == session and slot.movement.needs(player))
+  parts.any(part => part.session == session and part.movement.needs(player))
 }
 
 // One player's time at one session.
@@ -67,23 +67,23 @@ pub fn everyone_at(times: [Timed]) -> List<Attendance> {
 }
 
 pub fn Attendance.during(self, timed: Timed) -> Activity {
-  claim (result == :playing) == timed.slot.movement.needs(@player)
+  claim (result == :playing) == timed.part.movement.needs(@player)
 
-  if timed.slot.movement.needs(@player) { return :playing }
+  if timed.part.movement.needs(@player) { return :playing }
   if @call is some(call) and call.covers(timed) { :waiting } else { :absent }
 }
 
 // `rows` is some or all of the session's timetable.
 pub fn Attendance.tally(self, rows: [Timed]) -> Tally {
-  claim result.playing == rows.sum(it => if @during(it) == :playing { it.slot.minutes } else { 0 })
-  claim result.waiting == rows.sum(it => if @during(it) == :waiting { it.slot.minutes } else { 0 })
+  claim result.playing == rows.sum(it => if @during(it) == :playing { it.part.minutes } else { 0 })
+  claim result.waiting == rows.sum(it => if @during(it) == :waiting { it.part.minutes } else { 0 })
   claim 0 <= result.waiting <= longest_stretch * rows.size
 
   var playing = 0, waiting = 0
   for timed in rows {
     match @during(timed) {
-      :playing => playing += timed.slot.minutes
-      :waiting => waiting += timed.slot.minutes
+      :playing => playing += timed.part.minutes
+      :waiting => waiting += timed.part.minutes
       :absent => {}
     }
   }
@@ -91,26 +91,26 @@ pub fn Attendance.tally(self, rows: [Timed]) -> Tally {
   Tally { playing, waiting }
 }
 
-// Whatever the week's slots, a player's call to a slot's session covers all of its minutes.
-pub proof fn no_entry_is_missed(player: Player, bookings: Bookings, slots: [Slot], slot: Slot) {
-  require slots.has(slot) and slot.movement.needs(player)
+// Whatever the week's parts, a player's call to a part's session covers all of its minutes.
+pub proof fn no_entry_is_missed(player: Player, bookings: Bookings, parts: [Part], part: Part) {
+  require parts.has(part) and part.movement.needs(player)
 
-  spec times = times_in(slot.session, bookings, slots)
+  spec times = times_in(part.session, bookings, parts)
   claim call_for(player, times) is some(call) and any it in times {
-    it.slot == slot and call.from <= it.start and it.start + slot.minutes <= call.until
+    it.part == part and call.from <= it.start and it.start + part.minutes <= call.until
   }
 }
 
 // Someone waits just when they sit a row out between two that they play in. So nobody is kept
 // before their first entry or after their last.
-pub proof fn waits_only_between_entries(player: Player, opening: Time, slots: [Slot], row: Size) {
-  require row < slots.size
+pub proof fn waits_only_between_entries(player: Player, opening: Time, parts: [Part], row: Size) {
+  require row < parts.size
 
-  spec times = timetable.timetable(opening, slots)
-  spec has_played = any i in 0..row { slots[i].movement.needs(player) }
-  spec will_play = any i in row + 1..slots.size { slots[i].movement.needs(player) }
+  spec times = timetable.timetable(opening, parts)
+  spec has_played = any i in 0..row { parts[i].movement.needs(player) }
+  spec will_play = any i in row + 1..parts.size { parts[i].movement.needs(player) }
   claim (Attendance(player, times).during(times[row]) == :waiting)
-    == (has_played and will_play and not slots[row].movement.needs(player))
+    == (has_played and will_play and not parts[row].movement.needs(player))
 }
 
 // The minutes that people wait in one session, added up over everyone.
@@ -136,10 +136,10 @@ proof fn waiting_is_bounded(times: List<Timed>) {
   )
 }
 
-pub fn total_waiting(bookings: Bookings, slots: [Slot]) -> Int {
+pub fn total_waiting(bookings: Bookings, parts: [Part]) -> Int {
   // Each person's waiting in each session is counted exactly once.
   claim result == Session.all.sum(session => {
-    times = times_in(session, bookings, slots)
+    times = times_in(session, bookings, parts)
     Player.all.sum(player => Attendance(player, times).tally(times).waiting)
   })
 
@@ -148,13 +148,13 @@ pub fn total_waiting(bookings: Bookings, slots: [Slot]) -> Int {
 
   prove every session in Session.all {
     0
-      <= waiting_in(times_in(session, bookings, slots))
-      <= Player.all.size * longest_stretch * slots.size
+      <= waiting_in(times_in(session, bookings, parts))
+      <= Player.all.size * longest_stretch * parts.size
   } by {
-    waiting_is_bounded(times_in(session, bookings, slots))
+    waiting_is_bounded(times_in(session, bookings, parts))
   }
 
-  Session.all.sum(session => waiting_in(times_in(session, bookings, slots)))
+  Session.all.sum(session => waiting_in(times_in(session, bookings, parts)))
 }
 
 // A week's timetables and the waiting in each, which a week that's much like it can reuse.
@@ -162,15 +162,15 @@ pub type Baseline { timetables: List<List<Timed>>, waits: List<Int> }
   claim @timetables.size == Session.all.size
     and @waits == @timetables.map(times => waiting_in(times))
 
-pub fn Baseline.new(bookings: Bookings, slots: [Slot]) -> Baseline {
-  timetables = Session.all.map(session => times_in(session, bookings, slots))
+pub fn Baseline.new(bookings: Bookings, parts: [Part]) -> Baseline {
+  timetables = Session.all.map(session => times_in(session, bookings, parts))
   Baseline { waits: timetables.map(times => waiting_in(times)), timetables }
 }
 
-pub fn Baseline.waiting_with(self, bookings: Bookings, slots: [Slot]) -> Int {
-  claim result == total_waiting(bookings, slots)
+pub fn Baseline.waiting_with(self, bookings: Bookings, parts: [Part]) -> Int {
+  claim result == total_waiting(bookings, parts)
 
-  Session.all.sum(session => @waiting_during(session, times_in(session, bookings, slots)))
+  Session.all.sum(session => @waiting_during(session, times_in(session, bookings, parts)))
 }
 
 fn Baseline.waiting_during(self, session: Session, times: [Timed]) -> Int {

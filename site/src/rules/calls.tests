@@ -1,8 +1,8 @@
 import ./sample { Sample }
-import ./timetable { Minutes }
+import ./timetable { PartMinutes }
 
-fn evening(order: [(Sample, Minutes)]) -> List<Timed> {
-  timetable.timetable(0, order.map(((it, minutes)) => it.slot(0, minutes, :monday_evening)))
+fn evening(order: [(Sample, PartMinutes)]) -> List<Timed> {
+  timetable.timetable(0, order.map(((it, minutes)) => it.part(0, minutes, :monday_evening)))
 }
 
 test "the trombones are called for the finale alone" {

@@ -39,7 +39,7 @@ pub fn play_and_compare(gesture: Gesture, edit week: Week) {
 // What the person asked for, whether or not it's allowed. It's none if it makes no sense, and fails
 // if a part would be too long.
 fn asked(gesture: Gesture, model: Model) -> Model? {
-  slots = model.slots()
+  parts = model.parts()
   match gesture {
     :drop(pick, target, is_below) => {
       span = picked(model.movable(), pick) else return model
@@ -52,14 +52,14 @@ fn asked(gesture: Gesture, model: Model) -> Model? {
       stepped(model, span, direction)
     }
     :split(pick, minutes, session, position) => {
-      slot = picked(slots, pick) else return model
-      model.split(slot, minutes % 45, session, position % (model.order(session).size + 1))
+      part = picked(parts, pick) else return model
+      model.split(part, minutes % 45, session, position % (model.order(session).size + 1))
     }
     :join(pick, into) => {
-      slot = picked(slots, pick) else return model
-      others = slots.filter(other => other.movement == slot.movement and other != slot)
-      part = picked(others, into) else return model
-      model.joined(slot, part)
+      part = picked(parts, pick) else return model
+      others = parts.filter(it => it.movement == part.movement and it != part)
+      other = picked(others, into) else return model
+      model.joined(part, other)
     }
     :send_back(pick) => {
       span = picked(model.movable(), pick) else return model
@@ -71,7 +71,7 @@ fn asked(gesture: Gesture, model: Model) -> Model? {
     }
     :top_up(pick, into) => {
       share = picked(model.unplaced(), pick) else return model
-      part = picked(slots.filter(it => it.movement.id == share.movement.id), into) else return model
+      part = picked(parts.filter(it => it.movement.id == share.movement.id), into) else return model
       model.topped_up(share.minutes, part)
     }
     :revise(_) | :rebook(_, _, _) => model

@@ -1,7 +1,7 @@
 // The edits that can be made to a program.
 import ./calendar { Session }
 import ./program { Movement, Program, Soloist, Work }
-import ./timetable { Slot }
+import ./timetable { Part }
 
 // A work or a movement is added if its id is new.
 pub type Edit =
@@ -40,7 +40,7 @@ pub fn Edit.deed(self, before: Program) -> Text {
 }
 
 // Why an edit sent these parts back. It's none if there are none.
-pub fn why_sent_back(parts: [Slot], soloist: Soloist) -> Text? {
+pub fn why_sent_back(parts: [Part], soloist: Soloist) -> Text? {
   first = try parts.first()
   count = Set.of(parts.map(part => part.movement.id)).size
   what: Text = if count == 1 { first.movement.full_title() } else { "{count} movements" }

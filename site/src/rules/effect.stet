@@ -3,7 +3,7 @@ import ./calendar { Session }
 import ./call_sheet { is_off }
 import ./calls { is_called, total_waiting }
 import ./roster { Player }
-import ./timetable { Slot }
+import ./timetable { Part }
 import ./week { Week }
 import ./words { duration }
 
@@ -12,39 +12,39 @@ import ./words { duration }
 pub data Effect { waiting: Int, calls_added: Int, calls_dropped: Int, rehearsed: Int = 0 }
 
 // How many people have this session off on the first week's call sheet, and not on the second's.
-spec fn no_longer_off(session: Session, first: [Slot], second: [Slot]) -> Int {
+spec fn no_longer_off(session: Session, first: [Part], second: [Part]) -> Int {
   Player.all.count(player => is_off(player, session, first) and not is_off(player, session, second))
 }
 
 pub fn Effect.between(before: Week, after: Week) -> Effect {
-  claim total_waiting(before.bookings, before.slots) + result.waiting
-    == total_waiting(after.bookings, after.slots)
+  claim total_waiting(before.bookings, before.parts) + result.waiting
+    == total_waiting(after.bookings, after.parts)
 
   // The calls are exactly those by which the call sheet changes from Off, and to Off.
   claim result.calls_added
-    == Session.all.sum(session => no_longer_off(session, before.slots, after.slots))
+    == Session.all.sum(session => no_longer_off(session, before.parts, after.parts))
   claim result.calls_dropped
-    == Session.all.sum(session => no_longer_off(session, after.slots, before.slots))
+    == Session.all.sum(session => no_longer_off(session, after.parts, before.parts))
   claim never panics
 
   Effect {
-    waiting: total_waiting(after.bookings, after.slots)
-      - total_waiting(before.bookings, before.slots),
-    calls_added: calls_added(before.slots, after.slots),
-    calls_dropped: calls_added(after.slots, before.slots),
-    rehearsed: after.slots.sum(slot => Int(slot.minutes))
-      - before.slots.sum(slot => Int(slot.minutes)),
+    waiting: total_waiting(after.bookings, after.parts)
+      - total_waiting(before.bookings, before.parts),
+    calls_added: calls_added(before.parts, after.parts),
+    calls_dropped: calls_added(after.parts, before.parts),
+    rehearsed: after.parts.sum(part => Int(part.minutes))
+      - before.parts.sum(part => Int(part.minutes)),
   }
 }
 
 // Whoever has this session off on the first week's call sheet has it off on the second's.
-pub spec fn stays_off(session: Session, first: [Slot], second: [Slot]) -> Bool {
+pub spec fn stays_off(session: Session, first: [Part], second: [Part]) -> Bool {
   every player: Player {
     if is_off(player, session, first) { is_off(player, session, second) }
   }
 }
 
-pub fn calls_added(before: [Slot], after: [Slot]) -> Int {
+pub fn calls_added(before: [Part], after: [Part]) -> Int {
   claim result == Session.all.sum(session => no_longer_off(session, before, after))
   claim if result == 0 {
     every session: Session { stays_off(session, before, after) }
@@ -54,7 +54,7 @@ pub fn calls_added(before: [Slot], after: [Slot]) -> Int {
   Session.all.sum(session => newly_called(session, before, after))
 }
 
-proof fn zero_means_all_stay_off(first: [Slot], second: [Slot]) {
+proof fn zero_means_all_stay_off(first: [Part], second: [Part]) {
   spec total = Session.all.sum(session => no_longer_off(session, first, second))
   claim if total == 0 {
     every session: Session { stays_off(session, first, second) }
@@ -73,7 +73,7 @@ proof fn zero_means_all_stay_off(first: [Slot], second: [Slot]) {
   }
 }
 
-fn newly_called(session: Session, before: [Slot], after: [Slot]) -> Int {
+fn newly_called(session: Session, before: [Part], after: [Part]) -> Int {
   claim result == no_longer_off(session, before, after)
 
   proof count_same(

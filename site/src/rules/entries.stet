@@ -1,12 +1,12 @@
 // The whole outline: the sessions' rows, and at their foot those of the minutes not yet placed.
 import ./advice { Transfer }
 import ./calendar { Session }
-import ./changes { Change, Place, Share, ShareMinutes, next_id }
+import ./changes { Change, Place, Share, UnplacedMinutes, next_id }
 import ./moves { move_to }
 import ./outline { Lamp, Level, Row }
 import ./program { Movement }
 import ./roster { Player }
-import ./timetable { Slot, Timed, longest_stretch, times_in }
+import ./timetable { Part, Timed, longest_stretch, times_in }
 import ./week { Week }
 
 pub const unplaced_title = "Not yet placed"
@@ -91,7 +91,7 @@ pub fn Entry.minutes(self) -> Int {
 
 pub fn Entry.movements(self) -> List<Movement> {
   match self {
-    :placed(row) => row.times.map(timed => timed.slot.movement.value)
+    :placed(row) => row.times.map(timed => timed.part.movement.value)
     :unplaced(row) => row.shares.map(share => share.movement)
   }
 }
@@ -107,7 +107,7 @@ pub fn Entry.lamps(self) -> List<Lamp> {
 // All of a work or a movement, on its way to a session.
 pub fn Entry.whole(self) -> Transfer {
   match self {
-    :placed(row) => :move(row.slot_ids())
+    :placed(row) => :move(row.part_ids())
     :unplaced(row) => :place(row.shares)
   }
 }
@@ -125,8 +125,8 @@ pub fn Entry.session(self) -> Session? {
   if self is :placed(row) { row.session } else { none }
 }
 
-pub fn Entry.slot_ids(self) -> List<Int> {
-  if self is :placed(row) { row.slot_ids() } else { [] }
+pub fn Entry.part_ids(self) -> List<Int> {
+  if self is :placed(row) { row.part_ids() } else { [] }
 }
 
 // The movement that a movement's row stands for. Other rows have none.
@@ -141,34 +141,34 @@ pub fn Entry.full_title(self) -> Text {
 }
 
 // Returns none if it's there already.
-pub fn Entry.moved_to(self, target: Target, slots: [Slot]) -> Change? {
+pub fn Entry.moved_to(self, target: Target, parts: [Part]) -> Change? {
   match (self, target) {
-    (:placed(row), :at(place)) => move_to(row, place, slots)
-    (:placed(row), :unplaced) => :send_back(row.slot_ids())
+    (:placed(row), :at(place)) => move_to(row, place, parts)
+    (:placed(row), :unplaced) => :send_back(row.part_ids())
     (:unplaced(row), :at(place)) => :place(row.shares, place)
     (:unplaced(_), :unplaced) => none
   }
 }
 
 // Some of a movement's row, on its way to a session.
-pub fn Entry.portion(self, minutes: ShareMinutes) -> Transfer {
+pub fn Entry.portion(self, minutes: UnplacedMinutes) -> Transfer {
   match self {
-    :placed(row) => :split(row.times[0].slot.id, minutes)
+    :placed(row) => :split(row.times[0].part.id, minutes)
     :unplaced(row) => :place([Share { ..row.shares[0], minutes }])
   }
 }
 
 // Gives all of a movement's row to another of its parts.
-pub fn Entry.joined_to(self, into: Slot) -> Change {
+pub fn Entry.joined_to(self, into: Part) -> Change {
   match self {
-    :placed(row) => :join(row.times[0].slot.id, into.id)
+    :placed(row) => :join(row.times[0].part.id, into.id)
     :unplaced(row) => :top_up(row.shares[0], into.id)
   }
 }
 
-// The slot that a change moves, makes or adds to, or the first of several, as it is afterwards. One
-// that sends slots back has none.
-pub fn landing(change: Change, before: [Slot], after: Week) -> Timed? {
+// The part that a change moves, makes or adds to, or the first of several, as it is afterwards. One
+// that sends parts back has none.
+pub fn landing(change: Change, before: [Part], after: Week) -> Timed? {
   id = match change {
     :move(ids, _) => try ids.first()
     :split(_, _, _) | :place(_, _) => next_id(before)
@@ -176,6 +176,6 @@ pub fn landing(change: Change, before: [Slot], after: Week) -> Timed? {
     :send_back(_) => return none
   }
 
-  slot = try after.slots.first_where(it => it.id == id)
-  times_in(slot.session, after.bookings, after.slots).first_where(it => it.slot.id == id)
+  part = try after.parts.first_where(it => it.id == id)
+  times_in(part.session, after.bookings, after.parts).first_where(it => it.part.id == id)
 }

@@ -2,10 +2,10 @@
 import ./bookings { usual_bookings }
 import ./calendar { Session }
 import ./sample { Sample, sample_program }
-import ./timetable { Minutes, Slot }
+import ./timetable { Part, PartMinutes }
 import ./week { Week }
 
-table running_order(session: Session) -> List<(Sample, Minutes)> {
+table running_order(session: Session) -> List<(Sample, PartMinutes)> {
   :monday_evening     => [(:brahms_4, 30), (:brahms_2, 30), (:brahms_3, 25), (:brahms_4, 25)]
   :tuesday_afternoon  => [(:ravel_1, 15), (:strauss, 25), (:ravel_3, 45), (:ravel_2, 25)]
   :tuesday_evening    => [(:beethoven_1, 40), (:beethoven_2, 30), (:brahms_1, 30)]
@@ -17,23 +17,23 @@ table running_order(session: Session) -> List<(Sample, Minutes)> {
 pub fn first_draft() -> Week { sample_week(running_order) }
 
 // The sample program in the usual hours, with this running order for each session.
-pub fn sample_week(order_of: fn(Session) -> List<(Sample, Minutes)>) -> Week {
-  var slots = List<Slot>()
+pub fn sample_week(order_of: fn(Session) -> List<(Sample, PartMinutes)>) -> Week {
+  var parts = List<Part>()
   for session in Session.all {
-    for (it, minutes) in order_of(session) { slots.push(it.slot(slots.size + 1, minutes, session)) }
+    for (it, minutes) in order_of(session) { parts.push(it.part(parts.size + 1, minutes, session)) }
   }
 
-  Week.from_slots(sample_program(), usual_bookings(), slots)
+  Week.from_parts(sample_program(), usual_bookings(), parts)
     else panic("the running order breaks a rule")
 }
 
-// Changes that cancel out may leave the slots with other ids, or stored in another order.
+// Changes that cancel out may leave the parts with other ids, or stored in another order.
 pub fn matches_first_draft(week: Week) -> Bool {
   has_sample =
     week.program == sample_program() and week.program.in_order() == sample_program().in_order()
   has_sample and week.bookings == usual_bookings() and Session.all.all(session => {
-    order = week.slots.filter(slot => slot.session == session)
-    order.map(slot => (slot.movement.id, slot.minutes))
+    order = week.parts.filter(part => part.session == session)
+    order.map(part => (part.movement.id, part.minutes))
       == running_order(session).map(((it, minutes)) => (it.id(), minutes))
   })
 }

@@ -8,13 +8,13 @@ import ./words { reason }
 pub type Forecast = allowed(week: Week, effect: Effect) | refused(Refusal)
 
 pub fn forecast(week: Week, change: Change) -> Forecast {
-  spec proposed = change.applied_to(week.slots)
+  spec proposed = change.applied_to(week.parts)
 
   // A preview shows what the change would really do, or a true reason that it would be refused.
   claim (result is :allowed(_, _))
-    == (proposed is some(slots) and can_be_held(week.program, week.bookings, slots))
+    == (proposed is some(parts) and can_be_held(week.program, week.bookings, parts))
   claim if result is :allowed(after, effect) {
-    proposed == after.slots
+    proposed == after.parts
       and after.bookings == week.bookings
       and effect == Effect.between(week, after)
   }

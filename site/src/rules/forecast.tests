@@ -20,7 +20,7 @@ test "no saving makes a change that adds a call look like a gain, or like nothin
 }
 
 test "sending a part back never looks like a gain, or like nothing" {
-  for slot in first_draft().slots {
-    expect forecast(first_draft(), :send_back([slot.id])).verdict() == :worse
+  for part in first_draft().parts {
+    expect forecast(first_draft(), :send_back([part.id])).verdict() == :worse
   }
 }

@@ -1,4 +1,4 @@
-// Finds an id for a new slot, work or movement.
+// Finds an id for a new part, work or movement.
 
 pub fn lowest_free(taken: [Int]) -> Int {
   claim not taken.has(result)

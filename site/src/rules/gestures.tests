@@ -8,15 +8,15 @@ import ./moves { Direction, above, below, move_to, step }
 import ./outline { rows_of }
 import ./program { Movement, Program, Soloist, Work }
 import ./roster { Instrument }
-import ./timetable { Slot }
+import ./timetable { Part }
 import ./week { Week }
 
-// Each number picks one of the rows, slots or places that the week has by then.
+// Each number picks one of the rows, parts or places that the week has by then.
 pub type Gesture =
   | drop(row: u8, target: u8, is_below: Bool)
   | press(row: u8, direction: Direction)
-  | split(slot: u8, minutes: u8, session: Session, position: u8)
-  | join(slot: u8, into: u8)
+  | split(part: u8, minutes: u8, session: Session, position: u8)
+  | join(part: u8, into: u8)
   | send_back(row: u8)
   | place(share: u8, portion: Portion, session: Session, position: u8)
   | top_up(share: u8, into: u8)
@@ -91,40 +91,40 @@ pub fn picked<T: Copy>(choices: [T], pick: u8) -> T? {
 }
 
 pub fn change_for(gesture: Gesture, week: Week) -> Change? {
-  rows = rows_of(week.bookings, week.slots)
+  rows = rows_of(week.bookings, week.parts)
   movable = rows.filter(row => row.is_movable())
-  slots = rows.filter_map(row => row.slot())
+  parts = rows.filter_map(row => row.part())
   match gesture {
     :drop(pick, target, is_below) => {
       over = try picked(rows, target)
-      place = if is_below and over.is_movable() { below(over, week.slots) } else { above(over) }
-      move_to(try picked(movable, pick), place, week.slots)
+      place = if is_below and over.is_movable() { below(over, week.parts) } else { above(over) }
+      move_to(try picked(movable, pick), place, week.parts)
     }
     :press(pick, direction) => {
       row = try picked(movable, pick)
-      move_to(row, try step(row, direction, rows), week.slots)
+      move_to(row, try step(row, direction, rows), week.parts)
     }
     :split(pick, minutes, session, position) =>
-      :split((try picked(slots, pick)).id, minutes % 45, gap_in(session, position, slots))
+      :split((try picked(parts, pick)).id, minutes % 45, gap_in(session, position, parts))
     :join(pick, into) => {
-      slot = try picked(slots, pick)
-      others = slots.filter(other => other.movement == slot.movement and other != slot)
-      :join(slot.id, (try picked(others, into)).id)
+      part = try picked(parts, pick)
+      others = parts.filter(other => other.movement == part.movement and other != part)
+      :join(part.id, (try picked(others, into)).id)
     }
-    :send_back(pick) => :send_back((try picked(movable, pick)).slot_ids())
+    :send_back(pick) => :send_back((try picked(movable, pick)).part_ids())
     :place(pick, portion, session, position) =>
-      :place(try portion.of(week.unplaced(), pick), gap_in(session, position, slots))
+      :place(try portion.of(week.unplaced(), pick), gap_in(session, position, parts))
     :top_up(pick, into) => {
       share = try picked(week.unplaced(), pick)
-      parts = slots.filter(slot => slot.movement.id == share.movement.id)
-      :top_up(share, (try picked(parts, into)).id)
+      own = parts.filter(part => part.movement.id == share.movement.id)
+      :top_up(share, (try picked(own, into)).id)
     }
     :revise(_) | :rebook(_, _, _) => none
   }
 }
 
-fn gap_in(session: Session, position: u8, slots: [Slot]) -> Place {
-  ids = slots.filter(slot => slot.session == session).map(slot => slot.id)
+fn gap_in(session: Session, position: u8, parts: [Part]) -> Place {
+  ids = parts.filter(part => part.session == session).map(part => part.id)
   Place { session, before: ids.get(position % (ids.size + 1)) }
 }
 

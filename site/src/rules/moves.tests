@@ -28,14 +28,14 @@ test "every step and every drop in the first draft does what the model does" {
 
 test "a step later and a step earlier bring a movement back" {
   week = first_draft()
-  for slot in week.slots[..18] {
-    var slots = copy week.slots
+  for part in week.parts[..18] {
+    var parts = copy week.parts
     for direction in [Direction.later, Direction.earlier] {
-      rows = rows_of(week.bookings, slots)
-      row = rows.first_where(it => it.slot()?.id == slot.id) else panic("the row has gone")
+      rows = rows_of(week.bookings, parts)
+      row = rows.first_where(it => it.part()?.id == part.id) else panic("the row has gone")
       place = step(row, direction, rows) else panic("there's no step")
-      slots = Change.move([slot.id], place).applied_to(slots) else panic("the move was refused")
-      expect (rows_of(week.bookings, slots) == rows_of(week.bookings, week.slots))
+      parts = Change.move([part.id], place).applied_to(parts) else panic("the move was refused")
+      expect (rows_of(week.bookings, parts) == rows_of(week.bookings, week.parts))
         == (direction == :earlier)
     }
   }

@@ -3,7 +3,7 @@ import ./bookings { Bookings }
 import ./calendar { Day, Session }
 import ./calls { Attendance, everyone_at }
 import ./roster { Player }
-import ./timetable { Slot, Timed, times_in }
+import ./timetable { Part, Timed, times_in }
 
 part proofs/outline
 
@@ -35,15 +35,15 @@ pub data Row {
   lamps: List<Lamp>,
 }
 
-pub fn Row.slot_ids(self) -> List<Int> { @times.map(timed => timed.slot.id) }
-pub fn Row.minutes(self) -> Int { @times.sum(timed => Int(timed.slot.minutes)) }
+pub fn Row.part_ids(self) -> List<Int> { @times.map(timed => timed.part.id) }
+pub fn Row.minutes(self) -> Int { @times.sum(timed => Int(timed.part.minutes)) }
 pub fn Row.waiting(self) -> Int { @lamps.sum(lamp => lamp.waiting) }
 pub fn Row.playing_count(self) -> Int { @lamps.count(lamp => lamp.playing > 0) }
 pub fn Row.waiting_count(self) -> Int { @lamps.count(lamp => lamp.waiting > 0) }
 
-// The slot that a movement's row stands for. Other rows have none.
-pub fn Row.slot(self) -> Slot? {
-  if @level == :movement { @times[0].slot } else { none }
+// The part that a movement's row stands for. Other rows have none.
+pub fn Row.part(self) -> Part? {
+  if @level == :movement { @times[0].part } else { none }
 }
 
 // Days and sessions are fixed by the hall's bookings.
@@ -53,12 +53,12 @@ pub fn Row.is_movable(self) -> Bool { @level is :work | :movement }
 // movement goes above the work's own row.
 pub fn Row.break_before(self) -> Int? {
   first = try @times.first()
-  is_topmost = @is_movable() and @parent != row_id(:work, first.slot.id)
+  is_topmost = @is_movable() and @parent != row_id(:work, first.part.id)
   if is_topmost and first.follows_break { first.start } else { none }
 }
 
-// The id of a work's or a movement's row, which is named for the first slot under it.
-pub fn row_id(level: Level, slot_id: Int) -> Text { "{level.name}-{slot_id}" }
+// The id of a work's or a movement's row, which is named for the first part under it.
+pub fn row_id(level: Level, part_id: Int) -> Text { "{level.name}-{part_id}" }
 
 // There's a lamp for each person, in score order, with the minutes that they play and wait under
 // this row, given their call for the whole timetable.
@@ -91,7 +91,7 @@ spec fn is_whole_run(run: [Timed], from: Int, timetable: [Timed]) -> Bool {
 spec fn starts_run(at: Int, timetable: [Timed]) -> Bool {
   at == 0
     or (0 < at < timetable.size
-      and timetable[at - 1].slot.movement.work != timetable[at].slot.movement.work)
+      and timetable[at - 1].part.movement.work != timetable[at].part.movement.work)
 }
 
 // The row has the right lamps, and stands over the whole timetable, a run or a movement, as its
@@ -111,12 +111,12 @@ spec fn listed(rows: [Row], level: Level, session: Session) -> [Timed] {
 }
 
 // Each level under the day lists all of that day's sessions, and nothing of any other day's.
-spec fn lists_the_day(rows: [Row], day: Day, bookings: Bookings, slots: [Slot]) -> Bool {
+spec fn lists_the_day(rows: [Row], day: Day, bookings: Bookings, parts: [Part]) -> Bool {
   every level: Level {
     every session: Session {
       level == :day
         or listed(rows, level, session)
-          == if session.day == day { times_in(session, bookings, slots) } else { [] }
+          == if session.day == day { times_in(session, bookings, parts) } else { [] }
     }
   }
 }
@@ -131,25 +131,25 @@ spec fn Row.adds_up(self, rows: [Row]) -> Bool {
 }
 
 // The rows from top to bottom.
-pub fn rows_of(bookings: Bookings, slots: [Slot]) -> List<Row> {
+pub fn rows_of(bookings: Bookings, parts: [Part]) -> List<Row> {
   claim every row in result {
-    row.level == :day or row.is_true_to(times_in(row.session, bookings, slots))
+    row.level == :day or row.is_true_to(times_in(row.session, bookings, parts))
   }
 
   // Sessions, works and movements each list all that's rehearsed, once and in order.
   claim every level: Level {
     every session: Session {
-      level == :day or listed(result, level, session) == times_in(session, bookings, slots)
+      level == :day or listed(result, level, session) == times_in(session, bookings, parts)
     }
   }
 
-  rows = Day.all.flat_map(day => day_rows(day, bookings, slots))
-  spec pieces = Day.all.map(day => day_rows(day, bookings, slots))
+  rows = Day.all.flat_map(day => day_rows(day, bookings, parts))
+  spec pieces = Day.all.map(day => day_rows(day, bookings, parts))
   prove rows == pieces.flat_map(it => it)
   prove every level: Level {
     every session: Session {
       if level != :day {
-        listed(rows, level, session) == times_in(session, bookings, slots)
+        listed(rows, level, session) == times_in(session, bookings, parts)
       }
     }
   } by {
@@ -159,15 +159,15 @@ pub fn rows_of(bookings: Bookings, slots: [Slot]) -> List<Row> {
   rows
 }
 
-fn day_rows(day: Day, bookings: Bookings, slots: [Slot]) -> List<Row> {
+fn day_rows(day: Day, bookings: Bookings, parts: [Part]) -> List<Row> {
   claim every row in result {
-    row.level == :day or row.is_true_to(times_in(row.session, bookings, slots))
+    row.level == :day or row.is_true_to(times_in(row.session, bookings, parts))
   }
 
-  claim lists_the_day(result, day, bookings, slots)
+  claim lists_the_day(result, day, bookings, parts)
   claim result[0].adds_up(result[1..].filter(row => row.level == :session))
 
-  below = rows_under(day, bookings, slots)
+  below = rows_under(day, bookings, parts)
   top = day_row(day, below.filter(row => row.level == :session))
   prove ([top] + below)[1..] == below
   [top] + below
@@ -196,18 +196,18 @@ fn summed_lamp(player: Player, rows: [Row]) -> Lamp {
   }
 }
 
-fn rows_under(day: Day, bookings: Bookings, slots: [Slot]) -> List<Row> {
-  claim every row in result { row.is_true_to(times_in(row.session, bookings, slots)) }
-  claim lists_the_day(result, day, bookings, slots)
+fn rows_under(day: Day, bookings: Bookings, parts: [Part]) -> List<Row> {
+  claim every row in result { row.is_true_to(times_in(row.session, bookings, parts)) }
+  claim lists_the_day(result, day, bookings, parts)
 
-  rows = day.sessions().flat_map(session => session_rows(session, bookings, slots))
-  spec pieces = day.sessions().map(session => session_rows(session, bookings, slots))
+  rows = day.sessions().flat_map(session => session_rows(session, bookings, parts))
+  spec pieces = day.sessions().map(session => session_rows(session, bookings, parts))
   prove rows == pieces.flat_map(it => it)
   prove every level: Level {
     every session: Session {
       if level != :day {
         listed(rows, level, session)
-          == if session.day == day { times_in(session, bookings, slots) } else { [] }
+          == if session.day == day { times_in(session, bookings, parts) } else { [] }
       }
     }
   } by {
@@ -241,18 +241,18 @@ fn Sitting.row(self, level: Level, id: Str, parent: Str, title: Str, times: [Tim
   Row { id, parent: Text(parent), level, title, session: @session, times, lamps }
 }
 
-fn session_rows(session: Session, bookings: Bookings, slots: [Slot]) -> List<Row> {
+fn session_rows(session: Session, bookings: Bookings, parts: [Part]) -> List<Row> {
   claim every row in result {
     row.level != :day
       and row.session == session
-      and row.is_true_to(times_in(session, bookings, slots))
+      and row.is_true_to(times_in(session, bookings, parts))
   }
 
   claim every level: Level {
-    level == :day or listed(result, level, session) == times_in(session, bookings, slots)
+    level == :day or listed(result, level, session) == times_in(session, bookings, parts)
   }
 
-  times = times_in(session, bookings, slots)
+  times = times_in(session, bookings, parts)
   sitting = Sitting { session, attendances: everyone_at(times) }
 
   var rows: List<Row> = [
@@ -268,9 +268,9 @@ fn session_rows(session: Session, bookings: Bookings, slots: [Slot]) -> List<Row
     invariant listed(rows, :work, session) == runs[..done].flat_map(it => it)
     invariant listed(rows, :movement, session) == runs[..done].flat_map(it => it)
 
-    work_id = row_id(:work, run[0].slot.id)
+    work_id = row_id(:work, run[0].part.id)
     rows.push(
-      sitting.row(:work, work_id, session.name, run[0].slot.movement.work.full_title(), run)
+      sitting.row(:work, work_id, session.name, run[0].part.movement.work.full_title(), run)
     )
     for at, timed in run {
       invariant every row in rows {
@@ -285,9 +285,9 @@ fn session_rows(session: Session, bookings: Bookings, slots: [Slot]) -> List<Row
       rows.push(
         sitting.row(
           :movement,
-          row_id(:movement, timed.slot.id),
+          row_id(:movement, timed.part.id),
           work_id,
-          timed.slot.movement.title,
+          timed.part.movement.title,
           [timed],
         )
       )
@@ -319,7 +319,7 @@ fn runs_of_one_work(times: [Timed]) -> List<List<Timed>> {
       is_whole_run(run, i - run.size, times)
     }
 
-    if i == 0 or times[i - 1].slot.movement.work != timed.slot.movement.work { runs.push([]) }
+    if i == 0 or times[i - 1].part.movement.work != timed.part.movement.work { runs.push([]) }
     runs[runs.size - 1].push(timed)
   }
 

@@ -4,7 +4,7 @@ import ./gestures { Gesture, played }
 import ./model { Model, Span }
 
 fn lamp(id: Str, player: Player) -> Lamp {
-  row = rows_of(first_draft().bookings, first_draft().slots).first_where(it => it.id == id)
+  row = rows_of(first_draft().bookings, first_draft().parts).first_where(it => it.id == id)
     else panic("no such row")
   row.lamps[Int(player)]
 }
@@ -25,7 +25,7 @@ test "a day adds up its sessions, and not the time between them" {
 test "a movement that lands inside another work divides it" {
   var week = first_draft()
   week.apply(:move([5], Place { session: :monday_evening, before: 3 }))
-  works = rows_of(week.bookings, week.slots).filter(row => row.parent == "monday_evening")
+  works = rows_of(week.bookings, week.parts).filter(row => row.parent == "monday_evening")
   expect works.map(row => "{row.title}, {row.minutes()}")
     == ["Brahms Symphony No. 1, 60", "Ravel Mother Goose Suite, 15", "Brahms Symphony No. 1, 50"]
 }
@@ -33,9 +33,9 @@ test "a movement that lands inside another work divides it" {
 test "every level of the outline adds up to the same totals" {
   week = first_draft()
   for level in Level.all {
-    rows = rows_of(week.bookings, week.slots).filter(row => row.level == level)
+    rows = rows_of(week.bookings, week.parts).filter(row => row.level == level)
     expect rows.sum(row => row.minutes()) == 545
-    expect rows.sum(row => row.waiting()) == calls.total_waiting(week.bookings, week.slots)
+    expect rows.sum(row => row.waiting()) == calls.total_waiting(week.bookings, week.parts)
   }
 }
 
@@ -45,7 +45,7 @@ fn sessions_under(span: Span) -> List<Session> {
   )
 }
 
-fn slots_under(span: Span, model: Model) -> List<Slot> {
+fn parts_under(span: Span, model: Model) -> List<Part> {
   if span.level == :day {
     return sessions_under(span).flat_map(session => model.order(session))
   }
@@ -56,7 +56,7 @@ fn slots_under(span: Span, model: Model) -> List<Slot> {
 test "the rows, their parents and their times match the model" (gestures: [Gesture; 16]) {
   week = played(gestures)
   model = Model(week)
-  rows = rows_of(week.bookings, week.slots)
+  rows = rows_of(week.bookings, week.parts)
   expect model.objections().is_empty()
   expect rows.size == model.spans().size
   expect Set.of(rows.map(row => row.id)).size == rows.size
@@ -64,13 +64,13 @@ test "the rows, their parents and their times match the model" (gestures: [Gestu
   for i, span in model.spans() {
     row = rows[i]
     expect (row.level, row.session) == (span.level, span.session)
-    expect row.times.map(timed => timed.slot) == slots_under(span, model)
+    expect row.times.map(timed => timed.part) == parts_under(span, model)
     expect row.parent == rows[..i].last_where(it => Int(it.level) == Int(row.level) - 1)?.id
     for timed in row.times {
-      opening = model.start(timed.slot.session)
-      minutes = model.each_minute(timed.slot.session)
-      expect minutes.find_where(it => it == timed.slot) == timed.start - opening
-      expect minutes.find_last_where(it => it == timed.slot) == timed.end - opening - 1
+      opening = model.start(timed.part.session)
+      minutes = model.each_minute(timed.part.session)
+      expect minutes.find_where(it => it == timed.part) == timed.start - opening
+      expect minutes.find_last_where(it => it == timed.part) == timed.end - opening - 1
     }
   }
 }
@@ -79,14 +79,14 @@ test "each of the model's breaks is shown once, above all that follows it" (
   gestures: [Gesture; 16],
 ) {
   week = played(gestures)
-  rows = rows_of(week.bookings, week.slots)
+  rows = rows_of(week.bookings, week.parts)
   var expected = List<(Text, Int)>()
   for session in Session.all {
     minutes = Model(week).each_minute(session)
     for minute in 1..minutes.size {
-      (none, some(slot)) = (minutes[minute - 1], minutes[minute]) else continue
-      row = rows.first_where(it => it.level is :work | :movement and it.times[0].slot == slot)
-        else panic("the slot has no row")
+      (none, some(part)) = (minutes[minute - 1], minutes[minute]) else continue
+      row = rows.first_where(it => it.level is :work | :movement and it.times[0].part == part)
+        else panic("the part has no row")
       expected.push((row.id, Model(week).start(session) + minute))
     }
   }
@@ -97,15 +97,15 @@ test "each of the model's breaks is shown once, above all that follows it" (
 test "every row's lamps and counts match the model" (gestures: [Gesture; 16]) {
   week = played(gestures)
   model = Model(week)
-  rows = rows_of(week.bookings, week.slots)
+  rows = rows_of(week.bookings, week.parts)
   stays = Player.all.map(player => Session.all.map(session => model.stay(session, player)))
   for i, span in model.spans() {
-    slots = slots_under(span, model)
+    parts = parts_under(span, model)
     sessions = sessions_under(span)
     lamps = Player.all.map(player => Lamp {
       player,
-      playing: sessions.sum(it => stays[Int(player)][Int(it)].spent(:playing, slots)),
-      waiting: sessions.sum(it => stays[Int(player)][Int(it)].spent(:waiting, slots)),
+      playing: sessions.sum(it => stays[Int(player)][Int(it)].spent(:playing, parts)),
+      waiting: sessions.sum(it => stays[Int(player)][Int(it)].spent(:waiting, parts)),
     })
 
     expect rows[i].lamps == lamps
@@ -113,6 +113,6 @@ test "every row's lamps and counts match the model" (gestures: [Gesture; 16]) {
     expect rows[i].waiting_count() == lamps.count(it => it.glow() is :waiting | :both)
   }
 
-  expect calls.total_waiting(week.bookings, week.slots)
-    == stays.sum(own => own.sum(it => it.spent(:waiting, week.slots)))
+  expect calls.total_waiting(week.bookings, week.parts)
+    == stays.sum(own => own.sum(it => it.spent(:waiting, week.parts)))
 }

@@ -10,7 +10,7 @@ pub const most_minutes = 300
 pub type Name = Text where not it.is_blank()
 
 // A movement's rehearsal time for the whole week.
-pub type Length = Int where minutes_step <= it <= most_minutes and it % minutes_step == 0
+pub type MovementMinutes = Int where minutes_step <= it <= most_minutes and it % minutes_step == 0
 
 pub type Scoring = List<Instrument> where not it.is_empty()
 
@@ -18,7 +18,13 @@ pub type Scoring = List<Instrument> where not it.is_empty()
 pub data Work { key id: Int, composer: Name, title: Name }
 pub Work is Json
 
-pub data Movement { key id: Int, work: Work, title: Name, minutes: Length, scoring: Scoring }
+pub data Movement {
+  key id: Int,
+  work: Work,
+  title: Name,
+  minutes: MovementMinutes,
+  scoring: Scoring,
+}
 
 pub data Soloist { name: Name, instrument: Name, away: List<Session> }
 pub Soloist is Json

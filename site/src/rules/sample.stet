@@ -1,16 +1,16 @@
 // The program that the page starts with.
 import json { Json }
 import ./calendar { Session }
-import ./program { Length, Movement, Program, Soloist, Work }
+import ./program { Movement, MovementMinutes, Program, Soloist, Work }
 import ./roster { Instrument }
-import ./timetable { Minutes, Slot }
+import ./timetable { Part, PartMinutes }
 
 const serenade = Work { id: 1, composer: "Strauss", title: "Serenade for 13 Winds" }
 const mother_goose = Work { id: 2, composer: "Ravel", title: "Mother Goose Suite" }
 const concerto = Work { id: 3, composer: "Beethoven", title: "Violin Concerto" }
 const symphony = Work { id: 4, composer: "Brahms", title: "Symphony No. 1" }
 
-pub table Sample | work: Work   | title: Str                 | minutes: Length {
+pub table Sample | work: Work   | title: Str                 | minutes: MovementMinutes {
   strauss        | serenade     | "Andante"                  | 45
   ravel_1        | mother_goose | "I. Pavane"                | 15
   ravel_2        | mother_goose | "II. Tom Thumb"            | 25
@@ -70,8 +70,8 @@ pub fn Sample.movement(self) -> Movement {
   }
 }
 
-pub fn Sample.slot(self, id: Int, minutes: Minutes, session: Session) -> Slot {
-  Slot { id, movement: Frozen.of(@movement()), minutes, session }
+pub fn Sample.part(self, id: Int, minutes: PartMinutes, session: Session) -> Part {
+  Part { id, movement: Frozen.of(@movement()), minutes, session }
 }
 
 pub const sample_soloist = Soloist {

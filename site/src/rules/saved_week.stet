@@ -2,33 +2,40 @@
 import json { Json }
 import ./bookings { Bookings, Hours, usual_bookings }
 import ./calendar { Session }
-import ./program { Length, Movement, Name, Program, Scoring, Soloist, Work }
+import ./program { Movement, MovementMinutes, Name, Program, Scoring, Soloist, Work }
 import ./sample { Sample, sample_program }
-import ./timetable { Minutes, Slot }
+import ./timetable { Part, PartMinutes }
 import ./week { Week }
 
 // Weeks were once saved without a program, and those have the sample. Those that were saved
 // without hours have the usual ones.
 pub data SavedWeek {
-  slots: List<SavedSlot>,
+  parts: List<SavedPart>,
   program: SavedProgram? = none,
   hours: List<Hours>? = none,
 }
 
-pub SavedWeek is Json
+pub SavedWeek is Json { parts as "slots" }
 
 pub data SavedProgram { works: List<Work>, movements: List<SavedMovement>, soloist: Soloist }
 pub SavedProgram is Json
 
-pub data SavedMovement { id: Int, work: Int, title: Name, minutes: Length, scoring: Scoring }
+pub data SavedMovement {
+  id: Int,
+  work: Int,
+  title: Name,
+  minutes: MovementMinutes,
+  scoring: Scoring,
+}
+
 pub SavedMovement is Json
 
-pub data SavedSlot { id: Int, movement: Int, minutes: Minutes, session: Session }
+pub data SavedPart { id: Int, movement: Int, minutes: PartMinutes, session: Session }
 
-pub SavedSlot is Json {
+pub SavedPart is Json {
   version = 2
-  fn upgrade(take old: SavedSlotV1) -> SavedSlot {
-    SavedSlot {
+  fn upgrade(take old: SavedPartV1) -> SavedPart {
+    SavedPart {
       id: old.id,
       movement: old.movement.id(),
       minutes: old.minutes,
@@ -37,28 +44,28 @@ pub SavedSlot is Json {
   }
 }
 
-data SavedSlotV1 { id: Int, movement: Sample, minutes: Minutes, session: Session }
-pub SavedSlotV1 is Json
+data SavedPartV1 { id: Int, movement: Sample, minutes: PartMinutes, session: Session }
+pub SavedPartV1 is Json
 
 pub fn SavedWeek.new(week: Week) -> SavedWeek {
-  slots = week.slots.map(it => SavedSlot {
+  parts = week.parts.map(it => SavedPart {
     id: it.id,
     movement: it.movement.id,
     minutes: it.minutes,
     session: it.session,
   })
 
-  SavedWeek { slots, program: SavedProgram(week.program), hours: week.bookings.all }
+  SavedWeek { parts, program: SavedProgram(week.program), hours: week.bookings.all }
 }
 
 // Returns none if what was saved breaks a rule.
 pub fn SavedWeek.restored(self) -> Week? {
   program = if @program is some(saved) { try saved.restored() } else { sample_program() }
   bookings = if @hours is some(all) { try Bookings.from_hours(all) } else { usual_bookings() }
-  var slots = List<Slot>()
-  for it in @slots {
+  var parts = List<Part>()
+  for it in @parts {
     movement = try program.movements.get(it.movement)
-    slots.push(Slot {
+    parts.push(Part {
       id: it.id,
       movement: Frozen.of(movement),
       minutes: it.minutes,
@@ -66,7 +73,7 @@ pub fn SavedWeek.restored(self) -> Week? {
     })
   }
 
-  Week.from_slots(program, bookings, slots)
+  Week.from_parts(program, bookings, parts)
 }
 
 fn SavedProgram.new(program: Program) -> SavedProgram {

@@ -10,21 +10,21 @@ pub const break_minutes = 15
 // The page splits movements in steps of this many minutes.
 pub const split_step = 5
 
-// A break never interrupts a slot, so no slot can be longer than a stretch.
-pub type Minutes = Int where 1 <= it <= longest_stretch
+// A break never interrupts a part, so no part can be longer than a stretch.
+pub type PartMinutes = Int where 1 <= it <= longest_stretch
 
 // Some or all of a movement's rehearsal time, in one session. The movement is frozen, since a
-// search for the best move copies every slot thousands of times.
-pub data Slot { key id: Int, movement: Frozen<Movement>, minutes: Minutes, session: Session }
+// search for the best move copies every part thousands of times.
+pub data Part { key id: Int, movement: Frozen<Movement>, minutes: PartMinutes, session: Session }
 
 // `playing_since` is when the session began, or when its latest break ended.
-pub data Timed { slot: Slot, start: Int, end: Int, playing_since: Int, follows_break: Bool }
+pub data Timed { part: Part, start: Int, end: Int, playing_since: Int, follows_break: Bool }
 
-pub fn timetable(opening: Int, slots: [Slot]) -> List<Timed> {
-  // Each slot gets all of its minutes, in the order given.
-  claim result.size == slots.size
+pub fn timetable(opening: Int, parts: [Part]) -> List<Timed> {
+  // Each part gets all of its minutes, in the order given.
+  claim result.size == parts.size
   claim every i, it in result {
-    it.slot == slots[i] and it.end == it.start + slots[i].minutes
+    it.part == parts[i] and it.end == it.start + parts[i].minutes
   }
 
   // Each starts when the one before it ends, or a break later.
@@ -50,55 +50,55 @@ pub fn timetable(opening: Int, slots: [Slot]) -> List<Timed> {
   claim every it in result { it.end - it.playing_since <= longest_stretch }
   claim every i in 1..result.size {
     played = result[i - 1].end - result[i - 1].playing_since
-    result[i].follows_break == (played + slots[i].minutes > longest_stretch)
+    result[i].follows_break == (played + parts[i].minutes > longest_stretch)
   }
 
-  // So the whole takes just the slots' minutes and the breaks.
+  // So the whole takes just the parts' minutes and the breaks.
   claim (result.last()?.end else opening)
     == opening
-      + slots.sum(slot => Int(slot.minutes))
+      + parts.sum(part => Int(part.minutes))
       + break_minutes * result.count(it => it.follows_break)
 
   var times = List<Timed>(), now = opening, playing_since = opening
-  for slot in slots {
+  for part in parts {
     invariant now == (times.last()?.end else opening)
     invariant playing_since == (times.last()?.playing_since else opening)
 
-    follows_break = now - playing_since + slot.minutes > longest_stretch
+    follows_break = now - playing_since + part.minutes > longest_stretch
     if follows_break {
       now += break_minutes
       playing_since = now
     }
 
-    times.push(Timed { slot, start: now, end: now + slot.minutes, playing_since, follows_break })
-    now += slot.minutes
+    times.push(Timed { part, start: now, end: now + part.minutes, playing_since, follows_break })
+    now += part.minutes
   }
 
   times
 }
 
-// The running order of one session, out of a whole week's slots.
-pub spec fn order_in(session: Session, slots: [Slot]) -> [Slot] {
-  slots.filter(slot => slot.session == session)
+// The running order of one session, out of a whole week's parts.
+pub spec fn order_in(session: Session, parts: [Part]) -> [Part] {
+  parts.filter(part => part.session == session)
 }
 
-// The timetable of one session, out of a whole week's slots.
-pub fn times_in(session: Session, bookings: Bookings, slots: [Slot]) -> List<Timed> {
-  claim result.map(it => it.slot) == order_in(session, slots)
+// The timetable of one session, out of a whole week's parts.
+pub fn times_in(session: Session, bookings: Bookings, parts: [Part]) -> List<Timed> {
+  claim result.map(it => it.part) == order_in(session, parts)
   claim if result.first() is some(first) { first.start == bookings.hours(session).start }
 
-  timetable(bookings.hours(session).start, slots.filter(slot => slot.session == session))
+  timetable(bookings.hours(session).start, parts.filter(part => part.session == session))
 }
 
 // When the last note of a session is played.
-pub fn finish(session: Session, bookings: Bookings, slots: [Slot]) -> Int {
+pub fn finish(session: Session, bookings: Bookings, parts: [Part]) -> Int {
   // An overrun is judged by this, so it counts all of the minutes and the breaks, and nothing else.
   claim result
     == bookings.hours(session).start
-      + order_in(session, slots).sum(slot => Int(slot.minutes))
-      + break_minutes * times_in(session, bookings, slots).count(it => it.follows_break)
+      + order_in(session, parts).sum(part => Int(part.minutes))
+      + break_minutes * times_in(session, bookings, parts).count(it => it.follows_break)
 
-  times_in(session, bookings, slots).last()?.end else bookings.hours(session).start
+  times_in(session, bookings, parts).last()?.end else bookings.hours(session).start
 }
 
 // Under other hours, a session's movements and breaks all move by just as much as its start.
@@ -106,19 +106,19 @@ pub proof fn starts_shift_everything(
   session: Session,
   was: Bookings,
   now: Bookings,
-  slots: [Slot],
+  parts: [Part],
 ) {
   spec shift = now.hours(session).start - was.hours(session).start
-  spec before = times_in(session, was, slots)
-  spec after = times_in(session, now, slots)
+  spec before = times_in(session, was, parts)
+  spec after = times_in(session, now, parts)
   claim after.size == before.size
   claim every i in 0..before.size {
-    after[i].slot == before[i].slot
+    after[i].part == before[i].part
       and after[i].start == before[i].start + shift
       and after[i].end == before[i].end + shift
       and after[i].playing_since == before[i].playing_since + shift
       and after[i].follows_break == before[i].follows_break
   }
 
-  claim finish(session, now, slots) == finish(session, was, slots) + shift
+  claim finish(session, now, parts) == finish(session, was, parts) + shift
 }

@@ -1,8 +1,8 @@
 import ./sample { Sample }
 
-fn starts(lengths: [Minutes]) -> List<Int> {
-  slots = lengths.map(minutes => Sample.strauss.slot(0, minutes, :monday_evening))
-  timetable(0, slots).map(timed => timed.start)
+fn starts(lengths: [PartMinutes]) -> List<Int> {
+  parts = lengths.map(minutes => Sample.strauss.part(0, minutes, :monday_evening))
+  timetable(0, parts).map(timed => timed.start)
 }
 
 test "ninety minutes need no break, and ninety-one do" {
@@ -17,8 +17,8 @@ test "the order decides how many breaks there are" {
   expect starts([20, 80, 25]) == [0, 35, 130]
 }
 
-test "a session is timed from its own slots" {
-  slots = [Sample.strauss.slot(1, 45, :monday_evening)]
-  expect finish(:monday_evening, bookings.usual_bookings(), slots) == calendar.at(19, 45)
-  expect finish(:friday_morning, bookings.usual_bookings(), slots) == calendar.at(10, 0)
+test "a session is timed from its own parts" {
+  parts = [Sample.strauss.part(1, 45, :monday_evening)]
+  expect finish(:monday_evening, bookings.usual_bookings(), parts) == calendar.at(19, 45)
+  expect finish(:friday_morning, bookings.usual_bookings(), parts) == calendar.at(10, 0)
 }

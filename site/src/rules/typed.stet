@@ -1,7 +1,7 @@
 // Reads what's been entered in the page's forms, or refuses it with the reason.
 import unicode
 import ./bookings { Hours, Time, earliest_time, latest_time, time_step }
-import ./program { Length, Name, Scoring, minutes_step, most_minutes }
+import ./program { MovementMinutes, Name, Scoring, minutes_step, most_minutes }
 import ./roster { Instrument }
 import ./words { clock }
 
@@ -27,13 +27,13 @@ pub fn read_name(text: Str, field: Str) -> Name {
   Name.of(Text(unicode.trim(text))) else fail Mistake.blank(field)
 }
 
-pub fn read_minutes(text: Str) -> Length {
+pub fn read_minutes(text: Str) -> MovementMinutes {
   spec number = text.trim().to_int()
   claim succeeds == (number is some(it) and 5 <= it <= 300 and it % 5 == 0)
   claim if succeeds { number == result }
 
   minutes = text.trim().to_int() else fail Mistake.bad_minutes
-  Length.of(minutes) else fail Mistake.bad_minutes
+  MovementMinutes.of(minutes) else fail Mistake.bad_minutes
 }
 
 // Puts the instruments in score order.

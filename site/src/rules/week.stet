@@ -11,7 +11,7 @@ import ./refit {
 }
 import ./roster
 import ./saved_week { SavedWeek }
-import ./timetable { Slot, finish, starts_shift_everything, times_in }
+import ./timetable { Part, finish, starts_shift_everything, times_in }
 
 pub type Refusal =
   | soloist_away(session: Session)
@@ -20,22 +20,22 @@ pub type Refusal =
   | too_close(other: Session, hours: Hours)
   | senseless
 
-pub spec fn Refusal.is_true_of(self, program: Program, bookings: Bookings, slots: [Slot]) -> Bool {
+pub spec fn Refusal.is_true_of(self, program: Program, bookings: Bookings, parts: [Part]) -> Bool {
   match self {
     :soloist_away(session) => program.soloist.away.has(session)
-      and any slot in slots { slot.session == session and slot.movement.is_concerto() }
+      and any part in parts { part.session == session and part.movement.is_concerto() }
     :overrun(session, end, finished, breaks) => end == bookings.hours(session).end
-      and finished == finish(session, bookings, slots)
+      and finished == finish(session, bookings, parts)
       and finished > end
-      and breaks == times_in(session, bookings, slots).count(it => it.follows_break)
+      and breaks == times_in(session, bookings, parts).count(it => it.follows_break)
     :too_long(_) | :too_close(_, _) | :senseless => false
   }
 }
 
 pub spec fn Refusal.explains(self, change: Change, week: Week) -> Bool {
-  if change.applied_to(week.slots) is some(slots) and keeps_to(week.program, slots) {
-    @is_true_of(week.program, week.bookings, slots)
-  } else if change.overlong_part(week.slots) is some(minutes) {
+  if change.applied_to(week.parts) is some(parts) and keeps_to(week.program, parts) {
+    @is_true_of(week.program, week.bookings, parts)
+  } else if change.overlong_part(week.parts) is some(minutes) {
     self == :too_long(minutes)
   } else {
     self == :senseless
@@ -45,12 +45,12 @@ pub spec fn Refusal.explains(self, change: Change, week: Week) -> Bool {
 pub type Week {
   pub readonly program: Program,
   pub readonly bookings: Bookings,
-  pub readonly slots: List<Slot>,
+  pub readonly parts: List<Part>,
 }
-  claim keeps_to(@program, @slots)
-  claim ends_on_time(@bookings, @slots)
-  claim has_soloist_when_needed(@program, @slots)
-  claim has_distinct_ids(@slots)
+  claim keeps_to(@program, @parts)
+  claim ends_on_time(@bookings, @parts)
+  claim has_soloist_when_needed(@program, @parts)
+  claim has_distinct_ids(@parts)
 
 pub Week is Json { is_saved = true }
 
@@ -59,41 +59,41 @@ pub Week is StandIn {
   fn from_stand_in(take saved: SavedWeek) -> Week? { saved.restored() }
 }
 
-// Each slot has one of the program's movements, and none has more minutes than it's given. The rest
+// Each part has one of the program's movements, and none has more minutes than it's given. The rest
 // of its minutes are those that aren't yet placed.
-fn keeps_to(program: Program, slots: [Slot]) -> Bool {
-  slots.all(slot => program.has(slot.movement))
-    and program.movements.all((_, movement) => minutes_of(movement, slots) <= movement.minutes)
+fn keeps_to(program: Program, parts: [Part]) -> Bool {
+  parts.all(part => program.has(part.movement))
+    and program.movements.all((_, movement) => minutes_of(movement, parts) <= movement.minutes)
 }
 
-fn ends_on_time(bookings: Bookings, slots: [Slot]) -> Bool {
-  Session.all.all(session => finish(session, bookings, slots) <= bookings.hours(session).end)
+fn ends_on_time(bookings: Bookings, parts: [Part]) -> Bool {
+  Session.all.all(session => finish(session, bookings, parts) <= bookings.hours(session).end)
 }
 
-fn has_soloist_when_needed(program: Program, slots: [Slot]) -> Bool {
-  slots.all(slot => not program.soloist.misses(slot.movement, slot.session))
+fn has_soloist_when_needed(program: Program, parts: [Part]) -> Bool {
+  parts.all(part => not program.soloist.misses(part.movement, part.session))
 }
 
-pub spec fn can_be_held(program: Program, bookings: Bookings, slots: [Slot]) -> Bool {
-  keeps_to(program, slots)
-    and ends_on_time(bookings, slots)
-    and has_soloist_when_needed(program, slots)
+pub spec fn can_be_held(program: Program, bookings: Bookings, parts: [Part]) -> Bool {
+  keeps_to(program, parts)
+    and ends_on_time(bookings, parts)
+    and has_soloist_when_needed(program, parts)
 }
 
-// Why these slots can't be the week, or none if they can.
-fn objection(program: Program, bookings: Bookings, slots: [Slot]) -> Refusal? {
+// Why these parts can't be the week, or none if they can.
+fn objection(program: Program, bookings: Bookings, parts: [Part]) -> Refusal? {
   claim (result is none)
-    == (ends_on_time(bookings, slots) and has_soloist_when_needed(program, slots))
-  claim if result is some(refusal) { refusal.is_true_of(program, bookings, slots) }
+    == (ends_on_time(bookings, parts) and has_soloist_when_needed(program, parts))
+  claim if result is some(refusal) { refusal.is_true_of(program, bookings, parts) }
 
-  for slot in slots {
-    if program.soloist.misses(slot.movement, slot.session) { return :soloist_away(slot.session) }
+  for part in parts {
+    if program.soloist.misses(part.movement, part.session) { return :soloist_away(part.session) }
   }
 
   for session in Session.all {
-    (end, finished) = (bookings.hours(session).end, finish(session, bookings, slots))
+    (end, finished) = (bookings.hours(session).end, finish(session, bookings, parts))
     if finished > end {
-      breaks = times_in(session, bookings, slots).count(it => it.follows_break)
+      breaks = times_in(session, bookings, parts).count(it => it.follows_break)
       return :overrun(session, end, finished, breaks)
     }
   }
@@ -101,22 +101,22 @@ fn objection(program: Program, bookings: Bookings, slots: [Slot]) -> Refusal? {
   none
 }
 
-pub fn Week.from_slots(program: Program, bookings: Bookings, slots: [Slot]) -> Week? {
-  if keeps_to(program, slots)
-      and has_distinct_ids(slots)
-      and objection(program, bookings, slots) is none {
-    Week { program, bookings, slots }
+pub fn Week.from_parts(program: Program, bookings: Bookings, parts: [Part]) -> Week? {
+  if keeps_to(program, parts)
+      and has_distinct_ids(parts)
+      and objection(program, bookings, parts) is none {
+    Week { program, bookings, parts }
   } else {
     none
   }
 }
 
 pub fn Week.apply(edit self, change: Change) {
-  spec proposed = change.applied_to(old @slots)
+  spec proposed = change.applied_to(old @parts)
 
   // A change is made exactly if it keeps the rules. If it's refused, nothing shifts.
-  claim succeeds == (proposed is some(slots) and can_be_held(@program, @bookings, slots))
-  claim if fails { identical(self, old self) } else { proposed == @slots }
+  claim succeeds == (proposed is some(parts) and can_be_held(@program, @bookings, parts))
+  claim if fails { identical(self, old self) } else { proposed == @parts }
   claim identical(@program, old @program) and @bookings == old @bookings
 
   // The reason that's given is true.
@@ -124,18 +124,18 @@ pub fn Week.apply(edit self, change: Change) {
 
   claim never panics
 
-  @slots = @slots_after(change)
+  @parts = @parts_after(change)
 }
 
-// The slots that a change would leave. It fails if the change would be refused.
-pub fn Week.slots_after(self, change: Change) -> List<Slot> {
-  spec proposed = change.applied_to(@slots)
-  claim succeeds == (proposed is some(slots) and can_be_held(@program, @bookings, slots))
+// The parts that a change would leave. It fails if the change would be refused.
+pub fn Week.parts_after(self, change: Change) -> List<Part> {
+  spec proposed = change.applied_to(@parts)
+  claim succeeds == (proposed is some(parts) and can_be_held(@program, @bookings, parts))
   claim if succeeds { proposed == result }
   claim if fails Refusal(refusal) { refusal.explains(change, self) }
 
-  changed = change.applied_to(@slots) else {
-    if change.overlong_part(@slots) is some(minutes) { fail Refusal.too_long(minutes) }
+  changed = change.applied_to(@parts) else {
+    if change.overlong_part(@parts) is some(minutes) { fail Refusal.too_long(minutes) }
     fail Refusal.senseless
   }
 
@@ -151,22 +151,22 @@ pub fn Week.slots_after(self, change: Change) -> List<Slot> {
 
 // Takes an edited program. Returns the parts that had to be sent back, since they need the soloist
 // while the soloist is away.
-pub fn Week.adopt(edit self, program: Program) -> List<Slot> {
-  spec left = cut_to(program, old @slots)
+pub fn Week.adopt(edit self, program: Program) -> List<Part> {
+  spec left = cut_to(program, old @parts)
 
   // After any cuts, just the parts that would call an absent soloist go.
   claim identical(@program, program) and @bookings == old @bookings
-  claim @slots == left.filter(
+  claim @parts == left.filter(
     it => not (program.soloist.away.has(it.session) and it.movement.scoring.has(:soloist))
   )
   claim result
     == left.filter(it => program.soloist.away.has(it.session) and it.movement.scoring.has(:soloist))
   claim never panics
 
-  cut = cut_to(program, @slots)
+  cut = cut_to(program, @parts)
   proof dropping_is_no_slower(program.soloist, cut)
-  spec kept = cut.filter(slot => not program.soloist.misses(slot.movement, slot.session))
-  prove every slot in kept { program.has(slot.movement) }
+  spec kept = cut.filter(part => not program.soloist.misses(part.movement, part.session))
+  prove every part in kept { program.has(part.movement) }
   prove every _, movement in program.movements {
     minutes_of(movement, kept) <= movement.minutes
   } by {
@@ -174,19 +174,19 @@ pub fn Week.adopt(edit self, program: Program) -> List<Slot> {
   }
 
   prove keeps_to(program, kept)
-  prove every id: Int { count_of(id, kept) <= count_of(id, @slots) } by {
+  prove every id: Int { count_of(id, kept) <= count_of(id, @parts) } by {
     dropping_adds_no_ids(program.soloist, cut, id)
   }
 
   prove every session: Session {
-    finish(session, @bookings, kept) <= finish(session, @bookings, @slots)
+    finish(session, @bookings, kept) <= finish(session, @bookings, @parts)
   } by {
-    finishes_no_later(session, @bookings, kept, @slots)
+    finishes_no_later(session, @bookings, kept, @parts)
   }
 
   @program = program
-  @slots = cut.filter(slot => not program.soloist.misses(slot.movement, slot.session))
-  cut.filter(slot => program.soloist.misses(slot.movement, slot.session))
+  @parts = cut.filter(part => not program.soloist.misses(part.movement, part.session))
+  cut.filter(part => program.soloist.misses(part.movement, part.session))
 }
 
 // Gives a session new hours. It fails if they're too close to its day's other session, or too short
@@ -194,18 +194,18 @@ pub fn Week.adopt(edit self, program: Program) -> List<Slot> {
 pub fn Week.rebook(edit self, session: Session, hours: Hours) {
   spec was = old @bookings
   spec has_gap = every other: Session { not was.is_too_close(session, hours, other) }
-  spec needed = finish(session, was, old @slots) - was.hours(session).start
+  spec needed = finish(session, was, old @parts) - was.hours(session).start
 
   // The hours are taken exactly if they keep the rules. If they're refused, nothing shifts.
   claim succeeds == (has_gap and needed <= hours.end - hours.start)
   claim if fails { identical(self, old self) } else { @bookings.hours(session) == hours }
-  claim identical(@program, old @program) and identical(@slots, old @slots)
+  claim identical(@program, old @program) and identical(@parts, old @parts)
 
   // Every other session keeps its hours and its timetable, and so its calls.
   claim every other: Session {
     other == session
       or (@bookings.hours(other) == was.hours(other)
-        and times_in(other, @bookings, @slots) == times_in(other, was, @slots))
+        and times_in(other, @bookings, @parts) == times_in(other, was, @parts))
   }
 
   // The reason that's given is true.
@@ -228,14 +228,14 @@ pub fn Week.rebook(edit self, session: Session, hours: Hours) {
   }
 
   changed = @bookings.changed(session, hours)
-  proof starts_shift_everything(session, @bookings, changed, @slots)
+  proof starts_shift_everything(session, @bookings, changed, @parts)
   prove every other: Session {
-    other == session or finish(other, changed, @slots) <= changed.hours(other).end
+    other == session or finish(other, changed, @parts) <= changed.hours(other).end
   } by {
-    starts_shift_everything(other, @bookings, changed, @slots)
+    starts_shift_everything(other, @bookings, changed, @parts)
   }
 
-  if objection(@program, changed, @slots) is some(refusal) { fail refusal }
+  if objection(@program, changed, @parts) is some(refusal) { fail refusal }
   @bookings = changed
 }
 
@@ -244,12 +244,12 @@ pub fn Week.unplaced(self) -> List<Share> {
   // A movement's minutes in sessions, plus those not yet placed, are just what the program gives
   // it.
   claim every _, movement in @program.movements {
-    minutes_of(movement, @slots) + minutes_shared(movement, result) == movement.minutes
+    minutes_of(movement, @parts) + minutes_shared(movement, result) == movement.minutes
   }
 
   claim every share in result {
     @program.has(share.movement)
-      and share.minutes == share.movement.minutes - minutes_of(share.movement, @slots)
+      and share.minutes == share.movement.minutes - minutes_of(share.movement, @parts)
   }
 
   movements = @program.in_order()
@@ -259,10 +259,10 @@ pub fn Week.unplaced(self) -> List<Share> {
   for at, movement in movements {
     invariant every id, it in @program.movements {
       minutes_shared(it, shares)
-        == movements[..at].count(other => other.id == id) * (it.minutes - minutes_of(it, @slots))
+        == movements[..at].count(other => other.id == id) * (it.minutes - minutes_of(it, @parts))
     }
 
-    minutes = movement.minutes - minutes_of(movement, @slots)
+    minutes = movement.minutes - minutes_of(movement, @parts)
     if minutes > 0 { shares.push(Share { movement, minutes }) }
   }
 
@@ -274,12 +274,12 @@ pub fn Week.unplaced_minutes(self) -> Int { @unplaced().sum(share => Int(share.m
 // Whatever the week, nobody is called before a session opens or kept after it should end.
 pub proof fn calls_stay_in_hours(week: Week, session: Session, player: roster.Player) {
   spec hours = week.bookings.hours(session)
-  claim if calls.call_for(player, times_in(session, week.bookings, week.slots)) is some(call) {
+  claim if calls.call_for(player, times_in(session, week.bookings, week.parts)) is some(call) {
     hours.start <= call.from and call.until <= hours.end
   }
 
-  prove every it in times_in(session, week.bookings, week.slots) {
-    hours.start <= it.start and it.end <= finish(session, week.bookings, week.slots)
+  prove every it in times_in(session, week.bookings, week.parts) {
+    hours.start <= it.start and it.end <= finish(session, week.bookings, week.parts)
   }
 }
 
@@ -292,8 +292,8 @@ pub proof fn calls_leave_a_rest(
 ) {
   require first.day == second.day and Int(first) < Int(second)
 
-  claim if calls.call_for(player, times_in(first, week.bookings, week.slots)) is some(early)
-      and calls.call_for(player, times_in(second, week.bookings, week.slots)) is some(late) {
+  claim if calls.call_for(player, times_in(first, week.bookings, week.parts)) is some(early)
+      and calls.call_for(player, times_in(second, week.bookings, week.parts)) is some(late) {
     early.until + 30 <= late.from
   }
 
@@ -304,5 +304,5 @@ pub proof fn calls_leave_a_rest(
 // Whatever the week, the soloist isn't called while away.
 pub proof fn soloist_is_left_alone(week: Week, session: Session) {
   claim not week.program.soloist.away.has(session)
-    or calls.call_for(:soloist, times_in(session, week.bookings, week.slots)) is none
+    or calls.call_for(:soloist, times_in(session, week.bookings, week.parts)) is none
 }

@@ -9,7 +9,7 @@ import ../rules/words { clock, duration, span }
 
 pub view Calls(session: Session, week: Week) {
   live hours = week.bookings.hours(session)
-  live times = times_in(session, week.bookings, week.slots)
+  live times = times_in(session, week.bookings, week.parts)
 
   <section class="calls">
     <h2>"Calls for {session.title()}"</h2>
@@ -36,11 +36,11 @@ view GroupCall(group: Group, hours: Hours, times: [Timed]) {
         preserveAspectRatio="none"
         aria-hidden="true"
       >
-        for i, timed in times key timed.slot.id {
+        for i, timed in times key timed.part.id {
           <rect
             data-activity={group.activities[i].name}
             x={timed.start}
-            width={timed.slot.minutes}
+            width={timed.part.minutes}
             height="1"
           />
         }

@@ -19,7 +19,7 @@ pub view DragCard() {
     <strong>{row.full_title()}</strong>
     if drag.outcome is some(outcome) {
       if drag.lands_at is some(timed) {
-        <span>"{timed.slot.session.title()} at {clock(timed.start)}"</span>
+        <span>"{timed.part.session.title()} at {clock(timed.start)}"</span>
       } else if outcome is :allowed(_, _) {
         <span>{unplaced_title}</span>
       }

@@ -35,7 +35,7 @@ pub view Inspector() {
 
 // During a drag, the session that the row would land in is shown too.
 fn sessions_to_show() -> List<Session> {
-  landing = drag.lands_at?.slot.session
+  landing = drag.lands_at?.part.session
   :placed(row) = plan.selected else return Session.all.filter(session => landing == session)
   if row.level == :day { return row.session.day.sessions() }
   Session.all.filter(session => session == row.session or landing == session)

@@ -57,7 +57,7 @@ pub view RowActions(row: Entry) {
 }
 
 view Destination(row: Entry, title: Str, target: Target) {
-  change = row.moved_to(target, plan.week.slots) else return
+  change = row.moved_to(target, plan.week.parts) else return
 
   <menus.MenuItem on.click={plan.move(row, target)}>
     <Choice title={title} outcome={forecast(plan.week, change)}/>
@@ -84,11 +84,11 @@ view JoinMenu(row: Entry) {
 
   <menus.Menu id="join-menu" class="small" disabled={@other_parts.is_empty()}>
     view label() { <Icon name={icons.merge}/>"Join…" }
-    for part in @other_parts key part.slot.id {
-      <menus.MenuItem on.click={plan.join(row, part.slot)}>
+    for timed in @other_parts key timed.part.id {
+      <menus.MenuItem on.click={plan.join(row, timed.part)}>
         <Choice
-          title="Add to the {part.slot.minutes} min on {part.slot.session.title()} at {clock(part.start)}"
-          outcome={forecast(plan.week, row.joined_to(part.slot))}
+          title="Add to the {timed.part.minutes} min on {timed.part.session.title()} at {clock(timed.start)}"
+          outcome={forecast(plan.week, row.joined_to(timed.part))}
         />
       </menus.MenuItem>
     }

@@ -19,7 +19,7 @@ fn columns() -> List<data_table.Column> {
 
 pub view Sheet() {
   live table = data_table.table(
-    lines_of(plan.soloist, plan.week.bookings, plan.week.slots),
+    lines_of(plan.soloist, plan.week.bookings, plan.week.parts),
     line => line.id,
     columns(),
     is_paged: false,

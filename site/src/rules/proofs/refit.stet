@@ -1,98 +1,98 @@
 part of refit
 
-proof fn whole_week(movement: Movement, slots: [Slot]) {
-  claim minutes_of(movement, slots) == minutes_during(movement.id, 0, Session.all.size, slots)
+proof fn whole_week(movement: Movement, parts: [Part]) {
+  claim minutes_of(movement, parts) == minutes_during(movement.id, 0, Session.all.size, parts)
 }
 
-proof fn sessions_add_up(id: Int, first: Int, middle: Int, until: Int, slots: [Slot]) {
+proof fn sessions_add_up(id: Int, first: Int, middle: Int, until: Int, parts: [Part]) {
   require first <= middle <= until
-  claim minutes_during(id, first, until, slots)
-    == minutes_during(id, first, middle, slots) + minutes_during(id, middle, until, slots)
+  claim minutes_during(id, first, until, parts)
+    == minutes_during(id, first, middle, parts) + minutes_during(id, middle, until, parts)
 }
 
-proof fn before_and_after(movement: Movement, at: Size, slots: [Slot]) {
-  require at < slots.size and slots[at].movement.id == movement.id
+proof fn before_and_after(movement: Movement, at: Size, parts: [Part]) {
+  require at < parts.size and parts[at].movement.id == movement.id
 
-  spec session = Int(slots[at].session)
-  claim minutes_of(movement, slots)
-    == minutes_before(at, slots)
-      + slots[at].minutes
-      + minutes_during(movement.id, session, session + 1, slots[at + 1..])
-      + minutes_during(movement.id, session + 1, Session.all.size, slots)
+  spec session = Int(parts[at].session)
+  claim minutes_of(movement, parts)
+    == minutes_before(at, parts)
+      + parts[at].minutes
+      + minutes_during(movement.id, session, session + 1, parts[at + 1..])
+      + minutes_during(movement.id, session + 1, Session.all.size, parts)
 }
 
 // Of a movement's minutes in `seen`, each session keeps what the earlier sessions leave room for.
-spec fn has_earliest(kept: [Slot], seen: [Slot], program: Program, slots: [Slot]) -> Bool {
+spec fn has_earliest(kept: [Part], seen: [Part], program: Program, parts: [Part]) -> Bool {
   every id, movement in program.movements {
     every session in 0..Session.all.size {
-      room = max(0, movement.minutes - minutes_during(id, 0, session, slots))
+      room = max(0, movement.minutes - minutes_during(id, 0, session, parts))
       minutes_during(id, session, session + 1, kept)
         == min(room, minutes_during(id, session, session + 1, seen))
     }
   }
 }
 
-proof fn keeps_earliest(kept: [Slot], at: Size, program: Program, slots: [Slot]) {
-  require kept.size <= at < slots.size <= Size.max_items()
-    and has_earliest(kept, slots[..at], program, slots)
+proof fn keeps_earliest(kept: [Part], at: Size, program: Program, parts: [Part]) {
+  require kept.size <= at < parts.size <= Size.max_items()
+    and has_earliest(kept, parts[..at], program, parts)
 
-  spec grown = if cut(at, program, slots) is some(it) { kept + [it] } else { kept }
-  claim has_earliest(grown, slots[..at + 1], program, slots)
+  spec grown = if cut(at, program, parts) is some(it) { kept + [it] } else { kept }
+  claim has_earliest(grown, parts[..at + 1], program, parts)
 
-  spec slot = slots[at]
-  spec left = cut(at, program, slots)?.minutes else 0
-  prove slots[..at + 1] == slots[..at] + [slot]
+  spec part = parts[at]
+  spec left = cut(at, program, parts)?.minutes else 0
+  prove parts[..at + 1] == parts[..at] + [part]
   prove every id, movement in program.movements {
     every session in 0..Session.all.size {
-      room = max(0, movement.minutes - minutes_during(id, 0, session, slots))
+      room = max(0, movement.minutes - minutes_during(id, 0, session, parts))
       minutes_during(id, session, session + 1, grown)
-        == min(room, minutes_during(id, session, session + 1, slots[..at + 1]))
+        == min(room, minutes_during(id, session, session + 1, parts[..at + 1]))
     }
   } by {
-    spec is_here = slot.movement.id == id and Int(slot.session) == session
-    spec seen = minutes_during(id, session, session + 1, slots[..at])
-    prove minutes_during(id, session, session + 1, slots[..at + 1])
-      == seen + if is_here { slot.minutes } else { 0 }
+    spec is_here = part.movement.id == id and Int(part.session) == session
+    spec seen = minutes_during(id, session, session + 1, parts[..at])
+    prove minutes_during(id, session, session + 1, parts[..at + 1])
+      == seen + if is_here { part.minutes } else { 0 }
     prove minutes_during(id, session, session + 1, grown)
       == minutes_during(id, session, session + 1, kept) + if is_here { left } else { 0 }
     prove if is_here {
       left == max(
         0,
-        min(slot.minutes, movement.minutes - minutes_during(id, 0, session, slots) - seen),
+        min(part.minutes, movement.minutes - minutes_during(id, 0, session, parts) - seen),
       )
     }
   }
 }
 
-proof fn earliest_add_up(kept: [Slot], program: Program, slots: [Slot], id: Int, until: Size) {
-  require has_earliest(kept, slots, program, slots)
+proof fn earliest_add_up(kept: [Part], program: Program, parts: [Part], id: Int, until: Size) {
+  require has_earliest(kept, parts, program, parts)
     and program.movements.has(id)
     and until <= Session.all.size
   claim minutes_during(id, 0, until, kept)
-    == min(program.movements[id].minutes, minutes_during(id, 0, until, slots))
+    == min(program.movements[id].minutes, minutes_during(id, 0, until, parts))
 
   if until > 0 {
-    earliest_add_up(kept, program, slots, id, until - 1)
+    earliest_add_up(kept, program, parts, id, until - 1)
     sessions_add_up(id, 0, until - 1, until, kept)
-    sessions_add_up(id, 0, until - 1, until, slots)
+    sessions_add_up(id, 0, until - 1, until, parts)
   }
 }
 
-pub proof fn dropping_adds_no_minutes(soloist: Soloist, slots: [Slot], movement: Movement) {
-  spec kept = slots.filter(slot => not soloist.misses(slot.movement, slot.session))
-  claim minutes_of(movement, kept) <= minutes_of(movement, slots)
+pub proof fn dropping_adds_no_minutes(soloist: Soloist, parts: [Part], movement: Movement) {
+  spec kept = parts.filter(part => not soloist.misses(part.movement, part.session))
+  claim minutes_of(movement, kept) <= minutes_of(movement, parts)
 }
 
-pub proof fn dropping_adds_no_ids(soloist: Soloist, slots: [Slot], id: Int) {
-  spec kept = slots.filter(slot => not soloist.misses(slot.movement, slot.session))
-  claim count_of(id, kept) <= count_of(id, slots)
+pub proof fn dropping_adds_no_ids(soloist: Soloist, parts: [Part], id: Int) {
+  spec kept = parts.filter(part => not soloist.misses(part.movement, part.session))
+  claim count_of(id, kept) <= count_of(id, parts)
 }
 
 // Taking minutes out of a session can move its breaks. The rest of this file shows that it never
 // adds one, so that no edit can make a session overrun.
 
 // The minutes that have been played since the last break, at the end of this running order.
-spec fn stretch(order: [Slot]) -> Int {
+spec fn stretch(order: [Part]) -> Int {
   claim 0 <= result <= longest_stretch
 
   last = order.last() else return 0
@@ -100,52 +100,52 @@ spec fn stretch(order: [Slot]) -> Int {
   if played > longest_stretch { last.minutes } else { played }
 }
 
-spec fn breaks(order: [Slot]) -> Int {
+spec fn breaks(order: [Part]) -> Int {
   last = order.last() else return 0
   rest = order[..order.size - 1]
   breaks(rest) + if stretch(rest) + last.minutes > longest_stretch { 1 } else { 0 }
 }
 
-pub spec fn is_no_slower(short: [Slot], long: [Slot]) -> Bool {
-  short.sum(slot => Int(slot.minutes)) <= long.sum(slot => Int(slot.minutes))
+pub spec fn is_no_slower(short: [Part], long: [Part]) -> Bool {
+  short.sum(part => Int(part.minutes)) <= long.sum(part => Int(part.minutes))
     and (breaks(short) < breaks(long)
       or (breaks(short) == breaks(long) and stretch(short) <= stretch(long)))
 }
 
-// One more slot goes on the longer list, and what's left of it on the shorter.
-proof fn stays_no_slower(short: [Slot], left: Slot?, long: [Slot], slot: Slot) {
+// One more part goes on the longer list, and what's left of it on the shorter.
+proof fn stays_no_slower(short: [Part], left: Part?, long: [Part], part: Part) {
   require every session: Session {
     is_no_slower(order_in(session, short), order_in(session, long))
   }
 
-  require if left is some(it) { it.session == slot.session and it.minutes <= slot.minutes }
+  require if left is some(it) { it.session == part.session and it.minutes <= part.minutes }
 
   spec grown = if left is some(it) { short + [it] } else { short }
   claim every session: Session {
-    is_no_slower(order_in(session, grown), order_in(session, long + [slot]))
+    is_no_slower(order_in(session, grown), order_in(session, long + [part]))
   }
 
-  one_more(order_in(slot.session, long), slot)
-  if left is some(it) { one_more(order_in(slot.session, short), it) }
+  one_more(order_in(part.session, long), part)
+  if left is some(it) { one_more(order_in(part.session, short), it) }
 }
 
-proof fn one_more(order: [Slot], slot: Slot) {
-  spec played = stretch(order) + slot.minutes
-  claim stretch(order + [slot]) == if played > longest_stretch { slot.minutes } else { played }
-  claim breaks(order + [slot]) == breaks(order) + if played > longest_stretch { 1 } else { 0 }
+proof fn one_more(order: [Part], part: Part) {
+  spec played = stretch(order) + part.minutes
+  claim stretch(order + [part]) == if played > longest_stretch { part.minutes } else { played }
+  claim breaks(order + [part]) == breaks(order) + if played > longest_stretch { 1 } else { 0 }
 }
 
-pub proof fn dropping_is_no_slower(soloist: Soloist, slots: [Slot]) {
-  spec kept = slots.filter(slot => not soloist.misses(slot.movement, slot.session))
+pub proof fn dropping_is_no_slower(soloist: Soloist, parts: [Part]) {
+  spec kept = parts.filter(part => not soloist.misses(part.movement, part.session))
   claim every session: Session {
-    is_no_slower(order_in(session, kept), order_in(session, slots))
+    is_no_slower(order_in(session, kept), order_in(session, parts))
   }
 
-  if slots.last() is some(last) {
-    spec rest = slots[..slots.size - 1]
+  if parts.last() is some(last) {
+    spec rest = parts[..parts.size - 1]
     dropping_is_no_slower(soloist, rest)
     stays_no_slower(
-      rest.filter(slot => not soloist.misses(slot.movement, slot.session)),
+      rest.filter(part => not soloist.misses(part.movement, part.session)),
       if soloist.misses(last.movement, last.session) { none } else { some(last) },
       rest,
       last,
@@ -153,9 +153,9 @@ pub proof fn dropping_is_no_slower(soloist: Soloist, slots: [Slot]) {
   }
 }
 
-proof fn breaks_are_counted(session: Session, bookings: Bookings, slots: [Slot]) {
-  spec order = order_in(session, slots)
-  spec times = timetable.times_in(session, bookings, slots)
+proof fn breaks_are_counted(session: Session, bookings: Bookings, parts: [Part]) {
+  spec order = order_in(session, parts)
+  spec times = timetable.times_in(session, bookings, parts)
   claim times.count(it => it.follows_break) == breaks(order)
 
   prove every i in 0..order.size {
@@ -167,7 +167,7 @@ proof fn breaks_are_counted(session: Session, bookings: Bookings, slots: [Slot])
   }
 }
 
-pub proof fn finishes_no_later(session: Session, bookings: Bookings, short: [Slot], long: [Slot]) {
+pub proof fn finishes_no_later(session: Session, bookings: Bookings, short: [Part], long: [Part]) {
   require is_no_slower(order_in(session, short), order_in(session, long))
   claim finish(session, bookings, short) <= finish(session, bookings, long)
 
