@@ -75,7 +75,7 @@ view Page() {
     </main>
     <News/>
     if plan.splitting is some(row) { <SplitDialog key={row.id()} row={row}/> }
-    if plan.rebooking is some(session) { <HoursForm key={session} session={session}/> }
+    if plan.setting_hours is some(session) { <HoursForm key={session} session={session}/> }
     <dialog.ConfirmDialog/>
     <DragCard/>
     <toasts.ToastList/>

@@ -35,7 +35,7 @@ pub fn run(command: Command) {
     :move => plan.begin_move()
     :split => plan.begin_split()
     :join => plan.begin_join()
-    :hours => plan.begin_rebook()
+    :hours => plan.begin_hours()
     :best_move => plan.make_best_move()
     :undo => plan.take_back()
     :redo => plan.redo()

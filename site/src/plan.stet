@@ -6,7 +6,6 @@ import widgets/dialog
 import widgets/menus
 import widgets/toasts
 import ./rules/advice { best_move }
-import ./rules/bookings { Hours }
 import ./rules/calendar { Session }
 import ./rules/calls { total_waiting }
 import ./rules/changes { Change, Place }
@@ -18,6 +17,7 @@ import ./rules/moves { Direction }
 import ./rules/outline { rows_of }
 import ./rules/timetable { Part, Timed, split_step }
 import ./rules/week { Week }
+import ./rules/week_hours { Hours }
 import ./rules/words { clock, reason, span }
 
 // The finale that keeps the trombones until the end of Monday.
@@ -48,7 +48,7 @@ pub var news = ""
 pub var splitting: Entry? = none
 
 // The session whose hours the person is being asked for.
-pub var rebooking: Session? = none
+pub var setting_hours: Session? = none
 
 pub live week = @saved.value
 pub live soloist = @week.program.soloist
@@ -57,9 +57,9 @@ pub live is_save_unreadable =
   @saved.is_unreadable or (@saved.found is none and @inherited.is_unreadable)
 
 pub live is_first_draft = matches_first_draft(@week)
-live rows = rows_of(@week.bookings, @week.parts)
+live rows = rows_of(@week.hours, @week.parts)
 pub live all_rows = entries_of(@rows, @week.unplaced())
-pub live waiting = total_waiting(@week.bookings, @week.parts)
+pub live waiting = total_waiting(@week.hours, @week.parts)
 pub live selected = entry(@selected_id) else @all_rows[0]
 pub live can_undo = @history.can_undo()
 pub live can_redo = @history.can_redo()
@@ -166,37 +166,37 @@ fn make(change: Change, deed: Str, changed: Entry) {
   @news = "{deed} {destination}: {Effect.between(before, @week).describe()}."
 }
 
-pub fn begin_rebook() {
+pub fn begin_hours() {
   if @selected.level() != :session { return refuse("Only a session has hours.") }
-  @rebooking = @selected.session()
+  @setting_hours = @selected.session()
 }
 
-pub fn cancel_rebook() { @rebooking = none }
+pub fn cancel_hours() { @setting_hours = none }
 
 // Fails if the week refuses the hours, and then the form stays open.
-pub fn rebook(session: Session, hours: Hours) {
+pub fn set_hours(session: Session, hours: Hours) {
   catch_up()
-  if @rebooking is none {
+  if @setting_hours is none {
     @news = "The week was changed in another tab, so these hours weren't saved."
     return
   }
 
-  if hours != @week.bookings.hours(session) {
+  if hours != @week.hours.of(session) {
     before = copy @week
-    @saved.change(it => it.rebook(session, hours))
+    @saved.change(it => it.set_hours(session, hours))
     @selected_id = session.name
     record_step(Snapshot { week: before, selected_id: session.name })
     @news = new_hours(before, @week).join(" ")
   }
 
-  @rebooking = none
+  @setting_hours = none
 }
 
 // A sentence for each session whose hours have changed.
 fn new_hours(before: Week, after: Week) -> List<Text> {
   Session.all.filter_map(session => {
-    hours = after.bookings.hours(session)
-    if hours == before.bookings.hours(session) { return none }
+    hours = after.hours.of(session)
+    if hours == before.hours.of(session) { return none }
     "{session.title()} is now {span(hours.start, hours.end)}."
   })
 }
@@ -323,7 +323,7 @@ fn follow_other_tab() {
   @history.clear()
   @latest = none
   @splitting = none
-  @rebooking = none
+  @setting_hours = none
   ask_to_erase.stop()
   @news = "The week was changed in another tab, or restored after a crash."
   rescue_focus()

@@ -84,13 +84,13 @@ pub fn best_move(week: Week) -> Advice? {
 
   // The advice is a move that's allowed, adds no call, and saves some waiting.
   claim if result is some(advice) {
-    rows_of(week.bookings, week.parts).has(advice.row)
+    rows_of(week.hours, week.parts).has(advice.row)
       and advice.row.level is :work | :movement
       and added_by(advice.row, advice.place, week) < 0
   }
 
   // No move of any row to any place saves more, unless it adds a call.
-  claim every row in rows_of(week.bookings, week.parts) {
+  claim every row in rows_of(week.hours, week.parts) {
     least = if result is some(advice) { added_by(advice.row, advice.place, week) } else { 0 }
     every place: Place {
       if row.level is :work | :movement and place.is_among(week.parts) {
@@ -106,9 +106,9 @@ pub fn best_move(week: Week) -> Advice? {
     prove places_in(place.session, week).has(place)
   }
 
-  rows = rows_of(week.bookings, week.parts).filter(row => row.is_movable())
-  waiting = total_waiting(week.bookings, week.parts)
-  baseline = Baseline(week.bookings, week.parts)
+  rows = rows_of(week.hours, week.parts).filter(row => row.is_movable())
+  waiting = total_waiting(week.hours, week.parts)
+  baseline = Baseline(week.hours, week.parts)
 
   // Of two moves that save as much, one that stays in its session wins, and then the shorter.
   var best: Advice? = none, best_rank = (0, false, 0)
@@ -131,7 +131,7 @@ pub fn best_move(week: Week) -> Advice? {
 
       change = move_to(row, place, week.parts) else continue
       next = week.parts_after(change) catch _ { continue }
-      added = baseline.waiting_with(week.bookings, next) - waiting
+      added = baseline.waiting_with(week.hours, next) - waiting
       rank = (added, place.session != row.session, row.minutes())
       prove added_by(row, place, week)
         == if calls_added(week.parts, next) == 0 { rank.0 } else { 0 }

@@ -82,7 +82,7 @@ fn compare_best_place(week: Week, session: Session, options: [Model], transfer: 
 test "a row's best place is a plain search's" (gestures: [Gesture; 16], pick: u8) {
   week = played(gestures)
   model = Model(week)
-  row = picked(rows_of(week.bookings, week.parts).filter(it => it.is_movable()), pick) else return
+  row = picked(rows_of(week.hours, week.parts).filter(it => it.is_movable()), pick) else return
   span = picked(model.movable(), pick) else panic("the model has no such row")
   for session in Session.all.filter(it => it != row.session) {
     options = List.filled_by(model.order(session).size + 1, at => model.moved(span, session, at))

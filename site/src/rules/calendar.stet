@@ -1,4 +1,4 @@
-// The sessions that the hall is booked for. A time of day is in minutes since midnight.
+// The week's days and sessions, which are fixed.
 import json { Json }
 
 pub table Day | title: Str | short: Str {
@@ -18,8 +18,6 @@ pub table Session    | day: Day  | period: Str {
 }
 
 pub Session is Json
-
-pub fn at(hour: u8, minute: u8) -> Int { Int(hour) * 60 + minute }
 
 pub fn Day.sessions(self) -> List<Session> { Session.all.filter(session => session.day == self) }
 

@@ -7,7 +7,7 @@ import ./timetable { times_in }
 import ./words { span }
 
 test "those who come first are listed first, even if they leave last" {
-  groups = groups_in(times_in(:tuesday_afternoon, first_draft().bookings, first_draft().parts))
+  groups = groups_in(times_in(:tuesday_afternoon, first_draft().hours, first_draft().parts))
   calls = groups.map(group => group.call.map(call => span(call.from, call.until)) else "none")
 
   // The serenade's extra winds leave first, at 14:40, but three groups come before them.
@@ -27,7 +27,7 @@ test "each player is in one group, which has their session in the model" (gestur
   model = Model(week)
   for session in Session.all {
     order = model.order(session)
-    groups = groups_in(times_in(session, week.bookings, week.parts))
+    groups = groups_in(times_in(session, week.hours, week.parts))
     expect groups.flat_map(group => group.players).sorted_by(player => Int(player)) == Player.all
     expect Set.of(groups.map(group => group.activities)).size == groups.size
     for group in groups {
@@ -56,7 +56,7 @@ fn meant_by(name: Str) -> List<Player> {
 test "a group's title names its players, and nobody else" (gestures: [Gesture; 16]) {
   week = played(gestures)
   for group in Session.all.flat_map(
-    session => groups_in(times_in(session, week.bookings, week.parts))
+    session => groups_in(times_in(session, week.hours, week.parts))
   ) {
     title = group.title(sample_soloist)
     expect title.split_text(", ").list().flat_map(name => meant_by(name)) == group.players

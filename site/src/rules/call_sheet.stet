@@ -1,11 +1,11 @@
 // Each player's calls for the whole week, as they'd be pinned up backstage.
 import fields
-import ./bookings { Bookings }
 import ./calendar { Session }
 import ./calls { Attendance, call_for, is_called }
 import ./program { Soloist }
 import ./roster { Player }
 import ./timetable { Part, Timed, times_in }
+import ./week_hours { WeekHours }
 import ./words { span }
 
 pub const off = "Off"
@@ -27,14 +27,14 @@ spec fn Line.describes(self, player: Player, soloist: Soloist, timetables: [List
     }
 }
 
-pub fn lines_of(soloist: Soloist, bookings: Bookings, parts: [Part]) -> List<Line> {
+pub fn lines_of(soloist: Soloist, week_hours: WeekHours, parts: [Part]) -> List<Line> {
   // There's a line for each person, in score order.
   claim result.size == Player.all.size
   claim every player: Player {
     result[Int(player)].describes(
       player,
       soloist,
-      Session.all.map(session => times_in(session, bookings, parts)),
+      Session.all.map(session => times_in(session, week_hours, parts)),
     )
   }
 
@@ -46,7 +46,7 @@ pub fn lines_of(soloist: Soloist, bookings: Bookings, parts: [Part]) -> List<Lin
 
   claim never panics
 
-  timetables = Session.all.map(session => times_in(session, bookings, parts))
+  timetables = Session.all.map(session => times_in(session, week_hours, parts))
   prove every player: Player { Player.all[Int(player)] == player }
   prove every session: Session { Session.all[Int(session)] == session }
   lines = Player.all.map(player => line_for(player, soloist, timetables))
@@ -55,7 +55,7 @@ pub fn lines_of(soloist: Soloist, bookings: Bookings, parts: [Part]) -> List<Lin
       (lines[Int(player)].calls[Int(session)] == off) == is_off(player, session, parts)
     }
   } by {
-    spec times = times_in(session, bookings, parts)
+    spec times = times_in(session, week_hours, parts)
     prove timetables[Int(session)] == times
     prove lines[Int(player)].describes(player, soloist, timetables)
     prove (lines[Int(player)].calls[Int(session)] == off) == (call_for(player, times) is none)

@@ -16,11 +16,11 @@ test "every line of the call sheet matches the model" (gestures: [Gesture; 16]) 
     }
   })
 
-  expect lines_of(week.program.soloist, week.bookings, week.parts) == expected
+  expect lines_of(week.program.soloist, week.hours, week.parts) == expected
 }
 
 test "no two lines share an id, even if the soloist has another player's name" {
   soloist = Soloist { name: "Jun Takeda", instrument: "flute", away: [] }
-  expect Set.of(lines_of(soloist, bookings.usual_bookings(), []).map(line => line.id)).size
+  expect Set.of(lines_of(soloist, week_hours.usual_hours(), []).map(line => line.id)).size
     == Player.all.size
 }

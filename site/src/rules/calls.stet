@@ -1,8 +1,8 @@
 // When each player has to be at a session, and what they're doing while they're there.
-import ./bookings { Bookings, Time }
 import ./calendar { Session }
 import ./roster { Player }
 import ./timetable { Part, Timed, longest_stretch, times_in }
+import ./week_hours { Time, WeekHours }
 
 // A player is called for `from`, and released at `until`.
 pub data Call { from: Int, until: Int }
@@ -42,8 +42,8 @@ pub fn call_for(player: Player, times: [Timed]) -> Call? {
 }
 
 pub fn is_called(player: Player, session: Session, parts: [Part]) -> Bool {
-  claim every bookings: Bookings {
-    result == (call_for(player, times_in(session, bookings, parts)) is not none)
+  claim every week_hours: WeekHours {
+    result == (call_for(player, times_in(session, week_hours, parts)) is not none)
   }
 
   parts.any(part => part.session == session and part.movement.needs(player))
@@ -92,10 +92,10 @@ pub fn Attendance.tally(self, rows: [Timed]) -> Tally {
 }
 
 // Whatever the week's parts, a player's call to a part's session covers all of its minutes.
-pub proof fn no_entry_is_missed(player: Player, bookings: Bookings, parts: [Part], part: Part) {
+pub proof fn no_entry_is_missed(player: Player, week_hours: WeekHours, parts: [Part], part: Part) {
   require parts.has(part) and part.movement.needs(player)
 
-  spec times = times_in(part.session, bookings, parts)
+  spec times = times_in(part.session, week_hours, parts)
   claim call_for(player, times) is some(call) and any it in times {
     it.part == part and call.from <= it.start and it.start + part.minutes <= call.until
   }
@@ -136,10 +136,10 @@ proof fn waiting_is_bounded(times: List<Timed>) {
   )
 }
 
-pub fn total_waiting(bookings: Bookings, parts: [Part]) -> Int {
+pub fn total_waiting(week_hours: WeekHours, parts: [Part]) -> Int {
   // Each person's waiting in each session is counted exactly once.
   claim result == Session.all.sum(session => {
-    times = times_in(session, bookings, parts)
+    times = times_in(session, week_hours, parts)
     Player.all.sum(player => Attendance(player, times).tally(times).waiting)
   })
 
@@ -148,13 +148,13 @@ pub fn total_waiting(bookings: Bookings, parts: [Part]) -> Int {
 
   prove every session in Session.all {
     0
-      <= waiting_in(times_in(session, bookings, parts))
+      <= waiting_in(times_in(session, week_hours, parts))
       <= Player.all.size * longest_stretch * parts.size
   } by {
-    waiting_is_bounded(times_in(session, bookings, parts))
+    waiting_is_bounded(times_in(session, week_hours, parts))
   }
 
-  Session.all.sum(session => waiting_in(times_in(session, bookings, parts)))
+  Session.all.sum(session => waiting_in(times_in(session, week_hours, parts)))
 }
 
 // A week's timetables and the waiting in each, which a week that's much like it can reuse.
@@ -162,15 +162,15 @@ pub type Baseline { timetables: List<List<Timed>>, waits: List<Int> }
   claim @timetables.size == Session.all.size
     and @waits == @timetables.map(times => waiting_in(times))
 
-pub fn Baseline.new(bookings: Bookings, parts: [Part]) -> Baseline {
-  timetables = Session.all.map(session => times_in(session, bookings, parts))
+pub fn Baseline.new(week_hours: WeekHours, parts: [Part]) -> Baseline {
+  timetables = Session.all.map(session => times_in(session, week_hours, parts))
   Baseline { waits: timetables.map(times => waiting_in(times)), timetables }
 }
 
-pub fn Baseline.waiting_with(self, bookings: Bookings, parts: [Part]) -> Int {
-  claim result == total_waiting(bookings, parts)
+pub fn Baseline.waiting_with(self, week_hours: WeekHours, parts: [Part]) -> Int {
+  claim result == total_waiting(week_hours, parts)
 
-  Session.all.sum(session => @waiting_during(session, times_in(session, bookings, parts)))
+  Session.all.sum(session => @waiting_during(session, times_in(session, week_hours, parts)))
 }
 
 fn Baseline.waiting_during(self, session: Session, times: [Timed]) -> Int {

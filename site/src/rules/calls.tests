@@ -33,5 +33,5 @@ test "someone who changes instrument has one call, and waits once" {
 
 test "nobody is called to an empty session" {
   expect call_for(:anneke, []) is none
-  expect total_waiting(bookings.usual_bookings(), []) == 0
+  expect total_waiting(week_hours.usual_hours(), []) == 0
 }

@@ -1,19 +1,19 @@
 // Plays a gesture on the week and on the plain model, and compares the two.
-import ./bookings { Hours }
 import ./calendar { Session }
 import ./forecast { forecast }
 import ./gestures { Gesture, Revision, change_for, hours_for, picked }
 import ./model { Model, Span }
 import ./moves { Direction }
 import ./week { Week }
+import ./week_hours { Hours }
 
 // A gesture does just what was asked, or is refused for a true reason. It's only passed over
 // without a word if it asks for the week as it is.
 pub fn play_and_compare(gesture: Gesture, edit week: Week) {
   if gesture is :revise(revision) { return revise_and_compare(revision, edit week) }
-  if gesture is :rebook(session, start, end) {
-    hours = hours_for(start, end, week.bookings.hours(session)) else return
-    return rebook_and_compare(session, hours, edit week)
+  if gesture is :set_hours(session, start, end) {
+    hours = hours_for(start, end, week.hours.of(session)) else return
+    return set_hours_and_compare(session, hours, edit week)
   }
 
   before = Model(week)
@@ -74,7 +74,7 @@ fn asked(gesture: Gesture, model: Model) -> Model? {
       part = picked(parts.filter(it => it.movement.id == share.movement.id), into) else return model
       model.topped_up(share.minutes, part)
     }
-    :revise(_) | :rebook(_, _, _) => model
+    :revise(_) | :set_hours(_, _, _) => model
   }
 }
 
@@ -101,15 +101,15 @@ fn revise_and_compare(revision: Revision, edit week: Week) {
   expect week.unplaced() == wanted.unplaced()
 }
 
-fn rebook_and_compare(session: Session, hours: Hours, edit week: Week) {
+fn set_hours_and_compare(session: Session, hours: Hours, edit week: Week) {
   before = Model(week)
-  wanted = before.rebooked(session, hours.start, hours.end) catch refusal {
-    expect week.rebook(session, hours) fails refusal
+  wanted = before.with_hours(session, hours.start, hours.end) catch refusal {
+    expect week.set_hours(session, hours) fails refusal
     expect Model(week) == before
     return
   }
 
-  week.rebook(session, hours) catch refusal {
+  week.set_hours(session, hours) catch refusal {
     expect wanted.objections() == [refusal] and Model(week) == before
     return
   }

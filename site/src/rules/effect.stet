@@ -17,8 +17,8 @@ spec fn no_longer_off(session: Session, first: [Part], second: [Part]) -> Int {
 }
 
 pub fn Effect.between(before: Week, after: Week) -> Effect {
-  claim total_waiting(before.bookings, before.parts) + result.waiting
-    == total_waiting(after.bookings, after.parts)
+  claim total_waiting(before.hours, before.parts) + result.waiting
+    == total_waiting(after.hours, after.parts)
 
   // The calls are exactly those by which the call sheet changes from Off, and to Off.
   claim result.calls_added
@@ -28,8 +28,7 @@ pub fn Effect.between(before: Week, after: Week) -> Effect {
   claim never panics
 
   Effect {
-    waiting: total_waiting(after.bookings, after.parts)
-      - total_waiting(before.bookings, before.parts),
+    waiting: total_waiting(after.hours, after.parts) - total_waiting(before.hours, before.parts),
     calls_added: calls_added(before.parts, after.parts),
     calls_dropped: calls_added(after.parts, before.parts),
     rehearsed: after.parts.sum(part => Int(part.minutes))

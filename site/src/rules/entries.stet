@@ -177,5 +177,5 @@ pub fn landing(change: Change, before: [Part], after: Week) -> Timed? {
   }
 
   part = try after.parts.first_where(it => it.id == id)
-  times_in(part.session, after.bookings, after.parts).first_where(it => it.part.id == id)
+  times_in(part.session, after.hours, after.parts).first_where(it => it.part.id == id)
 }

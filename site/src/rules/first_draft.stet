@@ -1,9 +1,9 @@
 // The week as the conductor sent it, which keeps the rules but leaves a lot of people waiting.
-import ./bookings { usual_bookings }
 import ./calendar { Session }
 import ./sample { Sample, sample_program }
 import ./timetable { Part, PartMinutes }
 import ./week { Week }
+import ./week_hours { usual_hours }
 
 table running_order(session: Session) -> List<(Sample, PartMinutes)> {
   :monday_evening     => [(:brahms_4, 30), (:brahms_2, 30), (:brahms_3, 25), (:brahms_4, 25)]
@@ -23,7 +23,7 @@ pub fn sample_week(order_of: fn(Session) -> List<(Sample, PartMinutes)>) -> Week
     for (it, minutes) in order_of(session) { parts.push(it.part(parts.size + 1, minutes, session)) }
   }
 
-  Week.from_parts(sample_program(), usual_bookings(), parts)
+  Week.from_parts(sample_program(), usual_hours(), parts)
     else panic("the running order breaks a rule")
 }
 
@@ -31,7 +31,7 @@ pub fn sample_week(order_of: fn(Session) -> List<(Sample, PartMinutes)>) -> Week
 pub fn matches_first_draft(week: Week) -> Bool {
   has_sample =
     week.program == sample_program() and week.program.in_order() == sample_program().in_order()
-  has_sample and week.bookings == usual_bookings() and Session.all.all(session => {
+  has_sample and week.hours == usual_hours() and Session.all.all(session => {
     order = week.parts.filter(part => part.session == session)
     order.map(part => (part.movement.id, part.minutes))
       == running_order(session).map(((it, minutes)) => (it.id(), minutes))

@@ -1,10 +1,10 @@
-import ./bookings { Hours }
 import ./gestures { Gesture, played }
 import ./outline { rows_of }
+import ./week_hours { Hours }
 
 fn as_shown(week: Week) -> List<(Text, Int, Hours)> {
-  rows = rows_of(week.bookings, week.parts)
-  rows.map(row => (row.title, row.minutes(), week.bookings.hours(row.session)))
+  rows = rows_of(week.hours, week.parts)
+  rows.map(row => (row.title, row.minutes(), week.hours.of(row.session)))
 }
 
 test "a week matches the first draft just if it has the sample and reads the same" (
@@ -19,7 +19,7 @@ test "a week matches the first draft just if it has the sample and reads the sam
     parts = played(gestures[..count]).parts
       .sorted_by(part => ranks[Int(part.session)])
       .map(part => Part { ..part, id: part.id + offset })
-    week = Week.from_parts(program, played(gestures[..count]).bookings, parts)
+    week = Week.from_parts(program, played(gestures[..count]).hours, parts)
       else panic("the week breaks a rule")
     expect matches_first_draft(week)
       == (as_shown(week) == as_shown(first_draft()) and program == sample_program())

@@ -12,11 +12,9 @@ pub fn forecast(week: Week, change: Change) -> Forecast {
 
   // A preview shows what the change would really do, or a true reason that it would be refused.
   claim (result is :allowed(_, _))
-    == (proposed is some(parts) and can_be_held(week.program, week.bookings, parts))
+    == (proposed is some(parts) and can_be_held(week.program, week.hours, parts))
   claim if result is :allowed(after, effect) {
-    proposed == after.parts
-      and after.bookings == week.bookings
-      and effect == Effect.between(week, after)
+    proposed == after.parts and after.hours == week.hours and effect == Effect.between(week, after)
   }
 
   claim if result is :refused(refusal) { refusal.explains(change, week) }

@@ -1,5 +1,4 @@
 // Things that a person can do to the week, for tests to draw at random.
-import ./bookings { Hours, Time }
 import ./calendar { Session }
 import ./changes { Change, Place, Share }
 import ./edits { Edit }
@@ -10,6 +9,7 @@ import ./program { Movement, Program, Soloist, Work }
 import ./roster { Instrument }
 import ./timetable { Part }
 import ./week { Week }
+import ./week_hours { Hours, Time }
 
 // Each number picks one of the rows, parts or places that the week has by then.
 pub type Gesture =
@@ -21,7 +21,7 @@ pub type Gesture =
   | place(share: u8, portion: Portion, session: Session, position: u8)
   | top_up(share: u8, into: u8)
   | revise(Revision)
-  | rebook(session: Session, start: u8, end: u8)
+  | set_hours(session: Session, start: u8, end: u8)
 
 // An edit to the program. All that it adds has one title, and has to stay distinct.
 pub type Revision =
@@ -91,7 +91,7 @@ pub fn picked<T: Copy>(choices: [T], pick: u8) -> T? {
 }
 
 pub fn change_for(gesture: Gesture, week: Week) -> Change? {
-  rows = rows_of(week.bookings, week.parts)
+  rows = rows_of(week.hours, week.parts)
   movable = rows.filter(row => row.is_movable())
   parts = rows.filter_map(row => row.part())
   match gesture {
@@ -119,7 +119,7 @@ pub fn change_for(gesture: Gesture, week: Week) -> Change? {
       own = parts.filter(part => part.movement.id == share.movement.id)
       :top_up(share, (try picked(own, into)).id)
     }
-    :revise(_) | :rebook(_, _, _) => none
+    :revise(_) | :set_hours(_, _, _) => none
   }
 }
 
@@ -136,9 +136,9 @@ pub fn played(gestures: [Gesture]) -> Week {
       _ = week.adopt(it.applied_to(week.program))
     }
 
-    if gesture is :rebook(session, start, end)
-        and hours_for(start, end, week.bookings.hours(session)) is some(hours) {
-      week.rebook(session, hours) catch _ { continue }
+    if gesture is :set_hours(session, start, end)
+        and hours_for(start, end, week.hours.of(session)) is some(hours) {
+      week.set_hours(session, hours) catch _ { continue }
     }
 
     change = change_for(gesture, week) else continue

@@ -1,6 +1,5 @@
 // A slow, plain week for tests to compare with, written from the rules in README.md. It shares only
 // the tables and `needs` with the real code, so keep it apart, however alike the two look.
-import ./bookings { Hours }
 import ./calendar { Session }
 import ./calls { Activity, Call }
 import ./changes { Share }
@@ -9,6 +8,7 @@ import ./program { Program }
 import ./roster { Player }
 import ./timetable { Part, PartMinutes }
 import ./week { Refusal, Week }
+import ./week_hours { Hours }
 
 // A start, an end and a running order for each session.
 pub data Model { program: Program, hours: List<(Int, Int)>, orders: List<List<Part>> }
@@ -19,7 +19,7 @@ pub data Span { level: Level, session: Session, from: Int, until: Int }
 pub fn Model.new(week: Week) -> Model {
   var orders = List.filled(Session.all.size, List<Part>())
   for part in week.parts { orders[Int(part.session)].push(part) }
-  hours = week.bookings.all.map(it => (Int(it.start), Int(it.end)))
+  hours = week.hours.all.map(it => (Int(it.start), Int(it.end)))
   Model { program: week.program, hours, orders }
 }
 
@@ -139,7 +139,7 @@ pub fn Model.revised(self, program: Program) -> Model {
 }
 
 // Fails if a day's second session would start less than 30 minutes after its first ends.
-pub fn Model.rebooked(self, session: Session, start: Int, end: Int) -> Model {
+pub fn Model.with_hours(self, session: Session, start: Int, end: Int) -> Model {
   var next = self
   next.hours[Int(session)] = (start, end)
   for (first, second) in [

@@ -1,9 +1,9 @@
 // Turns what a person does to a row into a change to the week.
-import ./bookings { Bookings }
 import ./calendar { Session }
 import ./changes { Change, Place, has_distinct_ids }
 import ./outline { Row }
 import ./timetable { Part, Timed, order_in, times_in }
+import ./week_hours { WeekHours }
 
 part proofs/moves
 
@@ -38,22 +38,22 @@ spec fn gap(at: Int, session: Session, parts: [Part]) -> Place {
 
 // A move is passed over just if it's aimed at the row's own top or bottom, or inside it.
 pub proof fn no_move_is_dropped(
-  bookings: Bookings,
+  week_hours: WeekHours,
   parts: [Part],
   row: Row,
   from: Size,
   session: Session,
   at: Size,
 ) {
-  require has_distinct_ids(parts) and row.stands_at(from, times_in(row.session, bookings, parts))
+  require has_distinct_ids(parts) and row.stands_at(from, times_in(row.session, week_hours, parts))
   require at <= order_in(session, parts).size
 
   spec until = from + row.times.size
   claim (move_to(row, gap(at, session, parts), parts) is none)
     == (session == row.session and from <= at <= until)
 
-  edges_are_found(bookings, parts, row, from)
-  ids_pick_the_row(bookings, parts, row, from)
+  edges_are_found(week_hours, parts, row, from)
+  ids_pick_the_row(week_hours, parts, row, from)
   if at < order_in(session, parts).size {
     spec id = order_in(session, parts)[at].id
     prove row.part_ids().has(id) == (session == row.session and from <= at < until)
@@ -63,23 +63,23 @@ pub proof fn no_move_is_dropped(
 }
 
 // A drop above or below a row is aimed just above or just below it.
-pub proof fn edges_are_found(bookings: Bookings, parts: [Part], row: Row, from: Size) {
-  require has_distinct_ids(parts) and row.stands_at(from, times_in(row.session, bookings, parts))
+pub proof fn edges_are_found(week_hours: WeekHours, parts: [Part], row: Row, from: Size) {
+  require has_distinct_ids(parts) and row.stands_at(from, times_in(row.session, week_hours, parts))
 
   claim above(row) == gap(from, row.session, parts)
   claim below(row, parts) == gap(from + row.times.size, row.session, parts)
 
-  ids_pick_the_row(bookings, parts, row, from)
+  ids_pick_the_row(week_hours, parts, row, from)
 }
 
 // A move takes the row's own parts, in the row's order, and no others.
-pub proof fn a_row_moves_whole(bookings: Bookings, parts: [Part], row: Row, from: Size) {
-  require has_distinct_ids(parts) and row.stands_at(from, times_in(row.session, bookings, parts))
+pub proof fn a_row_moves_whole(week_hours: WeekHours, parts: [Part], row: Row, from: Size) {
+  require has_distinct_ids(parts) and row.stands_at(from, times_in(row.session, week_hours, parts))
 
   spec ids = row.part_ids()
   claim parts.filter(part => ids.has(part.id)) == row.times.map(timed => timed.part)
 
-  ids_pick_the_row(bookings, parts, row, from)
+  ids_pick_the_row(week_hours, parts, row, from)
   picked_from_one_session(parts, ids, row.session)
 
   // In that session, the ids pick nothing above the row, all of the row, and nothing below it.

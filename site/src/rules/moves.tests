@@ -31,11 +31,11 @@ test "a step later and a step earlier bring a movement back" {
   for part in week.parts[..18] {
     var parts = copy week.parts
     for direction in [Direction.later, Direction.earlier] {
-      rows = rows_of(week.bookings, parts)
+      rows = rows_of(week.hours, parts)
       row = rows.first_where(it => it.part()?.id == part.id) else panic("the row has gone")
       place = step(row, direction, rows) else panic("there's no step")
       parts = Change.move([part.id], place).applied_to(parts) else panic("the move was refused")
-      expect (rows_of(week.bookings, parts) == rows_of(week.bookings, week.parts))
+      expect (rows_of(week.hours, parts) == rows_of(week.hours, week.parts))
         == (direction == :earlier)
     }
   }

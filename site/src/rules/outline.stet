@@ -1,9 +1,9 @@
 // The week as the rows of an outline: days, sessions, works and movements, each with its lamps.
-import ./bookings { Bookings }
 import ./calendar { Day, Session }
 import ./calls { Attendance, everyone_at }
 import ./roster { Player }
 import ./timetable { Part, Timed, times_in }
+import ./week_hours { WeekHours }
 
 part proofs/outline
 
@@ -46,7 +46,7 @@ pub fn Row.part(self) -> Part? {
   if @level == :movement { @times[0].part } else { none }
 }
 
-// Days and sessions are fixed by the hall's bookings.
+// Days and sessions are fixed.
 pub fn Row.is_movable(self) -> Bool { @level is :work | :movement }
 
 // If a break comes just above this row, the time that it ends. A break before a work's first
@@ -111,12 +111,12 @@ spec fn listed(rows: [Row], level: Level, session: Session) -> [Timed] {
 }
 
 // Each level under the day lists all of that day's sessions, and nothing of any other day's.
-spec fn lists_the_day(rows: [Row], day: Day, bookings: Bookings, parts: [Part]) -> Bool {
+spec fn lists_the_day(rows: [Row], day: Day, week_hours: WeekHours, parts: [Part]) -> Bool {
   every level: Level {
     every session: Session {
       level == :day
         or listed(rows, level, session)
-          == if session.day == day { times_in(session, bookings, parts) } else { [] }
+          == if session.day == day { times_in(session, week_hours, parts) } else { [] }
     }
   }
 }
@@ -131,25 +131,25 @@ spec fn Row.adds_up(self, rows: [Row]) -> Bool {
 }
 
 // The rows from top to bottom.
-pub fn rows_of(bookings: Bookings, parts: [Part]) -> List<Row> {
+pub fn rows_of(week_hours: WeekHours, parts: [Part]) -> List<Row> {
   claim every row in result {
-    row.level == :day or row.is_true_to(times_in(row.session, bookings, parts))
+    row.level == :day or row.is_true_to(times_in(row.session, week_hours, parts))
   }
 
   // Sessions, works and movements each list all that's rehearsed, once and in order.
   claim every level: Level {
     every session: Session {
-      level == :day or listed(result, level, session) == times_in(session, bookings, parts)
+      level == :day or listed(result, level, session) == times_in(session, week_hours, parts)
     }
   }
 
-  rows = Day.all.flat_map(day => day_rows(day, bookings, parts))
-  spec pieces = Day.all.map(day => day_rows(day, bookings, parts))
+  rows = Day.all.flat_map(day => day_rows(day, week_hours, parts))
+  spec pieces = Day.all.map(day => day_rows(day, week_hours, parts))
   prove rows == pieces.flat_map(it => it)
   prove every level: Level {
     every session: Session {
       if level != :day {
-        listed(rows, level, session) == times_in(session, bookings, parts)
+        listed(rows, level, session) == times_in(session, week_hours, parts)
       }
     }
   } by {
@@ -159,15 +159,15 @@ pub fn rows_of(bookings: Bookings, parts: [Part]) -> List<Row> {
   rows
 }
 
-fn day_rows(day: Day, bookings: Bookings, parts: [Part]) -> List<Row> {
+fn day_rows(day: Day, week_hours: WeekHours, parts: [Part]) -> List<Row> {
   claim every row in result {
-    row.level == :day or row.is_true_to(times_in(row.session, bookings, parts))
+    row.level == :day or row.is_true_to(times_in(row.session, week_hours, parts))
   }
 
-  claim lists_the_day(result, day, bookings, parts)
+  claim lists_the_day(result, day, week_hours, parts)
   claim result[0].adds_up(result[1..].filter(row => row.level == :session))
 
-  below = rows_under(day, bookings, parts)
+  below = rows_under(day, week_hours, parts)
   top = day_row(day, below.filter(row => row.level == :session))
   prove ([top] + below)[1..] == below
   [top] + below
@@ -196,18 +196,18 @@ fn summed_lamp(player: Player, rows: [Row]) -> Lamp {
   }
 }
 
-fn rows_under(day: Day, bookings: Bookings, parts: [Part]) -> List<Row> {
-  claim every row in result { row.is_true_to(times_in(row.session, bookings, parts)) }
-  claim lists_the_day(result, day, bookings, parts)
+fn rows_under(day: Day, week_hours: WeekHours, parts: [Part]) -> List<Row> {
+  claim every row in result { row.is_true_to(times_in(row.session, week_hours, parts)) }
+  claim lists_the_day(result, day, week_hours, parts)
 
-  rows = day.sessions().flat_map(session => session_rows(session, bookings, parts))
-  spec pieces = day.sessions().map(session => session_rows(session, bookings, parts))
+  rows = day.sessions().flat_map(session => session_rows(session, week_hours, parts))
+  spec pieces = day.sessions().map(session => session_rows(session, week_hours, parts))
   prove rows == pieces.flat_map(it => it)
   prove every level: Level {
     every session: Session {
       if level != :day {
         listed(rows, level, session)
-          == if session.day == day { times_in(session, bookings, parts) } else { [] }
+          == if session.day == day { times_in(session, week_hours, parts) } else { [] }
       }
     }
   } by {
@@ -241,18 +241,18 @@ fn Sitting.row(self, level: Level, id: Str, parent: Str, title: Str, times: [Tim
   Row { id, parent: Text(parent), level, title, session: @session, times, lamps }
 }
 
-fn session_rows(session: Session, bookings: Bookings, parts: [Part]) -> List<Row> {
+fn session_rows(session: Session, week_hours: WeekHours, parts: [Part]) -> List<Row> {
   claim every row in result {
     row.level != :day
       and row.session == session
-      and row.is_true_to(times_in(session, bookings, parts))
+      and row.is_true_to(times_in(session, week_hours, parts))
   }
 
   claim every level: Level {
-    level == :day or listed(result, level, session) == times_in(session, bookings, parts)
+    level == :day or listed(result, level, session) == times_in(session, week_hours, parts)
   }
 
-  times = times_in(session, bookings, parts)
+  times = times_in(session, week_hours, parts)
   sitting = Sitting { session, attendances: everyone_at(times) }
 
   var rows: List<Row> = [

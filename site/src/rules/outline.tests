@@ -4,7 +4,7 @@ import ./gestures { Gesture, played }
 import ./model { Model, Span }
 
 fn lamp(id: Str, player: Player) -> Lamp {
-  row = rows_of(first_draft().bookings, first_draft().parts).first_where(it => it.id == id)
+  row = rows_of(first_draft().hours, first_draft().parts).first_where(it => it.id == id)
     else panic("no such row")
   row.lamps[Int(player)]
 }
@@ -25,7 +25,7 @@ test "a day adds up its sessions, and not the time between them" {
 test "a movement that lands inside another work divides it" {
   var week = first_draft()
   week.apply(:move([5], Place { session: :monday_evening, before: 3 }))
-  works = rows_of(week.bookings, week.parts).filter(row => row.parent == "monday_evening")
+  works = rows_of(week.hours, week.parts).filter(row => row.parent == "monday_evening")
   expect works.map(row => "{row.title}, {row.minutes()}")
     == ["Brahms Symphony No. 1, 60", "Ravel Mother Goose Suite, 15", "Brahms Symphony No. 1, 50"]
 }
@@ -33,9 +33,9 @@ test "a movement that lands inside another work divides it" {
 test "every level of the outline adds up to the same totals" {
   week = first_draft()
   for level in Level.all {
-    rows = rows_of(week.bookings, week.parts).filter(row => row.level == level)
+    rows = rows_of(week.hours, week.parts).filter(row => row.level == level)
     expect rows.sum(row => row.minutes()) == 545
-    expect rows.sum(row => row.waiting()) == calls.total_waiting(week.bookings, week.parts)
+    expect rows.sum(row => row.waiting()) == calls.total_waiting(week.hours, week.parts)
   }
 }
 
@@ -56,7 +56,7 @@ fn parts_under(span: Span, model: Model) -> List<Part> {
 test "the rows, their parents and their times match the model" (gestures: [Gesture; 16]) {
   week = played(gestures)
   model = Model(week)
-  rows = rows_of(week.bookings, week.parts)
+  rows = rows_of(week.hours, week.parts)
   expect model.objections().is_empty()
   expect rows.size == model.spans().size
   expect Set.of(rows.map(row => row.id)).size == rows.size
@@ -79,7 +79,7 @@ test "each of the model's breaks is shown once, above all that follows it" (
   gestures: [Gesture; 16],
 ) {
   week = played(gestures)
-  rows = rows_of(week.bookings, week.parts)
+  rows = rows_of(week.hours, week.parts)
   var expected = List<(Text, Int)>()
   for session in Session.all {
     minutes = Model(week).each_minute(session)
@@ -97,7 +97,7 @@ test "each of the model's breaks is shown once, above all that follows it" (
 test "every row's lamps and counts match the model" (gestures: [Gesture; 16]) {
   week = played(gestures)
   model = Model(week)
-  rows = rows_of(week.bookings, week.parts)
+  rows = rows_of(week.hours, week.parts)
   stays = Player.all.map(player => Session.all.map(session => model.stay(session, player)))
   for i, span in model.spans() {
     parts = parts_under(span, model)
@@ -113,6 +113,6 @@ test "every row's lamps and counts match the model" (gestures: [Gesture; 16]) {
     expect rows[i].waiting_count() == lamps.count(it => it.glow() is :waiting | :both)
   }
 
-  expect calls.total_waiting(week.bookings, week.parts)
+  expect calls.total_waiting(week.hours, week.parts)
     == stays.sum(own => own.sum(it => it.spent(:waiting, week.parts)))
 }

@@ -1,9 +1,9 @@
 // What an edit to the program does to the parts.
-import ./bookings { Bookings }
 import ./calendar { Session }
 import ./changes { count_of, minutes_of }
 import ./program { Movement, Program, Soloist }
 import ./timetable { Part, PartMinutes, finish, longest_stretch, order_in }
+import ./week_hours { WeekHours }
 
 part proofs/refit
 

@@ -1,11 +1,11 @@
 // A week as it's saved. Each work and movement is written once, and the rest name it by its id.
 import json { Json }
-import ./bookings { Bookings, Hours, usual_bookings }
 import ./calendar { Session }
 import ./program { Movement, MovementMinutes, Name, Program, Scoring, Soloist, Work }
 import ./sample { Sample, sample_program }
 import ./timetable { Part, PartMinutes }
 import ./week { Week }
+import ./week_hours { Hours, WeekHours, usual_hours }
 
 // Weeks were once saved without a program, and those have the sample. Those that were saved
 // without hours have the usual ones.
@@ -55,13 +55,13 @@ pub fn SavedWeek.new(week: Week) -> SavedWeek {
     session: it.session,
   })
 
-  SavedWeek { parts, program: SavedProgram(week.program), hours: week.bookings.all }
+  SavedWeek { parts, program: SavedProgram(week.program), hours: week.hours.all }
 }
 
 // Returns none if what was saved breaks a rule.
 pub fn SavedWeek.restored(self) -> Week? {
   program = if @program is some(saved) { try saved.restored() } else { sample_program() }
-  bookings = if @hours is some(all) { try Bookings.from_hours(all) } else { usual_bookings() }
+  week_hours = if @hours is some(all) { try WeekHours.from_hours(all) } else { usual_hours() }
   var parts = List<Part>()
   for it in @parts {
     movement = try program.movements.get(it.movement)
@@ -73,7 +73,7 @@ pub fn SavedWeek.restored(self) -> Week? {
     })
   }
 
-  Week.from_parts(program, bookings, parts)
+  Week.from_parts(program, week_hours, parts)
 }
 
 fn SavedProgram.new(program: Program) -> SavedProgram {

@@ -1,8 +1,8 @@
-import ./calendar { at }
 import ./changes { Place }
 import ./edits { Edit }
 import ./first_draft { first_draft }
 import ./gestures { Gesture, played }
+import ./week_hours { at }
 import ./words
 
 // The page wrote this before the program could be edited.
@@ -25,7 +25,7 @@ test "a week that was saved without hours opens unchanged, with the usual ones" 
   _ = expected.adopt(Edit.remove_work(ravel).applied_to(expected.program))
   week = json.decode<Week>(week_without_hours)
   expect week == expected
-  expect week.bookings.all.map(it => words.span(it.start, it.end)).join(" ")
+  expect week.hours.all.map(it => words.span(it.start, it.end)).join(" ")
     == "19:00–21:30 14:00–16:30 19:00–21:30 14:00–16:30 19:00–21:30 10:00–13:00"
 }
 
@@ -35,7 +35,7 @@ const week_with_hours: Str = embed "week_with_hours.json"
 test "a week that was saved with its hours opens unchanged, and is saved just as it was" {
   var expected = first_draft()
   expected.apply(:move([4], Place { session: :monday_evening, before: 3 }))
-  expected.rebook(:friday_morning, Hours { start: at(9, 30), end: at(13, 0) })
+  expected.set_hours(:friday_morning, Hours { start: at(9, 30), end: at(13, 0) })
   pavane = Movement { ..Sample.ravel_1.movement(), minutes: 25 }
   soloist = Soloist { ..expected.program.soloist, name: "Ada Lund", instrument: "cello" }
   for it in [Edit.put_movement(pavane), Edit.set_soloist(soloist)] {

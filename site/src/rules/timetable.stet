@@ -1,7 +1,7 @@
 // Turns a session's running order into start times, with breaks where the break rule puts them.
-import ./bookings { Bookings }
 import ./calendar { Session }
 import ./program { Movement }
+import ./week_hours { WeekHours }
 
 // The orchestra plays for at most this many minutes on end, and then has a break.
 pub const longest_stretch = 90
@@ -83,32 +83,32 @@ pub spec fn order_in(session: Session, parts: [Part]) -> [Part] {
 }
 
 // The timetable of one session, out of a whole week's parts.
-pub fn times_in(session: Session, bookings: Bookings, parts: [Part]) -> List<Timed> {
+pub fn times_in(session: Session, week_hours: WeekHours, parts: [Part]) -> List<Timed> {
   claim result.map(it => it.part) == order_in(session, parts)
-  claim if result.first() is some(first) { first.start == bookings.hours(session).start }
+  claim if result.first() is some(first) { first.start == week_hours.of(session).start }
 
-  timetable(bookings.hours(session).start, parts.filter(part => part.session == session))
+  timetable(week_hours.of(session).start, parts.filter(part => part.session == session))
 }
 
 // When the last note of a session is played.
-pub fn finish(session: Session, bookings: Bookings, parts: [Part]) -> Int {
+pub fn finish(session: Session, week_hours: WeekHours, parts: [Part]) -> Int {
   // An overrun is judged by this, so it counts all of the minutes and the breaks, and nothing else.
   claim result
-    == bookings.hours(session).start
+    == week_hours.of(session).start
       + order_in(session, parts).sum(part => Int(part.minutes))
-      + break_minutes * times_in(session, bookings, parts).count(it => it.follows_break)
+      + break_minutes * times_in(session, week_hours, parts).count(it => it.follows_break)
 
-  times_in(session, bookings, parts).last()?.end else bookings.hours(session).start
+  times_in(session, week_hours, parts).last()?.end else week_hours.of(session).start
 }
 
 // Under other hours, a session's movements and breaks all move by just as much as its start.
 pub proof fn starts_shift_everything(
   session: Session,
-  was: Bookings,
-  now: Bookings,
+  was: WeekHours,
+  now: WeekHours,
   parts: [Part],
 ) {
-  spec shift = now.hours(session).start - was.hours(session).start
+  spec shift = now.of(session).start - was.of(session).start
   spec before = times_in(session, was, parts)
   spec after = times_in(session, now, parts)
   claim after.size == before.size

@@ -19,6 +19,6 @@ test "the order decides how many breaks there are" {
 
 test "a session is timed from its own parts" {
   parts = [Sample.strauss.part(1, 45, :monday_evening)]
-  expect finish(:monday_evening, bookings.usual_bookings(), parts) == calendar.at(19, 45)
-  expect finish(:friday_morning, bookings.usual_bookings(), parts) == calendar.at(10, 0)
+  expect finish(:monday_evening, week_hours.usual_hours(), parts) == week_hours.at(19, 45)
+  expect finish(:friday_morning, week_hours.usual_hours(), parts) == week_hours.at(10, 0)
 }

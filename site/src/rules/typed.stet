@@ -1,8 +1,8 @@
 // Reads what's been entered in the page's forms, or refuses it with the reason.
 import unicode
-import ./bookings { Hours, Time, earliest_time, latest_time, time_step }
 import ./program { MovementMinutes, Name, Scoring, minutes_step, most_minutes }
 import ./roster { Instrument }
+import ./week_hours { Hours, Time, earliest_time, latest_time, time_step }
 import ./words { clock }
 
 pub type Mistake =

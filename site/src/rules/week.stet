@@ -1,7 +1,6 @@
 // A rehearsal week that keeps every rule. The page only ever holds one of these, so no handler can
 // put it in a state that breaks them.
 import json { Json }
-import ./bookings { Bookings, Hours }
 import ./calendar { Session }
 import ./calls
 import ./changes { Change, Share, count_of, has_distinct_ids, minutes_of, minutes_shared }
@@ -12,6 +11,7 @@ import ./refit {
 import ./roster
 import ./saved_week { SavedWeek }
 import ./timetable { Part, finish, starts_shift_everything, times_in }
+import ./week_hours { Hours, WeekHours }
 
 pub type Refusal =
   | soloist_away(session: Session)
@@ -20,21 +20,26 @@ pub type Refusal =
   | too_close(other: Session, hours: Hours)
   | senseless
 
-pub spec fn Refusal.is_true_of(self, program: Program, bookings: Bookings, parts: [Part]) -> Bool {
+pub spec fn Refusal.is_true_of(
+  self,
+  program: Program,
+  week_hours: WeekHours,
+  parts: [Part],
+) -> Bool {
   match self {
     :soloist_away(session) => program.soloist.away.has(session)
       and any part in parts { part.session == session and part.movement.is_concerto() }
-    :overrun(session, end, finished, breaks) => end == bookings.hours(session).end
-      and finished == finish(session, bookings, parts)
+    :overrun(session, end, finished, breaks) => end == week_hours.of(session).end
+      and finished == finish(session, week_hours, parts)
       and finished > end
-      and breaks == times_in(session, bookings, parts).count(it => it.follows_break)
+      and breaks == times_in(session, week_hours, parts).count(it => it.follows_break)
     :too_long(_) | :too_close(_, _) | :senseless => false
   }
 }
 
 pub spec fn Refusal.explains(self, change: Change, week: Week) -> Bool {
   if change.applied_to(week.parts) is some(parts) and keeps_to(week.program, parts) {
-    @is_true_of(week.program, week.bookings, parts)
+    @is_true_of(week.program, week.hours, parts)
   } else if change.overlong_part(week.parts) is some(minutes) {
     self == :too_long(minutes)
   } else {
@@ -44,11 +49,11 @@ pub spec fn Refusal.explains(self, change: Change, week: Week) -> Bool {
 
 pub type Week {
   pub readonly program: Program,
-  pub readonly bookings: Bookings,
+  pub readonly hours: WeekHours,
   pub readonly parts: List<Part>,
 }
   claim keeps_to(@program, @parts)
-  claim ends_on_time(@bookings, @parts)
+  claim ends_on_time(@hours, @parts)
   claim has_soloist_when_needed(@program, @parts)
   claim has_distinct_ids(@parts)
 
@@ -66,34 +71,34 @@ fn keeps_to(program: Program, parts: [Part]) -> Bool {
     and program.movements.all((_, movement) => minutes_of(movement, parts) <= movement.minutes)
 }
 
-fn ends_on_time(bookings: Bookings, parts: [Part]) -> Bool {
-  Session.all.all(session => finish(session, bookings, parts) <= bookings.hours(session).end)
+fn ends_on_time(week_hours: WeekHours, parts: [Part]) -> Bool {
+  Session.all.all(session => finish(session, week_hours, parts) <= week_hours.of(session).end)
 }
 
 fn has_soloist_when_needed(program: Program, parts: [Part]) -> Bool {
   parts.all(part => not program.soloist.misses(part.movement, part.session))
 }
 
-pub spec fn can_be_held(program: Program, bookings: Bookings, parts: [Part]) -> Bool {
+pub spec fn can_be_held(program: Program, week_hours: WeekHours, parts: [Part]) -> Bool {
   keeps_to(program, parts)
-    and ends_on_time(bookings, parts)
+    and ends_on_time(week_hours, parts)
     and has_soloist_when_needed(program, parts)
 }
 
 // Why these parts can't be the week, or none if they can.
-fn objection(program: Program, bookings: Bookings, parts: [Part]) -> Refusal? {
+fn objection(program: Program, week_hours: WeekHours, parts: [Part]) -> Refusal? {
   claim (result is none)
-    == (ends_on_time(bookings, parts) and has_soloist_when_needed(program, parts))
-  claim if result is some(refusal) { refusal.is_true_of(program, bookings, parts) }
+    == (ends_on_time(week_hours, parts) and has_soloist_when_needed(program, parts))
+  claim if result is some(refusal) { refusal.is_true_of(program, week_hours, parts) }
 
   for part in parts {
     if program.soloist.misses(part.movement, part.session) { return :soloist_away(part.session) }
   }
 
   for session in Session.all {
-    (end, finished) = (bookings.hours(session).end, finish(session, bookings, parts))
+    (end, finished) = (week_hours.of(session).end, finish(session, week_hours, parts))
     if finished > end {
-      breaks = times_in(session, bookings, parts).count(it => it.follows_break)
+      breaks = times_in(session, week_hours, parts).count(it => it.follows_break)
       return :overrun(session, end, finished, breaks)
     }
   }
@@ -101,11 +106,11 @@ fn objection(program: Program, bookings: Bookings, parts: [Part]) -> Refusal? {
   none
 }
 
-pub fn Week.from_parts(program: Program, bookings: Bookings, parts: [Part]) -> Week? {
+pub fn Week.from_parts(program: Program, week_hours: WeekHours, parts: [Part]) -> Week? {
   if keeps_to(program, parts)
       and has_distinct_ids(parts)
-      and objection(program, bookings, parts) is none {
-    Week { program, bookings, parts }
+      and objection(program, week_hours, parts) is none {
+    Week { program, hours: week_hours, parts }
   } else {
     none
   }
@@ -115,9 +120,9 @@ pub fn Week.apply(edit self, change: Change) {
   spec proposed = change.applied_to(old @parts)
 
   // A change is made exactly if it keeps the rules. If it's refused, nothing shifts.
-  claim succeeds == (proposed is some(parts) and can_be_held(@program, @bookings, parts))
+  claim succeeds == (proposed is some(parts) and can_be_held(@program, @hours, parts))
   claim if fails { identical(self, old self) } else { proposed == @parts }
-  claim identical(@program, old @program) and @bookings == old @bookings
+  claim identical(@program, old @program) and @hours == old @hours
 
   // The reason that's given is true.
   claim if fails Refusal(refusal) { refusal.explains(change, old self) }
@@ -130,7 +135,7 @@ pub fn Week.apply(edit self, change: Change) {
 // The parts that a change would leave. It fails if the change would be refused.
 pub fn Week.parts_after(self, change: Change) -> List<Part> {
   spec proposed = change.applied_to(@parts)
-  claim succeeds == (proposed is some(parts) and can_be_held(@program, @bookings, parts))
+  claim succeeds == (proposed is some(parts) and can_be_held(@program, @hours, parts))
   claim if succeeds { proposed == result }
   claim if fails Refusal(refusal) { refusal.explains(change, self) }
 
@@ -145,7 +150,7 @@ pub fn Week.parts_after(self, change: Change) -> List<Part> {
   }
 
   prove keeps_to(@program, changed)
-  if objection(@program, @bookings, changed) is some(refusal) { fail refusal }
+  if objection(@program, @hours, changed) is some(refusal) { fail refusal }
   changed
 }
 
@@ -155,7 +160,7 @@ pub fn Week.adopt(edit self, program: Program) -> List<Part> {
   spec left = cut_to(program, old @parts)
 
   // After any cuts, just the parts that would call an absent soloist go.
-  claim identical(@program, program) and @bookings == old @bookings
+  claim identical(@program, program) and @hours == old @hours
   claim @parts == left.filter(
     it => not (program.soloist.away.has(it.session) and it.movement.scoring.has(:soloist))
   )
@@ -179,9 +184,9 @@ pub fn Week.adopt(edit self, program: Program) -> List<Part> {
   }
 
   prove every session: Session {
-    finish(session, @bookings, kept) <= finish(session, @bookings, @parts)
+    finish(session, @hours, kept) <= finish(session, @hours, @parts)
   } by {
-    finishes_no_later(session, @bookings, kept, @parts)
+    finishes_no_later(session, @hours, kept, @parts)
   }
 
   @program = program
@@ -191,28 +196,28 @@ pub fn Week.adopt(edit self, program: Program) -> List<Part> {
 
 // Gives a session new hours. It fails if they're too close to its day's other session, or too short
 // for what it holds.
-pub fn Week.rebook(edit self, session: Session, hours: Hours) {
-  spec was = old @bookings
+pub fn Week.set_hours(edit self, session: Session, hours: Hours) {
+  spec was = old @hours
   spec has_gap = every other: Session { not was.is_too_close(session, hours, other) }
-  spec needed = finish(session, was, old @parts) - was.hours(session).start
+  spec needed = finish(session, was, old @parts) - was.of(session).start
 
   // The hours are taken exactly if they keep the rules. If they're refused, nothing shifts.
   claim succeeds == (has_gap and needed <= hours.end - hours.start)
-  claim if fails { identical(self, old self) } else { @bookings.hours(session) == hours }
+  claim if fails { identical(self, old self) } else { @hours.of(session) == hours }
   claim identical(@program, old @program) and identical(@parts, old @parts)
 
   // Every other session keeps its hours and its timetable, and so its calls.
   claim every other: Session {
     other == session
-      or (@bookings.hours(other) == was.hours(other)
-        and times_in(other, @bookings, @parts) == times_in(other, was, @parts))
+      or (@hours.of(other) == was.of(other)
+        and times_in(other, @hours, @parts) == times_in(other, was, @parts))
   }
 
   // The reason that's given is true.
   claim if fails Refusal(refusal) {
     match refusal {
       :too_close(other, theirs) =>
-        theirs == was.hours(other) and was.is_too_close(session, hours, other)
+        theirs == was.of(other) and was.is_too_close(session, hours, other)
       :overrun(overrun, end, finished, _) => overrun == session
         and end == hours.end
         and finished == hours.start + needed
@@ -223,20 +228,18 @@ pub fn Week.rebook(edit self, session: Session, hours: Hours) {
 
   claim never panics
 
-  if @bookings.clash(session, hours) is some(other) {
-    fail Refusal.too_close(other, @bookings.hours(other))
-  }
+  if @hours.clash(session, hours) is some(other) { fail Refusal.too_close(other, @hours.of(other)) }
 
-  changed = @bookings.changed(session, hours)
-  proof starts_shift_everything(session, @bookings, changed, @parts)
+  changed = @hours.changed(session, hours)
+  proof starts_shift_everything(session, @hours, changed, @parts)
   prove every other: Session {
-    other == session or finish(other, changed, @parts) <= changed.hours(other).end
+    other == session or finish(other, changed, @parts) <= changed.of(other).end
   } by {
-    starts_shift_everything(other, @bookings, changed, @parts)
+    starts_shift_everything(other, @hours, changed, @parts)
   }
 
   if objection(@program, changed, @parts) is some(refusal) { fail refusal }
-  @bookings = changed
+  @hours = changed
 }
 
 // The minutes that are in no session, with one share for each movement, in program order.
@@ -273,13 +276,13 @@ pub fn Week.unplaced_minutes(self) -> Int { @unplaced().sum(share => Int(share.m
 
 // Whatever the week, nobody is called before a session opens or kept after it should end.
 pub proof fn calls_stay_in_hours(week: Week, session: Session, player: roster.Player) {
-  spec hours = week.bookings.hours(session)
-  claim if calls.call_for(player, times_in(session, week.bookings, week.parts)) is some(call) {
+  spec hours = week.hours.of(session)
+  claim if calls.call_for(player, times_in(session, week.hours, week.parts)) is some(call) {
     hours.start <= call.from and call.until <= hours.end
   }
 
-  prove every it in times_in(session, week.bookings, week.parts) {
-    hours.start <= it.start and it.end <= finish(session, week.bookings, week.parts)
+  prove every it in times_in(session, week.hours, week.parts) {
+    hours.start <= it.start and it.end <= finish(session, week.hours, week.parts)
   }
 }
 
@@ -292,8 +295,8 @@ pub proof fn calls_leave_a_rest(
 ) {
   require first.day == second.day and Int(first) < Int(second)
 
-  claim if calls.call_for(player, times_in(first, week.bookings, week.parts)) is some(early)
-      and calls.call_for(player, times_in(second, week.bookings, week.parts)) is some(late) {
+  claim if calls.call_for(player, times_in(first, week.hours, week.parts)) is some(early)
+      and calls.call_for(player, times_in(second, week.hours, week.parts)) is some(late) {
     early.until + 30 <= late.from
   }
 
@@ -304,5 +307,5 @@ pub proof fn calls_leave_a_rest(
 // Whatever the week, the soloist isn't called while away.
 pub proof fn soloist_is_left_alone(week: Week, session: Session) {
   claim not week.program.soloist.away.has(session)
-    or calls.call_for(:soloist, times_in(session, week.bookings, week.parts)) is none
+    or calls.call_for(:soloist, times_in(session, week.hours, week.parts)) is none
 }

@@ -1,6 +1,6 @@
-import ./calendar { at }
 import ./changes { Place }
 import ./first_draft { first_draft }
+import ./week_hours { at }
 
 fn end_of(session: Session) -> Place { Place { session, before: none } }
 
@@ -15,7 +15,7 @@ test "a session can be filled to the minute, and no further" {
   )
   expect week == first_draft()
   week.apply(:split(7, 25, end_of(:monday_evening)))
-  expect finish(:monday_evening, week.bookings, week.parts) == at(21, 30)
+  expect finish(:monday_evening, week.hours, week.parts) == at(21, 30)
 }
 
 test "a new order is refused if its second break would overrun" {
@@ -24,7 +24,7 @@ test "a new order is refused if its second break would overrun" {
   week.apply(:move([2, 3], end_of(:thursday_evening)))
 
   // 70, 30 and 25 minutes need one break, but 30, 70 and 25 need two.
-  expect finish(:thursday_evening, week.bookings, week.parts) == at(21, 20)
+  expect finish(:thursday_evening, week.hours, week.parts) == at(21, 20)
   expect week.apply(:move([2], Place {
     session: :thursday_evening,
     before: 15,
@@ -54,7 +54,7 @@ test "a saved week that has the largest id can still be split" {
     json.encode(first_draft()).replace(`"id":2,"movement"`, `"id":9223372036854775807,"movement"`)
   var week = json.decode<Week>(saved)
   week.apply(:split(7, 25, end_of(:monday_evening)))
-  expect finish(:monday_evening, week.bookings, week.parts) == at(21, 30)
+  expect finish(:monday_evening, week.hours, week.parts) == at(21, 30)
 }
 
 test "no more can be placed than is left" {

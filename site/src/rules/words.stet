@@ -1,8 +1,8 @@
 // How the page writes times, and explains why a change was refused.
-import ./bookings { shortest_gap }
 import ./program { Soloist }
 import ./timetable { longest_stretch }
 import ./week { Refusal }
+import ./week_hours { shortest_gap }
 
 // Such as "19:05".
 pub fn clock(time: Int) -> Text { "{(time / 60).zero_pad(2)}:{(time % 60).zero_pad(2)}" }

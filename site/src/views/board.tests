@@ -68,7 +68,7 @@ test "every row of a rearranged week shows its start, its counts and its waiting
   tab = open_planner()
   store_week(tab, week)
 
-  rows = rows_of(week.bookings, week.parts)
+  rows = rows_of(week.hours, week.parts)
   expect tab.texts(css("[data-row] .title")) == rows.map(row => row.title) + ["Not yet placed"]
   expect tab.texts(css("[data-row] .start"))
     == rows.filter(row => row.is_movable()).map(row => clock(row.times[0].start))

@@ -1,15 +1,15 @@
 // Who is called to a session and when they can go home, each with a bar of their time there.
 import ../plan
-import ../rules/bookings { Hours }
 import ../rules/calendar { Session }
 import ../rules/call_groups { Group, groups_in }
 import ../rules/timetable { Timed, times_in }
 import ../rules/week { Week }
+import ../rules/week_hours { Hours }
 import ../rules/words { clock, duration, span }
 
 pub view Calls(session: Session, week: Week) {
-  live hours = week.bookings.hours(session)
-  live times = times_in(session, week.bookings, week.parts)
+  live hours = week.hours.of(session)
+  live times = times_in(session, week.hours, week.parts)
 
   <section class="calls">
     <h2>"Calls for {session.title()}"</h2>

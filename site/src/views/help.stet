@@ -3,8 +3,8 @@ import widgets/dialog
 import widgets/shortcuts
 import ../commands
 import ../plan
-import ../rules/bookings { shortest_gap }
 import ../rules/timetable { break_minutes, longest_stretch }
+import ../rules/week_hours { shortest_gap }
 
 pub view Help(on.close) {
   <dialog.Dialog aria-label="Rules and keys" on.close={on.close()}>

@@ -8,12 +8,12 @@ import ../rules/words { clock, reason }
 import ./form { Form }
 
 pub view HoursForm(session: Session) {
-  var start = clock(plan.week.bookings.hours(session).start)
-  var end = clock(plan.week.bookings.hours(session).end)
+  var start = clock(plan.week.hours.of(session).start)
+  var end = clock(plan.week.hours.of(session).end)
   var why_not: Text? = none
 
   fn save() {
-    plan.rebook(session, read_hours(@start, @end)) catch error {
+    plan.set_hours(session, read_hours(@start, @end)) catch error {
       @why_not = match error {
         Mistake(mistake) => mistake.reason()
         Refusal(refusal) => reason(refusal, plan.soloist)
@@ -25,7 +25,7 @@ pub view HoursForm(session: Session) {
     heading="Hours for {session.title()}"
     reason={@why_not}
     on.save={save()}
-    on.close={plan.cancel_rebook()}
+    on.close={plan.cancel_hours()}
   >
     <div class="times">
       <TimeField label="Start" text={edit @start}/>

@@ -3,9 +3,8 @@ import ../helpers {
   call_sheet, has_stored, hours, move_to, news, open_planner, order, press_keys, select, set_hours,
   store_week, total,
 }
-import ../rules/bookings { Hours }
-import ../rules/calendar { at }
 import ../rules/first_draft { first_draft }
+import ../rules/week_hours { Hours, at }
 
 with test_tabs
 
@@ -178,7 +177,7 @@ test "hours that two tabs set at once can't bring a day's sessions too close" {
   tab.click("Hours…")
   tab.type(role(:field, "End"), "18:30")
   var theirs = first_draft()
-  theirs.rebook(:tuesday_evening, Hours { start: at(17, 0), end: at(21, 30) })
+  theirs.set_hours(:tuesday_evening, Hours { start: at(17, 0), end: at(21, 30) })
 
   // A tab that was asleep only finds out as it saves.
   is_heard = each(true, false)

@@ -17,7 +17,7 @@ pub view Inspector() {
       if plan.selected.is_movable() { <RowActions row={plan.selected}/> }
       if plan.selected.level() == :session {
         <div class="actions">
-          <button class="small" on.click={plan.begin_rebook()}>
+          <button class="small" on.click={plan.begin_hours()}>
             <Icon name={icons.clock}/>"Hours…"
           </button>
         </div>

@@ -34,7 +34,7 @@ fn length(row: Entry) -> Text {
 }
 
 view SessionNotes(row: Row) {
-  live hours = plan.week.bookings.hours(row.session)
+  live hours = plan.week.hours.of(row.session)
   live free = @hours.end - (row.times.last()?.end else @hours.start)
 
   <span class="hours">{span(@hours.start, @hours.end)}</span>

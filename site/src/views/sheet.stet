@@ -19,7 +19,7 @@ fn columns() -> List<data_table.Column> {
 
 pub view Sheet() {
   live table = data_table.table(
-    lines_of(plan.soloist, plan.week.bookings, plan.week.parts),
+    lines_of(plan.soloist, plan.week.hours, plan.week.parts),
     line => line.id,
     columns(),
     is_paged: false,

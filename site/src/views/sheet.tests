@@ -44,7 +44,7 @@ test "the sheet has everyone, and sorts by minutes and not by how they're writte
   tab.click("Call sheet")
   tab.click(css("thead button", showing: "Waiting"))
   week = first_draft()
-  lines = lines_of(week.program.soloist, week.bookings, week.parts).sorted_by(line => line.waiting)
+  lines = lines_of(week.program.soloist, week.hours, week.parts).sorted_by(line => line.waiting)
   expect lines.size == 43
   expect tab.texts(css("tbody td:first-child")) == lines.map(line => line.name)
 }

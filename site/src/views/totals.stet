@@ -5,7 +5,7 @@ import ../rules/week { Week }
 import ../rules/words { duration }
 
 pub view Total() {
-  live waiting = total_waiting(drag.preview.bookings, drag.preview.parts)
+  live waiting = total_waiting(drag.preview.hours, drag.preview.parts)
   live calls_added = if drag.outcome is some(:allowed(_, effect)) { effect.calls_added } else { 0 }
 
   // It's no success to end the waiting by calling more people, or by leaving music out.

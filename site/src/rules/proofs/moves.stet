@@ -13,8 +13,8 @@ proof fn ids_differ_across_sessions(parts: [Part]) {
   changes.ids_differ(parts)
 }
 
-proof fn ids_pick_the_row(bookings: Bookings, parts: [Part], row: Row, from: Size) {
-  require has_distinct_ids(parts) and row.stands_at(from, times_in(row.session, bookings, parts))
+proof fn ids_pick_the_row(week_hours: WeekHours, parts: [Part], row: Row, from: Size) {
+  require has_distinct_ids(parts) and row.stands_at(from, times_in(row.session, week_hours, parts))
 
   spec until = from + row.times.size
   spec ids = row.part_ids()

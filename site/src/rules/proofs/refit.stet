@@ -153,9 +153,9 @@ pub proof fn dropping_is_no_slower(soloist: Soloist, parts: [Part]) {
   }
 }
 
-proof fn breaks_are_counted(session: Session, bookings: Bookings, parts: [Part]) {
+proof fn breaks_are_counted(session: Session, week_hours: WeekHours, parts: [Part]) {
   spec order = order_in(session, parts)
-  spec times = timetable.times_in(session, bookings, parts)
+  spec times = timetable.times_in(session, week_hours, parts)
   claim times.count(it => it.follows_break) == breaks(order)
 
   prove every i in 0..order.size {
@@ -167,11 +167,16 @@ proof fn breaks_are_counted(session: Session, bookings: Bookings, parts: [Part])
   }
 }
 
-pub proof fn finishes_no_later(session: Session, bookings: Bookings, short: [Part], long: [Part]) {
+pub proof fn finishes_no_later(
+  session: Session,
+  week_hours: WeekHours,
+  short: [Part],
+  long: [Part],
+) {
   require is_no_slower(order_in(session, short), order_in(session, long))
-  claim finish(session, bookings, short) <= finish(session, bookings, long)
+  claim finish(session, week_hours, short) <= finish(session, week_hours, long)
 
   // Each finishes after just its minutes and its breaks.
-  breaks_are_counted(session, bookings, short)
-  breaks_are_counted(session, bookings, long)
+  breaks_are_counted(session, week_hours, short)
+  breaks_are_counted(session, week_hours, long)
 }

@@ -6,7 +6,7 @@ import ./words
 // What the first draft says to these hours.
 fn answer_to(session: Session, start: Int, end: Int) -> Text {
   var week = first_draft()
-  week.rebook(session, Hours { start, end }) catch refusal {
+  week.set_hours(session, Hours { start, end }) catch refusal {
     return words.reason(refusal, week.program.soloist)
   }
 
@@ -32,5 +32,7 @@ test "changes to a rearranged week's hours do what the model does" (
   picks: [(Session, u8, u8); 12],
 ) {
   var week = played(gestures)
-  for (session, start, end) in picks { play_and_compare(:rebook(session, start, end), edit week) }
+  for (session, start, end) in picks {
+    play_and_compare(:set_hours(session, start, end), edit week)
+  }
 }
