@@ -21,8 +21,8 @@ import ./views/totals { Total, Unplaced }
 // Nothing on the page starts over, or clears the program, unless the person has just said yes.
 claim before plan.start_over() { dialog.confirm returned true }
 
-claim before plan.revise(revision) {
-  if revision is :clear { dialog.confirm returned true }
+claim before plan.edit_program(program_edit) {
+  if program_edit is :clear { dialog.confirm returned true }
 }
 
 view Page() {

@@ -37,7 +37,7 @@ pub fn run(command: Command) {
     :join => plan.begin_join()
     :hours => plan.begin_hours()
     :best_move => plan.make_best_move()
-    :undo => plan.take_back()
+    :undo => plan.undo()
     :redo => plan.redo()
   }
 }

@@ -1,7 +1,7 @@
 // The week that's being planned, and the row that's selected in it.
 import browser
 import storage
-import extra/undo
+import extra/undo { History }
 import widgets/dialog
 import widgets/menus
 import widgets/toasts
@@ -15,10 +15,10 @@ import ./rules/entries { Entry, Target, entries_of, landing, unplaced_id, unplac
 import ./rules/first_draft { first_draft, matches_first_draft }
 import ./rules/moves { Direction }
 import ./rules/outline { rows_of }
+import ./rules/time_text { clock, span }
 import ./rules/timetable { Part, Timed, split_step }
-import ./rules/week { Week }
+import ./rules/week { Refusal, Week }
 import ./rules/week_hours { Hours }
-import ./rules/words { clock, reason, span }
 
 // The finale that keeps the trombones until the end of Monday.
 const first_selection = "movement-4"
@@ -39,7 +39,7 @@ var selected_id = Text(first_selection)
 
 // The step that Undo would take back. `history` has those before and after it.
 var latest: Step? = none
-var history = undo.History<Step?>.new()
+var history = History<Step?>.new()
 
 // A sentence about the latest change.
 pub var news = ""
@@ -142,14 +142,14 @@ fn make(change: Change, deed: Str, changed: Entry) {
   is_current = entry(changed.id()) is some(it)
     and it.part_ids() == changed.part_ids()
     and it.movements() == changed.movements()
-  if not is_current { return refuse(reason(:senseless, @soloist)) }
+  if not is_current { return refuse(Refusal.senseless.reason(@soloist)) }
 
   before = @saved.change(it => {
     unchanged = copy it
     it.apply(change)
     unchanged
   }) catch refusal {
-    return refuse(reason(refusal, @soloist))
+    return refuse(refusal.reason(@soloist))
   }
 
   var destination = Text(unplaced_title)
@@ -201,7 +201,7 @@ fn new_hours(before: Week, after: Week) -> List<Text> {
   })
 }
 
-pub fn revise(revision: Edit) {
+pub fn edit_program(program_edit: Edit) {
   // An edit names things by their ids, so it's only made to the program that it was meant for.
   seen = copy @week.program
   catch_up()
@@ -210,24 +210,24 @@ pub fn revise(revision: Edit) {
     return
   }
 
-  edited = revision.applied_to(seen)
+  edited = program_edit.applied_to(seen)
   if edited == seen { return }
 
   (before, rows_before) = (copy @week, copy @all_rows)
   sent_back = @saved.change(it => it.adopt(edited))
-  changed_id = row_edited(rows_before, revision, sent_back)
-  @selected_id = row_edited(@all_rows, revision, sent_back)
+  changed_id = row_edited(rows_before, program_edit, sent_back)
+  @selected_id = row_edited(@all_rows, program_edit, sent_back)
   record_step(Snapshot { week: before, selected_id: changed_id })
 
-  @news = "{revision.deed(seen)}: {Effect.between(before, @week).describe()}."
+  @news = "{program_edit.deed(seen)}: {Effect.between(before, @week).describe()}."
   if why_sent_back(sent_back, @soloist) is some(why) { @news += " {why}" }
 }
 
 // The id of the last of these rows that an edit is about, since that's where minutes come and go.
 // If there's none, it's the selected one.
-fn row_edited(among: [Entry], revision: Edit, sent_back: [Part]) -> Text {
+fn row_edited(among: [Entry], program_edit: Edit, sent_back: [Part]) -> Text {
   for row in reverse among {
-    is_edited = match revision {
+    is_edited = match program_edit {
       :put_work(it) | :remove_work(it) =>
         row.level() == :work and row.movements()[0].work.id == it.id
       :put_movement(it) | :remove_movement(it) => row.movement()?.id == it.id
@@ -264,7 +264,7 @@ action refuse(why: Text) {
   _ = await toasts.show_with_button("{why} Nothing was moved.", "OK", kind: :warning, duration: 6s)
 }
 
-pub fn take_back() {
+pub fn undo() {
   catch_up()
   if copy @latest is some(undone) and @history.undo(edit @latest) {
     restore(undone.before, "Undone")
@@ -304,7 +304,7 @@ action ask_to_erase(erasure: Erasure) {
 
   match erasure {
     :week => start_over()
-    :program => revise(:clear)
+    :program => edit_program(:clear)
   }
 }
 

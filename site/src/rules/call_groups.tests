@@ -3,8 +3,8 @@ import ./first_draft { first_draft }
 import ./gestures { Gesture, played }
 import ./model { Model }
 import ./sample { sample_soloist }
+import ./time_text { span }
 import ./timetable { times_in }
-import ./words { span }
 
 test "those who come first are listed first, even if they leave last" {
   groups = groups_in(times_in(:tuesday_afternoon, first_draft().hours, first_draft().parts))

@@ -4,9 +4,9 @@ import ./calendar { Session }
 import ./calls { Attendance, call_for, is_called }
 import ./program { Soloist }
 import ./roster { Player }
+import ./time_text { span }
 import ./timetable { Part, Timed, times_in }
 import ./week_hours { WeekHours }
-import ./words { span }
 
 pub const off = "Off"
 

@@ -1,7 +1,7 @@
 // Plays a gesture on the week and on the plain model, and compares the two.
 import ./calendar { Session }
 import ./forecast { forecast }
-import ./gestures { Gesture, Revision, change_for, hours_for, picked }
+import ./gestures { EditGesture, Gesture, change_for, hours_for, picked }
 import ./model { Model, Span }
 import ./moves { Direction }
 import ./week { Week }
@@ -10,7 +10,7 @@ import ./week_hours { Hours }
 // A gesture does just what was asked, or is refused for a true reason. It's only passed over
 // without a word if it asks for the week as it is.
 pub fn play_and_compare(gesture: Gesture, edit week: Week) {
-  if gesture is :revise(revision) { return revise_and_compare(revision, edit week) }
+  if gesture is :edit_program(drawn) { return edit_and_compare(drawn, edit week) }
   if gesture is :set_hours(session, start, end) {
     hours = hours_for(start, end, week.hours.of(session)) else return
     return set_hours_and_compare(session, hours, edit week)
@@ -74,7 +74,7 @@ fn asked(gesture: Gesture, model: Model) -> Model? {
       part = picked(parts.filter(it => it.movement.id == share.movement.id), into) else return model
       model.topped_up(share.minutes, part)
     }
-    :revise(_) | :set_hours(_, _, _) => model
+    :edit_program(_) | :set_hours(_, _, _) => model
   }
 }
 
@@ -93,9 +93,9 @@ fn stepped(model: Model, span: Span, direction: Direction) -> Model {
   }
 }
 
-fn revise_and_compare(revision: Revision, edit week: Week) {
-  program = (revision.edit_to(week.program) else return).applied_to(week.program)
-  wanted = Model(week).revised(program)
+fn edit_and_compare(drawn: EditGesture, edit week: Week) {
+  program = (drawn.edit_to(week.program) else return).applied_to(week.program)
+  wanted = Model(week).with_program(program)
   _ = week.adopt(program)
   expect Model(week) == wanted and wanted.objections().is_empty()
   expect week.unplaced() == wanted.unplaced()

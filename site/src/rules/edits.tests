@@ -1,10 +1,10 @@
 import ./comparisons { play_and_compare }
-import ./gestures { Gesture, Revision, played }
+import ./gestures { EditGesture, Gesture, played }
 
 test "edits to a rearranged week do what the model does" (
   gestures: [Gesture; 12],
-  revisions: [Revision; 8],
+  drawn_edits: [EditGesture; 8],
 ) {
   var week = played(gestures)
-  for revision in revisions { play_and_compare(:revise(revision), edit week) }
+  for drawn in drawn_edits { play_and_compare(:edit_program(drawn), edit week) }
 }

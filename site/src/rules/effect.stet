@@ -3,9 +3,9 @@ import ./calendar { Session }
 import ./call_sheet { is_off }
 import ./calls { is_called, total_waiting }
 import ./roster { Player }
+import ./time_text { duration }
 import ./timetable { Part }
 import ./week { Week }
-import ./words { duration }
 
 // `waiting` is how many more minutes people wait, so a change that saves some has less than zero.
 // `rehearsed` is how many more minutes are in sessions.

@@ -3,7 +3,6 @@ import ./changes { Change }
 import ./effect { Effect }
 import ./program { Soloist }
 import ./week { Refusal, Week, can_be_held }
-import ./words { reason }
 
 pub type Forecast = allowed(week: Week, effect: Effect) | refused(Refusal)
 
@@ -28,7 +27,7 @@ pub fn forecast(week: Week, change: Change) -> Forecast {
 pub fn Forecast.describe(self, soloist: Soloist) -> Text {
   match self {
     :allowed(_, effect) => effect.describe()
-    :refused(refusal) => reason(refusal, soloist)
+    :refused(refusal) => refusal.reason(soloist)
   }
 }
 

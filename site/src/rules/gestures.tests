@@ -20,11 +20,11 @@ pub type Gesture =
   | send_back(row: u8)
   | place(share: u8, portion: Portion, session: Session, position: u8)
   | top_up(share: u8, into: u8)
-  | revise(Revision)
+  | edit_program(EditGesture)
   | set_hours(session: Session, start: u8, end: u8)
 
-// An edit to the program. All that it adds has one title, and has to stay distinct.
-pub type Revision =
+// What a person does to make an Edit. All that it adds has one title, and has to stay distinct.
+pub type EditGesture =
   | add_work
   | rename_work(work: u8)
   | remove_work(work: u8)
@@ -38,7 +38,7 @@ fn length_for(steps: u8) -> Int {
   5 + 5 * Int(if steps < 200 { steps % 12 } else { steps - 196 })
 }
 
-pub fn Revision.edit_to(self, program: Program) -> Edit? {
+pub fn EditGesture.edit_to(self, program: Program) -> Edit? {
   works = program.works.values()
   match self {
     :add_work => :put_work(Work { id: program.new_work_id(), composer: "Anon", title: "Air" })
@@ -119,7 +119,7 @@ pub fn change_for(gesture: Gesture, week: Week) -> Change? {
       own = parts.filter(part => part.movement.id == share.movement.id)
       :top_up(share, (try picked(own, into)).id)
     }
-    :revise(_) | :set_hours(_, _, _) => none
+    :edit_program(_) | :set_hours(_, _, _) => none
   }
 }
 
@@ -132,7 +132,7 @@ fn gap_in(session: Session, position: u8, parts: [Part]) -> Place {
 pub fn played(gestures: [Gesture]) -> Week {
   var week = first_draft()
   for gesture in gestures {
-    if gesture is :revise(revision) and revision.edit_to(week.program) is some(it) {
+    if gesture is :edit_program(drawn) and drawn.edit_to(week.program) is some(it) {
       _ = week.adopt(it.applied_to(week.program))
     }
 

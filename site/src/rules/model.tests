@@ -109,7 +109,7 @@ pub fn Model.unplaced(self) -> List<Share> {
 }
 
 // The week after an edit to its program, which takes each minute that's cut off the week's end.
-pub fn Model.revised(self, program: Program) -> Model {
+pub fn Model.with_program(self, program: Program) -> Model {
   var left = Map.of(@parts(), part => (part.id, Int(part.minutes)))
   unplaced = @unplaced()
   for id, movement in @program.movements {

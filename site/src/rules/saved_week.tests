@@ -2,8 +2,8 @@ import ./changes { Place }
 import ./edits { Edit }
 import ./first_draft { first_draft }
 import ./gestures { Gesture, played }
+import ./time_text
 import ./week_hours { at }
-import ./words
 
 // The page wrote this before the program could be edited.
 pub const week_without_program: Str = embed "week_without_program.json"
@@ -25,7 +25,7 @@ test "a week that was saved without hours opens unchanged, with the usual ones" 
   _ = expected.adopt(Edit.remove_work(ravel).applied_to(expected.program))
   week = json.decode<Week>(week_without_hours)
   expect week == expected
-  expect week.hours.all.map(it => words.span(it.start, it.end)).join(" ")
+  expect week.hours.all.map(it => time_text.span(it.start, it.end)).join(" ")
     == "19:00–21:30 14:00–16:30 19:00–21:30 14:00–16:30 19:00–21:30 10:00–13:00"
 }
 

@@ -2,8 +2,8 @@
 import unicode
 import ./program { MovementMinutes, Name, Scoring, minutes_step, most_minutes }
 import ./roster { Instrument }
+import ./time_text { clock }
 import ./week_hours { Hours, Time, earliest_time, latest_time, time_step }
-import ./words { clock }
 
 pub type Mistake =
   | blank(field: Text)

@@ -4,14 +4,15 @@ import json { Json }
 import ./calendar { Session }
 import ./calls
 import ./changes { Change, Share, count_of, has_distinct_ids, minutes_of, minutes_shared }
-import ./program { Program }
+import ./program { Program, Soloist }
 import ./refit {
   cut_to, dropping_adds_no_ids, dropping_adds_no_minutes, dropping_is_no_slower, finishes_no_later,
 }
 import ./roster
 import ./saved_week { SavedWeek }
-import ./timetable { Part, finish, starts_shift_everything, times_in }
-import ./week_hours { Hours, WeekHours }
+import ./time_text { clock, duration, span }
+import ./timetable { Part, finish, longest_stretch, starts_shift_everything, times_in }
+import ./week_hours { Hours, WeekHours, shortest_gap }
 
 pub type Refusal =
   | soloist_away(session: Session)
@@ -19,6 +20,19 @@ pub type Refusal =
   | too_long(minutes: Int)
   | too_close(other: Session, hours: Hours)
   | senseless
+
+pub fn Refusal.reason(self, soloist: Soloist) -> Text {
+  match self {
+    :soloist_away(session) => "The concerto needs {soloist.name}, who is away on {session.title()}."
+    :overrun(session, end, finish, breaks) => {
+      counting = if breaks == 0 { "" } else { ", counting {breaks.with_noun("break", "breaks")}" }
+      "{session.title()} would run {duration(finish - end)} past {clock(end)}{counting}."
+    }
+    :too_long(minutes) => "A part of {minutes} min would have no break, so none may be longer than {longest_stretch} minutes."
+    :too_close(other, hours) => "{other.title()} is {span(hours.start, hours.end)}, and a day's second session has to start at least {shortest_gap} minutes after its first ends."
+    :senseless => "That doesn't fit the week as it is now."
+  }
+}
 
 pub spec fn Refusal.is_true_of(
   self,

@@ -1,13 +1,12 @@
 import ./comparisons { play_and_compare }
 import ./first_draft { first_draft }
 import ./gestures { Gesture, played }
-import ./words
 
 // What the first draft says to these hours.
 fn answer_to(session: Session, start: Int, end: Int) -> Text {
   var week = first_draft()
   week.set_hours(session, Hours { start, end }) catch refusal {
-    return words.reason(refusal, week.program.soloist)
+    return refusal.reason(week.program.soloist)
   }
 
   "accepted"

@@ -3,7 +3,7 @@ import ../helpers { open_planner, order, store_week, total }
 import ../rules/changes { Place }
 import ../rules/first_draft { first_draft }
 import ../rules/outline { rows_of }
-import ../rules/words { clock, duration }
+import ../rules/time_text { clock, duration }
 
 with test_tabs
 

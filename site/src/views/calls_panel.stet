@@ -2,10 +2,10 @@
 import ../plan
 import ../rules/calendar { Session }
 import ../rules/call_groups { Group, groups_in }
+import ../rules/time_text { clock, duration, span }
 import ../rules/timetable { Timed, times_in }
 import ../rules/week { Week }
 import ../rules/week_hours { Hours }
-import ../rules/words { clock, duration, span }
 
 pub view Calls(session: Session, week: Week) {
   live hours = week.hours.of(session)

@@ -3,7 +3,7 @@
 import ../drag
 import ../plan
 import ../rules/entries { unplaced_title }
-import ../rules/words { clock }
+import ../rules/time_text { clock }
 
 pub view DragCard() {
   row = drag.held else return

@@ -2,9 +2,9 @@
 import browser
 import ../plan
 import ../rules/calendar { Session }
+import ../rules/time_text { clock }
 import ../rules/typed { Mistake, read_hours }
 import ../rules/week { Refusal }
-import ../rules/words { clock, reason }
 import ./form { Form }
 
 pub view HoursForm(session: Session) {
@@ -16,7 +16,7 @@ pub view HoursForm(session: Session) {
     plan.set_hours(session, read_hours(@start, @end)) catch error {
       @why_not = match error {
         Mistake(mistake) => mistake.reason()
-        Refusal(refusal) => reason(refusal, plan.soloist)
+        Refusal(refusal) => refusal.reason(plan.soloist)
       }
     }
   }

@@ -4,7 +4,7 @@ import ../drag
 import ../plan
 import ../rules/calendar { Session }
 import ../rules/entries { Entry }
-import ../rules/words { duration }
+import ../rules/time_text { duration }
 import ./calls_panel { Calls }
 import ./lamps { Captions }
 import ./row_actions { RowActions }

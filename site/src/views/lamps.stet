@@ -2,7 +2,7 @@
 import ../plan
 import ../rules/outline { Glow, Lamp }
 import ../rules/roster { Section }
-import ../rules/words { duration }
+import ../rules/time_text { duration }
 
 pub view Strip(lamps: [Lamp]) {
   <div class="strip" aria-hidden="true">

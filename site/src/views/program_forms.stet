@@ -26,7 +26,7 @@ view WorkForm(id: Int, on.close) {
 
   fn save() {
     is_new = @saved is none
-    plan.revise(:put_work(Work {
+    plan.edit_program(:put_work(Work {
       id,
       composer: read_name(@composer, "composer"),
       title: read_name(@title, "title"),
@@ -68,7 +68,7 @@ view MovementForm(work: Work, id: Int, on.close) {
   var mistake: Mistake? = none
 
   fn save() {
-    plan.revise(:put_movement(Movement {
+    plan.edit_program(:put_movement(Movement {
       id,
       work,
       title: read_name(@title, "title"),
@@ -126,7 +126,7 @@ view SoloistForm(on.close) {
   var mistake: Mistake? = none
 
   fn save() {
-    plan.revise(:set_soloist(Soloist {
+    plan.edit_program(:set_soloist(Soloist {
       name: read_name(@name, "soloist's name"),
       instrument: read_name(@instrument, "instrument"),
       away: Session.all.filter(session => @is_away[Int(session)]),

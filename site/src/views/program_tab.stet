@@ -66,7 +66,7 @@ view WorkCard(work: Work, on.open: Subject) {
       <Buttons
         name={work.full_title()}
         on.open={on.open(:work(work.id))}
-        on.remove={plan.revise(:remove_work(work))}
+        on.remove={plan.edit_program(:remove_work(work))}
       />
     </header>
     <ul>
@@ -78,7 +78,7 @@ view WorkCard(work: Work, on.open: Subject) {
           <Buttons
             name={movement.title}
             on.open={on.open(:movement(work, movement.id))}
-            on.remove={plan.revise(:remove_movement(movement))}
+            on.remove={plan.edit_program(:remove_movement(movement))}
           />
         </li>
       }

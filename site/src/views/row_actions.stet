@@ -7,7 +7,7 @@ import ../rules/calendar { Session }
 import ../rules/changes { Share }
 import ../rules/entries { Entry, Target, unplaced_id, unplaced_title }
 import ../rules/forecast { forecast }
-import ../rules/words { clock }
+import ../rules/time_text { clock }
 import ./choice { Choice }
 
 pub view RowActions(row: Entry) {

@@ -3,8 +3,8 @@ import icons { Icon }
 import ../plan
 import ../rules/entries { Entry }
 import ../rules/outline { Row }
+import ../rules/time_text { clock, duration, span }
 import ../rules/timetable { break_minutes }
-import ../rules/words { clock, duration, span }
 import ./lamps { Strip }
 
 pub view RowCells(row: Entry) {

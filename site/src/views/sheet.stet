@@ -4,7 +4,7 @@ import extra/data_table { column }
 import ../plan
 import ../rules/calendar { Session }
 import ../rules/call_sheet { Line, heading, lines_of, off }
-import ../rules/words { duration }
+import ../rules/time_text { duration }
 import ./totals { Unplaced }
 
 // No column has a width, since the table would cut off whatever is wider.

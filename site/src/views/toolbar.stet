@@ -19,7 +19,7 @@ pub view Toolbar() {
     >
       "Start over"
     </button>
-    <Tool name="Undo" disabled={not plan.can_undo} on.click={plan.take_back()}>
+    <Tool name="Undo" disabled={not plan.can_undo} on.click={plan.undo()}>
       <Icon name={icons.undo_2}/>
     </Tool>
     <Tool name="Redo" disabled={not plan.can_redo} on.click={plan.redo()}>

@@ -1,8 +1,8 @@
 // The week's waiting, and its minutes that aren't yet placed.
 import ../drag
 import ../rules/calls { total_waiting }
+import ../rules/time_text { duration }
 import ../rules/week { Week }
-import ../rules/words { duration }
 
 pub view Total() {
   live waiting = total_waiting(drag.preview.hours, drag.preview.parts)
