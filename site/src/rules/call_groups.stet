@@ -1,7 +1,7 @@
 // A session's calls, with the players who have just the same session listed together.
 import ./calls { Activity, Attendance, Call, everyone_at }
 import ./program { Soloist }
-import ./roster { Player, Section }
+import ./roster { Player, list_by_section }
 import ./timetable { Timed }
 
 // `activities` has what these players do during each row of the timetable.
@@ -75,20 +75,12 @@ pub fn groups_in(times: [Timed]) -> List<Group> {
 
 // Such as "Flutes, Oboe 1, Strings". Whole sections are named in place of their chairs.
 pub fn Group.title(self, soloist: Soloist) -> Text {
-  has_all_strings =
-    Player.all.all(player => @players.has(player) or not player.instrument.section.is_strings())
-
-  var names = List<Text>()
-  for section in Section.all {
-    if has_all_strings and section.is_strings() { continue }
-    members = @players.filter(player => player.instrument.section == section)
-    if members == section.players() {
-      names.push(section.title(soloist))
-    } else {
-      names.append(members.map(player => player.chair(soloist)))
-    }
-  }
-
-  if has_all_strings { names.push("Strings") }
-  names.join(", ")
+  list_by_section(
+    section => section.players().all(it => @players.has(it)),
+    section => {
+      members = @players.filter(it => it.instrument.section == section)
+      if members == section.players() { return [section.title(soloist)] }
+      members.map(it => it.chair(soloist))
+    },
+  )
 }

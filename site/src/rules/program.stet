@@ -2,7 +2,7 @@
 import json { Json }
 import ./calendar { Session }
 import ./free_id { lowest_free }
-import ./roster { Instrument, Player }
+import ./roster { Instrument, Player, list_by_section }
 
 pub const minutes_step = 5
 pub const most_minutes = 300
@@ -161,18 +161,10 @@ pub fn Soloist.misses(self, movement: Movement, session: Session) -> Bool {
 
 // Such as "Flute 1, Piccolo, Strings".
 pub fn Movement.instruments(self, soloist: Soloist) -> Text {
-  has_all_strings = Instrument.all.all(
-    instrument => @scoring.has(instrument) or not instrument.section.is_strings()
+  list_by_section(
+    section => section.instruments().all(it => @scoring.has(it)),
+    section => section.instruments().filter(it => @scoring.has(it)).map(it => it.title(soloist)),
   )
-  var names = List<Text>()
-  for instrument in Instrument.all {
-    if @scoring.has(instrument) and not (has_all_strings and instrument.section.is_strings()) {
-      names.push(instrument.title(soloist))
-    }
-  }
-
-  if has_all_strings { names.push("Strings") }
-  names.join(", ")
 }
 
 // Such as "Brahms IV. Finale".

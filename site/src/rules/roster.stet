@@ -114,10 +114,24 @@ pub fn Player.chair(self, soloist: Soloist) -> Text {
   if @doubles is some(second) { "{first} / {second.title(soloist)}" } else { first }
 }
 
-pub fn Section.is_strings(self) -> Bool { Int(self) >= Int(Section.first_violins) }
+fn Section.is_strings(self) -> Bool { Int(self) >= Int(Section.first_violins) }
+
+pub fn Section.instruments(self) -> List<Instrument> {
+  Instrument.all.filter(instrument => instrument.section == self)
+}
 
 pub fn Section.players(self) -> List<Player> {
   Player.all.filter(player => player.instrument.section == self)
 }
 
+// Lists each section's names, in score order. If every section of the strings is whole, they're all
+// just "Strings".
+pub fn list_by_section(is_whole: fn(Section) -> Bool, names_in: fn(Section) -> List<Text>) -> Text {
+  has_all_strings = Section.all.all(it => not it.is_strings() or is_whole(it))
+  var names = Section.all.filter(it => not (has_all_strings and it.is_strings())).flat_map(names_in)
+  if has_all_strings { names.push("Strings") }
+  names.join(", ")
+}
+
 expect Section.all.flat_map(section => section.players()) == Player.all
+expect Section.all.flat_map(section => section.instruments()) == Instrument.all

@@ -1,10 +1,10 @@
 // What one row of the outline shows.
 import icons { Icon }
 import ../plan
+import ../rules/calendar { Session }
 import ../rules/entries { Entry }
-import ../rules/outline { Row }
 import ../rules/time_text { clock, duration, span }
-import ../rules/timetable { break_minutes }
+import ../rules/timetable { break_minutes, finish }
 import ./lamps { Strip }
 
 pub view RowCells(row: Entry) {
@@ -12,7 +12,7 @@ pub view RowCells(row: Entry) {
     <span class="what">
       if row.level() == :movement { <Icon name={icons.grip_vertical} class="grip"/> }
       <span class="title">{row.title()}</span>
-      if row is :placed(placed) and placed.level == :session { <SessionNotes row={placed}/> }
+      if row is :placed(placed) and placed.level == :session { <SessionNotes session={placed.session}/> }
       if row.is_movable() or row is :unplaced(_) { <span class="minutes">{length(row)}</span> }
     </span>
     if row is :placed(placed) {
@@ -33,12 +33,12 @@ fn length(row: Entry) -> Text {
   if row.minutes() < whole { "{row.minutes()} of {whole} min" } else { "{whole} min" }
 }
 
-view SessionNotes(row: Row) {
-  live hours = plan.week.hours.of(row.session)
-  live free = @hours.end - (row.times.last()?.end else @hours.start)
+view SessionNotes(session: Session) {
+  live hours = plan.week.hours.of(session)
+  live free = @hours.end - finish(session, plan.week.hours, plan.week.parts)
 
   <span class="hours">{span(@hours.start, @hours.end)}</span>
-  if plan.week.program.soloist.away.has(row.session) { <span class="away">"Soloist away"</span> }
+  if plan.week.program.soloist.away.has(session) { <span class="away">"Soloist away"</span> }
   <span class="minutes">
     if @free == 0 { "Full" } else { "{@free} min free" }
   </span>
