@@ -3,30 +3,16 @@ import browser
 import ../plan
 import ../rules/calendar { Session }
 import ../rules/time_text { clock }
-import ../rules/typed { Mistake, read_hours }
-import ../rules/week { Refusal }
+import ../rules/typed { read_hours }
 import ./form { Form }
 
 pub view HoursForm(session: Session) {
   var start = clock(plan.week.hours.of(session).start)
   var end = clock(plan.week.hours.of(session).end)
-  var why_not: Text? = none
 
-  fn save() {
-    plan.set_hours(session, read_hours(@start, @end)) catch error {
-      @why_not = match error {
-        Mistake(mistake) => mistake.reason()
-        Refusal(refusal) => refusal.reason(plan.soloist)
-      }
-    }
-  }
+  fn save() { plan.set_hours(session, read_hours(@start, @end)) }
 
-  <Form
-    heading="Hours for {session.title()}"
-    reason={@why_not}
-    on.save={save()}
-    on.close={plan.cancel_hours()}
-  >
+  <Form heading="Hours for {session.title()}" save={save} on.close={plan.cancel_hours()}>
     <div class="times">
       <TimeField label="Start" text={edit @start}/>
       <TimeField label="End" text={edit @end}/>

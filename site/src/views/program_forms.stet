@@ -4,7 +4,7 @@ import ../plan
 import ../rules/calendar { Session }
 import ../rules/program { Movement, Soloist, Work }
 import ../rules/roster { Instrument }
-import ../rules/typed { Mistake, read_minutes, read_name, read_scoring }
+import ../rules/typed { read_minutes, read_name, read_scoring }
 import ./form { Form }
 
 // A work or a movement whose id isn't in the program is a new one.
@@ -22,7 +22,6 @@ view WorkForm(id: Int, on.close) {
   live saved: Work? = plan.week.program.works.get(id)
   var composer: Text = @saved?.composer else ""
   var title: Text = @saved?.title else ""
-  var mistake: Mistake? = none
 
   fn save() {
     is_new = @saved is none
@@ -33,13 +32,11 @@ view WorkForm(id: Int, on.close) {
     }))
 
     if is_new { go_to_work(id) }
-    on.close()
   }
 
   <Form
     heading={if @saved is none { "New work" } else { "Edit the work" }}
-    reason={@mistake?.reason()}
-    on.save={save() catch it { @mistake = it }}
+    save={save}
     on.close={on.close()}
   >
     <label>"Composer" <input value={edit @composer}/></label>
@@ -65,8 +62,6 @@ view MovementForm(work: Work, id: Int, on.close) {
     plan.week.program.scoring_at_end_of(work)
   }
 
-  var mistake: Mistake? = none
-
   fn save() {
     plan.edit_program(:put_movement(Movement {
       id,
@@ -75,14 +70,11 @@ view MovementForm(work: Work, id: Int, on.close) {
       minutes: read_minutes(@minutes),
       scoring: read_scoring(@ticked),
     }))
-
-    on.close()
   }
 
   <Form
     heading="{if @saved is none { "New movement" } else { "Edit a movement" }} of {work.full_title()}"
-    reason={@mistake?.reason()}
-    on.save={save() catch it { @mistake = it }}
+    save={save}
     on.close={on.close()}
   >
     <div class="pair">
@@ -123,7 +115,6 @@ view SoloistForm(on.close) {
   var name: Text = plan.soloist.name
   var instrument: Text = plan.soloist.instrument
   var is_away = Session.all.map(session => plan.soloist.away.has(session))
-  var mistake: Mistake? = none
 
   fn save() {
     plan.edit_program(:set_soloist(Soloist {
@@ -131,16 +122,9 @@ view SoloistForm(on.close) {
       instrument: read_name(@instrument, "instrument"),
       away: Session.all.filter(session => @is_away[Int(session)]),
     }))
-
-    on.close()
   }
 
-  <Form
-    heading="The soloist"
-    reason={@mistake?.reason()}
-    on.save={save() catch it { @mistake = it }}
-    on.close={on.close()}
-  >
+  <Form heading="The soloist" save={save} on.close={on.close()}>
     <label>"Name" <input value={edit @name}/></label>
     <label>"Instrument" <input value={edit @instrument}/></label>
     <fieldset>

@@ -12,7 +12,9 @@ pub view RowCells(row: Entry) {
     <span class="what">
       if row.level() == :movement { <Icon name={icons.grip_vertical} class="grip"/> }
       <span class="title">{row.title()}</span>
-      if row is :placed(placed) and placed.level == :session { <SessionNotes session={placed.session}/> }
+      if row is :placed(placed) and placed.level == :session {
+        <SessionNotes session={placed.session}/>
+      }
       if row.is_movable() or row is :unplaced(_) { <span class="minutes">{length(row)}</span> }
     </span>
     if row is :placed(placed) {
