@@ -74,7 +74,7 @@ view Page() {
       </tabs.Panel>
     </main>
     <News/>
-    if plan.splitting is some(row) { <SplitDialog key={row.id()} row={row}/> }
+    if plan.splitting is some(row) { <SplitDialog key={row.id} row={row}/> }
     if plan.setting_hours is some(session) { <HoursForm key={session} session={session}/> }
     <dialog.ConfirmDialog/>
     <DragCard/>

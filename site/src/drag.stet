@@ -5,9 +5,9 @@ import page
 import extra/sortable/dragging
 import ./plan
 import ./rules/changes { Change }
-import ./rules/entries { Entry, Target, landing }
 import ./rules/forecast { Forecast, forecast }
-import ./rules/moves
+import ./rules/moves { Target, landing, move_to }
+import ./rules/outline { Row }
 import ./rules/timetable { Timed }
 
 // `inside` is the top of what a row holds.
@@ -40,7 +40,7 @@ pub live gesture = dragging.drag<Text>(
   on.cancel: let_go(),
 )
 
-pub live held: Entry? = if @held_id is some(id) { plan.entry(id) } else { none }
+pub live held: Row? = if @held_id is some(id) { plan.row_with(id) } else { none }
 
 // What a drop would do now. It's none if it would do nothing.
 pub live outcome = forecast_drop()
@@ -56,27 +56,25 @@ pub live lands_at: Timed? = if @outcome is some(:allowed(week, _))
   none
 }
 
-pub fn press(row: Entry, event: PointerEvent) {
+pub fn press(row: Row, event: PointerEvent) {
   @has_lifted = @gesture.is_lifted
-  if row.is_movable() and @gesture.begin(row.id(), event.handle) {
+  if row.is_movable() and @gesture.begin(row.id, event.handle) {
     @travel = Travel { start: event.client_y, highest: event.client_y, lowest: event.client_y }
   }
 }
 
 // Where this row shows the line that marks the drop, if it does. What's sent back goes in program
 // order, so that's marked at the heading.
-pub fn marked_side(row: Entry) -> Side? {
+pub fn marked_side(row: Row) -> Side? {
   if @outcome is none { return none }
-  if row is :unplaced(_) {
-    return if not row.is_movable() and aimed_target() is some(:unplaced) { :inside } else { none }
+  if not row.is_placed() {
+    return if row.level == :unplaced and aimed_target() is some(:unplaced) { :inside } else { none }
   }
 
-  if @aim is some(aim) and aim.row_id == row.id() { aim.side } else { none }
+  if @aim is some(aim) and aim.row_id == row.id { aim.side } else { none }
 }
 
-pub fn carries(row: Entry) -> Bool {
-  @held_id is some(id) and (row.id() == id or row.parent() == id)
-}
+pub fn carries(row: Row) -> Bool { @held_id is some(id) and (row.id == id or row.parent == id) }
 
 fn lift(id: Str) {
   plan.select(id)
@@ -151,28 +149,29 @@ fn aim_at(point: dragging.Point) -> Aim? {
   }
 
   var nearest: Aim? = none
-  for row in plan.all_rows {
-    box = page.rect("[data-row={row.id()}]") else continue
-    nearest = Aim { row_id: row.id(), side: side_of(row, point.y < box.y + box.height / 2.0) }
+  for row in plan.rows {
+    box = page.rect("[data-row={row.id}]") else continue
+    nearest = Aim { row_id: row.id, side: side_of(row, point.y < box.y + box.height / 2.0) }
     if point.y < box.y + box.height { break }
   }
 
   nearest
 }
 
-fn side_of(row: Entry, is_upper_half: Bool) -> Side {
+fn side_of(row: Row, is_upper_half: Bool) -> Side {
   if not row.is_movable() { return :inside }
   if is_upper_half { return :above }
-  is_open = page.rect("[data-row={row.id()}][aria-expanded=true]") is not none
+  is_open = page.rect("[data-row={row.id}][aria-expanded=true]") is not none
   if is_open { :inside } else { :below }
 }
 
 fn aimed_target() -> Target? {
   aimed = try @aim
-  :placed(row) = (try plan.entry(aimed.row_id)) else return :unplaced
-  :at(if aimed.side == :below { moves.below(row, plan.week.parts) } else { moves.above(row) })
+  row = try plan.row_with(aimed.row_id)
+  place = if aimed.side == :below { moves.below(row, plan.week.parts) } else { moves.above(row) }
+  if place is some(it) { :at(it) } else { :unplaced }
 }
 
-fn aimed_change() -> Change? { (try @held).moved_to(try aimed_target(), plan.week.parts) }
+fn aimed_change() -> Change? { move_to(try @held, try aimed_target(), plan.week.parts) }
 
 fn forecast_drop() -> Forecast? { forecast(plan.week, try aimed_change()) }

@@ -11,12 +11,12 @@ import ./rules/calls { total_waiting }
 import ./rules/changes { Change, Place }
 import ./rules/edits { Edit, why_sent_back }
 import ./rules/effect { Effect }
-import ./rules/entries { Entry, Target, entries_of, landing, unplaced_id, unplaced_title }
 import ./rules/first_draft { first_draft, matches_first_draft }
-import ./rules/moves { Direction }
-import ./rules/outline { rows_of }
+import ./rules/moves { Direction, Target, join_to, landing, move_to, portion }
+import ./rules/outline { Row, rows_of }
 import ./rules/time_text { clock, span }
 import ./rules/timetable { Part, Timed, split_step }
+import ./rules/unplaced_rows { unplaced_id, unplaced_rows, unplaced_title }
 import ./rules/week { Refusal, Week }
 import ./rules/week_hours { Hours }
 
@@ -45,7 +45,7 @@ var history = History<Step?>.new()
 pub var news = ""
 
 // The row that the person is being asked how to split.
-pub var splitting: Entry? = none
+pub var splitting: Row? = none
 
 // The session whose hours the person is being asked for.
 pub var setting_hours: Session? = none
@@ -57,24 +57,25 @@ pub live is_save_unreadable =
   @saved.is_unreadable or (@saved.found is none and @inherited.is_unreadable)
 
 pub live is_first_draft = matches_first_draft(@week)
-live rows = rows_of(@week.hours, @week.parts)
-pub live all_rows = entries_of(@rows, @week.unplaced())
+pub live rows = rows_of(@week.hours, @week.parts) + unplaced_rows(@week.unplaced())
 pub live waiting = total_waiting(@week.hours, @week.parts)
-pub live selected = entry(@selected_id) else @all_rows[0]
+pub live selected = row_with(@selected_id) else @rows[0]
 pub live can_undo = @history.can_undo()
 pub live can_redo = @history.can_redo()
 
-pub fn entry(id: Str) -> Entry? { @all_rows.first_where(it => it.id() == id) }
+pub fn row_with(id: Str) -> Row? { @rows.first_where(it => it.id == id) }
 
 pub fn select(id: Str) { @selected_id = id }
 
 pub fn step(direction: Direction) {
   if not @selected.is_movable() { return refuse("Days and sessions stay as they're booked.") }
-  :placed(row) =
-    copy @selected else return refuse("This isn't yet placed, so drag it or use Move to… instead.")
-  place =
-    moves.step(row, direction, @rows) else return refuse("The week has no {direction.name} place.")
-  move(:placed(row), :at(place))
+  if not @selected.is_placed() {
+    return refuse("This isn't yet placed, so drag it or use Move to… instead.")
+  }
+
+  place = moves.step(@selected, direction, @rows)
+    else return refuse("The week has no {direction.name} place.")
+  move(copy @selected, :at(place))
 }
 
 pub fn begin_move() {
@@ -82,41 +83,41 @@ pub fn begin_move() {
   menus.open_menu("move-menu")
 }
 
-pub fn move(moved: Entry, target: Target) {
-  change = moved.moved_to(target, @week.parts) else return
+pub fn move(moved: Row, target: Target) {
+  change = move_to(moved, target, @week.parts) else return
   make(change, "Moved {moved.full_title()} to", moved)
 }
 
 pub fn make_best_move() {
   catch_up()
   if best_move(@week) is some(best) {
-    move(:placed(best.row), :at(best.place))
+    move(best.row, :at(best.place))
   } else {
     @news = "No single move would cut the waiting without adding a call."
   }
 }
 
 pub fn begin_split() {
-  if @selected.level() != :movement { return refuse("Only a movement can be split.") }
+  if @selected.level != :movement { return refuse("Only a movement can be split.") }
   if @selected.minutes() < 2 * split_step { return refuse("This is too short to split.") }
   @splitting = @selected
 }
 
 pub fn cancel_split() { @splitting = none }
 
-pub fn split(row: Entry, minutes: Int, place: Place) {
+pub fn split(row: Row, minutes: Int, place: Place) {
   catch_up()
   if @splitting is none { return }
 
-  make(row.portion(minutes).to(place), "Split {minutes} min of {row.full_title()} off to", row)
+  make(portion(row, minutes).to(place), "Split {minutes} min of {row.full_title()} off to", row)
   @splitting = none
 }
 
 // The parts in sessions that this movement's row could be joined to, in the outline's order.
-pub fn other_parts(row: Entry) -> List<Timed> {
+pub fn other_parts(row: Row) -> List<Timed> {
   id = row.movement()?.id
   @rows
-    .filter(it => it.part() is some(part) and part.movement.id == id and it.id != row.id())
+    .filter(it => it.part() is some(part) and part.movement.id == id and it.id != row.id)
     .map(it => it.times[0])
 }
 
@@ -130,16 +131,16 @@ pub fn begin_join() {
   menus.open_menu("join-menu")
 }
 
-pub fn join(row: Entry, into: Part) {
-  make(row.joined_to(into), "Joined {row.full_title()} on", row)
+pub fn join(row: Row, into: Part) {
+  make(join_to(row, into), "Joined {row.full_title()} on", row)
 }
 
 // Makes a change to a row, or says why not. It then selects the row where it lands, and ends the
 // sentence `deed` with where that is.
-fn make(change: Change, deed: Str, changed: Entry) {
+fn make(change: Change, deed: Str, changed: Row) {
   // Another tab may have removed the row, and given its ids to something else.
   catch_up()
-  is_current = entry(changed.id()) is some(it)
+  is_current = row_with(changed.id) is some(it)
     and it.part_ids() == changed.part_ids()
     and it.movements() == changed.movements()
   if not is_current { return refuse(Refusal.senseless.reason(@soloist)) }
@@ -154,21 +155,21 @@ fn make(change: Change, deed: Str, changed: Entry) {
 
   var destination = Text(unplaced_title)
   if landing(change, before.parts, @week) is some(timed) {
-    landed = @rows.first_where(it => it.level == changed.level() and it.times.has(timed))
+    landed = @rows.first_where(it => it.level == changed.level and it.times.has(timed))
       else panic("every part has its rows")
     @selected_id = landed.id
     destination = "{timed.part.session.title()} at {clock(timed.start)}"
   } else {
-    @selected_id = unplaced_id(changed.level(), changed.movements()[0])
+    @selected_id = unplaced_id(changed.level, changed.movements()[0])
   }
 
-  record_step(Snapshot { week: before, selected_id: changed.id() })
+  record_step(Snapshot { week: before, selected_id: changed.id })
   @news = "{deed} {destination}: {Effect.between(before, @week).describe()}."
 }
 
 pub fn begin_hours() {
-  if @selected.level() != :session { return refuse("Only a session has hours.") }
-  @setting_hours = @selected.session()
+  if @selected.level != :session { return refuse("Only a session has hours.") }
+  @setting_hours = @selected.session
 }
 
 pub fn cancel_hours() { @setting_hours = none }
@@ -213,10 +214,10 @@ pub fn edit_program(program_edit: Edit) {
   edited = program_edit.applied_to(seen)
   if edited == seen { return }
 
-  (before, rows_before) = (copy @week, copy @all_rows)
+  (before, rows_before) = (copy @week, copy @rows)
   sent_back = @saved.change(it => it.adopt(edited))
   changed_id = row_edited(rows_before, program_edit, sent_back)
-  @selected_id = row_edited(@all_rows, program_edit, sent_back)
+  @selected_id = row_edited(@rows, program_edit, sent_back)
   record_step(Snapshot { week: before, selected_id: changed_id })
 
   @news = "{program_edit.deed(seen)}: {Effect.between(before, @week).describe()}."
@@ -225,18 +226,17 @@ pub fn edit_program(program_edit: Edit) {
 
 // The id of the last of these rows that an edit is about, since that's where minutes come and go.
 // If there's none, it's the selected one.
-fn row_edited(among: [Entry], program_edit: Edit, sent_back: [Part]) -> Text {
+fn row_edited(among: [Row], program_edit: Edit, sent_back: [Part]) -> Text {
   for row in reverse among {
     is_edited = match program_edit {
-      :put_work(it) | :remove_work(it) =>
-        row.level() == :work and row.movements()[0].work.id == it.id
+      :put_work(it) | :remove_work(it) => row.level == :work and row.movements()[0].work.id == it.id
       :put_movement(it) | :remove_movement(it) => row.movement()?.id == it.id
       :set_soloist(_) | :clear => sent_back.any(
-        part => row.part_ids() == [part.id] or row.id() == unplaced_id(:movement, part.movement)
+        part => row.part_ids() == [part.id] or row.id == unplaced_id(:movement, part.movement)
       )
     }
 
-    if is_edited { return row.id() }
+    if is_edited { return row.id }
   }
 
   @selected_id

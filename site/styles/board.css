@@ -31,13 +31,13 @@
 .board .tree-row:hover { --panel: #151412; }
 .board .tree-row[aria-selected="true"] { --panel: #241d10; background: #3b2f1a; }
 
-.board [data-level="day"] { --indent: 0.5rem; border-top: 1px solid var(--rule); background: var(--raised); }
+.board :is([data-level="day"], [data-level="unplaced"]) { --indent: 0.5rem; border-top: 1px solid var(--rule); background: var(--raised); }
 .board [data-level="session"] { --indent: 1.1rem; border-top: 1px solid var(--rule); }
 .board [data-level="work"] { --indent: 1.7rem; }
 .board [data-level="movement"], .break { --indent: 2.5rem; }
 
-.board [data-level="day"] :is(.cells, .tree-arrow) { min-height: 2.3rem; }
-[data-level="day"] .title { color: var(--brass); font: 1.3rem var(--font-heading); }
+.board :is([data-level="day"], [data-level="unplaced"]) :is(.cells, .tree-arrow) { min-height: 2.3rem; }
+:is([data-level="day"], [data-level="unplaced"]) .title { color: var(--brass); font: 1.3rem var(--font-heading); }
 [data-level="session"] .title { flex: none; font-weight: 700; }
 [data-level="session"] .what { grid-column-end: start; }
 [data-level="work"] .title { color: #dcd0b8; font: italic 1.02rem var(--font-heading); }

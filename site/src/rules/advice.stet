@@ -1,7 +1,7 @@
 // Looks for the places that leave people waiting least. It only proposes, and the week decides.
 import ./calendar { Session }
 import ./calls { Baseline, total_waiting }
-import ./changes { Change, Place, Share }
+import ./changes { Change, Place, Transfer }
 import ./effect { calls_added, stays_off }
 import ./forecast { Forecast, forecast }
 import ./moves { move_to }
@@ -27,17 +27,6 @@ fn places_in(session: Session, week: Week) -> List<Place> {
 spec fn is_as_good(outcome: Forecast, other: Forecast) -> Bool {
   :allowed(_, theirs) = other else return true
   outcome is :allowed(_, ours) and ours.waiting <= theirs.waiting
-}
-
-// A move, a split or a placing that has no place to go yet.
-pub type Transfer = move(ids: List<Int>) | split(id: Int, minutes: Int) | place(shares: List<Share>)
-
-pub fn Transfer.to(self, place: Place) -> Change {
-  match self {
-    :move(ids) => :move(ids, place)
-    :split(id, minutes) => :split(id, minutes, place)
-    :place(shares) => :place(shares, place)
-  }
 }
 
 // The best place in a session for a transfer. If all are refused, it's the one that comes closest.
@@ -66,7 +55,7 @@ pub data Advice { row: Row, place: Place }
 // The waiting that a move would add. One that's refused, goes nowhere or adds a call counts as
 // none.
 spec fn added_by(row: Row, place: Place, week: Week) -> Int {
-  change = move_to(row, place, week.parts) else return 0
+  change = move_to(row, :at(place), week.parts) else return 0
   :allowed(_, it) = forecast(week, change) else return 0
   if it.calls_added == 0 { it.waiting } else { 0 }
 }
@@ -129,7 +118,7 @@ pub fn best_move(week: Week) -> Advice? {
       invariant best_rank.0 <= so_far
       invariant every to in places[..at] { best_rank.0 <= added_by(row, to, week) }
 
-      change = move_to(row, place, week.parts) else continue
+      change = move_to(row, :at(place), week.parts) else continue
       next = week.parts_after(change) catch _ { continue }
       added = baseline.waiting_with(week.hours, next) - waiting
       rank = (added, place.session != row.session, row.minutes())

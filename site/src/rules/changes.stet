@@ -30,6 +30,17 @@ pub type Change =
   | top_up(share: Share, into: Int)
   | send_back(ids: List<Int>)
 
+// A move, a split or a placing that has no place to go yet.
+pub type Transfer = move(ids: List<Int>) | split(id: Int, minutes: Int) | place(shares: List<Share>)
+
+pub fn Transfer.to(self, place: Place) -> Change {
+  match self {
+    :move(ids) => :move(ids, place)
+    :split(id, minutes) => :split(id, minutes, place)
+    :place(shares) => :place(shares, place)
+  }
+}
+
 pub fn minutes_of(movement: Movement, parts: [Part]) -> Int {
   parts.sum(part => if part.movement.id == movement.id { part.minutes } else { 0 })
 }

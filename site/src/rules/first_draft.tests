@@ -2,9 +2,9 @@ import ./gestures { Gesture, played }
 import ./outline { rows_of }
 import ./week_hours { Hours }
 
-fn as_shown(week: Week) -> List<(Text, Int, Hours)> {
+fn as_shown(week: Week) -> List<(Text, Int, Hours?)> {
   rows = rows_of(week.hours, week.parts)
-  rows.map(row => (row.title, row.minutes(), week.hours.of(row.session)))
+  rows.map(row => (row.title, row.minutes(), row.session.map(it => week.hours.of(it))))
 }
 
 test "a week matches the first draft just if it has the sample and reads the same" (

@@ -98,11 +98,11 @@ pub fn change_for(gesture: Gesture, week: Week) -> Change? {
     :drop(pick, target, is_below) => {
       over = try picked(rows, target)
       place = if is_below and over.is_movable() { below(over, week.parts) } else { above(over) }
-      move_to(try picked(movable, pick), place, week.parts)
+      move_to(try picked(movable, pick), :at(try place), week.parts)
     }
     :press(pick, direction) => {
       row = try picked(movable, pick)
-      move_to(row, try step(row, direction, rows), week.parts)
+      move_to(row, :at(try step(row, direction, rows)), week.parts)
     }
     :split(pick, minutes, session, position) =>
       :split((try picked(parts, pick)).id, minutes % 45, gap_in(session, position, parts))

@@ -1,13 +1,16 @@
 // The week as the rows of an outline: days, sessions, works and movements, each with its lamps.
 import ./calendar { Day, Session }
 import ./calls { Attendance, everyone_at }
+import ./changes { Share }
+import ./program { Movement }
 import ./roster { Player }
-import ./timetable { Part, Timed, times_in }
+import ./timetable { Part, Timed, longest_stretch, times_in }
 import ./week_hours { WeekHours }
 
 part proofs/outline
 
-pub type Level = day | session | work | movement
+// `unplaced` is the heading Not yet placed, which has works and movements under it.
+pub type Level = day | session | work | movement | unplaced
 
 // A row that holds several movements may have a player in some of them and waiting in others.
 pub type Glow = playing | waiting | both | unlit
@@ -24,29 +27,55 @@ table glow_for(plays: Bool, waits: Bool) -> Glow {
   false | false => :unlit
 }
 
-// `times` has all that's rehearsed under the row. A day's `session` is its first.
+// A row that's placed has a `session`, which for a day is its first, and `times` has all that's
+// rehearsed under it. A row that's not yet placed has `shares` instead.
 pub data Row {
   key id: Text,
   parent: Text?,
   level: Level,
   title: Text,
-  session: Session,
+  session: Session?,
   times: List<Timed>,
+  shares: List<Share> = [],
   lamps: List<Lamp>,
-}
+} where if session is none { times.is_empty() } else { shares.is_empty() }
 
+pub fn Row.is_placed(self) -> Bool { @session is not none }
 pub fn Row.part_ids(self) -> List<Int> { @times.map(timed => timed.part.id) }
-pub fn Row.minutes(self) -> Int { @times.sum(timed => Int(timed.part.minutes)) }
 pub fn Row.waiting(self) -> Int { @lamps.sum(lamp => lamp.waiting) }
 pub fn Row.playing_count(self) -> Int { @lamps.count(lamp => lamp.playing > 0) }
 pub fn Row.waiting_count(self) -> Int { @lamps.count(lamp => lamp.waiting > 0) }
 
-// The part that a movement's row stands for. Other rows have none.
-pub fn Row.part(self) -> Part? {
-  if @level == :movement { @times[0].part } else { none }
+pub fn Row.minutes(self) -> Int {
+  @times.sum(timed => Int(timed.part.minutes)) + @shares.sum(share => Int(share.minutes))
 }
 
-// Days and sessions are fixed.
+pub fn Row.movements(self) -> List<Movement> {
+  @times.map(timed => timed.part.movement.value) + @shares.map(share => share.movement)
+}
+
+// The movement that a movement's row stands for. Other rows have none.
+pub fn Row.movement(self) -> Movement? {
+  if @level == :movement { @movements()[0] } else { none }
+}
+
+// The part that a movement's row stands for, if it's placed. Other rows have none.
+pub fn Row.part(self) -> Part? {
+  if @level == :movement and @is_placed() { @times[0].part } else { none }
+}
+
+// The longest of a row's unplaced movements, if that's too long to go to any session whole.
+pub fn Row.overlong_share(self) -> Share? {
+  longest = try @shares.max_by(share => Int(share.minutes))
+  if longest.minutes > longest_stretch { longest } else { none }
+}
+
+// A name that makes sense away from the outline.
+pub fn Row.full_title(self) -> Text {
+  if @level == :session and @session is some(session) { return session.title() }
+  @movement()?.full_title() else @title
+}
+
 pub fn Row.is_movable(self) -> Bool { @level is :work | :movement }
 
 // If a break comes just above this row, the time that it ends. A break before a work's first
@@ -105,6 +134,13 @@ spec fn Row.is_true_to(self, timetable: [Timed]) -> Bool {
     }
 }
 
+// The row belongs to a session, and is true to that session's timetable.
+spec fn Row.is_true_to_its_session(self, week_hours: WeekHours, parts: [Part]) -> Bool {
+  @level is :session | :work | :movement
+    and @session is some(session)
+    and @is_true_to(times_in(session, week_hours, parts))
+}
+
 // All that the rows of one level list for a session, from top to bottom.
 spec fn listed(rows: [Row], level: Level, session: Session) -> [Timed] {
   rows.filter(row => row.level == level and row.session == session).flat_map(row => row.times)
@@ -114,7 +150,7 @@ spec fn listed(rows: [Row], level: Level, session: Session) -> [Timed] {
 spec fn lists_the_day(rows: [Row], day: Day, week_hours: WeekHours, parts: [Part]) -> Bool {
   every level: Level {
     every session: Session {
-      level == :day
+      level is :day | :unplaced
         or listed(rows, level, session)
           == if session.day == day { times_in(session, week_hours, parts) } else { [] }
     }
@@ -130,16 +166,17 @@ spec fn Row.adds_up(self, rows: [Row]) -> Bool {
   }
 }
 
-// The rows from top to bottom.
+// The rows that are placed, from top to bottom.
 pub fn rows_of(week_hours: WeekHours, parts: [Part]) -> List<Row> {
   claim every row in result {
-    row.level == :day or row.is_true_to(times_in(row.session, week_hours, parts))
+    row.level == :day or row.is_true_to_its_session(week_hours, parts)
   }
 
   // Sessions, works and movements each list all that's rehearsed, once and in order.
   claim every level: Level {
     every session: Session {
-      level == :day or listed(result, level, session) == times_in(session, week_hours, parts)
+      level is :day | :unplaced
+        or listed(result, level, session) == times_in(session, week_hours, parts)
     }
   }
 
@@ -148,7 +185,7 @@ pub fn rows_of(week_hours: WeekHours, parts: [Part]) -> List<Row> {
   prove rows == pieces.flat_map(it => it)
   prove every level: Level {
     every session: Session {
-      if level != :day {
+      if level is not :day | :unplaced {
         listed(rows, level, session) == times_in(session, week_hours, parts)
       }
     }
@@ -161,7 +198,7 @@ pub fn rows_of(week_hours: WeekHours, parts: [Part]) -> List<Row> {
 
 fn day_rows(day: Day, week_hours: WeekHours, parts: [Part]) -> List<Row> {
   claim every row in result {
-    row.level == :day or row.is_true_to(times_in(row.session, week_hours, parts))
+    row.level == :day or row.is_true_to_its_session(week_hours, parts)
   }
 
   claim lists_the_day(result, day, week_hours, parts)
@@ -197,7 +234,7 @@ fn summed_lamp(player: Player, rows: [Row]) -> Lamp {
 }
 
 fn rows_under(day: Day, week_hours: WeekHours, parts: [Part]) -> List<Row> {
-  claim every row in result { row.is_true_to(times_in(row.session, week_hours, parts)) }
+  claim every row in result { row.is_true_to_its_session(week_hours, parts) }
   claim lists_the_day(result, day, week_hours, parts)
 
   rows = day.sessions().flat_map(session => session_rows(session, week_hours, parts))
@@ -205,7 +242,7 @@ fn rows_under(day: Day, week_hours: WeekHours, parts: [Part]) -> List<Row> {
   prove rows == pieces.flat_map(it => it)
   prove every level: Level {
     every session: Session {
-      if level != :day {
+      if level is not :day | :unplaced {
         listed(rows, level, session)
           == if session.day == day { times_in(session, week_hours, parts) } else { [] }
       }
@@ -243,13 +280,14 @@ fn Sitting.row(self, level: Level, id: Str, parent: Str, title: Str, times: [Tim
 
 fn session_rows(session: Session, week_hours: WeekHours, parts: [Part]) -> List<Row> {
   claim every row in result {
-    row.level != :day
+    row.level is :session | :work | :movement
       and row.session == session
       and row.is_true_to(times_in(session, week_hours, parts))
   }
 
   claim every level: Level {
-    level == :day or listed(result, level, session) == times_in(session, week_hours, parts)
+    level is :day | :unplaced
+      or listed(result, level, session) == times_in(session, week_hours, parts)
   }
 
   times = times_in(session, week_hours, parts)
@@ -261,7 +299,7 @@ fn session_rows(session: Session, week_hours: WeekHours, parts: [Part]) -> List<
   runs = runs_of_one_work(times)
   for done, run in runs {
     invariant every row in rows {
-      row.level != :day and row.session == session and row.is_true_to(times)
+      row.level is :session | :work | :movement and row.session == session and row.is_true_to(times)
     }
 
     invariant listed(rows, :session, session) == times
@@ -274,7 +312,9 @@ fn session_rows(session: Session, week_hours: WeekHours, parts: [Part]) -> List<
     )
     for at, timed in run {
       invariant every row in rows {
-        row.level != :day and row.session == session and row.is_true_to(times)
+        row.level is :session | :work | :movement
+          and row.session == session
+          and row.is_true_to(times)
       }
 
       invariant listed(rows, :session, session) == times

@@ -32,7 +32,7 @@ test "a movement that lands inside another work divides it" {
 
 test "every level of the outline adds up to the same totals" {
   week = first_draft()
-  for level in Level.all {
+  for level in [Level.day, Level.session, Level.work, Level.movement] {
     rows = rows_of(week.hours, week.parts).filter(row => row.level == level)
     expect rows.sum(row => row.minutes()) == 545
     expect rows.sum(row => row.waiting()) == calls.total_waiting(week.hours, week.parts)
@@ -63,7 +63,7 @@ test "the rows, their parents and their times match the model" (gestures: [Gestu
 
   for i, span in model.spans() {
     row = rows[i]
-    expect (row.level, row.session) == (span.level, span.session)
+    expect row.level == span.level and row.session == span.session
     expect row.times.map(timed => timed.part) == parts_under(span, model)
     expect row.parent == rows[..i].last_where(it => Int(it.level) == Int(row.level) - 1)?.id
     for timed in row.times {

@@ -3,15 +3,15 @@ import extra/tree_view
 import extra/viewers/trees
 import ../drag
 import ../plan
-import ../rules/entries { Entry }
+import ../rules/outline { Row, rows_of }
 import ./lamps { SectionNames }
 import ./row_cells { BreakLine, RowCells }
 
 pub view Board() {
-  live outline = trees.from_records(plan.all_rows, item_for, row => row.parent())
+  live outline = trees.from_records(plan.rows, item_for, row => row.parent)
   live tree = tree_view.tree(
     @outline,
-    selected: plan.selected.id(),
+    selected: plan.selected.id,
     selects_branches: true,
     on.select: plan.select(value),
   )
@@ -39,15 +39,13 @@ pub view Board() {
     </div>
     <tree_view.Rows tree={@tree} label="Rehearsal week">
       view row(it) {
-        if plan.entry(it.id) is some(row) {
-          if row is :placed(placed) and placed.break_before() is some(end) {
-            <BreakLine end={end}/>
-          }
+        if plan.row_with(it.id) is some(row) {
+          if row.break_before() is some(end) { <BreakLine end={end}/> }
           <tree_view.TreeRow
             tree={@tree}
             row={it}
-            data-row={row.id()}
-            data-level={row.level().name}
+            data-row={row.id}
+            data-level={row.level.name}
             data-drop={drag.marked_side(row)?.name}
             class.carried={drag.carries(row)}
             on.pointerdown={drag.press(row, event)}
@@ -62,6 +60,6 @@ pub view Board() {
   </div>
 }
 
-fn item_for(row: Entry) -> trees.Item {
-  trees.Item { id: row.id(), label: row.title(), starts_open: true }
+fn item_for(row: Row) -> trees.Item {
+  trees.Item { id: row.id, label: row.title, starts_open: true }
 }

@@ -2,8 +2,8 @@
 // the focus, so that no key reaches the outline or a button during the drag.
 import ../drag
 import ../plan
-import ../rules/entries { unplaced_title }
 import ../rules/time_text { clock }
+import ../rules/unplaced_rows { unplaced_title }
 
 pub view DragCard() {
   row = drag.held else return

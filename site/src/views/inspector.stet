@@ -3,7 +3,8 @@ import icons { Icon }
 import ../drag
 import ../plan
 import ../rules/calendar { Session }
-import ../rules/entries { Entry }
+import ../rules/moves { landing }
+import ../rules/outline { Row }
 import ../rules/time_text { duration }
 import ./calls_panel { Calls }
 import ./lamps { Captions }
@@ -15,7 +16,7 @@ pub view Inspector() {
       <h2>{plan.selected.full_title()}</h2>
       <p class="muted">{summary(plan.selected)}</p>
       if plan.selected.is_movable() { <RowActions row={plan.selected}/> }
-      if plan.selected.level() == :session {
+      if plan.selected.level == :session {
         <div class="actions">
           <button class="small" on.click={plan.begin_hours()}>
             <Icon name={icons.clock}/>"Hours…"
@@ -27,7 +28,7 @@ pub view Inspector() {
     <section>
       <details>
         <summary>"Each player in this row"</summary>
-        <Captions lamps={plan.selected.lamps()}/>
+        <Captions lamps={plan.selected.lamps}/>
       </details>
     </section>
   </aside>
@@ -36,12 +37,15 @@ pub view Inspector() {
 // During a drag, the session that the row would land in is shown too.
 fn sessions_to_show() -> List<Session> {
   landing = drag.lands_at?.part.session
-  :placed(row) = plan.selected else return Session.all.filter(session => landing == session)
-  if row.level == :day { return row.session.day.sessions() }
-  Session.all.filter(session => session == row.session or landing == session)
+  row = plan.selected
+  if row.level == :day and row.session is some(first) { return first.day.sessions() }
+  Session.all.filter(session => row.session == session or landing == session)
 }
 
-fn summary(entry: Entry) -> Text {
-  :placed(row) = entry else return "{duration(entry.minutes())} in no session · nobody called"
+fn summary(row: Row) -> Text {
+  if not row.is_placed() {
+    return "{duration(row.minutes())} in no session · nobody called"
+  }
+
   "{duration(row.minutes())} · {row.playing_count()} playing · {row.waiting_count()} waiting"
 }

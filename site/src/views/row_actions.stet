@@ -5,18 +5,20 @@ import ../plan
 import ../rules/advice { best_place }
 import ../rules/calendar { Session }
 import ../rules/changes { Share }
-import ../rules/entries { Entry, Target, unplaced_id, unplaced_title }
 import ../rules/forecast { forecast }
+import ../rules/moves { Target, join_to, move_to, whole }
+import ../rules/outline { Row }
 import ../rules/time_text { clock }
+import ../rules/unplaced_rows { unplaced_id, unplaced_title }
 import ./choice { Choice }
 
-pub view RowActions(row: Entry) {
+pub view RowActions(row: Row) {
   <div class="actions">
     <button
       class="small"
       data-tip="Move earlier"
       data-tip-keys="Alt+↑"
-      disabled={row is :unplaced(_)}
+      disabled={not row.is_placed()}
       on.click={plan.step(:earlier)}
     >
       <Icon name={icons.arrow_up}/>"Earlier"
@@ -25,7 +27,7 @@ pub view RowActions(row: Entry) {
       class="small"
       data-tip="Move later"
       data-tip-keys="Alt+↓"
-      disabled={row is :unplaced(_)}
+      disabled={not row.is_placed()}
       on.click={plan.step(:later)}
     >
       <Icon name={icons.arrow_down}/>"Later"
@@ -36,18 +38,18 @@ pub view RowActions(row: Entry) {
         <SplitFirst share={share}/>
       } else {
         for session in Session.all {
-          if row.session() != session {
+          if row.session != session {
             <Destination
               row={row}
               title={session.title()}
-              target={:at(best_place(plan.week, session, row.whole()))}
+              target={:at(best_place(plan.week, session, whole(row)))}
             />
           }
         }
       }
       <Destination row={row} title={unplaced_title} target={:unplaced}/>
     </menus.Menu>
-    if row.level() == :movement {
+    if row.level == :movement {
       <button class="small" on.click={plan.begin_split()}>
         <Icon name={icons.scissors}/>"Split…"
       </button>
@@ -56,8 +58,8 @@ pub view RowActions(row: Entry) {
   </div>
 }
 
-view Destination(row: Entry, title: Str, target: Target) {
-  change = row.moved_to(target, plan.week.parts) else return
+view Destination(row: Row, title: Str, target: Target) {
+  change = move_to(row, target, plan.week.parts) else return
 
   <menus.MenuItem on.click={plan.move(row, target)}>
     <Choice title={title} outcome={forecast(plan.week, change)}/>
@@ -79,7 +81,7 @@ view SplitFirst(share: Share) {
   </menus.MenuItem>
 }
 
-view JoinMenu(row: Entry) {
+view JoinMenu(row: Row) {
   live other_parts = plan.other_parts(row)
 
   <menus.Menu id="join-menu" class="small" disabled={@other_parts.is_empty()}>
@@ -88,7 +90,7 @@ view JoinMenu(row: Entry) {
       <menus.MenuItem on.click={plan.join(row, timed.part)}>
         <Choice
           title="Add to the {timed.part.minutes} min on {timed.part.session.title()} at {clock(timed.start)}"
-          outcome={forecast(plan.week, row.joined_to(timed.part))}
+          outcome={forecast(plan.week, join_to(row, timed.part))}
         />
       </menus.MenuItem>
     }

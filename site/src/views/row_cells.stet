@@ -2,35 +2,36 @@
 import icons { Icon }
 import ../plan
 import ../rules/calendar { Session }
-import ../rules/entries { Entry }
+import ../rules/moves { whole }
+import ../rules/outline { Row }
 import ../rules/time_text { clock, duration, span }
 import ../rules/timetable { break_minutes, finish }
 import ./lamps { Strip }
 
-pub view RowCells(row: Entry) {
+pub view RowCells(row: Row) {
   <div class="cells">
     <span class="what">
-      if row.level() == :movement { <Icon name={icons.grip_vertical} class="grip"/> }
-      <span class="title">{row.title()}</span>
-      if row is :placed(placed) and placed.level == :session {
-        <SessionNotes session={placed.session}/>
+      if row.level == :movement { <Icon name={icons.grip_vertical} class="grip"/> }
+      <span class="title">{row.title}</span>
+      if row.level == :session and row.session is some(session) {
+        <SessionNotes session={session}/>
       }
-      if row.is_movable() or row is :unplaced(_) { <span class="minutes">{length(row)}</span> }
+      if row.level is :work | :movement | :unplaced { <span class="minutes">{length(row)}</span> }
     </span>
-    if row is :placed(placed) {
-      if row.is_movable() { <span class="start">{clock(placed.times[0].start)}</span> }
-      <span class="sr-only">"{placed.playing_count()} play, {placed.waiting_count()} wait"</span>
+    if row.is_placed() {
+      if row.is_movable() { <span class="start">{clock(row.times[0].start)}</span> }
+      <span class="sr-only">"{row.playing_count()} play, {row.waiting_count()} wait"</span>
       <span class="wait">
-        if placed.waiting() > 0 { {duration(placed.waiting())} }
+        if row.waiting() > 0 { {duration(row.waiting())} }
       </span>
     }
-    <Strip lamps={row.lamps()}/>
+    <Strip lamps={row.lamps}/>
   </div>
 }
 
 // Such as "30 min", or "30 of 80 min" for a movement that's split.
-fn length(row: Entry) -> Text {
-  if row.minutes() == 0 { return "Nothing" }
+fn length(row: Row) -> Text {
+  if row.level == :unplaced and row.shares.is_empty() { return "Nothing" }
   whole = row.movement()?.minutes else return "{row.minutes()} min"
   if row.minutes() < whole { "{row.minutes()} of {whole} min" } else { "{whole} min" }
 }

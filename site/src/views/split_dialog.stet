@@ -4,25 +4,26 @@ import ../plan
 import ../rules/advice { best_place }
 import ../rules/calendar { Session }
 import ../rules/changes { Place }
-import ../rules/entries { Entry }
 import ../rules/forecast { Forecast, forecast }
+import ../rules/moves { portion }
+import ../rules/outline { Row }
 import ../rules/timetable { longest_stretch, split_step }
 import ./choice { Choice }
 
 data Offer { place: Place, outcome: Forecast }
 
-fn offers_for(row: Entry, minutes: Int) -> List<Offer> {
-  others = Session.all.filter(session => row.session() != session)
+fn offers_for(row: Row, minutes: Int) -> List<Offer> {
+  others = Session.all.filter(session => row.session != session)
   others.map(session => {
-    place = best_place(plan.week, session, row.portion(minutes))
-    Offer { place, outcome: forecast(plan.week, row.portion(minutes).to(place)) }
+    place = best_place(plan.week, session, portion(row, minutes))
+    Offer { place, outcome: forecast(plan.week, portion(row, minutes).to(place)) }
   })
 }
 
-pub view SplitDialog(row: Entry) {
+pub view SplitDialog(row: Row) {
   var minutes: Int = min(row.minutes() / (2 * split_step) * split_step, longest_stretch)
   var session: Session? = none
-  live whereabouts: Text = if row.session() is some(it) { "on {it.title()}" } else { "to place" }
+  live whereabouts: Text = if row.session is some(it) { "on {it.title()}" } else { "to place" }
   live offers = offers_for(row, @minutes)
   live accepted = @offers.first_where(
     offer => @session == offer.place.session and offer.outcome is :allowed(_, _)

@@ -13,21 +13,28 @@ proof fn ids_differ_across_sessions(parts: [Part]) {
   changes.ids_differ(parts)
 }
 
-proof fn ids_pick_the_row(week_hours: WeekHours, parts: [Part], row: Row, from: Size) {
-  require has_distinct_ids(parts) and row.stands_at(from, times_in(row.session, week_hours, parts))
+proof fn ids_pick_the_row(
+  week_hours: WeekHours,
+  parts: [Part],
+  row: Row,
+  home: Session,
+  from: Size,
+) {
+  require has_distinct_ids(parts) and row.session == home
+  require row.stands_at(from, times_in(home, week_hours, parts))
 
   spec until = from + row.times.size
   spec ids = row.part_ids()
-  claim until <= order_in(row.session, parts).size
-  claim row.times.map(timed => timed.part) == order_in(row.session, parts)[from..until]
+  claim until <= order_in(home, parts).size
+  claim row.times.map(timed => timed.part) == order_in(home, parts)[from..until]
   claim every session: Session {
     every at, part in order_in(session, parts) {
-      ids.has(part.id) == (session == row.session and from <= at < until)
+      ids.has(part.id) == (session == home and from <= at < until)
     }
   }
 
   ids_differ_across_sessions(parts)
-  spec order = order_in(row.session, parts)
+  spec order = order_in(home, parts)
   prove every i, id in ids { id == order[from + i].id }
 }
 
