@@ -5,6 +5,7 @@ import widgets/toasts
 import widgets/tooltips
 import ./commands
 import ./drag
+import ./notices
 import ./plan
 import ./screen { Screen }
 import ./views/board { Board }
@@ -85,10 +86,10 @@ view Page() {
 
 view News() {
   <p class="news" role="status">
-    if plan.news.is_empty() and plan.is_first_draft and screen.showing == :order {
+    if notices.news.is_empty() and plan.is_first_draft and screen.showing == :order {
       "The trombones sit out half of Monday. Try moving the second Finale up, by dragging it or with Alt+↑."
     } else {
-      "{plan.news}"
+      "{notices.news}"
     }
   </p>
 }

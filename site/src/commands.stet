@@ -1,6 +1,7 @@
 // The keyboard's shortcuts, and what they do.
 import widgets/shortcuts
 import ./drag
+import ./history
 import ./plan
 import ./screen
 
@@ -37,7 +38,7 @@ pub fn run(command: Command) {
     :join => plan.begin_join()
     :hours => plan.begin_hours()
     :best_move => plan.make_best_move()
-    :undo => plan.undo()
-    :redo => plan.redo()
+    :undo => history.undo()
+    :redo => history.redo()
   }
 }

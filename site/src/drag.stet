@@ -3,12 +3,14 @@
 import browser
 import page
 import extra/sortable/dragging
+import ./focus
 import ./plan
 import ./rules/changes { Change }
 import ./rules/forecast { Forecast, forecast }
 import ./rules/moves { Target, landing, move_to }
 import ./rules/outline { Row }
 import ./rules/timetable { Timed }
+import ./selection
 
 // `inside` is the top of what a row holds.
 pub type Side = above | inside | below
@@ -77,7 +79,7 @@ pub fn marked_side(row: Row) -> Side? {
 pub fn carries(row: Row) -> Bool { @held_id is some(id) and (row.id == id or row.parent == id) }
 
 fn lift(id: Str) {
-  plan.select(id)
+  selection.select(id)
   @held_id = Text(id)
   @has_lifted = true
   if document.query_selector("div.board") is some(board) { @gesture.capture_in(board) }
@@ -100,7 +102,7 @@ fn let_go() {
   @aim = none
 
   // The card that had the focus is about to go.
-  if document.query_selector("div.tree") is some(tree) { tree.focus(prevent_scroll: true) }
+  focus.to_outline()
 }
 
 task cancel_on_escape {

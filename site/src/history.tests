@@ -65,7 +65,7 @@ test "Undo and Redo select the row of each kind of change, whatever is selected 
   distraction: Str? = each(none, "movement-10", "friday")
 
   // Each has the row to select and the keys to press, and then the changed row before and after.
-  steps = [
+  changes = [
     (
       "movement-2",
       "alt+b",
@@ -76,19 +76,19 @@ test "Undo and Redo select the row of each kind of change, whatever is selected 
     ("movement-14", "alt+j enter", "15:15 V. The Fairy Garden", "10:00 V. The Fairy Garden"),
     ("movement-5", "alt+s tab space enter", "14:00 I. Pavane", "21:05 I. Pavane"),
   ]
-  for (id, keys, _, after) in steps {
+  for (id, keys, _, after) in changes {
     select(tab, id)
     press_keys(tab, keys)
     expect selection(tab) == after
   }
 
-  for (_, _, before, _) in reverse steps {
+  for (_, _, before, _) in reverse changes {
     if distraction is some(id) { select(tab, id) }
     tab.click("Undo")
     expect selection(tab) == before
   }
 
-  for (_, _, _, after) in steps {
+  for (_, _, _, after) in changes {
     if distraction is some(id) { select(tab, id) }
     tab.click("Redo")
     expect selection(tab) == after

@@ -1,32 +1,25 @@
-// The week that's being planned, and the row that's selected in it.
-import browser
+// The week that's being planned.
 import storage
-import extra/undo { History }
 import widgets/dialog
 import widgets/menus
-import widgets/toasts
+import ./focus
+import ./history { Snapshot }
+import ./notices
 import ./rules/advice { best_move }
 import ./rules/calendar { Session }
 import ./rules/calls { total_waiting }
 import ./rules/changes { Change, Place }
 import ./rules/edits { Edit, why_sent_back }
-import ./rules/effect { Effect }
-import ./rules/first_draft { first_draft, matches_first_draft }
+import ./rules/first_draft { first_draft, first_selection, matches_first_draft }
 import ./rules/moves { Direction, Target, join_to, landing, move_to, portion }
 import ./rules/outline { Row, rows_of }
-import ./rules/time_text { clock, span }
+import ./rules/sentences { new_hours, sentence_for }
+import ./rules/time_text { clock }
 import ./rules/timetable { Part, Timed, split_step }
 import ./rules/unplaced_rows { unplaced_id, unplaced_rows, unplaced_title }
 import ./rules/week { Refusal, Week }
 import ./rules/week_hours { Hours }
-
-// The finale that keeps the trombones until the end of Monday.
-const first_selection = "movement-4"
-
-data Snapshot { week: Week, selected_id: Text }
-
-// Each side of a change selects the row that it changed, so that it's plain what Undo and Redo did.
-data Step { before: Snapshot, after: Snapshot }
+import ./selection
 
 // Only `:unsent` outlasts a crash of the browser. Until a week is saved there, the page goes on
 // from any that an earlier version left in `:local`.
@@ -34,15 +27,6 @@ live inherited = storage.slot("week", first_draft())
 
 live saved =
   storage.slot("week", @inherited.value, area: :unsent, on.outside_change: follow_other_tab())
-
-var selected_id = Text(first_selection)
-
-// The step that Undo would take back. `history` has those before and after it.
-var latest: Step? = none
-var history = History<Step?>.new()
-
-// A sentence about the latest change.
-pub var news = ""
 
 // The row that the person is being asked how to split.
 pub var splitting: Row? = none
@@ -59,27 +43,21 @@ pub live is_save_unreadable =
 pub live is_first_draft = matches_first_draft(@week)
 pub live rows = rows_of(@week.hours, @week.parts) + unplaced_rows(@week.unplaced())
 pub live waiting = total_waiting(@week.hours, @week.parts)
-pub live selected = row_with(@selected_id) else @rows[0]
-pub live can_undo = @history.can_undo()
-pub live can_redo = @history.can_redo()
-
 pub fn row_with(id: Str) -> Row? { @rows.first_where(it => it.id == id) }
 
-pub fn select(id: Str) { @selected_id = id }
-
 pub fn step(direction: Direction) {
-  if not @selected.is_movable() { return refuse("Days and sessions stay as they're booked.") }
-  if not @selected.is_placed() {
-    return refuse("This isn't yet placed, so drag it or use Move to… instead.")
+  if not selection.row.is_movable() { return notices.refuse("Days and sessions stay as they're booked.") }
+  if not selection.row.is_placed() {
+    return notices.refuse("This isn't yet placed, so drag it or use Move to… instead.")
   }
 
-  place = moves.step(@selected, direction, @rows)
-    else return refuse("The week has no {direction.name} place.")
-  move(copy @selected, :at(place))
+  place = moves.step(selection.row, direction, @rows)
+    else return notices.refuse("The week has no {direction.name} place.")
+  move(copy selection.row, :at(place))
 }
 
 pub fn begin_move() {
-  if not @selected.is_movable() { return refuse("A day or a session can't be moved.") }
+  if not selection.row.is_movable() { return notices.refuse("A day or a session can't be moved.") }
   menus.open_menu("move-menu")
 }
 
@@ -93,14 +71,14 @@ pub fn make_best_move() {
   if best_move(@week) is some(best) {
     move(best.row, :at(best.place))
   } else {
-    @news = "No single move would cut the waiting without adding a call."
+    notices.say("No single move would cut the waiting without adding a call.")
   }
 }
 
 pub fn begin_split() {
-  if @selected.level != :movement { return refuse("Only a movement can be split.") }
-  if @selected.minutes() < 2 * split_step { return refuse("This is too short to split.") }
-  @splitting = @selected
+  if selection.row.level != :movement { return notices.refuse("Only a movement can be split.") }
+  if selection.row.minutes() < 2 * split_step { return notices.refuse("This is too short to split.") }
+  @splitting = selection.row
 }
 
 pub fn cancel_split() { @splitting = none }
@@ -122,10 +100,10 @@ pub fn other_parts(row: Row) -> List<Timed> {
 }
 
 pub fn begin_join() {
-  movement = @selected.movement() else return refuse("Only a movement can be joined.")
-  if other_parts(@selected).is_empty() {
-    qualifier = if @selected.minutes() < movement.minutes { " in a session" } else { "" }
-    return refuse("This movement has no other part{qualifier}.")
+  movement = selection.row.movement() else return notices.refuse("Only a movement can be joined.")
+  if other_parts(selection.row).is_empty() {
+    qualifier = if selection.row.minutes() < movement.minutes { " in a session" } else { "" }
+    return notices.refuse("This movement has no other part{qualifier}.")
   }
 
   menus.open_menu("join-menu")
@@ -143,33 +121,34 @@ fn make(change: Change, deed: Str, changed: Row) {
   is_current = row_with(changed.id) is some(it)
     and it.part_ids() == changed.part_ids()
     and it.movements() == changed.movements()
-  if not is_current { return refuse(Refusal.senseless.reason(@soloist)) }
+  if not is_current { return notices.refuse(Refusal.senseless.reason(@soloist)) }
 
   before = @saved.change(it => {
     unchanged = copy it
     it.apply(change)
     unchanged
   }) catch refusal {
-    return refuse(refusal.reason(@soloist))
+    return notices.refuse(refusal.reason(@soloist))
   }
 
   var destination = Text(unplaced_title)
   if landing(change, before.parts, @week) is some(timed) {
     landed = @rows.first_where(it => it.level == changed.level and it.times.has(timed))
       else panic("every part has its rows")
-    @selected_id = landed.id
+    selection.select(landed.id)
     destination = "{timed.part.session.title()} at {clock(timed.start)}"
   } else {
-    @selected_id = unplaced_id(changed.level, changed.movements()[0])
+    selection.select(unplaced_id(changed.level, changed.movements()[0]))
   }
 
-  record_step(Snapshot { week: before, selected_id: changed.id })
-  @news = "{deed} {destination}: {Effect.between(before, @week).describe()}."
+  history.record(Snapshot { week: before, selected_id: changed.id })
+  focus.rescue()
+  notices.say(sentence_for("{deed} {destination}", before, @week))
 }
 
 pub fn begin_hours() {
-  if @selected.level != :session { return refuse("Only a session has hours.") }
-  @setting_hours = @selected.session
+  if selection.row.level != :session { return notices.refuse("Only a session has hours.") }
+  @setting_hours = selection.row.session
 }
 
 pub fn cancel_hours() { @setting_hours = none }
@@ -178,28 +157,20 @@ pub fn cancel_hours() { @setting_hours = none }
 pub fn set_hours(session: Session, hours: Hours) {
   catch_up()
   if @setting_hours is none {
-    @news = "The week was changed in another tab, so these hours weren't saved."
+    notices.say("The week was changed in another tab, so these hours weren't saved.")
     return
   }
 
   if hours != @week.hours.of(session) {
     before = copy @week
     @saved.change(it => it.set_hours(session, hours))
-    @selected_id = session.name
-    record_step(Snapshot { week: before, selected_id: session.name })
-    @news = new_hours(before, @week).join(" ")
+    selection.select(session.name)
+    history.record(Snapshot { week: before, selected_id: session.name })
+    focus.rescue()
+    notices.say(new_hours(before, @week).join(" "))
   }
 
   @setting_hours = none
-}
-
-// A sentence for each session whose hours have changed.
-fn new_hours(before: Week, after: Week) -> List<Text> {
-  Session.all.filter_map(session => {
-    hours = after.hours.of(session)
-    if hours == before.hours.of(session) { return none }
-    "{session.title()} is now {span(hours.start, hours.end)}."
-  })
 }
 
 pub fn edit_program(program_edit: Edit) {
@@ -207,7 +178,7 @@ pub fn edit_program(program_edit: Edit) {
   seen = copy @week.program
   catch_up()
   if @week.program != seen {
-    @news = "The program was changed in another tab, so this edit wasn't made."
+    notices.say("The program was changed in another tab, so this edit wasn't made.")
     return
   }
 
@@ -217,11 +188,12 @@ pub fn edit_program(program_edit: Edit) {
   (before, rows_before) = (copy @week, copy @rows)
   sent_back = @saved.change(it => it.adopt(edited))
   changed_id = row_edited(rows_before, program_edit, sent_back)
-  @selected_id = row_edited(@rows, program_edit, sent_back)
-  record_step(Snapshot { week: before, selected_id: changed_id })
+  selection.select(row_edited(@rows, program_edit, sent_back))
+  history.record(Snapshot { week: before, selected_id: changed_id })
+  focus.rescue()
 
-  @news = "{program_edit.deed(seen)}: {Effect.between(before, @week).describe()}."
-  if why_sent_back(sent_back, @soloist) is some(why) { @news += " {why}" }
+  notices.say(sentence_for(program_edit.deed(seen), before, @week))
+  if why_sent_back(sent_back, @soloist) is some(why) { notices.say("{notices.news} {why}") }
 }
 
 // The id of the last of these rows that an edit is about, since that's where minutes come and go.
@@ -239,43 +211,7 @@ fn row_edited(among: [Row], program_edit: Edit, sent_back: [Part]) -> Text {
     if is_edited { return row.id }
   }
 
-  @selected_id
-}
-
-// A change may disable the control that has the focus, as the last join does to Join…. Or it may
-// remove it, and then the focus falls to the tab's panel, where the arrow keys do nothing.
-action rescue_focus() {
-  restart if running
-
-  await next_draw()
-  if document.query_selector(":focus:not(:disabled, [role=tabpanel])") is not none { return }
-  if document.query_selector("div.tree") is some(tree) {
-    tree.focus(prevent_scroll: true)
-  } else {
-    Window.focus_match("[role=tab][aria-selected=true]", 0)
-  }
-}
-
-// A restart takes the last refusal's toast away, so a key that's held down doesn't pile them up.
-action refuse(why: Text) {
-  restart if running
-
-  @news = ""
-  _ = await toasts.show_with_button("{why} Nothing was moved.", "OK", kind: :warning, duration: 6s)
-}
-
-pub fn undo() {
-  catch_up()
-  if copy @latest is some(undone) and @history.undo(edit @latest) {
-    restore(undone.before, "Undone")
-  }
-}
-
-pub fn redo() {
-  catch_up()
-  if @history.redo(edit @latest) and copy @latest is some(redone) {
-    restore(redone.after, "Redone")
-  }
+  selection.id
 }
 
 pub table Erasure | question: Str          | loss: Str {
@@ -298,7 +234,7 @@ action ask_to_erase(erasure: Erasure) {
 
   catch_up()
   if @week != seen {
-    @news = "The week was changed in another tab, so nothing was erased."
+    notices.say("The week was changed in another tab, so nothing was erased.")
     return
   }
 
@@ -309,38 +245,26 @@ action ask_to_erase(erasure: Erasure) {
 }
 
 fn start_over() {
-  before = snapshot()
-  restore(Snapshot { week: first_draft(), selected_id: first_selection }, "Back to the first draft")
-  record_step(before)
+  before = Snapshot { week: @week, selected_id: selection.id }
+  @saved.set(first_draft())
+  selection.select(first_selection)
+  notices.say(sentence_for("Back to the first draft", before.week, @week))
+  history.record(before)
+  focus.rescue()
 }
 
 // A tab that was frozen in the background hasn't heard what the others saved meanwhile. If they
 // saved anything, this runs `follow_other_tab`.
-fn catch_up() { @saved.read_again() }
+pub fn catch_up() { @saved.read_again() }
+
+pub fn restore(week: Week) { @saved.set(week) }
 
 // Undo would erase the other tab's work, and what a dialog was asking about may have changed.
 fn follow_other_tab() {
-  @history.clear()
-  @latest = none
+  history.forget()
   @splitting = none
   @setting_hours = none
   ask_to_erase.stop()
-  @news = "The week was changed in another tab, or restored after a crash."
-  rescue_focus()
-}
-
-fn snapshot() -> Snapshot { Snapshot { week: @week, selected_id: @selected_id } }
-
-fn record_step(before: Snapshot) {
-  @history.record(@latest)
-  @latest = Step { before, after: snapshot() }
-  rescue_focus()
-}
-
-fn restore(state: Snapshot, deed: Str) {
-  @news = "{deed}: {Effect.between(@week, state.week).describe()}."
-  for sentence in new_hours(@week, state.week) { @news += " {sentence}" }
-  @saved.set(state.week)
-  @selected_id = state.selected_id
-  rescue_focus()
+  notices.say("The week was changed in another tab, or restored after a crash.")
+  focus.rescue()
 }

@@ -5,6 +5,9 @@ import ./timetable { Part, PartMinutes }
 import ./week { Week }
 import ./week_hours { usual_hours }
 
+// The row of the finale that keeps the trombones until the end of Monday.
+pub const first_selection = "movement-4"
+
 table running_order(session: Session) -> List<(Sample, PartMinutes)> {
   :monday_evening     => [(:brahms_4, 30), (:brahms_2, 30), (:brahms_3, 25), (:brahms_4, 25)]
   :tuesday_afternoon  => [(:ravel_1, 15), (:strauss, 25), (:ravel_3, 45), (:ravel_2, 25)]

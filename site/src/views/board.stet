@@ -4,6 +4,7 @@ import extra/viewers/trees
 import ../drag
 import ../plan
 import ../rules/outline { Row, rows_of }
+import ../selection
 import ./lamps { SectionNames }
 import ./row_cells { BreakLine, RowCells }
 
@@ -11,9 +12,9 @@ pub view Board() {
   live outline = trees.from_records(plan.rows, item_for, row => row.parent)
   live tree = tree_view.tree(
     @outline,
-    selected: plan.selected.id,
+    selected: selection.row.id,
     selects_branches: true,
-    on.select: plan.select(value),
+    on.select: selection.select(value),
   )
 
   live current_id = @tree.row(@tree.shown.current).id
@@ -22,7 +23,7 @@ pub view Board() {
   task follow_keys {
     restart on @current_id
 
-    plan.select(@current_id)
+    selection.select(@current_id)
   }
 
   <div

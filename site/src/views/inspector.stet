@@ -6,6 +6,7 @@ import ../rules/calendar { Session }
 import ../rules/moves { landing }
 import ../rules/outline { Row }
 import ../rules/time_text { duration }
+import ../selection
 import ./calls_panel { Calls }
 import ./lamps { Captions }
 import ./row_actions { RowActions }
@@ -13,10 +14,10 @@ import ./row_actions { RowActions }
 pub view Inspector() {
   <aside class="inspector" aria-label="Selected row">
     <section class="selection">
-      <h2>{plan.selected.full_title()}</h2>
-      <p class="muted">{summary(plan.selected)}</p>
-      if plan.selected.is_movable() { <RowActions row={plan.selected}/> }
-      if plan.selected.level == :session {
+      <h2>{selection.row.full_title()}</h2>
+      <p class="muted">{summary(selection.row)}</p>
+      if selection.row.is_movable() { <RowActions row={selection.row}/> }
+      if selection.row.level == :session {
         <div class="actions">
           <button class="small" on.click={plan.begin_hours()}>
             <Icon name={icons.clock}/>"Hours…"
@@ -28,7 +29,7 @@ pub view Inspector() {
     <section>
       <details>
         <summary>"Each player in this row"</summary>
-        <Captions lamps={plan.selected.lamps}/>
+        <Captions lamps={selection.row.lamps}/>
       </details>
     </section>
   </aside>
@@ -37,7 +38,7 @@ pub view Inspector() {
 // During a drag, the session that the row would land in is shown too.
 fn sessions_to_show() -> List<Session> {
   landing = drag.lands_at?.part.session
-  row = plan.selected
+  row = selection.row
   if row.level == :day and row.session is some(first) { return first.day.sessions() }
   Session.all.filter(session => row.session == session or landing == session)
 }

@@ -10,6 +10,7 @@ import ../rules/moves { Target, join_to, move_to, whole }
 import ../rules/outline { Row }
 import ../rules/time_text { clock }
 import ../rules/unplaced_rows { unplaced_id, unplaced_title }
+import ../selection
 import ./choice { Choice }
 
 pub view RowActions(row: Row) {
@@ -69,7 +70,7 @@ view Destination(row: Row, title: Str, target: Target) {
 // Every session would refuse these minutes, so the menu says why once, and offers the way on.
 view SplitFirst(share: Share) {
   fn split() {
-    plan.select(unplaced_id(:movement, share.movement))
+    selection.select(unplaced_id(:movement, share.movement))
     plan.begin_split()
   }
 

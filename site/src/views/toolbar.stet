@@ -1,5 +1,6 @@
 // The buttons that act on the whole week.
 import icons { Icon }
+import ../history
 import ../plan
 import ./help { Help }
 
@@ -19,10 +20,10 @@ pub view Toolbar() {
     >
       "Start over"
     </button>
-    <Tool name="Undo" disabled={not plan.can_undo} on.click={plan.undo()}>
+    <Tool name="Undo" disabled={not history.can_undo} on.click={history.undo()}>
       <Icon name={icons.undo_2}/>
     </Tool>
-    <Tool name="Redo" disabled={not plan.can_redo} on.click={plan.redo()}>
+    <Tool name="Redo" disabled={not history.can_redo} on.click={history.redo()}>
       <Icon name={icons.redo_2}/>
     </Tool>
     <button
