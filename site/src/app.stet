@@ -4,6 +4,7 @@ import widgets/tabs
 import widgets/toasts
 import widgets/tooltips
 import ./commands
+import ./dialogs
 import ./drag
 import ./notices
 import ./plan
@@ -20,10 +21,12 @@ import ./views/toolbar { Toolbar }
 import ./views/totals { Total, Unplaced }
 
 // Nothing on the page starts over, or clears the program, unless the person has just said yes.
-claim before plan.start_over() { dialog.confirm returned true }
+claim before plan.apply(request) {
+  if request is :start_over { dialog.confirm returned true }
+}
 
-claim before plan.edit_program(program_edit) {
-  if program_edit is :clear { dialog.confirm returned true }
+claim before plan.apply(request) {
+  if request is :edit_program(:clear) { dialog.confirm returned true }
 }
 
 view Page() {
@@ -75,8 +78,8 @@ view Page() {
       </tabs.Panel>
     </main>
     <News/>
-    if plan.splitting is some(row) { <SplitDialog key={row.id} row={row}/> }
-    if plan.setting_hours is some(session) { <HoursForm key={session} session={session}/> }
+    if dialogs.splitting is some(row) { <SplitDialog key={row.id} row={row}/> }
+    if dialogs.setting_hours is some(session) { <HoursForm key={session} session={session}/> }
     <dialog.ConfirmDialog/>
     <DragCard/>
     <toasts.ToastList/>

@@ -1,8 +1,9 @@
 // The keyboard's shortcuts, and what they do.
 import widgets/shortcuts
+import ./dialogs
 import ./drag
 import ./history
-import ./plan
+import ./rearranging
 import ./screen
 
 pub type Command = earlier | later | move | split | join | hours | best_move | undo | redo
@@ -31,13 +32,13 @@ pub fn run(command: Command) {
   if screen.showing != :order and command is not :best_move | :undo | :redo { return }
 
   match command {
-    :earlier => plan.step(:earlier)
-    :later => plan.step(:later)
-    :move => plan.begin_move()
-    :split => plan.begin_split()
-    :join => plan.begin_join()
-    :hours => plan.begin_hours()
-    :best_move => plan.make_best_move()
+    :earlier => rearranging.step(:earlier)
+    :later => rearranging.step(:later)
+    :move => rearranging.begin_move()
+    :split => dialogs.begin_split()
+    :join => rearranging.begin_join()
+    :hours => dialogs.begin_hours()
+    :best_move => rearranging.make_best_move()
     :undo => history.undo()
     :redo => history.redo()
   }

@@ -5,6 +5,7 @@ import page
 import extra/sortable/dragging
 import ./focus
 import ./plan
+import ./rearranging
 import ./rules/changes { Change }
 import ./rules/forecast { Forecast, forecast }
 import ./rules/moves { Target, landing, move_to }
@@ -93,7 +94,7 @@ fn follow() {
 }
 
 fn drop() {
-  if copy @held is some(row) and aimed_target() is some(target) { plan.move(row, target) }
+  if copy @held is some(row) and aimed_target() is some(target) { rearranging.move(row, target) }
   let_go()
 }
 

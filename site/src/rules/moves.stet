@@ -43,6 +43,14 @@ pub fn portion(row: Row, minutes: Int) -> Transfer {
   }
 }
 
+// The parts in sessions that this movement's row could be joined to, in the outline's order.
+pub fn other_parts(row: Row, rows: [Row]) -> List<Timed> {
+  id = row.movement()?.id
+  rows
+    .filter(it => it.part() is some(part) and part.movement.id == id and it.id != row.id)
+    .map(it => it.times[0])
+}
+
 // Gives all of a movement's row to another of its parts.
 pub fn join_to(row: Row, into: Part) -> Change {
   if row.part() is some(it) { :join(it.id, into.id) } else { :top_up(row.shares[0], into.id) }

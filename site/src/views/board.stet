@@ -3,7 +3,7 @@ import extra/tree_view
 import extra/viewers/trees
 import ../drag
 import ../plan
-import ../rules/outline { Row, rows_of }
+import ../rules/outline { Row }
 import ../selection
 import ./lamps { SectionNames }
 import ./row_cells { BreakLine, RowCells }

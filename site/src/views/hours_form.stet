@@ -1,5 +1,7 @@
 // Asks for a session's start and end.
 import browser
+import ../changing
+import ../dialogs
 import ../plan
 import ../rules/calendar { Session }
 import ../rules/time_text { clock }
@@ -10,9 +12,11 @@ pub view HoursForm(session: Session) {
   var start = clock(plan.week.hours.of(session).start)
   var end = clock(plan.week.hours.of(session).end)
 
-  fn save() { plan.set_hours(session, read_hours(@start, @end)) }
+  fn save() {
+    changing.make(:set_hours(session, read_hours(@start, @end)), plan.week)
+  }
 
-  <Form heading="Hours for {session.title()}" save={save} on.close={plan.cancel_hours()}>
+  <Form heading="Hours for {session.title()}" save={save} on.close={dialogs.close_hours()}>
     <div class="times">
       <TimeField label="Start" text={edit @start}/>
       <TimeField label="End" text={edit @end}/>

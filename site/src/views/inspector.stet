@@ -1,7 +1,7 @@
 // The panel beside the outline, which is about the selected row.
 import icons { Icon }
+import ../dialogs
 import ../drag
-import ../plan
 import ../rules/calendar { Session }
 import ../rules/moves { landing }
 import ../rules/outline { Row }
@@ -19,7 +19,7 @@ pub view Inspector() {
       if selection.row.is_movable() { <RowActions row={selection.row}/> }
       if selection.row.level == :session {
         <div class="actions">
-          <button class="small" on.click={plan.begin_hours()}>
+          <button class="small" on.click={dialogs.begin_hours()}>
             <Icon name={icons.clock}/>"Hours…"
           </button>
         </div>

@@ -1,5 +1,6 @@
 // The dialogs that edit the program.
 import browser
+import ../changing
 import ../plan
 import ../rules/calendar { Session }
 import ../rules/program { Movement, Soloist, Work }
@@ -25,7 +26,7 @@ view WorkForm(id: Int, on.close) {
 
   fn save() {
     is_new = @saved is none
-    plan.edit_program(:put_work(Work {
+    changing.edit_program(:put_work(Work {
       id,
       composer: read_name(@composer, "composer"),
       title: read_name(@title, "title"),
@@ -63,7 +64,7 @@ view MovementForm(work: Work, id: Int, on.close) {
   }
 
   fn save() {
-    plan.edit_program(:put_movement(Movement {
+    changing.edit_program(:put_movement(Movement {
       id,
       work,
       title: read_name(@title, "title"),
@@ -117,7 +118,7 @@ view SoloistForm(on.close) {
   var is_away = Session.all.map(session => plan.soloist.away.has(session))
 
   fn save() {
-    plan.edit_program(:set_soloist(Soloist {
+    changing.edit_program(:set_soloist(Soloist {
       name: read_name(@name, "soloist's name"),
       instrument: read_name(@instrument, "instrument"),
       away: Session.all.filter(session => @is_away[Int(session)]),

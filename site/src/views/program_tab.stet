@@ -1,5 +1,7 @@
 // The program's works and movements, and its soloist, with the buttons that edit them.
 import icons { Icon }
+import ../changing
+import ../dialogs
 import ../plan
 import ../rules/program { Work }
 import ./program_forms { ProgramForm, Subject }
@@ -22,7 +24,7 @@ pub view ProgramTab() {
   <div class="program">
     <header>
       <p class="muted">"{@works.size.with_noun("work", "works")} · {@minutes} min to rehearse"</p>
-      <button disabled={@works.is_empty()} on.click={plan.begin_erase(:program)}>
+      <button disabled={@works.is_empty()} on.click={dialogs.begin_erase(:program)}>
         "New program"
       </button>
       <button on.click={@editing = :work(plan.week.program.new_work_id())}>
@@ -66,7 +68,7 @@ view WorkCard(work: Work, on.open: Subject) {
       <Buttons
         name={work.full_title()}
         on.open={on.open(:work(work.id))}
-        on.remove={plan.edit_program(:remove_work(work))}
+        on.remove={changing.edit_program(:remove_work(work))}
       />
     </header>
     <ul>
@@ -78,7 +80,7 @@ view WorkCard(work: Work, on.open: Subject) {
           <Buttons
             name={movement.title}
             on.open={on.open(:movement(work, movement.id))}
-            on.remove={plan.edit_program(:remove_movement(movement))}
+            on.remove={changing.edit_program(:remove_movement(movement))}
           />
         </li>
       }

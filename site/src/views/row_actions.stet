@@ -1,12 +1,14 @@
 // The buttons that act on the selected work or movement.
 import icons { Icon }
 import widgets/menus
+import ../dialogs
 import ../plan
+import ../rearranging
 import ../rules/advice { best_place }
 import ../rules/calendar { Session }
 import ../rules/changes { Share }
 import ../rules/forecast { forecast }
-import ../rules/moves { Target, join_to, move_to, whole }
+import ../rules/moves { Target, join_to, move_to, other_parts, whole }
 import ../rules/outline { Row }
 import ../rules/time_text { clock }
 import ../rules/unplaced_rows { unplaced_id, unplaced_title }
@@ -20,7 +22,7 @@ pub view RowActions(row: Row) {
       data-tip="Move earlier"
       data-tip-keys="Alt+↑"
       disabled={not row.is_placed()}
-      on.click={plan.step(:earlier)}
+      on.click={rearranging.step(:earlier)}
     >
       <Icon name={icons.arrow_up}/>"Earlier"
     </button>
@@ -29,7 +31,7 @@ pub view RowActions(row: Row) {
       data-tip="Move later"
       data-tip-keys="Alt+↓"
       disabled={not row.is_placed()}
-      on.click={plan.step(:later)}
+      on.click={rearranging.step(:later)}
     >
       <Icon name={icons.arrow_down}/>"Later"
     </button>
@@ -51,7 +53,7 @@ pub view RowActions(row: Row) {
       <Destination row={row} title={unplaced_title} target={:unplaced}/>
     </menus.Menu>
     if row.level == :movement {
-      <button class="small" on.click={plan.begin_split()}>
+      <button class="small" on.click={dialogs.begin_split()}>
         <Icon name={icons.scissors}/>"Split…"
       </button>
       <JoinMenu row={row}/>
@@ -62,7 +64,7 @@ pub view RowActions(row: Row) {
 view Destination(row: Row, title: Str, target: Target) {
   change = move_to(row, target, plan.week.parts) else return
 
-  <menus.MenuItem on.click={plan.move(row, target)}>
+  <menus.MenuItem on.click={rearranging.move(row, target)}>
     <Choice title={title} outcome={forecast(plan.week, change)}/>
   </menus.MenuItem>
 }
@@ -71,7 +73,7 @@ view Destination(row: Row, title: Str, target: Target) {
 view SplitFirst(share: Share) {
   fn split() {
     selection.select(unplaced_id(:movement, share.movement))
-    plan.begin_split()
+    dialogs.begin_split()
   }
 
   <menus.MenuItem on.click={split()}>
@@ -83,12 +85,12 @@ view SplitFirst(share: Share) {
 }
 
 view JoinMenu(row: Row) {
-  live other_parts = plan.other_parts(row)
+  live others = other_parts(row, plan.rows)
 
-  <menus.Menu id="join-menu" class="small" disabled={@other_parts.is_empty()}>
+  <menus.Menu id="join-menu" class="small" disabled={@others.is_empty()}>
     view label() { <Icon name={icons.merge}/>"Join…" }
-    for timed in @other_parts key timed.part.id {
-      <menus.MenuItem on.click={plan.join(row, timed.part)}>
+    for timed in @others key timed.part.id {
+      <menus.MenuItem on.click={rearranging.join(row, timed.part)}>
         <Choice
           title="Add to the {timed.part.minutes} min on {timed.part.session.title()} at {clock(timed.start)}"
           outcome={forecast(plan.week, join_to(row, timed.part))}

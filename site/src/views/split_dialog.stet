@@ -1,5 +1,6 @@
 // Asks how much of a movement's time should go to another session, and to which.
 import widgets/dialog
+import ../dialogs
 import ../plan
 import ../rules/advice { best_place }
 import ../rules/calendar { Session }
@@ -29,8 +30,8 @@ pub view SplitDialog(row: Row) {
     offer => @session == offer.place.session and offer.outcome is :allowed(_, _)
   )
 
-  <dialog.Dialog aria-label="Split a movement" on.close={plan.cancel_split()}>
-    <form on.submit={if @accepted is some(offer) { plan.split(row, @minutes, offer.place) }}>
+  <dialog.Dialog aria-label="Split a movement" on.close={dialogs.close_split()}>
+    <form on.submit={if @accepted is some(offer) { dialogs.split(row, @minutes, offer.place) }}>
       <h2>"Split {row.full_title()}"</h2>
       <div class="shares">
         <p><strong>"{@minutes} min"</strong>" to move"</p>
@@ -60,7 +61,7 @@ pub view SplitDialog(row: Row) {
         }
       </fieldset>
       <footer>
-        <button type="button" on.click={plan.cancel_split()}>"Cancel"</button>
+        <button type="button" on.click={dialogs.close_split()}>"Cancel"</button>
         <button class="primary" disabled={@accepted is none}>"Split"</button>
       </footer>
     </form>

@@ -1,7 +1,9 @@
 // The buttons that act on the whole week.
 import icons { Icon }
+import ../dialogs
 import ../history
 import ../plan
+import ../rearranging
 import ./help { Help }
 
 pub view Toolbar() {
@@ -16,7 +18,7 @@ pub view Toolbar() {
       class="ghost"
       data-tip="Brings back the sample program and its first draft"
       disabled={plan.is_first_draft}
-      on.click={plan.begin_erase(:week)}
+      on.click={dialogs.begin_erase(:week)}
     >
       "Start over"
     </button>
@@ -31,7 +33,7 @@ pub view Toolbar() {
       aria-label="Make the best move"
       data-tip="Makes the one move that saves the most waiting without adding a call"
       disabled={plan.waiting == 0}
-      on.click={plan.make_best_move()}
+      on.click={rearranging.make_best_move()}
     >
       <Icon name={icons.sparkles}/><span class="wide-only">"Make the best move"</span>
     </button>

@@ -1,0 +1,26 @@
+// The one way that the week is changed, apart from Undo and Redo.
+import ./focus
+import ./history { Snapshot }
+import ./notices
+import ./other_tabs
+import ./plan
+import ./rules/edits { Edit }
+import ./rules/requests { Request }
+import ./rules/week { Week }
+import ./selection
+
+// `seen` is the week that the person was looking at when they asked. This fails, and changes
+// nothing, if the week refuses the request.
+pub fn make(request: Request, take seen: Week) {
+  if other_tabs.got_in_first(request, seen) or request.is_idle(plan.week) { return }
+
+  rows_before = copy plan.rows
+  receipt = plan.apply(request)
+  selected_before = receipt.row_before(rows_before) else selection.id
+  if receipt.row_after(plan.rows) is some(id) { selection.select(id) }
+  history.record(Snapshot { week: receipt.before, selected_id: selected_before })
+  notices.say(receipt.sentence())
+  focus.rescue()
+}
+
+pub fn edit_program(program_edit: Edit) { make(:edit_program(program_edit), plan.week) }
