@@ -26,7 +26,7 @@ pub fn all() -> List<shortcuts.Command<Command>> {
 
 pub fn run(command: Command) {
   // The rows hold still while one of them is in the hand.
-  if drag.gesture.is_lifted { return }
+  if drag.is_under_way { return }
 
   // A row that can't be seen isn't moved.
   if screen.showing != :order and command is not :best_move | :undo | :redo { return }

@@ -1,5 +1,9 @@
 // A row that's being dragged. The week isn't touched until the drop, so there's nothing for a
 // canceled drag to undo.
+//
+// A row that's only picked up changes nothing, and the outline stays still. Four places keep that
+// rule: the stages here, the distances in travel.stet, the `on.touchend` in views/board.stet, and
+// the scroll margin under "Dragging" in styles/board.css.
 import browser
 import page
 import extra/sortable/dragging
@@ -12,38 +16,35 @@ import ./rules/moves { Target, landing, move_to }
 import ./rules/outline { Row }
 import ./rules/timetable { Timed }
 import ./selection
+import ./travel { Travel }
 
 // `inside` is the top of what a row holds.
 pub type Side = above | inside | below
 
-data Aim { row_id: Text, side: Side }
+pub data Aim { row_id: Text, side: Side }
 
-// A hand that only picks a row up may still slip this many pixels up or down.
-const longest_slip = 12.0
+// A row that's `held` has been picked up, but is aimed nowhere until it's `carried` off. The stage
+// is `released` from the drag's end until the next press, since a finger's touchend comes after it.
+pub type Stage = idle | held(id: Text) | carried(id: Text, aim: Aim?) | released
 
-// The heights in the window at which the pointer was pressed, and the farthest that it's been
-// since.
-data Travel { start: F64 = 0.0, highest: F64 = 0.0, lowest: F64 = 0.0 }
+pub var stage = Stage.idle
+var travel = Travel(0.0)
 
-var held_id: Text? = none
-var aim: Aim? = none
-var travel = Travel {}
-
-// Whether the latest press on a row lifted it. This outlasts the drop.
-pub var has_lifted = false
-
-// Until the row has been carried off, it's aimed nowhere and the outline doesn't scroll.
-live is_carried =
-  max(@travel.start - @travel.highest, @travel.lowest - @travel.start) > longest_slip
-
-pub live gesture = dragging.drag<Text>(
+live gesture = dragging.drag<Text>(
   on.lift: lift(value),
   on.follow: follow(),
   on.drop: drop(),
-  on.cancel: let_go(),
+  on.cancel: release(),
 )
 
-pub live held: Row? = if @held_id is some(id) { plan.row_with(id) } else { none }
+live dragged_id: Text? = if @stage is :held(it) | :carried(it, _) { it } else { none }
+live aim: Aim? = if @stage is :carried(_, it) { it } else { none }
+
+pub live is_under_way = @dragged_id is not none
+pub live pointer = @gesture.pointer
+
+// The row that's being dragged. Another tab may take it away meanwhile.
+pub live dragged: Row? = if @dragged_id is some(id) { plan.row_with(id) } else { none }
 
 // What a drop would do now. It's none if it would do nothing.
 pub live outcome = forecast_drop()
@@ -59,11 +60,9 @@ pub live lands_at: Timed? = if @outcome is some(:allowed(week, _))
   none
 }
 
-pub fn press(row: Row, event: PointerEvent) {
-  @has_lifted = @gesture.is_lifted
-  if row.is_movable() and @gesture.begin(row.id, event.handle) {
-    @travel = Travel { start: event.client_y, highest: event.client_y, lowest: event.client_y }
-  }
+// Whether this row is the one being dragged, or one of its movements.
+pub fn includes(row: Row) -> Bool {
+  @dragged_id is some(id) and (row.id == id or row.parent == id)
 }
 
 // Where this row shows the line that marks the drop, if it does. What's sent back goes in program
@@ -77,51 +76,55 @@ pub fn marked_side(row: Row) -> Side? {
   if @aim is some(aim) and aim.row_id == row.id { aim.side } else { none }
 }
 
-pub fn carries(row: Row) -> Bool { @held_id is some(id) and (row.id == id or row.parent == id) }
+pub fn press(row: Row, event: PointerEvent) {
+  // A second finger may press a row during a drag, and that mustn't end the drag's stage.
+  if @stage is :released { @stage = :idle }
+  if row.is_movable() and @gesture.begin(row.id, event.handle) { @travel = Travel(event.client_y) }
+}
 
 fn lift(id: Str) {
   selection.select(id)
-  @held_id = Text(id)
-  @has_lifted = true
+  @stage = :held(id)
   if document.query_selector("div.board") is some(board) { @gesture.capture_in(board) }
   follow()
 }
 
 fn follow() {
-  @travel.highest = min(@travel.highest, @gesture.pointer.y)
-  @travel.lowest = max(@travel.lowest, @gesture.pointer.y)
-  if @is_carried { @aim = aim_at(@gesture.pointer) }
+  @travel.reach(@pointer.y)
+  if @travel.is_more_than_a_slip() and copy @dragged_id is some(id) {
+    @stage = :carried(id, aim_at(@pointer))
+  }
 }
 
 fn drop() {
-  if copy @held is some(row) and aimed_target() is some(target) { rearranging.move(row, target) }
-  let_go()
+  if copy @dragged is some(row) and aimed_target() is some(target) { rearranging.move(row, target) }
+  release()
 }
 
-fn let_go() {
-  @held_id = none
-  @aim = none
+fn release() {
+  @stage = :released
 
   // The card that had the focus is about to go.
   focus.to_outline()
 }
 
 task cancel_on_escape {
-  run while @held_id is not none
+  run while @is_under_way
 
   await Window.wait_for_key("Escape")
   @gesture.stop()
-  let_go()
+  release()
 }
 
 task scroll_at_edges {
-  run while @held_id is not none
+  run while @is_under_way
 
   board = document.query_selector("div.board") else return
   var last_frame = await Window.next_frame()
   loop {
     now = await Window.next_frame()
-    if is_carried_to_edge(board.get_bounding_client_rect()) {
+    box = board.get_bounding_client_rect()
+    if @stage is :carried(_, _) and @travel.is_toward_edge(@pointer.y, box.top, box.bottom) {
       @gesture.scroll_near_edges(board, now - last_frame)
     }
 
@@ -130,17 +133,6 @@ task scroll_at_edges {
     // The rows may have moved under a pointer that's still.
     follow()
   }
-}
-
-// A row may have been near an edge all along, so it has to come over halfway to the nearer one.
-fn is_carried_to_edge(board: DOMRect) -> Bool {
-  y = @gesture.pointer.y
-  @is_carried
-    and if y < board.y + board.height / 2.0 {
-      y < (@travel.lowest + board.top) / 2.0
-    } else {
-      y > (@travel.highest + board.bottom) / 2.0
-    }
 }
 
 // A point on a break aims at the row after it, and one past the last row aims below that.
@@ -175,6 +167,6 @@ fn aimed_target() -> Target? {
   if place is some(it) { :at(it) } else { :unplaced }
 }
 
-fn aimed_change() -> Change? { move_to(try @held, try aimed_target(), plan.week.parts) }
+fn aimed_change() -> Change? { move_to(try @dragged, try aimed_target(), plan.week.parts) }
 
 fn forecast_drop() -> Forecast? { forecast(plan.week, try aimed_change()) }

@@ -376,3 +376,22 @@ test "a row is carried off once it's gone over 12 pixels, even if it comes back"
   expect news(tab)
     == "Moved Ravel II. Tom Thumb to Tuesday evening at 19:00: 1 h 10 min more waiting."
 }
+
+test "a work and its movements are dimmed from when it's picked up until it's let go" {
+  tab = open_planner()
+  carry(tab, "work-7", each("work-7", "work-6"), 14.0)
+  expect tab.texts(css(".dragged .title"))
+    == ["Ravel Mother Goose Suite", "III. Laideronnette", "II. Tom Thumb"]
+  tab.pointer_up()
+  expect tab.count(css(".dragged")) == 0
+}
+
+test "a tap selects a row after a finger has dragged another" {
+  tab = open_planner()
+  tab.finger_down(helpers.row("movement-4"), 150.0, 14.0)
+  wait(1s)
+  tab.finger_up()
+  tab.finger_down(helpers.row("movement-2"), 150.0, 14.0)
+  tab.finger_up()
+  expect helpers.selection(tab) == "19:30 II. Andante sostenuto"
+}

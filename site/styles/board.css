@@ -55,10 +55,11 @@
 .board .tree-row:is([data-level="work"], [data-level="movement"]) { cursor: grab; }
 .grip { position: absolute; top: 0.45rem; left: calc(var(--indent) + 0.35rem); width: 0.9rem; height: 0.9rem; color: #7b7263; }
 .board.dragging, .board.dragging .tree-row { cursor: grabbing; }
-.board .carried .cells { opacity: 0.4; }
+.board .dragged .cells { opacity: 0.4; }
 
 /* Lifting a row selects it, and the tree scrolls to what's selected. But the browser doesn't scroll
-   to something that already reaches past both ends of the view, so this keeps the outline still. */
+   to something that already reaches past both ends of the view, so this keeps the outline still.
+   src/drag.stet has the rest of this rule. */
 .board.dragging :is(.tree-row, .break) { scroll-margin-block: 200vh; }
 
 .board { --mark: #fff3d6; }

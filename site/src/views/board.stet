@@ -28,9 +28,9 @@ pub view Board() {
 
   <div
     class="board"
-    class.dragging={drag.held is not none}
+    class.dragging={drag.dragged is not none}
     class.refusing={drag.outcome is some(:refused(_))}
-    on.touchmove={if drag.gesture.is_lifted { event.prevent_default() }}
+    on.touchmove={if drag.is_under_way { event.prevent_default() }}
   >
     <div class="cells headings">
       <span class="what">"Day, session, work and movement"</span>
@@ -48,10 +48,11 @@ pub view Board() {
             data-row={row.id}
             data-level={row.level.name}
             data-drop={drag.marked_side(row)?.name}
-            class.carried={drag.carries(row)}
+            class.dragged={drag.includes(row)}
             on.pointerdown={drag.press(row, event)}
-            // Or else a finger that only rested would click the row, which scrolls to it.
-            on.touchend={if drag.has_lifted { event.prevent_default() }}
+            // Or else a finger that only held the row would click it, which scrolls to it. drag.stet
+            // has the rest of this rule.
+            on.touchend={if drag.stage is not :idle { event.prevent_default() }}
           >
             <RowCells row={row}/>
           </tree_view.TreeRow>

@@ -6,15 +6,15 @@ import ../rules/time_text { clock }
 import ../rules/unplaced_rows { unplaced_title }
 
 pub view DragCard() {
-  row = drag.held else return
+  row = drag.dragged else return
 
   <div
     class="drag-card"
     tabindex="-1"
     autofocus
     on.keydown={if event.key == "Tab" { event.prevent_default() }}
-    style.--x="{drag.gesture.pointer.x}px"
-    style.--y="{drag.gesture.pointer.y}px"
+    style.--x="{drag.pointer.x}px"
+    style.--y="{drag.pointer.y}px"
   >
     <strong>{row.full_title()}</strong>
     if drag.outcome is some(outcome) {
