@@ -9,9 +9,14 @@ import ./rules/requests { Request }
 import ./rules/week { Week }
 import ./selection
 
-// `seen` is the week that the person was looking at when they asked. This fails, and changes
-// nothing, if the week refuses the request.
+// `seen` is the week that the person was looking at when they asked. If the week refuses the
+// request, nothing changes and a toast gives the reason.
 pub fn make(request: Request, take seen: Week) {
+  make_or_fail(request, seen) catch refusal { notices.refuse(refusal.reason(plan.soloist)) }
+}
+
+// A form calls this, since it stays open and gives the reason itself.
+pub fn make_or_fail(request: Request, take seen: Week) {
   if other_tabs.got_in_first(request, seen) or request.is_idle(plan.week) { return }
 
   rows_before = copy plan.rows

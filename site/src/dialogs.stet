@@ -4,7 +4,6 @@ import widgets/dialog
 import ./changing
 import ./notices
 import ./plan
-import ./rearranging
 import ./rules/calendar { Session }
 import ./rules/changes { Place }
 import ./rules/moves { portion }
@@ -34,7 +33,7 @@ pub fn begin_split() {
 }
 
 pub fn split(row: Row, minutes: Int, place: Place) {
-  rearranging.rearrange(row, :split(minutes), portion(row, minutes).to(place))
+  changing.make(:rearrange(row, :split(minutes), portion(row, minutes).to(place)), plan.week)
   close_split()
 }
 

@@ -4,24 +4,19 @@ import ./changing
 import ./notices
 import ./plan
 import ./rules/advice { best_move }
-import ./rules/changes { Change }
 import ./rules/moves { Direction, Target, join_to, move_to, other_parts }
 import ./rules/outline { Row }
-import ./rules/requests { Verb }
 import ./rules/timetable { Part }
 import ./selection
 
-pub fn rearrange(row: Row, verb: Verb, change: Change) {
-  changing.make(:rearrange(row, verb, change), plan.week) catch refusal {
-    notices.refuse(refusal.reason(plan.soloist))
-  }
-}
-
 pub fn move(row: Row, target: Target) {
-  if move_to(row, target, plan.week.parts) is some(change) { rearrange(row, :move, change) }
+  change = move_to(row, target, plan.week.parts) else return
+  changing.make(:rearrange(row, :move, change), plan.week)
 }
 
-pub fn join(row: Row, into: Part) { rearrange(row, :join, join_to(row, into)) }
+pub fn join(row: Row, into: Part) {
+  changing.make(:rearrange(row, :join, join_to(row, into)), plan.week)
+}
 
 pub fn make_best_move() {
   plan.catch_up()

@@ -50,8 +50,8 @@ pub view Board() {
             data-drop={drag.marked_side(row)?.name}
             class.dragged={drag.includes(row)}
             on.pointerdown={drag.press(row, event)}
-            // Or else a finger that only held the row would click it, which scrolls to it. drag.stet
-            // has the rest of this rule.
+            // Or else a finger that only held the row would click it, which scrolls to it.
+            // drag.stet has the rest of this rule.
             on.touchend={if drag.stage is not :idle { event.prevent_default() }}
           >
             <RowCells row={row}/>

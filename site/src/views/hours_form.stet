@@ -13,7 +13,7 @@ pub view HoursForm(session: Session) {
   var end = clock(plan.week.hours.of(session).end)
 
   fn save() {
-    changing.make(:set_hours(session, read_hours(@start, @end)), plan.week)
+    changing.make_or_fail(:set_hours(session, read_hours(@start, @end)), plan.week)
   }
 
   <Form heading="Hours for {session.title()}" save={save} on.close={dialogs.close_hours()}>
