@@ -15,7 +15,7 @@ pub fn make(request: Request, take seen: Week) {
   make_or_fail(request, seen) catch refusal { notices.refuse(refusal.reason(plan.soloist)) }
 }
 
-// A form calls this, since it stays open and gives the reason itself.
+// Hours… calls this, since it stays open and gives the reason itself.
 pub fn make_or_fail(request: Request, take seen: Week) {
   if other_tabs.got_in_first(request, seen) or request.is_idle(plan.week) { return }
 

@@ -77,7 +77,7 @@ pub fn marked_side(row: Row) -> Side? {
 }
 
 pub fn press(row: Row, event: PointerEvent) {
-  // A second finger may press a row during a drag, and that mustn't end the drag's stage.
+  // A second finger may press a row during a drag, so only one that's over is forgotten.
   if @stage is :released { @stage = :idle }
   if row.is_movable() and @gesture.begin(row.id, event.handle) { @travel = Travel(event.client_y) }
 }

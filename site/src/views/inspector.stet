@@ -3,7 +3,6 @@ import icons { Icon }
 import ../dialogs
 import ../drag
 import ../rules/calendar { Session }
-import ../rules/moves { landing }
 import ../rules/outline { Row }
 import ../rules/time_text { duration }
 import ../selection

@@ -2,7 +2,6 @@
 import icons { Icon }
 import ../plan
 import ../rules/calendar { Session }
-import ../rules/moves { whole }
 import ../rules/outline { Row }
 import ../rules/time_text { clock, duration, span }
 import ../rules/timetable { break_minutes, finish }
@@ -41,7 +40,7 @@ view SessionNotes(session: Session) {
   live free = @hours.end - finish(session, plan.week.hours, plan.week.parts)
 
   <span class="hours">{span(@hours.start, @hours.end)}</span>
-  if plan.week.program.soloist.away.has(session) { <span class="away">"Soloist away"</span> }
+  if plan.soloist.away.has(session) { <span class="away">"Soloist away"</span> }
   <span class="minutes">
     if @free == 0 { "Full" } else { "{@free} min free" }
   </span>
