@@ -1,6 +1,6 @@
 # Rehearsal Order Planner
 
-An orchestra's rehearsal week, as an outline of days, sessions, works and movements. Beside every row is a lamp for each of the 43 players, in score order: green for playing, amber for waiting, and unlit for not yet called or released. Rearrange the week to put out the amber, and see when everyone can go home.
+This planner helps an orchestra's personnel manager arrange a week of rehearsals, so that players wait less and go home sooner. It shows the week as an outline of days, sessions, works and movements. Beside every row is a lamp for each of the 43 players, in score order: green for playing, amber for waiting, and unlit for someone who hasn't come yet or has gone. Rearrange the rows to put out the amber.
 
 It's a web page with no server, written in Stet. Stet's pages are experimental, and this one has only been tried in Chromium.
 
@@ -9,154 +9,174 @@ It's a web page with no server, written in Stet. Stet's pages are experimental, 
     stet prove             # proves the claims
     stet release           # writes the site to site/dist
 
+## A few words
+
+- A **session** is one rehearsal, such as Monday evening. The six sessions and the players are invented, and fixed.
+- The **program** gives the works, each movement's minutes and instruments, and the soloist. Any movement that needs the soloist counts as a concerto.
+- A **part** is some or all of a movement's minutes, in one session. Minutes that are in no session are **not yet placed**.
+- A **call** is one person's time at one session, from the first thing that they play to the end of the last. Someone who plays nothing has the session off.
+- **Waiting** is the rehearsal time that someone sits out during a call. Totals add it up over everyone.
+- The **first draft** is the week that the page starts with. It has a sample program, with simplified scorings, in the sessions' usual hours.
+
+## An example: send the trombones home early
+
+In the first draft, Monday begins and ends with Brahms's Finale. The trombones play nothing else, so their call is 19:00–21:05.
+
+1. Open the page. Monday's second "IV. Finale", at 20:40, is selected.
+2. Choose Earlier twice, or press Alt+↑ twice. That part now starts at 19:30.
+3. Look under "Calls for Monday evening". The trombones' call is 19:00–19:55, and the week's waiting has fallen from 27 h 35 min to 24 h.
+
 ## Using it
 
 | To | Do this | Or press |
 |-|-|-|
-| Move a movement or a whole work | Drag it, and its start, the total waiting and the calls are previewed. A finger rests on a row to lift it, and Escape cancels | Alt+↑, Alt+↓ |
-| Send it to its best place in another session | Move to… | Alt+M |
-| Share a movement's time between sessions, in steps of 5 minutes | Split… | Alt+S |
-| Put two of its parts together again | Join… | Alt+J |
-| Place minutes that are in no session | Drag them from Not yet placed, or use Move to…, Split… or Join… | |
-| Take a movement or a work out of its session | Drag it to Not yet placed, or use Move to… | Alt+M |
+| Move a movement or a whole work | Drag it, and its start, the total waiting and the calls are previewed | Alt+↑, Alt+↓ |
+| Send it to its best place in another session, or back to Not yet placed | Choose Move to… | Alt+M |
+| Share a movement's time between sessions, in steps of 5 minutes | Choose Split… | Alt+S |
+| Put two of its parts together again | Choose Join… | Alt+J |
 | Change a session's start or end | Select it, and choose Hours… | Alt+H |
-| Add, edit or remove works and movements, or change the soloist | Program | |
-| Make the one move that saves the most waiting without adding a call | Make the best move | Alt+B |
-| See whose a lamp is, and how long they play and wait | Rest the pointer on it, or open "Each player in this row" under the calls | |
-| Take back a change | Undo | Ctrl+Z or ⌘Z |
-| Search, sort or print everyone's calls | Call sheet | |
+| Add, edit or remove works and movements, or change the soloist | Open Program | |
+| Let the page find a move | Choose Make the best move | Alt+B |
+| See whose a lamp is, and how long they play and wait | Rest the pointer on it, or open "Each player in this row" | |
+| Undo a change | Choose Undo | Ctrl+Z or ⌘Z |
+| Search, sort or print everyone's calls | Open Call sheet | |
 
-The week is kept in the browser, where it outlasts a crash, and is the same in every tab. A change in one tab clears Undo in the others, so that none can erase it. The roster and the six sessions are invented and fixed, as tables in site/src/rules, where the usual hours are too. The page starts with a sample program, whose scorings are simplified.
+## Rules that must always hold
 
-## The rules
+1. Every call covers all that the person plays in the session. Everyone is free between a day's sessions.
+2. Someone who doubles, such as on flute and piccolo, is one person with one lamp and one call.
+3. Each movement's minutes in sessions, plus those not yet placed, are exactly what the program gives it. So moving, splitting and joining never lose a minute.
+4. A 15-minute break comes before any movement that would take the playing past 90 minutes on end, and no part is longer than 90 minutes. A break uses up the session's time, and isn't counted as waiting.
+5. A rehearsal begins at its session's start, and never runs past its end. Nobody is called outside those hours.
+6. A session ends after it starts, and a day's second session starts at least 30 minutes after its first ends.
+7. No concerto is placed in a session for which the soloist is away.
+8. A move, split, join or change of hours that would break one of these rules is refused with the reason, and nothing shifts. So is a bad entry in a form.
+9. The best move never adds a call.
+10. Start over and New program erase nothing without asking first.
+11. The week, with its program and hours, is kept in the browser, outlasts a crash, and is the same in every tab. A change in one tab clears Undo in the others, so that none can erase it.
 
-- In each session, a player is called for the first thing that they play, and released after the last. Everyone is free between a day's sessions.
-- Waiting is the rehearsal time that someone sits out during a call. Totals add it up over everyone. A row that holds several movements shows a lamp in both colors for someone who plays and waits in it.
-- Someone who doubles, such as on flute and piccolo, is one person with one lamp and one call.
-- A 15-minute break comes before any movement that would take the playing past 90 minutes on end. It uses up the session's time, and isn't counted as waiting.
-- Moving, splitting and joining never lose rehearsal minutes.
-- A change that would overrun a session, or put a concerto where the soloist is away, is refused with the reason, and nothing shifts.
-- A drag changes the week only if the row is carried somewhere else. Picking a row up selects it, but until the pointer has gone over 12 pixels up or down, the outline stays still and letting go changes nothing.
-- Carrying a row to the outline's top or foot scrolls it. A row that was near that edge already has to come over halfway to it.
+## The other rules
+
+### What a change does, and Undo
+
+- A change adds a call where someone was off and is now called, and drops one where someone was called and is now off. The two aren't set against each other.
+- Wherever the page gives a change's difference in waiting, as it does after an edit, it gives its calls too: "2 h less waiting, 3 calls added, 1 call dropped". A count of zero is left out.
+- A choice is amber if it adds waiting. It's also amber if it adds a call or sends minutes back, however much waiting it saves.
+- Each change is one step of Undo, including an edit, new hours and Erase. One that's refused or canceled is no step, and nor is saving a form as it was.
 - A work's row stands over each run of its movements, so two runs that meet become one row. Days and sessions don't move.
-- A session's calls list together those who have just the same session. Those who come first are listed first, and among them those who leave first. Those who aren't called are last.
-- A call is one person in one session. A change adds a call where someone was off and is now called, and drops one where someone was called and is now off. The two aren't set against each other.
-- Wherever the page gives a change's difference in waiting, it gives its calls too, as in "2 h less waiting, 3 calls added, 1 call dropped". A count of zero is left out. A choice that adds a call is amber, like one that adds waiting, however much waiting it saves.
-- The best move never adds a call. Of the allowed moves that add none, it's the one that saves the most waiting. If none of them saves any, nothing changes, and the page says so.
+
+### The best move
+
+- Of the allowed moves that add no call, the best is the one that saves the most waiting. If none of them saves any, nothing changes, and the page says so.
 - Of two moves that save as much, the best is one that stays in its session, and then the shorter row. Of two places in one session that are as good, the best is the later. Of two other sessions, it's the earlier.
-- Start over and New program always ask first, saying what will go, with the focus on Cancel. Cancel or Escape changes nothing, and is no step of Undo. Erase is one step. If another tab changes the week meanwhile, the question closes and nothing is erased. Removing one work or movement doesn't ask.
-- Undo selects the row that went back, and Redo selects it where it lands, whatever has been selected since.
+
+### Not yet placed
+
+- These minutes stand at the outline's foot, in program order, with one row for each movement, under its work. They have no start, and call nobody.
+- They're placed by dragging, Move to…, Split… or Join…, and a work's are placed all together or not at all. A work or a movement is sent back by dragging or Move to…. The best move, Alt+↑ and Alt+↓ neither take from there nor send there.
+- If a row has a movement with over 90 minutes to place, Move to… gives that reason once, and offers Split… in place of the sessions. For a work, that splits its movement with the most minutes to place.
+- While anything is there, the top of the page and the call sheet say how much, on paper too. The total waiting isn't green then, or during a drag that adds calls.
+
+### A session's hours
+
+- Times are on the 24-hour clock, in steps of 5 minutes, from 06:00 to 23:55. They can be typed as 18:30, 18.30 or 1830, since a phone's number keys may have no colon.
+- Every time that's shown or printed goes by the hours, as do moves, previews and the best move.
+- Changing one session's hours changes nothing in any other. The sessions keep their names and days, and the soloist is away for the same ones.
+- The sentence after a change of hours gives the session and its new hours, as does that of an Undo, Redo or Start over that changes them.
+
+### The program
+
+- A work has a composer and a title, and may have no movements. A movement has a title, 5 to 300 minutes in steps of 5, and at least one instrument. The soloist has a name, an instrument and sessions away, and is listed as in "Solo violin". No name may be blank, and things with the same title stay distinct.
+- A new work goes at the program's end, and a new movement at its work's end. It starts with the instruments of the movement before it in the program, even if that's in another work.
+- A new movement's minutes, and any that are added to an old one, go to Not yet placed.
+- Minutes that are cut come first from Not yet placed, and then from the movement's parts, latest in the week first. A part that's emptied goes, and so do all the parts of a movement or a work that's removed.
+- If an edit leaves parts needing the soloist while the soloist is away, just those parts go to Not yet placed, and the sentence says why. If the same edit cuts minutes, the cut is made first. Every other part keeps its session, order and minutes.
+
+### Erasing, saving and other tabs
+
+- New program removes every work, and keeps the soloist and the hours. Start over brings back the first draft, with the sample program, its soloist and the usual hours.
+- Their question says what will go, and Cancel or Escape changes nothing. Removing one work or movement doesn't ask.
+- A week that was saved without a program has the sample, and one that was saved without hours has the usual ones.
+- If another tab changes the week, that question or an open Hours… closes, and nothing is erased or saved. If another tab changes the program, an open form closes, and an edit that was meant for the old program isn't made.
+
+## Details of keys, focus and display
+
+### Dragging, keys and the focus
+
+- A finger rests on a row to lift it, and Escape cancels a drag.
+- Picking a row up selects it. Until the pointer has gone over 12 pixels up or down, the outline stays still and letting go changes nothing. A plain click near the outline's edge scrolls its row clear.
+- Carrying a row to the outline's top or foot scrolls it. A row that was near that edge already has to come over halfway to it.
 - A key that doesn't apply to the selected row gives the reason.
-- If a change leaves the focus nowhere, as when the last join disables Join… or the best move takes Split… away, it goes to the outline's selected row. That holds for another tab's change too. On the call sheet or the program, it goes to the tab. A button that can still be used keeps the focus.
+- Undo selects the row that went back, and Redo selects it where it lands, whatever has been selected since. A change of hours and its Undo select the session. An edit and its Undo select the outline's last row for what was edited, if there is one.
+- A button that can still be used keeps the focus. If a change in this tab or another leaves the focus nowhere, as when the last join disables Join…, it goes to the outline's selected row. On the call sheet or the program, it goes to the tab.
+- The question before erasing opens with the focus on Cancel.
 
-### Reading it
+### On the screen and on paper
 
+- A row that holds several movements shows a lamp in both colors for someone who plays and waits in it.
+- A session's calls list together those who have just the same session. Those who come first are listed first, and among them those who leave first. Those who aren't called are last.
 - Every call on the call sheet can be read in full, as can its names, chairs, totals and headings, with the browser's font at 16 to 24 pixels. The sheet scrolls sideways if the window is too narrow, and a long soloist's name or instrument wraps.
 - A call sheet that's printed after a search has just the matches.
 - In the printed running order, a long title wraps. On the screen it's cut short, and selecting its row gives the rest.
 - With forced colors, as in a high-contrast theme, the lamps keep their colors and their dark panel, in the legend too. An unlit lamp is hollow, and an open row's lamps aren't dimmed.
 
-### A session's hours
-
-- Times are on the 24-hour clock, in steps of 5 minutes, from 06:00 to 23:55. They can be typed as 18:30, 18.30 or 1830, since a phone's number keys may have no colon.
-- A session ends after it starts, and a day's second session starts at least 30 minutes after its first ends. A bad entry is refused with the reason.
-- Hours that are too short for what the session holds are refused as an overrun, and nothing shifts.
-- The rehearsal begins at the session's start. Every time that's shown or printed goes by the hours, as do moves, previews and the best move, and nobody is called before a session starts.
-- Changing one session's hours changes nothing in any other session. The six sessions keep their names and days, and the soloist is away for the same ones.
-- Each change is one step of Undo, which selects the session. Its sentence gives the session and its new hours, as does that of an Undo, Redo or Start over that changes them. Saving the same hours is no step.
-- The hours are saved with the week. New program keeps them. Start over brings back the usual ones, which a week that was saved without hours has too.
-- If another tab changes the week, an open Hours… closes, and what was typed in it isn't saved.
-
-### The program
-
-- A work has a composer and a title. A movement has a title, 5 to 300 minutes in steps of 5, and at least one instrument. Blank names and other bad entries are refused with the reason. Things with the same title stay distinct.
-- A new work goes at the program's end, and a new movement at its work's end. It starts with the instruments of the movement before it in the program, even if that's in another work. A work may have no movements.
-- The soloist has a name, an instrument and sessions away, and is listed as in "Solo violin". Any movement that needs the soloist counts as a concerto.
-- New program removes every work, and keeps the soloist. Start over brings back the sample program, its soloist and its first draft.
-- A new movement's minutes, and any that are added to an old one, go to Not yet placed.
-- Minutes that are cut come first from Not yet placed, and then from the movement's parts, latest in the week first. A part that's emptied goes, and so do all the parts of a movement or a work that's removed.
-- If an edit leaves parts needing the soloist while the soloist is away, just those parts go to Not yet placed, and the sentence says why. If the same edit cuts minutes, the cut is made first.
-- Every other part keeps its session, order and minutes.
-- Each edit is one step of Undo, and its sentence gives the difference in waiting and calls. One that's refused, or that changes nothing, is no step.
-- An edit, and its Undo, select the outline's last row for what was edited, if there is one.
-- The program is saved with the week. A week that was saved without one has the sample. If another tab changes the program, an open form closes, and an edit that was meant for the old program isn't made.
-
-### Not yet placed
-
-- Minutes that are in no session stand at the outline's foot, in program order, with one row for each movement, under its work. They have no start, and call nobody.
-- Each movement's minutes in sessions, plus those not yet placed, are exactly what the program gives it.
-- They're placed by dragging, Move to…, Split… or Join…. A work's are placed all together or not at all.
-- A work or a movement is sent back by dragging or Move to…. That's amber, however much waiting it saves.
-- The best move, Alt+↑ and Alt+↓ neither take from there nor send there.
-- While anything is there, the masthead and the call sheet say how much, on paper too. The masthead's total isn't green then, or during a drag that adds calls.
-- No part in a session may be longer than 90 minutes. A move, split or join that would make one is refused with the reason.
-- For a row that has such a part, Move to… gives that reason once, and offers Split… in place of the sessions. For a work, that splits its movement with the most minutes to place.
-
 ## Limits
 
 - Alt+↑ and Alt+↓ stop at a place that's refused, and give the reason. So if an evening has 70, 30 and 25 minutes, the first can be dragged to the end but can't step there, since the middle needs a second break. The keys have to go round by another session.
-- The page stands still while it looks for the best move, which is meant for weeks of up to about 40 parts. That took 0.3 seconds for the sample in 40 parts, 0.6 for 40 works crowded into two sessions, and 3.4 for 162 parts. Longer hours make room for far more, and 360 parts took 74 seconds. It gives no warning first.
-- A version of the page from before Hours… drops the hours if it saves the week, and can't read a week that overruns the usual ones. So reload any tab that's been left open since then.
+- The page stands still, with no warning, while it looks for the best move, which is meant for weeks of up to about 40 parts. That took 0.3 to 0.6 seconds for 40 parts, 3.4 for 162, and 74 for 360.
+- Movements with the same composer and title read alike in sentences, such as "Moved Brahms IV. Finale to…", even if they're in different works.
+- At a 24-pixel font, a phone's outline scrolls sideways, and some section names above the lamps overlap.
 - At the usual font, the call sheet fits one A4 page, with room for the soloist's name to take about eight lines.
+- Reload any open tabs after the planner is updated. A tab that's so old that it has no Hours… button puts back the usual hours when it saves. If the week doesn't fit those, that tab can't read it, shows the first draft, and replaces the week at its next change.
 
 ## What's proved, and what's only tested
 
-The proofs are about the functions in site/src/rules, apart from the last in the table, and their files are named below. A *part* is some or all of a movement's minutes, in one session.
+What's proved holds for every input, and what's tested holds for those that were tried. Apart from erasing, the proofs are about the functions in site/src/rules. These gaps apply to every rule:
 
-These gaps apply to every rule:
-
-- **The page itself is only tested,** in a browser, apart from its asking before it erases. That includes which row, place or edit a click, key or drag stands for, which week and hours each view is given, Undo, Redo, Start over, the focus, and all that's drawn or printed.
-- **Wording is only tested:** reasons, sentences, titles, colors, and how a time is written.
-- **That a saved week comes back as it was is only tested,** as is opening an older version's. Each time one is read, it's checked against the rules under "Every week".
+- **The page itself is only tested,** in a browser. That includes which row, place or edit a click, key or drag stands for, which week and hours each view is given, Undo, Redo, Start over, other tabs, the focus, and all that's drawn or printed.
+- **Wording is only tested,** as are colors and how a time is written.
+- **Saving is only tested,** as is opening an older version's week. Each time a week is read, it's checked against the rules under "Every week".
 - **Some facts are taken as given:** who plays which instrument, the usual hours, the 90 and 15 minutes of the break rule, and that times run from 06:00 to 23:55 in steps of 5.
 - **A proof says nothing if its function panics.** Changing the week or its hours, fitting it to an edited program, previews, a session's calls and the call sheet are proved never to. For the rest, such as the outline and the best move, that's only tested.
 
-| Proved | Only tested |
-|-|-|
-| **Every week** (week.stet, bookings.stet) | |
-| No session overruns, and the soloist is never called while away | |
-| Sessions hold only the program's movements. Each movement's minutes in sessions, plus those not yet placed, are exactly what the program gives it | The rows under Not yet placed, their order and their total |
-| Each session ends after it starts, within the allowed times. A day's two sessions are at least 30 minutes apart | |
-| **Times and calls** (timetable.stet, calls.stet, program.stet, week.stet) | |
-| Movements follow each other from the session's start, with no overlap, and no gap but the breaks. Breaks come just where the rule says | The break's own row, and a session's free minutes |
-| Someone who doubles is needed if the movement has either of their instruments | |
-| A call covers all that the person plays in the session, and begins and ends with something that they play. It's never outside the session's hours | |
-| People wait only during movements that they sit out between two that they play. The total counts all of that waiting, once | |
-| **Rearranging** (moves.stet, changes.stet, week.stet) | |
-| Moving, splitting and joining never lose or add a minute, and disturb no other part | Which splits and joins are offered |
-| A move takes all of a row's movements and no others, and puts them where it was aimed, in order. A move is ignored only if the row is there already | Where Alt+↑, Alt+↓ and a drop on a day or a session aim |
-| Minutes that are split off or placed land where they were aimed. A join gives its minutes to the part that was chosen. Sending back takes out just the parts that were chosen | That Alt+↑ and Alt+↓ leave Not yet placed alone |
-| A change is refused if it would overrun a session, need an absent soloist or make a part of over 90 minutes, and the reason is true. Any other is accepted, unless it's impossible, such as a join of two different movements. A refused change shifts nothing | |
-| **Changing the hours** (week.stet, timetable.stet) | |
-| New hours are accepted exactly if they keep the day's sessions 30 minutes apart and the session's rehearsal still fits. Refused ones change nothing, and the reason is true | Reading a typed time, and the count of breaks in the reason |
-| The session's movements and breaks shift by just as much as its start. No other session's hours or times change, and nor does the running order or the program | |
-| No move, split, join or edit changes the hours | |
-| **Editing the program** (refit.stet, week.stet, program.stet, typed.stet) | |
-| A cut comes first from what's not yet placed, and then from the latest parts. After that, just the parts that need an absent soloist are sent back. Every other part keeps its session, order and minutes | |
-| Adding, changing or removing a work or a movement leaves the other movements as they were | Program order, New program, and a new movement's first instruments |
-| A movement's minutes are accepted exactly if they're 5 to 300 in steps of 5, and its instruments if there's at least one | That a refused form changes nothing. A blank name is checked for on every save |
-| **Previews and the best move** (forecast.stet, effect.stet, advice.stet) | |
-| A preview has the running order that the change would make and its true difference in waiting, or else a true reason to refuse it | The session and start time that a drag's card, or the sentence after a change, gives for the row |
-| The calls that a change adds and drops are exactly the call sheet's cells that change from Off and to Off | |
-| The best move is allowed, saves waiting, and calls nobody to a session that they had off. No allowed move of a work or a movement saves more without adding a call. It's found whenever there is one | Ties |
-| Move to… and Split… choose the allowed place in a session that leaves the least waiting | Ties, and the place that's chosen when all are refused |
-| **What's listed** (call_groups.stet, call_sheet.stet, outline.stet) | |
-| A session's calls list each person once, earliest first, with their own call, their waiting, and what they do in each movement | That people whose sessions are alike share one group |
-| The call sheet has a line for each person, with each session's call or Off, and their playing and waiting for the week | Its headings, searching and sorting |
-| The outline lists all that's rehearsed in each session, once and in order. A work's row covers a whole run of its movements | The order of days and sessions, and which row is under which |
-| Each session, work and movement has a lamp for each person, with the minutes that they play and wait there. A day's lamps add up its sessions' | That each day has a row, and a row's totals |
-| **Erasing** (site/src/app.stet) | |
-| No click, key or task can run Start over or New program unless it has asked a question and been told yes. This rests on Stet's experimental model of a page | What the question says, that Erase does erase, and that another tab's change closes the question |
+Each paragraph below says what's proved, and ends with what's only tested.
 
-The rules are also compared with a plain, minute-by-minute model (model.tests), on weeks that random drops, steps, splits, joins, placings, sendings back, new hours and edits to the program have changed (gestures.tests). That covers each change or refusal, every row, lamp and break, the total waiting, the calls added and dropped, the groups and the call sheet. The best move and the best place are compared with a plain search.
+**Every week** (week.stet, week_hours.stet) holds only the program's movements, keeps rules 3, 6 and 7, and has no session that overruns. The rows under Not yet placed, their order and their total are only tested.
+
+**Times and calls** (timetable.stet, calls.stet). Movements follow each other from the session's start, with no overlap and no gap but the breaks, which come just where rule 4 says. A call covers all that the person plays, on either instrument. It begins and ends with something that they play, within the session's hours. People wait only during movements between two that they play, and the total counts all of that once. The break's own row and a session's free minutes are only tested.
+
+**Rearranging** (moves.stet, changes.stet). Moving, splitting and joining never lose or add a minute, and disturb no other part. Moving a placed row takes just its movements, in order, and is ignored only if it's there already. What's moved, split off, placed or joined lands where it was aimed, and sending back takes out just the chosen parts. A change is refused, with a true reason and nothing shifted, exactly if it would overrun a session, need an absent soloist or make a part of over 90 minutes, or is impossible. It's only tested which splits and joins are offered, and where Alt+↑, Alt+↓ and a drop on a day or a session aim.
+
+**New hours** (week.stet) are accepted exactly if they keep rule 6 and the rehearsal still fits. Refused ones change nothing, and the reason is true. The session's movements and breaks shift by just as much as its start, and nothing else changes. No move, split, join or edit changes the hours. Reading a typed time, and the count of breaks in the reason, are only tested.
+
+**An edit** (refit.stet, program.stet, typed.stet) cuts minutes and sends parts back just as "The program" says, and leaves the other parts and movements as they were. A movement's minutes and instruments are accepted exactly if they're within its limits. A blank name is checked for on every save. Program order, New program, a new movement's first instruments and a refused form's changing nothing are only tested.
+
+**A preview** (forecast.stet, effect.stet) has the running order that the change would make and its true difference in waiting, or else a true reason to refuse it. The calls that it adds and drops are exactly the call sheet's cells that change from Off and to Off. The session and start that are given for the moved row are only tested.
+
+**The best move** (advice.stet) is allowed, saves waiting and adds no call, and is found whenever there is one. No such move of a work or a movement saves more. Move to… and Split… choose the allowed place in a session that leaves the least waiting. Ties, and the place that's chosen when all are refused, are only tested.
+
+**The lists of calls** (call_groups.stet, call_sheet.stet). A session's list has each person once, earliest first, with their own call, their waiting, and what they do in each movement. The call sheet has each person's call or Off for each session, and their playing and waiting for the week. Grouping people whose sessions are alike, and the sheet's headings, searching and sorting, are only tested.
+
+**The outline** (outline.stet) lists all that's rehearsed in each session, once and in order, and a placed work's row covers a whole run of its movements. A session and each row in it have a lamp for each person, with the minutes that they play and wait there. A day's lamps add up its sessions'. That each day has a row, the order of days and sessions, which row is under which, and a row's totals are only tested.
+
+**Erasing** (site/src/app.stet). No click, key or task can run Start over or New program unless it has asked a question and been told yes. This rests on Stet's experimental model of a page. What the question says, and that Erase does erase, are only tested.
+
+The tests also rearrange, edit and change the hours of weeks at random (gestures.tests), and compare the changes, refusals, rows, lamps, breaks and calls with a plain, minute-by-minute model (model.tests). The best move and the best place are compared with a plain search.
 
 ## The code
 
-site/src/rules has the rules, with no vars or views, and rules/proofs has the lemmas that their claims lean on. plan.stet and drag.stet have the state, and views/ draws it. The scripts in test/ drive Chromium themselves, for what a page test can't set: the browser's font size and forced colors, which are only emulated.
+The code is in site/src.
+
+- rules/ has the rules, with no vars or views, and rules/proofs has the lemmas that their claims lean on. The players, the sessions, the usual hours and the sample are tables there. Start with week.stet.
+- The files at the top have the page's state. plan.stet keeps the week. Every change to it, apart from Undo and Redo, is a `Request` (rules/requests.stet), which changing.stet carries out unless other_tabs.stet says that another tab got in first.
+- views/ draws the page.
+- Tests sit beside what they test, and the page's tests share helpers.tests. Keep model.tests, and each spec function, apart from the code that it checks, however alike they look.
+
+The scripts in test/, at the project's top, drive Chromium themselves for what a page test can't set: the browser's font size, and forced colors, which are only emulated.
 
 The page uses Stet's look, tree_view, sortable's `dragging`, data_table, undo, icons, dialog, menus, shortcuts, tabs, toasts and tooltips. It leaves out these:
 
-- tree_view's `Movable` and sortable's lists, though it uses the pieces under them. `Movable` only reports the drop, so there could be no preview, and its locked rows take no others, as a session has to. Sortable's lists are flat.
-- combobox's `MultiSelect`, for a movement's instruments. Most of the 30 are usually chosen, and checkboxes in score order show which are missing, as chips wouldn't.
-- data_table, for the program, which is a list of works with their movements under them, in an order that mustn't be sorted.
-- panes, since the inspector has a fixed width and goes under the outline on a phone.
+- It doesn't use tree_view's `Movable` or sortable's lists, only the pieces under them. `Movable` only reports the drop, so there could be no preview, and its locked rows take no others, as a session has to. Sortable's lists are flat.
+- A movement's instruments are checkboxes, and not combobox's `MultiSelect`. Most of the 30 are usually chosen, and checkboxes in score order show which are missing, as chips wouldn't.
+- The program isn't a data_table, since it's a list of works with their movements under them, in an order that mustn't be sorted.
+- There are no panes, since the panel beside the outline has a fixed width, and goes under it on a phone.

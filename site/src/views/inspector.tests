@@ -25,12 +25,20 @@ test "the calls say when each player comes and goes" {
   expect tab.attribute(css(".calls li:nth-child(2) svg"), "viewBox") == "1140 0 150 1"
 }
 
+// This is README.md's example.
 test "a move lets the trombones go home sooner" {
   tab = open_planner()
   trombones = css(".calls li", showing: "Trombones")
-  expect tab.has_text(trombones, "19:00–21:05")
-  press_keys(tab, "alt+up alt+up")
-  expect tab.has_text(trombones, "19:00–19:55")
+  expect tab.has_text(trombones, "19:00–21:05") and helpers.total(tab) == "27 h 35 min"
+  expect helpers.selection(tab) == "20:40 IV. Finale"
+  if each(true, false) {
+    press_keys(tab, "alt+up alt+up")
+  } else {
+    for _ in 0..2 { tab.click("Earlier") }
+  }
+
+  expect helpers.selection(tab) == "19:30 IV. Finale"
+  expect tab.has_text(trombones, "19:00–19:55") and helpers.total(tab) == "24 h"
 }
 
 test "a row counts people and not instruments, and a day shows each of its sessions" {
